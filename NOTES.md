@@ -1,0 +1,33 @@
+# Notes
+
+## Open questions
+- **Does crossing alone also mean crossing slowly?** The brief asks for the mildest condition, which needs an order. We take it to be normal, then slow, then alone, and alone includes slow.
+- **What limits a run of axles that's longer than every listed length?** Nothing does, though each shorter run inside it is checked. So that this is safe, a bridge's longest limit has to cover the whole bridge. A longer run is then never all on it at once.
+- **Does raising a limit lift a suspension?** We say yes, at once, since permits are "always under the current limits".
+- **Is the admin an engineer?** We say no. An admin gives out roles and can read everything, but can't change a limit.
+- **How slow is slow?** The brief gives no speed, so a permit says "at a crawl".
+
+## Rules that always hold
+Who may do what:
+- A visitor sees nothing but the sign-in screens. Anyone can join, and is then a hauler.
+- Everyone who is signed in can read every bridge, its limits and their history.
+- Only an engineer can add a bridge or change one.
+- Only a hauler can apply for a permit, and only in their own name.
+- A hauler sees only their own permits, and can't tell whether anyone else has one. Engineers and admins see them all.
+- Only its holder can surrender a permit, or confirm that they've read its changes.
+- Only an admin can invite people, give roles or disable an account.
+
+Crossings:
+- Each crossing gets the mildest condition that every run of consecutive axles passes. One axle is a run too.
+- A run is held to every limit whose length it fits within, measured from its first axle to its last. Exactly that length is within it, and exactly that weight passes.
+- Weights are whole pounds and lengths are whole inches. A fraction is refused, and never rounded.
+- Whenever a crossing isn't normal, the permit names the axles responsible.
+- No run of axles that fits on a bridge goes without a limit.
+- A limit for crossing slowly is never below the normal one, and one for crossing alone is never below that.
+
+Permits:
+- A permit is always shown under the current limits.
+- Lowering a limit never loosens a permit.
+- No permit is issued over a bridge that the truck can't cross. A permit is suspended for as long as its route has such a bridge.
+- An issued permit's truck, route and dates never change, and a surrendered one never comes back.
+- No bridge or permit is ever removed. Every change of limits stays on record, under the engineer who made it.
