@@ -1,0 +1,15 @@
+// How people know a bridge. A form shows the message that follows each `where`.
+import fields
+
+pub type BridgeNumber = Text
+  where not it.is_blank() and it.char_count() <= 20, "Enter a number of up to 20 characters."
+
+pub type BridgeName = Text
+  where not it.is_blank() and it.char_count() <= 80, "Enter a name of up to 80 characters."
+
+pub type Road = Text
+  where not it.is_blank() and it.char_count() <= 80, "Enter a road, in up to 80 characters."
+
+pub data BridgeLabel { number: BridgeNumber, name: BridgeName, road: Road }
+
+pub BridgeLabel is fields.Fields
