@@ -1,0 +1,68 @@
+// Decides how a truck has to cross a bridge. The server and the page both run this.
+import ./crossing_rules { exceeds, is_over, passes }
+import ./limits { Condition, Limit, Rating }
+import ./truck { Run, Truck }
+
+// Returns the mildest condition that every run of the truck's axles passes.
+pub fn condition_for(truck: Truck, rating: Rating) -> Condition {
+  claim passes(truck, rating, result)
+  claim every milder: Condition {
+    if result.is_stricter_than(milder) { not passes(truck, rating, milder) }
+  }
+
+  worst = truck.runs().max_by(run => Int(condition_for_run(run, rating))) else return :normal
+  prove every other: Condition {
+    exceeds(worst.weight, worst.span, rating, other)
+      == is_over(truck, worst.first, worst.last, rating, other)
+  }
+
+  condition_for_run(worst, rating)
+}
+
+// Returns the runs that rule out a milder crossing, which is none of them if it's normal.
+pub fn responsible_runs(truck: Truck, rating: Rating) -> List<Run> {
+  claim result.is_empty() == (condition_for(truck, rating) == :normal)
+  claim every run in result {
+    run.first <= run.last < truck.weights.size and run == truck.run(run.first, run.last)
+  }
+
+  claim if next_milder(condition_for(truck, rating)) is some(milder) {
+    every first in 0..truck.weights.size {
+      every last in first..truck.weights.size {
+        result.has(truck.run(first, last)) == is_over(truck, first, last, rating, milder)
+      }
+    }
+  }
+
+  condition = condition_for(truck, rating)
+  if condition == :normal { return [] }
+  truck.runs().filter(run => condition_for_run(run, rating) == condition)
+}
+
+pub table next_milder(condition: Condition) -> Condition? {
+  :normal => none
+  :slow   => :normal
+  :alone  => :slow
+  :barred => :alone
+}
+
+pub fn condition_for_run(run: Run, rating: Rating) -> Condition {
+  claim every other: Condition {
+    result.is_stricter_than(other) == exceeds(run.weight, run.span, rating, other)
+  }
+
+  strictest(rating.limits.map(limit => condition_under(run, limit)))
+}
+
+fn condition_under(run: Run, limit: Limit) -> Condition {
+  if run.span > limit.within or run.weight <= limit.normal { return :normal }
+  if run.weight <= limit.slow { return :slow }
+  if run.weight <= limit.alone { :alone } else { :barred }
+}
+
+pub fn strictest(conditions: [Condition]) -> Condition {
+  claim every condition in conditions { not condition.is_stricter_than(result) }
+  claim result == :normal or conditions.has(result)
+
+  conditions.max_by(condition => Int(condition)) else :normal
+}

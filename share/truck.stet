@@ -1,0 +1,48 @@
+// A truck's axles, and the runs that they form. Weights are whole pounds, and lengths whole inches.
+
+pub const max_axles = 50
+
+pub type AxleWeight = Int where 1 <= it <= 200_000, "Enter whole pounds, from 1 to 200,000."
+pub type Spacing = Int where 1 <= it <= 3_600
+
+// Axles go from front to back, and `spacings[i]` is the distance from axle `i` to the next.
+pub data Truck { weights: List<AxleWeight>, spacings: List<Spacing> }
+  where 2 <= weights.size <= max_axles, "A truck has from 2 to 50 axles.",
+    spacings.size == weights.size - 1, "Give one spacing between each axle and the next."
+
+// Consecutive axles, from `first` to `last`, which count from 0. A single axle's span is 0.
+pub data Run { first: Size, last: Size, weight: Int, span: Int }
+
+pub fn Truck.run(self, first: Size, last: Size) -> Run {
+  require first <= last < @weights.size
+
+  Run { first, last, weight: @weights[first..last + 1].sum(), span: @spacings[first..last].sum() }
+}
+
+pub fn Truck.whole(self) -> Run { @run(0, @weights.size - 1) }
+
+// Returns every run, and nothing else.
+pub fn Truck.runs(self) -> List<Run> {
+  claim every first in 0..@weights.size {
+    every last in first..@weights.size { result.has(@run(first, last)) }
+  }
+
+  claim every run in result {
+    run.first <= run.last < @weights.size and run == @run(run.first, run.last)
+  }
+
+  var runs = List<Run>()
+  for first in 0..@weights.size {
+    invariant every start in 0..first {
+      every end in start..@weights.size { runs.has(@run(start, end)) }
+    }
+    spec earlier = runs
+    for last in first..@weights.size {
+      invariant every run in earlier { runs.has(run) }
+      invariant every end in first..last { runs.has(@run(first, end)) }
+      runs.push(@run(first, last))
+    }
+  }
+
+  runs
+}
