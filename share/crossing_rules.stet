@@ -16,10 +16,21 @@ pub spec fn exceeds(weight: Int, span: Int, rating: Rating, condition: Condition
   }
 }
 
-pub spec fn is_over(truck: Truck, first: Int, last: Int, rating: Rating, condition: Condition) -> Bool {
+pub spec fn is_over(
+  truck: Truck,
+  first: Int,
+  last: Int,
+  rating: Rating,
+  condition: Condition,
+) -> Bool {
   require 0 <= first <= last < truck.weights.size
 
-  exceeds(truck.weights[first..last + 1].sum(), truck.spacings[first..last].sum(), rating, condition)
+  exceeds(
+    truck.weights[first..last + 1].sum(),
+    truck.spacings[first..last].sum(),
+    rating,
+    condition,
+  )
 }
 
 pub spec fn passes(truck: Truck, rating: Rating, condition: Condition) -> Bool {

@@ -36,10 +36,12 @@ pub fn Truck.runs(self) -> List<Run> {
     invariant every start in 0..first {
       every end in start..@weights.size { runs.has(@run(start, end)) }
     }
+
     spec earlier = runs
     for last in first..@weights.size {
       invariant every run in earlier { runs.has(run) }
       invariant every end in first..last { runs.has(@run(first, end)) }
+
       runs.push(@run(first, last))
     }
   }

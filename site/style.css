@@ -11,3 +11,12 @@
 .sign-in-again > .row { order: -1 }
 .sign-in-again::backdrop { background: var(--background) }
 fieldset[name=code] { display: contents }
+
+/* Forms */
+.long-form { max-width: 46rem }
+.field-row { display: grid; gap: 1rem; grid-template-columns: repeat(auto-fit, minmax(9.5rem, 1fr)) }
+.entry-rows { display: grid; gap: .375rem }
+.entry-rows > div { display: grid; gap: .5rem; align-items: start; grid-template-columns: var(--entry-columns) }
+.entry-rows input { width: 100%; min-width: 0; text-align: end; font-variant-numeric: tabular-nums }
+.entry-headings { color: var(--muted-foreground); font-size: .8125rem; font-weight: 500; text-align: end }
+.limit-rows { --entry-columns: repeat(4, minmax(0, 1fr)) 2.25rem }

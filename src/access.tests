@@ -2,6 +2,7 @@ import server/access_test { Customer }
 import server/scenarios { anonymous }
 import server/two_worlds
 import ./account { joined, signed_in }
+import ./bridges { add_bridge }
 import ./main { play }
 import ./people { invited }
 
@@ -38,10 +39,11 @@ fn set_up_users(name: Str) -> Customer {
   expect signed_out.post("/_calls/sign_out", "").status() == 204
   ((engineer, _), (leaver, leaver_id)) =
     (invited("engineer-{name}", :engineer), invited("left-{name}", :engineer))
+  _ = add_bridge(engineer, name)
   Customer {
     people: [user],
     staff: [copy admin, copy engineer],  // They may see every user's data.
-    staff_only: ["/_calls/people/*"],
+    staff_only: ["/_calls/people/*", "/_calls/bridges/add"],
     refused: [(signed_out, "/_calls/account/me"), (engineer, "/_calls/people/*")],
     leavers: [(leaver, admin.new_call(Server.people.set_disabled(leaver_id, true)))],
   }

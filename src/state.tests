@@ -1,5 +1,6 @@
 // These tests break each rule in `State.rules` on purpose. The mutations never do, so nothing else
 // would notice if a rule were weakened or removed.
+import ./bridges { label_for, tandem_limits }
 
 // Returns whether the rules let `user_id` make this edit.
 fn is_allowed(user_id: Str, role: Int = 0, make_edit: fn(edit State)) -> Bool {
@@ -23,5 +24,11 @@ test "only an engineer can add or change a bridge" {
 }
 
 fn mill_creek() -> Bridge {
-  Bridge { label: BridgeLabel { number: "B-1", name: "Mill Creek", road: "SR 9" } }
+  Bridge { label: label_for("Mill"), revisions: [revision(1, 40)] }
+}
+
+// Eve's revision, which allows a tandem this many thousand pounds, however it crosses.
+fn revision(serial: Int, tandem: Int) -> Revision {
+  rating = tandem_limits(tandem, tandem, tandem).to_rating()
+  Revision { serial, rating, reason: "Inspected", engineer_id: "eve", at: Moment.epoch() }
 }

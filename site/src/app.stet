@@ -4,7 +4,10 @@ import calls { CallError }
 import site
 import ./layout { Plain }
 import ./account_screen
+import ./bridge_screen
 import ./bridges_screen
+import ./new_bridge_screen
+import ./permits_screen
 import ./people_screen
 import ./reset_screens
 import ./sign_in { SignInForm }

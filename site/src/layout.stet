@@ -38,6 +38,9 @@ pub view Shell(children: view()) in Layout {
       <a class="brand" href="/"><Icon name={icons.truck}/>"Bridge Permits"</a>
       <nav>
         <a href="/" aria-current={if @section == "permits" { "page" }}>
+          <Icon name={icons.file_check}/>"Permits"
+        </a>
+        <a href="/bridges" aria-current={if @section == "bridges" { "page" }}>
           <Icon name={icons.landmark}/>"Bridges"
         </a>
         if @me.allowed.has(:manage_people) {
@@ -63,6 +66,9 @@ view AccountMenu(me: Me) {
     <menus.MenuItem on.click={Server.sign_out("/")}>"Sign out"</menus.MenuItem>
   </menus.Menu>
 }
+
+// Takes the place of a form that the server would refuse.
+pub view Refusal(children: view()) { <p class="alert warning">children()</p> }
 
 // An input and its label. If what's typed is refused, Stet puts the reason after the label, inside
 // the div.
