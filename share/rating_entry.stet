@@ -17,6 +17,21 @@ pub fn RatingEntry.new(rating: Rating) -> RatingEntry {
   RatingEntry { length: Length { inches: rating.length }, rows }
 }
 
+pub type Percent = Int where 0 <= it <= 100
+
+// Lowers every weight, rounding down.
+pub fn RatingEntry.cut_by(self, percent: Percent) -> RatingEntry {
+  kept = 100 - percent
+  rows = @rows.map(row => LimitEntry {
+    ..row,
+    normal: row.normal * kept / 100,
+    slow: row.slow * kept / 100,
+    alone: row.alone * kept / 100,
+  })
+
+  RatingEntry { length: @length, rows }
+}
+
 // Returns the limits from the shortest length to the longest, or fails with what to correct.
 pub fn RatingEntry.to_rating(self) -> Rating {
   if @rows.size > max_limits {

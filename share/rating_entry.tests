@@ -32,3 +32,9 @@ test "limits that make no sense are refused, with the reason" {
   expect refusal(entry(9, [(9, 1, 2, 3), (9, 4, 5, 6)])).contains("two limits for 9 ft")
   expect refusal(entry(9, List.filled_by(41, feet => (Int(feet), 1, 2, 3)))).contains("up to 40")
 }
+
+test "a cut is rounded down to a whole pound" {
+  var entered = entry(9, [(9, 0, 0, 1)])
+  entered.rows[0].alone = 999
+  expect entered.cut_by(25).rows[0].alone == 749 and entered.cut_by(100).rows[0].alone == 0
+}

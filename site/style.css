@@ -20,3 +20,9 @@ fieldset[name=code] { display: contents }
 .entry-rows input { width: 100%; min-width: 0; text-align: end; font-variant-numeric: tabular-nums }
 .entry-headings { color: var(--muted-foreground); font-size: .8125rem; font-weight: 500; text-align: end }
 .limit-rows { --entry-columns: repeat(4, minmax(0, 1fr)) 2.25rem }
+
+/* Histories, with the newest entry first */
+.timeline { list-style: none; padding: 0; display: grid; gap: 0 }
+.timeline > li { position: relative; display: grid; gap: .125rem; margin: 0 0 0 .375rem; padding: 0 0 1.25rem 1.25rem; border-inline-start: 2px solid var(--border); overflow-wrap: anywhere }
+.timeline > li:last-child { border-color: transparent; padding-bottom: 0 }
+.timeline > li::before { content: ""; position: absolute; inset: .3rem auto auto calc(-.375rem - 1px); width: .75rem; height: .75rem; border-radius: 50%; background: var(--condition, var(--muted-foreground)); box-shadow: 0 0 0 .3rem var(--background) }

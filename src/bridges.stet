@@ -1,5 +1,5 @@
 // The state's bridges. Everyone who is signed in may read them, and engineers change them.
-import calls
+import calls { Edit }
 import fields
 import unicode
 import server/backend { Tx, User }
@@ -7,7 +7,8 @@ import ../share/bridge_label { BridgeLabel }
 import ../share/limits { Rating }
 import ../share/rating_entry { RatingEntry }
 import ./access
-import ./state { Bridge, Revision, State }
+import ./account
+import ./state { Bridge, Reason, Revision, State }
 
 pub data BridgeRow { key id: Text, label: BridgeLabel, length: Int, revised_at: Moment }
 
@@ -15,6 +16,7 @@ pub BridgeRow is fields.Fields
 
 pub data RatedBridge { key id: Text, label: BridgeLabel, rating: Rating }
 
+pub data PastRevision { key serial: Int, rating: Rating, reason: Text, engineer: Text, at: Moment }
 pub data NewBridge { label: BridgeLabel, entry: RatingEntry }
 
 export query list(_user: User, db: State) -> List<BridgeRow> {
@@ -32,6 +34,14 @@ export query list(_user: User, db: State) -> List<BridgeRow> {
 
 export query one(_user: User, db: State, id: Text) -> RatedBridge { rated(db, id) }
 
+// Gives the newest first.
+export query history(_user: User, db: State, id: Text) -> List<PastRevision> {
+  find(db, id).revisions.reversed().map(revision => {
+    Revision { serial, rating, reason, engineer_id, at } = revision
+    PastRevision { serial, rating, reason, engineer: account.name_of(db, engineer_id), at }
+  })
+}
+
 export mutation add(user: User, edit db: State, edit tx: Tx, bridge: NewBridge) -> Text {
   access.check(user, :change_bridges)
   NewBridge { label, entry } = bridge
@@ -40,6 +50,39 @@ export mutation add(user: User, edit db: State, edit tx: Tx, bridge: NewBridge) 
   first = new_revision(edit db, tx, entry.to_rating(), "The bridge was added.")
   db.bridges.insert(id, Bridge { label, revisions: [first] })
   id
+}
+
+export mutation revise(
+  user: User,
+  edit db: State,
+  edit tx: Tx,
+  id: Text,
+  change: Edit<RatingEntry>,
+  reason: Reason,
+) -> RatingEntry {
+  access.check(user, :change_bridges)
+  var bridge = find(db, id)
+  current = bridge.latest().rating
+  rating = change.over(RatingEntry(current)).to_rating()
+  if rating == current { fail calls.invalid("Those are already the bridge's limits.") }
+
+  bridge.revisions.push(new_revision(edit db, tx, rating, reason))
+  db.bridges.put(id, bridge)
+  RatingEntry(rating)
+}
+
+export mutation relabel(
+  user: User,
+  edit db: State,
+  id: Text,
+  change: Edit<BridgeLabel>,
+) -> BridgeLabel {
+  access.check(user, :change_bridges)
+  var bridge = find(db, id)
+  bridge.label = change.over(bridge.label)
+  check_number_is_free(db, bridge.label.number, id)
+  db.bridges.put(id, bridge)
+  bridge.label
 }
 
 pub fn find(db: State, id: Str) -> Bridge {
@@ -54,11 +97,11 @@ fn rated(db: State, id: Str) -> RatedBridge {
 fn check_number_is_free(db: State, number: Str, own_id: Str) {
   (id, bridge) = db.bridges.find(it => it.number, unicode.name_key(number)) else return
   if id != own_id {
-    fail calls.invalid("{bridge.label.name} already has that number.", field: "number")
+    fail calls.invalid("{bridge.label.name} already has that number.")
   }
 }
 
-fn new_revision(edit db: State, tx: Tx, rating: Rating, reason: state.Reason) -> Revision {
+fn new_revision(edit db: State, tx: Tx, rating: Rating, reason: Reason) -> Revision {
   db.last_serial += 1
   Revision { serial: db.last_serial, rating, reason, engineer_id: tx.user_id, at: tx.now }
 }

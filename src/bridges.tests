@@ -1,5 +1,6 @@
+import tasks
 import test_tabs { css }
-import server/scenarios { TestClient, anonymous }
+import server/scenarios { TestClient, anonymous, wait }
 import ../share/rating_entry { entry }
 import ./account { joined, signed_in }
 import ./main { play }
@@ -84,6 +85,118 @@ test "neither a hauler nor an admin can add a bridge" with scenarios, test_tabs 
       tab.visit("/bridges/new")
       expect tab.is_visible("Only an engineer can add a bridge.")
       expect add_bridge(person, "Mill") fails e and e.kind is :forbidden
+    }
+  })
+}
+
+// ## Changing a bridge
+
+pub fn set_limits(engineer: TestClient, id: Str, limits: RatingEntry, reason: Str = "Inspected") {
+  seen = RatingEntry(engineer.send(Server.bridges.one(id)).rating)
+  _ = engineer.send(Server.bridges.revise(id, Edit.of(seen, limits), reason))
+}
+
+test "a change of limits is recorded with its engineer, reason and figures"
+    with scenarios, test_tabs {
+  play(() => {
+    mill = add_bridge(an_engineer(), "Mill")
+    tab = an_engineer("raj").open_tab("/bridges/{mill}")
+    tab.click("Change limits")
+    tab.type("Reason, which haulers will see", "Cracked girder")
+    tab.click("Save the limits")
+    expect tab.is_visible("Those are already the bridge's limits.")
+    tab.type("Length of the bridge", "38 ft")
+    tab.type("Normal limit 2", "36000")
+    tab.type("Alone limit 2", "45000")
+    tab.type("Length 3", "39 ft")
+    tab.click("Save the limits")
+
+    expect tab.texts(css(".timeline strong")) == ["Cracked girder", "The bridge was added."]
+    expect tab.texts(css(".timeline small")).map(line => Text(line.cut(' ').0)) == ["raj", "eve"]
+    expect tab.texts(css(".timeline p")) == [
+      "Length: 40 ft → 38 ft",
+      "Within 5 ft: normal 40,000 → 36,000 lb, alone 48,000 → 45,000 lb",
+      "Within 39 ft: added, at 100,000 / 110,000 / 120,000 lb",
+      "Within 40 ft: removed, was 100,000 / 110,000 / 120,000 lb",
+    ]
+    expect tab.texts(css(".limits tbody td"))[4..8] == ["5 ft", "36,000", "44,000", "45,000"]
+  })
+}
+
+test "a cut of every limit is saved once, even if its reply is lost" with scenarios, test_tabs {
+  play(() => {
+    eve = an_engineer()
+    mill = add_bridge(eve, "Mill")
+    tab = eve.open_tab("/bridges/{mill}/limits")
+    tab.click("Cut all by 25%")
+    tab.type("Reason, which haulers will see", "Scour")
+    tab.set_network(:lost_reply(1))
+    tab.click("Save the limits")
+    wait(45s)
+    expect tab.texts(css(".limits tbody td"))[..4] == ["One axle", "16,500", "18,750", "21,000"]
+    expect eve.send(Server.bridges.history(mill)).size == 2
+  })
+}
+
+test "of two engineers who save at once, neither undoes the other unawares" with scenarios {
+  play(() => {
+    engineers = [an_engineer("eve"), an_engineer("raj")]
+    mill = add_bridge(engineers[0], "Mill")
+    replies = tasks.map_index(2, i => {
+      change = Edit.of(tandem_limits(40, 44, 48), tandem_limits(30 + i, 44, 48))
+      engineers[i].post_call(Server.bridges.revise(mill, change, "Inspected"))
+    })
+
+    expect replies.count(reply => reply.status() == 200) == 1
+    expect replies.count(reply => reply.contains("changed_elsewhere")) == 1
+    expect engineers[0].send(Server.bridges.history(mill)).size == 2
+  })
+}
+
+test "a form that's out of date keeps the cut that another engineer has made"
+    with scenarios, test_tabs {
+  play(() => {
+    eve = an_engineer()
+    mill = add_bridge(eve, "Mill")
+    tab = an_engineer("raj").open_tab("/bridges/{mill}/limits")
+    tab.type("Alone limit 2", "46000")
+    tab.type("Reason, which haulers will see", "Rust")
+    set_limits(eve, mill, tandem_limits(30, 44, 48))
+    wait(3s)
+    tab.click("Save the limits")
+    expect eve.send(Server.bridges.history(mill)).size == 2
+    tab.click("Save the limits")
+    expect RatingEntry(eve.send(Server.bridges.one(mill)).rating) == tandem_limits(30, 44, 46)
+  })
+}
+
+test "an engineer renames a bridge, but can't give it another's number" with scenarios, test_tabs {
+  play(() => {
+    eve = an_engineer()
+    _ = add_bridge(eve, "Gorge")
+    tab = eve.open_tab("/bridges/{add_bridge(eve, "Mill")}")
+    tab.click("Edit details")
+    tab.type("Structure number", "B-Gorge")
+    tab.click("Save")
+    expect tab.is_visible("Gorge already has that number.")
+    tab.type("Structure number", "B-Mill")
+    tab.type("Name", "Old Mill")
+    tab.click("Save")
+    expect tab.texts(css("h1")) == ["Old Mill"]
+  })
+}
+
+test "a hauler, an admin and a former engineer can't change a bridge" with scenarios, test_tabs {
+  play(() => {
+    ((eve, eve_id), admin) = (invited("eve", :engineer), signed_in("admin"))
+    mill = add_bridge(eve, "Mill")
+    admin.send(Server.people.set_role(eve_id, :hauler))
+    for person in [joined("ann"), admin, eve] {
+      tab = person.open_tab("/bridges/{mill}")
+      expect not tab.is_visible("Change limits") and not tab.is_visible("Edit details")
+      expect set_limits(person, mill, tandem_limits(90, 90, 90)) fails e and e.kind is :forbidden
+      renaming = Server.bridges.relabel(mill, Edit.of(label_for("Mill"), label_for("Mine")))
+      expect person.send(renaming) fails e and e.kind is :forbidden
     }
   })
 }

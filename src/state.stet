@@ -73,5 +73,20 @@ pub State is saved_state.Stored {
     by_engineer = bridges.all_changes(before.bridges, (_, _, _) => tx.role == Role.engineer.rank())
     kept_by_engineer = tx.keeps_rule("only an engineer can add or change a bridge", by_engineer)
     proved require kept_by_engineer
+
+    is_recorded =
+      bridges.all_changes(before.bridges, (_, was, now) => keeps_record(was, now, tx.user_id))
+    kept_record =
+      tx.keeps_rule("each change of limits stays on record, under its engineer", is_recorded)
+    proved require kept_record
   }
+}
+
+// Whether the bridge is still there with all its revisions, and any new one is this user's.
+fn keeps_record(was: Bridge?, now: Bridge?, user_id: Str) -> Bool {
+  bridge = now else return false
+  earlier = was?.revisions else []
+  earlier.size <= bridge.revisions.size
+    and bridge.revisions[..earlier.size] == earlier
+    and bridge.revisions[earlier.size..].all(revision => revision.engineer_id == user_id)
 }

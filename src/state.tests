@@ -2,9 +2,15 @@
 // would notice if a rule were weakened or removed.
 import ./bridges { label_for, tandem_limits }
 
+fn sample_state() -> State {
+  var sample = State { last_serial: 1 }
+  sample.bridges.insert("mill", mill_creek())
+  sample
+}
+
 // Returns whether the rules let `user_id` make this edit.
 fn is_allowed(user_id: Str, role: Int = 0, make_edit: fn(edit State)) -> Bool {
-  before = State {}
+  before = sample_state()
   var after = copy before, tx = saved_state.fake_tx(user_id, Moment.epoch(), role)
   make_edit(edit after)
   saved_state.run_rules(before, after, edit tx)
@@ -19,8 +25,20 @@ test "only an admin can set someone else's name" {
 
 test "only an engineer can add or change a bridge" {
   role = each(Role.hauler, Role.engineer, Role.admin)
-  is_added = is_allowed("eve", role.rank(), current => current.bridges.put("new", mill_creek()))
+  gorge = Bridge { ..mill_creek(), label: label_for("Gorge") }
+  is_added = is_allowed("eve", role.rank(), current => current.bridges.put("new", gorge))
   expect is_added == (role == :engineer)
+}
+
+test "each change of limits stays on record, under its engineer" {
+  rank = Role.engineer.rank()
+  added = Bridge { ..mill_creek(), revisions: [revision(1, 40), revision(2, 30)] }
+  expect is_allowed("eve", rank, current => current.bridges.put("mill", added))
+  expect not is_allowed("raj", rank, current => current.bridges.put("mill", added))
+
+  rewritten = Bridge { ..mill_creek(), revisions: [revision(1, 30)] }
+  expect not is_allowed("eve", rank, current => current.bridges.put("mill", rewritten))
+  expect not is_allowed("eve", rank, current => current.bridges.remove("mill"))
 }
 
 fn mill_creek() -> Bridge {

@@ -6,6 +6,7 @@ import ./layout { Plain }
 import ./account_screen
 import ./bridge_screen
 import ./bridges_screen
+import ./limits_screen
 import ./new_bridge_screen
 import ./permits_screen
 import ./people_screen

@@ -1,12 +1,21 @@
-// One bridge and its limits.
+// One bridge, with its limits and their history.
+import editing { Draft }
+import locale
+import widgets/dialog
 import ../../share/length { feet_and_inches }
-import ../../src/bridges
+import ../../src/account
+import ../../src/bridges { PastRevision, RatedBridge }
+import ./bridge_fields { LabelFields }
+import ./differences
 import ./layout { Shell }
 import ./limits_table { LimitsTable }
 
 view BridgeScreen(id: Text) at "/bridges/{id}" in Shell {
+  live me = await Server.account.me()
   live bridge = await Server.bridges.one(id)
+  live revisions = await Server.bridges.history(id)
   live label = @bridge.label
+  var is_relabeling = false
 
   <title>{@label.name}</title>
   <header>
@@ -14,9 +23,54 @@ view BridgeScreen(id: Text) at "/bridges/{id}" in Shell {
       <h1>{@label.name}</h1>
       <p>"{@label.number} · {@label.road} · {feet_and_inches(@bridge.rating.length)} long"</p>
     </hgroup>
+    if @me.allowed.has(:change_bridges) {
+      <button on.click={@is_relabeling = true}>"Edit details"</button>
+      <a class="button primary" href="/bridges/{id}/limits">"Change limits"</a>
+    }
   </header>
   <section>
     <h2>"Current limits"</h2>
     <LimitsTable rating={@bridge.rating}/>
   </section>
+  <History revisions={@revisions}/>
+  if @is_relabeling { <LabelDialog bridge={@bridge} on.close={@is_relabeling = false}/> }
+}
+
+view History(revisions: List<PastRevision>) {
+  <section>
+    <h2>"History"</h2>
+    <ol class="timeline">
+      for i, revision in revisions {
+        <li>
+          <strong>{revision.reason}</strong>
+          if revisions.get(i + 1) is some(earlier) {
+            for line in differences.between(earlier.rating, revision.rating) { <p>{line}</p> }
+          }
+          <small class="muted">"{revision.engineer} · {locale.date_time(revision.at)}"</small>
+        </li>
+      }
+    </ol>
+  </section>
+}
+
+view LabelDialog(bridge: RatedBridge, on.close) {
+  var draft = Draft.of(bridge.label)
+
+  <dialog.Dialog aria-label="Bridge details" on.close={on.close()}>
+    <form
+      edits={edit @draft}
+      key={bridge.id}
+      on.submit={
+        await Server.bridges.relabel(bridge.id, form)
+        on.close()
+      }
+    >
+      <h2>"Bridge details"</h2>
+      <LabelFields label={edit @draft}/>
+      <footer>
+        <button type="button" on.click={on.close()}>"Cancel"</button>
+        <button class="primary">"Save"</button>
+      </footer>
+    </form>
+  </dialog.Dialog>
 }

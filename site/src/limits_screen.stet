@@ -1,0 +1,69 @@
+// Where an engineer changes a bridge's limits.
+import editing { Draft }
+import router
+import widgets/toasts
+import ../../share/rating_entry { RatingEntry }
+import ../../src/account
+import ../../src/bridges { RatedBridge }
+import ./bridge_fields { RatingFields }
+import ./layout { Field, Refusal, Shell }
+
+view LimitsScreen(id: Text) at "/bridges/{id}/limits" in Shell {
+  live me = await Server.account.me()
+  live bridge = await Server.bridges.one(id)
+
+  <title>"Change the limits of {@bridge.label.name}"</title>
+  <hgroup>
+    <h1>"Change limits"</h1>
+    <p>"{@bridge.label.name} · {@bridge.label.number} · {@bridge.label.road}"</p>
+  </hgroup>
+  if @me.allowed.has(:change_bridges) {
+    <LimitsForm bridge={@bridge}/>
+  } else {
+    <Refusal>"Only an engineer can change a bridge's limits."</Refusal>
+  }
+}
+
+view LimitsForm(bridge: RatedBridge) {
+  var draft = Draft.of(RatingEntry(bridge.rating))
+
+  <form
+    class="long-form"
+    edits={edit @draft}
+    key={bridge.id}
+    on.submit={
+      await Server.bridges.revise(bridge.id, form)
+      toasts.show("The new limits are in force.", kind: :success)
+      router.push("/bridges/{bridge.id}")
+    }
+  >
+    <RatingFields entry={edit @draft}/>
+    <QuickCuts entry={edit @draft}/>
+    <Field label="Reason, which haulers will see" name="reason" required autocomplete="off"/>
+    <footer>
+      <button type="button" on.click={router.push("/bridges/{bridge.id}")}>"Cancel"</button>
+      <button class="primary">"Save the limits"</button>
+    </footer>
+  </form>
+}
+
+// These only fill in the fields, which the engineer still has to save.
+view QuickCuts(edit entry: Draft<RatingEntry>) {
+  live is_unreadable = @entry.value() is none
+
+  fn cut(percent: rating_entry.Percent) {
+    entered = @entry.value() else return
+    @entry.set(entered.cut_by(percent))
+  }
+
+  <div class="row">
+    for percent in [10, 25] {
+      <button type="button" class="small" disabled={@is_unreadable} on.click={cut(percent)}>
+        "Cut all by {percent}%"
+      </button>
+    }
+    <button type="button" class="small" disabled={@is_unreadable} on.click={cut(100)}>
+      "Cut all to zero"
+    </button>
+  </div>
+}
