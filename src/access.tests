@@ -2,6 +2,7 @@ import server/access_test { Customer }
 import server/scenarios { anonymous }
 import server/two_worlds
 import ./account { joined, signed_in }
+import ./applications { get_permit }
 import ./bridges { add_bridge }
 import ./main { play }
 import ./people { invited }
@@ -14,6 +15,7 @@ test "each route keeps users apart" with scenarios {
     :shared("/_calls/account/join"),
     :shared("/_calls/reset/*"),
     :shared("/_calls/bridges/*"),
+    :shared_input("/_calls/applications/apply", "route"),
   ])
 }
 
@@ -39,7 +41,7 @@ fn set_up_users(name: Str) -> Customer {
   expect signed_out.post("/_calls/sign_out", "").status() == 204
   ((engineer, _), (leaver, leaver_id)) =
     (invited("engineer-{name}", :engineer), invited("left-{name}", :engineer))
-  _ = add_bridge(engineer, name)
+  _ = get_permit(user, 40_000, [add_bridge(engineer, "Mill {name.size}")], load: name)
   Customer {
     people: [user],
     staff: [copy admin, copy engineer],  // They may see every user's data.

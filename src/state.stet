@@ -2,10 +2,13 @@
 // synced to a log on disk before the reply is sent.
 import unicode
 import server/members
+import server/private_rows { Private }
 import server/saved_state
 import server/store
 import ../share/bridge_label { BridgeLabel }
+import ../share/crossing { condition_for }
 import ../share/limits { Rating }
+import ../share/trip { Trip }
 import ./roles { Role }
 
 // A form shows the message that follows each `where`.
@@ -32,10 +35,29 @@ pub BridgeIndexes is store.Indexes<Text, Bridge> {
   }
 }
 
+// A permit saves no terms. They're worked out from the bridges whenever it's read (terms.stet), so
+// they can't go stale. The serials are those of the last revision before it was issued, and of the
+// last that its holder has confirmed reading.
+pub data Permit {
+  trip: Trip,
+  issued_at: Moment,
+  issued_serial: Int,
+  read_serial: Int,
+  is_surrendered: Bool = false,
+}
+
+pub data PermitIndexes { holder: store.Index<Text> }
+
+pub PermitIndexes is store.Indexes<Text, Private<Permit>> {
+  fn add_keys(edit self, _number: Text, stored: Private<Permit>) { @holder.add(stored.owner) }
+}
+
 pub type State {
   // By user id. Show these to others, and not email addresses.
   pub names: store.Table<Text, UserName> = store.Table(),
   pub bridges: store.Table<Text, Bridge, store.InMemory, BridgeIndexes> = store.Table(),  // by id
+  // By number.
+  pub permits: store.Table<Text, Private<Permit>, store.InMemory, PermitIndexes> = store.Table(),
   pub last_serial: Int = 0,
 }
 
@@ -62,7 +84,7 @@ pub State is saved_state.Stored {
   // nothing is saved. `stet prove` shows that no mutation breaks one that has a `proved require`.
   fn rules(before: State, after: State, edit tx: saved_state.Tx) {
     // A new table won't compile until it's listed here. Give it a rule, or write `name: _`.
-    State { names, bridges, last_serial: _ } = after
+    State { names, bridges, permits, last_serial: _ } = after
 
     only_own_name = names.all_changes(before.names, (member_id, _, _) => member_id == tx.user_id)
     tx.guard_rule(
@@ -79,6 +101,40 @@ pub State is saved_state.Stored {
     kept_record =
       tx.keeps_rule("each change of limits stays on record, under its engineer", is_recorded)
     proved require kept_record
+
+    by_holder = permits.all_changes(before.permits, (_, was, now) => {
+      may_change = if was is some(held) {
+        held.owner == tx.user_id
+      } else {
+        roles.with_rank(tx.role) == :hauler
+      }
+
+      may_change and now?.owner == tx.user_id
+    })
+
+    kept_by_holder =
+      tx.keeps_rule("only a hauler gets a permit, and only its holder changes it", by_holder)
+    proved require kept_by_holder
+
+    reader = private_rows.read_as(tx.user_id)
+    is_crossable = permits.all_changes(before.permits, (_, was, now) => {
+      was is not none or (now?.read(reader) is some(permit) and after.can_carry(permit.trip))
+    })
+
+    kept_crossable =
+      tx.keeps_rule("no permit is issued over a bridge that the truck can't cross", is_crossable)
+    proved require kept_crossable
+
+    is_as_issued = permits.all_changes(before.permits, (_, was, now) => {
+      was is none
+        or (was?.read(reader) is some(earlier)
+          and now?.read(reader) is some(later)
+          and later.follows(earlier))
+    })
+
+    kept_as_issued =
+      tx.keeps_rule("a permit stays as it was issued, and a surrender is final", is_as_issued)
+    proved require kept_as_issued
   }
 }
 
@@ -89,4 +145,18 @@ fn keeps_record(was: Bridge?, now: Bridge?, user_id: Str) -> Bool {
   earlier.size <= bridge.revisions.size
     and bridge.revisions[..earlier.size] == earlier
     and bridge.revisions[earlier.size..].all(revision => revision.engineer_id == user_id)
+}
+
+fn State.can_carry(self, trip: Trip) -> Bool {
+  trip.route.all(id => {
+    @bridges.get(id) is some(bridge)
+      and condition_for(trip.truck, bridge.latest().rating) != :barred
+  })
+}
+
+fn Permit.follows(self, earlier: Permit) -> Bool {
+  @trip == earlier.trip
+    and @issued_at == earlier.issued_at
+    and @issued_serial == earlier.issued_serial
+    and (@is_surrendered or not earlier.is_surrendered)
 }

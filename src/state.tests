@@ -1,10 +1,13 @@
 // These tests break each rule in `State.rules` on purpose. The mutations never do, so nothing else
 // would notice if a rule were weakened or removed.
+import ./applications { application, march }
 import ./bridges { label_for, tandem_limits }
 
 fn sample_state() -> State {
   var sample = State { last_serial: 1 }
   sample.bridges.insert("mill", mill_creek())
+  sample.permits.insert("held", Private("ann", permit()))
+  sample.permits.insert("surrendered", Private("ann", Permit { ..permit(), is_surrendered: true }))
   sample
 }
 
@@ -49,4 +52,43 @@ fn mill_creek() -> Bridge {
 fn revision(serial: Int, tandem: Int) -> Revision {
   rating = tandem_limits(tandem, tandem, tandem).to_rating()
   Revision { serial, rating, reason: "Inspected", engineer_id: "eve", at: Moment.epoch() }
+}
+
+// A permit over Mill Creek, which allows a tandem 40,000 lb.
+fn permit(tandem: Int = 40_000, route: [Text] = ["mill"]) -> Permit {
+  trip = application(tandem, route).to_trip(march(1))
+  Permit { trip, issued_at: Moment.epoch(), issued_serial: 1, read_serial: 1 }
+}
+
+fn may_save(user_id: Str, role: Role, number: Str, owner: Str, saved: Permit) -> Bool {
+  is_allowed(user_id, role.rank(), current => current.permits.put(number, Private(owner, saved)))
+}
+
+test "only a hauler gets a permit, and only its holder changes it" {
+  expect may_save("ann", :hauler, "new", "ann", permit())
+  expect not may_save("bo", :hauler, "new", "ann", permit())
+  expect not may_save("eve", each(Role.engineer, Role.admin), "new", "eve", permit())
+
+  surrendered = Permit { ..permit(), is_surrendered: true }
+  expect may_save("ann", :hauler, "held", "ann", surrendered)
+  expect not may_save("ann", :hauler, "held", "bo", surrendered)
+  expect not may_save(
+    "bo",
+    each(Role.hauler, Role.engineer),
+    "held",
+    each("ann", "bo"),
+    surrendered,
+  )
+}
+
+test "no permit is issued over a bridge that the truck can't cross" {
+  expect not may_save("ann", :hauler, "new", "ann", permit(40_001))
+  expect not may_save("ann", :hauler, "new", "ann", permit(route: ["mill", "missing"]))
+}
+
+test "a permit stays as it was issued, and a surrender is final" {
+  expect not may_save("ann", :hauler, "held", "ann", permit(39_000))
+  expect not may_save("ann", :hauler, "held", "ann", Permit { ..permit(), issued_serial: 2 })
+  expect not may_save("ann", :hauler, "surrendered", "ann", permit())
+  expect not is_allowed("ann", current => current.permits.remove("held"))
 }

@@ -16,7 +16,12 @@ pub view LabelFields(edit label: Draft<BridgeLabel>) {
 
 pub view RatingFields(edit entry: Draft<RatingEntry>) {
   <div class="short-form">
-    <Field label="Length of the bridge" value={edit @entry.length} placeholder="Such as 80 ft" required/>
+    <Field
+      label="Length of the bridge"
+      value={edit @entry.length}
+      placeholder="Such as 80 ft"
+      required
+    />
   </div>
   <div class="entry-rows limit-rows">
     <div class="entry-headings" aria-hidden="true">
@@ -38,7 +43,9 @@ pub view RatingFields(edit entry: Draft<RatingEntry>) {
     >
       <Icon name={icons.plus}/>"Add a limit"
     </button>
-    <small class="muted">"A length of 0 limits each single axle. The longest has to cover the bridge."</small>
+    <small class="muted">
+      "A length of 0 limits each single axle. The longest has to cover the bridge."
+    </small>
   </div>
 }
 

@@ -33,7 +33,9 @@ view BridgeScreen(id: Text) at "/bridges/{id}" in Shell {
     <LimitsTable rating={@bridge.rating}/>
   </section>
   <History revisions={@revisions}/>
-  if @is_relabeling { <LabelDialog bridge={@bridge} on.close={@is_relabeling = false}/> }
+  if @is_relabeling {
+    <LabelDialog bridge={@bridge} on.close={@is_relabeling = false}/>
+  }
 }
 
 view History(revisions: List<PastRevision>) {

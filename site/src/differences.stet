@@ -17,7 +17,9 @@ pub fn between(before: Rating, after: Rating) -> List<Text> {
 
   for was in before.limits {
     is_kept = after.limits.any(limit => limit.within == was.within)
-    if not is_kept { lines.push("{heading(was)}: removed, was {all_weights(was)}") }
+    if not is_kept {
+      lines.push("{heading(was)}: removed, was {all_weights(was)}")
+    }
   }
 
   lines

@@ -1,0 +1,78 @@
+// What a permit is for, and the application in which a hauler enters that.
+import calls
+import time { Date }
+import ./length { Length }
+import ./truck { AxleWeight, Spacing, Truck, max_axles }
+
+pub const max_bridges = 200
+
+pub type Load = Text
+  where not it.is_blank() and it.char_count() <= 80, "Describe the load, in up to 80 characters."
+
+// `route` has the bridges' ids, in the order that they're crossed. Both days are included.
+pub data Trip { load: Load, truck: Truck, route: List<Text>, first_day: Date, last_day: Date }
+  where 1 <= route.size <= max_bridges and first_day <= last_day
+
+// An axle behind the front one, with its distance from the one ahead of it.
+pub data AxleEntry { key id: Int, spacing: Length, weight: AxleWeight }
+
+pub data TruckEntry { front_weight: AxleWeight, others: List<AxleEntry> }
+
+pub data Application {
+  load: Load,
+  truck: TruckEntry,
+  route: List<Text>,
+  first_day: Date,
+  last_day: Date,
+}
+
+pub fn TruckEntry.new(truck: Truck) -> TruckEntry {
+  others = List.filled_by(truck.spacings.size, i => {
+    AxleEntry { id: i, spacing: Length { inches: truck.spacings[i] }, weight: truck.weights[i + 1] }
+  })
+
+  TruckEntry { front_weight: truck.weights[0], others }
+}
+
+// Fails with what to correct.
+pub fn TruckEntry.to_truck(self) -> Truck {
+  if not (1 <= @others.size < max_axles) {
+    fail calls.invalid("A truck has from 2 to {max_axles} axles.")
+  }
+
+  var weights: List<AxleWeight> = [@front_weight], spacings = List<Spacing>()
+  for i, axle in @others {
+    spacing = Spacing.of(axle.spacing.inches)
+      else fail calls.invalid("Axle {i + 2} has to be from 1 in to 300 ft behind axle {i + 1}.")
+    spacings.push(spacing)
+    weights.push(axle.weight)
+  }
+
+  Truck { weights, spacings }
+}
+
+// Fails with what to correct. It doesn't look at the bridges.
+pub fn Application.to_trip(self, today: Date) -> Trip {
+  if @route.is_empty() { fail calls.invalid("Add the bridges that you'll cross.") }
+  if @route.size > max_bridges {
+    fail calls.invalid("A route can have up to {max_bridges} bridges.")
+  }
+
+  if Set.of(@route).size < @route.size { fail calls.invalid("List each bridge just once.") }
+  if @first_day < today { fail calls.invalid("The first day has already passed.") }
+  if @last_day < @first_day {
+    fail calls.invalid("The last day can't be before the first.")
+  }
+
+  if @last_day.day_number() > today.day_number() + 365 {
+    fail calls.invalid("The last day has to be within 365 days of today.")
+  }
+
+  Trip {
+    load: @load,
+    truck: @truck.to_truck(),
+    route: @route,
+    first_day: @first_day,
+    last_day: @last_day,
+  }
+}

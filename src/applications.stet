@@ -1,0 +1,74 @@
+// Issuing a permit, which happens at once if the truck can cross every bridge on its route.
+import calls
+import time { Date }
+import server/backend { After, Now, ServerZone, Tx, User }
+import server/private_rows { Private }
+import ../share/crossing { condition_for }
+import ../share/trip { Application, Trip }
+import ./access
+import ./bridges
+import ./state { Permit, State }
+
+// Returns the permit's number. A transaction can't draw at random, so Issue's `save` is the
+// transaction.
+export mutation apply(
+  user: User,
+  now: Now,
+  zone: ServerZone,
+  application: Application,
+) -> After<Issue, Text> {
+  access.check(user, :apply)
+  After(Issue { number: random_number(), trip: application.to_trip(today(now, zone)) })
+}
+
+// Permits go by the state's date, wherever the hauler is.
+export query state_date(_user: User, now: Now, zone: ServerZone) -> Date { today(now, zone) }
+
+pub fn today(now: Moment, zone: ServerZone) -> Date { zone.to_local(now).date }
+
+data Issue { number: Text, trip: Trip }
+
+Issue is backend.Change {
+  fn save(self, user: User, edit db: State, edit tx: Tx) -> Text {
+    access.check(user, :apply)  // Their role may have changed meanwhile.
+    check_route(db, @trip)
+    if db.permits.has(@number) {
+      fail calls.invalid("No permit was issued. Please apply again.")
+    }
+
+    permit = Permit {
+      trip: @trip,
+      issued_at: tx.now,
+      issued_serial: db.last_serial,
+      read_serial: db.last_serial,
+    }
+
+    db.permits.insert(@number, Private(tx.user_id, permit))
+    @number
+  }
+}
+
+fn check_route(db: State, trip: Trip) {
+  for id in trip.route {
+    bridge = bridges.find(db, id)
+    if condition_for(trip.truck, bridge.latest().rating) == :barred {
+      fail calls.invalid(
+        "This truck can't cross {bridge.label.name}, even alone. Change the load or the route."
+      )
+    }
+  }
+}
+
+// This leaves out the characters that are easily taken for others.
+const alphabet = "23456789ABCDEFGHJKMNPQRSTVWXYZ"
+
+// A number such as 7K3M-9QD2. If they counted up, a hauler could count other people's permits.
+fn random_number() -> Text {
+  var number = ""
+  for i in 0..8 {
+    if i == 4 { number.push('-') }
+    number.push(alphabet[Random.below(alphabet.size)])
+  }
+
+  number
+}
