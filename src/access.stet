@@ -2,7 +2,9 @@
 // themselves.
 import calls
 import server/backend { User }
+import server/private_rows { Private }
 import ./roles { Role }
+import ./state { Permit, State }
 
 pub type Action = change_bridges | apply | see_all_permits | manage_people
 
@@ -24,4 +26,38 @@ table refusal(action: Action) -> Str {
   :apply           => "Only a hauler can apply for a permit."
   :see_all_permits => "Only engineers and admins can see other people's permits."
   :manage_people   => "Only an admin can manage people."
+}
+
+// ## Permits
+
+// This is the only way for a query or a mutation to look inside a permit, as main.stet claims.
+pub fn look_inside(user: User, stored: Private<Permit>) -> read Permit? {
+  from stored
+
+  claim (result is not none)
+    == (stored.owner == user.id
+      or user.role == Role.engineer.rank()
+      or user.role == Role.admin.rank())
+
+  if stored.owner != user.id and not may(user, :see_all_permits) { return none }
+  stored.read(private_rows.read_as(stored.owner))
+}
+
+// Someone else's permit gets the same answer as one that doesn't exist.
+const no_such_permit = "There's no such permit, or it isn't yours."
+
+// Returns its holder's id too.
+pub fn permit(db: State, user: User, number: Str) -> (Text, Permit) {
+  stored = db.permits.get(number) else fail calls.not_found(no_such_permit)
+  found = look_inside(user, stored) else fail calls.not_found(no_such_permit)
+  (stored.owner, found)
+}
+
+pub fn own_permit(db: State, user: User, number: Str) -> Permit {
+  (holder_id, found) = permit(db, user, number)
+  if holder_id != user.id {
+    fail calls.forbidden("Only the permit's holder can do that.")
+  }
+
+  found
 }

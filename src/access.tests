@@ -2,8 +2,8 @@ import server/access_test { Customer }
 import server/scenarios { anonymous }
 import server/two_worlds
 import ./account { joined, signed_in }
-import ./applications { get_permit }
-import ./bridges { add_bridge }
+import ./applications { application, get_permit }
+import ./bridges { add_bridge, an_engineer }
 import ./main { play }
 import ./people { invited }
 
@@ -34,6 +34,17 @@ test "only an admin can tell what someone's email address is" with scenarios {
   })
 }
 
+test "a hauler can't tell whether anyone else has a permit" with scenarios {
+  set_time_limit(5m)
+  two_worlds.run(play, worlds => {
+    (ann, bo, mill) = (joined("ann"), joined("bo"), add_bridge(an_engineer(), "Mill"))
+    _ = get_permit(bo, 41_000, [mill])
+    _ = worlds.secretly(owner: ann, outsiders: [bo, anonymous()], () => {
+      ann.post_call(Server.applications.apply(application(40_000, [mill], "Reactor vessel")))
+    })
+  })
+}
+
 // This is called for each of two users, on one server. If the test can't make an export work, it
 // prints a line to add here, and a release waits for that.
 fn set_up_users(name: Str) -> Customer {
@@ -41,7 +52,8 @@ fn set_up_users(name: Str) -> Customer {
   expect signed_out.post("/_calls/sign_out", "").status() == 204
   ((engineer, _), (leaver, leaver_id)) =
     (invited("engineer-{name}", :engineer), invited("left-{name}", :engineer))
-  _ = get_permit(user, 40_000, [add_bridge(engineer, "Mill {name.size}")], load: name)
+  route = [add_bridge(engineer, "Mill {name.size}"), add_bridge(leaver, "Gorge {name.size}")]
+  _ = get_permit(user, 40_000, route, load: name)
   Customer {
     people: [user],
     staff: [copy admin, copy engineer],  // They may see every user's data.

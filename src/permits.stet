@@ -1,0 +1,41 @@
+// Permits that have been issued. access.stet says who may see each one.
+import server/backend { Now, ServerZone, User }
+import server/private_rows { Private }
+import ../share/trip { Trip }
+import ./access
+import ./account
+import ./applications { today }
+import ./state { State }
+import ./terms
+
+pub type Crossing = terms.Crossing
+pub type Status = terms.Status
+
+pub data PermitSheet {
+  number: Text,
+  holder: Text,
+  is_own: Bool,
+  trip: Trip,
+  issued_at: Moment,
+  status: Status,
+  crossings: List<Crossing>,
+}
+
+export query one(user: User, now: Now, zone: ServerZone, db: State, number: Text) -> PermitSheet {
+  (holder_id, permit) = access.permit(db, user, number)
+  crossings = terms.crossings(db, permit)
+  PermitSheet {
+    number,
+    holder: account.name_of(db, holder_id),
+    is_own: holder_id == user.id,
+    trip: permit.trip,
+    issued_at: permit.issued_at,
+    status: terms.status(permit, crossings, today(now, zone)),
+    crossings,
+  }
+}
+
+export mutation surrender(user: User, edit db: State, number: Text) {
+  permit = access.own_permit(db, user, number)
+  db.permits.put(number, Private(user.id, state.Permit { ..permit, is_surrendered: true }))
+}

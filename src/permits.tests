@@ -1,0 +1,94 @@
+import tasks
+import server/scenarios { TestClient, anonymous, kill, start, wait }
+import ../share/limits { Condition }
+import ./account { joined, signed_in }
+import ./applications { application, get_permit }
+import ./bridges { add_bridge, an_engineer, set_limits, tandem_limits }
+import ./main { play, play_in_zone }
+
+with scenarios
+
+fn standing(person: TestClient, number: Str) -> (Status, List<Condition>) {
+  sheet = person.send(Server.permits.one(number))
+  (sheet.status, sheet.crossings.map(it => it.condition))
+}
+
+test "a permit follows its bridges' limits down and up, and through a restart" {
+  play(() => {
+    (ann, eve) = (joined("ann"), an_engineer())
+    (gorge, mill) = (add_bridge(eve, "Gorge"), add_bridge(eve, "Mill"))
+    (number, elsewhere) = (get_permit(ann, 40_000, [gorge, mill]), get_permit(ann, 40_000, [gorge]))
+    expect standing(ann, number) == (:valid, [:normal, :normal])
+
+    set_limits(eve, mill, tandem_limits(30, 35, 40))
+    expect standing(ann, number) == (:tightened, [:normal, :alone])
+    set_limits(eve, mill, tandem_limits(30, 35, 39))
+    kill()
+    start([])
+    expect standing(ann, number) == (:suspended, [:normal, :barred])
+    expect standing(ann, elsewhere) == (:valid, [:normal])
+
+    set_limits(eve, mill, tandem_limits(40, 44, 48))
+    expect standing(ann, number) == (:valid, [:normal, :normal])
+  })
+}
+
+test "terms count as stricter only if they've been milder since the permit was issued" {
+  play(() => {
+    (ann, eve) = (joined("ann"), an_engineer())
+    mill = add_bridge(eve, "Mill")
+    set_limits(eve, mill, tandem_limits(30, 44, 48))
+    number = get_permit(ann, 40_000, [mill])
+    expect standing(ann, number) == (:valid, [:slow])
+    set_limits(eve, mill, tandem_limits(40, 44, 48))
+    set_limits(eve, mill, tandem_limits(30, 44, 48))
+    expect standing(ann, number) == (:tightened, [:slow])
+  })
+}
+
+test "an application that races a cut is refused or suspended, and never valid" {
+  play(() => {
+    (ann, eve) = (joined("ann"), an_engineer())
+    mill = add_bridge(eve, "Mill")
+    outcomes = simulate(only: [], () => tasks.map_index(3, i => {
+      if i != 1 {
+        return get_permit(ann, 40_000, [mill]) catch e { e.message }
+      }
+
+      set_limits(eve, mill, tandem_limits(10, 10, 10))
+      Text("")
+    }))
+
+    for outcome in [outcomes[0], outcomes[2]] {
+      expect outcome.contains("can't cross Mill") or standing(ann, outcome).0 == :suspended
+    }
+  })
+}
+
+test "a permit lasts until midnight on its last day, in the state's time zone" {
+  play_in_zone("CST6", () => {
+    number = get_permit(joined("ann"), 40_000, [add_bridge(an_engineer(), "Mill")])
+    wait(4 * 24h + 20h)  // It's now 11 p.m. on March 5 there, and March 6 in UTC.
+    expect standing(signed_in("ann"), number).0 == :valid
+    wait(1h)
+    expect standing(signed_in("ann"), number).0 == :expired
+  })
+}
+
+test "staff can read a permit but not surrender it, and another hauler can do neither" {
+  play(() => {
+    (ann, bo, eve) = (joined("ann"), joined("bo"), an_engineer())
+    number = get_permit(ann, 40_000, [add_bridge(eve, "Mill")])
+    (reading, surrendering) = (Server.permits.one(number), Server.permits.surrender(number))
+    expect anonymous().send(reading) fails e and e.kind is :signed_out
+    expect bo.send(reading) fails e and e.kind is :not_found
+    expect bo.send(surrendering) fails e and e.kind is :not_found
+    for staff in [eve, signed_in("admin")] {
+      expect staff.send(reading).holder == "ann"
+      expect staff.send(surrendering) fails e and e.kind is :forbidden
+    }
+
+    ann.send(surrendering)
+    expect standing(ann, number).0 == :surrendered
+  })
+}

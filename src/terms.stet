@@ -1,0 +1,100 @@
+// Works out a permit's terms from the bridges as they are now.
+import time { Date }
+import ../share/bridge_label { BridgeLabel }
+import ../share/crossing { condition_for }
+import ../share/crossing_rules { is_lowered, lowering_never_loosens }
+import ../share/limits { Condition, Rating }
+import ./state { Bridge, Permit, State }
+
+pub table Status | title: Str {
+  suspended      | "Suspended"
+  tightened      | "Stricter terms"
+  valid          | "Valid"
+  expired        | "Expired"
+  surrendered    | "Surrendered"
+}
+
+// `mildest_ever` is the mildest condition that this crossing has had since the permit was issued.
+pub data Crossing {
+  key bridge_id: Text,
+  label: BridgeLabel,
+  rating: Rating,
+  condition: Condition,
+  mildest_ever: Condition,
+}
+
+pub fn crossings(db: State, permit: Permit) -> List<Crossing> {
+  claim are_current(result, db, permit)
+
+  permit.trip.route.map(id => crossing_of(permit, id, on_route(db, id)))
+}
+
+fn on_route(db: State, id: Str) -> Bridge {
+  db.bridges.get(id) else panic("a route has only real bridges, and none is ever removed")
+}
+
+fn crossing_of(permit: Permit, bridge_id: Str, bridge: Bridge) -> Crossing {
+  rating = bridge.latest().rating
+  condition = condition_for(permit.trip.truck, rating)
+  since_issue =
+    revisions_since_issue(bridge, permit).map(it => condition_for(permit.trip.truck, it.rating))
+  mildest_ever = since_issue.min_by(it => Int(it)) else condition
+  Crossing { bridge_id, label: bridge.label, rating, condition, mildest_ever }
+}
+
+// Starts with the one that the permit was issued under.
+fn revisions_since_issue(bridge: Bridge, permit: Permit) -> [state.Revision] {
+  from bridge
+
+  first = bridge.revisions.find_last_where(it => it.serial <= permit.issued_serial)
+    else panic("a bridge has limits before it's on any route")
+  bridge.revisions[first..]
+}
+
+pub fn is_open(permit: Permit, today: Date) -> Bool {
+  not permit.is_surrendered and today <= permit.trip.last_day
+}
+
+pub fn status(permit: Permit, terms: [Crossing], today: Date) -> Status {
+  spec is_current = not permit.is_surrendered and today <= permit.trip.last_day
+  spec is_blocked = any it in terms { it.condition == :barred }
+  claim (result == :suspended) == (is_current and is_blocked)
+
+  // The harm: a driver is never told that they may go when they may not, or the other way round.
+  claim (result is :valid | :tightened) == (is_current and not is_blocked)
+
+  if permit.is_surrendered { return :surrendered }
+  if not is_open(permit, today) { return :expired }
+  if terms.any(it => it.condition == :barred) { return :suspended }
+  if terms.any(it => it.condition.is_stricter_than(it.mildest_ever)) { :tightened } else { :valid }
+}
+
+spec fn current_rating(db: State, id: Str) -> Rating? {
+  db.bridges.row(id)?.revisions.last()?.rating
+}
+
+// There's a crossing for each bridge on the route, judged by that bridge's newest limits.
+spec fn are_current(terms: [Crossing], db: State, permit: Permit) -> Bool {
+  terms.size == permit.trip.route.size and every i, id in permit.trip.route {
+    terms[i].bridge_id == id
+      and current_rating(db, id) == some(terms[i].rating)
+      and terms[i].condition == condition_for(permit.trip.truck, terms[i].rating)
+  }
+}
+
+// A crossing whose bridge is lowered or left alone gets no milder. So one that's barred stays
+// barred, and its permit stays suspended.
+pub proof fn lowering_never_loosens_a_permit(
+  permit: Permit,
+  before: State,
+  old_terms: [Crossing],
+  after: State,
+  new_terms: [Crossing],
+  i: Size,
+) {
+  require are_current(old_terms, before, permit) and are_current(new_terms, after, permit)
+  require i < old_terms.size and is_lowered(old_terms[i].rating, new_terms[i].rating)
+  claim not old_terms[i].condition.is_stricter_than(new_terms[i].condition)
+
+  lowering_never_loosens(permit.trip.truck, old_terms[i].rating, new_terms[i].rating)
+}
