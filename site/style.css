@@ -26,3 +26,33 @@ fieldset[name=code] { display: contents }
 .timeline > li { position: relative; display: grid; gap: .125rem; margin: 0 0 0 .375rem; padding: 0 0 1.25rem 1.25rem; border-inline-start: 2px solid var(--border); overflow-wrap: anywhere }
 .timeline > li:last-child { border-color: transparent; padding-bottom: 0 }
 .timeline > li::before { content: ""; position: absolute; inset: .3rem auto auto calc(-.375rem - 1px); width: .75rem; height: .75rem; border-radius: 50%; background: var(--condition, var(--muted-foreground)); box-shadow: 0 0 0 .3rem var(--background) }
+
+/* Conditions take the colors of road signs, in light and dark alike. */
+.is-normal { --condition: #1a7544; --on-condition: white }
+.is-slow { --condition: #fbcb2e; --on-condition: #241c00 }
+.is-alone { --condition: #f98a34; --on-condition: #2a1200 }
+.is-barred { --condition: #c5262c; --on-condition: white }
+.sign { display: inline-flex; align-items: center; gap: .375rem; padding: .25rem .625rem; border-radius: .3rem; background: var(--condition); color: var(--on-condition); font-size: .8125rem; font-weight: 700; white-space: nowrap; print-color-adjust: exact }
+
+/* A permit */
+h1 { overflow-wrap: anywhere }
+h1 .badge { vertical-align: middle; letter-spacing: 0 }
+.trip, .evidence { display: flex; flex-wrap: wrap; gap: 1rem 2rem; align-items: center }
+.trip > *, .evidence > * { flex: 1 1 17rem }
+.trip > .truck, .evidence > .truck { flex: 3 1 30rem }
+.trip dl { display: grid; grid-template-columns: 1fr 1fr; gap: 1.25rem 1rem; margin: 0 }
+.trip dl > div { display: block }
+.trip dt { color: var(--muted-foreground); font-size: .8125rem }
+.trip dd { margin: 0; font-size: 1.2rem; font-weight: 650 }
+.crossings { list-style: none; padding: 0; display: grid; gap: .625rem; counter-reset: crossing }
+.crossing { display: grid; gap: .75rem; margin: 0; padding: .75rem 1rem; border: 1px solid var(--border); border-inline-start: .3rem solid var(--condition); border-radius: var(--radius); background: var(--card); break-inside: avoid }
+.crossing > header { display: flex; flex-wrap: wrap; align-items: center; gap: .5rem .875rem }
+.crossing > header::before { counter-increment: crossing; content: counter(crossing); color: var(--muted-foreground); font-size: 1.125rem; font-weight: 650 }
+.crossing > header > div { flex: 1 1 14rem }
+.crossing h3 a { color: inherit; text-decoration: none }
+.crossing h3 a:hover { text-decoration: underline }
+.crossing h4 { margin-bottom: .375rem; color: var(--muted-foreground); font-size: .8125rem; font-weight: 500 }
+.instruction { font-weight: 600 }
+.overloads { list-style: none; margin: 0; padding: 0; display: grid; gap: .5rem }
+.overloads li { display: grid; margin: 0 }
+.overloads small { color: var(--muted-foreground) }

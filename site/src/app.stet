@@ -8,6 +8,7 @@ import ./bridge_screen
 import ./bridges_screen
 import ./limits_screen
 import ./new_bridge_screen
+import ./permit_screen
 import ./permits_screen
 import ./people_screen
 import ./reset_screens

@@ -1,0 +1,28 @@
+// A condition or a status, in words and in color.
+import icons { Icon }
+import ../../share/limits { Condition }
+import ../../src/permits { Status }
+import ./wording
+
+pub view ConditionBadge(condition: Condition) {
+  <span class="sign is-{condition.name}">
+    match condition {
+      :normal => <Icon name={icons.check}/>
+      :slow => <Icon name={icons.gauge}/>
+      :alone => <Icon name={icons.traffic_cone}/>
+      :barred => <Icon name={icons.ban}/>
+    }
+    {wording.title(condition)}
+  </span>
+}
+
+pub view StatusBadge(status: Status) {
+  <span
+    class="badge permit-status"
+    class.success={status == :valid}
+    class.warning={status == :tightened}
+    class.danger={status == :suspended}
+  >
+    {status.title}
+  </span>
+}

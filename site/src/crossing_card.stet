@@ -1,0 +1,51 @@
+// How a truck has to cross one bridge, and the axles that are responsible.
+import ../../share/bridge_label { BridgeLabel }
+import ../../share/limits { Condition, Rating }
+import ../../share/margins { Overload }
+import ../../share/truck { Truck }
+import ../../src/permits { Crossing }
+import ./badges { ConditionBadge }
+import ./truck_drawing { TruckDrawing }
+import ./wording
+
+pub view CrossingCard(truck: Truck, crossing: Crossing) {
+  live overloads = margins.overloads(truck, crossing.rating)
+
+  <li class="crossing is-{crossing.condition.name}">
+    <header>
+      <div>
+        <h3><a href="/bridges/{crossing.bridge_id}">{crossing.label.name}</a></h3>
+        <small class="muted">"{crossing.label.number} · {crossing.label.road}"</small>
+      </div>
+      if crossing.condition.is_stricter_than(crossing.mildest_ever) {
+        <small class="was muted">"Was: " <s>{wording.title(crossing.mildest_ever)}</s></small>
+      }
+      <ConditionBadge condition={crossing.condition}/>
+    </header>
+    if crossing.condition != :normal {
+      <p class="instruction">{wording.instruction(crossing.condition)}</p>
+      <div class="evidence">
+        <TruckDrawing truck={truck} marked={@overloads.map(it => it.run)}/>
+        <div>
+          <h4>"Axles responsible"</h4>
+          <Overloads overloads={@overloads} most={3}/>
+        </div>
+      </div>
+    }
+  </li>
+}
+
+// Lists the worst few, since overlapping runs can come to hundreds.
+pub view Overloads(overloads: List<Overload>, most: Size) {
+  <ul class="overloads">
+    for i, overload in overloads[..min(most, overloads.size)] key i {
+      <li>
+        <strong>"{wording.axles(overload.run)}: {wording.pounds(overload.excess())} over"</strong>
+        <small>{wording.explanation(overload)}</small>
+      </li>
+    }
+    if overloads.size > most {
+      <li><small>"And {(overloads.size - most).with_noun("more run", "more runs")}."</small></li>
+    }
+  </ul>
+}

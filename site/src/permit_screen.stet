@@ -1,0 +1,73 @@
+// One permit, as it stands under the current limits.
+import icons { Icon }
+import locale
+import widgets/dialog
+import ../../share/length { feet_and_inches }
+import ../../share/trip { Trip }
+import ../../src/permits { PermitSheet }
+import ./badges { StatusBadge }
+import ./crossing_card { CrossingCard }
+import ./layout { Shell }
+import ./truck_drawing { TruckDrawing }
+import ./wording
+
+view PermitScreen(number: Text) at "/permits/{number}" in Shell {
+  live sheet = await Server.permits.one(number)
+
+  <title>"Permit {number}"</title>
+  <header>
+    <hgroup>
+      <h1>"{@sheet.trip.load} " <StatusBadge status={@sheet.status}/></h1>
+      <p>"Permit {number} · {@sheet.holder} · issued {locale.date_time(@sheet.issued_at)}"</p>
+    </hgroup>
+    if @sheet.is_own and @sheet.status is not (:expired | :surrendered) {
+      <button class="ghost" on.click={await surrender(number)}>"Surrender"</button>
+    }
+  </header>
+  <StatusAlert sheet={@sheet}/>
+  <TripSummary trip={@sheet.trip}/>
+  <section>
+    <h2>"How to cross each bridge"</h2>
+    <ol class="crossings">
+      for crossing in @sheet.crossings { <CrossingCard truck={@sheet.trip.truck} crossing={crossing}/> }
+    </ol>
+  </section>
+}
+
+fn surrender(number: Text) {
+  detail = "You won't be able to travel on it again."
+  if await dialog.confirm("Surrender permit {number}?", detail: detail, accept: "Surrender it", is_destructive: true) {
+    await Server.permits.surrender(number)
+  }
+}
+
+view StatusAlert(sheet: PermitSheet) {
+  live barred = sheet.crossings.filter(it => it.condition == :barred).map(it => it.label.name)
+  live stricter = sheet.crossings.filter(it => it.condition.is_stricter_than(it.mildest_ever)).map(it => it.label.name)
+
+  match sheet.status {
+    :valid => {}
+    :suspended => <p class="alert danger" role="alert">
+      "Do not travel. This permit is suspended, because the truck can no longer cross {@barred.join(" or ")}."
+    </p>
+    :tightened => <p class="alert warning" role="alert">
+      "This permit is still valid, but its terms are now stricter at {@stricter.join(" and ")}."
+    </p>
+    :expired => <p class="alert">"This permit has expired, and allows no travel."</p>
+    :surrendered => <p class="alert">"This permit was surrendered, and allows no travel."</p>
+  }
+}
+
+view TripSummary(trip: Trip) {
+  live whole = trip.truck.whole()
+
+  <div class="card trip">
+    <dl>
+      <div><dt>"Gross weight"</dt><dd>{wording.pounds(@whole.weight)}</dd></div>
+      <div><dt>"First to last axle"</dt><dd>{feet_and_inches(@whole.span)}</dd></div>
+      <div><dt>"First day"</dt><dd>{locale.date(trip.first_day)}</dd></div>
+      <div><dt>"Last day"</dt><dd>{locale.date(trip.last_day)}</dd></div>
+    </dl>
+    <TruckDrawing truck={trip.truck}/>
+  </div>
+}

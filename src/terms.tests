@@ -1,0 +1,74 @@
+// These read a permit's terms back from its page. Each figure was worked out by hand from `semi`,
+// whose axles weigh 12, 15, 15, 21 and 21 thousand pounds here.
+import test_tabs { css }
+import server/scenarios { becomes_true }
+import ../share/rating_entry { entry }
+import ./account { joined }
+import ./applications { get_permit }
+import ./bridges { add_bridge, an_engineer, set_limits, tandem_limits }
+import ./main { play }
+
+with scenarios, test_tabs
+
+test "a permit shows its truck, and how to cross each bridge in order" {
+  play(() => {
+    (ann, eve) = (joined("ann"), an_engineer())
+    (gorge, mill, weir) =
+      (add_bridge(eve, "Gorge"), add_bridge(eve, "Mill"), add_bridge(eve, "Weir"))
+    set_limits(eve, gorge, tandem_limits(42, 44, 48))
+    set_limits(eve, weir, tandem_limits(30, 41, 42))
+    tab = ann.open_tab("/permits/{get_permit(ann, 42_000, [weir, gorge, mill])}")
+
+    expect tab.texts(css("h1")) == ["Excavator Valid"] and tab.count(css(".alert, .was")) == 0
+    expect tab.texts(css(".trip dd")) == ["84,000 lb", "53 ft 10 in", "Mar 1, 2027", "Mar 5, 2027"]
+    expect tab.texts(css(".trip .axle-weight"))
+      == ["12,000", "15,000", "15,000", "21,000", "21,000"]
+    expect tab.texts(css(".trip .spacing")) == ["15 ft", "4 ft 4 in", "30 ft", "4 ft 6 in"]
+    expect tab.texts(css(".crossing h3")) == ["Weir", "Gorge", "Mill"]
+    expect tab.texts(css(".crossing .sign")) == ["Cross alone", "Cross normally", "Cross slowly"]
+    expect tab.texts(css(".overloads strong"))
+      == ["Axles 4–5: 1,000 lb over", "Axles 4–5: 2,000 lb over"]
+    expect tab.texts(css(".overloads small")) == [
+      "42,000 lb in 4 ft 6 in. Crossing slowly allows 41,000 lb within 5 ft.",
+      "42,000 lb in 4 ft 6 in. Crossing normally allows 40,000 lb within 5 ft.",
+    ]
+  })
+}
+
+test "an open permit shows stricter terms and then a suspension, with the axles responsible" {
+  play(() => {
+    (ann, eve) = (joined("ann"), an_engineer())
+    mill = add_bridge(eve, "Mill")
+    tab = ann.open_tab("/permits/{get_permit(ann, 42_000, [mill])}")
+
+    set_limits(eve, mill, tandem_limits(20, 41, 48))
+    expect becomes_true(5s, () => tab.texts(css(".permit-status")) == ["Stricter terms"])
+    expect tab.is_visible("This permit is still valid, but its terms are now stricter at Mill.")
+    expect tab.texts(css(".was")) == ["Was: Cross slowly"]
+    expect tab.texts(css(".marked .axle-number")) == ["4", "5"]
+
+    set_limits(eve, mill, entry(40, [(0, 20, 20, 20), (5, 40, 40, 40), (40, 60, 60, 60)]))
+    expect becomes_true(5s, () => tab.texts(css(".permit-status")) == ["Suspended"])
+    expect tab.has_text(css(".alert.danger"), "the truck can no longer cross Mill.")
+    expect tab.texts(css(".marked .axle-number")) == ["2", "3", "4", "5"]
+    expect tab.texts(css(".overloads strong"))
+      == ["Axles 2–5: 12,000 lb over", "Axles 4–5: 2,000 lb over", "Axle 4: 1,000 lb over"]
+    expect tab.texts(css(".overloads small"))[2..]
+      == ["21,000 lb. Crossing alone allows 20,000 lb on one axle.", "And 1 more run."]
+  })
+}
+
+test "only its holder is offered Surrender, and another hauler sees nothing" {
+  play(() => {
+    (ann, eve) = (joined("ann"), an_engineer())
+    address = "/permits/{get_permit(ann, 42_000, [add_bridge(eve, "Mill")])}"
+    expect joined("bo").open_tab(address).is_visible("There's no such permit, or it isn't yours.")
+    expect not eve.open_tab(address).is_visible("Surrender")
+
+    tab = ann.open_tab(address)
+    tab.click("Surrender")
+    tab.click("Surrender it")
+    expect tab.is_visible("This permit was surrendered, and allows no travel.")
+    expect not tab.is_visible("Surrender")
+  })
+}
