@@ -56,3 +56,18 @@ h1 .badge { vertical-align: middle; letter-spacing: 0 }
 .overloads { list-style: none; margin: 0; padding: 0; display: grid; gap: .5rem }
 .overloads li { display: grid; margin: 0 }
 .overloads small { color: var(--muted-foreground) }
+
+/* A form, with what it would do beside it */
+.workbench { display: grid; gap: 2rem 2.5rem; grid-template-columns: minmax(0, 1fr); align-items: start }
+.workbench > aside > .empty { border: 1px dashed var(--border); border-radius: var(--radius) }
+.workbench figure { margin: 0 }
+.workbench figcaption { margin-top: .5rem; color: var(--foreground); font-weight: 600; text-align: center }
+@media (min-width: 60rem) {
+  .workbench { grid-template-columns: var(--form-width, 24rem) minmax(0, 1fr) }
+  .workbench > aside { position: sticky; top: 5rem }
+}
+.axle-rows { --entry-columns: 2rem minmax(0, 1fr) minmax(0, 1.2fr) 2.25rem }
+.wheel { display: grid; place-items: center; width: 1.75rem; height: 1.75rem; margin-top: .25rem; border-radius: 50%; background: light-dark(#273244, #414d63); color: white; font-size: .8125rem; font-weight: 700 }
+.front { padding: .5rem .75rem; font-size: .8125rem; text-align: end }
+.route:not(:has(li)) { display: none }
+.stop { flex: 1 }

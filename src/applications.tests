@@ -1,10 +1,12 @@
-import server/scenarios { TestClient, anonymous }
+import test_tabs { BrowserTab, css }
+import server/scenarios { TestClient, anonymous, becomes_true, wait }
 import ../share/length { Length }
 import ../share/trip { TruckEntry }
 import ../share/truck { Truck }
 import ./account { joined, signed_in }
-import ./bridges { add_bridge, an_engineer }
+import ./bridges { add_bridge, an_engineer, set_limits, tandem_limits }
 import ./main { play }
+import ./permits
 
 // Scenes start on March 1.
 pub fn march(day: Int) -> Date { Date.of(2027, 3, day) else panic("March has no such day") }
@@ -86,5 +88,78 @@ test "only a hauler can apply" with scenarios {
     }
 
     expect anonymous().send(Server.applications.apply(entered)) fails e and e.kind is :signed_out
+  })
+}
+
+// ## Through the page
+
+fn pick(tab: BrowserTab, bridge: Str) {
+  tab.type("Add a bridge", bridge)
+  tab.press_in("Add a bridge", "enter")
+}
+
+// Enters axles of 12,000, 21,000 and 21,000 lb.
+fn enter_dump_truck(tab: BrowserTab) {
+  tab.type("Load", "Gravel")
+  for axle in ["5", "4", "3"] { tab.click("Remove axle {axle}") }
+  tab.type("Weight of axle 1", "12000")
+  tab.type("Weight of axle 2", "21,000")
+  tab.type("Spacing of axle 2", "15 ft")
+  tab.click("Add an axle")
+  tab.type("Spacing of axle 3", "4'6")
+}
+
+test "a hauler sees their terms as they type, and gets those terms" with scenarios, test_tabs {
+  play(() => {
+    eve = an_engineer()
+    _ = add_bridge(eve, "Mill")
+    set_limits(eve, add_bridge(eve, "Weir"), tandem_limits(30, 35, 41))
+    tab = joined("ann").open_tab("/permits/new")
+    enter_dump_truck(tab)
+    expect tab.is_visible("54,000 lb on 3 axles, over 19 ft 6 in")
+    pick(tab, "mill")
+    expect tab.is_visible("This route is allowed, with conditions.")
+    pick(tab, "mill")  // It's no longer offered, and Enter mustn't send the form.
+    pick(tab, "sr b-weir")
+    expect tab.texts(css(".crossing .sign")) == ["Cross slowly", "Do not cross"]
+    expect tab.has_text(css("aside"), "This route isn't allowed.")
+    tab.click("Get the permit")
+    expect tab.has_text(css("form"), "This truck can't cross Weir, even alone.")
+
+    tab.type("Spacing of axle 3", "61 in")
+    expect tab.is_visible("Every bridge can be crossed normally.")
+    tab.click("Remove Mill")
+    tab.click("Get the permit")
+    expect tab.texts(css("h1")) == ["Gravel Valid"] and tab.texts(css(".crossing h3")) == ["Weir"]
+    expect tab.texts(css(".trip dd")) == ["54,000 lb", "20 ft 1 in", "Mar 1, 2027", "Mar 7, 2027"]
+  })
+}
+
+test "an unsent application survives a reload, and follows the limits" with scenarios, test_tabs {
+  play(() => {
+    eve = an_engineer()
+    mill = add_bridge(eve, "Mill")
+    tab = joined("ann").open_tab("/permits/new")
+    enter_dump_truck(tab)
+    pick(tab, "mill")
+    wait(5s)
+    tab.reload()
+    expect tab.value("Load") == "Gravel" and tab.texts(css(".crossing .sign")) == ["Cross slowly"]
+    set_limits(eve, mill, tandem_limits(30, 35, 42))
+    expect becomes_true(5s, () => tab.texts(css(".crossing .sign")) == ["Cross alone"])
+  })
+}
+
+test "a hauler can start from a permit, but only from their own" with scenarios, test_tabs {
+  play(() => {
+    ann = joined("ann")
+    number = get_permit(ann, 42_001, [add_bridge(an_engineer(), "Mill")])
+    tab = ann.open_tab("/permits/{number}")
+    tab.click("Use again")
+    tab.click("Get the permit")
+    second = Text(tab.address().strip_prefix("/permits/") else never)
+    expect second != number
+    expect ann.send(Server.permits.one(second)).trip.truck == semi(42_001)
+    expect joined("bo").send(Server.permits.trip_of(number)) fails e and e.kind is :not_found
   })
 }

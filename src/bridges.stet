@@ -1,11 +1,13 @@
 // The state's bridges. Everyone who is signed in may read them, and engineers change them.
 import calls { Edit }
 import fields
+import text_search
 import unicode
 import server/backend { Tx, User }
 import ../share/bridge_label { BridgeLabel }
 import ../share/limits { Rating }
 import ../share/rating_entry { RatingEntry }
+import ../share/trip { max_bridges }
 import ./access
 import ./account
 import ./state { Bridge, Reason, Revision, State }
@@ -33,6 +35,27 @@ export query list(_user: User, db: State) -> List<BridgeRow> {
 }
 
 export query one(_user: User, db: State, id: Text) -> RatedBridge { rated(db, id) }
+
+export query on_route(_user: User, db: State, route: List<Text>) -> List<RatedBridge> {
+  if route.size > max_bridges { fail calls.invalid("A route can have up to {max_bridges} bridges.") }
+  route.map(id => rated(db, id))
+}
+
+const max_suggestions = 20
+
+// Suggests bridges that have every word that was typed, and aren't on the route yet.
+export query search(_user: User, db: State, typed: Text, route: List<Text>) -> List<RatedBridge> {
+  (words, chosen) = (typed.first_bytes(200).words().list(), Set.of(route))
+  var found = List<RatedBridge>()
+  for row in db.bridges.all() {
+    BridgeLabel { number, name, road } = row.value().label
+    is_match = words.all(word => text_search.contains("{name} {number} {road}", word))
+    if is_match and not chosen.has(row.key()) { found.push(rated(db, row.key())) }
+    if found.size == max_suggestions { break }
+  }
+
+  found
+}
 
 // Gives the newest first.
 export query history(_user: User, db: State, id: Text) -> List<PastRevision> {

@@ -35,6 +35,11 @@ export query one(user: User, now: Now, zone: ServerZone, db: State, number: Text
   }
 }
 
+// For an application that starts from an earlier permit, if it names one.
+export query trip_of(user: User, db: State, number: Text?) -> Trip? {
+  access.permit(db, user, try number).1.trip
+}
+
 export mutation surrender(user: User, edit db: State, number: Text) {
   permit = access.own_permit(db, user, number)
   db.permits.put(number, Private(user.id, state.Permit { ..permit, is_surrendered: true }))

@@ -4,6 +4,7 @@ import calls { CallError }
 import site
 import ./layout { Plain }
 import ./account_screen
+import ./apply_screen
 import ./bridge_screen
 import ./bridges_screen
 import ./limits_screen

@@ -23,6 +23,8 @@ view PermitScreen(number: Text) at "/permits/{number}" in Shell {
     if @sheet.is_own and @sheet.status is not (:expired | :surrendered) {
       <button class="ghost" on.click={await surrender(number)}>"Surrender"</button>
     }
+    if @sheet.is_own { <a class="button" href="/permits/new?like={number}"><Icon name={icons.repeat}/>"Use again"</a> }
+    <button on.click={Window.print()}><Icon name={icons.printer}/>"Print"</button>
   </header>
   <StatusAlert sheet={@sheet}/>
   <TripSummary trip={@sheet.trip}/>
