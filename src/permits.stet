@@ -8,6 +8,7 @@ import ./applications { today }
 import ./state { State }
 import ./terms
 
+pub type Change = terms.Change
 pub type Crossing = terms.Crossing
 pub type Status = terms.Status
 
@@ -19,6 +20,7 @@ pub data PermitSheet {
   issued_at: Moment,
   status: Status,
   crossings: List<Crossing>,
+  changes: List<Change>,
 }
 
 export query one(user: User, now: Now, zone: ServerZone, db: State, number: Text) -> PermitSheet {
@@ -32,6 +34,7 @@ export query one(user: User, now: Now, zone: ServerZone, db: State, number: Text
     issued_at: permit.issued_at,
     status: terms.status(permit, crossings, today(now, zone)),
     crossings,
+    changes: terms.changes(db, permit, today(now, zone)),
   }
 }
 
@@ -43,4 +46,11 @@ export query trip_of(user: User, db: State, number: Text?) -> Trip? {
 export mutation surrender(user: User, edit db: State, number: Text) {
   permit = access.own_permit(db, user, number)
   db.permits.put(number, Private(user.id, state.Permit { ..permit, is_surrendered: true }))
+}
+
+// `serial` is that of the newest change that the holder was shown, so a later one stays unread.
+export mutation confirm_reading(user: User, edit db: State, number: Text, serial: Int) {
+  var permit = access.own_permit(db, user, number)
+  permit.read_serial = max(permit.read_serial, min(serial, db.last_serial))
+  db.permits.put(number, Private(user.id, permit))
 }

@@ -92,3 +92,20 @@ test "staff can read a permit but not surrender it, and another hauler can do ne
     expect standing(ann, number).0 == :surrendered
   })
 }
+
+test "only its holder confirms reading a permit's changes, and only those that they've seen" {
+  play(() => {
+    (ann, eve) = (joined("ann"), an_engineer())
+    mill = add_bridge(eve, "Mill")
+    number = get_permit(ann, 40_000, [mill])
+    ann.send(Server.permits.confirm_reading(number, Int.max_value()))
+    set_limits(eve, mill, tandem_limits(30, 44, 48))
+    seen = ann.send(Server.permits.one(number)).changes[0].serial
+    set_limits(eve, mill, tandem_limits(30, 30, 30))
+
+    expect eve.send(Server.permits.confirm_reading(number, seen)) fails e and e.kind is :forbidden
+    ann.send(Server.permits.confirm_reading(number, seen))
+    ann.send(Server.permits.confirm_reading(number, 0))  // as from an older tab
+    expect ann.send(Server.permits.one(number)).changes.map(it => it.is_unread) == [true, false]
+  })
+}

@@ -4,7 +4,7 @@ import ../share/bridge_label { BridgeLabel }
 import ../share/crossing { condition_for }
 import ../share/crossing_rules { is_lowered, lowering_never_loosens }
 import ../share/limits { Condition, Rating }
-import ./state { Bridge, Permit, State }
+import ./state { Bridge, Permit, Revision, State }
 
 pub table Status | title: Str {
   suspended      | "Suspended"
@@ -21,6 +21,17 @@ pub data Crossing {
   rating: Rating,
   condition: Condition,
   mildest_ever: Condition,
+}
+
+// A revision of a bridge that altered how this permit's truck has to cross it.
+pub data Change {
+  key serial: Int,
+  bridge: Text,
+  was: Condition,
+  now: Condition,
+  reason: Text,
+  at: Moment,
+  is_unread: Bool,
 }
 
 pub fn crossings(db: State, permit: Permit) -> List<Crossing> {
@@ -42,8 +53,28 @@ fn crossing_of(permit: Permit, bridge_id: Str, bridge: Bridge) -> Crossing {
   Crossing { bridge_id, label: bridge.label, rating, condition, mildest_ever }
 }
 
+// Gives the newest first. Once a permit has ended, there's nothing that its holder needs to read.
+pub fn changes(db: State, permit: Permit, today: Date) -> List<Change> {
+  var found = List<Change>()
+  for id in permit.trip.route {
+    bridge = on_route(db, id)
+    revisions = revisions_since_issue(bridge, permit)
+    for i in 1..revisions.size {
+      Revision { serial, rating, reason, at, .. } = revisions[i]
+      was = condition_for(permit.trip.truck, revisions[i - 1].rating)
+      now = condition_for(permit.trip.truck, rating)
+      is_unread = serial > permit.read_serial and is_open(permit, today)
+      if was != now {
+        found.push(Change { serial, bridge: bridge.label.name, was, now, reason, at, is_unread })
+      }
+    }
+  }
+
+  found.sorted_by(change => change.serial).reversed()
+}
+
 // Starts with the one that the permit was issued under.
-fn revisions_since_issue(bridge: Bridge, permit: Permit) -> [state.Revision] {
+fn revisions_since_issue(bridge: Bridge, permit: Permit) -> [Revision] {
   from bridge
 
   first = bridge.revisions.find_last_where(it => it.serial <= permit.issued_serial)

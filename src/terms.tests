@@ -72,3 +72,28 @@ test "only its holder is offered Surrender, and another hauler sees nothing" {
     expect not tab.is_visible("Surrender")
   })
 }
+
+test "a permit lists the changes that affected it, and an engineer sees when they're read" {
+  play(() => {
+    (ann, eve) = (joined("ann"), an_engineer())
+    (gorge, mill) = (add_bridge(eve, "Gorge"), add_bridge(eve, "Mill"))
+    set_limits(eve, gorge, tandem_limits(42, 44, 48), "Before the permit")
+    address = "/permits/{get_permit(ann, 42_000, [gorge, mill])}"
+    set_limits(eve, gorge, tandem_limits(10, 10, 10), "Barge strike")
+    set_limits(eve, mill, tandem_limits(39, 43, 47), "Too slight to matter")
+    set_limits(eve, mill, tandem_limits(39, 41, 47), "Rust")
+    set_limits(eve, gorge, tandem_limits(40, 44, 48), "Shored up")
+
+    (tab, office) = (ann.open_tab(address), eve.open_tab(address))
+    expect tab.texts(css(".unread strong")) == [
+      "Gorge: Do not cross → Cross slowly",
+      "Mill: Cross slowly → Cross alone",
+      "Gorge: Cross normally → Do not cross",
+    ]
+    expect office.is_visible("ann hasn't confirmed reading this.")
+    expect not office.is_visible("I've read this")
+    tab.click("I've read this")
+    expect tab.texts(css(".earlier p")) == ["Shored up", "Rust", "Barge strike"]
+    expect becomes_true(5s, () => office.count(css(".unread")) == 0)
+  })
+}

@@ -8,6 +8,7 @@ import ../../src/permits { PermitSheet }
 import ./badges { StatusBadge }
 import ./crossing_card { CrossingCard }
 import ./layout { Shell }
+import ./permit_changes { EarlierChanges, UnreadChanges }
 import ./truck_drawing { TruckDrawing }
 import ./wording
 
@@ -27,6 +28,7 @@ view PermitScreen(number: Text) at "/permits/{number}" in Shell {
     <button on.click={Window.print()}><Icon name={icons.printer}/>"Print"</button>
   </header>
   <StatusAlert sheet={@sheet}/>
+  <UnreadChanges sheet={@sheet}/>
   <TripSummary trip={@sheet.trip}/>
   <section>
     <h2>"How to cross each bridge"</h2>
@@ -34,6 +36,7 @@ view PermitScreen(number: Text) at "/permits/{number}" in Shell {
       for crossing in @sheet.crossings { <CrossingCard truck={@sheet.trip.truck} crossing={crossing}/> }
     </ol>
   </section>
+  <EarlierChanges sheet={@sheet}/>
 }
 
 fn surrender(number: Text) {
