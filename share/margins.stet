@@ -28,7 +28,9 @@ fn overload(run: Run, rating: Rating, condition: Condition) -> Overload? {
 
 // Of the limits that a span fits within, returns the one that allows the least.
 pub fn tightest_limit(span: Int, rating: Rating, condition: Condition) -> Limit? {
-  rating.limits.filter(limit => span <= limit.within).min_by(limit => weight_allowed(limit, condition))
+  rating.limits
+    .filter(limit => span <= limit.within)
+    .min_by(limit => weight_allowed(limit, condition))
 }
 
 pub fn weight_allowed(limit: Limit, condition: Condition) -> Int {

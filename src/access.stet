@@ -46,18 +46,33 @@ pub fn look_inside(user: User, stored: Private<Permit>) -> read Permit? {
 // Someone else's permit gets the same answer as one that doesn't exist.
 const no_such_permit = "There's no such permit, or it isn't yours."
 
-// Returns its holder's id too.
-pub fn permit(db: State, user: User, number: Str) -> (Text, Permit) {
-  stored = db.permits.get(number) else fail calls.not_found(no_such_permit)
-  found = look_inside(user, stored) else fail calls.not_found(no_such_permit)
-  (stored.owner, found)
+pub data HeldPermit { number: Text, holder_id: Text, permit: Permit }
+
+fn find(db: State, user: User, number: Str) -> HeldPermit? {
+  stored = try db.permits.get(number)
+  HeldPermit { number, holder_id: stored.owner, permit: try look_inside(user, stored) }
+}
+
+pub fn permit(db: State, user: User, number: Str) -> HeldPermit {
+  find(db, user, number) else fail calls.not_found(no_such_permit)
 }
 
 pub fn own_permit(db: State, user: User, number: Str) -> Permit {
-  (holder_id, found) = permit(db, user, number)
-  if holder_id != user.id {
+  held = permit(db, user, number)
+  if held.holder_id != user.id {
     fail calls.forbidden("Only the permit's holder can do that.")
   }
 
-  found
+  held.permit
+}
+
+// Returns all that the user may see.
+pub fn permits(db: State, user: User) -> List<HeldPermit> {
+  numbers = if may(user, :see_all_permits) {
+    db.permits.all().keys()
+  } else {
+    db.permits.all_with_key(it => it.holder, user.id).keys()
+  }
+
+  numbers.filter_map(number => find(db, user, number))
 }

@@ -37,7 +37,10 @@ export query list(_user: User, db: State) -> List<BridgeRow> {
 export query one(_user: User, db: State, id: Text) -> RatedBridge { rated(db, id) }
 
 export query on_route(_user: User, db: State, route: List<Text>) -> List<RatedBridge> {
-  if route.size > max_bridges { fail calls.invalid("A route can have up to {max_bridges} bridges.") }
+  if route.size > max_bridges {
+    fail calls.invalid("A route can have up to {max_bridges} bridges.")
+  }
+
   route.map(id => rated(db, id))
 }
 

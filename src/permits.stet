@@ -24,7 +24,7 @@ pub data PermitSheet {
 }
 
 export query one(user: User, now: Now, zone: ServerZone, db: State, number: Text) -> PermitSheet {
-  (holder_id, permit) = access.permit(db, user, number)
+  access.HeldPermit { holder_id, permit, .. } = access.permit(db, user, number)
   crossings = terms.crossings(db, permit)
   PermitSheet {
     number,
@@ -40,7 +40,7 @@ export query one(user: User, now: Now, zone: ServerZone, db: State, number: Text
 
 // For an application that starts from an earlier permit, if it names one.
 export query trip_of(user: User, db: State, number: Text?) -> Trip? {
-  access.permit(db, user, try number).1.trip
+  access.permit(db, user, try number).permit.trip
 }
 
 export mutation surrender(user: User, edit db: State, number: Text) {

@@ -6,6 +6,7 @@ import ./account_mail
 import ./applications
 import ./bridges
 import ./people
+import ./permit_list
 import ./permits
 import ./reset
 import ./state { database }
@@ -23,6 +24,7 @@ pub fn add(edit router: backend.Router) {
   applications.add_routes(edit router)
   bridges.add_routes(edit router)
   people.add_routes(edit router)
+  permit_list.add_routes(edit router)
   permits.add_routes(edit router)
   reset.add_routes(edit router)
   backend.add_sign_out(edit router, database)

@@ -6,6 +6,7 @@ import ../share/crossing_rules { is_lowered, lowering_never_loosens }
 import ../share/limits { Condition, Rating }
 import ./state { Bridge, Permit, Revision, State }
 
+// From the most urgent to the least, which is how the list is sorted.
 pub table Status | title: Str {
   suspended      | "Suspended"
   tightened      | "Stricter terms"

@@ -69,7 +69,9 @@ view ApplicationForm(name: Text, today: Date, earlier: Trip?) {
       <h2>"Axles, front to back"</h2>
       <AxleFields entry={edit @draft.truck}/>
       <h2>"Bridges on the route"</h2>
-      if @route.size == @ids.size { <RouteFields route={@route} on.change={set_route(value)}/> }
+      if @route.size == @ids.size {
+        <RouteFields route={@route} on.change={set_route(value)}/>
+      }
       <drafts.Autosave name="application {name}"/>
       <button class="primary">"Get the permit"</button>
     </form>
@@ -77,7 +79,9 @@ view ApplicationForm(name: Text, today: Date, earlier: Trip?) {
       if entered_truck(@draft.truck.value()) is some(entered) {
         <RouteCheck truck={entered} route={@route}/>
       } else {
-        <p class="empty">"Give every axle a weight and a spacing, and your truck will be checked here."</p>
+        <p class="empty">
+          "Give every axle a weight and a spacing, and your truck will be checked here."
+        </p>
       }
     </aside>
   </div>
@@ -96,4 +100,6 @@ fn fill_in(edit draft: Draft<Application>, today: Date, earlier: Trip?) {
 }
 
 // Sending the form says what's wrong with one that isn't a truck yet.
-fn entered_truck(entry: TruckEntry?) -> Truck? { (try entry).to_truck() catch _ { return none } }
+fn entered_truck(entry: TruckEntry?) -> Truck? {
+  (try entry).to_truck() catch _ { return none }
+}

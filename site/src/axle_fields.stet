@@ -22,12 +22,22 @@ pub view AxleFields(edit entry: Draft<TruckEntry>) {
     <div>
       <span class="wheel">"1"</span>
       <div>
-        <input aria-label="Weight of axle 1" inputmode="numeric" value={edit @entry.front_weight} required/>
+        <input
+          aria-label="Weight of axle 1"
+          inputmode="numeric"
+          value={edit @entry.front_weight}
+          required
+        />
       </div>
       <span class="front muted">"Steering axle"</span>
     </div>
     for i, _axle in @entry.others {
-      <AxleRow number={i + 2} axle={edit @entry.others[i]} can_remove={@entry.others.size > 1} on.remove={_ = @entry.others.remove(i)}/>
+      <AxleRow
+        number={i + 2}
+        axle={edit @entry.others[i]}
+        can_remove={@entry.others.size > 1}
+        on.remove={_ = @entry.others.remove(i)}
+      />
     }
   </div>
   <div class="row">
@@ -42,10 +52,21 @@ view AxleRow(number: Int, edit axle: Draft<AxleEntry>, can_remove: Bool, on.remo
   <div>
     <span class="wheel">"{number}"</span>
     <div>
-      <input aria-label="Weight of axle {number}" inputmode="numeric" value={edit @axle.weight} required/>
+      <input
+        aria-label="Weight of axle {number}"
+        inputmode="numeric"
+        value={edit @axle.weight}
+        required
+      />
     </div>
     <div><input aria-label="Spacing of axle {number}" value={edit @axle.spacing} required/></div>
-    <button type="button" class="ghost icon" aria-label="Remove axle {number}" disabled={not can_remove} on.click={on.remove()}>
+    <button
+      type="button"
+      class="ghost icon"
+      aria-label="Remove axle {number}"
+      disabled={not can_remove}
+      on.click={on.remove()}
+    >
       <Icon name={icons.x}/>
     </button>
   </div>

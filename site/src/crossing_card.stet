@@ -1,5 +1,4 @@
 // How a truck has to cross one bridge, and the axles that are responsible.
-import ../../share/bridge_label { BridgeLabel }
 import ../../share/limits { Condition, Rating }
 import ../../share/margins { Overload }
 import ../../share/truck { Truck }

@@ -44,7 +44,9 @@ view Timeline(changes: List<Change>) {
   <ol class="timeline">
     for change in changes {
       <li class="is-{change.now.name}">
-        <strong>"{change.bridge}: {wording.title(change.was)} → {wording.title(change.now)}"</strong>
+        <strong>
+          "{change.bridge}: {wording.title(change.was)} → {wording.title(change.now)}"
+        </strong>
         <p>{change.reason}</p>
         <small class="muted">{locale.date_time(change.at)}</small>
       </li>

@@ -24,7 +24,9 @@ view PermitScreen(number: Text) at "/permits/{number}" in Shell {
     if @sheet.is_own and @sheet.status is not (:expired | :surrendered) {
       <button class="ghost" on.click={await surrender(number)}>"Surrender"</button>
     }
-    if @sheet.is_own { <a class="button" href="/permits/new?like={number}"><Icon name={icons.repeat}/>"Use again"</a> }
+    if @sheet.is_own {
+      <a class="button" href="/permits/new?like={number}"><Icon name={icons.repeat}/>"Use again"</a>
+    }
     <button on.click={Window.print()}><Icon name={icons.printer}/>"Print"</button>
   </header>
   <StatusAlert sheet={@sheet}/>
@@ -33,7 +35,9 @@ view PermitScreen(number: Text) at "/permits/{number}" in Shell {
   <section>
     <h2>"How to cross each bridge"</h2>
     <ol class="crossings">
-      for crossing in @sheet.crossings { <CrossingCard truck={@sheet.trip.truck} crossing={crossing}/> }
+      for crossing in @sheet.crossings {
+        <CrossingCard truck={@sheet.trip.truck} crossing={crossing}/>
+      }
     </ol>
   </section>
   <EarlierChanges sheet={@sheet}/>
@@ -41,14 +45,21 @@ view PermitScreen(number: Text) at "/permits/{number}" in Shell {
 
 fn surrender(number: Text) {
   detail = "You won't be able to travel on it again."
-  if await dialog.confirm("Surrender permit {number}?", detail: detail, accept: "Surrender it", is_destructive: true) {
+  if await dialog.confirm(
+    "Surrender permit {number}?",
+    detail: detail,
+    accept: "Surrender it",
+    is_destructive: true,
+  ) {
     await Server.permits.surrender(number)
   }
 }
 
 view StatusAlert(sheet: PermitSheet) {
   live barred = sheet.crossings.filter(it => it.condition == :barred).map(it => it.label.name)
-  live stricter = sheet.crossings.filter(it => it.condition.is_stricter_than(it.mildest_ever)).map(it => it.label.name)
+  live stricter = sheet.crossings
+    .filter(it => it.condition.is_stricter_than(it.mildest_ever))
+    .map(it => it.label.name)
 
   match sheet.status {
     :valid => {}

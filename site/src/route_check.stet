@@ -23,7 +23,9 @@ pub view RouteCheck(truck: Truck, route: List<RatedBridge>) {
   } else {
     match strictest(@crossings.map(it => it.condition)) {
       :normal => <p class="alert success" role="status">"Every bridge can be crossed normally."</p>
-      :slow | :alone => <p class="alert warning" role="status">"This route is allowed, with conditions."</p>
+      :slow | :alone => <p class="alert warning" role="status">
+        "This route is allowed, with conditions."
+      </p>
       :barred => <p class="alert danger" role="status">
         "This route isn't allowed. Lighten or spread the marked axles, or go another way."
       </p>

@@ -1,7 +1,7 @@
 // Where a hauler picks the bridges that they'll cross, and puts them in order.
 import icons { Icon }
-import widgets/combobox { Combobox }
 import extra/sortable { Sortable }
+import widgets/combobox { Combobox }
 import ../../src/bridges { RatedBridge }
 
 pub view RouteFields(route: List<RatedBridge>, on.change: List<RatedBridge>) {
@@ -19,10 +19,24 @@ pub view RouteFields(route: List<RatedBridge>, on.change: List<RatedBridge>) {
     on.change(moved)
   }
 
-  <Sortable items={route} id={it => it.id} name={it => it.label.name} label="Your route" class="route" on.move={reorder(value)}>
+  <Sortable
+    items={route}
+    id={it => it.id}
+    name={it => it.label.name}
+    label="Your route"
+    class="route"
+    on.move={reorder(value)}
+  >
     view row(bridge) {
-      <span class="stop">"{bridge.label.name} " <small class="muted">{bridge.label.road}</small></span>
-      <button type="button" class="ghost icon small" aria-label="Remove {bridge.label.name}" on.click={on.change(route.filter(it => it.id != bridge.id))}>
+      <span class="stop">
+        "{bridge.label.name} " <small class="muted">{bridge.label.road}</small>
+      </span>
+      <button
+        type="button"
+        class="ghost icon small"
+        aria-label="Remove {bridge.label.name}"
+        on.click={on.change(route.filter(it => it.id != bridge.id))}
+      >
         <Icon name={icons.x}/>
       </button>
     }

@@ -1,5 +1,5 @@
-// A truck from the side, with each axle's number, weight and spacing. It isn't to scale, since close
-// axles need room for their figures.
+// A truck from the side, with each axle's number, weight and spacing. It isn't to scale, since
+// close axles need room for their figures.
 import ../../share/length { feet_and_inches }
 import ../../share/truck { Run, Truck }
 

@@ -28,7 +28,11 @@ pub fn pounds(weight: Int) -> Text { "{weight.with_commas()} lb" }
 
 // People count axles from 1.
 pub fn axles(run: Run) -> Text {
-  if run.first == run.last { "Axle {run.first + 1}" } else { "Axles {run.first + 1}–{run.last + 1}" }
+  if run.first == run.last {
+    "Axle {run.first + 1}"
+  } else {
+    "Axles {run.first + 1}–{run.last + 1}"
+  }
 }
 
 pub fn explanation(overload: Overload) -> Text {

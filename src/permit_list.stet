@@ -1,0 +1,93 @@
+// The list of permits, a page at a time: a hauler's own, or everyone's for the state's staff.
+import fields
+import text_search
+import time { Date }
+import extra/data_table { Query, ServerPage }
+import server/backend { Now, ServerZone, User }
+import ../share/crossing { strictest }
+import ../share/limits { Condition }
+import ./access { HeldPermit }
+import ./account
+import ./applications { today }
+import ./state { State }
+import ./terms { Status }
+
+pub data PermitRow {
+  number: Text,
+  load: Text,
+  holder: Text,
+  weight: Int,
+  first_day: Date,
+  last_day: Date,
+  status: Status,
+  strictest: Condition?,  // It's none once the permit has ended.
+  has_unread: Bool,
+}
+
+pub PermitRow is fields.Fields
+
+// The counts are of all the permits that the user may see, whatever they've searched for.
+pub data PermitList {
+  page: ServerPage<PermitRow>,
+  valid: Int,
+  tightened: Int,
+  suspended: Int,
+  unread: Int,
+}
+
+export query find(user: User, now: Now, zone: ServerZone, db: State, query: Query) -> PermitList {
+  date = today(now, zone)
+  rows = access.permits(db, user).map(held => row_for(db, held, date))
+  PermitList {
+    page: query.page_of(in_order(matching(rows, query), query)),
+    valid: rows.count(row => row.status == :valid),
+    tightened: rows.count(row => row.status == :tightened),
+    suspended: rows.count(row => row.status == :suspended),
+    unread: rows.count(row => row.has_unread),
+  }
+}
+
+fn row_for(db: State, held: HeldPermit, date: Date) -> PermitRow {
+  HeldPermit { number, holder_id, permit } = held
+
+  // Most permits have ended, and those needn't be checked against their bridges for this list.
+  is_open = terms.is_open(permit, date)
+  crossings = if is_open { terms.crossings(db, permit) } else { [] }
+  PermitRow {
+    number,
+    load: permit.trip.load,
+    holder: account.name_of(db, holder_id),
+    weight: permit.trip.truck.whole().weight,
+    first_day: permit.trip.first_day,
+    last_day: permit.trip.last_day,
+    status: terms.status(permit, crossings, date),
+    strictest: if is_open { strictest(crossings.map(it => it.condition)) } else { none },
+    has_unread: is_open and terms.changes(db, permit, date).any(it => it.is_unread),
+  }
+}
+
+fn matching(rows: [PermitRow], query: Query) -> List<PermitRow> {
+  (words, statuses) = (query.search_words(), query.filter_values("status"))
+  rows.filter(row => {
+    (statuses.is_empty() or statuses.has(row.status.name))
+      and words.all(word => text_search.contains("{row.load} {row.number} {row.holder}", word))
+  })
+}
+
+// Rows that tie have the latest travel first, in either direction.
+fn in_order(take rows: List<PermitRow>, query: Query) -> List<PermitRow> {
+  order = query.order("status")
+  rows.sort_by(row => row.first_day)
+  if not order.is_descending { rows.reverse() }
+  match order.field {
+    "load" => rows.sort_by(row => text_search.fold(row.load))
+    "number" => rows.sort_by(row => row.number[..])
+    "holder" => rows.sort_by(row => text_search.fold(row.holder))
+    "weight" => rows.sort_by(row => row.weight)
+    "first_day" => rows.sort_by(row => row.first_day)
+    else => rows.sort_by(row => Int(row.status))
+  }
+
+  if order.is_descending { rows.reverse() }
+  rows
+}
