@@ -1,4 +1,5 @@
 // A truck's axles, and the runs that they form. Weights are whole pounds, and lengths whole inches.
+import fields
 
 pub const max_axles = 50
 
@@ -9,6 +10,8 @@ pub type Spacing = Int where 1 <= it <= 3_600
 pub data Truck { weights: List<AxleWeight>, spacings: List<Spacing> }
   where 2 <= weights.size <= max_axles, "A truck has from 2 to 50 axles.",
     spacings.size == weights.size - 1, "Give one spacing between each axle and the next."
+
+pub Truck is fields.Fields
 
 // Consecutive axles, from `first` to `last`, which count from 0. A single axle's span is 0.
 pub data Run { first: Size, last: Size, weight: Int, span: Int }

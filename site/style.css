@@ -71,3 +71,11 @@ h1 .badge { vertical-align: middle; letter-spacing: 0 }
 .front { padding: .5rem .75rem; font-size: .8125rem; text-align: end }
 .route:not(:has(li)) { display: none }
 .stop { flex: 1 }
+.limits-bench { --form-width: 34rem }
+.tally { display: grid; grid-template-columns: repeat(4, auto); gap: .5rem; margin: 0 }
+.tally > div { display: block }
+.tally dt { color: var(--muted-foreground); font-size: .8125rem }
+.tally dd { margin: 0; font-size: 1.5rem; font-weight: 650 }
+.effects > li { display: grid; gap: .5rem; justify-content: stretch }
+.effects h3, .effects p { margin: 0 }
+.effects h3 small { font-weight: 400 }

@@ -4,11 +4,13 @@ import text_search
 import time { Date }
 import extra/data_table { Query, ServerPage }
 import server/backend { Now, ServerZone, User }
-import ../share/crossing { strictest }
+import ../share/crossing { condition_for, strictest }
 import ../share/limits { Condition }
+import ../share/truck { Truck }
 import ./access { HeldPermit }
 import ./account
 import ./applications { today }
+import ./bridges
 import ./state { State }
 import ./terms { Status }
 
@@ -45,6 +47,33 @@ export query find(user: User, now: Now, zone: ServerZone, db: State, query: Quer
     suspended: rows.count(row => row.status == :suspended),
     unread: rows.count(row => row.has_unread),
   }
+}
+
+// `condition` is how the truck has to cross this one bridge.
+pub data PermitOverBridge { permit: PermitRow, truck: Truck, condition: Condition }
+
+pub PermitOverBridge is fields.Fields
+
+export query over_bridge(
+  user: User,
+  now: Now,
+  zone: ServerZone,
+  db: State,
+  id: Text,
+) -> List<PermitOverBridge> {
+  (bridge, date) = (bridges.find(db, id), today(now, zone))
+  open_over(db, user, id, date).map(held => PermitOverBridge {
+    permit: row_for(db, held, date),
+    truck: held.permit.trip.truck,
+    condition: condition_for(held.permit.trip.truck, bridge.latest().rating),
+  })
+}
+
+// Of the permits that the user may see, returns those that cross the bridge and haven't ended.
+pub fn open_over(db: State, user: User, bridge_id: Text, date: Date) -> List<HeldPermit> {
+  access.permits(db, user).filter(held => {
+    terms.is_open(held.permit, date) and held.permit.trip.route.has(bridge_id)
+  })
 }
 
 fn row_for(db: State, held: HeldPermit, date: Date) -> PermitRow {

@@ -56,3 +56,39 @@ test "a permit that has expired is no longer counted" {
     expect tab.texts(css(".permit-status")) == ["Expired", "Expired", "Expired"]
   })
 }
+
+fn mill_address() -> Text {
+  "/bridges/{signed_in("eve").send(Server.bridges.list())[1].id}"
+}
+
+test "a bridge lists the open permits that cross it, and a hauler gets only their own" {
+  play(() => {
+    fill_the_desk()
+    _ = get_permit(signed_in("ann"), 30_000, [add_bridge(signed_in("eve"), "Weir")], "Elsewhere")
+    tab = signed_in("ann").open_tab(mill_address())
+    expect tab.texts(css(".over-bridge .row-link")) == ["Dozer", "Crane", "Bricks"]
+    expect tab.texts(css(".over-bridge .sign")) == ["Do not cross", "Cross alone", "Cross normally"]
+    expect signed_in("eve").open_tab(mill_address()).count(css(".over-bridge .row-link")) == 6
+  })
+}
+
+test "an engineer sees what new limits would do before saving them" {
+  play(() => {
+    fill_the_desk()
+    tab = signed_in("eve").open_tab("{mill_address()}/limits")
+    expect tab.texts(css(".tally dd")) == ["0", "0", "0", "6"]
+
+    // Every truck's second and third axles weigh 30,000 lb together.
+    tab.type("Normal limit 2", "29999")
+    tab.type("Alone limit 2", "37000")
+    expect tab.texts(css(".tally dd")) == ["1", "3", "0", "2"]
+    expect tab.texts(css(".effects h3"))[0].starts_with("Crane ann")
+    expect tab.texts(css(".effects .sign"))[..2] == ["Cross alone", "Do not cross"]
+    expect tab.texts(css(".effects strong"))[0] == "Axles 4–5: 1,000 lb over"
+
+    tab.type("Alone limit 2", "45000")
+    expect tab.texts(css(".tally dd")) == ["0", "3", "1", "2"]
+    tab.type("Alone limit 2", "1")
+    expect tab.has_text(css("aside"), "Within 5 ft, the alone limit can't be below the slow one.")
+  })
+}

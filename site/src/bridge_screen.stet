@@ -5,7 +5,9 @@ import widgets/dialog
 import ../../share/length { feet_and_inches }
 import ../../src/account
 import ../../src/bridges { PastRevision, RatedBridge }
+import ../../src/permit_list
 import ./bridge_fields { LabelFields }
+import ./bridge_permits { BridgePermits }
 import ./differences
 import ./layout { Shell }
 import ./limits_table { LimitsTable }
@@ -14,6 +16,7 @@ view BridgeScreen(id: Text) at "/bridges/{id}" in Shell {
   live me = await Server.account.me()
   live bridge = await Server.bridges.one(id)
   live revisions = await Server.bridges.history(id)
+  live permits = await Server.permit_list.over_bridge(id)
   live label = @bridge.label
   var is_relabeling = false
 
@@ -31,6 +34,10 @@ view BridgeScreen(id: Text) at "/bridges/{id}" in Shell {
   <section>
     <h2>"Current limits"</h2>
     <LimitsTable rating={@bridge.rating}/>
+  </section>
+  <section>
+    <h2>if @me.allowed.has(:see_all_permits) { "Open permits over this bridge" } else { "Your open permits over this bridge" }</h2>
+    <BridgePermits permits={@permits}/>
   </section>
   <History revisions={@revisions}/>
   if @is_relabeling {

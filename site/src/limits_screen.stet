@@ -2,15 +2,19 @@
 import editing { Draft }
 import router
 import widgets/toasts
+import ../../share/limits { Rating }
 import ../../share/rating_entry { RatingEntry }
 import ../../src/account
 import ../../src/bridges { RatedBridge }
+import ../../src/permit_list { PermitOverBridge }
 import ./bridge_fields { RatingFields }
+import ./bridge_permits { Impact }
 import ./layout { Field, Refusal, Shell }
 
 view LimitsScreen(id: Text) at "/bridges/{id}/limits" in Shell {
   live me = await Server.account.me()
   live bridge = await Server.bridges.one(id)
+  live permits = await Server.permit_list.over_bridge(id)
 
   <title>"Change the limits of {@bridge.label.name}"</title>
   <hgroup>
@@ -18,33 +22,48 @@ view LimitsScreen(id: Text) at "/bridges/{id}/limits" in Shell {
     <p>"{@bridge.label.name} · {@bridge.label.number} · {@bridge.label.road}"</p>
   </hgroup>
   if @me.allowed.has(:change_bridges) {
-    <LimitsForm bridge={@bridge}/>
+    <LimitsForm bridge={@bridge} permits={@permits}/>
   } else {
     <Refusal>"Only an engineer can change a bridge's limits."</Refusal>
   }
 }
 
-view LimitsForm(bridge: RatedBridge) {
+view LimitsForm(bridge: RatedBridge, permits: List<PermitOverBridge>) {
   var draft = Draft.of(RatingEntry(bridge.rating))
 
-  <form
-    class="long-form"
-    edits={edit @draft}
-    key={bridge.id}
-    on.submit={
-      await Server.bridges.revise(bridge.id, form)
-      toasts.show("The new limits are in force.", kind: :success)
-      router.push("/bridges/{bridge.id}")
-    }
-  >
-    <RatingFields entry={edit @draft}/>
-    <QuickCuts entry={edit @draft}/>
-    <Field label="Reason, which haulers will see" name="reason" required autocomplete="off"/>
-    <footer>
-      <button type="button" on.click={router.push("/bridges/{bridge.id}")}>"Cancel"</button>
-      <button class="primary">"Save the limits"</button>
-    </footer>
-  </form>
+  <div class="workbench limits-bench">
+    <form
+      edits={edit @draft}
+      key={bridge.id}
+      on.submit={
+        await Server.bridges.revise(bridge.id, form)
+        toasts.show("The new limits are in force.", kind: :success)
+        router.push("/bridges/{bridge.id}")
+      }
+    >
+      <RatingFields entry={edit @draft}/>
+      <QuickCuts entry={edit @draft}/>
+      <Field label="Reason, which haulers will see" name="reason" required autocomplete="off"/>
+      <footer>
+        <button type="button" on.click={router.push("/bridges/{bridge.id}")}>"Cancel"</button>
+        <button class="primary">"Save the limits"</button>
+      </footer>
+    </form>
+    <aside class="card stack">
+      <h2>"What this would do to open permits"</h2>
+      match proposal(@draft.value()) {
+        :ready(rating) => <Impact permits={permits} proposed={rating}/>
+        :unfinished(why) => <p class="muted">{why}</p>
+      }
+    </aside>
+  </div>
+}
+
+type Proposal = ready(Rating) | unfinished(Text)
+
+fn proposal(entry: RatingEntry?) -> Proposal {
+  entered = entry else return :unfinished("Every field needs a length or a whole number of pounds.")
+  :ready(entered.to_rating() catch refusal { return :unfinished(refusal.message) })
 }
 
 // These only fill in the fields, which the engineer still has to save.

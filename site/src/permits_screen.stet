@@ -107,7 +107,7 @@ view Counts(found: PermitList) {
   </dl>
 }
 
-view PermitCell(row: PermitRow, field: Text) {
+pub view PermitCell(row: PermitRow, field: Text) {
   match field {
     "load" => <a class="row-link" href="/permits/{row.number}">{row.load}</a>
     "status" => <span>
