@@ -3,14 +3,16 @@ import calls { Edit }
 import fields
 import text_search
 import unicode
-import server/backend { Tx, User }
+import server/backend { ServerZone, Tx, User }
 import ../share/bridge_label { BridgeLabel }
 import ../share/limits { Rating }
 import ../share/rating_entry { RatingEntry }
 import ../share/trip { max_bridges }
 import ./access
 import ./account
+import ./applications { today }
 import ./state { Bridge, Reason, Revision, State }
+import ./warnings
 
 pub data BridgeRow { key id: Text, label: BridgeLabel, length: Int, revised_at: Moment }
 
@@ -80,6 +82,7 @@ export mutation add(user: User, edit db: State, edit tx: Tx, bridge: NewBridge) 
 
 export mutation revise(
   user: User,
+  zone: ServerZone,
   edit db: State,
   edit tx: Tx,
   id: Text,
@@ -94,6 +97,7 @@ export mutation revise(
 
   bridge.revisions.push(new_revision(edit db, tx, rating, reason))
   db.bridges.put(id, bridge)
+  warnings.queue_for(db, edit tx, user, id, current, today(tx.now, zone))
   RatingEntry(rating)
 }
 

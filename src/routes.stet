@@ -10,6 +10,7 @@ import ./permit_list
 import ./permits
 import ./reset
 import ./state { database }
+import ./warnings
 
 // To keep one user from filling the server, add `calls_per_tenant` (`stet doc OVERLOAD`).
 pub fn config() -> http.Config {
@@ -30,6 +31,7 @@ pub fn add(edit router: backend.Router) {
   backend.add_sign_out(edit router, database)
   router.background(() => account_mail.send_codes(database))
   router.background(() => account_mail.send_links(database))
+  router.background(() => warnings.send_queued())
 }
 
 // Says who sent each request.

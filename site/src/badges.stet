@@ -1,8 +1,8 @@
 // A condition or a status, in words and in color.
 import icons { Icon }
 import ../../share/limits { Condition }
+import ../../share/wording
 import ../../src/permits { Status }
-import ./wording
 
 pub view ConditionBadge(condition: Condition) {
   <span class="sign is-{condition.name}">

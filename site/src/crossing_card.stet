@@ -2,10 +2,10 @@
 import ../../share/limits { Condition, Rating }
 import ../../share/margins { Overload }
 import ../../share/truck { Truck }
+import ../../share/wording
 import ../../src/permits { Crossing }
 import ./badges { ConditionBadge }
 import ./truck_drawing { TruckDrawing }
-import ./wording
 
 pub view CrossingCard(truck: Truck, crossing: Crossing) {
   live overloads = margins.overloads(truck, crossing.rating)

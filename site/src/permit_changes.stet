@@ -1,7 +1,7 @@
 // What has happened to a permit's terms since it was issued.
 import locale
+import ../../share/wording
 import ../../src/permits { Change, PermitSheet }
-import ./wording
 
 // Goes at the top of a permit, until its holder confirms reading them.
 pub view UnreadChanges(sheet: PermitSheet) {

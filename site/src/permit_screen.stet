@@ -4,13 +4,13 @@ import locale
 import widgets/dialog
 import ../../share/length { feet_and_inches }
 import ../../share/trip { Trip }
+import ../../share/wording
 import ../../src/permits { PermitSheet }
 import ./badges { StatusBadge }
 import ./crossing_card { CrossingCard }
 import ./layout { Shell }
 import ./permit_changes { EarlierChanges, UnreadChanges }
 import ./truck_drawing { TruckDrawing }
-import ./wording
 
 view PermitScreen(number: Text) at "/permits/{number}" in Shell {
   live sheet = await Server.permits.one(number)

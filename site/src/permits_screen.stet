@@ -2,12 +2,12 @@
 import icons { Icon }
 import locale
 import extra/data_table { Column, DataTable, FilterOption, Query }
+import ../../share/wording
 import ../../src/account
 import ../../src/permit_list { PermitList, PermitRow }
 import ../../src/permits { Status }
 import ./badges { ConditionBadge, StatusBadge }
 import ./layout { Shell }
-import ./wording
 
 view PermitsScreen(
   edit search: Text = "",

@@ -2,11 +2,11 @@
 import ../../share/crossing { condition_for, strictest }
 import ../../share/length { feet_and_inches }
 import ../../share/truck { Truck }
+import ../../share/wording
 import ../../src/bridges { RatedBridge }
 import ../../src/permits { Crossing }
 import ./crossing_card { CrossingCard }
 import ./truck_drawing { TruckDrawing }
-import ./wording
 
 pub view RouteCheck(truck: Truck, route: List<RatedBridge>) {
   live whole = truck.whole()

@@ -1,8 +1,8 @@
-// How the page puts conditions, weights and axles into words.
-import ../../share/length { feet_and_inches }
-import ../../share/limits { Condition }
-import ../../share/margins { Overload }
-import ../../share/truck { Run }
+// How the page and the mail put conditions, weights and axles into words.
+import ./length { feet_and_inches }
+import ./limits { Condition }
+import ./margins { Overload }
+import ./truck { Run }
 
 pub table title(condition: Condition) -> Str {
   :normal => "Cross normally"
