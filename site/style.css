@@ -52,6 +52,8 @@ h1 .badge { vertical-align: middle; letter-spacing: 0 }
 .crossing h3 a { color: inherit; text-decoration: none }
 .crossing h3 a:hover { text-decoration: underline }
 .crossing h4 { margin-bottom: .375rem; color: var(--muted-foreground); font-size: .8125rem; font-weight: 500 }
+dialog.runs { width: 46rem }
+@media print { .screen-only { display: none } }
 .instruction { font-weight: 600 }
 .overloads { list-style: none; margin: 0; padding: 0; display: grid; gap: .5rem }
 .overloads li { display: grid; margin: 0 }

@@ -97,3 +97,24 @@ test "a permit lists the changes that affected it, and an engineer sees when the
     expect becomes_true(5s, () => office.count(css(".unread")) == 0)
   })
 }
+
+test "every run can be read against its limit, in a table and on a chart" {
+  play(() => {
+    ann = joined("ann")
+    tab = ann.open_tab("/permits/{get_permit(ann, 42_000, [add_bridge(an_engineer(), "Mill")])}")
+    tab.click("All runs on Mill")
+    expect tab.is_visible("All 15 runs of axles on Mill")
+    cells = tab.texts(css(".runs tbody td"))
+    expect cells[..6] == ["Axles 4–5", "4 ft 6 in", "42,000", "44,000", "2,000", "Cross slowly"]
+    expect cells.count(cell => cell == "Longer than the bridge") == 2  // Axles 1–4 and 1–5
+
+    // The chart's floor is at 210, and each unit above that is 700 lb.
+    expect tab.texts(css(".chart .reach")) == ["One axle", "≤ 5 ft", "≤ 40 ft"]
+    expect tab.texts(css(".chart .weight"))[3..] == ["105,000 lb", "140,000 lb"]
+    expect tab.count(css(".chart circle")) == 13
+    expect tab.attribute(css(`circle[cx="352"][cy="150"]`), "data-tip") == "Axles 4–5: 42,000 lb"
+    expect tab.attribute(css(`.is-normal[x="222"]`), "y") == "153"
+    expect tab.attribute(css(`.is-slow[x="222"]`), "y") == "148"
+    expect tab.attribute(css(`.is-alone[x="222"]`), "y") == "142"
+  })
+}

@@ -10,6 +10,7 @@ import ./bridge_fields { LabelFields }
 import ./bridge_permits { BridgePermits }
 import ./differences
 import ./layout { Shell }
+import ./limits_chart { LimitsChart }
 import ./limits_table { LimitsTable }
 
 view BridgeScreen(id: Text) at "/bridges/{id}" in Shell {
@@ -33,7 +34,10 @@ view BridgeScreen(id: Text) at "/bridges/{id}" in Shell {
   </header>
   <section>
     <h2>"Current limits"</h2>
-    <LimitsTable rating={@bridge.rating}/>
+    <div class="columns">
+      <LimitsTable rating={@bridge.rating}/>
+      <LimitsChart rating={@bridge.rating}/>
+    </div>
   </section>
   <section>
     <h2>if @me.allowed.has(:see_all_permits) { "Open permits over this bridge" } else { "Your open permits over this bridge" }</h2>

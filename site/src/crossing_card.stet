@@ -5,10 +5,12 @@ import ../../share/truck { Truck }
 import ../../share/wording
 import ../../src/permits { Crossing }
 import ./badges { ConditionBadge }
+import ./runs_dialog { RunsDialog }
 import ./truck_drawing { TruckDrawing }
 
 pub view CrossingCard(truck: Truck, crossing: Crossing) {
   live overloads = margins.overloads(truck, crossing.rating)
+  var shows_runs = false
 
   <li class="crossing is-{crossing.condition.name}">
     <header>
@@ -20,7 +22,13 @@ pub view CrossingCard(truck: Truck, crossing: Crossing) {
         <small class="was muted">"Was: " <s>{wording.title(crossing.mildest_ever)}</s></small>
       }
       <ConditionBadge condition={crossing.condition}/>
+      <button class="ghost small screen-only" aria-label="All runs on {crossing.label.name}" on.click={@shows_runs = true}>
+        "All runs"
+      </button>
     </header>
+    if @shows_runs {
+      <RunsDialog bridge={crossing.label.name} truck={truck} rating={crossing.rating} on.close={@shows_runs = false}/>
+    }
     if crossing.condition != :normal {
       <p class="instruction">{wording.instruction(crossing.condition)}</p>
       <div class="evidence">
