@@ -9,8 +9,10 @@ pub const max_bridges = 200
 pub type Load = Text
   where not it.is_blank() and it.char_count() <= 80, "Describe the load, in up to 80 characters."
 
+pub type Phone = Text where it.char_count() <= 40, "Enter a phone number of up to 40 characters."
+
 // `route` has the bridges' ids, in the order that they're crossed. Both days are included.
-pub data Trip { load: Load, truck: Truck, route: List<Text>, first_day: Date, last_day: Date }
+pub data Trip { load: Load, truck: Truck, route: List<Text>, first_day: Date, last_day: Date, phone: Phone? }
   where 1 <= route.size <= max_bridges and first_day <= last_day
 
 // An axle behind the front one, with its distance from the one ahead of it.
@@ -24,6 +26,7 @@ pub data Application {
   route: List<Text>,
   first_day: Date,
   last_day: Date,
+  phone: Phone? = none,
 }
 
 pub fn TruckEntry.new(truck: Truck) -> TruckEntry {
@@ -74,5 +77,6 @@ pub fn Application.to_trip(self, today: Date) -> Trip {
     route: @route,
     first_day: @first_day,
     last_day: @last_day,
+    phone: @phone,
   }
 }

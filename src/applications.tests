@@ -156,7 +156,9 @@ test "a hauler can start from a permit, but only from their own" with scenarios,
     number = get_permit(ann, 42_001, [add_bridge(an_engineer(), "Mill")])
     tab = ann.open_tab("/permits/{number}")
     tab.click("Use again")
+    tab.type("Phone for urgent changes (optional)", "541-555-0142")
     tab.click("Get the permit")
+    expect signed_in("eve").open_tab(tab.address()).is_visible("541-555-0142")
     second = Text(tab.address().strip_prefix("/permits/") else never)
     expect second != number
     expect ann.send(Server.permits.one(second)).trip.truck == semi(42_001)

@@ -66,6 +66,7 @@ view ApplicationForm(name: Text, today: Date, earlier: Trip?) {
         <Field label="First day" type="date" value={edit @draft.first_day} required/>
         <Field label="Last day" type="date" value={edit @draft.last_day} required/>
       </div>
+      <Field label="Phone for urgent changes (optional)" type="tel" autocomplete="tel" value={edit @draft.phone}/>
       <h2>"Axles, front to back"</h2>
       <AxleFields entry={edit @draft.truck}/>
       <h2>"Bridges on the route"</h2>
@@ -92,6 +93,7 @@ fn fill_in(edit draft: Draft<Application>, today: Date, earlier: Trip?) {
   draft.last_day.set(today.plus_days(6) else today)
   if earlier is some(last_time) {
     draft.load.set(last_time.load)
+    draft.phone.set(last_time.phone)
     draft.truck.set(TruckEntry(last_time.truck))
     draft.route.set(last_time.route)
   } else {

@@ -83,6 +83,7 @@ view TripSummary(trip: Trip) {
       <div><dt>"First to last axle"</dt><dd>{feet_and_inches(@whole.span)}</dd></div>
       <div><dt>"First day"</dt><dd>{locale.date(trip.first_day)}</dd></div>
       <div><dt>"Last day"</dt><dd>{locale.date(trip.last_day)}</dd></div>
+      if trip.phone is some(phone) { <div><dt>"Phone"</dt><dd>{phone}</dd></div> }
     </dl>
     <TruckDrawing truck={trip.truck}/>
   </div>
