@@ -12,8 +12,14 @@ pub type Load = Text
 pub type Phone = Text where it.char_count() <= 40, "Enter a phone number of up to 40 characters."
 
 // `route` has the bridges' ids, in the order that they're crossed. Both days are included.
-pub data Trip { load: Load, truck: Truck, route: List<Text>, first_day: Date, last_day: Date, phone: Phone? }
-  where 1 <= route.size <= max_bridges and first_day <= last_day
+pub data Trip {
+  load: Load,
+  truck: Truck,
+  route: List<Text>,
+  first_day: Date,
+  last_day: Date,
+  phone: Phone?,
+} where 1 <= route.size <= max_bridges and first_day <= last_day
 
 // An axle behind the front one, with its distance from the one ahead of it.
 pub data AxleEntry { key id: Int, spacing: Length, weight: AxleWeight }

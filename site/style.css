@@ -3,8 +3,19 @@
 /* The build works out the page's colors from this one. `stet doc PAGE-PARTS.look` has the other settings, and the classes. */
 @palette { color: #1d4f91 }
 
+:root { --navy: #12294d }
+.shell > header { background: var(--navy); border-bottom: 3px solid #fbcb2e }
+.shell > header :is(nav a[aria-current], nav a:hover, .badge, .ghost:hover, .ghost[aria-expanded=true]) { background: #ffffff22 }
+.shell > header nav { background: var(--navy) }
+.side-by-side { display: grid; gap: 2rem; align-items: center; grid-template-columns: repeat(auto-fit, minmax(min(26rem, 100%), 1fr)) }
+.alert { max-width: none }
+.alert.danger { font-weight: 600 }
+.stats { margin-bottom: 1.75rem }
+@media print { .screen-only, .shell > header { display: none } }
+@media screen { .print-only { display: none } }
+
+/* Signing in */
 .sign-in { width: 100%; max-width: 24rem; margin-inline: auto }
-.short-form { max-width: 28rem }
 .signed-out { visibility: hidden }
 .sign-in-again { width: 26rem; border: 0; background: none; box-shadow: none }
 .sign-in-again[open] { display: grid; gap: 1rem }
@@ -13,6 +24,8 @@
 fieldset[name=code] { display: contents }
 
 /* Forms */
+.short-form { max-width: 28rem }
+.short-field { max-width: 14.6rem }
 .long-form { max-width: 46rem }
 .field-row { display: grid; gap: 1rem; grid-template-columns: repeat(auto-fit, minmax(9.5rem, 1fr)) }
 .entry-rows { display: grid; gap: .375rem }
@@ -24,6 +37,7 @@ fieldset[name=code] { display: contents }
 /* Histories, with the newest entry first */
 .timeline { list-style: none; padding: 0; display: grid; gap: 0 }
 .timeline > li { position: relative; display: grid; gap: .125rem; margin: 0 0 0 .375rem; padding: 0 0 1.25rem 1.25rem; border-inline-start: 2px solid var(--border); overflow-wrap: anywhere }
+.timeline p { margin: 0; max-width: none }
 .timeline > li:last-child { border-color: transparent; padding-bottom: 0 }
 .timeline > li::before { content: ""; position: absolute; inset: .3rem auto auto calc(-.375rem - 1px); width: .75rem; height: .75rem; border-radius: 50%; background: var(--condition, var(--muted-foreground)); box-shadow: 0 0 0 .3rem var(--background) }
 
@@ -49,11 +63,16 @@ h1 .badge { vertical-align: middle; letter-spacing: 0 }
 .crossing > header { display: flex; flex-wrap: wrap; align-items: center; gap: .5rem .875rem }
 .crossing > header::before { counter-increment: crossing; content: counter(crossing); color: var(--muted-foreground); font-size: 1.125rem; font-weight: 650 }
 .crossing > header > div { flex: 1 1 14rem }
+.crossing h3, .crossing p { margin: 0 }
 .crossing h3 a { color: inherit; text-decoration: none }
 .crossing h3 a:hover { text-decoration: underline }
 .crossing h4 { margin-bottom: .375rem; color: var(--muted-foreground); font-size: .8125rem; font-weight: 500 }
 dialog.runs { width: 46rem }
-@media print { .screen-only { display: none } }
+@media (max-width: 40rem) {
+  .crossing > header > div { flex-basis: calc(100% - 8rem) }
+  .crossing > header > .sign { order: 1 }
+  .crossing > header > .was { order: 2 }
+}
 .instruction { font-weight: 600 }
 .overloads { list-style: none; margin: 0; padding: 0; display: grid; gap: .5rem }
 .overloads li { display: grid; margin: 0 }

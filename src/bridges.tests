@@ -65,6 +65,15 @@ test "an engineer adds a bridge, after correcting their mistakes" with scenarios
   })
 }
 
+test "a bridge with as many limits as it may have shows them all" with scenarios, test_tabs {
+  play(() => {
+    eve = an_engineer()
+    mill = add_bridge(eve, "Mill")
+    set_limits(eve, mill, entry(39, List.filled_by(40, feet => (Int(feet), 1, 2, 3))))
+    expect eve.open_tab("/bridges/{mill}").count(css(".limits tbody tr")) == 40
+  })
+}
+
 test "no two bridges share a number, however it's typed" with scenarios {
   play(() => {
     eve = an_engineer()

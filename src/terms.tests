@@ -51,6 +51,7 @@ test "an open permit shows stricter terms and then a suspension, with the axles 
     expect becomes_true(5s, () => tab.texts(css(".permit-status")) == ["Suspended"])
     expect tab.has_text(css(".alert.danger"), "the truck can no longer cross Mill.")
     expect tab.texts(css(".marked .axle-number")) == ["2", "3", "4", "5"]
+    expect tab.texts(css(".band-label")) == ["Axles 2–5"]
     expect tab.texts(css(".overloads strong"))
       == ["Axles 2–5: 12,000 lb over", "Axles 4–5: 2,000 lb over", "Axle 4: 1,000 lb over"]
     expect tab.texts(css(".overloads small"))[2..]

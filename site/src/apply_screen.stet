@@ -66,7 +66,12 @@ view ApplicationForm(name: Text, today: Date, earlier: Trip?) {
         <Field label="First day" type="date" value={edit @draft.first_day} required/>
         <Field label="Last day" type="date" value={edit @draft.last_day} required/>
       </div>
-      <Field label="Phone for urgent changes (optional)" type="tel" autocomplete="tel" value={edit @draft.phone}/>
+      <Field
+        label="Phone for urgent changes (optional)"
+        type="tel"
+        autocomplete="tel"
+        value={edit @draft.phone}
+      />
       <h2>"Axles, front to back"</h2>
       <AxleFields entry={edit @draft.truck}/>
       <h2>"Bridges on the route"</h2>

@@ -15,7 +15,7 @@ pub view LabelFields(edit label: Draft<BridgeLabel>) {
 }
 
 pub view RatingFields(edit entry: Draft<RatingEntry>) {
-  <div class="short-form">
+  <div class="short-field">
     <Field
       label="Length of the bridge"
       value={edit @entry.length}

@@ -1,5 +1,4 @@
 // The permits that cross a bridge, and what new limits would do to them.
-import locale
 import extra/data_table
 import ../../share/crossing { condition_for }
 import ../../share/limits { Condition, Rating }
@@ -18,9 +17,15 @@ pub view BridgePermits(permits: List<PermitOverBridge>) {
     data_table.column("permit.weight", "Gross weight"),
     data_table.column("permit.first_day", "Travel"),
   ]
-  live table = data_table.table(permits, it => it.permit.number, @columns, default_sort: "-condition")
+  live table =
+    data_table.table(permits, it => it.permit.number, @columns, default_sort: "-condition")
 
-  <data_table.Table table={@table} label="Permits over this bridge" empty="There are none." class="over-bridge">
+  <data_table.Table
+    table={@table}
+    label="Permits over this bridge"
+    empty="There are none."
+    class="over-bridge"
+  >
     view cell(row, field) {
       match field.strip_prefix("permit.") {
         some(name) => <PermitCell row={row.permit} field={name}/>

@@ -34,13 +34,19 @@ view BridgeScreen(id: Text) at "/bridges/{id}" in Shell {
   </header>
   <section>
     <h2>"Current limits"</h2>
-    <div class="columns">
+    <div class="side-by-side">
       <LimitsTable rating={@bridge.rating}/>
       <LimitsChart rating={@bridge.rating}/>
     </div>
   </section>
   <section>
-    <h2>if @me.allowed.has(:see_all_permits) { "Open permits over this bridge" } else { "Your open permits over this bridge" }</h2>
+    <h2>
+      if @me.allowed.has(:see_all_permits) {
+        "Open permits over this bridge"
+      } else {
+        "Your open permits over this bridge"
+      }
+    </h2>
     <BridgePermits permits={@permits}/>
   </section>
   <History revisions={@revisions}/>

@@ -22,12 +22,21 @@ pub view CrossingCard(truck: Truck, crossing: Crossing) {
         <small class="was muted">"Was: " <s>{wording.title(crossing.mildest_ever)}</s></small>
       }
       <ConditionBadge condition={crossing.condition}/>
-      <button class="ghost small screen-only" aria-label="All runs on {crossing.label.name}" on.click={@shows_runs = true}>
+      <button
+        class="ghost small screen-only"
+        aria-label="All runs on {crossing.label.name}"
+        on.click={@shows_runs = true}
+      >
         "All runs"
       </button>
     </header>
     if @shows_runs {
-      <RunsDialog bridge={crossing.label.name} truck={truck} rating={crossing.rating} on.close={@shows_runs = false}/>
+      <RunsDialog
+        bridge={crossing.label.name}
+        truck={truck}
+        rating={crossing.rating}
+        on.close={@shows_runs = false}
+      />
     }
     if crossing.condition != :normal {
       <p class="instruction">{wording.instruction(crossing.condition)}</p>

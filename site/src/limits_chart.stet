@@ -19,12 +19,23 @@ pub view LimitsChart(rating: Rating, runs: List<Run> = []) {
   live right = @scale.edge(@scale.lengths.size)
 
   <figure class="chart">
-    <svg viewBox="0 0 {@right} 232" role="img" aria-label="The weight allowed within each length" style.min-width="{@right * 2 / 3}px">
+    <svg
+      viewBox="0 0 {@right} 232"
+      role="img"
+      aria-label="The weight allowed within each length"
+      style.min-width="{@right * 2 / 3}px"
+    >
       for column, within in @scale.lengths key within {
         // Each zone is drawn from the floor, over the stricter ones.
         for condition in Condition.all.reversed() {
           y = @scale.height_of(ceiling(rating, within, condition) else @scale.most)
-          <rect class="zone is-{condition.name}" x={@scale.edge(column)} y={y} width={@scale.column_width} height={bottom - y}/>
+          <rect
+            class="zone is-{condition.name}"
+            x={@scale.edge(column)}
+            y={y}
+            width={@scale.column_width}
+            height={bottom - y}
+          />
         }
         <text class="reach" x={@scale.edge(column) + @scale.column_width / 2} y={bottom + 17}>
           if within == 0 { "One axle" } else { "≤ {feet_and_inches(within)}" }
@@ -33,15 +44,24 @@ pub view LimitsChart(rating: Rating, runs: List<Run> = []) {
       for line in 0..=grid_lines {
         weight = @scale.most * line / grid_lines
         <path d="M{left - 4} {@scale.height_of(weight)}H{@right}"/>
-        <text class="weight" x={left - 8} y={@scale.height_of(weight) + 4}>{wording.pounds(weight)}</text>
+        <text class="weight" x={left - 8} y={@scale.height_of(weight) + 4}>
+          {wording.pounds(weight)}
+        </text>
       }
       for i, run in runs key i {
         x = @scale.place_of(run.span) else continue
-        <circle cx={x} cy={@scale.height_of(run.weight)} r="3.5" data-tip="{wording.axles(run)}: {wording.pounds(run.weight)}"/>
+        <circle
+          cx={x}
+          cy={@scale.height_of(run.weight)}
+          r="3.5"
+          data-tip="{wording.axles(run)}: {wording.pounds(run.weight)}"
+        />
       }
     </svg>
     <figcaption class="row">
-      for condition in Condition.all { <span class="key is-{condition.name}">{wording.title(condition)}</span> }
+      for condition in Condition.all {
+        <span class="key is-{condition.name}">{wording.title(condition)}</span>
+      }
     </figcaption>
   </figure>
 }
@@ -56,7 +76,11 @@ fn Scale.new(rating: Rating, runs: [Run]) -> Scale {
   lengths = rating.limits.map(limit => Int(limit.within)).sorted()
   weights = rating.limits.map(limit => Int(limit.alone)) + runs.map(run => run.weight)
   step = grid_lines * 5_000
-  Scale { lengths, column_width: max(64, 450 / lengths.size), most: ((weights.max() else 0) * 21 / 20 / step + 1) * step }
+  Scale {
+    lengths,
+    column_width: max(64, 450 / lengths.size),
+    most: ((weights.max() else 0) * 21 / 20 / step + 1) * step,
+  }
 }
 
 fn Scale.edge(self, column: Int) -> Int { left + column * @column_width }

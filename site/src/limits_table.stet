@@ -1,7 +1,7 @@
 // A bridge's limits, to read.
 import extra/data_table
 import ../../share/length { feet_and_inches }
-import ../../share/limits { Rating }
+import ../../share/limits { Rating, max_limits }
 
 pub view LimitsTable(rating: Rating) {
   live columns = [
@@ -10,7 +10,12 @@ pub view LimitsTable(rating: Rating) {
     data_table.column("slow", "Slowly (lb)", sortable: false),
     data_table.column("alone", "Alone (lb)", sortable: false),
   ]
-  live table = data_table.table(rating.limits, limit => "{limit.within}", @columns, is_paged: false)
+  live table = data_table.table(
+    rating.limits,
+    limit => "{limit.within}",
+    @columns,
+    data_table.Query { page_size: max_limits },
+  )
 
   <data_table.Table table={@table} label="Limits" cards={false} class="limits">
     view cell(limit, field) {

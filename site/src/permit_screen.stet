@@ -22,13 +22,20 @@ view PermitScreen(number: Text) at "/permits/{number}" in Shell {
       <p>"Permit {number} · {@sheet.holder} · issued {locale.date_time(@sheet.issued_at)}"</p>
     </hgroup>
     if @sheet.is_own and @sheet.status is not (:expired | :surrendered) {
-      <button class="ghost" on.click={await surrender(number)}>"Surrender"</button>
+      <button class="ghost screen-only" on.click={await surrender(number)}>"Surrender"</button>
     }
     if @sheet.is_own {
-      <a class="button" href="/permits/new?like={number}"><Icon name={icons.repeat}/>"Use again"</a>
+      <a class="button screen-only" href="/permits/new?like={number}">
+        <Icon name={icons.repeat}/>"Use again"
+      </a>
     }
-    <button on.click={Window.print()}><Icon name={icons.printer}/>"Print"</button>
+    <button class="screen-only" on.click={Window.print()}>
+      <Icon name={icons.printer}/>"Print"
+    </button>
   </header>
+  <p class="print-only">
+    "Limits can change after this is printed. Check the permit online before you travel."
+  </p>
   <StatusAlert sheet={@sheet}/>
   <UnreadChanges sheet={@sheet}/>
   <TripSummary trip={@sheet.trip}/>

@@ -1,7 +1,7 @@
 // Every run of a truck's axles against one bridge, so that anyone can check the working.
 import fields
-import widgets/dialog
 import extra/data_table
+import widgets/dialog
 import ../../share/crossing { condition_for_run }
 import ../../share/length { feet_and_inches }
 import ../../share/limits { Condition, Rating }
@@ -12,7 +12,14 @@ import ./badges { ConditionBadge }
 import ./limits_chart { LimitsChart }
 
 // `allowed` is the limit under the run's own condition, or for crossing alone if it's barred.
-data RunRow { axles: Text, span: Int, weight: Int, allowed: Int?, spare: Int?, condition: Condition }
+data RunRow {
+  axles: Text,
+  span: Int,
+  weight: Int,
+  allowed: Int?,
+  spare: Int?,
+  condition: Condition,
+}
 
 RunRow is fields.Fields
 
@@ -20,7 +27,14 @@ fn RunRow.new(run: Run, rating: Rating) -> RunRow {
   condition = condition_for_run(run, rating)
   allowed = tightest_limit(run.span, rating, condition).map(it => weight_allowed(it, condition))
   spare = allowed.map(most => most - run.weight)
-  RunRow { axles: wording.axles(run), span: run.span, weight: run.weight, allowed, spare, condition }
+  RunRow {
+    axles: wording.axles(run),
+    span: run.span,
+    weight: run.weight,
+    allowed,
+    spare,
+    condition,
+  }
 }
 
 pub view RunsDialog(bridge: Str, truck: Truck, rating: Rating, on.close) {

@@ -2,12 +2,13 @@
 // close axles need room for their figures.
 import ../../share/length { feet_and_inches }
 import ../../share/truck { Run, Truck }
+import ../../share/wording
 
 const margin = 44
 const least_gap = 54
-const shared_width = 300  // The gaps share this out by their real lengths.
+const shared_width = 180  // The gaps share this out by their real lengths.
 
-// The axles in `marked` are colored.
+// The axles of the `marked` runs are colored, and the first of those runs gets a band.
 pub view TruckDrawing(truck: Truck, marked: List<Run> = []) {
   live places = axle_places(truck)
   live rear = @places.last() else margin
@@ -18,10 +19,15 @@ pub view TruckDrawing(truck: Truck, marked: List<Run> = []) {
       viewBox="0 0 {@width} 144"
       role="img"
       aria-label="A truck with {truck.weights.size} axles"
-      style.min-width="{@width * 3 / 4}px"
+      style.min-width="{@width * 2 / 5}px"
       style.max-width="{@width * 6 / 5}px"
     >
       <Body rear={@rear}/>
+      if marked.first() is some(worst) {
+        (front, back) = (@places[worst.first] - 24, @places[worst.last] + 24)
+        <rect class="band" x={front} y="26" width={back - front} height="90" rx="6"/>
+        <text class="band-label" x={(front + back) / 2} y="45">{wording.axles(worst)}</text>
+      }
       for i, x in @places key i {
         <g class="axle" class.marked={marked.any(run => run.first <= i <= run.last)}>
           <circle cx={x} cy="80" r="15"/>
