@@ -51,13 +51,13 @@ pub fn condition_for_run(run: Run, rating: Rating) -> Condition {
     result.is_stricter_than(other) == exceeds(run.weight, run.span, rating, other)
   }
 
-  strictest(rating.limits.map(limit => condition_under(run, limit)))
+  if is_within(run, rating, limit => limit.normal) { return :normal }
+  if is_within(run, rating, limit => limit.slow) { return :slow }
+  if is_within(run, rating, limit => limit.alone) { :alone } else { :barred }
 }
 
-fn condition_under(run: Run, limit: Limit) -> Condition {
-  if run.span > limit.within or run.weight <= limit.normal { return :normal }
-  if run.weight <= limit.slow { return :slow }
-  if run.weight <= limit.alone { :alone } else { :barred }
+fn is_within(run: Run, rating: Rating, allowed: fn(Limit) -> Int) -> Bool {
+  rating.limits.all(limit => run.span > limit.within or run.weight <= allowed(limit))
 }
 
 pub fn strictest(conditions: [Condition]) -> Condition {

@@ -48,9 +48,13 @@ fn on_route(db: State, id: Str) -> Bridge {
 fn crossing_of(permit: Permit, bridge_id: Str, bridge: Bridge) -> Crossing {
   rating = bridge.latest().rating
   condition = condition_for(permit.trip.truck, rating)
-  since_issue =
-    revisions_since_issue(bridge, permit).map(it => condition_for(permit.trip.truck, it.rating))
-  mildest_ever = since_issue.min_by(it => Int(it)) else condition
+  var mildest_ever = condition
+  revisions = revisions_since_issue(bridge, permit)
+  for earlier in revisions[..revisions.size - 1] {
+    then = condition_for(permit.trip.truck, earlier.rating)
+    if mildest_ever.is_stricter_than(then) { mildest_ever = then }
+  }
+
   Crossing { bridge_id, label: bridge.label, rating, condition, mildest_ever }
 }
 

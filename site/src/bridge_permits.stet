@@ -8,7 +8,8 @@ import ./badges { ConditionBadge }
 import ./crossing_card { Overloads }
 import ./permits_screen { PermitCell }
 
-pub view BridgePermits(permits: List<PermitOverBridge>) {
+// `permits` is none until they've come.
+pub view BridgePermits(permits: List<PermitOverBridge>?) {
   live columns = [
     data_table.column("permit.load", "Load", cell_class: "wrap"),
     data_table.column("condition", "At this bridge"),
@@ -33,19 +34,19 @@ pub view BridgePermits(permits: List<PermitOverBridge>) {
       }
     }
   </data_table.Table>
-  if permits.size > 10 { <data_table.Footer table={@table}/> }
+  if (permits?.size else 0) > 10 { <data_table.Footer table={@table}/> }
 }
 
 // A permit's crossing, and the `condition` that it would have under the proposed limits.
-data Effect { today: PermitOverBridge, condition: Condition }
+data Effect { current: PermitOverBridge, condition: Condition }
 
 pub view Impact(permits: List<PermitOverBridge>, proposed: Rating) {
   live effects = permits
-    .map(it => Effect { today: it, condition: condition_for(it.truck, proposed) })
-    .filter(it => it.condition != it.today.condition)
+    .map(it => Effect { current: it, condition: condition_for(it.truck, proposed) })
+    .filter(it => it.condition != it.current.condition)
     .sorted_by(it => -Int(it.condition))
   live barred = @effects.count(it => it.condition == :barred)
-  live milder = @effects.count(it => it.today.condition.is_stricter_than(it.condition))
+  live milder = @effects.count(it => it.current.condition.is_stricter_than(it.condition))
 
   <dl class="tally">
     <div><dt>"Suspended"</dt><dd class.danger={@barred > 0}>"{@barred}"</dd></div>
@@ -54,16 +55,16 @@ pub view Impact(permits: List<PermitOverBridge>, proposed: Rating) {
     <div><dt>"Unchanged"</dt><dd>"{permits.size - @effects.size}"</dd></div>
   </dl>
   <ul class="list effects">
-    for effect in @effects key effect.today.permit.number {
-      permit = effect.today.permit
+    for effect in @effects key effect.current.permit.number {
+      permit = effect.current.permit
       <li>
         <h3>"{permit.load} " <small class="muted">"{permit.holder} · {permit.number}"</small></h3>
         <p class="row">
-          <ConditionBadge condition={effect.today.condition}/>
+          <ConditionBadge condition={effect.current.condition}/>
           "→"
           <ConditionBadge condition={effect.condition}/>
         </p>
-        <Overloads overloads={margins.overloads(effect.today.truck, proposed)} most={1}/>
+        <Overloads overloads={margins.overloads(effect.current.truck, proposed)} most={1}/>
       </li>
     }
   </ul>

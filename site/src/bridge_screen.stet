@@ -17,7 +17,9 @@ view BridgeScreen(id: Text) at "/bridges/{id}" in Shell {
   live me = await Server.account.me()
   live bridge = await Server.bridges.one(id)
   live revisions = await Server.bridges.history(id)
-  live permits = await Server.permit_list.over_bridge(id)
+
+  // This isn't awaited, so that no number of permits can keep an engineer from the limits.
+  live permits = Server.permit_list.over_bridge(id)
   live label = @bridge.label
   var is_relabeling = false
 

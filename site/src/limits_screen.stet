@@ -6,7 +6,7 @@ import ../../share/limits { Rating }
 import ../../share/rating_entry { RatingEntry }
 import ../../src/account
 import ../../src/bridges { RatedBridge }
-import ../../src/permit_list { PermitOverBridge }
+import ../../src/permit_list
 import ./bridge_fields { RatingFields }
 import ./bridge_permits { Impact }
 import ./layout { Field, Refusal, Shell }
@@ -14,7 +14,6 @@ import ./layout { Field, Refusal, Shell }
 view LimitsScreen(id: Text) at "/bridges/{id}/limits" in Shell {
   live me = await Server.account.me()
   live bridge = await Server.bridges.one(id)
-  live permits = await Server.permit_list.over_bridge(id)
 
   <title>"Change the limits of {@bridge.label.name}"</title>
   <hgroup>
@@ -22,14 +21,17 @@ view LimitsScreen(id: Text) at "/bridges/{id}/limits" in Shell {
     <p>"{@bridge.label.name} · {@bridge.label.number} · {@bridge.label.road}"</p>
   </hgroup>
   if @me.allowed.has(:change_bridges) {
-    <LimitsForm bridge={@bridge} permits={@permits}/>
+    <LimitsForm bridge={@bridge}/>
   } else {
     <Refusal>"Only an engineer can change a bridge's limits."</Refusal>
   }
 }
 
-view LimitsForm(bridge: RatedBridge, permits: List<PermitOverBridge>) {
+view LimitsForm(bridge: RatedBridge) {
   var draft = Draft.of(RatingEntry(bridge.rating))
+
+  // This isn't awaited, so that no number of permits can keep an engineer from saving.
+  live permits = Server.permit_list.over_bridge(bridge.id)
 
   <div class="workbench limits-bench">
     <form
@@ -52,7 +54,11 @@ view LimitsForm(bridge: RatedBridge, permits: List<PermitOverBridge>) {
     <aside class="card stack">
       <h2>"What this would do to open permits"</h2>
       match proposal(@draft.value()) {
-        :ready(rating) => <Impact permits={permits} proposed={rating}/>
+        :ready(rating) => if @permits is some(open) {
+          <Impact permits={open} proposed={rating}/>
+        } else {
+          <p class="muted">"Finding the permits over this bridge…"</p>
+        }
         :unfinished(why) => <p class="muted">{why}</p>
       }
     </aside>
