@@ -11,6 +11,8 @@ pub fn Overload.excess(self) -> Int { @run.weight - @allowed }
 
 // Says why the truck can't cross in the next milder way, with the run that's furthest over first.
 pub fn overloads(truck: Truck, rating: Rating) -> List<Overload> {
+  claim result.is_empty() == (condition_for(truck, rating) == :normal)
+
   milder = next_milder(condition_for(truck, rating)) else return []
   found = responsible_runs(truck, rating).filter_map(run => overload(run, rating, milder))
   found.sorted_by(it => -it.excess())

@@ -3,7 +3,7 @@ import server/scenarios { anonymous }
 import server/two_worlds
 import ./account { joined, signed_in }
 import ./applications { application, get_permit }
-import ./bridges { add_bridge, an_engineer }
+import ./bridges { add_bridge, an_engineer, set_limits, tandem_limits }
 import ./main { play }
 import ./people { invited }
 
@@ -42,6 +42,9 @@ test "a hauler can't tell whether anyone else has a permit" with scenarios {
     _ = worlds.secretly(owner: ann, outsiders: [bo, anonymous()], () => {
       ann.post_call(Server.applications.apply(application(40_000, [mill], "Reactor vessel")))
     })
+
+    set_limits(signed_in("eve"), mill, tandem_limits(30, 35, 39))
+    expect set_limits(bo, mill, tandem_limits(40, 44, 48)) fails e and e.kind is :forbidden
   })
 }
 
@@ -52,12 +55,16 @@ fn set_up_users(name: Str) -> Customer {
   expect signed_out.post("/_calls/sign_out", "").status() == 204
   ((engineer, _), (leaver, leaver_id)) =
     (invited("engineer-{name}", :engineer), invited("left-{name}", :engineer))
-  route = [add_bridge(engineer, "Mill {name.size}"), add_bridge(leaver, "Gorge {name.size}")]
+  route = [add_bridge(engineer, "Mill {name}"), add_bridge(leaver, "Gorge {name}")]
   _ = get_permit(user, 40_000, route, load: name)
+  set_limits(engineer, route[0], tandem_limits(30, 44, 48))
   Customer {
     people: [user],
     staff: [copy admin, copy engineer],  // They may see every user's data.
-    staff_only: ["/_calls/people/*", "/_calls/bridges/add"],
+    staff_only: [
+      "/_calls/people/*", "/_calls/bridges/add", "/_calls/bridges/relabel",
+      "/_calls/bridges/revise",
+    ],
     refused: [(signed_out, "/_calls/account/me"), (engineer, "/_calls/people/*")],
     leavers: [(leaver, admin.new_call(Server.people.set_disabled(leaver_id, true)))],
   }

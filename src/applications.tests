@@ -1,4 +1,5 @@
 import test_tabs { BrowserTab, css }
+import extra/data_table { Query }
 import server/scenarios { TestClient, anonymous, becomes_true, wait }
 import ../share/length { Length }
 import ../share/trip { TruckEntry }
@@ -6,6 +7,7 @@ import ../share/truck { Truck }
 import ./account { joined, signed_in }
 import ./bridges { add_bridge, an_engineer, set_limits, tandem_limits }
 import ./main { play }
+import ./permit_list
 import ./permits
 
 // Scenes start on March 1.
@@ -163,5 +165,45 @@ test "a hauler can start from a permit, but only from their own" with scenarios,
     expect second != number
     expect ann.send(Server.permits.one(second)).trip.truck == semi(42_001)
     expect joined("bo").send(Server.permits.trip_of(number)) fails e and e.kind is :not_found
+  })
+}
+
+test "a permit lists its bridges in the order that the hauler put them" with scenarios, test_tabs {
+  play(() => {
+    (ann, eve) = (joined("ann"), an_engineer())
+    number = get_permit(ann, 40_000, [add_bridge(eve, "Gorge"), add_bridge(eve, "Mill")])
+    tab = ann.open_tab("/permits/new?like={number}")
+    tab.press_in(css(".route li:first-child button:not(.ghost)"), "space")
+    tab.press("down")
+    tab.press("space")
+    tab.click("Get the permit")
+    expect tab.texts(css("h1")) == ["Excavator Valid"]
+    expect tab.texts(css(".crossing h3")) == ["Mill", "Gorge"]
+  })
+}
+
+test "a permit is issued once, whatever the network does" with scenarios, test_tabs {
+  set_time_limit(2m)
+  play(() => {
+    ann = joined("ann")
+    number = get_permit(ann, 40_000, [add_bridge(an_engineer(), "Mill")])
+    tab = ann.open_tab("/permits/new?like={number}")
+    tab.set_network(each(:lost_request(1), :lost_reply(1), :repeat(5s)))
+    tab.click("Get the permit")
+    wait(45s)
+    expect tab.texts(css("h1")) == ["Excavator Valid"]
+    expect ann.send(Server.permit_list.find(Query {})).valid == 2
+  })
+}
+
+test "a permit is issued once, even if the server crashes or its disk fails" with scenarios {
+  set_time_limit(2m)
+  play(() => {
+    ann = joined("ann")
+    applying = Server.applications.apply(application(40_000, [add_bridge(an_engineer(), "Mill")]))
+    same_call = ann.with_header("idempotency-key", "first-application")
+    _ = simulate(() => same_call.post_call(applying))
+    number = same_call.send(applying)
+    expect ann.send(Server.permit_list.find(Query {})).page.rows.map(row => row.number) == [number]
   })
 }
