@@ -92,3 +92,27 @@ test "an engineer sees what new limits would do before saving them" {
     expect tab.has_text(css("aside"), "Within 5 ft, the alone limit can't be below the slow one.")
   })
 }
+
+test "a permit that one bridge suspends keeps its own condition at another" {
+  play(() => {
+    fill_the_desk()
+    tab = signed_in("ann").open_tab("/bridges")
+    tab.click("Gorge")
+    expect tab.texts(css(".over-bridge tbody td"))[..3]
+      == ["Dozer", "Cross alone", "Suspended Unread"]
+    tab.click("Dozer")
+    expect tab.has_text(css(".alert.danger"), "the truck can no longer cross Mill.")
+    tab.visit("/")
+    tab.click("Crane")
+    expect tab.has_text(css(".alert.warning"), "its terms are now stricter at Mill.")
+  })
+}
+
+test "a permit that's surrendered is no longer counted" {
+  play(() => {
+    fill_the_desk()
+    tab = signed_in("ann").open_tab("/")
+    for step in ["Dozer", "Surrender", "Surrender it", "Permits"] { tab.click(step) }
+    expect tab.texts(css(".stats dd")) == ["0", "1", "1", "1"]
+  })
+}
