@@ -31,3 +31,16 @@ Permits:
 - No permit is issued over a bridge that the truck can't cross. A permit is suspended for as long as its route has such a bridge.
 - An issued permit's truck, route and dates never change, and a surrendered one never comes back.
 - No bridge or permit is ever removed. Every change of limits stays on record, under the engineer who made it.
+
+## Other rules
+- A permit has a first and a last day. The first can't have passed, and the last is at most 365 days away. A permit can be tightened or suspended before its first day.
+- A permit shows "Stricter terms" while any crossing is stricter than it has been at some time since the permit was issued.
+- A change to a permit's terms is unread until its holder confirms it, or the permit ends. It's in force either way.
+- An email goes out each time an open permit's crossing gets stricter, and not when one gets milder.
+- A permit that has expired or been surrendered still shows its crossings under the current limits.
+- A route has up to 200 bridges, each listed once. Its terms are the same in both directions.
+- A truck has 2 to 50 axles, each of 1 to 200,000 lb, and from 1 in to 300 ft apart.
+- A length has to be typed with its unit, unless it's 0, so that feet are never taken for inches.
+- A bridge has up to 40 limits, one for each length. A longer one may allow less than a shorter one, and then holds the shorter runs too. Limits of zero close the bridge.
+- A change of limits needs a reason, which everyone who is signed in can read.
+- No two bridges have the same structure number, however it's capitalized.
