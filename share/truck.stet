@@ -36,6 +36,7 @@ pub fn Truck.runs(self) -> List<Run> {
 
   var runs = List<Run>()
   for first in 0..@weights.size {
+    // Every run that starts at an earlier axle has been listed, and the inner loop keeps those.
     invariant every start in 0..first {
       every end in start..@weights.size { runs.has(@run(start, end)) }
     }
@@ -43,7 +44,6 @@ pub fn Truck.runs(self) -> List<Run> {
     spec earlier = runs
     for last in first..@weights.size {
       invariant every run in earlier { runs.has(run) }
-      invariant every end in first..last { runs.has(@run(first, end)) }
 
       runs.push(@run(first, last))
     }

@@ -132,5 +132,6 @@ pub proof fn lowering_never_loosens_a_permit(
   require i < old_terms.size and is_lowered(old_terms[i].rating, new_terms[i].rating)
   claim not old_terms[i].condition.is_stricter_than(new_terms[i].condition)
 
+  // It follows from the same rule for one bridge.
   lowering_never_loosens(permit.trip.truck, old_terms[i].rating, new_terms[i].rating)
 }
