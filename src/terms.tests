@@ -26,6 +26,10 @@ test "a permit shows its truck, and how to cross each bridge in order" {
     expect tab.texts(css(".trip .spacing")) == ["15 ft", "4 ft 4 in", "30 ft", "4 ft 6 in"]
     expect tab.texts(css(".crossing h3")) == ["Weir", "Gorge", "Mill"]
     expect tab.texts(css(".crossing .sign")) == ["Cross alone", "Cross normally", "Cross slowly"]
+    expect tab.texts(css(".instruction")) == [
+      "Wait until the bridge is clear of all other traffic, and then cross at a crawl.",
+      "Cross at a crawl, without stopping or braking on the bridge.",
+    ]
     expect tab.texts(css(".overloads strong"))
       == ["Axles 4–5: 1,000 lb over", "Axles 4–5: 2,000 lb over"]
     expect tab.texts(css(".overloads small")) == [
@@ -50,12 +54,36 @@ test "an open permit shows stricter terms and then a suspension, with the axles 
     set_limits(eve, mill, entry(40, [(0, 20, 20, 20), (5, 40, 40, 40), (40, 60, 60, 60)]))
     expect becomes_true(5s, () => tab.texts(css(".permit-status")) == ["Suspended"])
     expect tab.has_text(css(".alert.danger"), "the truck can no longer cross Mill.")
+    expect tab.texts(css(".instruction"))
+      == ["This truck is too heavy for this bridge, even alone."]
     expect tab.texts(css(".marked .axle-number")) == ["2", "3", "4", "5"]
     expect tab.texts(css(".band-label")) == ["Axles 2–5"]
     expect tab.texts(css(".overloads strong"))
       == ["Axles 2–5: 12,000 lb over", "Axles 4–5: 2,000 lb over", "Axle 4: 1,000 lb over"]
     expect tab.texts(css(".overloads small"))[2..]
       == ["21,000 lb. Crossing alone allows 20,000 lb on one axle.", "And 1 more run."]
+  })
+}
+
+test "a long route's page shows every bridge, and says not to travel if the last is closed" {
+  play(() => {
+    (ann, eve) = (joined("ann"), an_engineer())
+    names: List<Text> = ["Ash", "Birch", "Cedar", "Dock", "Elm", "Fir"]
+    route = names.map(name => add_bridge(eve, name))
+    number = get_permit(ann, 42_000, route)
+    set_limits(eve, route[5], tandem_limits(0, 0, 0))
+
+    tab = ann.open_tab("/permits/{number}")
+    expect tab.texts(css("h1")) == ["Excavator Suspended"]
+    expect tab.texts(css(".alert"))
+      == ["Do not travel. This permit is suspended, because the truck can no longer cross Fir."]
+    expect tab.texts(css(".crossing h3")) == names
+    expect tab.texts(css(".crossing .sign"))[4..] == ["Cross slowly", "Do not cross"]
+
+    tab.click("Use again")
+    expect tab.has_text(css("aside"), "This route isn't allowed.")
+    tab.visit("/")
+    expect tab.texts(css("tbody td"))[1..3] == ["Suspended Unread", "Do not cross"]
   })
 }
 
