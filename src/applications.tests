@@ -35,6 +35,17 @@ pub fn get_permit(hauler: TestClient, tandem: Int, route: [Text], load: Str = "E
   hauler.send(Server.applications.apply(application(tandem, route, load)))
 }
 
+// A permit for a tandem of 40,000 lb, from one day in March to another.
+pub fn get_permit_for_days(hauler: TestClient, route: [Text], first: Int, last: Int) -> Text {
+  entered = Application {
+    ..application(40_000, route),
+    first_day: march(first),
+    last_day: march(last),
+  }
+
+  hauler.send(Server.applications.apply(entered))
+}
+
 fn refusal(hauler: TestClient, entered: Application) -> Text {
   _ = hauler.send(Server.applications.apply(entered)) catch e { return e.message }
   ""

@@ -1,6 +1,8 @@
-import server/scenarios { checkpoint, kill, last_as_reply, start, wait }
+import server/scenarios {
+  Checkpoint, checkpoint, kill, last_as_reply, move_clock, set_peer, start, wait,
+}
 import ./account { joined }
-import ./applications { get_permit }
+import ./applications { get_permit, get_permit_for_days }
 import ./bridges { add_bridge, an_engineer, set_limits, tandem_limits }
 import ./main { play }
 import ./permits
@@ -46,5 +48,84 @@ test "a suspension is mailed even if the server is killed just after it" {
     wait(15m)
     expect last_as_reply(since.outgoing_calls("MAIL ann@example.com"))
       .contains("Permit {number} is suspended.")
+  })
+}
+
+// The subjects of the mail that someone has been sent, in alphabetical order.
+pub fn subjects_for(name: Str, since: Checkpoint) -> List<Text> {
+  sent = since.outgoing_calls("MAIL {name}@example.com")
+  sent.map(call => Text(last_as_reply([call]).header("subject"))).sorted()
+}
+
+test "one cut warns every hauler, once for each permit that it makes stricter" {
+  play(() => {
+    eve = an_engineer()
+    route = ["Ash", "Birch", "Cedar", "Dock", "Elm"].map(name => add_bridge(eve, name))
+    names = ["ann", "bo", "cy"]
+    expected = names.map(name => {
+      hauler = joined(name)
+      _ = get_permit(hauler, 30_000, route)
+      subjects: List<Text> = [
+        "Permit {get_permit(hauler, 35_000, route)} has stricter terms",
+        "Permit {get_permit(hauler, 41_000, route)} has stricter terms",
+        "Permit {get_permit(hauler, 42_000, route)} is suspended",
+        "Permit {get_permit(hauler, 48_000, route)} is suspended",
+      ]
+      subjects.sorted()
+    })
+
+    since = checkpoint()
+    set_limits(eve, route[4], tandem_limits(30, 35, 41))
+    wait(1m)
+    expect names.map(name => subjects_for(name, since)) == expected
+  })
+}
+
+test "a permit is warned about before its first day and on its last, but not after" {
+  play(() => {
+    (ann, eve) = (joined("ann"), an_engineer())
+    mill = add_bridge(eve, "Mill")
+    _ = get_permit_for_days(ann, [mill], 1, 1)
+    (ending, coming) =
+      (get_permit_for_days(ann, [mill], 1, 2), get_permit_for_days(ann, [mill], 3, 9))
+    move_clock(24h)
+
+    since = checkpoint()
+    set_limits(eve, mill, tandem_limits(0, 0, 0))
+    wait(1m)
+    expect subjects_for("ann", since)
+      == [ending, coming].sorted().map(number => Text("Permit {number} is suspended"))
+  })
+}
+
+test "a warning waits out the relay's outage, and names the run that's furthest over" {
+  play(() => {
+    eve = an_engineer()
+    mill = add_bridge(eve, "Mill")
+    _ = get_permit(joined("ann"), 40_000, [mill])
+    set_peer("smtp", :down)
+    set_limits(eve, mill, tandem_limits(20, 25, 40))  // Axles 2 and 3 are over too, by less.
+    wait(2m)
+
+    since = checkpoint()
+    set_peer("smtp", :ok)
+    wait(15m)
+    expect last_as_reply(since.outgoing_calls("MAIL ann@example.com")).body.lines()[4..6] == [
+      "Wait until the bridge is clear of all other traffic, and then cross at a crawl.",
+      "Axles 4–5: 40,000 lb in 4 ft 6 in. Crossing slowly allows 25,000 lb within 5 ft.",
+    ]
+  })
+}
+
+test "nothing that an engineer types as the reason keeps a warning from being sent" {
+  play(() => {
+    eve = an_engineer()
+    mill = add_bridge(eve, "Mill")
+    number = get_permit(joined("ann"), 40_000, [mill])
+    since = checkpoint()
+    reason = each(Text("Rust\r\n.\r\nQUIT"), Text("Rust\u{0}\r"), "🌉".repeat(300))
+    set_limits(eve, mill, tandem_limits(0, 0, 0), reason)
+    wait(1m)
+    expect last_as_reply(since.outgoing_calls("MAIL ann@example.com")).contains("/permits/{number}")
   })
 }
