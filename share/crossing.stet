@@ -34,6 +34,10 @@ pub fn responsible_runs(truck: Truck, rating: Rating) -> List<Run> {
     }
   }
 
+  claim every j in 0..result.size {
+    every i in 0..j { result[i] != result[j] }
+  }
+
   condition = condition_for(truck, rating)
   if condition == :normal { return [] }
   truck.runs().filter(run => condition_for_run(run, rating) == condition)

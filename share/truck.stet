@@ -24,7 +24,7 @@ pub fn Truck.run(self, first: Size, last: Size) -> Run {
 
 pub fn Truck.whole(self) -> Run { @run(0, @weights.size - 1) }
 
-// Returns every run, and nothing else.
+// Returns every run once, and nothing else.
 pub fn Truck.runs(self) -> List<Run> {
   claim every first in 0..@weights.size {
     every last in first..@weights.size { result.has(@run(first, last)) }
@@ -34,6 +34,10 @@ pub fn Truck.runs(self) -> List<Run> {
     run.first <= run.last < @weights.size and run == @run(run.first, run.last)
   }
 
+  claim every j in 0..result.size {
+    every i in 0..j { result[i] != result[j] }
+  }
+
   var runs = List<Run>()
   for first in 0..@weights.size {
     // Every run that starts at an earlier axle has been listed, and the inner loop keeps those.
@@ -41,9 +45,14 @@ pub fn Truck.runs(self) -> List<Run> {
       every end in start..@weights.size { runs.has(@run(start, end)) }
     }
 
+    invariant every run in runs { run.first < first }
+
     spec earlier = runs
     for last in first..@weights.size {
       invariant every run in earlier { runs.has(run) }
+      invariant every run in runs {
+        run.first < first or (run.first == first and run.last < last)
+      }
 
       runs.push(@run(first, last))
     }
