@@ -11,6 +11,7 @@ import ../share/trip { max_bridges }
 import ./access
 import ./account
 import ./applications { today }
+import ./roles { Role }
 import ./state { Bridge, Reason, Revision, State }
 import ./warnings
 
@@ -36,9 +37,22 @@ export query list(_user: User, db: State) -> List<BridgeRow> {
   })
 }
 
-export query one(_user: User, db: State, id: Text) -> RatedBridge { rated(db, id) }
+export query one(_user: User, db: State, id: Text) -> RatedBridge {
+  claim succeeds == (db.bridges.row(id) is not none)
+  claim if succeeds {
+    result.id == id and db.current_rating(id) == some(result.rating)
+  }
+
+  rated(db, id)
+}
 
 export query on_route(_user: User, db: State, route: List<Text>) -> List<RatedBridge> {
+  claim if succeeds {
+    result.size == route.size and every i, id in route {
+      result[i].id == id and db.current_rating(id) == some(result[i].rating)
+    }
+  }
+
   if route.size > max_bridges {
     fail calls.invalid("A route can have up to {max_bridges} bridges.")
   }
@@ -71,6 +85,14 @@ export query history(_user: User, db: State, id: Text) -> List<PastRevision> {
 }
 
 export mutation add(user: User, edit db: State, edit tx: Tx, bridge: NewBridge) -> Text {
+  // The bridge is saved as it was entered, and no other is touched.
+  claim if succeeds {
+    db.bridges.row(result)?.label == some(bridge.label)
+      and db.current_rating(result) is some(saved)
+      and bridge.entry.describes(saved)
+      and db.bridges.differs_only_at(old db.bridges, result)
+  }
+
   access.check(user, :change_bridges)
   NewBridge { label, entry } = bridge
   id = tx.new_id()
@@ -89,6 +111,22 @@ export mutation revise(
   change: Edit<RatingEntry>,
   reason: Reason,
 ) -> RatingEntry {
+  // The limits that were entered become that bridge's current ones, and no other is touched.
+  claim if succeeds {
+    (old db).current_rating(id) is some(was)
+      and db.current_rating(id) is some(saved)
+      and change.over(RatingEntry(was)).describes(saved)
+      and db.bridges.differs_only_at(old db.bridges, id)
+  }
+
+  // An engineer who has seen the current limits can always replace them with others that make
+  // sense.
+  claim if user.role == Role.engineer.rank()
+      and (old db).current_rating(id) is some(was)
+      and change.over(RatingEntry(was)) returns entered {
+    if entered.makes_sense() and not entered.describes(was) { succeeds }
+  }
+
   access.check(user, :change_bridges)
   var bridge = find(db, id)
   current = bridge.latest().rating
@@ -107,6 +145,9 @@ export mutation relabel(
   id: Text,
   change: Edit<BridgeLabel>,
 ) -> BridgeLabel {
+  // Renaming a bridge changes no limits.
+  claim every other: Text { db.current_rating(other) == (old db).current_rating(other) }
+
   access.check(user, :change_bridges)
   var bridge = find(db, id)
   bridge.label = change.over(bridge.label)

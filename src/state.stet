@@ -63,6 +63,12 @@ pub type State {
 
 pub State is store.Tables
 
+// What claims mean by a bridge's current limits. It leaves `latest` out, so that they check that
+// too.
+pub spec fn State.current_rating(self, id: Str) -> Rating? {
+  @bridges.row(id)?.revisions.last()?.rating
+}
+
 pub const database = saved_state.Database<State>.new()
 
 // Users sign in with an email address that they've shown is theirs. Their session is in a cookie.

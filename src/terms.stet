@@ -105,15 +105,11 @@ pub fn status(permit: Permit, terms: [Crossing], today: Date) -> Status {
   if terms.any(it => it.condition.is_stricter_than(it.mildest_ever)) { :tightened } else { :valid }
 }
 
-spec fn current_rating(db: State, id: Str) -> Rating? {
-  db.bridges.row(id)?.revisions.last()?.rating
-}
-
 // There's a crossing for each bridge on the route, judged by that bridge's newest limits.
 spec fn are_current(terms: [Crossing], db: State, permit: Permit) -> Bool {
   terms.size == permit.trip.route.size and every i, id in permit.trip.route {
     terms[i].bridge_id == id
-      and current_rating(db, id) == some(terms[i].rating)
+      and db.current_rating(id) == some(terms[i].rating)
       and terms[i].condition == condition_for(permit.trip.truck, terms[i].rating)
   }
 }
