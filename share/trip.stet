@@ -35,7 +35,37 @@ pub data Application {
   phone: Phone? = none,
 }
 
+// The truck has the axles that were entered, in the same order, and no others.
+pub spec fn TruckEntry.describes(self, truck: Truck) -> Bool {
+  truck.weights.size == @others.size + 1
+    and truck.weights[0] == @front_weight
+    and every i, axle in @others {
+      truck.weights[i + 1] == axle.weight and truck.spacings[i] == axle.spacing.inches
+    }
+}
+
+pub spec fn Application.describes(self, trip: Trip) -> Bool {
+  trip.load == @load
+    and @truck.describes(trip.truck)
+    and trip.route == @route
+    and trip.first_day == @first_day
+    and trip.last_day == @last_day
+    and trip.phone == @phone
+}
+
+// What NOTES.md asks of an application's truck, route and dates.
+pub spec fn Application.makes_sense(self, today: Date) -> Bool {
+  2 <= @truck.others.size + 1 <= 50
+    and (every axle in @truck.others { 1 <= axle.spacing.inches <= 300 * 12 })
+    and 1 <= @route.size <= 200
+    and Set.of(@route).size == @route.size
+    and today <= @first_day <= @last_day
+    and @last_day.day_number() - today.day_number() <= 365
+}
+
 pub fn TruckEntry.new(truck: Truck) -> TruckEntry {
+  claim result.describes(truck)
+
   others = List.filled_by(truck.spacings.size, i => {
     AxleEntry { id: i, spacing: Length { inches: truck.spacings[i] }, weight: truck.weights[i + 1] }
   })
@@ -45,6 +75,8 @@ pub fn TruckEntry.new(truck: Truck) -> TruckEntry {
 
 // Fails with what to correct.
 pub fn TruckEntry.to_truck(self) -> Truck {
+  claim if succeeds { @describes(result) }
+
   if not (1 <= @others.size < max_axles) {
     fail calls.invalid("A truck has from 2 to {max_axles} axles.")
   }
@@ -62,6 +94,9 @@ pub fn TruckEntry.to_truck(self) -> Truck {
 
 // Fails with what to correct. It doesn't look at the bridges.
 pub fn Application.to_trip(self, today: Date) -> Trip {
+  claim succeeds == @makes_sense(today)
+  claim if succeeds { @describes(result) }
+
   if @route.is_empty() { fail calls.invalid("Add the bridges that you'll cross.") }
   if @route.size > max_bridges {
     fail calls.invalid("A route can have up to {max_bridges} bridges.")

@@ -4,9 +4,11 @@ import time { Date }
 import server/backend { After, Now, ServerZone, Tx, User }
 import server/private_rows { Private }
 import ../share/crossing { condition_for }
+import ../share/crossing_rules { passes }
 import ../share/trip { Application, Trip }
 import ./access
 import ./bridges
+import ./roles
 import ./state { Permit, State }
 
 // Returns the permit's number. A transaction can't draw at random, so Issue's `save` is the
@@ -17,6 +19,10 @@ export mutation apply(
   zone: ServerZone,
   application: Application,
 ) -> After<Issue, Text> {
+  claim succeeds
+    == (roles.with_rank(user.role) == :hauler and application.makes_sense(zone.to_local(now).date))
+  claim if succeeds { application.describes(result.value.trip) }
+
   access.check(user, :apply)
   After(Issue { number: random_number(), trip: application.to_trip(today(now, zone)) })
 }
@@ -30,6 +36,18 @@ data Issue { number: Text, trip: Trip }
 
 Issue is backend.Change {
   fn save(self, user: User, edit db: State, edit tx: Tx) -> Text {
+    // A hauler is only refused for a bridge that's missing or bars them, or a number that's taken.
+    claim succeeds
+      == (roles.with_rank(user.role) == :hauler
+        and (old db).permits.row(@number) is none
+        and every id in @trip.route {
+          (old db).current_rating(id) is some(rating) and passes(@trip.truck, rating, :alone)
+        })
+
+    claim if succeeds {
+      db.saved_permit(result) is some(saved) and saved.trip == @trip and not saved.is_surrendered
+    }
+
     access.check(user, :apply)  // Their role may have changed meanwhile.
     check_route(db, @trip)
     if db.permits.has(@number) {

@@ -69,6 +69,12 @@ pub spec fn State.current_rating(self, id: Str) -> Rating? {
   @bridges.row(id)?.revisions.last()?.rating
 }
 
+// A claim can look inside any permit, since it never runs.
+pub spec fn State.saved_permit(self, number: Str) -> Permit? {
+  stored = try @permits.row(number)
+  stored.read(private_rows.read_as(stored.owner))
+}
+
 pub const database = saved_state.Database<State>.new()
 
 // Users sign in with an email address that they've shown is theirs. Their session is in a cookie.
