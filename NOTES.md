@@ -29,11 +29,12 @@ Permits:
 - A permit is always shown under the current limits.
 - Lowering a limit never loosens a permit.
 - No permit is issued over a bridge that the truck can't cross. A permit is suspended for as long as its route has such a bridge.
+- A permit is only called valid when the truck may travel on it: from its first day to its last, unless it's suspended or surrendered.
 - An issued permit's truck, route and dates never change, and a surrendered one never comes back.
 - No bridge or permit is ever removed. Every change of limits stays on record, under the engineer who made it.
 
 ## Other rules
-- A permit has a first and a last day. The first can't have passed, and the last is at most 365 days away. A permit can be tightened or suspended before its first day.
+- A permit has a first and a last day. The first can't have passed, and the last is at most 365 days away. Before its first day it shows "Not yet valid", and the list doesn't count it as valid. It can still be tightened or suspended then.
 - A permit shows "Stricter terms" while any crossing is stricter than it has been at some time since the permit was issued.
 - A change to a permit's terms is unread until its holder confirms it, or the permit ends. It's in force either way.
 - An email goes out each time an open permit's crossing gets stricter, and not when one gets milder.

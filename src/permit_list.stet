@@ -43,7 +43,7 @@ export query find(user: User, now: Now, zone: ServerZone, db: State, query: Quer
   PermitList {
     page: query.page_of(in_order(matching(rows, query), query)),
     valid: rows.count(row => row.status == :valid),
-    tightened: rows.count(row => row.status == :tightened),
+    tightened: rows.count(row => row.status is :tightened | :upcoming_tightened),
     suspended: rows.count(row => row.status == :suspended),
     unread: rows.count(row => row.has_unread),
   }

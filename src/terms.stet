@@ -7,12 +7,14 @@ import ../share/limits { Condition, Rating }
 import ./state { Bridge, Permit, Revision, State }
 
 // From the most urgent to the least, which is how the list is sorted.
-pub table Status | title: Str {
-  suspended      | "Suspended"
-  tightened      | "Stricter terms"
-  valid          | "Valid"
-  expired        | "Expired"
-  surrendered    | "Surrendered"
+pub table Status     | title: Str {
+  suspended          | "Suspended"
+  tightened          | "Stricter terms"
+  upcoming_tightened | "Stricter terms, not yet valid"
+  valid              | "Valid"
+  upcoming           | "Not yet valid"
+  expired            | "Expired"
+  surrendered        | "Surrendered"
 }
 
 // `mildest_ever` is the mildest condition that this crossing has had since the permit was issued.
@@ -91,18 +93,39 @@ pub fn is_open(permit: Permit, today: Date) -> Bool {
   not permit.is_surrendered and today <= permit.trip.last_day
 }
 
+// The status that NOTES.md gives a permit with these terms.
+pub spec fn due_status(permit: Permit, terms: [Crossing], today: Date) -> Status {
+  if permit.is_surrendered { return :surrendered }
+  if today > permit.trip.last_day { return :expired }
+  if any it in terms { it.condition == :barred } { return :suspended }
+  is_stricter = any it in terms { Int(it.condition) > Int(it.mildest_ever) }
+  match (today >= permit.trip.first_day, is_stricter) {
+    (true, false) => :valid
+    (true, true) => :tightened
+    (false, false) => :upcoming
+    (false, true) => :upcoming_tightened
+  }
+}
+
 pub fn status(permit: Permit, terms: [Crossing], today: Date) -> Status {
   spec is_current = not permit.is_surrendered and today <= permit.trip.last_day
   spec is_blocked = any it in terms { it.condition == :barred }
+  claim result == due_status(permit, terms, today)
   claim (result == :suspended) == (is_current and is_blocked)
 
   // The harm: a driver is never told that they may go when they may not, or the other way round.
-  claim (result is :valid | :tightened) == (is_current and not is_blocked)
+  claim (result is :valid | :tightened)
+    == (is_current and permit.trip.first_day <= today and not is_blocked)
 
   if permit.is_surrendered { return :surrendered }
   if not is_open(permit, today) { return :expired }
   if terms.any(it => it.condition == :barred) { return :suspended }
-  if terms.any(it => it.condition.is_stricter_than(it.mildest_ever)) { :tightened } else { :valid }
+  is_tightened = terms.any(it => it.condition.is_stricter_than(it.mildest_ever))
+  if today < permit.trip.first_day {
+    return if is_tightened { :upcoming_tightened } else { :upcoming }
+  }
+
+  if is_tightened { :tightened } else { :valid }
 }
 
 // There's a crossing for each bridge on the route, judged by that bridge's newest limits.

@@ -1,10 +1,10 @@
 // These read a permit's terms back from its page. Each figure was worked out by hand from `semi`,
 // whose axles weigh 12, 15, 15, 21 and 21 thousand pounds here.
 import test_tabs { css }
-import server/scenarios { becomes_true }
+import server/scenarios { becomes_true, move_clock }
 import ../share/rating_entry { entry }
 import ./account { joined }
-import ./applications { get_permit }
+import ./applications { get_permit, get_permit_for_days }
 import ./bridges { add_bridge, an_engineer, set_limits, tandem_limits }
 import ./main { play }
 
@@ -84,6 +84,28 @@ test "a long route's page shows every bridge, and says not to travel if the last
     expect tab.has_text(css("aside"), "This route isn't allowed.")
     tab.visit("/")
     expect tab.texts(css("tbody td"))[1..3] == ["Suspended Unread", "Do not cross"]
+  })
+}
+
+test "a permit allows no travel before its first day, though its terms can get stricter" {
+  play(() => {
+    (ann, eve) = (joined("ann"), an_engineer())
+    mill = add_bridge(eve, "Mill")
+    tab = ann.open_tab("/permits/{get_permit_for_days(ann, [mill], 2, 5)}")
+    expect tab.texts(css("h1")) == ["Excavator Not yet valid"]
+    expect tab.texts(css(".alert")) == ["This permit allows no travel until Mar 2, 2027."]
+    expect ann.open_tab("/").texts(css(".stats dd")) == ["0", "0", "0", "0"]
+
+    set_limits(eve, mill, tandem_limits(30, 44, 48))
+    tab.reload()
+    expect tab.texts(css("h1")) == ["Excavator Stricter terms, not yet valid"]
+    expect tab.texts(css(".alert"))
+      == ["This permit allows no travel until Mar 2, 2027, and its terms are now stricter at Mill."]
+    expect ann.open_tab("/").texts(css(".stats dd")) == ["0", "1", "0", "1"]
+
+    move_clock(15h)  // It's now just after midnight.
+    tab.reload()
+    expect tab.texts(css("h1")) == ["Excavator Stricter terms"]
   })
 }
 

@@ -89,7 +89,7 @@ def run():
     route = [engineer.call("bridges/add", bridge={"label": label, "entry": limits(20_000)}) for label in labels]
     numbers = [hauler.call("applications/apply", application=application(route)) for _ in range(PERMITS)]
 
-    assert engineer.timed("permit_list/find", query={})["valid"] == PERMITS
+    assert engineer.timed("permit_list/find", query={"filter": "status:upcoming"})["page"]["total"] == PERMITS
     assert len(engineer.timed("permit_list/over_bridge", id=route[-1])) == PERMITS
     change = {"was": limits(20_000), "now": limits(19_999)}
     engineer.timed("bridges/revise", id=route[-1], change=change, reason="Inspected")

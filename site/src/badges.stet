@@ -20,7 +20,7 @@ pub view StatusBadge(status: Status) {
   <span
     class="badge permit-status"
     class.success={status == :valid}
-    class.warning={status == :tightened}
+    class.warning={status is :tightened | :upcoming_tightened}
     class.danger={status == :suspended}
   >
     {status.title}

@@ -67,6 +67,7 @@ view StatusAlert(sheet: PermitSheet) {
   live stricter = sheet.crossings
     .filter(it => it.condition.is_stricter_than(it.mildest_ever))
     .map(it => it.label.name)
+  live first_day = locale.date(sheet.trip.first_day)
 
   match sheet.status {
     :valid => {}
@@ -75,6 +76,10 @@ view StatusAlert(sheet: PermitSheet) {
     </p>
     :tightened => <p class="alert warning" role="alert">
       "This permit is still valid, but its terms are now stricter at {@stricter.join(" and ")}."
+    </p>
+    :upcoming => <p class="alert">"This permit allows no travel until {@first_day}."</p>
+    :upcoming_tightened => <p class="alert warning" role="alert">
+      "This permit allows no travel until {@first_day}, and its terms are now stricter at {@stricter.join(" and ")}."
     </p>
     :expired => <p class="alert">"This permit has expired, and allows no travel."</p>
     :surrendered => <p class="alert">"This permit was surrendered, and allows no travel."</p>
