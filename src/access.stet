@@ -30,14 +30,22 @@ table refusal(action: Action) -> Str {
 
 // ## Permits
 
+// The rule that the claims on queries hold them to.
+pub spec fn may_see(user: User, holder_id: Str) -> Bool {
+  holder_id == user.id or user.role == Role.engineer.rank() or user.role == Role.admin.rank()
+}
+
+// The permit that's saved under a number, if there is one and the user may see it.
+pub spec fn visible(db: State, user: User, number: Str) -> Permit? {
+  stored = try db.permits.row(number)
+  if may_see(user, stored.owner) { db.saved_permit(number) } else { none }
+}
+
 // This is the only way for a query or a mutation to look inside a permit, as main.stet claims.
 pub fn look_inside(user: User, stored: Private<Permit>) -> read Permit? {
   from stored
 
-  claim (result is not none)
-    == (stored.owner == user.id
-      or user.role == Role.engineer.rank()
-      or user.role == Role.admin.rank())
+  claim (result is not none) == may_see(user, stored.owner)
 
   if stored.owner != user.id and not may(user, :see_all_permits) { return none }
   stored.read(private_rows.read_as(stored.owner))
@@ -49,6 +57,8 @@ const no_such_permit = "There's no such permit, or it isn't yours."
 pub data HeldPermit { number: Text, holder_id: Text, permit: Permit }
 
 fn find(db: State, user: User, number: Str) -> HeldPermit? {
+  claim if succeeds and result is some(held) { held.number == number }
+
   stored = try db.permits.get(number)
   HeldPermit { number, holder_id: stored.owner, permit: try look_inside(user, stored) }
 }
@@ -66,12 +76,31 @@ pub fn own_permit(db: State, user: User, number: Str) -> Permit {
   held.permit
 }
 
-// Returns all that the user may see.
+// Returns all that the user may see, once each.
 pub fn permits(db: State, user: User) -> List<HeldPermit> {
+  claim every held in result {
+    visible(db, user, held.number) == some(held.permit)
+      and db.permits.row(held.number)?.owner == some(held.holder_id)
+  }
+
+  claim every number: Text {
+    if visible(db, user, number) is not none {
+      any held in result { held.number == number }
+    }
+  }
+
+  claim every j in 0..result.size {
+    every i in 0..j { result[i].number != result[j].number }
+  }
+
   numbers = if may(user, :see_all_permits) {
     db.permits.all().keys()
   } else {
     db.permits.all_with_key(it => it.holder, user.id).keys()
+  }
+
+  prove every j in 0..numbers.size {
+    every i in 0..j { numbers[i] != numbers[j] }
   }
 
   numbers.filter_map(number => find(db, user, number))

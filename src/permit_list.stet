@@ -11,8 +11,8 @@ import ./access { HeldPermit }
 import ./account
 import ./applications { today }
 import ./bridges
-import ./state { State }
-import ./terms { Status }
+import ./state { Permit, State }
+import ./terms { Status, due_status }
 
 pub data PermitRow {
   number: Text,
@@ -28,6 +28,22 @@ pub data PermitRow {
 
 pub PermitRow is fields.Fields
 
+// The row is for a permit that the user may see, and gives its standing under the current limits.
+spec fn PermitRow.is_right(self, db: State, user: User, date: Date) -> Bool {
+  access.visible(db, user, @number) is some(saved) and @describes(db, saved, date)
+}
+
+spec fn PermitRow.describes(self, db: State, permit: Permit, date: Date) -> Bool {
+  @status == due_status(db, permit, date)
+    and @weight == permit.trip.truck.weights.sum()
+    and @first_day == permit.trip.first_day
+    and @last_day == permit.trip.last_day
+    and match @strictest {
+      some(condition) => terms.is_strictest(condition, db, permit)
+      none => @status is :expired | :surrendered
+    }
+}
+
 // The counts are of all the permits that the user may see, whatever they've searched for.
 pub data PermitList {
   page: ServerPage<PermitRow>,
@@ -38,6 +54,19 @@ pub data PermitList {
 }
 
 export query find(user: User, now: Now, zone: ServerZone, db: State, query: Query) -> PermitList {
+  spec state_date = zone.to_local(now).date
+  claim if succeeds {
+    every row in result.page.rows { row.is_right(db, user, state_date) }
+  }
+
+  claim if succeeds {
+    statuses = access.permits(db, user).map(held => due_status(db, held.permit, state_date))
+    result.valid == statuses.count(it => it == :valid)
+      and result.tightened == statuses.count(it => it is :tightened | :upcoming_tightened)
+      and result.suspended == statuses.count(it => it == :suspended)
+      and result.page.total <= statuses.size
+  }
+
   date = today(now, zone)
   rows = access.permits(db, user).map(held => row_for(db, held, date))
   PermitList {
@@ -61,12 +90,36 @@ export query over_bridge(
   db: State,
   id: Text,
 ) -> List<PermitOverBridge> {
+  spec state_date = zone.to_local(now).date
+  claim if succeeds {
+    every it in result {
+      it.permit.is_right(db, user, state_date)
+        and access.visible(db, user, it.permit.number) is some(saved)
+        and will_cross(saved, id, state_date)
+        and it.truck == saved.trip.truck
+        and terms.due_condition(db, saved, id) == some(it.condition)
+    }
+  }
+
+  claim if succeeds {
+    every number: Text {
+      if access.visible(db, user, number) is some(saved) and will_cross(saved, id, state_date) {
+        any it in result { it.permit.number == number }
+      }
+    }
+  }
+
   (bridge, date) = (bridges.find(db, id), today(now, zone))
   open_over(db, user, id, date).map(held => PermitOverBridge {
     permit: row_for(db, held, date),
     truck: held.permit.trip.truck,
     condition: condition_for(held.permit.trip.truck, bridge.latest().rating),
   })
+}
+
+// The bridge is on the route of a permit that hasn't ended, though it may not have begun.
+pub spec fn will_cross(permit: Permit, bridge_id: Text, date: Date) -> Bool {
+  not permit.is_surrendered and date <= permit.trip.last_day and permit.trip.route.has(bridge_id)
 }
 
 // Of the permits that the user may see, returns those that cross the bridge and haven't ended.
@@ -77,6 +130,8 @@ pub fn open_over(db: State, user: User, bridge_id: Text, date: Date) -> List<Hel
 }
 
 fn row_for(db: State, held: HeldPermit, date: Date) -> PermitRow {
+  claim result.number == held.number and result.describes(db, held.permit, date)
+
   HeldPermit { number, holder_id, permit } = held
 
   // Most permits have ended, and those needn't be checked against their bridges for this list.
@@ -96,6 +151,8 @@ fn row_for(db: State, held: HeldPermit, date: Date) -> PermitRow {
 }
 
 fn matching(rows: [PermitRow], query: Query) -> List<PermitRow> {
+  claim every row in result { rows.has(row) }
+
   (words, statuses) = (query.search_words(), query.filter_values("status"))
   rows.filter(row => {
     (statuses.is_empty() or statuses.has(row.status.name))
@@ -105,6 +162,8 @@ fn matching(rows: [PermitRow], query: Query) -> List<PermitRow> {
 
 // Rows that tie have the latest travel first, in either direction.
 fn in_order(take rows: List<PermitRow>, query: Query) -> List<PermitRow> {
+  claim is_permutation(result, rows)
+
   order = query.order("status")
   rows.sort_by(row => row.first_day)
   if not order.is_descending { rows.reverse() }

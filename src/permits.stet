@@ -24,6 +24,15 @@ pub data PermitSheet {
 }
 
 export query one(user: User, now: Now, zone: ServerZone, db: State, number: Text) -> PermitSheet {
+  claim succeeds == (access.visible(db, user, number) is not none)
+  claim if succeeds {
+    access.visible(db, user, number) is some(saved)
+      and result.number == number
+      and result.trip == saved.trip
+      and terms.are_current(result.crossings, db, saved)
+      and result.status == terms.due_status(db, saved, zone.to_local(now).date)
+  }
+
   access.HeldPermit { holder_id, permit, .. } = access.permit(db, user, number)
   crossings = terms.crossings(db, permit)
   PermitSheet {
@@ -40,10 +49,17 @@ export query one(user: User, now: Now, zone: ServerZone, db: State, number: Text
 
 // For an application that starts from an earlier permit, if it names one.
 export query trip_of(user: User, db: State, number: Text?) -> Trip? {
+  claim if succeeds and number is some(asked) {
+    access.visible(db, user, asked) is some(saved) and result == some(saved.trip)
+  }
+
   access.permit(db, user, try number).permit.trip
 }
 
 export mutation surrender(user: User, edit db: State, number: Text) {
+  claim succeeds == ((old db).permits.row(number)?.owner == some(user.id))
+  claim if succeeds { db.saved_permit(number)?.is_surrendered == some(true) }
+
   permit = access.own_permit(db, user, number)
   db.permits.put(number, Private(user.id, state.Permit { ..permit, is_surrendered: true }))
 }

@@ -39,6 +39,9 @@ pub data Change {
 
 pub fn crossings(db: State, permit: Permit) -> List<Crossing> {
   claim are_current(result, db, permit)
+  claim every today: Date {
+    status(permit, result, today) == due_status(db, permit, today)
+  }
 
   permit.trip.route.map(id => crossing_of(permit, id, on_route(db, id)))
 }
@@ -48,6 +51,11 @@ fn on_route(db: State, id: Str) -> Bridge {
 }
 
 fn crossing_of(permit: Permit, bridge_id: Str, bridge: Bridge) -> Crossing {
+  claim result.bridge_id == bridge_id and result.label == bridge.label
+  claim bridge.revisions.last()?.rating == some(result.rating)
+  claim result.condition == condition_for(permit.trip.truck, result.rating)
+  claim result.condition.is_stricter_than(result.mildest_ever) == has_been_milder(bridge, permit)
+
   rating = bridge.latest().rating
   condition = condition_for(permit.trip.truck, rating)
   var mildest_ever = condition
@@ -93,24 +101,9 @@ pub fn is_open(permit: Permit, today: Date) -> Bool {
   not permit.is_surrendered and today <= permit.trip.last_day
 }
 
-// The status that NOTES.md gives a permit with these terms.
-pub spec fn due_status(permit: Permit, terms: [Crossing], today: Date) -> Status {
-  if permit.is_surrendered { return :surrendered }
-  if today > permit.trip.last_day { return :expired }
-  if any it in terms { it.condition == :barred } { return :suspended }
-  is_stricter = any it in terms { Int(it.condition) > Int(it.mildest_ever) }
-  match (today >= permit.trip.first_day, is_stricter) {
-    (true, false) => :valid
-    (true, true) => :tightened
-    (false, false) => :upcoming
-    (false, true) => :upcoming_tightened
-  }
-}
-
 pub fn status(permit: Permit, terms: [Crossing], today: Date) -> Status {
   spec is_current = not permit.is_surrendered and today <= permit.trip.last_day
   spec is_blocked = any it in terms { it.condition == :barred }
-  claim result == due_status(permit, terms, today)
   claim (result == :suspended) == (is_current and is_blocked)
 
   // The harm: a driver is never told that they may go when they may not, or the other way round.
@@ -128,8 +121,55 @@ pub fn status(permit: Permit, terms: [Crossing], today: Date) -> Status {
   if is_tightened { :tightened } else { :valid }
 }
 
+// ## What the queries are held to
+
+// A permit's status by the rules in NOTES.md. It goes by what's saved, and not by terms that a
+// query has worked out, so a query can't leave a bridge out.
+pub spec fn due_status(db: State, permit: Permit, today: Date) -> Status {
+  if permit.is_surrendered { return :surrendered }
+  if today > permit.trip.last_day { return :expired }
+  if any id in permit.trip.route { due_condition(db, permit, id) is some(:barred) } {
+    return :suspended
+  }
+
+  is_stricter = any id in permit.trip.route {
+    db.bridges.row(id) is some(bridge) and has_been_milder(bridge, permit)
+  }
+
+  match (today >= permit.trip.first_day, is_stricter) {
+    (true, false) => :valid
+    (true, true) => :tightened
+    (false, false) => :upcoming
+    (false, true) => :upcoming_tightened
+  }
+}
+
+pub spec fn is_strictest(condition: Condition, db: State, permit: Permit) -> Bool {
+  (any id in permit.trip.route { due_condition(db, permit, id) == some(condition) })
+    and every id in permit.trip.route {
+      due_condition(db, permit, id) is some(other) and not other.is_stricter_than(condition)
+    }
+}
+
+pub spec fn due_condition(db: State, permit: Permit, bridge_id: Str) -> Condition? {
+  condition_for(permit.trip.truck, try db.current_rating(bridge_id))
+}
+
+spec fn has_been_milder(bridge: Bridge, permit: Permit) -> Bool {
+  now = condition_for(permit.trip.truck, bridge.revisions[bridge.revisions.size - 1].rating)
+  any i, revision in bridge.revisions {
+    has_applied(bridge, i, permit)
+      and now.is_stricter_than(condition_for(permit.trip.truck, revision.rating))
+  }
+}
+
+// A revision has applied to a permit unless it was replaced before the permit was issued.
+spec fn has_applied(bridge: Bridge, i: Int, permit: Permit) -> Bool {
+  every j, later in bridge.revisions { j <= i or later.serial > permit.issued_serial }
+}
+
 // There's a crossing for each bridge on the route, judged by that bridge's newest limits.
-spec fn are_current(terms: [Crossing], db: State, permit: Permit) -> Bool {
+pub spec fn are_current(terms: [Crossing], db: State, permit: Permit) -> Bool {
   terms.size == permit.trip.route.size and every i, id in permit.trip.route {
     terms[i].bridge_id == id
       and db.current_rating(id) == some(terms[i].rating)
