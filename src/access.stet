@@ -76,7 +76,7 @@ pub fn own_permit(db: State, user: User, number: Str) -> Permit {
   held.permit
 }
 
-// Returns all that the user may see, once each.
+// Returns all that the user may see, once each and in order of number.
 pub fn permits(db: State, user: User) -> List<HeldPermit> {
   claim every held in result {
     visible(db, user, held.number) == some(held.permit)
@@ -90,7 +90,7 @@ pub fn permits(db: State, user: User) -> List<HeldPermit> {
   }
 
   claim every j in 0..result.size {
-    every i in 0..j { result[i].number != result[j].number }
+    every i in 0..j { result[i].number < result[j].number }
   }
 
   numbers = if may(user, :see_all_permits) {
@@ -100,7 +100,7 @@ pub fn permits(db: State, user: User) -> List<HeldPermit> {
   }
 
   prove every j in 0..numbers.size {
-    every i in 0..j { numbers[i] != numbers[j] }
+    every i in 0..j { numbers[i] < numbers[j] }
   }
 
   numbers.filter_map(number => find(db, user, number))

@@ -8,6 +8,7 @@ import ../share/crossing_rules { passes }
 import ../share/trip { Application, Trip }
 import ./access
 import ./bridges
+import ./privacy { differ_in_secret, outcome }
 import ./roles
 import ./state { Permit, State }
 
@@ -89,4 +90,24 @@ fn random_number() -> Text {
   }
 
   number
+}
+
+// An application's outcome doesn't depend on anyone else's permits (privacy.stet). That leaves out
+// a number that's taken, but the server draws it from 30^8, and doesn't say which it was.
+pub fn no_application_tells(
+  user: User,
+  edit a: State,
+  edit b: State,
+  edit tx: Tx,
+  number: Text,
+  trip: Trip,
+) -> ProofOnly<Bool> fails nothing {
+  proved require differ_in_secret(user, a, b)
+  proved require a.permits.row(number) is none and b.permits.row(number) is none
+  claim result
+
+  issue = Issue { number, trip }
+  first = outcome(() => issue.save(user, edit a, edit tx))
+  second = outcome(() => issue.save(user, edit b, edit tx))
+  proof_only(identical(first, second) and differ_in_secret(user, a, b))
 }

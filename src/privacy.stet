@@ -1,0 +1,106 @@
+// Proves that a hauler's replies don't depend on anyone else's permits, whether through a row, a
+// count, an order or a refusal. Each proof makes one call on two states. Nothing runs this code.
+import extra/data_table { Query }
+import server/backend { Now, ServerZone, User }
+import ./access
+import ./account
+import ./bridges
+import ./permit_list
+import ./permits
+import ./roles { Role }
+import ./state { State }
+
+// The user is a hauler, and the two states differ only in other people's permits. This doesn't ask
+// access.stet, or a mistake there would change the rule too.
+pub spec fn differ_in_secret(user: User, a: State, b: State) -> Bool {
+  user.role == Role.hauler.rank()
+    and identical(a, State { ..b, permits: a.permits })
+    and every number: Text {
+      if a.permits.row(number)?.owner == some(user.id)
+          or b.permits.row(number)?.owner == some(user.id) {
+        identical(a.permits.row(number), b.permits.row(number))
+      }
+    }
+}
+
+// Every query that a hauler may call and that's given the State. Add a case for each new one.
+pub type Read =
+  | me
+  | permit(Text)
+  | trip(Text?)
+  | permit_list(Query)
+  | permits_over(Text)
+  | bridge_list
+  | bridge(Text)
+  | bridges_on(List<Text>)
+  | bridge_search(Text, List<Text>)
+  | bridge_history(Text)
+
+pub fn no_query_tells(
+  user: User,
+  now: Now,
+  zone: ServerZone,
+  a: State,
+  b: State,
+  asked: Read,
+) -> ProofOnly<Bool> fails nothing {
+  proved require differ_in_secret(user, a, b)
+  claim result
+
+  list_the_same_permits(user, a, b)
+  match asked {
+    :me => agree(a, b, db => account.me(user, db))
+    :permit(number) => agree(a, b, db => permits.one(user, now, zone, db, number))
+    :trip(number) => agree(a, b, db => permits.trip_of(user, db, number))
+    :permit_list(query) => agree(a, b, db => permit_list.find(user, now, zone, db, query))
+    :permits_over(id) => agree(a, b, db => permit_list.over_bridge(user, now, zone, db, id))
+    :bridge_list => agree(a, b, db => bridges.list(user, db))
+    :bridge(id) => agree(a, b, db => bridges.one(user, db, id))
+    :bridges_on(route) => agree(a, b, db => bridges.on_route(user, db, route))
+    :bridge_search(typed, route) => agree(a, b, db => bridges.search(user, db, typed, route))
+    :bridge_history(id) => agree(a, b, db => bridges.history(user, db, id))
+  }
+}
+
+// Applying has its proof in applications.stet, to which its transaction is private.
+pub type Write = surrender(Text) | confirm_reading(Text, Int)
+
+// The states still differ only in secret afterward, so no later call can tell either.
+pub fn no_change_tells(user: User, edit a: State, edit b: State, asked: Write) -> ProofOnly<Bool>
+    fails nothing {
+  proved require differ_in_secret(user, a, b)
+  claim result
+
+  first = outcome(() => write(user, edit a, asked))
+  second = outcome(() => write(user, edit b, asked))
+  proof_only(identical(first, second) and differ_in_secret(user, a, b))
+}
+
+fn write(user: User, edit db: State, asked: Write) {
+  match asked {
+    :surrender(number) => permits.surrender(user, edit db, number)
+    :confirm_reading(number, serial) => permits.confirm_reading(user, edit db, number, serial)
+  }
+}
+
+pub type Outcome<T, E> = replied(T) | refused(E)
+
+pub fn outcome<T, E>(call: fn() -> T fails E) -> Outcome<T, E> {
+  :replied(call() catch refusal { return :refused(refusal) })
+}
+
+fn agree<T, E>(a: State, b: State, call: fn(State) -> T fails E) -> ProofOnly<Bool> {
+  (first, second) = (outcome(() => call(a)), outcome(() => call(b)))
+  proof_only(identical(first, second))
+}
+
+// Both lists start from the same permits, since those are in order of number.
+fn list_the_same_permits(user: User, a: State, b: State) {
+  proved require differ_in_secret(user, a, b)
+  claim identical(access.permits(a, user), access.permits(b, user))
+
+  (first, second) = (access.permits(a, user), access.permits(b, user))
+  prove every held in first { second.has(held) }
+  prove every held in second { first.has(held) }
+  proof same_members_sorted(first, second, (x, y) => x.number < y.number)
+}
