@@ -127,6 +127,15 @@ export mutation revise(
     if entered.makes_sense() and not entered.describes(was) { succeeds }
   }
 
+  // Every permit that this makes stricter gets a warning.
+  claim if succeeds and (old db).current_rating(id) is some(was) {
+    every number: Text {
+      if warnings.is_due(db, number, id, was, zone.to_local(old tx.now).date) {
+        warnings.is_queued(number)
+      }
+    }
+  }
+
   access.check(user, :change_bridges)
   var bridge = find(db, id)
   current = bridge.latest().rating
