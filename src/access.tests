@@ -1,9 +1,11 @@
+import calls { Edit }
+import test_tabs
 import server/access_test { Customer }
-import server/scenarios { anonymous }
+import server/scenarios { TestClient, anonymous, becomes_true, checkpoint }
 import server/two_worlds
 import ./account { joined, signed_in }
 import ./applications { application, get_permit }
-import ./bridges { add_bridge, an_engineer, set_limits, tandem_limits }
+import ./bridges { NewBridge, add_bridge, an_engineer, label_for, set_limits, tandem_limits }
 import ./main { play }
 import ./people { invited }
 
@@ -24,14 +26,50 @@ test "each route keeps users apart" with scenarios {
 test "only an admin can tell what someone's email address is" with scenarios {
   set_time_limit(5m)
   two_worlds.run(play, worlds => {
-    (admin, (bo, _)) = (signed_in("admin"), invited("bo"))
+    (admin, (bo, _), eve) = (signed_in("admin"), invited("bo"), an_engineer())
+    mill = add_bridge(eve, "Mill")
+    outsiders = [bo, eve, anonymous()]
     _ = worlds.secretly_either(
       owner: admin,
-      outsiders: [bo, anonymous()],
+      outsiders: outsiders,
       () => admin.post_call(Server.people.invite("Ann", "ann@example.com", :hauler)),
       () => admin.post_call(Server.people.invite("Ann", "amy@example.com", :hauler)),
     )
+
+    for outsider in outsiders { try_the_long_forms(outsider, mill) }
   })
+}
+
+// The test above can't give Ann a permit, since its outsiders would replay her sign-in.
+test "a cut mails a hauler without giving the engineer their address" with scenarios, test_tabs {
+  play(() => {
+    eve = an_engineer()
+    mill = add_bridge(eve, "Mill")
+    number = get_permit(joined("ann"), 40_000, [mill])
+    (tab, since) = (eve.open_tab("/bridges/{mill}/limits"), checkpoint())
+    tab.click("Cut all to zero")
+    tab.type("Reason, which haulers will see", "Scour")
+    for step in ["Save the limits", "Permits", "Excavator"] { tab.click(step) }
+
+    expect becomes_true(20s, () => since.outgoing_calls("MAIL ann@example.com").size == 1)
+    received = tab.received_text()
+    expect received.contains(number) and not received.contains("ann@")
+  })
+}
+
+// two_worlds can't make up arguments for these, but it compares the replies to a scene's own calls.
+fn try_the_long_forms(outsider: TestClient, bridge_id: Text) {
+  for tandem in [30_000, 90_000] {
+    _ = outsider.post_call(Server.applications.apply(application(tandem, [bridge_id])))
+  }
+
+  for name in ["Gorge", "Mill"] {
+    added = NewBridge { label: label_for(name), entry: tandem_limits(40, 44, 48) }
+    _ = outsider.post_call(Server.bridges.add(added))
+  }
+
+  cut = Edit.of(tandem_limits(40, 44, 48), tandem_limits(30, 35, 38))
+  _ = outsider.post_call(Server.bridges.revise(bridge_id, cut, "Inspected"))
 }
 
 test "a hauler can't tell whether anyone else has a permit" with scenarios {
@@ -45,6 +83,7 @@ test "a hauler can't tell whether anyone else has a permit" with scenarios {
 
     set_limits(signed_in("eve"), mill, tandem_limits(30, 35, 39))
     expect set_limits(bo, mill, tandem_limits(40, 44, 48)) fails e and e.kind is :forbidden
+    try_the_long_forms(bo, mill)
   })
 }
 
