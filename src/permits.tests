@@ -1,10 +1,12 @@
+import calls { Edit }
 import tasks
-import server/scenarios { TestClient, anonymous, kill, start, wait }
+import server/scenarios { TestClient, anonymous, checkpoint, kill, start, wait }
 import ../share/limits { Condition }
 import ./account { joined, signed_in }
 import ./applications { application, get_permit }
 import ./bridges { add_bridge, an_engineer, set_limits, tandem_limits }
 import ./main { play, play_in_zone }
+import ./warnings { subjects_for }
 
 with scenarios
 
@@ -46,22 +48,29 @@ test "terms count as stricter only if they've been milder since the permit was i
   })
 }
 
-test "an application that races a cut is refused or suspended, and never valid" {
+test "an application that races a cut is refused, or else suspended and its holder warned" {
+  set_time_limit(5m)
   play(() => {
     (ann, eve) = (joined("ann"), an_engineer())
-    mill = add_bridge(eve, "Mill")
+    (mill, since) = (add_bridge(eve, "Mill"), checkpoint())
+    cut = Edit.of(tandem_limits(40, 44, 48), tandem_limits(10, 10, 10))
+
+    // A simulation this long gets only a few orders, so each timing of the three calls has its own.
+    (cutter, delays) = (each(0..3), [each(0ms, 1ms), each(0ms, 1ms), each(0ms, 1ms, 20ms)])
     outcomes = simulate(only: [], () => tasks.map_index(3, i => {
-      if i != 1 {
+      wait(delays[i])
+      if i != cutter {
         return get_permit(ann, 40_000, [mill]) catch e { e.message }
       }
 
-      set_limits(eve, mill, tandem_limits(10, 10, 10))
+      _ = eve.send(Server.bridges.revise(mill, cut, "Inspected"))
       Text("")
     }))
 
-    for outcome in [outcomes[0], outcomes[2]] {
-      expect outcome.contains("can't cross Mill") or standing(ann, outcome).0 == :suspended
-    }
+    issued = outcomes.filter(it => it != "" and not it.contains("can't cross Mill")).sorted()
+    expect issued.all(number => standing(ann, number).0 == :suspended)
+    wait(5s)
+    expect subjects_for("ann", since) == issued.map(number => Text("Permit {number} is suspended"))
   })
 }
 
