@@ -31,6 +31,7 @@ Permits:
 - No permit is issued over a bridge that the truck can't cross. A permit is suspended for as long as its route has such a bridge.
 - A permit is only called valid when the truck may travel on it: from its first day to its last, unless it's suspended or surrendered.
 - An issued permit's truck, route and dates never change, and a surrendered one never comes back.
+- A change of limits never passes for one that came before a permit, and nobody can confirm reading it in advance.
 - No bridge or permit is ever removed. Every change of limits stays on record, under the engineer who made it.
 
 ## Other rules

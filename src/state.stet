@@ -96,7 +96,7 @@ pub State is saved_state.Stored {
   // nothing is saved. `stet prove` shows that no mutation breaks one that has a `proved require`.
   fn rules(before: State, after: State, edit tx: saved_state.Tx) {
     // A new table won't compile until it's listed here. Give it a rule, or write `name: _`.
-    State { names, bridges, permits, last_serial: _ } = after
+    State { names, bridges, permits, last_serial } = after
 
     only_own_name = names.all_changes(before.names, (member_id, _, _) => member_id == tx.user_id)
     tx.guard_rule(
@@ -147,6 +147,27 @@ pub State is saved_state.Stored {
     kept_as_issued =
       tx.keeps_rule("a permit stays as it was issued, and a surrender is final", is_as_issued)
     proved require kept_as_issued
+
+    // Otherwise a cut could pass for one that came before a permit, or that its holder has read.
+    is_in_order = before.last_serial <= last_serial
+      and bridges.all_changes(before.bridges, (_, was, now) => {
+        now?.revisions.size == was?.revisions.size
+          or (now is some(bridge) and before.last_serial < bridge.latest().serial <= last_serial)
+      })
+
+    kept_in_order = tx.keeps_rule("a change of limits gets a new serial", is_in_order)
+    proved require kept_in_order
+
+    is_dated = permits.all_changes(before.permits, (_, was, now) => {
+      now?.read(reader) is some(permit)
+        and (was is not none or permit.issued_serial == last_serial)
+        and (permit.read_serial <= last_serial
+          or was?.read(reader)?.read_serial == permit.read_serial)
+    })
+
+    kept_dated =
+      tx.keeps_rule("a permit starts at the last serial, and is never read past it", is_dated)
+    proved require kept_dated
   }
 }
 

@@ -26,22 +26,36 @@ test "only an admin can set someone else's name" {
   expect is_allowed("bo", Role.admin.rank(), current => current.names.put("ann", "Ann"))
 }
 
+// The change takes the next serial, which is 2.
+fn may_save_bridge(user_id: Str, role: Role, id: Str, saved: Bridge) -> Bool {
+  is_allowed(user_id, role.rank(), current => {
+    current.last_serial += 1
+    current.bridges.put(id, saved)
+  })
+}
+
 test "only an engineer can add or change a bridge" {
   role = each(Role.hauler, Role.engineer, Role.admin)
-  gorge = Bridge { ..mill_creek(), label: label_for("Gorge") }
-  is_added = is_allowed("eve", role.rank(), current => current.bridges.put("new", gorge))
-  expect is_added == (role == :engineer)
+  gorge = Bridge { label: label_for("Gorge"), revisions: [revision(2, 40)] }
+  expect may_save_bridge("eve", role, "new", gorge) == (role == :engineer)
 }
 
 test "each change of limits stays on record, under its engineer" {
   rank = Role.engineer.rank()
   added = Bridge { ..mill_creek(), revisions: [revision(1, 40), revision(2, 30)] }
-  expect is_allowed("eve", rank, current => current.bridges.put("mill", added))
-  expect not is_allowed("raj", rank, current => current.bridges.put("mill", added))
+  expect may_save_bridge("eve", :engineer, "mill", added)
+  expect not may_save_bridge("raj", :engineer, "mill", added)
 
   rewritten = Bridge { ..mill_creek(), revisions: [revision(1, 30)] }
-  expect not is_allowed("eve", rank, current => current.bridges.put("mill", rewritten))
+  expect not may_save_bridge("eve", :engineer, "mill", rewritten)
   expect not is_allowed("eve", rank, current => current.bridges.remove("mill"))
+}
+
+test "a change of limits gets a new serial" {
+  serial = each(1, 2, 3)
+  revised = Bridge { ..mill_creek(), revisions: [revision(1, 40), revision(serial, 30)] }
+  expect may_save_bridge("eve", :engineer, "mill", revised) == (serial == 2)
+  expect not is_allowed("eve", Role.engineer.rank(), current => { current.last_serial = 0 })
 }
 
 fn mill_creek() -> Bridge {
@@ -91,4 +105,16 @@ test "a permit stays as it was issued, and a surrender is final" {
   expect not may_save("ann", :hauler, "held", "ann", Permit { ..permit(), issued_serial: 2 })
   expect not may_save("ann", :hauler, "surrendered", "ann", permit())
   expect not is_allowed("ann", current => current.permits.remove("held"))
+}
+
+test "a permit starts at the last serial, and is never read past it" {
+  expect not may_save("ann", :hauler, "new", "ann", Permit {
+    ..permit(),
+    issued_serial: each(0, 2),
+  })
+
+  expect not may_save("ann", :hauler, each("new", "held"), "ann", Permit {
+    ..permit(),
+    read_serial: 2,
+  })
 }
