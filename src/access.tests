@@ -1,5 +1,6 @@
 import calls { Edit }
 import test_tabs
+import extra/data_table { Query }
 import server/access_test { Customer }
 import server/scenarios { TestClient, anonymous, becomes_true, checkpoint }
 import server/two_worlds
@@ -8,6 +9,8 @@ import ./applications { application, get_permit }
 import ./bridges { NewBridge, add_bridge, an_engineer, label_for, set_limits, tandem_limits }
 import ./main { play }
 import ./people { invited }
+import ./permit_list
+import ./permits
 
 // This fails if a user can see or change what's another's, or use what's only for staff. It finds
 // each export by itself. What the app is meant to share is listed here.
@@ -84,6 +87,37 @@ test "a hauler can't tell whether anyone else has a permit" with scenarios {
     set_limits(signed_in("eve"), mill, tandem_limits(30, 35, 39))
     expect set_limits(bo, mill, tandem_limits(40, 44, 48)) fails e and e.kind is :forbidden
     try_the_long_forms(bo, mill)
+  })
+}
+
+// The first test lets anyone at all use a `:shared` route.
+test "a visitor can't read a bridge or a permit" with scenarios {
+  play(() => {
+    mill = add_bridge(an_engineer(), "Mill")
+    (number, visitor) = (get_permit(joined("ann"), 40_000, [mill]), anonymous())
+    replies = [
+      visitor.post_call(Server.bridges.list()),
+      visitor.post_call(Server.bridges.one(mill)),
+      visitor.post_call(Server.bridges.on_route([mill])),
+      visitor.post_call(Server.bridges.search("mill", [])),
+      visitor.post_call(Server.bridges.history(mill)),
+      visitor.post_call(Server.permits.one(number)),
+      visitor.post_call(Server.permits.trip_of(number)),
+      visitor.post_call(Server.permit_list.find(Query {})),
+      visitor.post_call(Server.permit_list.over_bridge(mill)),
+    ]
+    expect replies.all(reply => reply.status() == 401)
+  })
+}
+
+test "an engineer who is made a hauler at once stops seeing other people's permits" with scenarios {
+  play(() => {
+    (eve, eve_id) = invited("eve", :engineer)
+    number = get_permit(joined("ann"), 40_000, [add_bridge(eve, "Mill")])
+    expect eve.send(Server.permits.one(number)).holder == "ann"
+    signed_in("admin").send(Server.people.set_role(eve_id, :hauler))
+    expect eve.send(Server.permits.one(number)) fails e and e.kind is :not_found
+    expect eve.send(Server.permit_list.find(Query {})).page.total == 0
   })
 }
 

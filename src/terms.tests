@@ -1,7 +1,7 @@
 // These read a permit's terms back from its page. Each figure was worked out by hand from `semi`,
 // whose axles weigh 12, 15, 15, 21 and 21 thousand pounds here.
 import test_tabs { css }
-import server/scenarios { becomes_true, move_clock }
+import server/scenarios { becomes_true, move_clock, wait }
 import ../share/rating_entry { entry }
 import ./account { joined }
 import ./applications { get_permit, get_permit_for_days }
@@ -167,5 +167,17 @@ test "every run can be read against its limit, in a table and on a chart" {
     expect tab.attribute(css(`.is-normal[x="222"]`), "y") == "153"
     expect tab.attribute(css(`.is-slow[x="222"]`), "y") == "148"
     expect tab.attribute(css(`.is-alone[x="222"]`), "y") == "142"
+  })
+}
+
+test "a page that's left open stops calling a permit valid when its last day ends" {
+  play(() => {
+    ann = joined("ann")
+    number = get_permit_for_days(ann, [add_bridge(an_engineer(), "Mill")], 1, 1)
+    wait(14h + 55m)
+    tab = ann.open_tab("/permits/{number}")
+    expect tab.texts(css("h1")) == ["Excavator Valid"]
+    wait(7m)
+    expect tab.texts(css("h1")) == ["Excavator Expired"]
   })
 }
