@@ -4,6 +4,7 @@
 - **Does crossing alone also mean crossing slowly?** The brief asks for the mildest condition, which needs an order. We take it to be normal, then slow, then alone, and alone includes slow.
 - **What limits a run of axles that's longer than every listed length?** Nothing does, though each shorter run inside it is checked. So that this is safe, a bridge's longest limit has to cover the whole bridge. A longer run is then never all on it at once.
 - **Does raising a limit lift a suspension?** We say yes, at once, since permits are "always under the current limits".
+- **What does a permit show before its first day?** The brief has no dates. We say "Not yet valid", or "Stricter terms, not yet valid", so that no driver takes it as leave to go.
 - **Is the admin an engineer?** We say no. An admin gives out roles and can read everything, but can't change a limit.
 - **How slow is slow?** The brief gives no speed, so a permit says "at a crawl".
 
@@ -35,7 +36,7 @@ Permits:
 - No bridge or permit is ever removed. Every change of limits stays on record, under the engineer who made it.
 
 ## Other rules
-- A permit has a first and a last day. The first can't have passed, and the last is at most 365 days away. Before its first day it shows "Not yet valid", and the list doesn't count it as valid. It can still be tightened or suspended then.
+- A permit has a first and a last day. The first can't have passed, and the last is at most 365 days away. Before its first day the list doesn't count it as valid, but it can be tightened or suspended then.
 - A permit shows "Stricter terms" while any crossing is stricter than it has been at some time since the permit was issued.
 - A change to a permit's terms is unread until its holder confirms it, or the permit ends. It's in force either way.
 - An email goes out each time an open permit's crossing gets stricter, and not when one gets milder.

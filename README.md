@@ -16,24 +16,50 @@ Open http://127.0.0.1:8081, sign in, and invite an engineer under People. The en
     stet test --thorough --scripts    # also needs Chromium and Python 3.9 or later
 
 ## What's proved
+Crossings:
 - Each crossing gets the mildest condition that every run of consecutive axles passes.
-- Lowering a limit never makes a crossing milder. That covers cutting a weight, stretching a limit's length, and adding a limit.
+- Lowering a limit never makes a crossing milder. That covers cutting a weight, stretching a limit's length, and adding a limit. Cutting all by a percentage is such a lowering, and rounds down.
 - A truck is barred if axles that fit on the bridge outweigh every figure in its table, and crosses normally if all of it is within every figure.
-- A crossing that isn't normal always has axles responsible. They're exactly the runs that fail the next milder condition.
-- A permit's crossings are worked out from each bridge's newest limits. Until it ends, it's suspended exactly when one of them is barred.
-- No mutation lets anyone but an engineer add or change a bridge, or rewrites a bridge's history.
-- No mutation issues a permit over a bridge that bars the truck, or to anyone but the hauler who asked. None changes someone else's permit, alters an issued trip or undoes a surrender.
-- Queries and mutations can only look inside a permit through one function, which lets in just its holder, engineers and admins.
+- A crossing that isn't normal always has axles responsible. They're exactly the runs that fail the next milder condition, once each, with the furthest over first. Each has its true weight and length, and the figures of the tightest limit that it breaks.
+
+What the server answers:
+- A permit has its saved trip, and a crossing for each bridge on its route, under that bridge's newest limits.
+- By itself or in a list, a permit has the status that NOTES.md gives it. Until it ends, it's suspended exactly when a bridge on its route bars it. It's plain "Valid" or "Stricter terms" exactly when the truck may travel, by the state's date.
+- The counts of valid, stricter and suspended permits cover just those that the caller may see. A bridge's list has just the open ones over it that the caller may see.
+
+Who sees what:
+- A permit is given to its holder, engineers and admins, and refused to anyone else. Any query or mutation, even a new one, can only look inside a permit through the function that makes that test.
+- No reply to a hauler about permits or bridges depends on anyone else's permits, even in a count, an order or a refusal. The one exception is that they're asked to apply again if the server draws a number that's taken. This covers the calls that src/privacy.stet lists, and says nothing of how long they take.
+
+What's saved:
+- A hauler's application is accepted exactly when its truck, route and dates are allowed and no bridge bars it, unless its number is taken. The trip that's saved is the one that was sent.
+- A bridge is saved with the length and the limits that were sent. An engineer who has seen its current limits can always replace them with others that make sense. Renaming a bridge changes no limits.
+- A change of limits queues a warning for each open permit that it makes stricter, even before its first day. Each is addressed to the permit's holder, and no other permit gets one.
+- A holder can always surrender their permit.
+
+These are proved of every mutation, and checked again at each save:
+- Nobody but an engineer adds or changes a bridge, and a bridge's history is never rewritten.
+- No permit is issued over a bridge that bars the truck, or to anyone but the hauler who asked. Nobody changes someone else's permit, alters an issued trip or undoes a surrender.
+- New limits count as later than every permit so far, and nobody can confirm reading them in advance.
+
+The proofs start at a call's arguments and stop at its result or the mail queue, so they don't cover the page. They say nothing of a call that panics or runs out of time, or of rows that another release saved. They trust Stet's libraries to say who is calling and to store the rows.
 
 ## What's only tested
-- That the queries pass those functions the right user, permit and date, and that the screens and emails show their answers.
-- That what was typed is what's saved, and that a good application is accepted.
-- That a hauler can't tell whether anyone else has a permit.
-- The figures that explain an overload, the "Stricter terms" label, a permit's history, and who gets an email.
-- Races, lost replies, crashes, and accounts.
+- That a form sends what was typed, including reading feet and inches.
+- That the screens and emails show those answers, and the words that they use. A crossing shows its three worst runs, and an email the worst.
+- The previews of a route and of new limits.
+- A permit's history, what's unread and its count, and the earlier condition after "Was".
+- Searching, sorting and paging the list of permits.
+- That a warning is queued just once, and gets from the queue to its hauler, even after a crash or an outage.
+- That a visitor sees nothing, that only an admin sees email addresses or manages people, and the rest of accounts.
+- Races, lost replies and crashes.
+
+src/desk_model.tests plays generated days at the desk, and compares the server's permits, histories, counts and mail with a plain model's.
+
+Two rules aren't proved, but are tested and checked at each save: only an admin sets someone else's name, and no two bridges share a number.
 
 ## Reading the code
-NOTES.md has the rules and the open questions. Start with share/crossing_rules.stet, which states the rules for a crossing, and share/crossing.stet, which keeps them. The server is in src/, where state.stet has the data, access.stet says who may do what, and terms.stet works out a permit's terms. The page is in site/src/, and both sides use share/.
+NOTES.md has the rules and the open questions. Start with share/crossing_rules.stet, which states the rules for a crossing, and share/crossing.stet, which keeps them. The server is in src/, where state.stet has the data, access.stet says who may do what, and terms.stet works out a permit's terms and states what the queries have to answer. The page is in site/src/, and both sides use share/.
 
 Terms are never saved, so a list rechecks every open permit in it. That took about 20 ms for each of the largest possible permits, with 50 axles over 200 bridges of 40 limits (test/largest.py).
 
