@@ -69,6 +69,11 @@ export query find(user: User, now: Now, zone: ServerZone, db: State, query: Quer
 
   date = today(now, zone)
   rows = access.permits(db, user).map(held => row_for(db, held, date))
+
+  // The counts follow from this.
+  prove rows.map(row => row.status)
+    == access.permits(db, user).map(held => due_status(db, held.permit, state_date))
+
   PermitList {
     page: query.page_of(in_order(matching(rows, query), query)),
     valid: rows.count(row => row.status == :valid),
