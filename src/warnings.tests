@@ -129,3 +129,37 @@ test "nothing that an engineer types as the reason keeps a warning from being se
     expect last_as_reply(since.outgoing_calls("MAIL ann@example.com")).contains("/permits/{number}")
   })
 }
+
+fn last_subject_for(name: Str, since: Checkpoint) -> Text {
+  last_as_reply(since.outgoing_calls("MAIL {name}@example.com")).header("subject")
+}
+
+test "a warning about one bridge still says that another has suspended the permit" {
+  play(() => {
+    eve = an_engineer()
+    (gorge, mill) = (add_bridge(eve, "Gorge"), add_bridge(eve, "Mill"))
+    (number, since) = (get_permit(joined("ann"), 40_000, [gorge, mill]), checkpoint())
+    set_limits(eve, mill, tandem_limits(0, 0, 0), "Barge strike.")
+    wait(1m)
+    set_limits(eve, gorge, tandem_limits(35, 44, 48), "Rust.")
+    wait(1m)
+    expect last_subject_for("ann", since) == "Permit {number} is suspended"
+  })
+}
+
+test "a warning that an outage has held up doesn't take back a later suspension" {
+  play(() => {
+    eve = an_engineer()
+    mill = add_bridge(eve, "Mill")
+    number = get_permit(joined("ann"), 40_000, [mill])
+    set_peer("smtp", :down)
+    set_limits(eve, mill, tandem_limits(35, 44, 48))
+    wait(20m)
+    set_limits(eve, mill, tandem_limits(0, 0, 0))
+
+    since = checkpoint()
+    set_peer("smtp", :ok)
+    wait(15m)
+    expect last_subject_for("ann", since) == "Permit {number} is suspended"
+  })
+}
