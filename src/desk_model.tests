@@ -1,7 +1,9 @@
 // Plays generated days at the desk against the real server, and against a plain model that keeps
 // each permit's terms up to date as it goes. The model calls none of the desk's own arithmetic.
 import extra/data_table { Query }
-import server/scenarios { TestClient, checkpoint, kill, move_clock, start, wait }
+import server/scenarios {
+  Checkpoint, TestClient, checkpoint, kill, move_clock, set_peer, start, wait,
+}
 import ../share/limits { Condition }
 import ../share/trip { Application }
 import ./account { joined }
@@ -25,7 +27,16 @@ fn condition(load: Load, wear: Wear) -> Condition { Condition.all[min(load + wea
 // The route runs from `from` through the last bridge.
 data Plan { hauler: Hauler, load: Load, from: BridgeIndex, starts_tomorrow: Bool }
 
-type Step = apply(Plan) | revise(BridgeIndex, Wear) | confirm(u8) | surrender(u8) | next_day | crash
+type Step =
+  | apply(Plan)
+  | revise(BridgeIndex, Wear)
+  | confirm(u8)
+  | surrender(u8)
+  | next_day
+  | crash
+  | break_relay
+  | mend_relay
+
 type Steps = List<Step> where 10 <= it.size <= 16
 
 data ModelPermit {
@@ -36,6 +47,7 @@ data ModelPermit {
   mildest: List<Condition>,
   changes: List<(Condition, Condition)> = [],  // the newest first
   unread: Int = 0,
+  unsent_warnings: Size = 0,
   is_surrendered: Bool = false,
 }
 
@@ -60,7 +72,7 @@ data Desk {
   wear: List<Wear> = [0, 0, 0, 0, 0],
   day: Int = 1,
   issued: List<ModelPermit> = [],
-  subjects: List<List<Text>> = [[], []],  // by hauler
+  is_relay_working: Bool = true,
 }
 
 fn Desk.apply(edit self, plan: Plan) {
@@ -99,10 +111,7 @@ fn Desk.revise(edit self, bridge: BridgeIndex, wear: Wear) {
     if Int(now) < Int(permit.mildest[at]) { permit.mildest[at] = now }
     permit.changes.insert(0, (was, now))
     permit.unread += 1
-    if Int(now) > Int(was) and permit.is_open(@day) {
-      news = if now == :barred { "is suspended" } else { "has stricter terms" }
-      @subjects[Int(permit.plan.hauler)].push("Permit {permit.number} {news}")
-    }
+    if Int(now) > Int(was) and permit.is_open(@day) { permit.unsent_warnings += 1 }
   }
 }
 
@@ -131,10 +140,40 @@ fn Desk.take_step(edit self, step: Step) {
       @day += 1
     }
     :crash => {
-      wait(5s)  // A mail that a crash cuts off may be sent twice.
       kill()
       start([])
     }
+    :break_relay => {
+      set_peer("smtp", :down, optional: true)
+      @is_relay_working = false
+    }
+    :mend_relay => {
+      set_peer("smtp", :ok)
+      if not @is_relay_working { wait(15m) }
+      @is_relay_working = true
+    }
+  }
+}
+
+// Each warning goes out once, and says what's true of the whole permit at the time that it does.
+fn Desk.expect_mail(edit self, since: Checkpoint) {
+  wait(5s)
+  if not @is_relay_working { return }
+  for hauler in Hauler.all {
+    var expected = List<Text>()
+    for edit permit in @issued {
+      if permit.plan.hauler != hauler { continue }
+      count = replace(edit permit.unsent_warnings, 0)
+      news = match permit.status(@day) {
+        :suspended => "is suspended"
+        :tightened | :upcoming_tightened => "has stricter terms"
+        else => continue
+      }
+
+      expected += List.filled(count, Text("Permit {permit.number} {news}"))
+    }
+
+    expect subjects_for(hauler.name, since) == expected.sorted()
   }
 }
 
@@ -173,11 +212,12 @@ test "permits, their histories, the lists and the mail agree with a plain model"
       bridge_ids: ["Ash", "Birch", "Cedar", "Dock", "Elm"].map(name => add_bridge(engineer, name)),
     }
 
-    since = checkpoint()
     desk.apply(Plan { hauler: :ann, load: 1, from: 0, starts_tomorrow: true })
     desk.apply(Plan { hauler: :bo, load: 2, from: 0, starts_tomorrow: false })
-    for step in steps {
+    for step in steps + [Step.mend_relay] {
+      since = checkpoint()
       desk.take_step(step)
+      desk.expect_mail(since)
       for hauler in Hauler.all {
         desk.expect_to_see(
           desk.haulers[Int(hauler)],
@@ -187,8 +227,5 @@ test "permits, their histories, the lists and the mail agree with a plain model"
     }
 
     desk.expect_to_see(engineer, desk.issued)
-    wait(5s)
-    expect Hauler.all.map(it => subjects_for(it.name, since))
-      == desk.subjects.map(it => it.sorted())
   })
 }
