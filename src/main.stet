@@ -17,9 +17,15 @@ import ./people
 import ./privacy
 import ./routes
 import ./state { database }
+import ./warnings
 
-// However the program grows, a permit can only be read by someone whom access.stet lets in.
-claim never uses private_rows.read_as except [access.look_inside, state.State.rules]
+// However the program grows, a permit can only be read by someone whom access.stet lets in, or to
+// warn its holder.
+claim never uses private_rows.read_as except [
+  access.look_inside,
+  state.State.rules,
+  warnings.send_queued,
+]
 
 fn main() {
   system.private_file_modes()  // so that this machine's other users can't read what it saves

@@ -46,7 +46,7 @@ pub fn crossings(db: State, permit: Permit) -> List<Crossing> {
   permit.trip.route.map(id => crossing_of(permit, id, on_route(db, id)))
 }
 
-fn on_route(db: State, id: Str) -> Bridge {
+pub fn on_route(db: State, id: Str) -> Bridge {
   db.bridges.get(id) else panic("a route has only real bridges, and none is ever removed")
 }
 

@@ -7,21 +7,28 @@ import time { Date }
 import server/backend { Tx, User }
 import server/jobs
 import server/mail
+import server/private_rows
 import ../share/crossing { condition_for }
 import ../share/limits { Rating }
 import ../share/margins
 import ../share/truck { Truck }
 import ../share/wording
 import ./account_mail
+import ./applications
 import ./bridges
 import ./mail_settings { Mailer }
 import ./permit_list
 import ./roles { Role }
 import ./state { Bridge, database, State }
+import ./terms
 
-data Warning { address: Text, number: Text, subject: Text, text: Text }
+// A warning may wait for days, and overtake another, so its words are only chosen as it's sent.
+data Warning { address: Text, number: Text }
 
-Warning is Json { is_saved = true }
+Warning is Json {
+  is_saved = true
+  removed = ["subject", "text"]
+}
 
 data Warnings {}
 
@@ -78,15 +85,7 @@ pub fn queue_for(
 
     holder =
       tx.members.get(held.holder_id) else panic("an account that has been used is never removed")
-    news = if condition == :barred { "is suspended" } else { "has stricter terms" }
-    warning = Warning {
-      address: holder.name,
-      number: held.number,
-      subject: "Permit {held.number} {news}",
-      text: describe(truck, bridge),
-    }
-
-    enqueue(edit tx, held.holder_id, warning)
+    enqueue(edit tx, held.holder_id, Warning { address: holder.name, number: held.number })
   }
 }
 
@@ -95,6 +94,60 @@ fn enqueue(edit tx: Tx, holder_id: Str, warning: Warning) {
   claim jobs.Queue.add called
 
   Warnings {}.add(edit tx, holder_id, warning)
+}
+
+// Runs until the server stops. With no mail settings the warnings wait, and account_mail logs why.
+pub fn send_queued() {
+  (mailer, site_url) = account_mail.read_settings() catch _ { return }
+
+  // A hauler's mails go one at a time, so that the last one written is the last one sent.
+  options = jobs.Options { max_concurrent_per_owner: 1 }
+  Warnings {}.run_calls(database, :one_peer, job => send(mailer, site_url, job.value), options)
+}
+
+// If this fails, it's called again later.
+fn send(mailer: Mailer, site_url: Href, warning: Warning) {
+  Warning { address, number } = warning
+  date = applications.today(Clock.now(), backend.server_zone())
+  Letter { subject, text } = letter_for(database.state(), number, date) else return
+  to = smtp.Address.parse_international(address) else fail jobs.give_up(error.other("bad address"))
+  link: Href = "{site_url}/permits/{number}"
+  message = smtp.Mail {
+    sender: smtp.Mailbox { name: "Bridge Permits", address: mailer.sender },
+    to: [smtp.Mailbox { name: "", address: to }],
+    subject,
+    text: "{subject}.\n\n{text}\n\nCheck your current terms before you travel:\n{link}\n",
+  }
+
+  // It has no key, since a mailbox might then hide a later try that says something else.
+  jobs.require_sent(mail.try_send_smtp(mailer.relay, "", message))
+}
+
+data Letter { subject: Text, text: Text }
+
+// Returns none if the permit has ended, or no longer has anything to warn of.
+fn letter_for(db: State, number: Str, today: Date) -> Letter? {
+  claim db.saved_permit(number) is some(saved) and match terms.due_status(db, saved, today) {
+    :suspended => result?.subject == some("Permit {number} is suspended")
+    :tightened | :upcoming_tightened =>
+      result?.subject == some("Permit {number} has stricter terms")
+    else => result is none
+  }
+
+  stored = db.permits.get(number) else panic("no permit is ever removed")
+  permit = stored.read(private_rows.read_as(stored.owner)) else panic("its owner can read it")
+  crossings = terms.crossings(db, permit)
+  subject: Text = match terms.status(permit, crossings, today) {
+    :suspended => "Permit {number} is suspended"
+    :tightened | :upcoming_tightened => "Permit {number} has stricter terms"
+    :valid | :upcoming | :expired | :surrendered => return none
+  }
+
+  stricter = crossings
+    .filter(it => it.condition.is_stricter_than(it.mildest_ever))
+    .sorted_by(it => -Int(it.condition))
+  paragraphs = stricter.map(it => describe(permit.trip.truck, terms.on_route(db, it.bridge_id)))
+  Letter { subject, text: paragraphs.join("\n\n") }
 }
 
 fn describe(truck: Truck, bridge: Bridge) -> Text {
@@ -107,25 +160,4 @@ fn describe(truck: Truck, bridge: Bridge) -> Text {
   }
 
   text
-}
-
-// Runs until the server stops. With no mail settings the warnings wait, and account_mail logs why.
-pub fn send_queued() {
-  (mailer, site_url) = account_mail.read_settings() catch _ { return }
-  Warnings {}.run_calls(database, :one_peer, job => send(mailer, site_url, job))
-}
-
-// If this fails, it's called again later.
-fn send(mailer: Mailer, site_url: Href, job: jobs.Job<Warning>) {
-  Warning { address, number, subject, text } = job.value
-  to = smtp.Address.parse_international(address) else fail jobs.give_up(error.other("bad address"))
-  link: Href = "{site_url}/permits/{number}"
-  message = smtp.Mail {
-    sender: smtp.Mailbox { name: "Bridge Permits", address: mailer.sender },
-    to: [smtp.Mailbox { name: "", address: to }],
-    subject,
-    text: "{subject}.\n\n{text}\n\nCheck your current terms before you travel:\n{link}\n",
-  }
-
-  jobs.require_sent(mail.try_send_smtp(mailer.relay, job.idempotency_key, message))
 }

@@ -20,6 +20,7 @@ test "only the holder of an open permit that gets stricter is warned" {
 
     since = checkpoint()
     set_limits(eve, mill, tandem_limits(35, 44, 48), "Rust.")
+    wait(1m)
     set_limits(eve, mill, tandem_limits(40, 44, 48), "Repaired.")
     wait(1m)
     expect since.outgoing_calls("MAIL bo@example.com").is_empty()
@@ -144,6 +145,11 @@ test "a warning about one bridge still says that another has suspended the permi
     set_limits(eve, gorge, tandem_limits(35, 44, 48), "Rust.")
     wait(1m)
     expect last_subject_for("ann", since) == "Permit {number} is suspended"
+    body = last_as_reply(since.outgoing_calls("MAIL ann@example.com")).body
+    expect body.lines().filter(line => line.starts_with("The limits")) == [
+      "The limits of Mill on SR 9 have changed: Barge strike.",
+      "The limits of Gorge on SR 9 have changed: Rust.",
+    ]
   })
 }
 
