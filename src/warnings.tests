@@ -1,5 +1,5 @@
 import server/scenarios {
-  Checkpoint, checkpoint, kill, last_as_reply, move_clock, set_peer, start, wait,
+  Checkpoint, PeerResponse, checkpoint, kill, last_as_reply, move_clock, set_peer, start, wait,
 }
 import ./account { joined }
 import ./applications { get_permit, get_permit_for_days }
@@ -167,5 +167,23 @@ test "a warning that an outage has held up doesn't take back a later suspension"
     set_peer("smtp", :ok)
     wait(15m)
     expect last_subject_for("ann", since) == "Permit {number} is suspended"
+  })
+}
+
+test "a suspension still arrives after a long outage, or after a full mailbox is emptied" {
+  set_time_limit(2m)
+  play(() => {
+    eve = an_engineer()
+    mill = add_bridge(eve, "Mill")
+    number = get_permit_for_days(joined("ann"), [mill], 20, 25)
+    (trouble, time) = each((PeerResponse.down, 80h), (PeerResponse.status(552), 5m))
+    set_peer("smtp", trouble)
+    set_limits(eve, mill, tandem_limits(0, 0, 0))
+    wait(time)
+
+    since = checkpoint()
+    set_peer("smtp", :ok)
+    wait(15m)
+    expect subjects_for("ann", since) == ["Permit {number} is suspended"]
   })
 }
