@@ -2,7 +2,7 @@
 // each permit's terms up to date as it goes. The model calls none of the desk's own arithmetic.
 import extra/data_table { Query }
 import server/scenarios {
-  Checkpoint, TestClient, checkpoint, kill, move_clock, set_peer, start, wait,
+  Checkpoint, PeerResponse, TestClient, checkpoint, kill, move_clock, set_peer, start, wait,
 }
 import ../share/limits { Condition }
 import ../share/trip { Application }
@@ -27,6 +27,14 @@ fn condition(load: Load, wear: Wear) -> Condition { Condition.all[min(load + wea
 // The route runs from `from` through the last bridge.
 data Plan { hauler: Hauler, load: Load, from: BridgeIndex, starts_tomorrow: Bool }
 
+type Trouble = down | busy | refusing
+
+table response(trouble: Trouble) -> PeerResponse {
+  :down     => :down
+  :busy     => :status(451)
+  :refusing => :status(552)
+}
+
 type Step =
   | apply(Plan)
   | revise(BridgeIndex, Wear)
@@ -34,7 +42,7 @@ type Step =
   | surrender(u8)
   | next_day
   | crash
-  | break_relay
+  | break_relay(Trouble)
   | mend_relay
 
 type Steps = List<Step> where 10 <= it.size <= 16
@@ -143,8 +151,8 @@ fn Desk.take_step(edit self, step: Step) {
       kill()
       start([])
     }
-    :break_relay => {
-      set_peer("smtp", :down, optional: true)
+    :break_relay(trouble) => {
+      set_peer("smtp", response(trouble), optional: true)
       @is_relay_working = false
     }
     :mend_relay => {
