@@ -100,8 +100,9 @@ fn enqueue(edit tx: Tx, holder_id: Str, warning: Warning) {
 pub fn send_queued() {
   (mailer, site_url) = account_mail.read_settings() catch _ { return }
 
-  // A hauler's mails go one at a time, so that the last one written is the last one sent.
-  options = jobs.Options { max_concurrent_per_owner: 1 }
+  // A hauler's mails go one at a time, so that the last one written is the last one sent. Even a
+  // refusal may pass, so the tries only stop when there's nothing left to warn of.
+  options = jobs.Options { max_concurrent_per_owner: 1, give_up: :not_ever }
   Warnings {}.run_calls(database, :one_peer, job => send(mailer, site_url, job.value), options)
 }
 
