@@ -1,0 +1,31 @@
+#!/usr/bin/env python3
+"""Issues more permits than one request could hold in memory, and then closes a bridge under them."""
+import re, time
+from concurrent.futures import ThreadPoolExecutor
+from desk import BRIDGES, add_bridge, application, invited, limits, with_server
+
+HAULERS, PERMITS_EACH = 60, 500
+
+
+def suspensions_mailed():
+    return set(re.findall(r"Permit (\S+) is suspended", open("server.log").read()))
+
+
+def run(admin):
+    engineer = invited(admin, "engineer")
+    haulers = [invited(admin, "hauler", i) for i in range(HAULERS)]
+    route = [add_bridge(engineer, i) for i in range(BRIDGES)]
+    entered = application(route, axles=2)
+    with ThreadPoolExecutor(8) as pool:
+        numbers = set(pool.map(lambda it: it.call("applications/apply", application=entered), haulers * PERMITS_EACH))
+
+    closing = {"was": limits(20_000), "now": limits(0)}
+    engineer.timed("bridges/revise", id=route[-1], change=closing, reason="Barge strike")
+    closed_at = time.monotonic()
+    while suspensions_mailed() != numbers:
+        assert time.monotonic() - closed_at < 240, "some of the haulers were never warned"
+        time.sleep(1)
+    print(f"every warning: {time.monotonic() - closed_at:.0f} s")
+
+
+with_server(run)

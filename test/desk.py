@@ -1,0 +1,93 @@
+"""What the scripts share: the built server, its clients, and the largest bridges and trucks."""
+import datetime, json, os, re, subprocess, sys, time, urllib.request, uuid
+
+URL = os.environ["URL"]
+AXLES, BRIDGES, LIMITS = 50, 200, 40
+PASSWORD = "a-long-test-password"
+
+
+class Client:
+    cookie = ""
+
+    def call(self, export, **arguments):
+        headers = {
+            "Content-Type": "application/json",
+            "Origin": URL,
+            "Cookie": self.cookie,
+            "Idempotency-Key": str(uuid.uuid4()),
+        }
+        request = urllib.request.Request(f"{URL}/_calls/{export}", json.dumps(arguments).encode(), headers)
+        try:
+            reply = urllib.request.urlopen(request, timeout=60)
+        except urllib.error.HTTPError as refusal:
+            sys.exit(f"{export}: {refusal.code} {refusal.read().decode()}")
+        cookies = reply.headers.get_all("Set-Cookie") or []
+        self.cookie = "; ".join(cookie.split(";")[0] for cookie in cookies) or self.cookie
+        return json.loads(reply.read() or "null")
+
+    def timed(self, export, **arguments):
+        start = time.monotonic()
+        result = self.call(export, **arguments)
+        print(f"{export}: {time.monotonic() - start:.2f} s")
+        return result
+
+
+def wait_for(attempt):
+    for _ in range(600):
+        try:
+            return attempt()
+        except (OSError, IndexError):
+            time.sleep(0.1)
+    sys.exit("Gave up waiting. The server's log has:\n" + open("server.log").read())
+
+
+def signed_in(name):
+    client = Client()
+    client.call("account/sign_in", email=f"{name}@example.com", password=PASSWORD)
+    return client
+
+
+def mailed_codes():
+    return re.findall(r"/reset#([\w.~-]+)", open("server.log").read())
+
+
+def invited(admin, role, suffix=""):
+    name, count = f"{role}{suffix}", len(mailed_codes())
+    admin.call("people/invite", name=name, email=f"{name}@example.com", role=role)
+    code = wait_for(lambda: mailed_codes()[count])
+    Client().call("reset/set_password", code=code, password=PASSWORD)
+    return signed_in(name)
+
+
+def limits(per_axle):
+    """Each limit takes in one more axle than the last."""
+    rows = []
+    for i in range(LIMITS):
+        weight = per_axle * (i + 1)
+        rows.append({"id": i * 60, "within": f"{i * 60} in", "normal": weight, "slow": weight, "alone": weight})
+    return {"length": "100 ft", "rows": rows}
+
+
+def add_bridge(engineer, i):
+    label = {"number": f"B-{i}", "name": f"Bridge {i}", "road": "I-5"}
+    return engineer.call("bridges/add", bridge={"label": label, "entry": limits(20_000)})
+
+
+def application(route, axles=AXLES):
+    day = str(datetime.date.today() + datetime.timedelta(days=2))
+    others = [{"id": i, "spacing": "5 ft", "weight": 20_000} for i in range(axles - 1)]
+    truck = {"front_weight": 20_000, "others": others}
+    return {"load": "Reactor", "truck": truck, "route": route, "first_day": day, "last_day": day}
+
+
+def with_server(run):
+    """Starts the server, and passes `run` its admin."""
+    settings = {"SMTP": "log", "ADMIN_EMAIL": "admin@example.com", "ADMIN_PASSWORD": PASSWORD}
+    with open("server.log", "w") as log:
+        server = subprocess.Popen([os.environ["PROGRAM"]], env=os.environ | settings, stdout=log, stderr=log)
+    try:
+        wait_for(lambda: urllib.request.urlopen(f"{URL}/healthz"))
+        run(signed_in("admin"))
+    finally:
+        server.terminate()
+        server.wait()
