@@ -4,6 +4,7 @@ import fields
 import text_search
 import unicode
 import server/backend { ServerZone, Tx, User }
+import server/private_rows
 import ../share/bridge_label { BridgeLabel }
 import ../share/limits { Rating }
 import ../share/rating_entry { RatingEntry }
@@ -126,6 +127,9 @@ export mutation revise(
       and change.over(RatingEntry(was)) returns entered {
     if entered.makes_sense() and not entered.describes(was) { succeeds }
   }
+
+  // It looks inside no permit, so no number of them can use up its time or its memory.
+  claim never uses private_rows.read_as
 
   // Every permit that this makes stricter gets a warning.
   claim if succeeds and (old db).current_rating(id) is some(was) {
