@@ -29,6 +29,7 @@ Crossings:
 Permits:
 - A permit is always shown under the current limits.
 - Lowering a limit never loosens a permit.
+- No number of permits can keep an engineer from changing a bridge's limits.
 - No permit is issued over a bridge that the truck can't cross. A permit is suspended for as long as its route has such a bridge.
 - A permit is only called valid when the truck may travel on it: from its first day to its last, unless it's suspended or surrendered.
 - An email gives the whole permit's status as it is when the email is sent.

@@ -12,9 +12,11 @@ import ../share/trip { max_bridges }
 import ./access
 import ./account
 import ./applications { today }
+import ./permit_list { will_cross }
+import ./rechecks { is_owed }
 import ./roles { Role }
-import ./state { Bridge, Reason, Revision, State }
-import ./warnings
+import ./state { Bridge, Reason, Recheck, Revision, State }
+import ./terms { due_condition }
 
 pub data BridgeRow { key id: Text, label: BridgeLabel, length: Int, revised_at: Moment }
 
@@ -131,12 +133,16 @@ export mutation revise(
   // It looks inside no permit, so no number of them can use up its time or its memory.
   claim never uses private_rows.read_as
 
-  // Every permit that this makes stricter gets a warning.
-  claim if succeeds and (old db).current_rating(id) is some(was) {
+  // A warning is now owed for each open permit that this makes stricter, and for no other.
+  claim if succeeds {
     every number: Text {
-      if warnings.is_due(db, number, id, was, zone.to_local(old tx.now).date) {
-        warnings.is_queued(number)
-      }
+      is_owed(db, number, db.last_serial)
+        == (db.saved_permit(number) is some(permit)
+          and permit.issued_serial <= (old db).last_serial
+          and will_cross(permit, id, zone.to_local(old tx.now).date)
+          and due_condition(old db, permit, id) is some(was)
+          and due_condition(db, permit, id) is some(now)
+          and now.is_stricter_than(was))
     }
   }
 
@@ -148,7 +154,9 @@ export mutation revise(
 
   bridge.revisions.push(new_revision(edit db, tx, rating, reason))
   db.bridges.put(id, bridge)
-  warnings.queue_for(db, edit tx, user, id, current, today(tx.now, zone))
+  date = today(tx.now, zone)
+  recheck = Recheck { bridge_id: id, was: current, now: rating, date, due: tx.now }
+  db.rechecks.put(db.last_serial, recheck)
   RatingEntry(rating)
 }
 

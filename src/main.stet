@@ -15,6 +15,7 @@ import server/saved_state
 import ./access
 import ./people
 import ./privacy
+import ./rechecks
 import ./routes
 import ./state { database }
 import ./warnings
@@ -24,6 +25,7 @@ import ./warnings
 claim never uses private_rows.read_as except [
   access.look_inside,
   state.State.rules,
+  rechecks.run,
   warnings.send_queued,
 ]
 

@@ -8,6 +8,7 @@ import ./bridges
 import ./people
 import ./permit_list
 import ./permits
+import ./rechecks
 import ./reset
 import ./state { database }
 import ./warnings
@@ -31,6 +32,7 @@ pub fn add(edit router: backend.Router) {
   backend.add_sign_out(edit router, database)
   router.background(() => account_mail.send_codes(database))
   router.background(() => account_mail.send_links(database))
+  router.background(() => rechecks.run())
   router.background(() => warnings.send_queued())
 }
 

@@ -1,5 +1,6 @@
 // What the server saves, and the rules that it follows. Rows are held in memory, and each change is
 // synced to a log on disk before the reply is sent.
+import time { Date }
 import unicode
 import server/members
 import server/private_rows { Private }
@@ -52,6 +53,23 @@ pub PermitIndexes is store.Indexes<Text, Private<Permit>> {
   fn add_keys(edit self, _number: Text, stored: Private<Permit>) { @holder.add(stored.owner) }
 }
 
+// A change of limits whose warnings aren't all queued yet (rechecks.stet). The permits from
+// `next_number` on are still to be looked at.
+pub data Recheck {
+  bridge_id: Text,
+  was: Rating,
+  now: Rating,
+  date: Date,
+  next_number: Text = "",
+  due: Moment,
+}
+
+pub data RecheckIndexes { due: store.Due }
+
+pub RecheckIndexes is store.Indexes<Int, Recheck> {
+  fn add_keys(edit self, _serial: Int, recheck: Recheck) { @due.add(recheck.due) }
+}
+
 pub type State {
   // By user id. Show these to others, and not email addresses.
   pub names: store.Table<Text, UserName> = store.Table(),
@@ -59,6 +77,8 @@ pub type State {
   // By number.
   pub permits: store.Table<Text, Private<Permit>, store.InMemory, PermitIndexes> = store.Table(),
   pub last_serial: Int = 0,
+  // By the serial of the change.
+  pub rechecks: store.Table<Int, Recheck, store.InMemory, RecheckIndexes> = store.Table(),
 }
 
 pub State is store.Tables
@@ -96,7 +116,7 @@ pub State is saved_state.Stored {
   // nothing is saved. `stet prove` shows that no mutation breaks one that has a `proved require`.
   fn rules(before: State, after: State, edit tx: saved_state.Tx) {
     // A new table won't compile until it's listed here. Give it a rule, or write `name: _`.
-    State { names, bridges, permits, last_serial } = after
+    State { names, bridges, permits, last_serial, rechecks: _ } = after
 
     only_own_name = names.all_changes(before.names, (member_id, _, _) => member_id == tx.user_id)
     tx.guard_rule(

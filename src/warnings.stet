@@ -23,9 +23,9 @@ import ./state { Bridge, database, State }
 import ./terms
 
 // A warning may wait for days, and overtake another, so its words are only chosen as it's sent.
-data Warning { address: Text, number: Text }
+pub data Warning { address: Text, number: Text }
 
-Warning is Json {
+pub Warning is Json {
   is_saved = true
   removed = ["subject", "text"]
 }
@@ -37,60 +37,8 @@ Warnings is jobs.Queue {
   Value = Warning
 }
 
-// The permit is open, and has to cross the bridge more strictly than under its previous limits.
-pub spec fn is_due(db: State, number: Str, bridge_id: Text, previous: Rating, today: Date) -> Bool {
-  db.saved_permit(number) is some(permit)
-    and permit_list.will_cross(permit, bridge_id, today)
-    and db.current_rating(bridge_id) is some(rating)
-    and condition_for(permit.trip.truck, rating)
-      .is_stricter_than(condition_for(permit.trip.truck, previous))
-}
-
-pub spec fn is_queued(number: Str) -> Bool {
-  any enqueue(_, _, warning) returned _ { warning.number == number }
-}
-
-// Call this in the change that revises the bridge, so that a crash can't lose a warning.
-pub fn queue_for(
-  db: State,
-  edit tx: Tx,
-  engineer: User,
-  bridge_id: Text,
-  previous: Rating,
-  today: Date,
-) {
-  claim if succeeds and engineer.role == Role.engineer.rank() {
-    every number: Text {
-      if is_due(db, number, bridge_id, previous, today) { is_queued(number) }
-    }
-  }
-
-  // No other permit gets a warning, and none is addressed to anyone but the permit's holder.
-  claim before enqueue(change, _, warning) {
-    is_due(db, warning.number, bridge_id, previous, today)
-      and db.permits.row(warning.number) is some(stored)
-      and change.members.get(stored.owner)?.name == some(warning.address)
-  }
-
-  bridge = bridges.find(db, bridge_id)
-  open = permit_list.open_over(db, engineer, bridge_id, today)
-  for done, held in open {
-    invariant every i in 0..done {
-      if is_due(db, open[i].number, bridge_id, previous, today) { is_queued(open[i].number) }
-    }
-
-    truck = held.permit.trip.truck
-    condition = condition_for(truck, bridge.latest().rating)
-    if not condition.is_stricter_than(condition_for(truck, previous)) { continue }
-
-    holder =
-      tx.members.get(held.holder_id) else panic("an account that has been used is never removed")
-    enqueue(edit tx, held.holder_id, Warning { address: holder.name, number: held.number })
-  }
-}
-
-// The claims above can read this function's arguments, but not those of the queue's own `add`.
-fn enqueue(edit tx: Tx, holder_id: Str, warning: Warning) {
+// Claims can read this function's arguments, but not those of the queue's own `add`.
+pub fn enqueue(edit tx: Tx, holder_id: Str, warning: Warning) {
   claim jobs.Queue.add called
 
   Warnings {}.add(edit tx, holder_id, warning)

@@ -1,7 +1,13 @@
 #!/usr/bin/env python3
-"""Issues more permits than one request could hold in memory, and then closes a bridge under them."""
-import re, time
+"""Issues more permits than one request could hold in memory, and then closes a bridge under them.
+
+It takes about a minute. Run it in an empty folder, with PROGRAM, PORT and URL set as they are for
+the scripts in test/ (`stet doc TESTS.scripts`).
+"""
+import pathlib, re, sys, time
 from concurrent.futures import ThreadPoolExecutor
+
+sys.path.append(str(pathlib.Path(__file__).resolve().parent.parent / "test"))
 from desk import BRIDGES, add_bridge, application, invited, limits, with_server
 
 HAULERS, PERMITS_EACH = 60, 500

@@ -1,0 +1,90 @@
+// Finds the permits that a change of limits has made stricter, and queues their warnings. It goes
+// through them a batch at a time after the change is saved, so that they can't hold it up.
+import server/backend { Tx }
+import server/jobs
+import server/private_rows
+import ../share/crossing { condition_for }
+import ./permit_list
+import ./state { database, Permit, Recheck, State }
+import ./terms
+import ./warnings { Warning, enqueue }
+
+// Other changes wait for a batch.
+const permits_per_batch = 200
+
+// Runs until the server stops.
+pub fn run() {
+  jobs.when_due(database, db => db.rechecks.times(it => it.due), recheck_batch)
+}
+
+// The permit was open when the limits changed, and has to cross more strictly under the new ones.
+spec fn is_due(db: State, number: Str, serial: Int, recheck: Recheck) -> Bool {
+  db.saved_permit(number) is some(permit)
+    and permit.issued_serial < serial
+    and permit_list.will_cross(permit, recheck.bridge_id, recheck.date)
+    and condition_for(permit.trip.truck, recheck.now)
+      .is_stricter_than(condition_for(permit.trip.truck, recheck.was))
+}
+
+// The permit is due a warning, and the recheck has yet to reach it.
+pub spec fn is_owed(db: State, number: Str, serial: Int) -> Bool {
+  db.rechecks.row(serial) is some(recheck)
+    and recheck.next_number <= number
+    and is_due(db, number, serial, recheck)
+}
+
+spec fn is_queued(number: Str) -> Bool {
+  any enqueue(_, _, warning) returned _ { warning.number == number }
+}
+
+fn recheck_batch(edit db: State, edit tx: Tx, serial: Int) {
+  // A warning that was owed is now either queued or still owed, and no other becomes owed.
+  claim every number: Text {
+    if is_owed(old db, number, serial) {
+      is_queued(number) != is_owed(db, number, serial)
+    } else {
+      not is_owed(db, number, serial)
+    }
+  }
+
+  // No other permit gets a warning, and none is addressed to anyone but the permit's holder.
+  claim before enqueue(change, _, warning) {
+    is_owed(old db, warning.number, serial)
+      and (old db).permits.row(warning.number) is some(stored)
+      and change.members.get(stored.owner)?.name == some(warning.address)
+  }
+
+  recheck = db.rechecks.get(serial) else panic("a row that's due is there")
+  ahead = db.permits.all().from(recheck.next_number).limit(permits_per_batch + 1).keys()
+  next = ahead.get(permits_per_batch)
+  numbers = db.permits.all().from(recheck.next_number).before(next).keys()
+  queue_warnings(db, edit tx, serial, recheck, numbers)
+  if next is some(next_number) {
+    db.rechecks.put(serial, Recheck { ..recheck, next_number, due: recheck.due + 1ms })
+  } else {
+    db.rechecks.remove(serial)
+  }
+}
+
+fn queue_warnings(db: State, edit tx: Tx, serial: Int, recheck: Recheck, numbers: [Text]) {
+  for done, number in numbers {
+    invariant every i in 0..done {
+      if is_due(db, numbers[i], serial, recheck) { is_queued(numbers[i]) }
+    }
+
+    stored = db.permits.get(number) else panic("its number has just been listed")
+    permit = stored.read(private_rows.read_as(stored.owner)) else panic("its owner can read it")
+    if permit.issued_serial >= serial or not gets_stricter(permit, recheck) { continue }
+
+    holder =
+      tx.members.get(stored.owner) else panic("an account that has been used is never removed")
+    enqueue(edit tx, stored.owner, Warning { address: holder.name, number })
+  }
+}
+
+fn gets_stricter(permit: Permit, recheck: Recheck) -> Bool {
+  terms.is_open(permit, recheck.date)
+    and permit.trip.route.has(recheck.bridge_id)
+    and condition_for(permit.trip.truck, recheck.now)
+      .is_stricter_than(condition_for(permit.trip.truck, recheck.was))
+}
