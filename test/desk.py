@@ -6,6 +6,12 @@ AXLES, BRIDGES, LIMITS = 50, 200, 40
 PASSWORD = "a-long-test-password"
 
 
+class Refusal(Exception):
+    def __init__(self, export, reply):
+        super().__init__(f"{export}: {reply.code} {reply.read().decode()}")
+        self.status = reply.code
+
+
 class Client:
     cookie = ""
 
@@ -20,7 +26,7 @@ class Client:
         try:
             reply = urllib.request.urlopen(request, timeout=60)
         except urllib.error.HTTPError as refusal:
-            sys.exit(f"{export}: {refusal.code} {refusal.read().decode()}")
+            raise Refusal(export, refusal) from None
         cookies = reply.headers.get_all("Set-Cookie") or []
         self.cookie = "; ".join(cookie.split(";")[0] for cookie in cookies) or self.cookie
         return json.loads(reply.read() or "null")

@@ -1,0 +1,30 @@
+#!/usr/bin/env python3
+"""Issues permits until the server has no room for more, and then closes a bridge under them."""
+import itertools, os, re
+from desk import BRIDGES, Refusal, add_bridge, application, invited, limits, wait_for, with_server
+
+
+def fill_with_permits(haulers, route):
+    try:
+        for hauler in itertools.cycle(haulers):
+            hauler.call("applications/apply", application=application(route, axles=2))
+    except Refusal as refusal:
+        assert refusal.status == 507, refusal
+
+
+def run(admin):
+    engineer = invited(admin, "engineer")
+    haulers = [invited(admin, "hauler", i) for i in range(30)]
+    route = [add_bridge(engineer, i) for i in range(BRIDGES)]
+    mill = add_bridge(engineer, BRIDGES)
+    number = haulers[0].call("applications/apply", application=application([mill]))
+    fill_with_permits(haulers, route)
+
+    closing = {"was": limits(20_000), "now": limits(0)}
+    engineer.timed("bridges/revise", id=mill, change=closing, reason="Barge strike")
+    assert haulers[0].call("permits/one", number=number)["status"] == "suspended"
+    assert wait_for(lambda: re.findall(r"Permit (\S+) is suspended", open("server.log").read())[0]) == number
+
+
+os.environ["STET_MEMORY"] = "128M"
+with_server(run)
