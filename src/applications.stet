@@ -1,5 +1,7 @@
 // Issuing a permit, which happens at once if the truck can cross every bridge on its route.
 import calls
+import error
+import serving
 import time { Date }
 import server/backend { After, Now, ServerZone, Tx, User }
 import server/private_rows { Private }
@@ -21,12 +23,22 @@ export mutation apply(
   application: Application,
 ) -> After<Issue, Text> {
   claim succeeds
-    == (roles.with_rank(user.role) == :hauler and application.makes_sense(zone.to_local(now).date))
+    == (roles.with_rank(user.role) == :hauler
+      and application.makes_sense(zone.to_local(now).date)
+      and has_room returned true)
   claim if succeeds { application.describes(result.value.trip) }
 
   access.check(user, :apply)
+  if not has_room() {
+    fail error.new(507, "memory is too short for another permit")
+  }
+
   After(Issue { number: random_number(), trip: application.to_trip(today(now, zone)) })
 }
+
+// At 75% of memory the store refuses changes, even one that closes a bridge. Anyone can get
+// permits, so they stop well short of that.
+fn has_room() -> Bool { not serving.lasts_past(60, 0) }
 
 // Permits go by the state's date, wherever the hauler is.
 export query state_date(_user: User, now: Now, zone: ServerZone) -> Date { today(now, zone) }

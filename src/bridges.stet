@@ -152,6 +152,7 @@ export mutation revise(
   rating = change.over(RatingEntry(current)).to_rating()
   if rating == current { fail calls.invalid("Those are already the bridge's limits.") }
 
+  tx.allow_when_full()  // A damaged bridge can't wait for a larger disk.
   bridge.revisions.push(new_revision(edit db, tx, rating, reason))
   db.bridges.put(id, bridge)
   date = today(tx.now, zone)
