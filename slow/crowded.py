@@ -1,5 +1,5 @@
 #!/usr/bin/env python3
-"""Issues more permits than one request could hold in memory, and then closes a bridge under them.
+"""Issues more permits than one request could hold in memory, closes a bridge, and lists them.
 
 It takes about a minute. Run it in an empty folder, with PROGRAM, PORT and URL set as they are for
 the scripts in test/ (`stet doc TESTS.scripts`).
@@ -32,6 +32,9 @@ def run(admin):
         assert time.monotonic() - closed_at < 240, "some of the haulers were never warned"
         time.sleep(1)
     print(f"every warning: {time.monotonic() - closed_at:.0f} s")
+
+    assert engineer.timed("permit_list/find", query={})["suspended"] == len(numbers)
+    assert len(engineer.timed("permit_list/over_bridge", id=route[-1])) == len(numbers)
 
 
 with_server(run)

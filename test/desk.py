@@ -34,7 +34,9 @@ class Client:
     def timed(self, export, **arguments):
         start = time.monotonic()
         result = self.call(export, **arguments)
-        print(f"{export}: {time.monotonic() - start:.2f} s")
+        seconds = time.monotonic() - start
+        print(f"{export}: {seconds:.2f} s")
+        assert seconds < 10, f"{export} is too slow"
         return result
 
 
