@@ -33,7 +33,8 @@ export mutation apply(
     fail error.new(507, "memory is too short for another permit")
   }
 
-  After(Issue { number: random_number(), trip: application.to_trip(today(now, zone)) })
+  date = today(now, zone)
+  After(Issue { number: random_number(), trip: application.to_trip(date), date })
 }
 
 // At 75% of memory the store refuses changes, even one that closes a bridge. Anyone can get
@@ -45,7 +46,7 @@ export query state_date(_user: User, now: Now, zone: ServerZone) -> Date { today
 
 pub fn today(now: Moment, zone: ServerZone) -> Date { zone.to_local(now).date }
 
-data Issue { number: Text, trip: Trip }
+data Issue { number: Text, trip: Trip, date: Date }
 
 Issue is backend.Change {
   fn save(self, user: User, edit db: State, edit tx: Tx) -> Text {
@@ -60,6 +61,9 @@ Issue is backend.Change {
     claim if succeeds {
       db.saved_permit(result) is some(saved) and saved.trip == @trip and not saved.is_surrendered
     }
+
+    // The harm: every list rechecks the open permits, so no hauler gets to pile them up.
+    claim if succeeds { places_taken(old db, user, @date, old tx.now) < 1_000 }
 
     access.check(user, :apply)  // Their role may have changed meanwhile.
     check_route(db, @trip)
@@ -77,6 +81,15 @@ Issue is backend.Change {
     db.permits.insert(@number, Private(tx.user_id, permit))
     @number
   }
+}
+
+spec fn places_taken(db: State, hauler: User, date: Date, now: Moment) -> Int {
+  access.permits(db, hauler).count(held => takes_a_place(held.permit, date, now))
+}
+
+// A new permit keeps its place for a day, or surrendering each at once would get around the limit.
+spec fn takes_a_place(permit: Permit, date: Date, now: Moment) -> Bool {
+  (not permit.is_surrendered and date <= permit.trip.last_day) or now < permit.issued_at + 24h
 }
 
 fn check_route(db: State, trip: Trip) {
@@ -113,12 +126,13 @@ pub fn no_application_tells(
   edit tx: Tx,
   number: Text,
   trip: Trip,
+  date: Date,
 ) -> ProofOnly<Bool> fails nothing {
   proved require differ_in_secret(user, a, b)
   proved require a.permits.row(number) is none and b.permits.row(number) is none
   claim result
 
-  issue = Issue { number, trip }
+  issue = Issue { number, trip, date }
   first = outcome(() => issue.save(user, edit a, edit tx))
   second = outcome(() => issue.save(user, edit b, edit tx))
   proof_only(identical(first, second) and differ_in_secret(user, a, b))
