@@ -76,32 +76,21 @@ pub fn own_permit(db: State, user: User, number: Str) -> Permit {
   held.permit
 }
 
-// Returns all that the user may see, once each and in order of number.
-pub fn permits(db: State, user: User) -> List<HeldPermit> {
-  claim every held in result {
-    visible(db, user, held.number) == some(held.permit)
-      and db.permits.row(held.number)?.owner == some(held.holder_id)
-  }
-
-  claim every number: Text {
-    if visible(db, user, number) is not none {
-      any held in result { held.number == number }
-    }
-  }
-
+// Returns the number of each permit that the user may see, in order. The permits themselves may not
+// all fit in a request's memory, so read them one at a time, with `listed`.
+pub fn numbers(db: State, user: User) -> List<Text> {
+  claim every number: Text { result.has(number) == (visible(db, user, number) is not none) }
   claim every j in 0..result.size {
-    every i in 0..j { result[i].number < result[j].number }
+    every i in 0..j { result[i] < result[j] }
   }
 
-  numbers = if may(user, :see_all_permits) {
+  if may(user, :see_all_permits) {
     db.permits.all().keys()
   } else {
     db.permits.all_with_key(it => it.holder, user.id).keys()
   }
+}
 
-  prove every j in 0..numbers.size {
-    every i in 0..j { numbers[i] < numbers[j] }
-  }
-
-  numbers.filter_map(number => find(db, user, number))
+pub fn listed(db: State, user: User, number: Str) -> HeldPermit {
+  find(db, user, number) else panic("the number is one of those that the user may see")
 }

@@ -84,7 +84,9 @@ Issue is backend.Change {
 }
 
 spec fn places_taken(db: State, hauler: User, date: Date, now: Moment) -> Int {
-  access.permits(db, hauler).count(held => takes_a_place(held.permit, date, now))
+  access.numbers(db, hauler).count(number => {
+    db.saved_permit(number) is some(permit) and takes_a_place(permit, date, now)
+  })
 }
 
 // A new permit keeps its place for a day, or surrendering each at once would get around the limit.

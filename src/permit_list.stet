@@ -60,7 +60,7 @@ export query find(user: User, now: Now, zone: ServerZone, db: State, query: Quer
   }
 
   claim if succeeds {
-    statuses = access.permits(db, user).map(held => due_status(db, held.permit, state_date))
+    statuses = due_statuses(db, user, state_date)
     result.valid == statuses.count(it => it == :valid)
       and result.tightened == statuses.count(it => it is :tightened | :upcoming_tightened)
       and result.suspended == statuses.count(it => it == :suspended)
@@ -68,11 +68,10 @@ export query find(user: User, now: Now, zone: ServerZone, db: State, query: Quer
   }
 
   date = today(now, zone)
-  rows = access.permits(db, user).map(held => row_for(db, held, date))
+  rows = access.numbers(db, user).map(number => row_for(db, access.listed(db, user, number), date))
 
   // The counts follow from this.
-  prove rows.map(row => row.status)
-    == access.permits(db, user).map(held => due_status(db, held.permit, state_date))
+  prove rows.map(row => row.status) == due_statuses(db, user, state_date)
 
   PermitList {
     page: query.page_of(in_order(matching(rows, query), query)),
@@ -81,6 +80,11 @@ export query find(user: User, now: Now, zone: ServerZone, db: State, query: Quer
     suspended: rows.count(row => row.status == :suspended),
     unread: rows.count(row => row.has_unread),
   }
+}
+
+spec fn due_statuses(db: State, user: User, date: Date) -> [Status] {
+  access.numbers(db, user)
+    .map(number => due_status(db, access.listed(db, user, number).permit, date))
 }
 
 // `condition` is how the truck has to cross this one bridge.
@@ -115,23 +119,20 @@ export query over_bridge(
   }
 
   (bridge, date) = (bridges.find(db, id), today(now, zone))
-  open_over(db, user, id, date).map(held => PermitOverBridge {
-    permit: row_for(db, held, date),
-    truck: held.permit.trip.truck,
-    condition: condition_for(held.permit.trip.truck, bridge.latest().rating),
+  access.numbers(db, user).filter_map(number => {
+    held = access.listed(db, user, number)
+    if not (terms.is_open(held.permit, date) and held.permit.trip.route.has(id)) { return none }
+    some(PermitOverBridge {
+      permit: row_for(db, held, date),
+      truck: held.permit.trip.truck,
+      condition: condition_for(held.permit.trip.truck, bridge.latest().rating),
+    })
   })
 }
 
 // The bridge is on the route of a permit that hasn't ended, though it may not have begun.
 pub spec fn will_cross(permit: Permit, bridge_id: Text, date: Date) -> Bool {
   not permit.is_surrendered and date <= permit.trip.last_day and permit.trip.route.has(bridge_id)
-}
-
-// Of the permits that the user may see, returns those that cross the bridge and haven't ended.
-pub fn open_over(db: State, user: User, bridge_id: Text, date: Date) -> List<HeldPermit> {
-  access.permits(db, user).filter(held => {
-    terms.is_open(held.permit, date) and held.permit.trip.route.has(bridge_id)
-  })
 }
 
 fn row_for(db: State, held: HeldPermit, date: Date) -> PermitRow {

@@ -97,10 +97,10 @@ fn agree<T, E>(a: State, b: State, call: fn(State) -> T fails E) -> ProofOnly<Bo
 // Both lists start from the same permits, since those are in order of number.
 fn list_the_same_permits(user: User, a: State, b: State) {
   proved require differ_in_secret(user, a, b)
-  claim identical(access.permits(a, user), access.permits(b, user))
+  claim identical(access.numbers(a, user), access.numbers(b, user))
 
-  (first, second) = (access.permits(a, user), access.permits(b, user))
-  prove every held in first { second.has(held) }
-  prove every held in second { first.has(held) }
-  proof same_members_sorted(first, second, (x, y) => x.number < y.number)
+  (first, second) = (access.numbers(a, user), access.numbers(b, user))
+  prove every number in first { second.has(number) }
+  prove every number in second { first.has(number) }
+  proof same_members_sorted(first, second, (x, y) => x < y)
 }
