@@ -1,6 +1,7 @@
 # Notes
 
 ## Open questions
+- **Is 1,000 permits enough for the largest fleet?** The brief sets no limit, but without one a single account can stall the engineers' lists. A hauler can have up to 1,000 that are open or less than a day old.
 - **Does crossing alone also mean crossing slowly?** The brief asks for the mildest condition, which needs an order. We take it to be normal, then slow, then alone, and alone includes slow.
 - **What limits a run of axles that's longer than every listed length?** Nothing does, though each shorter run inside it is checked. So that this is safe, a bridge's longest limit has to cover the whole bridge. A longer run is then never all on it at once.
 - **Does raising a limit lift a suspension?** We say yes, at once, since permits are "always under the current limits".

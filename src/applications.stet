@@ -13,6 +13,7 @@ import ./bridges
 import ./privacy { differ_in_secret, outcome }
 import ./roles
 import ./state { Permit, State }
+import ./terms
 
 // Returns the permit's number. A transaction can't draw at random, so Issue's `save` is the
 // transaction.
@@ -50,10 +51,12 @@ data Issue { number: Text, trip: Trip, date: Date }
 
 Issue is backend.Change {
   fn save(self, user: User, edit db: State, edit tx: Tx) -> Text {
-    // A hauler is only refused for a bridge that's missing or bars them, or a number that's taken.
+    // A hauler is only refused for a bridge that's missing or bars them, for having too many
+    // permits, or for a number that's taken.
     claim succeeds
       == (roles.with_rank(user.role) == :hauler
         and (old db).permits.row(@number) is none
+        and places_taken(old db, user, @date, old tx.now) < 1_000
         and every id in @trip.route {
           (old db).current_rating(id) is some(rating) and passes(@trip.truck, rating, :alone)
         })
@@ -62,10 +65,8 @@ Issue is backend.Change {
       db.saved_permit(result) is some(saved) and saved.trip == @trip and not saved.is_surrendered
     }
 
-    // The harm: every list rechecks the open permits, so no hauler gets to pile them up.
-    claim if succeeds { places_taken(old db, user, @date, old tx.now) < 1_000 }
-
     access.check(user, :apply)  // Their role may have changed meanwhile.
+    check_for_a_place(db, user, @date, tx.now)
     check_route(db, @trip)
     if db.permits.has(@number) {
       fail calls.invalid("No permit was issued. Please apply again.")
@@ -80,6 +81,24 @@ Issue is backend.Change {
 
     db.permits.insert(@number, Private(tx.user_id, permit))
     @number
+  }
+}
+
+// Anyone can join, and the staff's lists recheck every open permit.
+const places_per_hauler = 1_000
+
+fn check_for_a_place(db: State, hauler: User, date: Date, now: Moment) {
+  claim succeeds == (places_taken(db, hauler, date, now) < places_per_hauler)
+
+  taken = access.numbers(db, hauler).count(number => {
+    permit = access.listed(db, hauler, number).permit
+    terms.is_open(permit, date) or now < permit.issued_at + 24h
+  })
+
+  if taken >= places_per_hauler {
+    fail calls.invalid(
+      "You can have up to {places_per_hauler.with_commas()} permits that are open or less than a day old."
+    )
   }
 }
 
@@ -134,6 +153,7 @@ pub fn no_application_tells(
   proved require a.permits.row(number) is none and b.permits.row(number) is none
   claim result
 
+  privacy.list_the_same_permits(user, a, b)
   issue = Issue { number, trip, date }
   first = outcome(() => issue.save(user, edit a, edit tx))
   second = outcome(() => issue.save(user, edit b, edit tx))

@@ -1,6 +1,7 @@
+import tasks
 import test_tabs { BrowserTab, css }
 import extra/data_table { Query }
-import server/scenarios { TestClient, anonymous, becomes_true, wait }
+import server/scenarios { TestClient, anonymous, becomes_true, move_clock, wait }
 import ../share/length { Length }
 import ../share/trip { TruckEntry }
 import ../share/truck { Truck }
@@ -101,6 +102,27 @@ test "only a hauler can apply" with scenarios {
     }
 
     expect anonymous().send(Server.applications.apply(entered)) fails e and e.kind is :signed_out
+  })
+}
+
+test "a fleet can have 1,000 permits, and gets a place back when one that's a day old has ended"
+    with scenarios {
+  set_time_limit(5m)
+  play(() => {
+    (ann, route) = (joined("ann"), [add_bridge(an_engineer(), "Mill")])
+    another = Application { ..application(40_000, route), first_day: march(5) }
+    too_many = "You can have up to 1,000 permits that are open or less than a day old."
+    ann.send(Server.permits.surrender(get_permit(ann, 40_000, route)))
+    _ = get_permit_for_days(ann, route, 1, 2)
+    for _ in 0..997 { _ = get_permit(ann, 40_000, route) }
+
+    // Three dispatchers try for the last place, then the surrendered one's, then the expired one's.
+    for _ in 0..3 {
+      expect tasks.map_index(3, _ => refusal(ann, another)).sorted() == ["", too_many, too_many]
+      move_clock(24h)
+    }
+
+    expect refusal(ann, another) == too_many and refusal(joined("bo"), another) == ""
   })
 }
 

@@ -95,7 +95,7 @@ fn agree<T, E>(a: State, b: State, call: fn(State) -> T fails E) -> ProofOnly<Bo
 }
 
 // Both lists start from the same permits, since those are in order of number.
-fn list_the_same_permits(user: User, a: State, b: State) {
+pub fn list_the_same_permits(user: User, a: State, b: State) {
   proved require differ_in_secret(user, a, b)
   claim identical(access.numbers(a, user), access.numbers(b, user))
 
