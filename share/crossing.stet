@@ -10,13 +10,13 @@ pub fn condition_for(truck: Truck, rating: Rating) -> Condition {
     if result.is_stricter_than(milder) { not passes(truck, rating, milder) }
   }
 
-  worst = truck.runs().max_by(run => Int(condition_for_run(run, rating))) else return :normal
-  prove every other: Condition {
-    exceeds(worst.weight, worst.span, rating, other)
-      == is_over(truck, worst.first, worst.last, rating, other)
-  }
+  strictest(rating.limits.map(limit => condition_under(limit, truck.heaviest_within(limit.within))))
+}
 
-  condition_for_run(worst, rating)
+fn condition_under(limit: Limit, weight: Int) -> Condition {
+  if weight <= limit.normal { return :normal }
+  if weight <= limit.slow { return :slow }
+  if weight <= limit.alone { :alone } else { :barred }
 }
 
 // Returns the runs that rule out a milder crossing, which is none of them if it's normal.
@@ -38,9 +38,34 @@ pub fn responsible_runs(truck: Truck, rating: Rating) -> List<Run> {
     every i in 0..j { result[i] != result[j] }
   }
 
+  // The truck's condition is that of its worst run.
+  prove every run in truck.runs() {
+    not condition_for_run(run, rating).is_stricter_than(condition_for(truck, rating))
+  } by {
+    no_run_is_stricter(truck, rating, run)
+  }
+
+  proof some_run_is_as_strict(truck, rating)
+
   condition = condition_for(truck, rating)
   if condition == :normal { return [] }
   truck.runs().filter(run => condition_for_run(run, rating) == condition)
+}
+
+proof fn no_run_is_stricter(truck: Truck, rating: Rating, run: Run) {
+  require run.first <= run.last < truck.weights.size and run == truck.run(run.first, run.last)
+  claim not condition_for_run(run, rating).is_stricter_than(condition_for(truck, rating))
+
+  prove not is_over(truck, run.first, run.last, rating, condition_for(truck, rating))
+}
+
+proof fn some_run_is_as_strict(truck: Truck, rating: Rating) {
+  claim if next_milder(condition_for(truck, rating)) is some(milder) {
+    any run in truck.runs() { condition_for_run(run, rating).is_stricter_than(milder) }
+  }
+
+  milder = next_milder(condition_for(truck, rating)) else return
+  prove not passes(truck, rating, milder)
 }
 
 pub table next_milder(condition: Condition) -> Condition? {

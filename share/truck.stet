@@ -24,6 +24,66 @@ pub fn Truck.run(self, first: Size, last: Size) -> Run {
 
 pub fn Truck.whole(self) -> Run { @run(0, @weights.size - 1) }
 
+// Returns the weight of the heaviest run that fits within a length. It slides that length along the
+// truck, which is far quicker than trying every run.
+pub fn Truck.heaviest_within(self, length: Size) -> Int {
+  claim every first in 0..@weights.size {
+    every last in first..@weights.size {
+      if @spacings[first..last].sum() <= length { @weights[first..last + 1].sum() <= result }
+    }
+  }
+
+  claim any first in 0..@weights.size {
+    any last in first..@weights.size {
+      @spacings[first..last].sum() <= length and @weights[first..last + 1].sum() == result
+    }
+  }
+
+  var window = @run(0, 0), heaviest = @run(0, 0)
+  for axle in 1..@weights.size {
+    // The window is the longest run that fits and ends at the previous axle.
+    invariant window.first <= window.last == axle - 1 and window == @run(window.first, window.last)
+    invariant every first in 0..window.first { @spacings[first..window.last].sum() > length }
+    invariant heaviest.first <= heaviest.last < axle
+      and heaviest == @run(heaviest.first, heaviest.last)
+      and heaviest.span <= length
+    invariant every first in 0..axle {
+      every last in first..axle {
+        if @spacings[first..last].sum() <= length {
+          @weights[first..last + 1].sum() <= heaviest.weight
+        }
+      }
+    }
+
+    window = @slide(window, length)
+    if window.weight > heaviest.weight { heaviest = window }
+  }
+
+  heaviest.weight
+}
+
+// Takes in the next axle, and drops axles from the front until the rest fit within the length.
+fn Truck.slide(self, run: Run, length: Size) -> Run {
+  proved require run.first <= run.last < @weights.size - 1 and run == @run(run.first, run.last)
+  claim result.first <= result.last == run.last + 1 and result == @run(result.first, result.last)
+  claim result.span <= length
+  claim every start in run.first..result.first { @spacings[start..result.last].sum() > length }
+
+  last = run.last + 1
+  var first = run.first, weight = run.weight + @weights[last], span = run.span + @spacings[run.last]
+  while span > length {
+    invariant run.first <= first <= last
+    invariant weight == @weights[first..last + 1].sum() and span == @spacings[first..last].sum()
+    invariant every start in run.first..first { @spacings[start..last].sum() > length }
+
+    weight -= @weights[first]
+    span -= @spacings[first]
+    first += 1
+  }
+
+  Run { first, last, weight, span }
+}
+
 // Returns every run once, and nothing else.
 pub fn Truck.runs(self) -> List<Run> {
   claim every first in 0..@weights.size {

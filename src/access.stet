@@ -79,7 +79,10 @@ pub fn own_permit(db: State, user: User, number: Str) -> Permit {
 // Returns the number of each permit that the user may see, in order. The permits themselves may not
 // all fit in a request's memory, so read them one at a time, with `listed`.
 pub fn numbers(db: State, user: User) -> List<Text> {
-  claim every number: Text { result.has(number) == (visible(db, user, number) is not none) }
+  claim every number: Text {
+    result.has(number) == (visible(db, user, number) is not none)
+  }
+
   claim every j in 0..result.size {
     every i in 0..j { result[i] < result[j] }
   }
@@ -92,5 +95,8 @@ pub fn numbers(db: State, user: User) -> List<Text> {
 }
 
 pub fn listed(db: State, user: User, number: Str) -> HeldPermit {
+  claim result.number == number and db.permits.row(number)?.owner == some(result.holder_id)
+  claim identical(visible(db, user, number), some(result.permit))
+
   find(db, user, number) else panic("the number is one of those that the user may see")
 }

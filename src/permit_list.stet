@@ -5,7 +5,8 @@ import time { Date }
 import extra/data_table { Query, ServerPage }
 import server/backend { Now, ServerZone, User }
 import ../share/crossing { condition_for, strictest }
-import ../share/limits { Condition }
+import ../share/limits { Condition, Rating }
+import ../share/trip { Trip }
 import ../share/truck { Truck }
 import ./access { HeldPermit }
 import ./account
@@ -60,18 +61,19 @@ export query find(user: User, now: Now, zone: ServerZone, db: State, query: Quer
   }
 
   claim if succeeds {
-    statuses = due_statuses(db, user, state_date)
-    result.valid == statuses.count(it => it == :valid)
-      and result.tightened == statuses.count(it => it is :tightened | :upcoming_tightened)
-      and result.suspended == statuses.count(it => it == :suspended)
+    statuses = access.numbers(db, user).map(number => status_of(db, number, state_date))
+    result.valid == statuses.count(it => it is some(:valid))
+      and result.tightened == statuses.count(it => it is some(:tightened | :upcoming_tightened))
+      and result.suspended == statuses.count(it => it is some(:suspended))
       and result.page.total <= statuses.size
   }
 
   date = today(now, zone)
-  rows = access.numbers(db, user).map(number => row_for(db, access.listed(db, user, number), date))
+  rows = all_rows(db, user, date)
 
   // The counts follow from this.
-  prove rows.map(row => row.status) == due_statuses(db, user, state_date)
+  prove rows.map(row => some(row.status))
+    == access.numbers(db, user).map(number => status_of(db, number, state_date))
 
   PermitList {
     page: query.page_of(in_order(matching(rows, query), query)),
@@ -82,9 +84,12 @@ export query find(user: User, now: Now, zone: ServerZone, db: State, query: Quer
   }
 }
 
-spec fn due_statuses(db: State, user: User, date: Date) -> [Status] {
-  access.numbers(db, user)
-    .map(number => due_status(db, access.listed(db, user, number).permit, date))
+pub fn all_rows(db: State, user: User, date: Date) -> List<PermitRow> {
+  access.numbers(db, user).map(number => row_for(db, access.listed(db, user, number), date))
+}
+
+spec fn status_of(db: State, number: Text, date: Date) -> Status? {
+  due_status(db, try db.saved_permit(number), date)
 }
 
 // `condition` is how the truck has to cross this one bridge.
@@ -118,21 +123,39 @@ export query over_bridge(
     }
   }
 
-  (bridge, date) = (bridges.find(db, id), today(now, zone))
-  access.numbers(db, user).filter_map(number => {
-    held = access.listed(db, user, number)
-    if not (terms.is_open(held.permit, date) and held.permit.trip.route.has(id)) { return none }
-    some(PermitOverBridge {
-      permit: row_for(db, held, date),
-      truck: held.permit.trip.truck,
-      condition: condition_for(held.permit.trip.truck, bridge.latest().rating),
-    })
-  })
+  (rating, date) = (bridges.find(db, id).latest().rating, today(now, zone))
+  access.numbers(db, user)
+    .map(number => row_over(db, access.listed(db, user, number), id, rating, date))
+    .filter_map(row => row)
 }
 
 // The bridge is on the route of a permit that hasn't ended, though it may not have begun.
 pub spec fn will_cross(permit: Permit, bridge_id: Text, date: Date) -> Bool {
   not permit.is_surrendered and date <= permit.trip.last_day and permit.trip.route.has(bridge_id)
+}
+
+fn row_over(
+  db: State,
+  held: HeldPermit,
+  bridge_id: Text,
+  rating: Rating,
+  date: Date,
+) -> PermitOverBridge? {
+  claim (result is not none) == will_cross(held.permit, bridge_id, date)
+  claim if result is some(it) {
+    it.permit.number == held.number
+      and it.permit.describes(db, held.permit, date)
+      and it.truck == held.permit.trip.truck
+      and it.condition == condition_for(held.permit.trip.truck, rating)
+  }
+
+  Trip { truck, route, .. } = held.permit.trip
+  if not (terms.is_open(held.permit, date) and route.has(bridge_id)) { return none }
+  PermitOverBridge {
+    permit: row_for(db, held, date),
+    truck,
+    condition: condition_for(truck, rating),
+  }
 }
 
 fn row_for(db: State, held: HeldPermit, date: Date) -> PermitRow {

@@ -47,19 +47,52 @@ pub fn no_query_tells(
   proved require differ_in_secret(user, a, b)
   claim result
 
-  list_the_same_permits(user, a, b)
   match asked {
     :me => agree(a, b, db => account.me(user, db))
     :permit(number) => agree(a, b, db => permits.one(user, now, zone, db, number))
     :trip(number) => agree(a, b, db => permits.trip_of(user, db, number))
-    :permit_list(query) => agree(a, b, db => permit_list.find(user, now, zone, db, query))
-    :permits_over(id) => agree(a, b, db => permit_list.over_bridge(user, now, zone, db, id))
+    :permit_list(query) => lists_agree(user, now, zone, a, b, query)
+    :permits_over(id) => bridge_lists_agree(user, now, zone, a, b, id)
     :bridge_list => agree(a, b, db => bridges.list(user, db))
     :bridge(id) => agree(a, b, db => bridges.one(user, db, id))
     :bridges_on(route) => agree(a, b, db => bridges.on_route(user, db, route))
     :bridge_search(typed, route) => agree(a, b, db => bridges.search(user, db, typed, route))
     :bridge_history(id) => agree(a, b, db => bridges.history(user, db, id))
   }
+}
+
+// The two lists have proofs of their own, which keeps the one above short.
+fn lists_agree(
+  user: User,
+  now: Now,
+  zone: ServerZone,
+  a: State,
+  b: State,
+  query: Query,
+) -> ProofOnly<Bool> {
+  proved require differ_in_secret(user, a, b)
+  claim result
+
+  list_the_same_permits(user, a, b)
+  date = zone.to_local(now).date
+  (first, second) = (permit_list.all_rows(a, user, date), permit_list.all_rows(b, user, date))
+  prove identical(first, second)
+  agree(a, b, db => permit_list.find(user, now, zone, db, query))
+}
+
+fn bridge_lists_agree(
+  user: User,
+  now: Now,
+  zone: ServerZone,
+  a: State,
+  b: State,
+  id: Text,
+) -> ProofOnly<Bool> {
+  proved require differ_in_secret(user, a, b)
+  claim result
+
+  list_the_same_permits(user, a, b)
+  agree(a, b, db => permit_list.over_bridge(user, now, zone, db, id))
 }
 
 // Applying has its proof in applications.stet, to which its transaction is private.

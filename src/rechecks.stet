@@ -55,9 +55,7 @@ fn recheck_batch(edit db: State, edit tx: Tx, serial: Int) {
   }
 
   recheck = db.rechecks.get(serial) else panic("a row that's due is there")
-  ahead = db.permits.all().from(recheck.next_number).limit(permits_per_batch + 1).keys()
-  next = ahead.get(permits_per_batch)
-  numbers = db.permits.all().from(recheck.next_number).before(next).keys()
+  Batch { numbers, next } = batch_from(db, recheck.next_number)
   queue_warnings(db, edit tx, serial, recheck, numbers)
   if next is some(next_number) {
     db.rechecks.put(serial, Recheck { ..recheck, next_number, due: recheck.due + 1ms })
@@ -66,10 +64,31 @@ fn recheck_batch(edit db: State, edit tx: Tx, serial: Int) {
   }
 }
 
+// `next` is the number that the next batch starts with, if there is one.
+data Batch { numbers: List<Text>, next: Text? }
+
+fn batch_from(db: State, first: Text) -> Batch {
+  claim if result.next is some(next) { first <= next }
+  claim every number: Text {
+    result.numbers.has(number)
+      == (db.permits.row(number) is not none
+        and first <= number
+        and not (result.next is some(next) and next <= number))
+  }
+
+  ahead = db.permits.all().from(first).limit(permits_per_batch + 1).keys()
+  next = ahead.get(permits_per_batch)
+  Batch { numbers: db.permits.all().from(first).before(next).keys(), next }
+}
+
 fn queue_warnings(db: State, edit tx: Tx, serial: Int, recheck: Recheck, numbers: [Text]) {
+  claim every number: Text {
+    is_queued(number) == (numbers.has(number) and is_due(db, number, serial, recheck))
+  }
+
   for done, number in numbers {
-    invariant every i in 0..done {
-      if is_due(db, numbers[i], serial, recheck) { is_queued(numbers[i]) }
+    invariant every other: Text {
+      is_queued(other) == (numbers[..done].has(other) and is_due(db, other, serial, recheck))
     }
 
     stored = db.permits.get(number) else panic("its number has just been listed")
