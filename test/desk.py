@@ -33,11 +33,12 @@ class Client:
 
     def timed(self, export, **arguments):
         start = time.monotonic()
-        result = self.call(export, **arguments)
-        seconds = time.monotonic() - start
-        print(f"{export}: {seconds:.2f} s")
-        assert seconds < 10, f"{export} is too slow"
-        return result
+        try:
+            return self.call(export, **arguments)
+        finally:
+            seconds = time.monotonic() - start
+            print(f"{export}: {seconds:.2f} s")
+            assert seconds < 10, f"{export} is too slow"
 
 
 def wait_for(attempt):

@@ -1,12 +1,40 @@
 #!/usr/bin/env python3
 """Checks that no request of a hauler's can keep a core busy, however much it holds."""
-from desk import add_bridge, application, invited, with_server
+from desk import Refusal, add_bridge, application, invited, with_server
+
+# Each of these comes close to the 2 MB that a request may hold.
+IDS = [str(i) for i in range(130_000)]
+TEXTS = ["r" * 1_800_000, "r " * 900_000, " ".join(IDS), ",".join(IDS), ",".join(f"status:{i}" for i in IDS)]
+
+
+def long_calls(good):
+    for text in TEXTS:
+        for field in ["search", "filter", "sort"]:
+            yield "permit_list/find", {"query": {field: text}}
+        for export in ["bridges/one", "bridges/history", "permit_list/over_bridge"]:
+            yield export, {"id": text}
+        for export in ["permits/one", "permits/trip_of", "permits/surrender"]:
+            yield export, {"number": text}
+        yield "permits/confirm_reading", {"number": text, "serial": 0}
+        yield "bridges/search", {"typed": text, "route": []}
+        for field in ["load", "phone"]:
+            yield "applications/apply", {"application": good | {field: text}}
+    yield "bridges/search", {"typed": "", "route": IDS}
+    yield "bridges/on_route", {"route": IDS}
+    yield "applications/apply", {"application": good | {"route": IDS}}
 
 
 def run(admin):
     engineer, hauler = invited(admin, "engineer"), invited(admin, "hauler")
-    hauler.call("applications/apply", application=application([add_bridge(engineer, 0)]))
-    hauler.timed("permit_list/find", query={"filter": ",".join(f"status:{i}" for i in range(130_000))})
+    good = application([add_bridge(engineer, 0)])
+    for _ in range(999):
+        hauler.call("applications/apply", application=good)
+
+    for export, arguments in long_calls(good):
+        try:
+            hauler.timed(export, **arguments)
+        except Refusal as refusal:
+            assert refusal.status in [400, 404], refusal
 
 
 with_server(run)
