@@ -44,6 +44,7 @@ Permits:
 - A change to a permit's terms is unread until its holder confirms it, or the permit ends. It's in force either way.
 - An email goes out each time an open permit's crossing gets stricter, and not when one gets milder. It lists all the crossings that are stricter when it's sent, with the strictest first. It's dropped if by then there are none, or the permit has ended. Until then, one that the relay doesn't take is tried again at least every ten minutes.
 - A permit that has expired or been surrendered still shows its crossings under the current limits.
+- A search of the permits uses only its first 1,000 bytes.
 - A route has up to 200 bridges, each listed once. Its terms are the same in both directions.
 - A truck has 2 to 50 axles, each of 1 to 200,000 lb, and from 1 in to 300 ft apart.
 - A length has to be typed with its unit, unless it's 0, so that feet are never taken for inches.

@@ -75,8 +75,9 @@ export query find(user: User, now: Now, zone: ServerZone, db: State, query: Quer
   prove rows.map(row => some(row.status))
     == access.numbers(db, user).map(number => status_of(db, number, state_date))
 
+  asked = shortened(query)
   PermitList {
-    page: query.page_of(in_order(matching(rows, query), query)),
+    page: query.page_of(in_order(matching(rows, asked), asked)),
     valid: rows.count(row => row.status == :valid),
     tightened: rows.count(row => row.status is :tightened | :upcoming_tightened),
     suspended: rows.count(row => row.status == :suspended),
@@ -176,6 +177,18 @@ fn row_for(db: State, held: HeldPermit, date: Date) -> PermitRow {
     status: terms.status(permit, crossings, date),
     strictest: if is_open { strictest(crossings.map(it => it.condition)) } else { none },
     has_unread: is_open and terms.changes(db, permit, date).any(it => it.is_unread),
+  }
+}
+
+// That's more than all of a row's words. Megabytes of search or filter would take minutes to apply.
+const max_query_bytes = 1_000
+
+fn shortened(query: Query) -> Query {
+  Query {
+    ..query,
+    search: query.search.first_bytes(max_query_bytes),
+    filter: query.filter.first_bytes(max_query_bytes),
+    sort: query.sort.first_bytes(max_query_bytes),
   }
 }
 
