@@ -209,3 +209,40 @@ test "a hauler, an admin and a former engineer can't change a bridge" with scena
     }
   })
 }
+
+// ## Limits that haven't been saved
+
+test "a new bridge's limits survive a reload, until the engineer cancels"
+    with scenarios, test_tabs {
+  play(() => {
+    tab = an_engineer().open_tab("/bridges/new")
+    tab.type("Name", "Mill Creek")
+    tab.click("Add a limit")
+    tab.type("Length 4", "80 ft")
+    wait(5s)
+    tab.reload()
+    expect tab.value("Name") == "Mill Creek" and tab.value("Length 4") == "80 ft"
+    for step in ["Cancel", "Add a bridge"] { tab.click(step) }
+    expect tab.value("Name") == "" and not tab.is_visible("Length 4")
+  })
+}
+
+test "a change of limits survives a reload, and is gone once it's canceled or saved"
+    with scenarios, test_tabs {
+  play(() => {
+    eve = an_engineer()
+    tab = eve.open_tab("/bridges/{add_bridge(eve, "Mill")}/limits")
+    tab.click("Cut all by 25%")
+    tab.type("Normal limit 2", "20000")
+    tab.type("Reason, which haulers will see", "Scour")
+    wait(5s)
+    tab.reload()
+    expect tab.value("Normal limit 1") == "16500" and tab.value("Normal limit 2") == "20000"
+    expect tab.screen().contains("Scour")
+
+    (button, limit) = each(("Cancel", "22000"), ("Save the limits", "16500"))
+    tab.type("Reason, which haulers will see", "Scour")
+    for step in [button, "Change limits"] { tab.click(step) }
+    expect tab.value("Normal limit 1") == limit and not tab.is_visible("Discard")
+  })
+}
