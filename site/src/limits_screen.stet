@@ -1,4 +1,5 @@
 // Where an engineer changes a bridge's limits.
+import drafts
 import editing { Draft }
 import router
 import widgets/toasts
@@ -46,8 +47,9 @@ view LimitsForm(bridge: RatedBridge) {
       <RatingFields entry={edit @draft}/>
       <QuickCuts entry={edit @draft}/>
       <Field label="Reason, which haulers will see" name="reason" required autocomplete="off"/>
+      <drafts.Autosave name="limits"/>
       <footer>
-        <button type="button" on.click={router.push("/bridges/{bridge.id}")}>"Cancel"</button>
+        <button type="button" on.click={form.reset(); router.push("/bridges/{bridge.id}")}>"Cancel"</button>
         <button class="primary">"Save the limits"</button>
       </footer>
     </form>

@@ -1,4 +1,5 @@
 // Where an engineer adds a bridge.
+import drafts
 import editing { Draft }
 import router
 import ../../share/length { Length }
@@ -42,8 +43,9 @@ view NewBridgeForm() {
   >
     <LabelFields label={edit @draft.label}/>
     <RatingFields entry={edit @draft.entry}/>
+    <drafts.Autosave name="new bridge"/>
     <footer>
-      <button type="button" on.click={router.push("/bridges")}>"Cancel"</button>
+      <button type="button" on.click={form.reset(); router.push("/bridges")}>"Cancel"</button>
       <button class="primary">"Add the bridge"</button>
     </footer>
   </form>
