@@ -1,7 +1,7 @@
 import test_tabs { css }
 import server/scenarios { wait }
 import ./account { joined, signed_in }
-import ./applications { get_permit }
+import ./applications { get_permit, get_permit_for_days }
 import ./bridges { add_bridge, an_engineer, set_limits, tandem_limits }
 import ./main { play }
 import ./permits
@@ -114,5 +114,17 @@ test "a permit that's surrendered is no longer counted" {
     tab = signed_in("ann").open_tab("/")
     for step in ["Dozer", "Surrender", "Surrender it", "Permits"] { tab.click(step) }
     expect tab.texts(css(".stats dd")) == ["0", "1", "1", "1"]
+  })
+}
+
+test "filtering by Stricter terms finds a permit that's counted there but isn't valid yet" {
+  play(() => {
+    eve = an_engineer()
+    mill = add_bridge(eve, "Mill")
+    _ = get_permit_for_days(joined("ann"), [mill], 2, 5)
+    set_limits(eve, mill, tandem_limits(30, 44, 48))
+    tab = eve.open_tab("/?filter=status:{each("tightened", "upcoming_tightened")}")
+    expect tab.texts(css(".stats dd")) == ["0", "1", "0", "1"]
+    expect tab.texts(css(".permit-status")) == ["Stricter terms, not yet valid"]
   })
 }
