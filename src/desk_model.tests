@@ -194,6 +194,16 @@ fn Desk.expect_to_see(self, reader: TestClient, expected: [ModelPermit]) {
   expect found.suspended == statuses.count(it => it == :suspended)
   expect found.unread == expected.count(it => it.is_open(@day) and it.unread > 0)
 
+  // Filtering by a count's status finds all that it counts.
+  for (status, count) in [
+    (Status.valid, found.valid),
+    (Status.tightened, found.tightened),
+    (Status.suspended, found.suspended),
+  ] {
+    filtering = Server.permit_list.find(Query { filter: "status:{status.name}" })
+    expect reader.send(filtering).page.total == count
+  }
+
   for permit in expected {
     unread = if permit.is_open(@day) { permit.unread } else { 0 }
     row = found.page.rows.first_where(it => it.number == permit.number)
