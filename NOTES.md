@@ -40,7 +40,7 @@ Permits:
 
 ## Other rules
 - A permit has a first and a last day. The first can't have passed, and the last is at most 365 days away. Before its first day the list doesn't count it as valid, but it can be tightened or suspended then.
-- A permit shows "Stricter terms" while any crossing is stricter than it has been at some time since the permit was issued.
+- A permit shows "Stricter terms" while any crossing is stricter than it has been at some time since the permit was issued. The list's count and filter of that name include permits that aren't valid yet.
 - A change to a permit's terms is unread until its holder confirms it, or the permit ends. It's in force either way.
 - An email goes out each time an open permit's crossing gets stricter, and not when one gets milder. It lists all the crossings that are stricter when it's sent, with the strictest first. It's dropped if by then there are none, or the permit has ended. Until then, one that the relay doesn't take is tried again at least every ten minutes.
 - A permit that has expired or been surrendered still shows its crossings under the current limits.

@@ -79,7 +79,7 @@ export query find(user: User, now: Now, zone: ServerZone, db: State, query: Quer
   PermitList {
     page: query.page_of(in_order(matching(rows, asked), asked)),
     valid: rows.count(row => row.status == :valid),
-    tightened: rows.count(row => row.status is :tightened | :upcoming_tightened),
+    tightened: rows.count(row => counted_as(row.status) == :tightened),
     suspended: rows.count(row => row.status == :suspended),
     unread: rows.count(row => row.has_unread),
   }
@@ -180,6 +180,11 @@ fn row_for(db: State, held: HeldPermit, date: Date) -> PermitRow {
   }
 }
 
+table counted_as(status: Status) -> Status {
+  :upcoming_tightened => :tightened
+  else                => status
+}
+
 // That's more than all of a row's words. Megabytes of search or filter would take minutes to apply.
 const max_query_bytes = 1_000
 
@@ -197,7 +202,9 @@ fn matching(rows: [PermitRow], query: Query) -> List<PermitRow> {
 
   (words, statuses) = (query.search_words(), query.filter_values("status"))
   rows.filter(row => {
-    (statuses.is_empty() or statuses.has(row.status.name))
+    (statuses.is_empty()
+        or statuses.has(row.status.name)
+        or statuses.has(counted_as(row.status).name))
       and words.all(word => text_search.contains("{row.load} {row.number} {row.holder}", word))
   })
 }
