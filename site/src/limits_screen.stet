@@ -49,7 +49,15 @@ view LimitsForm(bridge: RatedBridge) {
       <Field label="Reason, which haulers will see" name="reason" required autocomplete="off"/>
       <drafts.Autosave name="limits"/>
       <footer>
-        <button type="button" on.click={form.reset(); router.push("/bridges/{bridge.id}")}>"Cancel"</button>
+        <button
+          type="button"
+          on.click={
+            form.reset()
+            router.push("/bridges/{bridge.id}")
+          }
+        >
+          "Cancel"
+        </button>
         <button class="primary">"Save the limits"</button>
       </footer>
     </form>

@@ -45,7 +45,15 @@ view NewBridgeForm() {
     <RatingFields entry={edit @draft.entry}/>
     <drafts.Autosave name="new bridge"/>
     <footer>
-      <button type="button" on.click={form.reset(); router.push("/bridges")}>"Cancel"</button>
+      <button
+        type="button"
+        on.click={
+          form.reset()
+          router.push("/bridges")
+        }
+      >
+        "Cancel"
+      </button>
       <button class="primary">"Add the bridge"</button>
     </footer>
   </form>
