@@ -55,8 +55,6 @@ pub fn responsible_runs(truck: Truck, rating: Rating) -> List<Run> {
 proof fn no_run_is_stricter(truck: Truck, rating: Rating, run: Run) {
   require run.first <= run.last < truck.weights.size and run == truck.run(run.first, run.last)
   claim not condition_for_run(run, rating).is_stricter_than(condition_for(truck, rating))
-
-  prove not is_over(truck, run.first, run.last, rating, condition_for(truck, rating))
 }
 
 proof fn some_run_is_as_strict(truck: Truck, rating: Rating) {

@@ -72,9 +72,7 @@ fn Truck.slide(self, run: Run, length: Size) -> Run {
   last = run.last + 1
   var first = run.first, weight = run.weight + @weights[last], span = run.span + @spacings[run.last]
   while span > length {
-    invariant run.first <= first <= last
     invariant weight == @weights[first..last + 1].sum() and span == @spacings[first..last].sum()
-    invariant every start in run.first..first { @spacings[start..last].sum() > length }
 
     weight -= @weights[first]
     span -= @spacings[first]
@@ -104,8 +102,6 @@ pub fn Truck.runs(self) -> List<Run> {
     invariant every start in 0..first {
       every end in start..@weights.size { runs.has(@run(start, end)) }
     }
-
-    invariant every run in runs { run.first < first }
 
     spec earlier = runs
     for last in first..@weights.size {

@@ -153,7 +153,10 @@ pub fn no_application_tells(
   proved require a.permits.row(number) is none and b.permits.row(number) is none
   claim result
 
+  // The limit on permits counts only the hauler's own.
   privacy.list_the_same_permits(user, a, b)
+  prove places_taken(a, user, date, tx.now) == places_taken(b, user, date, tx.now)
+
   issue = Issue { number, trip, date }
   first = outcome(() => issue.save(user, edit a, edit tx))
   second = outcome(() => issue.save(user, edit b, edit tx))

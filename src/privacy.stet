@@ -133,7 +133,5 @@ pub fn list_the_same_permits(user: User, a: State, b: State) {
   claim identical(access.numbers(a, user), access.numbers(b, user))
 
   (first, second) = (access.numbers(a, user), access.numbers(b, user))
-  prove every number in first { second.has(number) }
-  prove every number in second { first.has(number) }
   proof same_members_sorted(first, second, (x, y) => x < y)
 }

@@ -86,11 +86,7 @@ fn queue_warnings(db: State, edit tx: Tx, serial: Int, recheck: Recheck, numbers
     is_queued(number) == (numbers.has(number) and is_due(db, number, serial, recheck))
   }
 
-  for done, number in numbers {
-    invariant every other: Text {
-      is_queued(other) == (numbers[..done].has(other) and is_due(db, other, serial, recheck))
-    }
-
+  for number in numbers {
     stored = db.permits.get(number) else panic("its number has just been listed")
     permit = stored.read(private_rows.read_as(stored.owner)) else panic("its owner can read it")
     if permit.issued_serial >= serial or not gets_stricter(permit, recheck) { continue }
