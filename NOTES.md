@@ -2,6 +2,11 @@
 
 ## Open questions
 - **Is 1,000 permits enough for the largest fleet?** The brief sets no limit, but without one a single account can stall the engineers' lists. A hauler can have up to 1,000 that are open or less than a day old.
+- **Should haulers be approved before they can apply?** Anyone with an email address can join, under any name. So about twenty accounts, each at the limit with the largest permits, could still time out the engineers' lists, though not stop a change of limits. The alternative is to invite haulers (share/joining.stet).
+- **Should the state be able to revoke a permit?** Only its holder can end one. Disabling an account leaves its permits valid, so it still gets their warnings.
+- **May an engineer hold a permit?** A hauler who is made an engineer keeps theirs, and could raise a limit to lift their own suspension. An admin can also invite a second address of their own as an engineer. Each change is on record, but nobody has to approve it.
+- **Is shortening a limit's length a lowering?** We say no. It frees the runs that no longer fit, so it can loosen a permit even if the weight is cut too. The preview counts those as milder. The alternative is to ask the engineer to confirm.
+- **How long should ended permits be kept?** We keep them for good, and the staff's lists read them all, so those slow down as the years pass. The alternative is an archive.
 - **Does crossing alone also mean crossing slowly?** The brief asks for the mildest condition, which needs an order. We take it to be normal, then slow, then alone, and alone includes slow.
 - **What limits a run of axles that's longer than every listed length?** Nothing does, though each shorter run inside it is checked. So that this is safe, a bridge's longest limit has to cover the whole bridge. A longer run is then never all on it at once.
 - **Does raising a limit lift a suspension?** We say yes, at once, since permits are "always under the current limits".
@@ -30,7 +35,7 @@ Crossings:
 Permits:
 - A permit is always shown under the current limits.
 - Lowering a limit never loosens a permit.
-- No number of permits can keep an engineer from changing a bridge's limits.
+- No number of permits can keep a change of limits from being saved.
 - No permit is issued over a bridge that the truck can't cross. A permit is suspended for as long as its route has such a bridge.
 - A permit is only called valid when the truck may travel on it: from its first day to its last, unless it's suspended or surrendered.
 - An email gives the whole permit's status as it is when the email is sent.
@@ -49,5 +54,6 @@ Permits:
 - A truck has 2 to 50 axles, each of 1 to 200,000 lb, and from 1 in to 300 ft apart.
 - A length has to be typed with its unit, unless it's 0, so that feet are never taken for inches.
 - A bridge has up to 40 limits, one for each length. A longer one may allow less than a shorter one, and then holds the shorter runs too. Limits of zero close the bridge.
+- The preview of new limits counts each permit by its crossing of that bridge, even if another bridge has suspended it.
 - A change of limits needs a reason, which everyone who is signed in can read.
 - No two bridges have the same structure number, however it's capitalized.

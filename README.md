@@ -32,9 +32,11 @@ Who sees what:
 - No reply to a hauler about permits or bridges depends on anyone else's permits, even in a count, an order or a refusal. The one exception is that they're asked to apply again if the server draws a number that's taken. This covers the calls that src/privacy.stet lists, and says nothing of how long they take.
 
 What's saved:
-- A hauler's application is accepted exactly when its truck, route and dates are allowed and no bridge bars it, unless its number is taken. The trip that's saved is the one that was sent.
+- A hauler's application is accepted exactly when its truck, route and dates are allowed, no bridge bars it and they're under their limit of 1,000 permits, unless its number is taken or memory is short. The trip that's saved is the one that was sent.
 - A bridge is saved with the length and the limits that were sent. An engineer who has seen its current limits can always replace them with others that make sense. Renaming a bridge changes no limits.
-- A change of limits queues a warning for each open permit that it makes stricter, even before its first day. Each is addressed to the permit's holder, and no other permit gets one.
+- A change of limits looks inside no permit. It leaves a warning owed for just the open permits that it makes stricter, even before their first day.
+- Those are then found in batches. A batch either queues an owed warning, addressed to the permit's holder, or leaves it owed, and queues no other.
+- An email's subject says "is suspended" or "has stricter terms" exactly when that's the whole permit's status as the email is written. With any other status, none is written.
 - A holder can always surrender their permit.
 
 These are proved of every mutation, and checked again at each save:
@@ -50,7 +52,8 @@ The proofs start at a call's arguments and stop at its result or the mail queue,
 - The previews of a route and of new limits.
 - A permit's history, what's unread and its count, and the earlier condition after "Was".
 - Searching, sorting and paging the list of permits.
-- That a warning is queued just once, and gets from the queue to its hauler, even after a crash or an outage.
+- That the batches come to an end, and a warning gets from the queue to its hauler, even after a crash, a long outage or a refusal.
+- How long calls take, and that a bridge can be closed once permits have filled the server.
 - That a visitor sees nothing, that only an admin sees email addresses or manages people, and the rest of accounts.
 - Races, lost replies and crashes.
 
@@ -59,14 +62,14 @@ src/desk_model.tests plays generated days at the desk, and compares the server's
 Two rules aren't proved, but are tested and checked at each save: only an admin sets someone else's name, and no two bridges share a number.
 
 ## Reading the code
-NOTES.md has the rules and the open questions. Start with share/crossing_rules.stet, which states the rules for a crossing, and share/crossing.stet, which keeps them. The server is in src/, where state.stet has the data, access.stet says who may do what, and terms.stet works out a permit's terms and states what the queries have to answer. The page is in site/src/, and both sides use share/.
+NOTES.md has the rules and the open questions. Start with share/crossing_rules.stet, which states the rules for a crossing, and share/crossing.stet, which keeps them. The server is in src/, where state.stet has the data, access.stet says who may do what, and terms.stet works out a permit's terms and states what the queries have to answer. rechecks.stet finds whom a change of limits should warn, and warnings.stet mails them. The page is in site/src/, and both sides use share/.
 
-Terms are never saved, so a list rechecks every open permit in it. That took about 20 ms for each of the largest possible permits, with 50 axles over 200 bridges of 40 limits (test/largest.py).
+Terms are never saved, so a list rechecks every open permit in it. That took 1.5 s for 1,000 of the largest possible permits, with 50 axles over 200 bridges of 40 limits (test/largest.py). With 30,000 two-axle permits over that route it took 9 s, while closing a bridge took under 10 ms (slow/crowded.py, which has to be run by hand).
 
 The page uses Stet's own parts, but leaves two that might have fitted. Axles and limits are entered in form fields and not in data_table's grid, since a whole table is checked and saved at once. A route is a combobox over a sortable list and not a MultiSelect, since its order matters.
 
 ## Putting it online
-Stet's pages are experimental, and `stet doc KNOWN.pages` lists their known bugs.
+Stet's pages are experimental.
 
 For a hosting service, run `stet release --verify --target x86_64-linux-gnu` and then `stet deploy docker`, which adds a Dockerfile and out/backup. Ship everything in out/, and give it these settings. `stet doc DEPLOY BACKUPS` has the rest.
 - HOST=0.0.0.0 serves other machines, and PORT is 8080 by default. HOSTS lists the names that people call it by, separated by commas, such as notes.example.com or a router's nas.lan or nas.fritz.box. The server refuses any other, apart from an address or a local name such as localhost.

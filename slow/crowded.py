@@ -1,7 +1,7 @@
 #!/usr/bin/env python3
 """Issues more permits than one request could hold in memory, closes a bridge, and lists them.
 
-It takes about a minute. Run it in an empty folder, with PROGRAM, PORT and URL set as they are for
+It takes a few minutes. Run it in an empty folder, with PROGRAM, PORT and URL set as they are for
 the scripts in test/ (`stet doc TESTS.scripts`).
 """
 import pathlib, re, sys, time
