@@ -27,7 +27,9 @@ export mutation apply(
     == (roles.with_rank(user.role) == :hauler
       and application.makes_sense(zone.to_local(now).date)
       and has_room returned true)
-  claim if succeeds { application.describes(result.value.trip) }
+  claim if succeeds {
+    application.describes(result.value.trip) and result.value.date == zone.to_local(now).date
+  }
 
   access.check(user, :apply)
   if not has_room() {

@@ -4,21 +4,17 @@ import error
 import json { Json }
 import smtp
 import time { Date }
-import server/backend { Tx, User }
+import server/backend { Tx }
 import server/jobs
 import server/mail
 import server/private_rows
 import ../share/crossing { condition_for }
-import ../share/limits { Rating }
 import ../share/margins
 import ../share/truck { Truck }
 import ../share/wording
 import ./account_mail
 import ./applications
-import ./bridges
 import ./mail_settings { Mailer }
-import ./permit_list
-import ./roles { Role }
 import ./state { Bridge, database, State }
 import ./terms
 
