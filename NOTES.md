@@ -1,59 +1,68 @@
 # Notes
 
 ## Open questions
-- **Is 1,000 permits enough for the largest fleet?** The brief sets no limit, but without one a single account can stall the engineers' lists. A hauler can have up to 1,000 that are open or less than a day old.
-- **Should haulers be approved before they can apply?** Anyone with an email address can join, under any name. So about twenty accounts, each at the limit with the largest permits, could still time out the engineers' lists, though not stop a change of limits. The alternative is to invite haulers (share/joining.stet).
-- **Should the state be able to revoke a permit?** Only its holder can end one. Disabling an account leaves its permits valid, so it still gets their warnings.
-- **May an engineer hold a permit?** A hauler who is made an engineer keeps theirs, and could raise a limit to lift their own suspension. An admin can also invite a second address of their own as an engineer. Each change is on record, but nobody has to approve it.
-- **Is shortening a limit's length a lowering?** We say no. It frees the runs that no longer fit, so it can loosen a permit even if the weight is cut too. The preview counts those as milder. The alternative is to ask the engineer to confirm.
-- **How long should ended permits be kept?** We keep them for good, and the staff's lists read them all, so those slow down as the years pass. The alternative is an archive.
-- **Does crossing alone also mean crossing slowly?** The brief asks for the mildest condition, which needs an order. We take it to be normal, then slow, then alone, and alone includes slow.
-- **What limits a run of axles that's longer than every listed length?** Nothing does, though each shorter run inside it is checked. So that this is safe, a bridge's longest limit has to cover the whole bridge. A longer run is then never all on it at once.
-- **Does raising a limit lift a suspension?** We say yes, at once, since permits are "always under the current limits".
-- **What does a permit show before its first day?** The brief has no dates. We say "Not yet valid", or "Stricter terms, not yet valid", so that no driver takes it as leave to go.
-- **Is the admin an engineer?** We say no. An admin gives out roles and can read everything, but can't change a limit.
-- **How slow is slow?** The brief gives no speed, so a permit says "at a crawl".
+- **Is respelling a road a move?** We say yes: changing "SR9" to "SR 9" needs a reason and goes in the bridge's history, though it changes no permit. The alternative is to treat it as a renaming.
+- **What about a road that has over 200 bridges with no milepost?** They're on every stretch of it, so each stretch is refused until engineers have given enough of them mileposts. Haulers can still pick its bridges singly.
 
 ## Rules that always hold
 Who may do what:
-- A visitor sees nothing but the sign-in screens. Anyone can join, and is then a hauler.
+- A visitor sees nothing but the sign-in screens. Anyone can join, under any name and with nobody's approval, and is then a hauler.
 - Everyone who is signed in can read every bridge, its limits and their history.
-- Only an engineer can add a bridge or change one.
+- Only an engineer can add a bridge, move one or change its limits. An admin isn't an engineer, but gives out roles and can read everything.
 - Only a hauler can apply for a permit, and only in their own name.
 - A hauler sees only their own permits, and can't tell whether anyone else has one. Engineers and admins see them all.
-- Only its holder can surrender a permit, or confirm that they've read its changes.
+- Only its holder can surrender a permit, or confirm that they've read its changes. The state can't revoke one, and disabling an account leaves its permits valid and its warnings on.
 - Only an admin can invite people, give roles or disable an account.
 
 Crossings:
-- Each crossing gets the mildest condition that every run of consecutive axles passes. One axle is a run too.
+- Each crossing gets the mildest condition that every run of consecutive axles passes. One axle is a run too. The order is normal, slow, alone, and crossing alone includes crossing slowly.
 - A run is held to every limit whose length it fits within, measured from its first axle to its last. Exactly that length is within it, and exactly that weight passes.
 - Weights are whole pounds and lengths are whole inches. A fraction is refused, and never rounded.
 - Whenever a crossing isn't normal, the permit names the axles responsible.
-- No run of axles that fits on a bridge goes without a limit.
+- No run of axles that fits on a bridge goes without a limit, since a bridge's longest limit has to cover all of it. Nothing limits a run that's longer than every listed length, though each shorter run inside it is checked.
 - A limit for crossing slowly is never below the normal one, and one for crossing alone is never below that.
 
 Permits:
-- A permit is always shown under the current limits.
-- Lowering a limit never loosens a permit.
-- No number of permits can keep a change of limits from being saved.
-- No permit is issued over a bridge that the truck can't cross. A permit is suspended for as long as its route has such a bridge.
+- A permit is always checked against exactly the bridges on its legs, where they are now and under their current limits. None is ever missed.
+- Lowering a limit never loosens a permit. Shortening a limit's length isn't a lowering, even if its weight is cut too, and the preview counts the permits that it frees as milder.
+- No number of permits can keep a change of limits or a move from being saved.
+- Whoever holds an open permit that a lowered limit, a new bridge or a move makes stricter is warned.
+- No permit is issued over a bridge that the truck can't cross. A permit is suspended for as long as its route has such a bridge, so raising a limit or moving the bridge away lifts the suspension at once.
 - A permit is only called valid when the truck may travel on it: from its first day to its last, unless it's suspended or surrendered.
 - An email gives the whole permit's status as it is when the email is sent.
-- An issued permit's truck, route and dates never change, and a surrendered one never comes back.
-- A change of limits never passes for one that came before a permit, and nobody can confirm reading it in advance.
-- No bridge or permit is ever removed. Every change of limits stays on record, under the engineer who made it.
+- An issued permit's truck, legs and dates never change, and a surrendered one never comes back.
+- A change of limits, a new bridge or a move never passes for one that came before a permit, and nobody can confirm reading it in advance.
+- No bridge or permit is ever removed or archived. Every change of limits and every move stays on record, under the engineer who made it.
 
 ## Other rules
-- A permit has a first and a last day. The first can't have passed, and the last is at most 365 days away. Before its first day the list doesn't count it as valid, but it can be tightened or suspended then.
+Where a bridge is:
+- A bridge may have a milepost, from 0 to 999.99. More than two decimals are refused, and never rounded. It's shown wherever the bridge's road is, and a bridge that has none is marked "milepost unknown".
+- Road names match regardless of capitals, spaces, hyphens and full stops. Any dash counts as a hyphen.
+- Changing a bridge's road or milepost is a move, and so is clearing its milepost. A move doesn't count as the time that its limits last changed.
+- A change of limits or a move needs a reason, which everyone who is signed in can read.
+
+Routes:
+- A route is up to 200 legs, in order. A leg is a single bridge or a stretch, which is a road from one milepost to a different one, in either direction. Roads are suggested as the hauler types, and one that no bridge is on now is refused.
+- A stretch has every bridge of its road between its ends, both included, in the order of travel, and a hauler can't drop one. A bridge with no milepost is on every stretch of its road, and comes first. Ties go alphabetically by structure number, whatever its capitals and in either direction.
+- A stretch may be empty or repeated, but an application needs 1 to 200 different bridges in all, and can't pick the same single bridge twice.
+- A bridge that several legs meet has one crossing, where it's first met. Its terms are the same in both directions.
+- A permit's stretches have the bridges that lie on them now. One that's added or moved there joins at once, even beyond 200, and one that's moved away leaves unless another leg has it. Being left with no bridges doesn't end a permit.
+- While a bridge is off a permit's route, or doesn't exist yet, its crossing counts as normal. So joining or leaving is a change of terms like any other, and says which it was. A bridge that the truck crosses normally joins and leaves quietly.
+- A bridge's list of open permits, and the preview of its new limits, include those that reach it by a stretch.
+- Above its cards, on screen and in print, a permit lists its legs. Under each is the milepost, name and condition of every bridge of that leg that isn't crossed normally, even if an earlier leg met it.
+
+The rest:
+- A hauler can have up to 1,000 permits that are open or less than a day old.
+- A hauler who is made an engineer keeps their permits, and can change the bridges under them. An admin can invite a second address of their own as an engineer. Nobody has to approve either.
+- Slowly means "at a crawl". A permit gives no speed.
+- A permit has a first and a last day. The first can't have passed, and the last is at most 365 days away. Before its first day it says "Not yet valid" or "Stricter terms, not yet valid", and the list doesn't count it as valid. It can be suspended then too.
 - A permit shows "Stricter terms" while any crossing is stricter than it has been at some time since the permit was issued. The list's count and filter of that name include permits that aren't valid yet.
 - A change to a permit's terms is unread until its holder confirms it, or the permit ends. It's in force either way.
 - An email goes out each time an open permit's crossing gets stricter, and not when one gets milder. It lists all the crossings that are stricter when it's sent, with the strictest first. It's dropped if by then there are none, or the permit has ended. Until then, one that the relay doesn't take is tried again at least every ten minutes.
-- A permit that has expired or been surrendered still shows its crossings under the current limits.
+- A permit that has expired or been surrendered still shows the bridges that are on its legs now, under their current limits.
 - A search of the permits uses only its first 1,000 bytes.
-- A route has up to 200 bridges, each listed once. Its terms are the same in both directions.
-- A truck has 2 to 50 axles, each of 1 to 200,000 lb, and from 1 in to 300 ft apart.
-- A length has to be typed with its unit, unless it's 0, so that feet are never taken for inches.
+- A truck has 2 to 50 axles, each of 1 to 200,000 lb, and from 1 in to 300 ft apart. On a phone, its drawing shows every weight and spacing legibly, with no scrolling sideways.
+- A length has to be typed with its unit, unless it's 0, so that feet are never taken for inches. A full stop may follow "ft" or "in".
 - A bridge has up to 40 limits, one for each length. A longer one may allow less than a shorter one, and then holds the shorter runs too. Limits of zero close the bridge.
 - The preview of new limits counts each permit by its crossing of that bridge, even if another bridge has suspended it.
-- A change of limits needs a reason, which everyone who is signed in can read.
 - No two bridges have the same structure number, however it's capitalized.
