@@ -32,8 +32,11 @@ pub fn feet_and_inches(inches: Int) -> Text {
 // Respells the units as ' and ". A phone's keyboard curls those.
 fn with_marks(text: Str) -> Text {
   var marked = text.trim().lower_ascii()
-  for unit in ["feet", "foot", "ft", "’", "′"] { marked = marked.replace(unit, "'") }
-  for unit in ["inches", "inch", "in", "”", "\u{2033}"] { marked = marked.replace(unit, "\"") }
+  for unit in ["feet", "foot", "ft.", "ft", "’", "′"] { marked = marked.replace(unit, "'") }
+  for unit in ["inches", "inch", "in.", "in", "”", "\u{2033}"] {
+    marked = marked.replace(unit, "\"")
+  }
+
   marked
 }
 

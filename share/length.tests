@@ -8,6 +8,16 @@ test "a fraction, a sign or a missing unit is refused" {
   expect Length.read(typed) is none
 }
 
+test "a full stop may follow ft or in, but is never a decimal point" {
+  for typed in ["54 in.", "4 ft. 6 in.", "4 FT. 6", "4ft.-6in."] {
+    expect Length.read(typed) == Length { inches: 54 }
+  }
+
+  for typed in ["54.", "54 in..", "4. ft", "4 ft .6 in", "4 ft. .6 in.", "54 in.5"] {
+    expect Length.read(typed) is none
+  }
+}
+
 expect Length.read("0") == Length { inches: 0 }
 expect Length.read("9223372036854775807 ft") is none
 expect [0, 11, 12, 54].map(feet_and_inches) == ["0 in", "11 in", "1 ft", "4 ft 6 in"]
