@@ -3,8 +3,10 @@
 import test_tabs { css }
 import server/scenarios { becomes_true, move_clock, wait }
 import ../share/rating_entry { entry }
+import ../share/trip { Application, TruckEntry }
+import ../share/truck { Truck }
 import ./account { joined }
-import ./applications { get_permit, get_permit_for_days }
+import ./applications { application, get_permit, get_permit_for_days }
 import ./bridges { add_bridge, an_engineer, set_limits, tandem_limits }
 import ./main { play }
 
@@ -179,5 +181,30 @@ test "a page that's left open stops calling a permit valid when its last day end
     expect tab.texts(css("h1")) == ["Excavator Valid"]
     wait(7m)
     expect tab.texts(css("h1")) == ["Excavator Expired"]
+  })
+}
+
+test "a phone shows every weight and spacing of 13 axles, with no scrolling sideways" {
+  play(() => {
+    (ann, mill) = (joined("ann"), add_bridge(an_engineer(), "Mill"))
+    truck = Truck {
+      weights: List.filled_by(13, i => 20_000 + 10 * i),
+      spacings: [190, 54, 3_599, 61, 62, 480, 63, 64, 490, 65, 66, 500],
+    }
+
+    entered = Application { ..application(40_000, [mill]), truck: TruckEntry(truck) }
+    tab = ann.open_tab("/permits/{ann.send(Server.applications.apply(entered))}")
+    tab.resize(390, 800)
+    expect tab.texts(css(".trip .load")) == truck.weights.map(it => it.with_commas())
+    expect tab.texts(css(".trip .gap")).join(", ")
+      == "15 ft 10 in, 4 ft 6 in, 299 ft 11 in, 5 ft 1 in, 5 ft 2 in, 40 ft, 5 ft 3 in, 5 ft 4 in, 40 ft 10 in, 5 ft 5 in, 5 ft 6 in, 41 ft 8 in"
+    expect tab.texts(css(".is-responsible .wheel")) == ["2", "3"]
+
+    boxes = tab.bounding_boxes(css(".load, .gap"))
+    expect boxes.size == 2 * (13 + 12)  // The truck is drawn again on Mill's card.
+    expect boxes.all(box => box.height >= 14.0 and box.x >= 0.0 and box.x + box.width <= 390.0)
+    for part in ["html", ".trip .truck", ".evidence .truck"] {
+      expect not tab.overflows_horizontally(css(part))
+    }
   })
 }

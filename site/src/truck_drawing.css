@@ -16,4 +16,17 @@ text { text-anchor: middle; font-size: 12px; font-variant-numeric: tabular-nums;
 .dimension { stroke: var(--muted-foreground); stroke-width: .75; fill: none }
 .spacing { fill: var(--muted-foreground); font-size: 11px }
 
+.wrapped-axles { display: none; grid-template-columns: repeat(auto-fit, 4.375rem); justify-content: center; gap: .625rem 0; list-style: none; margin: 0; padding: 0 2.25rem 0 0; font-size: .8125rem; font-variant-numeric: tabular-nums; direction: ltr }
+.wrapped-axles li { display: grid; justify-items: center; align-content: start; margin: 0; white-space: nowrap }
+.gap { width: 100%; translate: 50%; border-top: 1px solid var(--muted-foreground); border-inline: 1px solid var(--muted-foreground); color: var(--muted-foreground); font-size: .75rem; text-align: center }
+.is-responsible .wheel { background: var(--condition); color: var(--on-condition) }
+.is-responsible .load { font-weight: 700 }
+
+/* That's wide enough to take in a phone on its side. */
+@media screen and (max-width: 60rem) {
+  svg { min-width: 0 !important; max-height: 7rem }
+  text, .dimension { display: none }
+  .wrapped-axles { display: grid }
+}
+
 @media print { svg { min-width: 0 !important } }

@@ -41,7 +41,23 @@ pub view TruckDrawing(truck: Truck, marked: List<Run> = []) {
         <text class="spacing" x={(start + end) / 2} y="139">{feet_and_inches(spacing)}</text>
       }
     </svg>
+    <WrappedAxles truck={truck} marked={marked}/>
   </div>
+}
+
+// On a phone the picture shrinks to fit, and these take the place of its figures.
+view WrappedAxles(truck: Truck, marked: List<Run>) {
+  <ol class="wrapped-axles" aria-label="Each axle's weight, and its distance to the next">
+    for i, weight in truck.weights key i {
+      <li class.is-responsible={marked.any(run => run.first <= i <= run.last)}>
+        <span class="wheel">"{i + 1}"</span>
+        <span class="load">{weight.with_commas()}</span>
+        if truck.spacings.get(i) is some(spacing) {
+          <span class="gap">{feet_and_inches(spacing)}</span>
+        }
+      </li>
+    }
+  </ol>
 }
 
 view Body(rear: Int) {
