@@ -4,6 +4,7 @@ import extra/data_table { Query }
 import server/access_test { Customer }
 import server/scenarios { TestClient, anonymous, becomes_true, checkpoint }
 import server/two_worlds
+import ../share/place { place }
 import ./account { joined, signed_in }
 import ./applications { application, get_permit }
 import ./bridges { NewBridge, add_bridge, an_engineer, label_for, set_limits, tandem_limits }
@@ -73,6 +74,8 @@ fn try_the_long_forms(outsider: TestClient, bridge_id: Text) {
 
   cut = Edit.of(tandem_limits(40, 44, 48), tandem_limits(30, 35, 38))
   _ = outsider.post_call(Server.bridges.revise(bridge_id, cut, "Inspected"))
+  moving = Edit.of(label_for("Mill"), label_for("Mill", place("SR 9", "30")))
+  _ = outsider.post_call(Server.bridges.relabel(bridge_id, moving, "Surveyed"))
 }
 
 test "a hauler can't tell whether anyone else has a permit" with scenarios {
@@ -128,7 +131,10 @@ fn set_up_users(name: Str) -> Customer {
   expect signed_out.post("/_calls/sign_out", "").status() == 204
   ((engineer, _), (leaver, leaver_id)) =
     (invited("engineer-{name}", :engineer), invited("left-{name}", :engineer))
-  route = [add_bridge(engineer, "Mill {name}"), add_bridge(leaver, "Gorge {name}")]
+  route = [
+    add_bridge(engineer, "Mill {name}"),
+    add_bridge(leaver, "Gorge {name}", place("SR 9", "20")),
+  ]
   _ = get_permit(user, 40_000, route, load: name)
   set_limits(engineer, route[0], tandem_limits(30, 44, 48))
   Customer {

@@ -120,7 +120,7 @@ fn check_route(db: State, trip: Trip) {
     bridge = bridges.find(db, id)
     if condition_for(trip.truck, bridge.latest().rating) == :barred {
       fail calls.invalid(
-        "This truck can't cross {bridge.label.name}, even alone. Change the load or the route."
+        "This truck can't cross {bridge.name}, even alone. Change the load or the route."
       )
     }
   }

@@ -7,6 +7,7 @@ import server/backend { ServerZone, Tx, User }
 import server/private_rows
 import ../share/bridge_label { BridgeLabel }
 import ../share/limits { Rating }
+import ../share/place { Place, road_key }
 import ../share/rating_entry { RatingEntry }
 import ../share/trip { max_bridges }
 import ./access
@@ -18,26 +19,53 @@ import ./roles { Role }
 import ./state { Bridge, Reason, Recheck, Revision, State }
 import ./terms { due_condition }
 
-pub data BridgeRow { key id: Text, label: BridgeLabel, length: Int, revised_at: Moment }
+// `road` is spelled the same for all the bridges on a road, and `hundredths` is the milepost's. The
+// list filters and sorts by those.
+pub data BridgeRow {
+  key id: Text,
+  label: BridgeLabel,
+  road: Text,
+  hundredths: Int?,
+  length: Int,
+  revised_at: Moment,
+}
 
 pub BridgeRow is fields.Fields
 
 pub data RatedBridge { key id: Text, label: BridgeLabel, rating: Rating }
 
-pub data PastRevision { key serial: Int, rating: Rating, reason: Text, engineer: Text, at: Moment }
+pub data PastRevision {
+  key serial: Int,
+  rating: Rating,
+  place: Place,
+  reason: Text,
+  engineer: Text,
+  at: Moment,
+}
+
 pub data NewBridge { label: BridgeLabel, entry: RatingEntry }
 
 export query list(_user: User, db: State) -> List<BridgeRow> {
+  var spellings = Map<Text, Text>()
   db.bridges.all().map(row => {
     bridge = row.value()
     latest = bridge.latest()
+    Place { road, milepost } = latest.place
     BridgeRow {
       id: row.key(),
-      label: bridge.label,
+      label: bridge.label(),
+      road: spellings.get_or_insert(road.key, road.name),
+      hundredths: milepost.map(it => Int(it.hundredths)),
       length: latest.rating.length,
-      revised_at: latest.at,
+      revised_at: limits_set_at(bridge),
     }
   })
+}
+
+// The revisions after that one were moves.
+fn limits_set_at(bridge: Bridge) -> Moment {
+  replaced = bridge.revisions.find_last_where(it => it.rating != bridge.latest().rating)
+  bridge.revisions[if replaced is some(i) { i + 1 } else { 0 }].at
 }
 
 export query one(_user: User, db: State, id: Text) -> RatedBridge {
@@ -67,11 +95,15 @@ const max_suggestions = 20
 
 // Suggests bridges that have every word that was typed, and aren't on the route yet.
 export query search(_user: User, db: State, typed: Text, route: List<Text>) -> List<RatedBridge> {
-  (words, chosen) = (typed.first_bytes(200).words().list(), Set.of(route))
+  words = typed.first_bytes(200).words().list().map(word => (word, road_key(word)))
+  chosen = Set.of(route)
   var found = List<RatedBridge>()
   for row in db.bridges.all() {
-    BridgeLabel { number, name, road } = row.value().label
-    is_match = words.all(word => text_search.contains("{name} {number} {road}", word))
+    BridgeLabel { number, name, place } = row.value().label()
+    is_match = words.all(((word, as_road)) => {
+      text_search.contains("{name} {number} {place.road}", word) or place.road.key.contains(as_road)
+    })
+
     if is_match and not chosen.has(row.key()) { found.push(rated(db, row.key())) }
     if found.size == max_suggestions { break }
   }
@@ -82,15 +114,15 @@ export query search(_user: User, db: State, typed: Text, route: List<Text>) -> L
 // Gives the newest first.
 export query history(_user: User, db: State, id: Text) -> List<PastRevision> {
   find(db, id).revisions.reversed().map(revision => {
-    Revision { serial, rating, reason, engineer_id, at } = revision
-    PastRevision { serial, rating, reason, engineer: account.name_of(db, engineer_id), at }
+    Revision { serial, rating, place, reason, engineer_id, at } = revision
+    PastRevision { serial, rating, place, reason, engineer: account.name_of(db, engineer_id), at }
   })
 }
 
 export mutation add(user: User, edit db: State, edit tx: Tx, bridge: NewBridge) -> Text {
   // The bridge is saved as it was entered, and no other is touched.
   claim if succeeds {
-    db.bridges.row(result)?.label == some(bridge.label)
+    has_label(db, result, bridge.label)
       and db.current_rating(result) is some(saved)
       and bridge.entry.describes(saved)
       and db.bridges.differs_only_at(old db.bridges, result)
@@ -100,8 +132,8 @@ export mutation add(user: User, edit db: State, edit tx: Tx, bridge: NewBridge) 
   NewBridge { label, entry } = bridge
   id = tx.new_id()
   check_number_is_free(db, label.number, id)
-  first = new_revision(edit db, tx, entry.to_rating(), "The bridge was added.")
-  db.bridges.insert(id, Bridge { label, revisions: [first] })
+  first = new_revision(edit db, tx, entry.to_rating(), label.place, "The bridge was added.")
+  db.bridges.insert(id, Bridge { number: label.number, name: label.name, revisions: [first] })
   id
 }
 
@@ -119,6 +151,7 @@ export mutation revise(
     (old db).current_rating(id) is some(was)
       and db.current_rating(id) is some(saved)
       and change.over(RatingEntry(was)).describes(saved)
+      and db.current_place(id) == (old db).current_place(id)
       and db.bridges.differs_only_at(old db.bridges, id)
   }
 
@@ -153,7 +186,8 @@ export mutation revise(
   if rating == current { fail calls.invalid("Those are already the bridge's limits.") }
 
   tx.allow_when_full()  // A damaged bridge can't wait for a larger disk.
-  bridge.revisions.push(new_revision(edit db, tx, rating, reason))
+  revision = new_revision(edit db, tx, rating, bridge.latest().place, reason)
+  bridge.revisions.push(revision)
   db.bridges.put(id, bridge)
   date = today(tx.now, zone)
   recheck = Recheck { bridge_id: id, was: current, now: rating, date, due: tx.now }
@@ -161,21 +195,61 @@ export mutation revise(
   RatingEntry(rating)
 }
 
+// Changing the road or the milepost is a move, which needs a reason.
 export mutation relabel(
   user: User,
   edit db: State,
+  edit tx: Tx,
   id: Text,
   change: Edit<BridgeLabel>,
+  reason: Reason?,
 ) -> BridgeLabel {
-  // Renaming a bridge changes no limits.
+  // Renaming or moving a bridge changes no limits.
   claim every other: Text { db.current_rating(other) == (old db).current_rating(other) }
+
+  // The bridge is then where it was said to be, and no other is touched.
+  claim if succeeds {
+    (old db).bridges.row(id) is some(was)
+      and has_label(db, id, change.over(was.label()))
+      and db.bridges.differs_only_at(old db.bridges, id)
+  }
+
+  // A move goes on record with its reason.
+  claim if succeeds and db.current_place(id) != (old db).current_place(id) {
+    db.bridges.row(id)?.revisions.last()?.reason == reason
+  }
+
+  // An engineer who has seen where a bridge is can always move it, if they give a reason.
+  claim if user.role == Role.engineer.rank()
+      and reason is not none
+      and (old db).bridges.row(id) is some(was)
+      and change.over(was.label()) returns entered {
+    if entered.number == was.number { succeeds }
+  }
+
+  // It looks inside no permit, so no number of them can use up its time or its memory.
+  claim never uses private_rows.read_as
 
   access.check(user, :change_bridges)
   var bridge = find(db, id)
-  bridge.label = change.over(bridge.label)
-  check_number_is_free(db, bridge.label.number, id)
-  db.bridges.put(id, bridge)
-  bridge.label
+  label = change.over(bridge.label())
+  if label.number != bridge.number { check_number_is_free(db, label.number, id) }
+  if label.place != bridge.latest().place {
+    why = reason else fail calls.invalid("Give a reason for moving the bridge.", field: "reason")
+    tx.allow_when_full()  // Until it's saved, permits are checked against the wrong bridges.
+    revision = new_revision(edit db, tx, bridge.latest().rating, label.place, why)
+    bridge.revisions.push(revision)
+  }
+
+  db.bridges.put(id, Bridge { ..bridge, number: label.number, name: label.name })
+  label
+}
+
+spec fn has_label(db: State, id: Str, label: BridgeLabel) -> Bool {
+  db.bridges.row(id) is some(bridge)
+    and bridge.number == label.number
+    and bridge.name == label.name
+    and db.current_place(id) == some(label.place)
 }
 
 pub fn find(db: State, id: Str) -> Bridge {
@@ -184,17 +258,15 @@ pub fn find(db: State, id: Str) -> Bridge {
 
 fn rated(db: State, id: Str) -> RatedBridge {
   bridge = find(db, id)
-  RatedBridge { id, label: bridge.label, rating: bridge.latest().rating }
+  RatedBridge { id, label: bridge.label(), rating: bridge.latest().rating }
 }
 
 fn check_number_is_free(db: State, number: Str, own_id: Str) {
   (id, bridge) = db.bridges.find(it => it.number, unicode.name_key(number)) else return
-  if id != own_id {
-    fail calls.invalid("{bridge.label.name} already has that number.")
-  }
+  if id != own_id { fail calls.invalid("{bridge.name} already has that number.") }
 }
 
-fn new_revision(edit db: State, tx: Tx, rating: Rating, reason: Reason) -> Revision {
+fn new_revision(edit db: State, tx: Tx, rating: Rating, place: Place, reason: Reason) -> Revision {
   db.last_serial += 1
-  Revision { serial: db.last_serial, rating, reason, engineer_id: tx.user_id, at: tx.now }
+  Revision { serial: db.last_serial, rating, place, reason, engineer_id: tx.user_id, at: tx.now }
 }

@@ -1,13 +1,14 @@
 import tasks
 import test_tabs { css }
 import server/scenarios { TestClient, anonymous, wait }
+import ../share/place { place }
 import ../share/rating_entry { entry }
 import ./account { joined, signed_in }
 import ./main { play }
 import ./people { invited }
 
-pub fn label_for(name: Str) -> BridgeLabel {
-  BridgeLabel { number: "B-{name}", name, road: "SR 9" }
+pub fn label_for(name: Str, at: Place = place("SR 9")) -> BridgeLabel {
+  BridgeLabel { number: "B-{name}", name, place: at }
 }
 
 // A 40 ft bridge. Tests vary what it allows a tandem, in thousands of pounds.
@@ -15,9 +16,9 @@ pub fn tandem_limits(normal: Int, slow: Int, alone: Int) -> RatingEntry {
   entry(40, [(0, 22, 25, 28), (5, normal, slow, alone), (40, 100, 110, 120)])
 }
 
-pub fn add_bridge(engineer: TestClient, name: Str) -> Text {
+pub fn add_bridge(engineer: TestClient, name: Str, at: Place = place("SR 9")) -> Text {
   engineer.send(Server.bridges.add(NewBridge {
-    label: label_for(name),
+    label: label_for(name, at),
     entry: tandem_limits(40, 44, 48),
   }))
 }
@@ -38,6 +39,7 @@ test "an engineer adds a bridge, after correcting their mistakes" with scenarios
     tab.type("Name", "Mill Creek")
     tab.type("Structure number", "B-17")
     tab.type("Road", "SR 9")
+    tab.type("Milepost (optional)", "12.50")
     tab.type("Length of the bridge", "40 ft 6 in")
     tab.click("Remove limit 2")
     for row, weights in [["20000", "22000", "24000"], ["70,000", "80,000", "90000.5"]] {
@@ -57,11 +59,11 @@ test "an engineer adds a bridge, after correcting their mistakes" with scenarios
     tab.type("Length 2", "41'")
     tab.click("Add the bridge")
 
-    expect tab.is_visible("B-17 · SR 9 · 40 ft 6 in long")
+    expect tab.is_visible("B-17 · SR 9, milepost 12.5 · 40 ft 6 in long")
     expect tab.texts(css(".limits tbody td"))
       == ["One axle", "20,000", "22,000", "24,000", "41 ft", "70,000", "80,000", "90,000"]
     tab.click("Bridges")
-    expect tab.texts(css("tbody td"))[..4] == ["Mill Creek", "B-17", "SR 9", "40 ft 6 in"]
+    expect tab.texts(css("tbody td"))[..5] == ["Mill Creek", "B-17", "SR 9", "12.5", "40 ft 6 in"]
   })
 }
 
@@ -78,7 +80,7 @@ test "no two bridges share a number, however it's typed" with scenarios {
   play(() => {
     eve = an_engineer()
     _ = add_bridge(eve, "Mill")
-    twin = BridgeLabel { number: " b-MILL ", name: "Other", road: "I-5" }
+    twin = BridgeLabel { number: " b-MILL ", name: "Other", place: place("I-5") }
     expect eve.send(Server.bridges.add(NewBridge {
       label: twin,
       entry: tandem_limits(1, 2, 3),
@@ -204,9 +206,79 @@ test "a hauler, an admin and a former engineer can't change a bridge" with scena
       tab = person.open_tab("/bridges/{mill}")
       expect not tab.is_visible("Change limits") and not tab.is_visible("Edit details")
       expect set_limits(person, mill, tandem_limits(90, 90, 90)) fails e and e.kind is :forbidden
-      renaming = Server.bridges.relabel(mill, Edit.of(label_for("Mill"), label_for("Mine")))
+      renaming = Server.bridges.relabel(mill, Edit.of(label_for("Mill"), label_for("Mine")), none)
       expect person.send(renaming) fails e and e.kind is :forbidden
     }
+  })
+}
+
+// ## Moving a bridge
+
+test "a move needs a reason and a good milepost, and is recorded under its engineer"
+    with scenarios, test_tabs {
+  play(() => {
+    mill = add_bridge(an_engineer(), "Mill")
+    wait(1h)
+    tab = an_engineer("raj").open_tab("/bridges/{mill}")
+    expect tab.is_visible("B-Mill · SR 9, milepost unknown · 40 ft long")
+    tab.click("Edit details")
+    for typed in ["12.505", "-1", "1000"] {
+      tab.type("Milepost (optional)", typed)
+      tab.click("Save")
+      expect tab.texts(css(".field-error"))
+        == ["This must be from 0 to 999.99, with up to two decimals."]
+    }
+
+    tab.type("Milepost (optional)", "999.99")
+    tab.click("Save")
+    expect tab.texts(css(".field-error")) == ["Give a reason for moving the bridge."]
+    tab.type("Reason for the move, which haulers will see", "Surveyed")
+    for step in ["Save", "Edit details"] { tab.click(step) }
+    tab.type("Road", "US 30")
+    tab.type("Milepost (optional)", "")
+    tab.type("Reason for the move, which haulers will see", "Renumbered")
+    tab.click("Save")
+
+    expect tab.texts(css(".timeline strong")) == ["Renumbered", "Surveyed", "The bridge was added."]
+    expect tab.texts(css(".timeline small")).map(line => Text(line.cut(' ').0))
+      == ["raj", "raj", "eve"]
+    expect tab.texts(css(".timeline p")) == [
+      "Moved: SR 9, milepost 999.99 → US 30, milepost unknown",
+      "Moved: SR 9, milepost unknown → SR 9, milepost 999.99",
+    ]
+    tab.click("Bridges")
+    expect tab.texts(css("tbody td"))[2..] == ["US 30", "Unknown", "40 ft", "Mar 1, 2027, 9:00 AM"]
+  })
+}
+
+test "of two engineers who move a bridge at once, one is told of the other's move" with scenarios {
+  play(() => {
+    engineers = [an_engineer("eve"), an_engineer("raj")]
+    (mill, seen) = (add_bridge(engineers[0], "Mill"), label_for("Mill"))
+    replies = tasks.map_index(2, i => {
+      change = Edit.of(seen, label_for("Mill", place("SR 9", "{i}")))
+      engineers[i].post_call(Server.bridges.relabel(mill, change, "Surveyed"))
+    })
+
+    expect replies.count(reply => reply.status() == 200) == 1
+    expect replies.count(reply => reply.contains("changed_elsewhere")) == 1
+    expect engineers[0].send(Server.bridges.history(mill)).size == 2
+  })
+}
+
+test "the list and the search find a road's bridges, however it's spelled"
+    with scenarios, test_tabs {
+  play(() => {
+    eve = an_engineer()
+    _ = add_bridge(eve, "Mill", place("SR 9", "100"))
+    _ = add_bridge(eve, "Weir", place("SR9", "20"))
+    _ = add_bridge(eve, "Ford", place("US 30", "15"))
+    tab = eve.open_tab("/bridges")
+    tab.click(css("th button", text: "Milepost"))
+    expect tab.texts(css(".row-link")) == ["Ford", "Weir", "Mill"]
+    expect eve.send(Server.bridges.list()).map(it => it.road) == ["SR 9", "SR 9", "US 30"]
+    expect eve.send(Server.bridges.search("s.r.-9", [])).map(it => it.label.name)
+      == ["Mill", "Weir"]
   })
 }
 

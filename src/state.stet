@@ -6,10 +6,12 @@ import server/members
 import server/private_rows { Private }
 import server/saved_state
 import server/store
-import ../share/bridge_label { BridgeLabel }
+import ../share/bridge_label { BridgeLabel, BridgeName, BridgeNumber }
 import ../share/crossing { condition_for }
 import ../share/limits { Rating }
+import ../share/place { Place }
 import ../share/trip { Trip }
+import ./old_rows { BridgeV1 }
 import ./roles { Role }
 
 // A form shows the message that follows each `where`.
@@ -19,20 +21,38 @@ pub type UserName = Text
 pub type Reason = Text
   where not it.is_blank() and it.char_count() <= 300, "Give a reason, in up to 300 characters."
 
-// One setting of a bridge's limits. Serials count up across all bridges, so they put changes in
-// order even if the clock is set back.
-pub data Revision { serial: Int, rating: Rating, reason: Reason, engineer_id: Text, at: Moment }
+// One setting of a bridge's limits and its place. Serials count up across all bridges, so they put
+// changes in order even if the clock is set back.
+pub data Revision {
+  serial: Int,
+  rating: Rating,
+  place: Place,
+  reason: Reason,
+  engineer_id: Text,
+  at: Moment,
+}
 
 // Revisions go from the oldest to the current one.
-pub data Bridge { label: BridgeLabel, revisions: List<Revision> } where revisions.size > 0
+pub data Bridge { number: BridgeNumber, name: BridgeName, revisions: List<Revision> }
+  where revisions.size > 0
+
+pub Bridge is store.Row {
+  version = 2
+
+  fn upgrade(take old: BridgeV1) -> Bridge { old.upgraded() }
+}
 
 pub fn Bridge.latest(self) -> read Revision { @revisions[@revisions.size - 1] }
+
+pub fn Bridge.label(self) -> BridgeLabel {
+  BridgeLabel { number: @number, name: @name, place: @latest().place }
+}
 
 pub data BridgeIndexes { number: store.Index<Text> }
 
 pub BridgeIndexes is store.Indexes<Text, Bridge> {
   fn add_keys(edit self, _id: Text, bridge: Bridge) {
-    @number.add_unique(unicode.name_key(bridge.label.number))
+    @number.add_unique(unicode.name_key(bridge.number))
   }
 }
 
@@ -89,6 +109,10 @@ pub spec fn State.current_rating(self, id: Str) -> Rating? {
   @bridges.row(id)?.revisions.last()?.rating
 }
 
+pub spec fn State.current_place(self, id: Str) -> Place? {
+  @bridges.row(id)?.revisions.last()?.place
+}
+
 // A claim can look inside any permit, since it never runs.
 pub spec fn State.saved_permit(self, number: Str) -> Permit? {
   stored = try @permits.row(number)
@@ -130,8 +154,10 @@ pub State is saved_state.Stored {
 
     is_recorded =
       bridges.all_changes(before.bridges, (_, was, now) => keeps_record(was, now, tx.user_id))
-    kept_record =
-      tx.keeps_rule("each change of limits stays on record, under its engineer", is_recorded)
+    kept_record = tx.keeps_rule(
+      "each change of limits or move stays on record, under its engineer",
+      is_recorded,
+    )
     proved require kept_record
 
     by_holder = permits.all_changes(before.permits, (_, was, now) => {
@@ -175,7 +201,7 @@ pub State is saved_state.Stored {
           or (now is some(bridge) and before.last_serial < bridge.latest().serial <= last_serial)
       })
 
-    kept_in_order = tx.keeps_rule("a change of limits gets a new serial", is_in_order)
+    kept_in_order = tx.keeps_rule("a change of limits or a move gets a new serial", is_in_order)
     proved require kept_in_order
 
     is_dated = permits.all_changes(before.permits, (_, was, now) => {

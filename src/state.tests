@@ -1,7 +1,8 @@
 // These tests break each rule in `State.rules` on purpose. The mutations never do, so nothing else
 // would notice if a rule were weakened or removed.
+import ../share/place { place }
 import ./applications { application, march }
-import ./bridges { label_for, tandem_limits }
+import ./bridges { tandem_limits }
 
 fn sample_state() -> State {
   var sample = State { last_serial: 1 }
@@ -36,7 +37,7 @@ fn may_save_bridge(user_id: Str, role: Role, id: Str, saved: Bridge) -> Bool {
 
 test "only an engineer can add or change a bridge" {
   role = each(Role.hauler, Role.engineer, Role.admin)
-  gorge = Bridge { label: label_for("Gorge"), revisions: [revision(2, 40)] }
+  gorge = Bridge { number: "B-Gorge", name: "Gorge", revisions: [revision(2, 40)] }
   expect may_save_bridge("eve", role, "new", gorge) == (role == :engineer)
 }
 
@@ -51,6 +52,19 @@ test "each change of limits stays on record, under its engineer" {
   expect not is_allowed("eve", rank, current => current.bridges.remove("mill"))
 }
 
+test "only an engineer moves a bridge, and never without a record" {
+  (role, there) = (each(Role.hauler, Role.engineer, Role.admin), place("SR 9", "25"))
+  moved = Bridge {
+    ..mill_creek(),
+    revisions: [revision(1, 40), Revision { ..revision(2, 40), place: there }],
+  }
+
+  expect may_save_bridge("eve", role, "mill", moved) == (role == :engineer)
+
+  unrecorded = Bridge { ..mill_creek(), revisions: [Revision { ..revision(1, 40), place: there }] }
+  expect not may_save_bridge("eve", role, "mill", unrecorded)
+}
+
 test "a change of limits gets a new serial" {
   serial = each(1, 2, 3)
   revised = Bridge { ..mill_creek(), revisions: [revision(1, 40), revision(serial, 30)] }
@@ -59,13 +73,20 @@ test "a change of limits gets a new serial" {
 }
 
 fn mill_creek() -> Bridge {
-  Bridge { label: label_for("Mill"), revisions: [revision(1, 40)] }
+  Bridge { number: "B-Mill", name: "Mill", revisions: [revision(1, 40)] }
 }
 
 // Eve's revision, which allows a tandem this many thousand pounds, however it crosses.
 fn revision(serial: Int, tandem: Int) -> Revision {
   rating = tandem_limits(tandem, tandem, tandem).to_rating()
-  Revision { serial, rating, reason: "Inspected", engineer_id: "eve", at: Moment.epoch() }
+  Revision {
+    serial,
+    rating,
+    place: place("SR 9", "10"),
+    reason: "Inspected",
+    engineer_id: "eve",
+    at: Moment.epoch(),
+  }
 }
 
 // A permit over Mill Creek, which allows a tandem 40,000 lb.

@@ -51,7 +51,7 @@ pub fn on_route(db: State, id: Str) -> Bridge {
 }
 
 fn crossing_of(permit: Permit, bridge_id: Str, bridge: Bridge) -> Crossing {
-  claim result.bridge_id == bridge_id and result.label == bridge.label
+  claim result.bridge_id == bridge_id and result.label == bridge.label()
   claim bridge.revisions.last()?.rating == some(result.rating)
   claim result.condition == condition_for(permit.trip.truck, result.rating)
   claim result.condition.is_stricter_than(result.mildest_ever) == has_been_milder(bridge, permit)
@@ -65,7 +65,7 @@ fn crossing_of(permit: Permit, bridge_id: Str, bridge: Bridge) -> Crossing {
     if mildest_ever.is_stricter_than(then) { mildest_ever = then }
   }
 
-  Crossing { bridge_id, label: bridge.label, rating, condition, mildest_ever }
+  Crossing { bridge_id, label: bridge.label(), rating, condition, mildest_ever }
 }
 
 // Gives the newest first. Once a permit has ended, there's nothing that its holder needs to read.
@@ -80,7 +80,7 @@ pub fn changes(db: State, permit: Permit, today: Date) -> List<Change> {
       now = condition_for(permit.trip.truck, rating)
       is_unread = serial > permit.read_serial and is_open(permit, today)
       if was != now {
-        found.push(Change { serial, bridge: bridge.label.name, was, now, reason, at, is_unread })
+        found.push(Change { serial, bridge: bridge.name, was, now, reason, at, is_unread })
       }
     }
   }

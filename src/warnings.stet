@@ -97,8 +97,7 @@ fn letter_for(db: State, number: Str, today: Date) -> Letter? {
 
 fn describe(truck: Truck, bridge: Bridge) -> Text {
   latest = bridge.latest()
-  var text =
-    "The limits of {bridge.label.name} on {bridge.label.road} have changed: {latest.reason}"
+  var text = "The limits of {bridge.name} ({latest.place.text()}) have changed: {latest.reason}"
   text.add("\n\n{wording.instruction(condition_for(truck, latest.rating))}")
   if margins.overloads(truck, latest.rating).first() is some(worst) {
     text.add("\n{wording.axles(worst.run)}: {wording.explanation(worst)}")

@@ -28,7 +28,7 @@ test "only the holder of an open permit that gets stricter is warned" {
     expect sent.size == 1
     expect last_as_reply(sent).body.lines().filter(line => not line.is_blank()) == [
       "Permit {number} has stricter terms.",
-      "The limits of Mill on SR 9 have changed: Rust.",
+      "The limits of Mill (SR 9, milepost unknown) have changed: Rust.",
       "Cross at a crawl, without stopping or braking on the bridge.",
       "Axles 4–5: 40,000 lb in 4 ft 6 in. Crossing normally allows 35,000 lb within 5 ft.",
       "Check your current terms before you travel:",
@@ -147,8 +147,8 @@ test "a warning about one bridge still says that another has suspended the permi
     expect last_subject_for("ann", since) == "Permit {number} is suspended"
     body = last_as_reply(since.outgoing_calls("MAIL ann@example.com")).body
     expect body.lines().filter(line => line.starts_with("The limits")) == [
-      "The limits of Mill on SR 9 have changed: Barge strike.",
-      "The limits of Gorge on SR 9 have changed: Rust.",
+      "The limits of Mill (SR 9, milepost unknown) have changed: Barge strike.",
+      "The limits of Gorge (SR 9, milepost unknown) have changed: Rust.",
     ]
   })
 }

@@ -78,7 +78,7 @@ def limits(per_axle):
 
 
 def add_bridge(engineer, i):
-    label = {"number": f"B-{i}", "name": f"Bridge {i}", "road": "I-5"}
+    label = {"number": f"B-{i}", "name": f"Bridge {i}", "place": {"road": "I-5"}}
     return engineer.call("bridges/add", bridge={"label": label, "entry": limits(20_000)})
 
 

@@ -10,7 +10,8 @@ pub view LabelFields(edit label: Draft<BridgeLabel>) {
   <div class="field-row">
     <Field label="Name" value={edit @label.name} required/>
     <Field label="Structure number" value={edit @label.number} required/>
-    <Field label="Road" value={edit @label.road} required/>
+    <Field label="Road" value={edit @label.place.road} required/>
+    <Field label="Milepost (optional)" inputmode="decimal" value={edit @label.place.milepost}/>
   </div>
 }
 

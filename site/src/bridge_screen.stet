@@ -9,7 +9,7 @@ import ../../src/permit_list
 import ./bridge_fields { LabelFields }
 import ./bridge_permits { BridgePermits }
 import ./differences
-import ./layout { Shell }
+import ./layout { Field, Shell }
 import ./limits_chart { LimitsChart }
 import ./limits_table { LimitsTable }
 
@@ -27,7 +27,9 @@ view BridgeScreen(id: Text) at "/bridges/{id}" in Shell {
   <header>
     <hgroup>
       <h1>{@label.name}</h1>
-      <p>"{@label.number} · {@label.road} · {feet_and_inches(@bridge.rating.length)} long"</p>
+      <p>
+        "{@label.number} · {@label.place.text()} · {feet_and_inches(@bridge.rating.length)} long"
+      </p>
     </hgroup>
     if @me.allowed.has(:change_bridges) {
       <button on.click={@is_relabeling = true}>"Edit details"</button>
@@ -65,6 +67,9 @@ view History(revisions: List<PastRevision>) {
         <li>
           <strong>{revision.reason}</strong>
           if revisions.get(i + 1) is some(earlier) {
+            if earlier.place != revision.place {
+              <p>"Moved: {earlier.place.text()} → {revision.place.text()}"</p>
+            }
             for line in differences.between(earlier.rating, revision.rating) { <p>{line}</p> }
           }
           <small class="muted">"{revision.engineer} · {locale.date_time(revision.at)}"</small>
@@ -88,6 +93,13 @@ view LabelDialog(bridge: RatedBridge, on.close) {
     >
       <h2>"Bridge details"</h2>
       <LabelFields label={edit @draft}/>
+      if @draft.place.value() != bridge.label.place {
+        <Field
+          label="Reason for the move, which haulers will see"
+          name="reason"
+          autocomplete="off"
+        />
+      }
       <footer>
         <button type="button" on.click={on.close()}>"Cancel"</button>
         <button class="primary">"Save"</button>

@@ -13,7 +13,8 @@ view BridgesScreen() at "/bridges" in Shell {
   live columns = [
     data_table.column("label.name", "Bridge"),
     data_table.column("label.number", "Number"),
-    data_table.column("label.road", "Road", filter: true),
+    data_table.column("road", "Road", filter: true, also_shows: ["label.place.road"]),
+    data_table.column("hundredths", "Milepost", searchable: false),
     data_table.column("length", "Length", searchable: false),
     data_table.column("revised_at", "Limits last changed", searchable: false),
   ]
@@ -33,6 +34,12 @@ view BridgesScreen() at "/bridges" in Shell {
     view cell(bridge, field) {
       match field {
         "label.name" => <a class="row-link" href="/bridges/{bridge.id}">{bridge.label.name}</a>
+        "road" => "{bridge.label.place.road}"
+        "hundredths" => if bridge.label.place.milepost is some(known) {
+          "{known}"
+        } else {
+          "Unknown"
+        }
         "length" => "{feet_and_inches(bridge.length)}"
         "revised_at" => "{locale.date_time(bridge.revised_at)}"
         else => "{@table.cell_text(bridge, field)}"

@@ -16,7 +16,7 @@ pub view CrossingCard(truck: Truck, crossing: Crossing) {
     <header>
       <div>
         <h3><a href="/bridges/{crossing.bridge_id}">{crossing.label.name}</a></h3>
-        <small class="muted">"{crossing.label.number} · {crossing.label.road}"</small>
+        <small class="muted">"{crossing.label.number} · {crossing.label.place.text()}"</small>
       </div>
       if crossing.condition.is_stricter_than(crossing.mildest_ever) {
         <small class="was muted">"Was: " <s>{wording.title(crossing.mildest_ever)}</s></small>

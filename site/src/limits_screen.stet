@@ -19,7 +19,7 @@ view LimitsScreen(id: Text) at "/bridges/{id}/limits" in Shell {
   <title>"Change the limits of {@bridge.label.name}"</title>
   <hgroup>
     <h1>"Change limits"</h1>
-    <p>"{@bridge.label.name} · {@bridge.label.number} · {@bridge.label.road}"</p>
+    <p>"{@bridge.label.name} · {@bridge.label.number} · {@bridge.label.place.text()}"</p>
   </hgroup>
   if @me.allowed.has(:change_bridges) {
     <LimitsForm bridge={@bridge}/>

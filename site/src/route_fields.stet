@@ -29,7 +29,7 @@ pub view RouteFields(route: List<RatedBridge>, on.change: List<RatedBridge>) {
   >
     view row(bridge) {
       <span class="stop">
-        "{bridge.label.name} " <small class="muted">{bridge.label.road}</small>
+        "{bridge.label.name} " <small class="muted">{bridge.label.place.text()}</small>
       </span>
       <button
         type="button"
@@ -54,7 +54,7 @@ pub view RouteFields(route: List<RatedBridge>, on.change: List<RatedBridge>) {
   >
     view row(bridge) {
       "{bridge.label.name} "
-      <small class="muted">"{bridge.label.number} · {bridge.label.road}"</small>
+      <small class="muted">"{bridge.label.number} · {bridge.label.place.text()}"</small>
     }
   </Combobox>
 }

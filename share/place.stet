@@ -1,0 +1,64 @@
+// Where a bridge is: its road, and how far along that.
+import unicode
+
+pub type RoadName = Text where not it.is_blank() and it.char_count() <= 80
+
+// Two names are of the same road if they have the same `key`. Only the name is saved or sent.
+pub type Road { pub readonly name: RoadName, pub readonly key: Text }
+
+pub fn Road.new(name: RoadName) -> Road { Road { name, key: road_key(name) } }
+
+pub Road is Shown {
+  fn text(self) -> Text { @name }
+}
+
+pub Road is FromText {
+  misfit = "must be a road's name, of up to 80 characters"
+
+  fn read(text: Str) -> Road? { Road(try RoadName.of(text)) }
+}
+
+// Leaves out capitals, spaces, hyphens and full stops. A phone may turn a hyphen into a dash.
+pub fn road_key(name: Str) -> Text {
+  var key = ""
+  for word in unicode.words(unicode.name_key(name)) {
+    for c in word.chars {
+      is_dash = c is '-' | '\u{2010}'..='\u{2015}' | '\u{2212}'
+      if not (is_dash or c == '.') { key.push_char(c) }
+    }
+  }
+
+  key
+}
+
+pub type Hundredths = i32 where 0 <= it <= 99_999
+
+pub data Milepost { hundredths: Hundredths }
+
+pub Milepost is Shown {
+  fn text(self) -> Text {
+    (miles, rest) = (Int(@hundredths) / 100, Int(@hundredths) % 100)
+    if rest == 0 { return "{miles}" }
+    if rest % 10 == 0 { "{miles}.{rest / 10}" } else { "{miles}.{rest.zero_pad(2)}" }
+  }
+}
+
+pub Milepost is FromText {
+  misfit = "must be from 0 to 999.99, with up to two decimals"
+
+  fn read(text: Str) -> Milepost? {
+    (miles, after_point) = text.trim().cut('.')
+    decimals = after_point else ""
+    if decimals.size > 2 or (miles.is_empty() and decimals.is_empty()) { return none }
+    hundredths = try "{miles}{decimals.pad_end(2, '0')}".parse_digits(10)
+    Milepost { hundredths: try Hundredths.of(hundredths) }
+  }
+}
+
+pub data Place { road: Road, milepost: Milepost? = none }
+
+pub fn Place.text(self) -> Text { "{@road}, {@milepost_text()}" }
+
+pub fn Place.milepost_text(self) -> Text {
+  if @milepost is some(known) { "milepost {known}" } else { "milepost unknown" }
+}
