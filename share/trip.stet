@@ -1,35 +1,48 @@
 // What a permit is for, and the application in which a hauler enters that.
+import bytes { Bytes }
 import calls
 import time { Date }
 import ./length { Length }
+import ./old_trips { TripV1 }
+import ./route { Leg, max_legs }
 import ./truck { AxleWeight, Spacing, Truck, max_axles }
-
-pub const max_bridges = 200
 
 pub type Load = Text
   where not it.is_blank() and it.char_count() <= 80, "Describe the load, in up to 80 characters."
 
 pub type Phone = Text where it.char_count() <= 40, "Enter a phone number of up to 40 characters."
 
-// `route` has the bridges' ids, in the order that they're crossed. Both days are included.
+// The legs are in the order of travel. Both days are included.
 pub data Trip {
   load: Load,
   truck: Truck,
-  route: List<Text>,
+  route: List<Leg>,
   first_day: Date,
   last_day: Date,
   phone: Phone?,
-} where 1 <= route.size <= max_bridges and first_day <= last_day
+} where 1 <= route.size <= max_legs and first_day <= last_day
+
+pub Trip is Bytes {
+  version = 2
+
+  fn upgrade(take old: TripV1) -> Trip { old.upgraded() }
+}
 
 // An axle behind the front one, with its distance from the one ahead of it.
 pub data AxleEntry { key id: Int, spacing: Length, weight: AxleWeight }
 
 pub data TruckEntry { front_weight: AxleWeight, others: List<AxleEntry> }
 
+pub data LegEntry { key id: Int, leg: Leg }
+
+pub fn leg_entries(route: [Leg]) -> List<LegEntry> {
+  List.filled_by(route.size, i => LegEntry { id: i, leg: route[i] })
+}
+
 pub data Application {
   load: Load,
   truck: TruckEntry,
-  route: List<Text>,
+  route: List<LegEntry>,
   first_day: Date,
   last_day: Date,
   phone: Phone? = none,
@@ -47,7 +60,7 @@ pub spec fn TruckEntry.describes(self, truck: Truck) -> Bool {
 pub spec fn Application.describes(self, trip: Trip) -> Bool {
   trip.load == @load
     and @truck.describes(trip.truck)
-    and trip.route == @route
+    and trip.route == @route.map(it => it.leg)
     and trip.first_day == @first_day
     and trip.last_day == @last_day
     and trip.phone == @phone
@@ -57,10 +70,14 @@ pub spec fn Application.describes(self, trip: Trip) -> Bool {
 pub spec fn Application.makes_sense(self, today: Date) -> Bool {
   2 <= @truck.others.size + 1 <= 50
     and (every axle in @truck.others { 1 <= axle.spacing.inches <= 300 * 12 })
-    and 1 <= @route.size <= 200
-    and Set.of(@route).size == @route.size
+    and legs_make_sense(@route.map(it => it.leg))
     and today <= @first_day <= @last_day
     and @last_day.day_number() - today.day_number() <= 365
+}
+
+pub spec fn legs_make_sense(route: [Leg]) -> Bool {
+  picked = route.filter_map(leg => leg.picked_id())
+  1 <= route.size <= 200 and Set.of(picked).size == picked.size
 }
 
 pub fn TruckEntry.new(truck: Truck) -> TruckEntry {
@@ -97,12 +114,8 @@ pub fn Application.to_trip(self, today: Date) -> Trip {
   claim succeeds == @makes_sense(today)
   claim if succeeds { @describes(result) }
 
-  if @route.is_empty() { fail calls.invalid("Add the bridges that you'll cross.") }
-  if @route.size > max_bridges {
-    fail calls.invalid("A route can have up to {max_bridges} bridges.")
-  }
-
-  if Set.of(@route).size < @route.size { fail calls.invalid("List each bridge just once.") }
+  route = @route.map(it => it.leg)
+  check_legs(route)
   if @first_day < today { fail calls.invalid("The first day has already passed.") }
   if @last_day < @first_day {
     fail calls.invalid("The last day can't be before the first.")
@@ -115,9 +128,21 @@ pub fn Application.to_trip(self, today: Date) -> Trip {
   Trip {
     load: @load,
     truck: @truck.to_truck(),
-    route: @route,
+    route,
     first_day: @first_day,
     last_day: @last_day,
     phone: @phone,
   }
+}
+
+pub fn check_legs(route: [Leg]) {
+  claim succeeds == legs_make_sense(route)
+
+  if route.is_empty() { fail calls.invalid("Add the bridges that you'll cross.") }
+  if route.size > max_legs {
+    fail calls.invalid("A route can have up to {max_legs} legs.")
+  }
+
+  picked = route.filter_map(leg => leg.picked_id())
+  if Set.of(picked).size < picked.size { fail calls.invalid("List each bridge just once.") }
 }

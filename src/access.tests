@@ -5,9 +5,11 @@ import server/access_test { Customer }
 import server/scenarios { TestClient, anonymous, becomes_true, checkpoint }
 import server/two_worlds
 import ../share/place { place }
+import ../share/route { stretch }
 import ./account { joined, signed_in }
 import ./applications { application, get_permit }
 import ./bridges { NewBridge, add_bridge, an_engineer, label_for, set_limits, tandem_limits }
+import ./finding { over }
 import ./main { play }
 import ./people { invited }
 import ./permit_list
@@ -21,7 +23,7 @@ test "each route keeps users apart" with scenarios {
     :shared("/_calls/account/join"),
     :shared("/_calls/reset/*"),
     :shared("/_calls/bridges/*"),
-    :shared_input("/_calls/applications/apply", "route"),
+    :shared_input("/_calls/applications/apply", "bridge"),
   ])
 }
 
@@ -101,7 +103,7 @@ test "a visitor can't read a bridge or a permit" with scenarios {
     replies = [
       visitor.post_call(Server.bridges.list()),
       visitor.post_call(Server.bridges.one(mill)),
-      visitor.post_call(Server.bridges.on_route([mill])),
+      visitor.post_call(Server.bridges.picked([mill])),
       visitor.post_call(Server.bridges.search("mill", [])),
       visitor.post_call(Server.bridges.history(mill)),
       visitor.post_call(Server.permits.one(number)),
@@ -133,9 +135,10 @@ fn set_up_users(name: Str) -> Customer {
     (invited("engineer-{name}", :engineer), invited("left-{name}", :engineer))
   route = [
     add_bridge(engineer, "Mill {name}"),
-    add_bridge(leaver, "Gorge {name}", place("SR 9", "20")),
+    add_bridge(leaver, "Gorge {name}", place("SR {name}", "20")),
   ]
   _ = get_permit(user, 40_000, route, load: name)
+  _ = user.send(Server.applications.apply(over([stretch("SR {name}", "0", "30")])))
   set_limits(engineer, route[0], tandem_limits(30, 44, 48))
   Customer {
     people: [user],

@@ -7,9 +7,11 @@ import server/backend { After, Now, ServerZone, Tx, User }
 import server/private_rows { Private }
 import ../share/crossing { condition_for }
 import ../share/crossing_rules { passes }
+import ../share/route { Leg, max_bridges, travel_order }
 import ../share/trip { Application, Trip }
 import ./access
-import ./bridges
+import ./bridges { RatedBridge }
+import ./finding { has_a_bridge, is_found, lies_on }
 import ./privacy { differ_in_secret, outcome }
 import ./roles
 import ./state { Permit, State }
@@ -53,14 +55,17 @@ data Issue { number: Text, trip: Trip, date: Date }
 
 Issue is backend.Change {
   fn save(self, user: User, edit db: State, edit tx: Tx) -> Text {
-    // A hauler is only refused for a bridge that's missing or bars them, for having too many
-    // permits, or for a number that's taken.
+    // A hauler is only refused for a route that can't be used, for a bridge on it that bars them,
+    // for having too many permits, or for a number that's taken.
     claim succeeds
       == (roles.with_rank(user.role) == :hauler
         and (old db).permits.row(@number) is none
         and places_taken(old db, user, @date, old tx.now) < 1_000
-        and every id in @trip.route {
-          (old db).current_rating(id) is some(rating) and passes(@trip.truck, rating, :alone)
+        and is_usable(old db, @trip.route)
+        and every id: Text {
+          if lies_on(old db, @trip.route, id) {
+            (old db).current_rating(id) is some(rating) and passes(@trip.truck, rating, :alone)
+          }
         })
 
     claim if succeeds {
@@ -116,14 +121,55 @@ spec fn takes_a_place(permit: Permit, date: Date, now: Moment) -> Bool {
 }
 
 fn check_route(db: State, trip: Trip) {
-  for id in trip.route {
-    bridge = bridges.find(db, id)
-    if condition_for(trip.truck, bridge.latest().rating) == :barred {
+  for bridge in bridges_to_cross(db, trip.route) {
+    if condition_for(trip.truck, bridge.rating) == :barred {
       fail calls.invalid(
-        "This truck can't cross {bridge.name}, even alone. Change the load or the route."
+        "This truck can't cross {bridge.label.name}, even alone. Change the load or the route."
       )
     }
   }
+}
+
+// Its single bridges and its roads are real, and it has from 1 to 200 different bridges.
+spec fn is_usable(db: State, route: [Leg]) -> Bool {
+  (every leg in route {
+    match leg {
+      :bridge(id) => db.bridges.row(id) is not none
+      :stretch(stretch) => has_a_bridge(db, stretch.road)
+    }
+  }) and 1 <= finding.bridges_on(db, route).size <= 200
+}
+
+// Returns a route's bridges in the order of travel, or fails with what to correct.
+fn bridges_to_cross(db: State, route: [Leg]) -> List<RatedBridge> {
+  claim succeeds == is_usable(db, route)
+  claim if succeeds { are_all_on(result, db, route) }
+
+  for leg in route {
+    if leg is :stretch(stretch) and not finding.is_known(db, stretch.road) {
+      fail calls.invalid("No bridge is on {stretch.road}. Check the road's name.")
+    }
+  }
+
+  ids = finding.bridges_on(db, route)
+  if ids.is_empty() {
+    fail calls.invalid("This route has no bridges. A permit needs at least one.")
+  }
+
+  if ids.size > max_bridges {
+    fail calls.invalid(
+      "A route can have up to {max_bridges} bridges, and this one has {ids.size.with_commas()}."
+    )
+  }
+
+  ids.map(id => bridges.rated(db, id)).sorted_by(it => travel_order(route, it.id, it.label))
+}
+
+// They're exactly the bridges on the route, under their current limits.
+spec fn are_all_on(found: [RatedBridge], db: State, route: [Leg]) -> Bool {
+  (every id: Text {
+    is_found(db, route, id) == (any it in found { it.id == id })
+  }) and every it in found { db.current_rating(it.id) == some(it.rating) }
 }
 
 // This leaves out the characters that are easily taken for others.

@@ -3,7 +3,8 @@ import test_tabs { BrowserTab, css }
 import extra/data_table { Query }
 import server/scenarios { TestClient, anonymous, becomes_true, move_clock, wait }
 import ../share/length { Length }
-import ../share/trip { TruckEntry }
+import ../share/route { singles }
+import ../share/trip { TruckEntry, leg_entries }
 import ../share/truck { Truck }
 import ./account { joined, signed_in }
 import ./bridges { add_bridge, an_engineer, set_limits, tandem_limits }
@@ -26,7 +27,7 @@ pub fn application(tandem: Int, route: [Text], load: Str = "Excavator") -> Appli
   Application {
     load,
     truck: TruckEntry(semi(tandem)),
-    route,
+    route: leg_entries(singles(route)),
     first_day: march(1),
     last_day: march(5),
   }
@@ -47,7 +48,7 @@ pub fn get_permit_for_days(hauler: TestClient, route: [Text], first: Int, last: 
   hauler.send(Server.applications.apply(entered))
 }
 
-fn refusal(hauler: TestClient, entered: Application) -> Text {
+pub fn refusal(hauler: TestClient, entered: Application) -> Text {
   _ = hauler.send(Server.applications.apply(entered)) catch e { return e.message }
   ""
 }

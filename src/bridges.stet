@@ -9,11 +9,10 @@ import ../share/bridge_label { BridgeLabel }
 import ../share/limits { Rating }
 import ../share/place { Place, road_key }
 import ../share/rating_entry { RatingEntry }
-import ../share/trip { max_bridges }
+import ../share/route { max_legs }
 import ./access
 import ./account
 import ./applications { today }
-import ./permit_list { will_cross }
 import ./rechecks { is_owed }
 import ./roles { Role }
 import ./state { Bridge, Reason, Recheck, Revision, State }
@@ -77,18 +76,19 @@ export query one(_user: User, db: State, id: Text) -> RatedBridge {
   rated(db, id)
 }
 
-export query on_route(_user: User, db: State, route: List<Text>) -> List<RatedBridge> {
+// The single bridges of a route that's being entered.
+export query picked(_user: User, db: State, ids: List<Text>) -> List<RatedBridge> {
   claim if succeeds {
-    result.size == route.size and every i, id in route {
+    result.size == ids.size and every i, id in ids {
       result[i].id == id and db.current_rating(id) == some(result[i].rating)
     }
   }
 
-  if route.size > max_bridges {
-    fail calls.invalid("A route can have up to {max_bridges} bridges.")
+  if ids.size > max_legs {
+    fail calls.invalid("A route can have up to {max_legs} legs.")
   }
 
-  route.map(id => rated(db, id))
+  ids.map(id => rated(db, id))
 }
 
 const max_suggestions = 20
@@ -172,10 +172,9 @@ export mutation revise(
       is_owed(db, number, db.last_serial)
         == (db.saved_permit(number) is some(permit)
           and permit.issued_serial <= (old db).last_serial
-          and will_cross(permit, id, zone.to_local(old tx.now).date)
-          and due_condition(old db, permit, id) is some(was)
-          and due_condition(db, permit, id) is some(now)
-          and now.is_stricter_than(was))
+          and not permit.is_surrendered
+          and zone.to_local(old tx.now).date <= permit.trip.last_day
+          and due_condition(db, permit, id).is_stricter_than(due_condition(old db, permit, id)))
     }
   }
 
@@ -190,7 +189,7 @@ export mutation revise(
   bridge.revisions.push(revision)
   db.bridges.put(id, bridge)
   date = today(tx.now, zone)
-  recheck = Recheck { bridge_id: id, was: current, now: rating, date, due: tx.now }
+  recheck = Recheck { bridge_id: id, date, due: tx.now }
   db.rechecks.put(db.last_serial, recheck)
   RatingEntry(rating)
 }
@@ -256,7 +255,7 @@ pub fn find(db: State, id: Str) -> Bridge {
   db.bridges.get(id) else fail calls.not_found("There's no such bridge.")
 }
 
-fn rated(db: State, id: Str) -> RatedBridge {
+pub fn rated(db: State, id: Str) -> RatedBridge {
   bridge = find(db, id)
   RatedBridge { id, label: bridge.label(), rating: bridge.latest().rating }
 }

@@ -214,6 +214,13 @@ test "a hauler, an admin and a former engineer can't change a bridge" with scena
 
 // ## Moving a bridge
 
+pub fn move(person: TestClient, id: Str, to: Place, reason: Reason? = "Surveyed") {
+  seen = person.send(Server.bridges.one(id)).label
+  _ = person.send(
+    Server.bridges.relabel(id, Edit.of(seen, BridgeLabel { ..seen, place: to }), reason)
+  )
+}
+
 test "a move needs a reason and a good milepost, and is recorded under its engineer"
     with scenarios, test_tabs {
   play(() => {

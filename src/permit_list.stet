@@ -5,14 +5,16 @@ import time { Date }
 import extra/data_table { Query, ServerPage }
 import server/backend { Now, ServerZone, User }
 import ../share/crossing { condition_for, strictest }
-import ../share/limits { Condition, Rating }
+import ../share/limits { Condition }
+import ../share/route { reaches }
 import ../share/trip { Trip }
 import ../share/truck { Truck }
 import ./access { HeldPermit }
 import ./account
 import ./applications { today }
 import ./bridges
-import ./state { Permit, State }
+import ./finding { lies_on }
+import ./state { Permit, Revision, State }
 import ./terms { Status, due_status }
 
 pub data PermitRow {
@@ -110,52 +112,58 @@ export query over_bridge(
     every it in result {
       it.permit.is_right(db, user, state_date)
         and access.visible(db, user, it.permit.number) is some(saved)
-        and will_cross(saved, id, state_date)
+        and will_cross(db, saved, id, state_date)
         and it.truck == saved.trip.truck
-        and terms.due_condition(db, saved, id) == some(it.condition)
+        and terms.due_condition(db, saved, id) == it.condition
     }
   }
 
   claim if succeeds {
     every number: Text {
-      if access.visible(db, user, number) is some(saved) and will_cross(saved, id, state_date) {
+      if access.visible(db, user, number) is some(saved) and will_cross(db, saved, id, state_date) {
         any it in result { it.permit.number == number }
       }
     }
   }
 
-  (rating, date) = (bridges.find(db, id).latest().rating, today(now, zone))
+  (bridge, date) = (bridges.find(db, id), today(now, zone))
   access.numbers(db, user)
-    .map(number => row_over(db, access.listed(db, user, number), id, rating, date))
+    .map(number => row_over(db, access.listed(db, user, number), id, bridge.latest(), date))
     .filter_map(row => row)
 }
 
 // The bridge is on the route of a permit that hasn't ended, though it may not have begun.
-pub spec fn will_cross(permit: Permit, bridge_id: Text, date: Date) -> Bool {
-  not permit.is_surrendered and date <= permit.trip.last_day and permit.trip.route.has(bridge_id)
+pub spec fn will_cross(db: State, permit: Permit, bridge_id: Text, date: Date) -> Bool {
+  not permit.is_surrendered
+    and date <= permit.trip.last_day
+    and lies_on(db, permit.trip.route, bridge_id)
 }
 
 fn row_over(
   db: State,
   held: HeldPermit,
   bridge_id: Text,
-  rating: Rating,
+  latest: Revision,
   date: Date,
 ) -> PermitOverBridge? {
-  claim (result is not none) == will_cross(held.permit, bridge_id, date)
+  proved require db.current_place(bridge_id) == some(latest.place)
+  claim (result is not none) == will_cross(db, held.permit, bridge_id, date)
   claim if result is some(it) {
     it.permit.number == held.number
       and it.permit.describes(db, held.permit, date)
       and it.truck == held.permit.trip.truck
-      and it.condition == condition_for(held.permit.trip.truck, rating)
+      and it.condition == condition_for(held.permit.trip.truck, latest.rating)
   }
 
   Trip { truck, route, .. } = held.permit.trip
-  if not (terms.is_open(held.permit, date) and route.has(bridge_id)) { return none }
+  if not (terms.is_open(held.permit, date) and reaches(route, bridge_id, latest.place)) {
+    return none
+  }
+
   PermitOverBridge {
     permit: row_for(db, held, date),
     truck,
-    condition: condition_for(truck, rating),
+    condition: condition_for(truck, latest.rating),
   }
 }
 

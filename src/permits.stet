@@ -42,7 +42,7 @@ export query one(user: User, now: Now, zone: ServerZone, db: State, number: Text
     trip: permit.trip,
     issued_at: permit.issued_at,
     status: terms.status(permit, crossings, today(now, zone)),
-    crossings,
+    crossings: terms.in_travel_order(permit.trip, crossings),
     changes: terms.changes(db, permit, today(now, zone)),
   }
 }

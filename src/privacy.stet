@@ -32,7 +32,7 @@ pub type Read =
   | permits_over(Text)
   | bridge_list
   | bridge(Text)
-  | bridges_on(List<Text>)
+  | picked_bridges(List<Text>)
   | bridge_search(Text, List<Text>)
   | bridge_history(Text)
 
@@ -55,7 +55,7 @@ pub fn no_query_tells(
     :permits_over(id) => bridge_lists_agree(user, now, zone, a, b, id)
     :bridge_list => agree(a, b, db => bridges.list(user, db))
     :bridge(id) => agree(a, b, db => bridges.one(user, db, id))
-    :bridges_on(route) => agree(a, b, db => bridges.on_route(user, db, route))
+    :picked_bridges(ids) => agree(a, b, db => bridges.picked(user, db, ids))
     :bridge_search(typed, route) => agree(a, b, db => bridges.search(user, db, typed, route))
     :bridge_history(id) => agree(a, b, db => bridges.history(user, db, id))
   }

@@ -3,10 +3,8 @@
 import server/backend { Tx }
 import server/jobs
 import server/private_rows
-import ../share/crossing { condition_for }
-import ./permit_list
-import ./state { database, Permit, Recheck, State }
-import ./terms
+import ./state { database, Recheck, State }
+import ./terms { due_under }
 import ./warnings { Warning, enqueue }
 
 // Other changes wait for a batch.
@@ -17,13 +15,21 @@ pub fn run() {
   jobs.when_due(database, db => db.rechecks.times(it => it.due), recheck_batch)
 }
 
-// The permit was open when the limits changed, and has to cross more strictly under the new ones.
+// The permit was open when the bridge was revised, and that revision made its crossing stricter.
 spec fn is_due(db: State, number: Str, serial: Int, recheck: Recheck) -> Bool {
   db.saved_permit(number) is some(permit)
     and permit.issued_serial < serial
-    and permit_list.will_cross(permit, recheck.bridge_id, recheck.date)
-    and condition_for(permit.trip.truck, recheck.now)
-      .is_stricter_than(condition_for(permit.trip.truck, recheck.was))
+    and not permit.is_surrendered
+    and recheck.date <= permit.trip.last_day
+    and db.bridges.row(recheck.bridge_id) is some(bridge)
+    and bridge.revisions.find_last_where(it => it.serial == serial) is some(i)
+    and due_under(permit.trip, recheck.bridge_id, bridge.revisions[i]).is_stricter_than(
+      if i == 0 {
+        :normal
+      } else {
+        due_under(permit.trip, recheck.bridge_id, bridge.revisions[i - 1])
+      }
+    )
 }
 
 // The permit is due a warning, and the recheck has yet to reach it.
@@ -86,20 +92,18 @@ fn queue_warnings(db: State, edit tx: Tx, serial: Int, recheck: Recheck, numbers
     is_queued(number) == (numbers.has(number) and is_due(db, number, serial, recheck))
   }
 
+  bridge = db.bridges.get(recheck.bridge_id) else panic("no bridge is ever removed")
+  revised = bridge.revisions.find_last_where(it => it.serial == serial)
+    else panic("every revision stays on record")
   for number in numbers {
     stored = db.permits.get(number) else panic("its number has just been listed")
     permit = stored.read(private_rows.read_as(stored.owner)) else panic("its owner can read it")
-    if permit.issued_serial >= serial or not gets_stricter(permit, recheck) { continue }
+    if permit.issued_serial >= serial or not terms.is_open(permit, recheck.date) { continue }
+    (was, now) = terms.shift(permit.trip, recheck.bridge_id, bridge, revised)
+    if not now.is_stricter_than(was) { continue }
 
     holder =
       tx.members.get(stored.owner) else panic("an account that has been used is never removed")
     enqueue(edit tx, stored.owner, Warning { address: holder.name, number })
   }
-}
-
-fn gets_stricter(permit: Permit, recheck: Recheck) -> Bool {
-  terms.is_open(permit, recheck.date)
-    and permit.trip.route.has(recheck.bridge_id)
-    and condition_for(permit.trip.truck, recheck.now)
-      .is_stricter_than(condition_for(permit.trip.truck, recheck.was))
 }

@@ -11,6 +11,7 @@ import ../share/crossing { condition_for }
 import ../share/limits { Rating }
 import ../share/place { Place }
 import ../share/trip { Trip }
+import ./finding
 import ./old_rows { BridgeV1 }
 import ./roles { Role }
 
@@ -48,11 +49,18 @@ pub fn Bridge.label(self) -> BridgeLabel {
   BridgeLabel { number: @number, name: @name, place: @latest().place }
 }
 
-pub data BridgeIndexes { number: store.Index<Text> }
+// Starts with the one that was current just after the change with this serial, or else the first.
+pub fn Bridge.revisions_since(self, serial: Int) -> [Revision] {
+  @revisions[(@revisions.find_last_where(it => it.serial <= serial) else 0)..]
+}
+
+// `roads` has each road that a bridge has ever been on, since a permit's history needs those too.
+pub data BridgeIndexes { number: store.Index<Text>, roads: store.Index<Text> }
 
 pub BridgeIndexes is store.Indexes<Text, Bridge> {
   fn add_keys(edit self, _id: Text, bridge: Bridge) {
     @number.add_unique(unicode.name_key(bridge.number))
+    for revision in bridge.revisions { @roads.add(revision.place.road.key) }
   }
 }
 
@@ -75,14 +83,9 @@ pub PermitIndexes is store.Indexes<Text, Private<Permit>> {
 
 // A change of limits whose warnings aren't all queued yet (rechecks.stet). The permits from
 // `next_number` on are still to be looked at.
-pub data Recheck {
-  bridge_id: Text,
-  was: Rating,
-  now: Rating,
-  date: Date,
-  next_number: Text = "",
-  due: Moment,
-}
+pub data Recheck { bridge_id: Text, date: Date, next_number: Text = "", due: Moment }
+
+pub Recheck is store.Row { removed = ["was", "now"] }  // The bridge's revisions have those.
 
 pub data RecheckIndexes { due: store.Due }
 
@@ -227,7 +230,7 @@ fn keeps_record(was: Bridge?, now: Bridge?, user_id: Str) -> Bool {
 }
 
 fn State.can_carry(self, trip: Trip) -> Bool {
-  trip.route.all(id => {
+  finding.bridges_on(self, trip.route).all(id => {
     @bridges.get(id) is some(bridge)
       and condition_for(trip.truck, bridge.latest().rating) != :barred
   })

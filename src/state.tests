@@ -1,6 +1,7 @@
 // These tests break each rule in `State.rules` on purpose. The mutations never do, so nothing else
 // would notice if a rule were weakened or removed.
 import ../share/place { place }
+import ../share/route { stretch }
 import ./applications { application, march }
 import ./bridges { tandem_limits }
 
@@ -119,6 +120,11 @@ test "only a hauler gets a permit, and only its holder changes it" {
 test "no permit is issued over a bridge that the truck can't cross" {
   expect not may_save("ann", :hauler, "new", "ann", permit(40_001))
   expect not may_save("ann", :hauler, "new", "ann", permit(route: ["mill", "missing"]))
+
+  tandem = each(40_000, 40_001)
+  var by_stretch = permit(tandem)
+  by_stretch.trip.route = [stretch("SR 9", "0", "10")]
+  expect may_save("ann", :hauler, "new", "ann", by_stretch) == (tandem == 40_000)
 }
 
 test "a permit stays as it was issued, and a surrender is final" {

@@ -4,6 +4,9 @@ import ../share/bridge_label { BridgeLabel }
 import ../share/crossing { condition_for }
 import ../share/crossing_rules { is_lowered, lowering_never_loosens }
 import ../share/limits { Condition, Rating }
+import ../share/route { is_on, reaches, travel_order }
+import ../share/trip { Trip }
+import ./finding { is_found, lies_on }
 import ./state { Bridge, Permit, Revision, State }
 
 // From the most urgent to the least, which is how the list is sorted.
@@ -37,64 +40,92 @@ pub data Change {
   is_unread: Bool,
 }
 
+// They come in no particular order, since a list of permits has no need of one.
 pub fn crossings(db: State, permit: Permit) -> List<Crossing> {
   claim are_current(result, db, permit)
   claim every today: Date {
     status(permit, result, today) == due_status(db, permit, today)
   }
 
-  permit.trip.route.map(id => crossing_of(permit, id, on_route(db, id)))
+  finding.bridges_on(db, permit.trip.route)
+    .map(id => read_bridge(db, id, bridge => crossing_of(permit, id, bridge)))
 }
 
-pub fn on_route(db: State, id: Str) -> Bridge {
-  db.bridges.get(id) else panic("a route has only real bridges, and none is ever removed")
+pub fn in_travel_order(trip: Trip, terms: [Crossing]) -> List<Crossing> {
+  claim is_permutation(result, terms)
+
+  terms.sorted_by(it => travel_order(trip.route, it.bridge_id, it.label))
+}
+
+pub fn read_bridge<T: Owned>(db: State, id: Str, look: fn(Bridge) -> T) -> T {
+  db.bridges.read(id, look) else panic("a route has only real bridges, and none is ever removed")
 }
 
 fn crossing_of(permit: Permit, bridge_id: Str, bridge: Bridge) -> Crossing {
   claim result.bridge_id == bridge_id and result.label == bridge.label()
   claim bridge.revisions.last()?.rating == some(result.rating)
   claim result.condition == condition_for(permit.trip.truck, result.rating)
-  claim result.condition.is_stricter_than(result.mildest_ever) == has_been_milder(bridge, permit)
+  claim result.condition.is_stricter_than(result.mildest_ever)
+    == has_been_milder(bridge_id, bridge, permit)
 
   rating = bridge.latest().rating
   condition = condition_for(permit.trip.truck, rating)
-  var mildest_ever = condition
-  revisions = revisions_since_issue(bridge, permit)
+  revisions = bridge.revisions_since(permit.issued_serial)
+  var mildest_ever = if revisions[0].serial > permit.issued_serial {
+    Condition.normal
+  } else {
+    condition
+  }
+
   for earlier in revisions[..revisions.size - 1] {
-    then = condition_for(permit.trip.truck, earlier.rating)
+    then = condition_under(permit.trip, bridge_id, earlier)
     if mildest_ever.is_stricter_than(then) { mildest_ever = then }
   }
 
   Crossing { bridge_id, label: bridge.label(), rating, condition, mildest_ever }
 }
 
+// While a bridge is off the route, its crossing counts as normal.
+fn condition_under(trip: Trip, bridge_id: Str, revision: Revision) -> Condition {
+  claim result == due_under(trip, bridge_id, revision)
+
+  if not reaches(trip.route, bridge_id, revision.place) { return :normal }
+  condition_for(trip.truck, revision.rating)
+}
+
+// How the truck had to cross just before the bridge's revision `i`, and just after it.
+pub fn shift(trip: Trip, bridge_id: Str, bridge: Bridge, i: Size) -> (Condition, Condition) {
+  require i < bridge.revisions.size
+
+  was = if i == 0 {
+    Condition.normal
+  } else {
+    condition_under(trip, bridge_id, bridge.revisions[i - 1])
+  }
+
+  (was, condition_under(trip, bridge_id, bridge.revisions[i]))
+}
+
 // Gives the newest first. Once a permit has ended, there's nothing that its holder needs to read.
 pub fn changes(db: State, permit: Permit, today: Date) -> List<Change> {
+  finding.bridges_since(db, permit.trip.route, permit.issued_serial)
+    .flat_map(id => read_bridge(db, id, bridge => changes_at(permit, id, bridge, today)))
+    .sorted_by(change => -change.serial)
+}
+
+fn changes_at(permit: Permit, bridge_id: Str, bridge: Bridge, today: Date) -> List<Change> {
   var found = List<Change>()
-  for id in permit.trip.route {
-    bridge = on_route(db, id)
-    revisions = revisions_since_issue(bridge, permit)
-    for i in 1..revisions.size {
-      Revision { serial, rating, reason, at, .. } = revisions[i]
-      was = condition_for(permit.trip.truck, revisions[i - 1].rating)
-      now = condition_for(permit.trip.truck, rating)
-      is_unread = serial > permit.read_serial and is_open(permit, today)
-      if was != now {
-        found.push(Change { serial, bridge: bridge.name, was, now, reason, at, is_unread })
-      }
+  for i, revision in bridge.revisions {
+    Revision { serial, reason, at, .. } = revision
+    if serial <= permit.issued_serial { continue }
+    (was, now) = shift(permit.trip, bridge_id, bridge, i)
+    is_unread = serial > permit.read_serial and is_open(permit, today)
+    if was != now {
+      found.push(Change { serial, bridge: bridge.name, was, now, reason, at, is_unread })
     }
   }
 
-  found.sorted_by(change => change.serial).reversed()
-}
-
-// Starts with the one that the permit was issued under.
-fn revisions_since_issue(bridge: Bridge, permit: Permit) -> [Revision] {
-  from bridge
-
-  first = bridge.revisions.find_last_where(it => it.serial <= permit.issued_serial)
-    else panic("a bridge has limits before it's on any route")
-  bridge.revisions[first..]
+  found
 }
 
 pub fn is_open(permit: Permit, today: Date) -> Bool {
@@ -128,12 +159,12 @@ pub fn status(permit: Permit, terms: [Crossing], today: Date) -> Status {
 pub spec fn due_status(db: State, permit: Permit, today: Date) -> Status {
   if permit.is_surrendered { return :surrendered }
   if today > permit.trip.last_day { return :expired }
-  if any id in permit.trip.route { due_condition(db, permit, id) is some(:barred) } {
-    return :suspended
-  }
+  if any id: Text { due_condition(db, permit, id) == :barred } { return :suspended }
 
-  is_stricter = any id in permit.trip.route {
-    db.bridges.row(id) is some(bridge) and has_been_milder(bridge, permit)
+  is_stricter = any id: Text {
+    lies_on(db, permit.trip.route, id)
+      and db.bridges.row(id) is some(bridge)
+      and has_been_milder(id, bridge, permit)
   }
 
   match (today >= permit.trip.first_day, is_stricter) {
@@ -144,22 +175,34 @@ pub spec fn due_status(db: State, permit: Permit, today: Date) -> Status {
   }
 }
 
+// It's normal if the route has no bridges left.
 pub spec fn is_strictest(condition: Condition, db: State, permit: Permit) -> Bool {
-  (any id in permit.trip.route { due_condition(db, permit, id) == some(condition) })
-    and every id in permit.trip.route {
-      due_condition(db, permit, id) is some(other) and not other.is_stricter_than(condition)
+  (condition == :normal or any id: Text { due_condition(db, permit, id) == condition })
+    and every id: Text {
+      not due_condition(db, permit, id).is_stricter_than(condition)
     }
 }
 
-pub spec fn due_condition(db: State, permit: Permit, bridge_id: Str) -> Condition? {
-  condition_for(permit.trip.truck, try db.current_rating(bridge_id))
+// A bridge that's off the route, or doesn't exist, counts as normal.
+pub spec fn due_condition(db: State, permit: Permit, bridge_id: Str) -> Condition {
+  latest = db.bridges.row(bridge_id)?.revisions.last() else return :normal
+  due_under(permit.trip, bridge_id, latest)
 }
 
-spec fn has_been_milder(bridge: Bridge, permit: Permit) -> Bool {
+pub spec fn due_under(trip: Trip, bridge_id: Str, revision: Revision) -> Condition {
+  if is_on(trip.route, bridge_id, revision.place) {
+    condition_for(trip.truck, revision.rating)
+  } else {
+    :normal
+  }
+}
+
+spec fn has_been_milder(bridge_id: Str, bridge: Bridge, permit: Permit) -> Bool {
   now = condition_for(permit.trip.truck, bridge.revisions[bridge.revisions.size - 1].rating)
-  any i, revision in bridge.revisions {
+  is_new = every revision in bridge.revisions { revision.serial > permit.issued_serial }
+  (is_new and now != :normal) or any i, revision in bridge.revisions {
     has_applied(bridge, i, permit)
-      and now.is_stricter_than(condition_for(permit.trip.truck, revision.rating))
+      and now.is_stricter_than(due_under(permit.trip, bridge_id, revision))
   }
 }
 
@@ -168,17 +211,27 @@ spec fn has_applied(bridge: Bridge, i: Int, permit: Permit) -> Bool {
   every j, later in bridge.revisions { j <= i or later.serial > permit.issued_serial }
 }
 
-// There's a crossing for each bridge on the route, judged by that bridge's newest limits.
+// There's one crossing for each bridge that's on the route now, and no other. Each is judged by
+// that bridge's newest limits.
 pub spec fn are_current(terms: [Crossing], db: State, permit: Permit) -> Bool {
-  terms.size == permit.trip.route.size and every i, id in permit.trip.route {
-    terms[i].bridge_id == id
-      and db.current_rating(id) == some(terms[i].rating)
-      and terms[i].condition == condition_for(permit.trip.truck, terms[i].rating)
-  }
+  (every id: Text {
+    if is_found(db, permit.trip.route, id) {
+      any it in terms { it.bridge_id == id }
+    }
+  })
+    and (every j in 0..terms.size {
+      every i in 0..j { terms[i].bridge_id != terms[j].bridge_id }
+    })
+    and every it in terms {
+      lies_on(db, permit.trip.route, it.bridge_id)
+        and db.current_place(it.bridge_id) == some(it.label.place)
+        and db.current_rating(it.bridge_id) == some(it.rating)
+        and it.condition == condition_for(permit.trip.truck, it.rating)
+    }
 }
 
-// A crossing whose bridge is lowered or left alone gets no milder. So one that's barred stays
-// barred, and its permit stays suspended.
+// A crossing whose bridge is lowered or left alone, and isn't moved, is still there and gets no
+// milder. So one that's barred stays barred, and its permit stays suspended.
 pub proof fn lowering_never_loosens_a_permit(
   permit: Permit,
   before: State,
@@ -186,11 +239,17 @@ pub proof fn lowering_never_loosens_a_permit(
   after: State,
   new_terms: [Crossing],
   i: Size,
+  lowered: Rating,
 ) {
   require are_current(old_terms, before, permit) and are_current(new_terms, after, permit)
-  require i < old_terms.size and is_lowered(old_terms[i].rating, new_terms[i].rating)
-  claim not old_terms[i].condition.is_stricter_than(new_terms[i].condition)
+  require i < old_terms.size and is_lowered(old_terms[i].rating, lowered)
+  require after.current_rating(old_terms[i].bridge_id) == some(lowered)
+  require after.current_place(old_terms[i].bridge_id) == some(old_terms[i].label.place)
+  claim any it in new_terms {
+    it.bridge_id == old_terms[i].bridge_id
+      and not old_terms[i].condition.is_stricter_than(it.condition)
+  }
 
   // It follows from the same rule for one bridge.
-  lowering_never_loosens(permit.trip.truck, old_terms[i].rating, new_terms[i].rating)
+  lowering_never_loosens(permit.trip.truck, old_terms[i].rating, lowered)
 }

@@ -88,10 +88,12 @@ fn letter_for(db: State, number: Str, today: Date) -> Letter? {
     :valid | :upcoming | :expired | :surrendered => return none
   }
 
-  stricter = crossings
+  stricter = terms.in_travel_order(permit.trip, crossings)
     .filter(it => it.condition.is_stricter_than(it.mildest_ever))
     .sorted_by(it => -Int(it.condition))
-  paragraphs = stricter.map(it => describe(permit.trip.truck, terms.on_route(db, it.bridge_id)))
+  paragraphs = stricter.map(
+    it => terms.read_bridge(db, it.bridge_id, bridge => describe(permit.trip.truck, bridge))
+  )
   Letter { subject, text: paragraphs.join("\n\n") }
 }
 

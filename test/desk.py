@@ -83,10 +83,12 @@ def add_bridge(engineer, i):
 
 
 def application(route, axles=AXLES):
+    """A leg that's only a text is a single bridge's id."""
+    legs = [{"id": i, "leg": {"bridge": leg} if isinstance(leg, str) else leg} for i, leg in enumerate(route)]
     day = str(datetime.date.today() + datetime.timedelta(days=2))
     others = [{"id": i, "spacing": "5 ft", "weight": 20_000} for i in range(axles - 1)]
     truck = {"front_weight": 20_000, "others": others}
-    return {"load": "Reactor", "truck": truck, "route": route, "first_day": day, "last_day": day}
+    return {"load": "Reactor", "truck": truck, "route": legs, "first_day": day, "last_day": day}
 
 
 def with_server(run):

@@ -3,7 +3,8 @@ import drafts
 import editing { Draft }
 import router
 import time { Date }
-import ../../share/trip { Application, Trip, TruckEntry }
+import ../../share/route { Leg }
+import ../../share/trip { Application, Trip, TruckEntry, leg_entries }
 import ../../share/truck { Truck }
 import ../../src/account
 import ../../src/applications
@@ -37,8 +38,8 @@ view ApplicationForm(name: Text, today: Date, earlier: Trip?) {
 
   // The query has no result for a moment after each change of route, so the last one is kept.
   var known: List<RatedBridge> = []
-  live ids = @draft.route.value() else []
-  live fetched = Server.bridges.on_route(@ids)
+  live ids = (@draft.route.value() else []).filter_map(it => it.leg.picked_id())
+  live fetched = Server.bridges.picked(@ids)
   live route = @ids.filter_map(id => @known.first_where(it => it.id == id))
 
   task keep_fetched {
@@ -49,7 +50,7 @@ view ApplicationForm(name: Text, today: Date, earlier: Trip?) {
 
   fn set_route(chosen: List<RatedBridge>) {
     @known = chosen
-    @draft.route.set(chosen.map(it => it.id))
+    @draft.route.set(leg_entries(chosen.map(it => Leg.bridge(it.id))))
   }
 
   <div class="workbench">
@@ -100,7 +101,7 @@ fn fill_in(edit draft: Draft<Application>, today: Date, earlier: Trip?) {
     draft.load.set(last_time.load)
     draft.phone.set(last_time.phone)
     draft.truck.set(TruckEntry(last_time.truck))
-    draft.route.set(last_time.route)
+    draft.route.set(leg_entries(last_time.route))
   } else {
     for id in 0..4 { draft.truck.others.add().id.set(id) }  // Most trucks have five axles or more.
   }
