@@ -2,6 +2,7 @@
 import calls { Edit }
 import fields
 import text_search
+import time { Date }
 import unicode
 import server/backend { ServerZone, Tx, User }
 import server/private_rows
@@ -119,7 +120,13 @@ export query history(_user: User, db: State, id: Text) -> List<PastRevision> {
   })
 }
 
-export mutation add(user: User, edit db: State, edit tx: Tx, bridge: NewBridge) -> Text {
+export mutation add(
+  user: User,
+  zone: ServerZone,
+  edit db: State,
+  edit tx: Tx,
+  bridge: NewBridge,
+) -> Text {
   // The bridge is saved as it was entered, and no other is touched.
   claim if succeeds {
     has_label(db, result, bridge.label)
@@ -128,11 +135,16 @@ export mutation add(user: User, edit db: State, edit tx: Tx, bridge: NewBridge) 
       and db.bridges.differs_only_at(old db.bridges, result)
   }
 
+  claim if succeeds {
+    owes_warnings(old db, db, result, zone.to_local(old tx.now).date)
+  }
+
   access.check(user, :change_bridges)
   NewBridge { label, entry } = bridge
   id = tx.new_id()
   check_number_is_free(db, label.number, id)
-  first = new_revision(edit db, tx, entry.to_rating(), label.place, "The bridge was added.")
+  first =
+    new_revision(edit db, tx, zone, id, entry.to_rating(), label.place, "The bridge was added.")
   db.bridges.insert(id, Bridge { number: label.number, name: label.name, revisions: [first] })
   id
 }
@@ -166,16 +178,8 @@ export mutation revise(
   // It looks inside no permit, so no number of them can use up its time or its memory.
   claim never uses private_rows.read_as
 
-  // A warning is now owed for each open permit that this makes stricter, and for no other.
   claim if succeeds {
-    every number: Text {
-      is_owed(db, number, db.last_serial)
-        == (db.saved_permit(number) is some(permit)
-          and permit.issued_serial <= (old db).last_serial
-          and not permit.is_surrendered
-          and zone.to_local(old tx.now).date <= permit.trip.last_day
-          and due_condition(db, permit, id).is_stricter_than(due_condition(old db, permit, id)))
-    }
+    owes_warnings(old db, db, id, zone.to_local(old tx.now).date)
   }
 
   access.check(user, :change_bridges)
@@ -185,18 +189,16 @@ export mutation revise(
   if rating == current { fail calls.invalid("Those are already the bridge's limits.") }
 
   tx.allow_when_full()  // A damaged bridge can't wait for a larger disk.
-  revision = new_revision(edit db, tx, rating, bridge.latest().place, reason)
+  revision = new_revision(edit db, tx, zone, id, rating, bridge.latest().place, reason)
   bridge.revisions.push(revision)
   db.bridges.put(id, bridge)
-  date = today(tx.now, zone)
-  recheck = Recheck { bridge_id: id, date, due: tx.now }
-  db.rechecks.put(db.last_serial, recheck)
   RatingEntry(rating)
 }
 
 // Changing the road or the milepost is a move, which needs a reason.
 export mutation relabel(
   user: User,
+  zone: ServerZone,
   edit db: State,
   edit tx: Tx,
   id: Text,
@@ -213,9 +215,10 @@ export mutation relabel(
       and db.bridges.differs_only_at(old db.bridges, id)
   }
 
-  // A move goes on record with its reason.
+  // A move goes on record with its reason, and is warned of as new limits are.
   claim if succeeds and db.current_place(id) != (old db).current_place(id) {
     db.bridges.row(id)?.revisions.last()?.reason == reason
+      and owes_warnings(old db, db, id, zone.to_local(old tx.now).date)
   }
 
   // An engineer who has seen where a bridge is can always move it, if they give a reason.
@@ -236,7 +239,7 @@ export mutation relabel(
   if label.place != bridge.latest().place {
     why = reason else fail calls.invalid("Give a reason for moving the bridge.", field: "reason")
     tx.allow_when_full()  // Until it's saved, permits are checked against the wrong bridges.
-    revision = new_revision(edit db, tx, bridge.latest().rating, label.place, why)
+    revision = new_revision(edit db, tx, zone, id, bridge.latest().rating, label.place, why)
     bridge.revisions.push(revision)
   }
 
@@ -265,7 +268,30 @@ fn check_number_is_free(db: State, number: Str, own_id: Str) {
   if id != own_id { fail calls.invalid("{bridge.name} already has that number.") }
 }
 
-fn new_revision(edit db: State, tx: Tx, rating: Rating, place: Place, reason: Reason) -> Revision {
+// The revision takes the next serial, and leaves the permits to be rechecked under it.
+fn new_revision(
+  edit db: State,
+  tx: Tx,
+  zone: ServerZone,
+  bridge_id: Str,
+  rating: Rating,
+  place: Place,
+  reason: Reason,
+) -> Revision {
   db.last_serial += 1
+  db.rechecks.put(db.last_serial, Recheck { bridge_id, date: today(tx.now, zone), due: tx.now })
   Revision { serial: db.last_serial, rating, place, reason, engineer_id: tx.user_id, at: tx.now }
+}
+
+// A warning is owed for each open permit whose crossing of the bridge got stricter, and no other.
+spec fn owes_warnings(before: State, after: State, bridge_id: Str, date: Date) -> Bool {
+  every number: Text {
+    is_owed(after, number, after.last_serial)
+      == (after.saved_permit(number) is some(permit)
+        and permit.issued_serial <= before.last_serial
+        and not permit.is_surrendered
+        and date <= permit.trip.last_day
+        and due_condition(after, permit, bridge_id)
+          .is_stricter_than(due_condition(before, permit, bridge_id)))
+  }
 }

@@ -1,6 +1,7 @@
 // Routes that have stretches. The numbered cases are those that came with the request for them.
-import test_tabs
-import server/scenarios { TestClient, checkpoint, wait }
+import tasks
+import test_tabs { css }
+import server/scenarios { Checkpoint, TestClient, checkpoint, last_as_reply, set_peer, wait }
 import ../share/limits { Condition }
 import ../share/place { RoadName, place }
 import ../share/rating_entry { LimitEntry, RatingEntry }
@@ -8,7 +9,7 @@ import ../share/length { Length }
 import ../share/route { singles, stretch }
 import ../share/trip { Application, TruckEntry, leg_entries }
 import ../share/truck { Truck }
-import ./account { joined }
+import ./account { joined, signed_in }
 import ./applications { application, refusal }
 import ./bridges { NewBridge, an_engineer, label_for, move, set_limits }
 import ./main { play }
@@ -146,6 +147,161 @@ test "a bridge's open permits include those that reach it by a stretch" with tes
 
     tab = roads.eve.open_tab("/bridges/{roads.id("Weir")}/limits")
     tab.click("Cut all to zero")
-    expect tab.texts(test_tabs.css(".tally dd")) == ["2", "0", "0", "0"]
+    expect tab.texts(css(".tally dd")) == ["2", "0", "0", "0"]
+  })
+}
+
+// ## After a permit is issued
+
+fn Roads.unread(self, number: Str) -> Int { @sheet(number).changes.count(it => it.is_unread) }
+
+fn mail_after_a_minute(since: Checkpoint) -> List<Text> {
+  wait(1m)
+  subjects_for("ann", since)
+}
+
+fn last_mail(since: Checkpoint) -> List<Text> {
+  body = last_as_reply(since.outgoing_calls("MAIL ann@example.com")).body
+  body.lines().filter(line => not line.is_blank()).map(line => Text(line))
+}
+
+test "cases 4 and 5: a new bridge joins a stretch at once, and leaves when it's moved away"
+    with test_tabs {
+  play(() => {
+    var roads = Roads()
+    p = roads.permit([stretch("SR 9", "10", "20")])
+    (q, since) = (roads.permit(roads.singles(["Mill", "Weir", "Gorge"])), checkpoint())
+    roads.add("Brook", "SR 9", "11", :normal)
+    expect roads.terms(p) == "Valid: Mill normal, Brook normal, Weir slow, Gorge alone"
+    expect roads.sheet(p).changes.is_empty() and mail_after_a_minute(since).is_empty()
+
+    roads.add("Culvert", "SR 9", "15", :barred)
+    expect roads.terms(p)
+      == "Suspended: Mill normal, Brook normal, Weir slow, Culvert barred, Gorge alone"
+    expect roads.unread(p) == 1 and mail_after_a_minute(since) == ["Permit {p} is suspended"]
+    expect last_mail(since)[1..4] == [
+      "Culvert (SR 9, milepost 15) has joined the route: The bridge was added.",
+      "This truck is too heavy for this bridge, even alone.",
+      "Axles 1–3: 52,000 lb in 19 ft 6 in. Crossing alone allows 51,999 lb within 40 ft.",
+    ]
+
+    (culvert, tab) = (roads.id("Culvert"), roads.ann.open_tab("/permits/{p}"))
+    expect tab.texts(css(".crossing.is-barred .overloads strong")) == ["Axles 1–3: 1 lb over"]
+    expect roads.eve.send(Server.permit_list.over_bridge(culvert)).map(it => it.permit.number)
+      == [p]
+
+    away = place("SR 9", "25")
+    for person in [roads.ann, signed_in("admin")] {
+      expect move(person, culvert, away) fails e and e.kind is :forbidden
+    }
+
+    expect move(roads.eve, culvert, away, none) fails e and e.message.starts_with("Give a reason")
+    move(roads.eve, culvert, away, "Milepost mistyped")
+    expect roads.ann.send(Server.bridges.history(culvert)).map(it => it.reason)
+      == ["Milepost mistyped", "The bridge was added."]
+    expect roads.terms(p) == "Valid: Mill normal, Brook normal, Weir slow, Gorge alone"
+    expect roads.unread(p) == 2 and mail_after_a_minute(since).size == 1
+
+    move(roads.eve, roads.id("Weir"), place("SR 9", "30"))
+    expect roads.terms(p) == "Valid: Mill normal, Brook normal, Gorge alone"
+    expect roads.terms(q) == "Valid: Mill normal, Weir slow, Gorge alone"
+      and roads.sheet(q).changes.is_empty()
+    tab.reload()
+    expect tab.texts(css(".unread strong")) == [
+      "Weir left the route: Cross slowly → Cross normally",
+      "Culvert left the route: Do not cross → Cross normally",
+      "Culvert joined the route: Cross normally → Do not cross",
+    ]
+  })
+}
+
+test "case 6: a bridge with no milepost is on every stretch, until it's given one" with test_tabs {
+  play(() => {
+    var roads = Roads()
+    (p, since) = (roads.permit([stretch("SR 9", "10", "20")]), checkpoint())
+    roads.add("Old Iron", "SR9", "", :slow)
+    expect roads.terms(p) == "Stricter terms: Old Iron slow, Mill normal, Weir slow, Gorge alone"
+    expect roads.ann.open_tab("/permits/{p}").texts(css(".crossing header div small"))[..2]
+      == ["B-Old Iron · SR9, milepost unknown", "B-Mill · SR 9, milepost 10"]
+    expect mail_after_a_minute(since) == ["Permit {p} has stricter terms"]
+
+    move(roads.eve, roads.id("Old Iron"), place("SR9", "30"))
+    set_limits(roads.eve, roads.id("Old Iron"), limits_for(:barred))
+    expect roads.terms(p) == "Valid: Mill normal, Weir slow, Gorge alone"
+    expect roads.unread(p) == 2 and mail_after_a_minute(since).size == 1
+
+    move(roads.eve, roads.id("Old Iron"), place("SR9", "19.99"))
+    expect roads.terms(p) == "Suspended: Mill normal, Weir slow, Old Iron barred, Gorge alone"
+    expect mail_after_a_minute(since)
+      == ["Permit {p} has stricter terms", "Permit {p} is suspended"]
+  })
+}
+
+test "case 7: a permit takes a 201st bridge, though a new application can't" {
+  set_time_limit(2m)
+  play(() => {
+    var roads = Roads()
+    for i in 0..200 { roads.add("Span {i}", "I-5", "{i}", :normal) }
+    route = [stretch("I-5", "0", "199"), stretch("I-5", "199", "0")]
+    number = roads.permit(route)
+    roads.add("Extra", "I-5", "50.5", :slow)
+    expect roads.sheet(number).crossings.size == 201 and roads.sheet(number).status == :tightened
+    expect refusal(roads.ann, over(route))
+      == "A route can have up to 200 bridges, and this one has 201."
+  })
+}
+
+test "a permit that's left with no bridges is still valid" with test_tabs {
+  play(() => {
+    roads = Roads()
+    number = roads.permit([stretch("SR 9", "11", "13")])
+    move(roads.eve, roads.id("Weir"), place("US 30", "12.5"))
+    tab = roads.ann.open_tab("/permits/{number}")
+    expect tab.texts(css("h1")) == ["Excavator Valid"]
+      and tab.is_visible("No bridges are on this route now.")
+    tab.visit("/")
+    expect tab.texts(css("tbody td"))[1..3] == ["Valid Unread", "Cross normally"]
+
+    move(roads.eve, roads.id("Weir"), place("SR 9", "12.5"))
+    expect roads.terms(number) == "Stricter terms: Weir slow"
+  })
+}
+
+test "a move from one leg to another changes nothing, and isn't blamed in a later email" {
+  play(() => {
+    roads = Roads()
+    number = roads.permit([stretch("SR 9", "10", "20"), stretch("US 30", "0", "5")])
+    set_peer("smtp", :down)
+    set_limits(roads.eve, roads.id("Weir"), limits_for(:alone), "Rust.")
+    move(roads.eve, roads.id("Weir"), place("US 30", "1"))
+    wait(1m)
+    expect roads.terms(number) == "Stricter terms: Mill normal, Gorge alone, Weir alone"
+
+    since = checkpoint()
+    set_peer("smtp", :ok)
+    wait(15m)
+    expect roads.unread(number) == 1 and subjects_for("ann", since).size == 1
+    expect last_mail(since)[1] == "The limits of Weir (US 30, milepost 1) have changed: Rust."
+  })
+}
+
+test "an application that races a move is refused, or else suspended and its holder warned" {
+  set_time_limit(5m)
+  play(() => {
+    (roads, since) = (Roads(), checkpoint())
+    (mover, delay) = (each(0..3), each(0ms, 1ms, 20ms))
+    outcomes = simulate(only: [], () => tasks.map_index(3, i => {
+      if i != mover {
+        wait(delay * i)
+        return roads.permit([stretch("SR 9", "10", "20")]) catch e { e.message }
+      }
+
+      move(roads.eve, roads.id("Ford"), place("SR 9", "15"))
+      Text("")
+    }))
+
+    issued = outcomes.filter(it => it != "" and not it.contains("can't cross Ford")).sorted()
+    expect issued.all(number => roads.sheet(number).status == :suspended)
+    expect mail_after_a_minute(since) == issued.map(number => Text("Permit {number} is suspended"))
   })
 }

@@ -1,5 +1,6 @@
-// Finds the permits that a change of limits has made stricter, and queues their warnings. It goes
-// through them a batch at a time after the change is saved, so that they can't hold it up.
+// Finds the permits that a new bridge, a move or a change of limits has made stricter, and queues
+// their warnings. It goes through them a batch at a time after the change is saved, so that they
+// can't hold it up.
 import server/backend { Tx }
 import server/jobs
 import server/private_rows

@@ -81,7 +81,7 @@ pub PermitIndexes is store.Indexes<Text, Private<Permit>> {
   fn add_keys(edit self, _number: Text, stored: Private<Permit>) { @holder.add(stored.owner) }
 }
 
-// A change of limits whose warnings aren't all queued yet (rechecks.stet). The permits from
+// A bridge's revision whose warnings aren't all queued yet (rechecks.stet). The permits from
 // `next_number` on are still to be looked at.
 pub data Recheck { bridge_id: Text, date: Date, next_number: Text = "", due: Moment }
 

@@ -29,10 +29,13 @@ pub data Crossing {
   mildest_ever: Condition,
 }
 
+pub type Cause = new_limits | joined | left
+
 // A revision of a bridge that altered how this permit's truck has to cross it.
 pub data Change {
   key serial: Int,
   bridge: Text,
+  cause: Cause,
   was: Condition,
   now: Condition,
   reason: Text,
@@ -106,6 +109,24 @@ pub fn shift(trip: Trip, bridge_id: Str, bridge: Bridge, i: Size) -> (Condition,
   (was, condition_under(trip, bridge_id, bridge.revisions[i]))
 }
 
+// What the bridge's revision `i` did to a route. It's none if the bridge stayed off the route, or
+// only moved along it.
+pub fn cause_of(trip: Trip, bridge_id: Str, bridge: Bridge, i: Size) -> Cause? {
+  require i < bridge.revisions.size
+  claim if result is none {
+    shift(trip, bridge_id, bridge, i).0 == shift(trip, bridge_id, bridge, i).1
+  }
+
+  revisions = bridge.revisions
+  was_on = i > 0 and reaches(trip.route, bridge_id, revisions[i - 1].place)
+  match (was_on, reaches(trip.route, bridge_id, revisions[i].place)) {
+    (false, true) => :joined
+    (true, false) => :left
+    (true, true) if revisions[i].rating != revisions[i - 1].rating => :new_limits
+    else => none
+  }
+}
+
 // Gives the newest first. Once a permit has ended, there's nothing that its holder needs to read.
 pub fn changes(db: State, permit: Permit, today: Date) -> List<Change> {
   finding.bridges_since(db, permit.trip.route, permit.issued_serial)
@@ -120,8 +141,8 @@ fn changes_at(permit: Permit, bridge_id: Str, bridge: Bridge, today: Date) -> Li
     if serial <= permit.issued_serial { continue }
     (was, now) = shift(permit.trip, bridge_id, bridge, i)
     is_unread = serial > permit.read_serial and is_open(permit, today)
-    if was != now {
-      found.push(Change { serial, bridge: bridge.name, was, now, reason, at, is_unread })
+    if was != now and cause_of(permit.trip, bridge_id, bridge, i) is some(cause) {
+      found.push(Change { serial, bridge: bridge.name, cause, was, now, reason, at, is_unread })
     }
   }
 

@@ -1,5 +1,5 @@
-// Mail to the haulers whose permits a change of limits has made stricter. They may be on the road,
-// with no page open.
+// Mail to the haulers whose permits a change to a bridge has made stricter. They may be on the
+// road, with no page open.
 import error
 import json { Json }
 import smtp
@@ -10,7 +10,7 @@ import server/mail
 import server/private_rows
 import ../share/crossing { condition_for }
 import ../share/margins
-import ../share/truck { Truck }
+import ../share/trip { Trip }
 import ../share/wording
 import ./account_mail
 import ./applications
@@ -92,18 +92,32 @@ fn letter_for(db: State, number: Str, today: Date) -> Letter? {
     .filter(it => it.condition.is_stricter_than(it.mildest_ever))
     .sorted_by(it => -Int(it.condition))
   paragraphs = stricter.map(
-    it => terms.read_bridge(db, it.bridge_id, bridge => describe(permit.trip.truck, bridge))
+    it => terms.read_bridge(db, it.bridge_id, bridge => describe(permit.trip, it.bridge_id, bridge))
   )
   Letter { subject, text: paragraphs.join("\n\n") }
 }
 
-fn describe(truck: Truck, bridge: Bridge) -> Text {
-  latest = bridge.latest()
-  var text = "The limits of {bridge.name} ({latest.place.text()}) have changed: {latest.reason}"
+fn describe(trip: Trip, bridge_id: Str, bridge: Bridge) -> Text {
+  (truck, latest) = (trip.truck, bridge.latest())
+  var text = news_of(trip, bridge_id, bridge)
   text.add("\n\n{wording.instruction(condition_for(truck, latest.rating))}")
   if margins.overloads(truck, latest.rating).first() is some(worst) {
     text.add("\n{wording.axles(worst.run)}: {wording.explanation(worst)}")
   }
 
   text
+}
+
+// A later move along the route isn't why the crossing is stricter, so this passes over those.
+fn news_of(trip: Trip, bridge_id: Str, bridge: Bridge) -> Text {
+  name = "{bridge.name} ({bridge.latest().place.text()})"
+  for i, revision in reverse bridge.revisions {
+    match terms.cause_of(trip, bridge_id, bridge, i) {
+      some(:new_limits) => return "The limits of {name} have changed: {revision.reason}"
+      some(:joined) => return "{name} has joined the route: {revision.reason}"
+      else => {}
+    }
+  }
+
+  panic("a bridge that's on a route has joined it")
 }

@@ -45,11 +45,19 @@ view Timeline(changes: List<Change>) {
     for change in changes {
       <li class="is-{change.now.name}">
         <strong>
-          "{change.bridge}: {wording.title(change.was)} → {wording.title(change.now)}"
+          "{heading(change)}: {wording.title(change.was)} → {wording.title(change.now)}"
         </strong>
         <p>{change.reason}</p>
         <small class="muted">{locale.date_time(change.at)}</small>
       </li>
     }
   </ol>
+}
+
+fn heading(change: Change) -> Text {
+  match change.cause {
+    :new_limits => change.bridge
+    :joined => "{change.bridge} joined the route"
+    :left => "{change.bridge} left the route"
+  }
 }

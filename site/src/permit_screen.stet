@@ -41,6 +41,7 @@ view PermitScreen(number: Text) at "/permits/{number}" in Shell {
   <TripSummary trip={@sheet.trip}/>
   <section>
     <h2>"How to cross each bridge"</h2>
+    if @sheet.crossings.is_empty() { <p class="muted">"No bridges are on this route now."</p> }
     <ol class="crossings">
       for crossing in @sheet.crossings {
         <CrossingCard truck={@sheet.trip.truck} crossing={crossing}/>
