@@ -4,7 +4,7 @@ import calls
 import time { Date }
 import ./length { Length }
 import ./old_trips { TripV1 }
-import ./route { Leg, max_legs }
+import ./route { Leg, Stretch, max_legs }
 import ./truck { AxleWeight, Spacing, Truck, max_axles }
 
 pub type Load = Text
@@ -33,10 +33,29 @@ pub data AxleEntry { key id: Int, spacing: Length, weight: AxleWeight }
 
 pub data TruckEntry { front_weight: AxleWeight, others: List<AxleEntry> }
 
-pub data LegEntry { key id: Int, leg: Leg }
+// A form can't edit the stretch inside a Leg, which is frozen.
+pub type EnteredLeg = bridge(Text) | stretch(Stretch)
+
+pub data LegEntry { key id: Int, leg: EnteredLeg }
+
+pub fn EnteredLeg.to_leg(self) -> Leg {
+  match self {
+    :bridge(id) => :bridge(id)
+    :stretch(stretch) => :stretch(Frozen.of(stretch))
+  }
+}
 
 pub fn leg_entries(route: [Leg]) -> List<LegEntry> {
-  List.filled_by(route.size, i => LegEntry { id: i, leg: route[i] })
+  claim result.map(it => it.leg.to_leg()) == route
+
+  List.filled_by(route.size, i => {
+    leg: EnteredLeg = match route[i] {
+      :bridge(id) => :bridge(id)
+      :stretch(it) => :stretch(Stretch { road: it.road, from: it.from, to: it.to })
+    }
+
+    LegEntry { id: i, leg }
+  })
 }
 
 pub data Application {
@@ -60,7 +79,7 @@ pub spec fn TruckEntry.describes(self, truck: Truck) -> Bool {
 pub spec fn Application.describes(self, trip: Trip) -> Bool {
   trip.load == @load
     and @truck.describes(trip.truck)
-    and trip.route == @route.map(it => it.leg)
+    and trip.route == @route.map(it => it.leg.to_leg())
     and trip.first_day == @first_day
     and trip.last_day == @last_day
     and trip.phone == @phone
@@ -70,7 +89,7 @@ pub spec fn Application.describes(self, trip: Trip) -> Bool {
 pub spec fn Application.makes_sense(self, today: Date) -> Bool {
   2 <= @truck.others.size + 1 <= 50
     and (every axle in @truck.others { 1 <= axle.spacing.inches <= 300 * 12 })
-    and legs_make_sense(@route.map(it => it.leg))
+    and legs_make_sense(@route.map(it => it.leg.to_leg()))
     and today <= @first_day <= @last_day
     and @last_day.day_number() - today.day_number() <= 365
 }
@@ -114,7 +133,7 @@ pub fn Application.to_trip(self, today: Date) -> Trip {
   claim succeeds == @makes_sense(today)
   claim if succeeds { @describes(result) }
 
-  route = @route.map(it => it.leg)
+  route = @route.map(it => it.leg.to_leg())
   check_legs(route)
   if @first_day < today { fail calls.invalid("The first day has already passed.") }
   if @last_day < @first_day {

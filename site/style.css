@@ -92,6 +92,10 @@ dialog.runs { width: 46rem }
 .front { padding: .5rem .75rem; font-size: .8125rem; text-align: end }
 .route:not(:has(li)) { display: none }
 .stop { flex: 1 }
+.stretch { display: grid; grid-template-columns: 1fr 1fr; gap: .5rem; min-width: 0; padding-block: .25rem }
+.stretch > :first-child { grid-column: 1 / -1 }
+.leg-number { display: block; margin-bottom: .25rem; font-weight: 600 }
+.stretch input { width: 100%; min-width: 0 }
 .limits-bench { --form-width: 34rem }
 .tally { display: grid; grid-template-columns: repeat(4, auto); gap: .5rem; margin: 0 }
 .tally > div { display: block }

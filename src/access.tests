@@ -5,11 +5,11 @@ import server/access_test { Customer }
 import server/scenarios { TestClient, anonymous, becomes_true, checkpoint }
 import server/two_worlds
 import ../share/place { place }
-import ../share/route { stretch }
+import ../share/route { Leg, singles, stretch }
+import ../share/trip { Application, leg_entries }
 import ./account { joined, signed_in }
 import ./applications { application, get_permit }
 import ./bridges { NewBridge, add_bridge, an_engineer, label_for, set_limits, tandem_limits }
-import ./finding { over }
 import ./main { play }
 import ./people { invited }
 import ./permit_list
@@ -24,6 +24,7 @@ test "each route keeps users apart" with scenarios {
     :shared("/_calls/reset/*"),
     :shared("/_calls/bridges/*"),
     :shared_input("/_calls/applications/apply", "bridge"),
+    :shared("/_calls/applications/survey"),
   ])
 }
 
@@ -69,6 +70,11 @@ fn try_the_long_forms(outsider: TestClient, bridge_id: Text) {
     _ = outsider.post_call(Server.applications.apply(application(tandem, [bridge_id])))
   }
 
+  for leg in [Leg.bridge(bridge_id), stretch("SR 9", "0", "999")] {
+    _ = outsider.post_call(Server.applications.survey([leg]))
+  }
+
+  _ = outsider.post_call(Server.bridges.search("sr 9", []))
   for name in ["Gorge", "Mill"] {
     added = NewBridge { label: label_for(name), entry: tandem_limits(40, 44, 48) }
     _ = outsider.post_call(Server.bridges.add(added))
@@ -91,7 +97,7 @@ test "a hauler can't tell whether anyone else has a permit" with scenarios {
 
     set_limits(signed_in("eve"), mill, tandem_limits(30, 35, 39))
     expect set_limits(bo, mill, tandem_limits(40, 44, 48)) fails e and e.kind is :forbidden
-    try_the_long_forms(bo, mill)
+    for outsider in [bo, anonymous()] { try_the_long_forms(outsider, mill) }
   })
 }
 
@@ -106,6 +112,8 @@ test "a visitor can't read a bridge or a permit" with scenarios {
       visitor.post_call(Server.bridges.picked([mill])),
       visitor.post_call(Server.bridges.search("mill", [])),
       visitor.post_call(Server.bridges.history(mill)),
+      visitor.post_call(Server.bridges.roads("sr")),
+      visitor.post_call(Server.applications.survey([:bridge(mill)])),
       visitor.post_call(Server.permits.one(number)),
       visitor.post_call(Server.permits.trip_of(number)),
       visitor.post_call(Server.permit_list.find(Query {})),
@@ -137,8 +145,13 @@ fn set_up_users(name: Str) -> Customer {
     add_bridge(engineer, "Mill {name}"),
     add_bridge(leaver, "Gorge {name}", place("SR {name}", "20")),
   ]
-  _ = get_permit(user, 40_000, route, load: name)
-  _ = user.send(Server.applications.apply(over([stretch("SR {name}", "0", "30")])))
+  legs = singles(route) + [stretch("SR {name}", "0", "30")]
+  _ = user.send(Server.applications.survey(legs))
+  _ = user.send(Server.applications.apply(Application {
+    ..application(40_000, route, name),
+    route: leg_entries(legs),
+  }))
+
   set_limits(engineer, route[0], tandem_limits(30, 44, 48))
   Customer {
     people: [user],

@@ -8,7 +8,7 @@ import server/private_rows { Private }
 import ../share/crossing { condition_for }
 import ../share/crossing_rules { passes }
 import ../share/route { Leg, max_bridges, travel_order }
-import ../share/trip { Application, Trip }
+import ../share/trip { Application, Trip, check_legs, legs_make_sense }
 import ./access
 import ./bridges { RatedBridge }
 import ./finding { has_a_bridge, is_found, lies_on }
@@ -50,6 +50,17 @@ fn has_room() -> Bool { not serving.lasts_past(60, 0) }
 export query state_date(_user: User, now: Now, zone: ServerZone) -> Date { today(now, zone) }
 
 pub fn today(now: Moment, zone: ServerZone) -> Date { zone.to_local(now).date }
+
+pub type Survey = found(List<RatedBridge>) | refused(Text)
+
+// What applying would find on a route, for the check as a hauler types.
+export query survey(_user: User, db: State, route: List<Leg>) -> Survey {
+  claim succeeds and (result is :found(_)) == (legs_make_sense(route) and is_usable(db, route))
+  claim if succeeds and result is :found(found) { are_all_on(found, db, route) }
+
+  check_legs(route) catch refusal { return :refused(refusal.message) }
+  :found(bridges_to_cross(db, route) catch refusal { return :refused(refusal.message) })
+}
 
 data Issue { number: Text, trip: Trip, date: Date }
 

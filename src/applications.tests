@@ -3,11 +3,12 @@ import test_tabs { BrowserTab, css }
 import extra/data_table { Query }
 import server/scenarios { TestClient, anonymous, becomes_true, move_clock, wait }
 import ../share/length { Length }
-import ../share/route { singles }
+import ../share/route { singles, stretch }
 import ../share/trip { TruckEntry, leg_entries }
 import ../share/truck { Truck }
 import ./account { joined, signed_in }
 import ./bridges { add_bridge, an_engineer, set_limits, tandem_limits }
+import ./finding { Roads }
 import ./main { play }
 import ./permit_list
 import ./permits
@@ -213,6 +214,113 @@ test "a permit lists its bridges in the order that the hauler put them" with sce
     tab.click("Get the permit")
     expect tab.texts(css("h1")) == ["Excavator Valid"]
     expect tab.texts(css(".crossing h3")) == ["Mill", "Gorge"]
+  })
+}
+
+// Enters the truck that `Roads` is made for.
+fn open_application(roads: Roads) -> BrowserTab {
+  tab = roads.ann.open_tab("/permits/new")
+  enter_dump_truck(tab)
+  for axle in [2, 3] { tab.type("Weight of axle {axle}", "20000") }
+  tab.type("Spacing of axle 3", "4 ft. 6 in.")
+  tab
+}
+
+fn enter_stretch(tab: BrowserTab, leg: Int, road: Str, from: Str, to: Str) {
+  tab.type("Road of leg {leg}", road)
+  tab.type("From milepost of leg {leg}", from)
+  tab.type("To milepost of leg {leg}", to)
+}
+
+test "a hauler is offered roads, and sees a stretch's bridges as they type"
+    with scenarios, test_tabs {
+  set_time_limit(2m)
+  play(() => {
+    var roads = Roads()
+    roads.add("Dock", "Old SR 9", "1", :normal)
+    roads.add("Elm", "SR 90", "1", :normal)
+    roads.add("Fir", "sr9", "50", :normal)
+    tab = open_application(roads)
+    tab.click("Add a stretch of road")
+    tab.type("Road of leg 1", "s.r. 9")
+    expect tab.texts(css("[role=option]")) == ["SR 9", "SR 90", "Old SR 9"]
+    tab.click(css("[role=option]:first-child"))
+    expect tab.value("Road of leg 1") == "SR 9"
+
+    enter_stretch(tab, 1, "sr-9", "20.01", "10")
+    expect tab.texts(css(".crossing h3")) == ["Quarry", "Gorge", "Weir", "Mill"]
+    expect tab.has_text(css("aside"), "This route isn't allowed.")
+    tab.type("From milepost of leg 1", "20")
+    expect tab.is_visible("This route is allowed, with conditions.")
+    roads.add("Culvert", "SR 9", "15", :slow)
+    expect becomes_true(
+      5s,
+      () => tab.texts(css(".crossing h3")) == ["Gorge", "Culvert", "Weir", "Mill"],
+    )
+    tab.click("Get the permit")
+    expect tab.texts(css("h1")) == ["Gravel Valid"]
+    expect tab.texts(css(".crossing h3")) == ["Gorge", "Culvert", "Weir", "Mill"]
+  })
+}
+
+test "case 2: a stretch that's unfinished or wrong is neither passed nor left out"
+    with scenarios, test_tabs {
+  set_time_limit(2m)
+  play(() => {
+    roads = Roads()
+    tab = open_application(roads)
+    pick(tab, "mill")
+    tab.click("Add a stretch of road")
+    bad_milepost = "This must be from 0 to 999.99, with up to two decimals."
+    for (road, from, to, message) in [
+      ("", "0", "5", "This is required."),
+      ("SR 9", "0", "", "This is required."),
+      ("SR 9", "12.505", "20", bad_milepost),
+      ("SR 9", "-1", "20", bad_milepost),
+      ("SR 9", "10", "1000", bad_milepost),
+      ("SR 9", "10", "10.00", "A stretch has to go from one milepost to a different one."),
+      ("SR 99", "10", "20", "No bridge is on SR 99. Check the road's name."),
+    ] {
+      enter_stretch(tab, 2, road, from, to)
+      expect tab.has_text(
+        css("aside .alert"),
+        if road == "SR 99" { message } else { "Leg 2 isn't checked yet." },
+      )
+      tab.click("Get the permit")
+      expect tab.texts(css(".field-error, .form-error")) == [message]
+    }
+
+    enter_stretch(tab, 2, "SR 9", "0", "5")
+    expect tab.is_visible("Every bridge can be crossed normally.")
+    tab.click("Remove Mill")
+    expect tab.has_text(css("aside"), "This route has no bridges.")
+  })
+}
+
+test "stretches survive a reload, can be reordered, and are used again" with scenarios, test_tabs {
+  set_time_limit(2m)
+  play(() => {
+    roads = Roads()
+    tab = open_application(roads)
+    for _ in 0..4 { tab.click("Add a stretch of road") }
+    enter_stretch(tab, 2, "SR 9", "11", "20")
+    enter_stretch(tab, 3, "US 30", "14.", "")
+    for leg in [4, 1] { tab.click("Remove leg {leg}") }
+    pick(tab, "mill")
+    wait(5s)
+    tab.reload()
+    expect tab.value("Road of leg 2") == "US 30" and tab.value("From milepost of leg 2") == "14."
+    expect tab.texts(css(".crossing h3")) == ["Weir", "Gorge", "Mill"]
+
+    tab.type("To milepost of leg 2", "0")
+    tab.press_in(css(".route li:first-child > button:not(.ghost)"), "space")
+    for key in ["down", "down", "space"] { tab.press(key) }
+    for step in ["Get the permit", "Use again"] { tab.click(step) }
+    expect tab.value("Road of leg 3") == "SR 9"
+      and tab.texts(css(".crossing h3")) == ["Mill", "Weir", "Gorge"]
+    tab.click("Get the permit")
+    expect roads.sheet(tab.address().strip_prefix("/permits/") else never).trip.route
+      == [stretch("US 30", "14", "0"), :bridge(roads.id("Mill")), stretch("SR 9", "11", "20")]
   })
 }
 

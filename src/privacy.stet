@@ -2,8 +2,10 @@
 // count, an order or a refusal. Each proof makes one call on two states. Nothing runs this code.
 import extra/data_table { Query }
 import server/backend { Now, ServerZone, User }
+import ../share/route { Leg }
 import ./access
 import ./account
+import ./applications
 import ./bridges
 import ./permit_list
 import ./permits
@@ -35,6 +37,8 @@ pub type Read =
   | picked_bridges(List<Text>)
   | bridge_search(Text, List<Text>)
   | bridge_history(Text)
+  | roads(Text)
+  | survey(List<Leg>)
 
 pub fn no_query_tells(
   user: User,
@@ -58,6 +62,8 @@ pub fn no_query_tells(
     :picked_bridges(ids) => agree(a, b, db => bridges.picked(user, db, ids))
     :bridge_search(typed, route) => agree(a, b, db => bridges.search(user, db, typed, route))
     :bridge_history(id) => agree(a, b, db => bridges.history(user, db, id))
+    :roads(typed) => agree(a, b, db => bridges.roads(user, db, typed))
+    :survey(route) => agree(a, b, db => applications.survey(user, db, route))
   }
 }
 

@@ -3,12 +3,10 @@ import drafts
 import editing { Draft }
 import router
 import time { Date }
-import ../../share/route { Leg }
 import ../../share/trip { Application, Trip, TruckEntry, leg_entries }
 import ../../share/truck { Truck }
 import ../../src/account
 import ../../src/applications
-import ../../src/bridges { RatedBridge }
 import ../../src/permits
 import ./axle_fields { AxleFields }
 import ./layout { Field, Refusal, Shell }
@@ -36,23 +34,6 @@ view ApplyScreen(like: Text? = none) at "/permits/new" in Shell {
 view ApplicationForm(name: Text, today: Date, earlier: Trip?) {
   var draft = Draft<Application>.blank().preset((edit blank) => fill_in(edit blank, today, earlier))
 
-  // The query has no result for a moment after each change of route, so the last one is kept.
-  var known: List<RatedBridge> = []
-  live ids = (@draft.route.value() else []).filter_map(it => it.leg.picked_id())
-  live fetched = Server.bridges.picked(@ids)
-  live route = @ids.filter_map(id => @known.first_where(it => it.id == id))
-
-  task keep_fetched {
-    restart on @fetched
-
-    if @fetched is some(found) { @known = found }
-  }
-
-  fn set_route(chosen: List<RatedBridge>) {
-    @known = chosen
-    @draft.route.set(leg_entries(chosen.map(it => Leg.bridge(it.id))))
-  }
-
   <div class="workbench">
     <form
       edits={edit @draft}
@@ -75,16 +56,14 @@ view ApplicationForm(name: Text, today: Date, earlier: Trip?) {
       />
       <h2>"Axles, front to back"</h2>
       <AxleFields entry={edit @draft.truck}/>
-      <h2>"Bridges on the route"</h2>
-      if @route.size == @ids.size {
-        <RouteFields route={@route} on.change={set_route(value)}/>
-      }
+      <h2>"Route, in the order of travel"</h2>
+      <RouteFields legs={edit @draft.route}/>
       <drafts.Autosave name="application {name}"/>
       <button class="primary">"Get the permit"</button>
     </form>
     <aside class="stack" aria-label="Check of the route">
       if entered_truck(@draft.truck.value()) is some(entered) {
-        <RouteCheck truck={entered} route={@route}/>
+        <RouteCheck truck={entered} legs={@draft.route.map(it => it.leg.value()?.to_leg())}/>
       } else {
         <p class="empty">
           "Give every axle a weight and a spacing, and your truck will be checked here."

@@ -68,7 +68,7 @@ view PermitsScreen(
         if @sees_all {
           "Haulers can apply as soon as an engineer has added the bridges that they need."
         } else {
-          "Enter your axles and your bridges, and you'll see at once how to cross each one."
+          "Enter your axles and your route, and you'll see at once how to cross each bridge."
         }
       </p>
     </div>

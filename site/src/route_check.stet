@@ -1,16 +1,34 @@
 // Shows what a permit would say while its application is being filled in.
 import ../../share/crossing { condition_for, strictest }
 import ../../share/length { feet_and_inches }
+import ../../share/limits { Condition }
+import ../../share/route { Leg }
 import ../../share/truck { Truck }
 import ../../share/wording
+import ../../src/applications
 import ../../src/bridges { RatedBridge }
 import ../../src/permits { Crossing }
 import ./crossing_card { CrossingCard }
 import ./truck_drawing { TruckDrawing }
 
-pub view RouteCheck(truck: Truck, route: List<RatedBridge>) {
+// A leg is none while it's unfinished, or has a mistake in it.
+pub view RouteCheck(truck: Truck, legs: List<Leg?>) {
   live whole = truck.whole()
-  live crossings = route.map(bridge => crossing_of(truck, bridge))
+  live survey = Server.applications.survey(legs.filter_map(leg => leg))
+
+  // The query has no result for a moment after each change of route, so the last bridges are kept.
+  var known: List<RatedBridge> = []
+  live crossings = @known.map(bridge => crossing_of(truck, bridge))
+
+  task keep_found {
+    restart on @survey
+
+    match @survey {
+      some(:found(found)) => @known = found
+      some(:refused(_)) => @known = []
+      none => {}
+    }
+  }
 
   <figure class="card">
     <TruckDrawing truck={truck}/>
@@ -18,21 +36,37 @@ pub view RouteCheck(truck: Truck, route: List<RatedBridge>) {
       "{wording.pounds(@whole.weight)} on {truck.weights.size} axles, over {feet_and_inches(@whole.span)}"
     </figcaption>
   </figure>
-  if route.is_empty() {
-    <p class="empty">"Add bridges to see how each must be crossed."</p>
+  if legs.is_empty() {
+    <p class="empty">
+      "Add a stretch of road or a bridge, to see how each bridge must be crossed."
+    </p>
   } else {
-    match strictest(@crossings.map(it => it.condition)) {
-      :normal => <p class="alert success" role="status">"Every bridge can be crossed normally."</p>
-      :slow | :alone => <p class="alert warning" role="status">
-        "This route is allowed, with conditions."
+    if legs.find_where(leg => leg is none) is some(i) {
+      <p class="alert" role="status">
+        "Leg {i + 1} isn't checked yet. It needs a road and two different mileposts, from 0 to 999.99 with up to two decimals."
       </p>
-      :barred => <p class="alert danger" role="status">
-        "This route isn't allowed. Lighten or spread the marked axles, or go another way."
-      </p>
+    } else {
+      match @survey {
+        none => <p class="alert" role="status">"Checking the route…"</p>
+        some(:refused(why)) => <p class="alert danger" role="status">{why}</p>
+        some(:found(_)) => <Verdict condition={strictest(@crossings.map(it => it.condition))}/>
+      }
     }
     <ol class="crossings">
       for each_crossing in @crossings { <CrossingCard truck={truck} crossing={each_crossing}/> }
     </ol>
+  }
+}
+
+view Verdict(condition: Condition) {
+  match condition {
+    :normal => <p class="alert success" role="status">"Every bridge can be crossed normally."</p>
+    :slow | :alone => <p class="alert warning" role="status">
+      "This route is allowed, with conditions."
+    </p>
+    :barred => <p class="alert danger" role="status">
+      "This route isn't allowed. Lighten or spread the marked axles, or go another way."
+    </p>
   }
 }
 
