@@ -58,6 +58,12 @@ h1 .badge { vertical-align: middle; letter-spacing: 0 }
 .trip dl > div { display: block }
 .trip dt { color: var(--muted-foreground); font-size: .8125rem }
 .trip dd { margin: 0; font-size: 1.2rem; font-weight: 650 }
+.legs, .legs ul { list-style: none; margin: 0; padding: 0 }
+.legs > li { display: flex; flex-wrap: wrap; align-items: baseline; gap: .25rem .75rem; margin: 0 0 .75rem; overflow-wrap: anywhere }
+.legs h3 { margin: 0; break-after: avoid }
+.legs ul { flex-basis: 100% }
+.legs ul li { display: grid; grid-template-columns: minmax(4.5rem, 8.5rem) minmax(5rem, 1fr) auto; align-items: center; gap: .5rem; max-width: 40rem; margin: 0; padding: .25rem 0; border-bottom: 1px solid var(--border); break-inside: avoid }
+.milepost { font-variant-numeric: tabular-nums }
 .crossings { list-style: none; padding: 0; display: grid; gap: .625rem; counter-reset: crossing }
 .crossing { display: grid; gap: .75rem; margin: 0; padding: .75rem 1rem; border: 1px solid var(--border); border-inline-start: .3rem solid var(--condition); border-radius: var(--radius); background: var(--card); break-inside: avoid }
 .crossing > header { display: flex; flex-wrap: wrap; align-items: center; gap: .5rem .875rem }

@@ -1,6 +1,6 @@
 // Routes that have stretches. The numbered cases are those that came with the request for them.
 import tasks
-import test_tabs { css }
+import test_tabs { BrowserTab, css }
 import server/scenarios { Checkpoint, TestClient, checkpoint, last_as_reply, set_peer, wait }
 import ../share/limits { Condition }
 import ../share/place { RoadName, place }
@@ -303,5 +303,42 @@ test "an application that races a move is refused, or else suspended and its hol
     issued = outcomes.filter(it => it != "" and not it.contains("can't cross Ford")).sorted()
     expect issued.all(number => roads.sheet(number).status == :suspended)
     expect mail_after_a_minute(since) == issued.map(number => Text("Permit {number} is suspended"))
+  })
+}
+
+// ## For the driver
+
+// Gives a line for each leg, such as "1. SR 9, milepost 10 to 20: milepost 12.5 Weir Cross slowly".
+fn driver_list(tab: BrowserTab) -> List<Text> {
+  headings = tab.texts(css(".legs h3"))
+  List.filled_by(headings.size, i => {
+    entries = tab.texts(css(".legs > li:nth-child({i + 1}) li > *"))
+    "{headings[i]}: {entries.chunks(3).list().map(parts => parts.join(" ")).join(", ")}"
+  })
+}
+
+test "cases 1 and 3: each leg lists its restricted bridges, even if an earlier leg met them"
+    with test_tabs {
+  play(() => {
+    var roads = Roads()
+    number = roads.permit(
+      [stretch("SR 9", "10", "20"), stretch("SR 9", "20", "11"), stretch("US 30", "0", "5")]
+        + roads.singles(["Mill", "Weir"])
+    )
+    tab = roads.ann.open_tab("/permits/{number}")
+    tab.set_printing(each(false, true))
+    expect driver_list(tab) == [
+      "1. SR 9, milepost 10 to 20: milepost 12.5 Weir Cross slowly, milepost 20 Gorge Cross alone",
+      "2. SR 9, milepost 20 to 11: milepost 20 Gorge Cross alone, milepost 12.5 Weir Cross slowly",
+      "3. US 30, milepost 0 to 5: ",
+      "4. Mill (SR 9, milepost 10): ",
+      "5. Weir (SR 9, milepost 12.5): milepost 12.5 Weir Cross slowly",
+    ]
+    expect tab.bounding_box(css(".legs")).y < tab.bounding_box(css(".crossings")).y
+
+    roads.add("Old Iron", "SR9", "", :barred)
+    tab.reload()
+    expect driver_list(tab)[..2]
+      .all(line => line.contains(": milepost unknown Old Iron Do not cross, milepost"))
   })
 }

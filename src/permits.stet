@@ -1,6 +1,7 @@
 // Permits that have been issued. access.stet says who may see each one.
 import server/backend { Now, ServerZone, User }
 import server/private_rows { Private }
+import ../share/route { meets }
 import ../share/trip { Trip }
 import ./access
 import ./account
@@ -20,6 +21,8 @@ pub data PermitSheet {
   issued_at: Moment,
   status: Status,
   crossings: List<Crossing>,
+  // For each leg, the ids of its bridges that aren't crossed normally.
+  restricted: List<List<Text>>,
   changes: List<Change>,
 }
 
@@ -33,6 +36,18 @@ export query one(user: User, now: Now, zone: ServerZone, db: State, number: Text
       and result.status == terms.due_status(db, saved, zone.to_local(now).date)
   }
 
+  // The driver's list has just the restricted bridges of each leg, even if an earlier one met them.
+  claim if succeeds and access.visible(db, user, number) is some(saved) {
+    result.restricted.size == saved.trip.route.size and every i, leg in saved.trip.route {
+      every id: Text {
+        result.restricted[i].has(id)
+          == (db.current_place(id) is some(place)
+            and meets(leg, id, place)
+            and terms.due_condition(db, saved, id) != :normal)
+      }
+    }
+  }
+
   access.HeldPermit { holder_id, permit, .. } = access.permit(db, user, number)
   crossings = terms.crossings(db, permit)
   PermitSheet {
@@ -43,6 +58,7 @@ export query one(user: User, now: Now, zone: ServerZone, db: State, number: Text
     issued_at: permit.issued_at,
     status: terms.status(permit, crossings, today(now, zone)),
     crossings: terms.in_travel_order(permit.trip, crossings),
+    restricted: permit.trip.route.map(leg => terms.restricted_on(leg, crossings)),
     changes: terms.changes(db, permit, today(now, zone)),
   }
 }

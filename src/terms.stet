@@ -4,7 +4,7 @@ import ../share/bridge_label { BridgeLabel }
 import ../share/crossing { condition_for }
 import ../share/crossing_rules { is_lowered, lowering_never_loosens }
 import ../share/limits { Condition, Rating }
-import ../share/route { is_on, reaches, travel_order }
+import ../share/route { Leg, is_on, meets, reaches, travel_order }
 import ../share/trip { Trip }
 import ./finding { is_found, lies_on }
 import ./state { Bridge, Permit, Revision, State }
@@ -58,6 +58,21 @@ pub fn in_travel_order(trip: Trip, terms: [Crossing]) -> List<Crossing> {
   claim is_permutation(result, terms)
 
   terms.sorted_by(it => travel_order(trip.route, it.bridge_id, it.label))
+}
+
+// For the driver: the ids of a leg's bridges that aren't crossed normally, as the leg meets them.
+pub fn restricted_on(leg: Leg, terms: [Crossing]) -> List<Text> {
+  claim every id: Text {
+    result.has(id) == any it in terms {
+      it.bridge_id == id and it.condition != :normal and meets(leg, id, it.label.place)
+    }
+  }
+
+  terms
+    .filter(it => it.condition != :normal and leg.has(it.bridge_id, it.label.place))
+    .map(it => (travel_order([leg], it.bridge_id, it.label), it.bridge_id))
+    .sorted()
+    .map(((_, id)) => id)
 }
 
 pub fn read_bridge<T: Owned>(db: State, id: Str, look: fn(Bridge) -> T) -> T {

@@ -8,6 +8,7 @@ import ../../share/wording
 import ../../src/permits { PermitSheet }
 import ./badges { StatusBadge }
 import ./crossing_card { CrossingCard }
+import ./driver_list { DriverList }
 import ./layout { Shell }
 import ./permit_changes { EarlierChanges, UnreadChanges }
 import ./truck_drawing { TruckDrawing }
@@ -39,6 +40,7 @@ view PermitScreen(number: Text) at "/permits/{number}" in Shell {
   <StatusAlert sheet={@sheet}/>
   <UnreadChanges sheet={@sheet}/>
   <TripSummary trip={@sheet.trip}/>
+  <DriverList sheet={@sheet}/>
   <section>
     <h2>"How to cross each bridge"</h2>
     if @sheet.crossings.is_empty() { <p class="muted">"No bridges are on this route now."</p> }
