@@ -5,13 +5,17 @@ import server/scenarios {
   Checkpoint, PeerResponse, TestClient, checkpoint, kill, move_clock, set_peer, start, wait,
 }
 import ../share/limits { Condition }
-import ../share/trip { Application }
+import ../share/place { Place, RoadName, place }
+import ../share/rating_entry { RatingEntry }
+import ../share/route { Leg, stretch }
+import ../share/trip { Application, leg_entries }
 import ./account { joined }
 import ./applications { application, march }
-import ./bridges { add_bridge, an_engineer, set_limits, tandem_limits }
+import ./bridges { NewBridge, an_engineer, label_for, move, set_limits, tandem_limits }
 import ./main { play }
 import ./permit_list
 import ./permits { Status }
+import ./terms { Cause }
 import ./warnings { subjects_for }
 
 type Hauler = ann | bo
@@ -24,8 +28,78 @@ type Wear = Int where 0 <= it <= 2
 
 fn condition(load: Load, wear: Wear) -> Condition { Condition.all[min(load + wear, 3)] }
 
-// The route runs from `from` through the last bridge.
-data Plan { hauler: Hauler, load: Load, from: BridgeIndex, starts_tomorrow: Bool }
+// Engineers and haulers spell each road differently.
+table Highway | signed: RoadName | typed: RoadName {
+  state       | "SR 9"           | "sr-9"
+  federal     | "U.S. 30"        | "us30"
+}
+
+type Mile = Int where 0 <= it <= 3
+type Span = Int where 1 <= it <= 3
+
+data Spot { road: Highway, mile: Mile? }
+
+fn Spot.place(self) -> Place { place(@road.signed, @mile.map(it => Text("{it}")) else "") }
+
+// Bridges are added in this order, which isn't the alphabet's.
+const names: List<Text> = ["Elm", "birch", "Dock", "Ash", "Cedar", "Gum", "alder", "Fir"]
+
+data ModelBridge { id: Text, spot: Spot, wear: Wear }
+
+data Drive { road: Highway, from: Mile, span: Span }
+
+// The mileposts that it passes, in order.
+fn Drive.miles(self) -> List<Int> {
+  to = (@from + @span) % 4
+  List.filled_by((to - @from).abs() + 1, i => if to > @from { @from + i } else { @from - i })
+}
+
+// The route is a stretch, the single bridges from `from` through the fifth, and another stretch.
+data Plan {
+  hauler: Hauler,
+  load: Load,
+  first: Drive?,
+  from: BridgeIndex?,
+  last: Drive?,
+  starts_tomorrow: Bool,
+}
+
+type ModelLeg = single(Int) | drive(Drive)
+
+fn Plan.legs(self) -> List<ModelLeg> {
+  var legs = List<ModelLeg>()
+  if @first is some(drive) { legs.push(:drive(drive)) }
+  for bridge in (@from else 5)..5 { legs.push(:single(bridge)) }
+  if @last is some(drive) { legs.push(:drive(drive)) }
+  legs
+}
+
+// Drives a leg a mile at a time, and gives the index of each bridge that it comes to.
+fn met_on(leg: ModelLeg, bridges: [ModelBridge]) -> List<Int> {
+  match leg {
+    :single(bridge) => [bridge]
+    :drive(drive) => {
+      all = List.filled_by(bridges.size, i => Int(i)).sorted_by(i => names[i].lower_ascii())
+      on_road = all.filter(i => bridges[i].spot.road == drive.road)
+      on_road.filter(i => bridges[i].spot.mile is none)
+        + drive.miles().flat_map(mile => on_road.filter(i => bridges[i].spot.mile == mile))
+    }
+  }
+}
+
+fn Plan.route(self, bridges: [ModelBridge]) -> List<Int> {
+  Set.of(@legs().flat_map(leg => met_on(leg, bridges))).into_list()
+}
+
+// Has one for every bridge that there will ever be, which is normal while it's off the route.
+fn Plan.conditions(self, bridges: [ModelBridge]) -> List<Condition> {
+  route = @route(bridges)
+  List.filled_by(names.size, i => if route.has(i) {
+    condition(@load, bridges[i].wear)
+  } else {
+    :normal
+  })
+}
 
 type Trouble = down | busy | refusing
 
@@ -37,7 +111,9 @@ table response(trouble: Trouble) -> PeerResponse {
 
 type Step =
   | apply(Plan)
-  | revise(BridgeIndex, Wear)
+  | revise(u8, Wear)
+  | add(Spot, Wear)
+  | move(u8, Spot)
   | confirm(u8)
   | surrender(u8)
   | next_day
@@ -45,15 +121,16 @@ type Step =
   | break_relay(Trouble)
   | mend_relay
 
-type Steps = List<Step> where 10 <= it.size <= 16
+type Steps = List<Step> where 12 <= it.size <= 20
 
 data ModelPermit {
   number: Text,
   plan: Plan,
   first_day: Int,
+  route: List<Int>,
   conditions: List<Condition>,
   mildest: List<Condition>,
-  changes: List<(Condition, Condition)> = [],  // the newest first
+  changes: List<(Cause, Condition, Condition)> = [],  // the newest first
   unread: Int = 0,
   unsent_warnings: Size = 0,
   is_surrendered: Bool = false,
@@ -76,48 +153,89 @@ fn ModelPermit.status(self, day: Int) -> Status {
 data Desk {
   haulers: List<TestClient>,
   engineer: TestClient,
-  bridge_ids: List<Text>,
-  wear: List<Wear> = [0, 0, 0, 0, 0],
+  bridges: List<ModelBridge> = [],
   day: Int = 1,
   issued: List<ModelPermit> = [],
   is_relay_working: Bool = true,
 }
 
+fn Desk.to_leg(self, leg: ModelLeg) -> Leg {
+  match leg {
+    :single(bridge) => :bridge(@bridges[bridge].id)
+    :drive(it) => stretch(it.road.typed, "{it.from}", "{it.miles().last() else never}")
+  }
+}
+
+fn Desk.refusal_of(self, plan: Plan) -> Str? {
+  if plan.legs().is_empty() { return "Add the bridges" }
+  for drive in [plan.first, plan.last].filter_map(it => it) {
+    if not @bridges.any(it => it.spot.road == drive.road) { return "No bridge is on" }
+  }
+
+  if plan.route(@bridges).is_empty() { return "has no bridges" }
+  if plan.conditions(@bridges).has(:barred) { "can't cross" } else { none }
+}
+
 fn Desk.apply(edit self, plan: Plan) {
   first_day = if plan.starts_tomorrow { @day + 1 } else { @day }
   applying = Server.applications.apply(Application {
-    ..application(40_000 + 4_000 * plan.load, @bridge_ids[plan.from..]),
+    ..application(40_000 + 4_000 * plan.load, []),
+    route: leg_entries(plan.legs().map(leg => @to_leg(leg))),
     first_day: march(first_day),
     last_day: march(first_day + 1),
   })
 
-  conditions = @wear[plan.from..].map(wear => condition(plan.load, wear))
-  if conditions.has(:barred) {
-    expect @haulers[Int(plan.hauler)].send(applying) fails e and e.message.contains("can't cross")
+  if @refusal_of(plan) is some(why) {
+    expect @haulers[Int(plan.hauler)].send(applying) fails e and e.message.contains(why)
     return
   }
 
   number = @haulers[Int(plan.hauler)].send(applying)
-  @issued.push(ModelPermit { number, plan, first_day, conditions, mildest: conditions })
+  (route, conditions) = (plan.route(@bridges), plan.conditions(@bridges))
+  @issued.push(ModelPermit { number, plan, first_day, route, conditions, mildest: conditions })
 }
 
-fn Desk.revise(edit self, bridge: BridgeIndex, wear: Wear) {
-  if wear == @wear[bridge] { return }
-  set_limits(
-    @engineer,
-    @bridge_ids[bridge],
-    tandem_limits(40 - 4 * wear, 44 - 4 * wear, 48 - 4 * wear),
-  )
-  @wear[bridge] = wear
+fn worn(wear: Wear) -> RatingEntry { tandem_limits(40 - 4 * wear, 44 - 4 * wear, 48 - 4 * wear) }
+
+fn Desk.add(edit self, spot: Spot, wear: Wear) {
+  name = names.get(@bridges.size) else return
+  added = NewBridge { label: label_for(name, spot.place()), entry: worn(wear) }
+  @bridges.push(ModelBridge { id: @engineer.send(Server.bridges.add(added)), spot, wear })
+  @follow(@bridges.size - 1)
+}
+
+fn Desk.move(edit self, bridge: Int, spot: Spot) {
+  move(@engineer, @bridges[bridge].id, spot.place())
+  @bridges[bridge].spot = spot
+  @follow(bridge)
+}
+
+fn Desk.revise(edit self, bridge: Int, wear: Wear) {
+  if wear == @bridges[bridge].wear { return }
+  set_limits(@engineer, @bridges[bridge].id, worn(wear))
+  @bridges[bridge].wear = wear
+  @follow(bridge)
+}
+
+// Brings every permit up to date with a bridge that has just changed.
+fn Desk.follow(edit self, bridge: Int) {
   for edit permit in @issued {
-    if bridge < permit.plan.from { continue }
-    at = bridge - permit.plan.from
-    (was, now) = (permit.conditions[at], condition(permit.plan.load, wear))
+    was_on = permit.route.has(bridge)
+    permit.route = permit.plan.route(@bridges)
+    (was, now) = (permit.conditions[bridge], permit.plan.conditions(@bridges)[bridge])
     if now == was { continue }
 
-    permit.conditions[at] = now
-    if Int(now) < Int(permit.mildest[at]) { permit.mildest[at] = now }
-    permit.changes.insert(0, (was, now))
+    cause = if not was_on {
+      Cause.joined
+    } else if permit.route.has(bridge) {
+      :new_limits
+    } else {
+      :left
+    }
+
+    permit.conditions[bridge] = now
+    if Int(now) < Int(permit.mildest[bridge]) { permit.mildest[bridge] = now }
+    permit.changes.insert(0, (cause, was, now))
     permit.unread += 1
     if Int(now) > Int(was) and permit.is_open(@day) { permit.unsent_warnings += 1 }
   }
@@ -140,7 +258,9 @@ fn Desk.surrender(edit self, at: Int) {
 fn Desk.take_step(edit self, step: Step) {
   match step {
     :apply(plan) => @apply(plan)
-    :revise(bridge, wear) => @revise(bridge, wear)
+    :revise(bridge, wear) => @revise(Int(bridge) % @bridges.size, wear)
+    :add(spot, wear) => @add(spot, wear)
+    :move(bridge, spot) => @move(Int(bridge) % @bridges.size, spot)
     :confirm(choice) => @confirm(Int(choice) % @issued.size)
     :surrender(choice) => @surrender(Int(choice) % @issued.size)
     :next_day => {
@@ -211,9 +331,13 @@ fn Desk.expect_to_see(self, reader: TestClient, expected: [ModelPermit]) {
 
     sheet = reader.send(Server.permits.one(permit.number))
     expect sheet.status == permit.status(@day)
-    expect sheet.crossings.map(it => it.condition) == permit.conditions
-    expect sheet.crossings.map(it => it.mildest_ever) == permit.mildest
-    expect sheet.changes.map(it => (it.was, it.now)) == permit.changes
+    expect sheet.crossings.map(it => (Text(it.label.name), it.condition, it.mildest_ever))
+      == permit.route.map(i => (names[i], permit.conditions[i], permit.mildest[i]))
+    expect sheet.restricted == permit.plan.legs().map(leg => {
+      met_on(leg, @bridges).filter(i => permit.conditions[i] != :normal).map(i => @bridges[i].id)
+    })
+
+    expect sheet.changes.map(it => (it.cause, it.was, it.now)) == permit.changes
     expect sheet.changes.map(it => it.is_unread)
       == List.filled_by(permit.changes.size, i => i < unread)
   }
@@ -224,14 +348,23 @@ test "permits, their histories, the lists and the mail agree with a plain model"
   set_time_limit(5m)
   play(() => {
     engineer = an_engineer()
-    var desk = Desk {
-      haulers: [joined("ann"), joined("bo")],
-      engineer,
-      bridge_ids: ["Ash", "Birch", "Cedar", "Dock", "Elm"].map(name => add_bridge(engineer, name)),
-    }
+    var desk = Desk { haulers: [joined("ann"), joined("bo")], engineer }
+    for mile in [0, 1, 1, 3] { desk.add(Spot { road: :state, mile }, 0) }
+    desk.add(Spot { road: :federal, mile: none }, 0)
 
-    desk.apply(Plan { hauler: :ann, load: 1, from: 0, starts_tomorrow: true })
-    desk.apply(Plan { hauler: :bo, load: 2, from: 0, starts_tomorrow: false })
+    singly = Plan { hauler: :ann, load: 1, first: none, from: 0, last: none, starts_tomorrow: true }
+    desk.apply(singly)
+    desk.apply(Plan { ..singly, hauler: :bo, load: 2, starts_tomorrow: false })
+    desk.apply(Plan { ..singly, first: Drive { road: :state, from: 1, span: 1 }, from: none })
+    desk.apply(Plan {
+      hauler: :bo,
+      load: 1,
+      first: Drive { road: :state, from: 3, span: 2 },
+      from: none,
+      last: Drive { road: :federal, from: 0, span: 2 },
+      starts_tomorrow: false,
+    })
+
     for step in steps + [Step.mend_relay] {
       since = checkpoint()
       desk.take_step(step)
@@ -245,5 +378,10 @@ test "permits, their histories, the lists and the mail agree with a plain model"
     }
 
     desk.expect_to_see(engineer, desk.issued)
+    for i, bridge in desk.bridges {
+      over = desk.issued.filter(it => it.is_open(desk.day) and it.route.has(i))
+      expect engineer.send(Server.permit_list.over_bridge(bridge.id)).map(it => it.permit.number)
+        == over.map(it => it.number).sorted()
+    }
   })
 }
