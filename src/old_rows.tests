@@ -1,0 +1,70 @@
+// The journal was written by the last release that had no mileposts, with made-up accounts. It ends
+// as if that had crashed before finding whom to warn of its three changes of limits. The terms
+// below are those that it gave.
+import server/scenarios { TestClient, anonymous, checkpoint, start, wait }
+import ../share/place { place }
+import ../share/route { stretch }
+import ./account { mailed_code, signed_in }
+import ./bridges { move }
+import ./finding { Roads }
+import ./main { play_on_disk }
+import ./reset
+import ./warnings { subjects_for }
+
+const journal: [u8] = embed "before_mileposts.journal"
+
+fn history(roads: Roads, number: Str) -> List<Text> {
+  roads.sheet(number).changes.map(it => {
+    Text(
+      "{it.bridge} {it.was.name} to {it.now.name}: {it.reason}{if it.is_unread { ", unread" } else { "" }}"
+    )
+  })
+}
+
+test "case 8: the last release's permits open as they were, and its warnings are sent"
+    with scenarios {
+  play_on_disk([("data/state.1", journal)], () => {
+    since = checkpoint()
+    start([])
+    wait(1m)
+    (bricks, crane, dozer, anvils) = ("EZQA-PM9W", "PHS7-SXBJ", "2JV7-M3B8", "EVPN-YM4W")
+    expect subjects_for("hauler", since)
+      == List.filled(3, Text("Permit {dozer} is suspended"))
+        + List.filled(2, Text("Permit {crane} has stricter terms"))
+
+    roads = Roads { ann: with_new_password("hauler"), eve: with_new_password("engineer") }
+    expect [bricks, crane, dozer, anvils].map(number => roads.terms(number)) == [
+      "Valid: Gorge alone, Mill normal",
+      "Stricter terms: Weir alone, Mill normal, Gorge alone",
+      "Suspended: Ford barred, Weir alone",
+      "Surrendered: Weir alone",
+    ]
+    expect history(roads, bricks).is_empty()
+    expect history(roads, crane)
+      == ["Weir slow to alone: Scour, unread", "Weir normal to slow: Rust"]
+    expect history(roads, dozer) == [
+      "Ford normal to barred: Barge strike, unread",
+      "Weir slow to alone: Scour, unread",
+      "Weir normal to slow: Rust, unread",
+    ]
+    expect history(roads, anvils) == ["Weir slow to alone: Scour", "Weir normal to slow: Rust"]
+
+    // Its bridges have no milepost, and its permits keep them wherever they go.
+    listed = roads.eve.send(Server.bridges.list())
+    expect listed.map(it => it.label.place)
+      == [place("SR 9"), place("SR 9"), place("SR9"), place("US 30")]
+    number = roads.permit([stretch("SR 9", "0", "1")])
+    expect roads.terms(number) == "Valid: Gorge alone, Mill normal, Weir alone"
+    move(roads.eve, listed[2].id, place("US 30", "5"))
+    expect roads.terms(number) == "Valid: Mill normal, Weir alone"
+    expect roads.terms(bricks) == "Valid: Gorge alone, Mill normal"
+  })
+}
+
+// A test can't check a password that the real server hashed.
+fn with_new_password(name: Str) -> TestClient {
+  since = checkpoint()
+  anonymous().send(Server.reset.send_link("{name}@example.com"))
+  _ = anonymous().send(Server.reset.set_password(mailed_code(name, since), "a-password"))
+  signed_in(name)
+}
