@@ -96,6 +96,7 @@ fn crossing_of(permit: Permit, bridge_id: Str, bridge: Bridge) -> Crossing {
   }
 
   for earlier in revisions[..revisions.size - 1] {
+    if mildest_ever == :normal { break }
     then = condition_under(permit.trip, bridge_id, earlier)
     if mildest_ever.is_stricter_than(then) { mildest_ever = then }
   }
@@ -154,9 +155,10 @@ fn changes_at(permit: Permit, bridge_id: Str, bridge: Bridge, today: Date) -> Li
   for i, revision in bridge.revisions {
     Revision { serial, reason, at, .. } = revision
     if serial <= permit.issued_serial { continue }
+    cause = cause_of(permit.trip, bridge_id, bridge, i) else continue
     (was, now) = shift(permit.trip, bridge_id, bridge, i)
     is_unread = serial > permit.read_serial and is_open(permit, today)
-    if was != now and cause_of(permit.trip, bridge_id, bridge, i) is some(cause) {
+    if was != now {
       found.push(Change { serial, bridge: bridge.name, cause, was, now, reason, at, is_unread })
     }
   }

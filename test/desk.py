@@ -77,9 +77,16 @@ def limits(per_axle):
     return {"length": "100 ft", "rows": rows}
 
 
-def add_bridge(engineer, i):
-    label = {"number": f"B-{i}", "name": f"Bridge {i}", "place": {"road": "I-5"}}
-    return engineer.call("bridges/add", bridge={"label": label, "entry": limits(20_000)})
+def label(i, road="I-5", milepost=None):
+    return {"number": f"B-{i}", "name": f"Bridge {i}", "place": {"road": road, "milepost": milepost}}
+
+
+def add_bridge(engineer, i, per_axle=20_000, **place):
+    return engineer.call("bridges/add", bridge={"label": label(i, **place), "entry": limits(per_axle)})
+
+
+def stretch(road, start, end):
+    return {"stretch": {"road": road, "from": str(start), "to": str(end)}}
 
 
 def application(route, axles=AXLES):

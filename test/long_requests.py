@@ -1,6 +1,6 @@
 #!/usr/bin/env python3
 """Checks that no request of a hauler's can keep a core busy, however much it holds."""
-from desk import Refusal, add_bridge, application, invited, with_server
+from desk import Refusal, add_bridge, application, invited, stretch, with_server
 
 # Each of these comes close to the 2 MB that a request may hold.
 IDS = [str(i) for i in range(130_000)]
@@ -17,11 +17,17 @@ def long_calls(good):
             yield export, {"number": text}
         yield "permits/confirm_reading", {"number": text, "serial": 0}
         yield "bridges/search", {"typed": text, "route": []}
+        yield "bridges/roads", {"typed": text}
+        for leg in [{"bridge": text}, stretch(text, 0, 1), stretch("I-5", text, 1)]:
+            yield "applications/survey", {"route": [leg]}
+            yield "applications/apply", {"application": application([leg])}
         for field in ["load", "phone"]:
             yield "applications/apply", {"application": good | {field: text}}
     yield "bridges/search", {"typed": "", "route": IDS}
-    yield "bridges/on_route", {"route": IDS}
-    yield "applications/apply", {"application": good | {"route": IDS}}
+    yield "bridges/picked", {"ids": IDS}
+    for legs in [[{"bridge": i} for i in IDS[:40_000]], [stretch("É" * 80, 0, 1)] * 3_000]:
+        yield "applications/survey", {"route": legs}
+        yield "applications/apply", {"application": application(legs)}
 
 
 def run(admin):
