@@ -54,13 +54,22 @@ pub fn Bridge.revisions_since(self, serial: Int) -> [Revision] {
   @revisions[(@revisions.find_last_where(it => it.serial <= serial) else 0)..]
 }
 
-// `roads` has each road that a bridge has ever been on, since a permit's history needs those too.
-pub data BridgeIndexes { number: store.Index<Text>, roads: store.Index<Text> }
+// A road's key, and a milepost in hundredths. One that's unknown comes before the rest.
+pub type Spot = (Text, Int)
+
+pub const unknown_milepost = -1
+
+pub fn spot_of(place: Place) -> Spot {
+  (place.road.key, if place.milepost is some(at) { Int(at.hundredths) } else { unknown_milepost })
+}
+
+pub data BridgeIndexes { number: store.Index<Text>, road: store.Index<Text>, spot: store.Index<Spot> }
 
 pub BridgeIndexes is store.Indexes<Text, Bridge> {
   fn add_keys(edit self, _id: Text, bridge: Bridge) {
     @number.add_unique(unicode.name_key(bridge.number))
-    for revision in bridge.revisions { @roads.add(revision.place.road.key) }
+    @road.add(bridge.latest().place.road.key)
+    @spot.add(spot_of(bridge.latest().place))
   }
 }
 
@@ -102,6 +111,8 @@ pub type State {
   pub last_serial: Int = 0,
   // By the serial of the change.
   pub rechecks: store.Table<Int, Recheck, store.InMemory, RecheckIndexes> = store.Table(),
+  // The id of each bridge that was moved, by the spot that it left and the move's serial.
+  pub departures: store.Table<(Text, Int, Int), Text> = store.Table(),
 }
 
 pub State is store.Tables
@@ -143,7 +154,7 @@ pub State is saved_state.Stored {
   // nothing is saved. `stet prove` shows that no mutation breaks one that has a `proved require`.
   fn rules(before: State, after: State, edit tx: saved_state.Tx) {
     // A new table won't compile until it's listed here. Give it a rule, or write `name: _`.
-    State { names, bridges, permits, last_serial, rechecks: _ } = after
+    State { names, bridges, permits, last_serial, rechecks: _, departures: _ } = after
 
     only_own_name = names.all_changes(before.names, (member_id, _, _) => member_id == tx.user_id)
     tx.guard_rule(

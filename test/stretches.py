@@ -1,8 +1,8 @@
 #!/usr/bin/env python3
 """Checks that one hauler's stretches can't stall the desk, or keep a bridge from being moved.
 
-Half of their permits go up and down 200 bridges 200 times. The rest name 200 roads, and so have
-every bridge in the state looked at.
+Half of their permits go up and down 200 bridges 200 times. The rest name 200 roads, whose other
+bridges mustn't count against them.
 """
 from desk import BRIDGES, add_bridge, application, invited, label, stretch, with_server
 
