@@ -39,6 +39,11 @@ pub type EnteredLeg = bridge(Text) | stretch(Stretch)
 pub data LegEntry { key id: Int, leg: EnteredLeg }
 
 pub fn EnteredLeg.to_leg(self) -> Leg {
+  claim if self is :bridge(id) { result == :bridge(id) }
+  claim if self is :stretch(entered) {
+    result is :stretch(it) and (it.road, it.from, it.to) == (entered.road, entered.from, entered.to)
+  }
+
   match self {
     :bridge(id) => :bridge(id)
     :stretch(stretch) => :stretch(Frozen.of(stretch))

@@ -253,8 +253,8 @@ export mutation relabel(
     why = reason else fail calls.invalid("Give a reason for moving the bridge.", field: "reason")
     tx.allow_when_full()  // Until it's saved, permits are checked against the wrong bridges.
     revision = new_revision(edit db, tx, zone, id, bridge.latest().rating, label.place, why)
-    (road, milepost) = state.spot_of(bridge.latest().place)
-    db.departures.put((road, milepost, revision.serial), id)
+    left = bridge.latest().place
+    db.departures.put((left.road.key, state.offset_of(left), revision.serial), id)
     bridge.revisions.push(revision)
   }
 

@@ -1,7 +1,7 @@
 // Finds the bridges that lie on a route's legs.
 import ../share/place { Place, Road }
 import ../share/route { Leg, is_on, meets }
-import ./state { State, spot_of, unknown_milepost }
+import ./state { Offset, State, offset_of, spot_number, unknown_offset }
 
 // What claims mean by a route's bridges. It goes by every saved row, and not by an index.
 pub spec fn lies_on(db: State, route: [Leg], id: Str) -> Bool {
@@ -20,13 +20,54 @@ pub fn bridges_on(db: State, route: [Leg]) -> List<Text> {
     every i in 0..j { result[i] != result[j] }
   }
 
-  var found = Set.of(route.filter_map(leg => leg.picked_id()))
-  for span in spans_of(route) {
-    Span { road, low, high } = span
-    found.extend(db.bridges.all_by(it => it.spot).from((road, low)).through((road, high)).keys())
+  Set.of(route.filter_map(leg => leg.picked_id()) + on_stretches(db, route)).into_list()
+}
+
+fn on_stretches(db: State, route: [Leg]) -> List<Text> {
+  claim every id: Text {
+    result.has(id) == (db.current_place(id) is some(place) and is_on_a_stretch(route, place))
   }
 
-  found.into_list()
+  spans = spans_of(route)
+  found = spans.flat_map(span => bridges_in(db, span))
+  prove every id: Text {
+    found.has(id)
+      == (db.current_place(id) is some(place) and covers(spans, place.road.key, offset_of(place)))
+  }
+
+  found
+}
+
+spec fn is_on_a_stretch(route: [Leg], place: Place) -> Bool {
+  any leg in route { leg is :stretch(_) and meets(leg, "", place) }
+}
+
+fn bridges_in(db: State, span: Span) -> List<Text> {
+  claim every id: Text {
+    result.has(id)
+      == (db.current_place(id) is some(place) and span.has(place.road.key, offset_of(place)))
+  }
+
+  numbered(db, spot_number(span.road, span.low), spot_number(span.road, span.high))
+    .filter(id => is_on_road(db, id, span.road))
+}
+
+fn numbered(db: State, first: Int, last: Int) -> List<Text> {
+  claim every id in result {
+    db.bridges.row(id) is some(bridge) and first <= bridge.spot() <= last
+  }
+
+  claim every id: Text {
+    if db.bridges.row(id) is some(bridge) and first <= bridge.spot() <= last { result.has(id) }
+  }
+
+  db.bridges.all_by(it => it.spot).from(first).through(last).keys()
+}
+
+fn is_on_road(db: State, id: Str, road_key: Str) -> Bool {
+  claim result == (db.current_place(id) is some(place) and place.road.key == road_key)
+
+  db.bridges.read(id, bridge => bridge.latest().place.road.key == road_key) == some(true)
 }
 
 // Also returns those that have left it after the change with this serial.
@@ -42,18 +83,19 @@ pub fn bridges_since(db: State, route: [Leg], serial: Int) -> List<Text> {
   found.into_list()
 }
 
-// The spots of one road, from `low` through `high`.
-data Span { road: Text, low: Int, high: Int }
+// The offsets along one road, from `low` through `high`.
+data Span { road: Text, low: Offset, high: Offset }
+
+spec fn Span.has(self, road: Text, at: Int) -> Bool { road == @road and @low <= at <= @high }
 
 spec fn covers(spans: [Span], road: Text, at: Int) -> Bool {
-  any span in spans { span.road == road and span.low <= at <= span.high }
+  any span in spans { span.has(road, at) }
 }
 
 // Spans that overlap are merged, so that 200 stretches of one road take no longer than one.
 fn spans_of(route: [Leg]) -> List<Span> {
   claim every place: Place {
-    covers(result, spot_of(place).0, spot_of(place).1)
-      == any leg in route { leg is :stretch(_) and meets(leg, "", place) }
+    covers(result, place.road.key, offset_of(place)) == is_on_a_stretch(route, place)
   }
 
   merged(route.flat_map(spans_of_leg).sorted_by(span => (span.road[..], span.low)))
@@ -63,7 +105,7 @@ fn spans_of_leg(leg: Leg) -> List<Span> {
   :stretch(stretch) = leg else return []
   (road, from, to) = (stretch.road.key, stretch.from.hundredths, stretch.to.hundredths)
   [
-    Span { road, low: unknown_milepost, high: unknown_milepost },
+    Span { road, low: unknown_offset, high: unknown_offset },
     Span { road, low: min(from, to), high: max(from, to) },
   ]
 }

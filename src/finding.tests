@@ -134,6 +134,16 @@ test "bridges with no milepost come first, and ties go by number, in both direct
   })
 }
 
+test "two roads that share their numbers in the index don't share their bridges" {
+  play(() => {
+    var roads = Roads()
+    expect spot_number("plumless", 0) == spot_number("buckeroo", 0)
+    roads.add("Dock", "Plumless", "1", :slow)
+    roads.add("Elm", "Buckeroo", "1", :barred)
+    expect roads.terms(roads.permit([stretch("Plumless", "0", "2")])) == "Valid: Dock slow"
+  })
+}
+
 test "a bridge's open permits include those that reach it by a stretch" with test_tabs {
   play(() => {
     roads = Roads()

@@ -5,11 +5,19 @@ import ./account { joined }  // so that stet eval has it
 // Starts the server and runs a scene.
 pub fn play(scene: fn()) { play_in_zone("UTC0", scene) }
 
-pub fn play_in_zone(zone: Str, scene: fn()) { scenarios.run(main, settings: settings_for(zone).map(it => it[..]), scene) }
+pub fn play_in_zone(zone: Str, scene: fn()) {
+  scenarios.run(main, settings: settings_for(zone).map(it => it[..]), scene)
+}
 
 // Leaves the scene to start the server, on a disk that has these files.
 pub fn play_on_disk(files: [(Str, [u8])], scene: fn()) {
-  scenarios.run(main, autostart: false, settings: settings_for("UTC0").map(it => it[..]), files: files, scene)
+  scenarios.run(
+    main,
+    autostart: false,
+    settings: settings_for("UTC0").map(it => it[..]),
+    files: files,
+    scene,
+  )
 }
 
 fn settings_for(zone: Str) -> List<Text> {

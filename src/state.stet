@@ -1,5 +1,6 @@
 // What the server saves, and the rules that it follows. Rows are held in memory, and each change is
 // synced to a log on disk before the reply is sent.
+import crc
 import time { Date }
 import unicode
 import server/members
@@ -49,27 +50,36 @@ pub fn Bridge.label(self) -> BridgeLabel {
   BridgeLabel { number: @number, name: @name, place: @latest().place }
 }
 
-// Starts with the one that was current just after the change with this serial, or else the first.
-pub fn Bridge.revisions_since(self, serial: Int) -> [Revision] {
-  @revisions[(@revisions.find_last_where(it => it.serial <= serial) else 0)..]
+// How far along its road a bridge is, in hundredths of a mile. Unknown comes before the rest.
+pub type Offset = Int where -1 <= it <= 99_999
+
+pub const unknown_offset = -1
+
+pub fn offset_of(place: Place) -> Offset {
+  if place.milepost is some(at) { Int(at.hundredths) } else { unknown_offset }
 }
 
-// A road's key, and a milepost in hundredths. One that's unknown comes before the rest.
-pub type Spot = (Text, Int)
-
-pub const unknown_milepost = -1
-
-pub fn spot_of(place: Place) -> Spot {
-  (place.road.key, if place.milepost is some(at) { Int(at.hundredths) } else { unknown_milepost })
+// Numbers the spots along a road in order, since the prover can follow a range of numbers but not
+// of pairs. Two roads may share their numbers, so check the road of whatever these find.
+pub fn spot_number(road_key: Str, offset: Offset) -> Int {
+  Int(crc.crc32(0, road_key)) * 1_000_000 + offset
 }
 
-pub data BridgeIndexes { number: store.Index<Text>, road: store.Index<Text>, spot: store.Index<Spot> }
+pub fn Bridge.spot(self) -> Int {
+  spot_number(@latest().place.road.key, offset_of(@latest().place))
+}
+
+pub data BridgeIndexes {
+  number: store.Index<Text>,
+  road: store.Index<Text>,
+  spot: store.Index<Int>,
+}
 
 pub BridgeIndexes is store.Indexes<Text, Bridge> {
   fn add_keys(edit self, _id: Text, bridge: Bridge) {
+    @spot.add(bridge.spot())
     @number.add_unique(unicode.name_key(bridge.number))
     @road.add(bridge.latest().place.road.key)
-    @spot.add(spot_of(bridge.latest().place))
   }
 }
 
@@ -111,7 +121,8 @@ pub type State {
   pub last_serial: Int = 0,
   // By the serial of the change.
   pub rechecks: store.Table<Int, Recheck, store.InMemory, RecheckIndexes> = store.Table(),
-  // The id of each bridge that was moved, by the spot that it left and the move's serial.
+  // The id of each bridge that was moved, by the road and the offset that it left, and the move's
+  // serial.
   pub departures: store.Table<(Text, Int, Int), Text> = store.Table(),
 }
 

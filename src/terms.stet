@@ -83,25 +83,43 @@ fn crossing_of(permit: Permit, bridge_id: Str, bridge: Bridge) -> Crossing {
   claim result.bridge_id == bridge_id and result.label == bridge.label()
   claim bridge.revisions.last()?.rating == some(result.rating)
   claim result.condition == condition_for(permit.trip.truck, result.rating)
-  claim result.condition.is_stricter_than(result.mildest_ever)
-    == has_been_milder(bridge_id, bridge, permit)
+  claim if is_on(permit.trip.route, bridge_id, bridge.latest().place) {
+    result.condition.is_stricter_than(result.mildest_ever)
+      == has_been_milder(bridge_id, bridge, permit)
+  }
 
   rating = bridge.latest().rating
   condition = condition_for(permit.trip.truck, rating)
-  revisions = bridge.revisions_since(permit.issued_serial)
-  var mildest_ever = if revisions[0].serial > permit.issued_serial {
-    Condition.normal
-  } else {
-    condition
-  }
-
-  for earlier in revisions[..revisions.size - 1] {
-    if mildest_ever == :normal { break }
-    then = condition_under(permit.trip, bridge_id, earlier)
-    if mildest_ever.is_stricter_than(then) { mildest_ever = then }
-  }
-
+  mildest_ever = mildest_since_issue(permit, bridge_id, bridge, condition)
   Crossing { bridge_id, label: bridge.label(), rating, condition, mildest_ever }
+}
+
+// `now` is the condition under the bridge's latest revision.
+fn mildest_since_issue(
+  permit: Permit,
+  bridge_id: Str,
+  bridge: Bridge,
+  now: Condition,
+) -> Condition {
+  claim if now == due_under(permit.trip, bridge_id, bridge.latest()) {
+    now.is_stricter_than(result) == has_been_milder(bridge_id, bridge, permit)
+  }
+
+  first = bridge.revisions.find_last_where(it => it.serial <= permit.issued_serial)
+    else return :normal  // It didn't exist yet.
+  var mildest = now
+  for i in first..bridge.revisions.size - 1 {
+    invariant not mildest.is_stricter_than(now)
+    invariant now.is_stricter_than(mildest) == any j in first..i {
+      now.is_stricter_than(due_under(permit.trip, bridge_id, bridge.revisions[j]))
+    }
+
+    if mildest == :normal { continue }
+    then = condition_under(permit.trip, bridge_id, bridge.revisions[i])
+    if mildest.is_stricter_than(then) { mildest = then }
+  }
+
+  mildest
 }
 
 // While a bridge is off the route, its crossing counts as normal.
@@ -236,7 +254,7 @@ pub spec fn due_under(trip: Trip, bridge_id: Str, revision: Revision) -> Conditi
 }
 
 spec fn has_been_milder(bridge_id: Str, bridge: Bridge, permit: Permit) -> Bool {
-  now = condition_for(permit.trip.truck, bridge.revisions[bridge.revisions.size - 1].rating)
+  now = due_under(permit.trip, bridge_id, bridge.revisions[bridge.revisions.size - 1])
   is_new = every revision in bridge.revisions { revision.serial > permit.issued_serial }
   (is_new and now != :normal) or any i, revision in bridge.revisions {
     has_applied(bridge, i, permit)
