@@ -36,6 +36,27 @@ pub spec fn is_on(route: [Leg], bridge_id: Str, place: Place) -> Bool {
   any leg in route { meets(leg, bridge_id, place) }
 }
 
+// The ticket's order: whether one of a route's bridges may be listed ahead of another.
+pub spec fn may_precede(
+  route: [Leg],
+  a_id: Str,
+  a: BridgeLabel,
+  b_id: Str,
+  b: BridgeLabel,
+) -> Bool {
+  a_leg = route.find_where(leg => meets(leg, a_id, a.place)) else return false
+  b_leg = route.find_where(leg => meets(leg, b_id, b.place)) else return false
+  if a_leg != b_leg { return a_leg < b_leg }
+  :stretch(stretch) = route[a_leg] else return true
+  match (a.place.milepost, b.place.milepost) {
+    (none, some(_)) => true
+    (some(_), none) => false
+    (some(x), some(y)) if x != y =>
+      (x.hundredths < y.hundredths) == (stretch.from.hundredths < stretch.to.hundredths)
+    else => unicode.name_key(a.number) <= unicode.name_key(b.number)
+  }
+}
+
 pub fn Leg.has(self, bridge_id: Str, place: Place) -> Bool {
   claim result == meets(self, bridge_id, place)
 

@@ -28,14 +28,7 @@ fn on_stretches(db: State, route: [Leg]) -> List<Text> {
     result.has(id) == (db.current_place(id) is some(place) and is_on_a_stretch(route, place))
   }
 
-  spans = spans_of(route)
-  found = spans.flat_map(span => bridges_in(db, span))
-  prove every id: Text {
-    found.has(id)
-      == (db.current_place(id) is some(place) and covers(spans, place.road.key, offset_of(place)))
-  }
-
-  found
+  spans_of(route).flat_map(span => bridges_in(db, span))
 }
 
 spec fn is_on_a_stretch(route: [Leg], place: Place) -> Bool {

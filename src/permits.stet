@@ -33,6 +33,7 @@ export query one(user: User, now: Now, zone: ServerZone, db: State, number: Text
       and result.number == number
       and result.trip == saved.trip
       and terms.are_current(result.crossings, db, saved)
+      and terms.are_in_order(result.crossings, saved.trip.route)
       and result.status == terms.due_status(db, saved, zone.to_local(now).date)
   }
 

@@ -4,7 +4,7 @@ import ../share/bridge_label { BridgeLabel }
 import ../share/crossing { condition_for }
 import ../share/crossing_rules { is_lowered, lowering_never_loosens }
 import ../share/limits { Condition, Rating }
-import ../share/route { Leg, is_on, meets, reaches, travel_order }
+import ../share/route { Leg, is_on, may_precede, meets, reaches, travel_order }
 import ../share/trip { Trip }
 import ./finding { is_found, lies_on }
 import ./state { Bridge, Permit, Revision, State }
@@ -56,8 +56,23 @@ pub fn crossings(db: State, permit: Permit) -> List<Crossing> {
 
 pub fn in_travel_order(trip: Trip, terms: [Crossing]) -> List<Crossing> {
   claim is_permutation(result, terms)
+  claim if every it in terms { is_on(trip.route, it.bridge_id, it.label.place) } {
+    are_in_order(result, trip.route)
+  }
 
   terms.sorted_by(it => travel_order(trip.route, it.bridge_id, it.label))
+}
+
+pub spec fn are_in_order(terms: [Crossing], route: [Leg]) -> Bool {
+  every i in 1..terms.size {
+    may_precede(
+      route,
+      terms[i - 1].bridge_id,
+      terms[i - 1].label,
+      terms[i].bridge_id,
+      terms[i].label,
+    )
+  }
 }
 
 // For the driver: the ids of a leg's bridges that aren't crossed normally, as the leg meets them.
@@ -109,7 +124,6 @@ fn mildest_since_issue(
     else return :normal  // It didn't exist yet.
   var mildest = now
   for i in first..bridge.revisions.size - 1 {
-    invariant not mildest.is_stricter_than(now)
     invariant now.is_stricter_than(mildest) == any j in first..i {
       now.is_stricter_than(due_under(permit.trip, bridge_id, bridge.revisions[j]))
     }
