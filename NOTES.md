@@ -36,14 +36,15 @@ Permits:
 
 ## Other rules
 Where a bridge is:
-- A bridge may have a milepost, from 0 to 999.99. More than two decimals are refused, and never rounded. It's shown wherever the bridge's road is, and a bridge that has none is marked "milepost unknown".
-- Road names match regardless of capitals, spaces, hyphens and full stops. Any dash counts as a hyphen.
+- A bridge may have a milepost, from 0 to 999.99. More than two decimals are refused, and never rounded. It's shown wherever the bridge's road is, and a bridge that has none is marked "milepost unknown", or "Unknown" in the list's Milepost column.
+- Road names match regardless of capitals, spaces, hyphens and full stops. Any dash counts as a hyphen. The search box on the list of bridges still goes by the words as they're spelled, but its Road filter doesn't.
 - Changing a bridge's road or milepost is a move, and so is clearing its milepost. A move doesn't count as the time that its limits last changed.
 - A change of limits or a move needs a reason, which everyone who is signed in can read.
 
 Routes:
 - A route is up to 200 legs, in order. A leg is a single bridge or a stretch, which is a road from one milepost to a different one, in either direction. Roads are suggested as the hauler types, and one that no bridge is on now is refused.
 - A stretch has every bridge of its road between its ends, both included, in the order of travel, and a hauler can't drop one. A bridge with no milepost is on every stretch of its road, and comes first. Ties go alphabetically by structure number, whatever its capitals and in either direction.
+- An application can't be sent while a stretch is unfinished, and the check as you type gives no verdict meanwhile.
 - A stretch may be empty or repeated, but an application needs 1 to 200 different bridges in all, and can't pick the same single bridge twice.
 - A bridge that several legs meet has one crossing, where it's first met. Its terms are the same in both directions.
 - A permit's stretches have the bridges that lie on them now. One that's added or moved there joins at once, even beyond 200, and one that's moved away leaves unless another leg has it. Being left with no bridges doesn't end a permit.

@@ -2,8 +2,8 @@
 
 A permit desk that checks a heavy truck's axles against every bridge on its route.
 
-- **Haulers** enter their axles and bridges, see how each must be crossed as they type, and get a permit at once. If a limit is lowered, the permit shows stricter terms or a suspension, with the axles responsible, and its holder gets an email.
-- **Engineers** set each bridge's limits, see what a change would do to open permits before they save it, and see who hasn't yet read their new terms.
+- **Haulers** enter their axles and their route, as stretches of road or single bridges. They see how each bridge must be crossed as they type, and get a permit at once, with a short list for the driver. If a limit is lowered or a weaker bridge joins the route, the permit shows stricter terms or a suspension, with the axles responsible, and its holder gets an email.
+- **Engineers** set each bridge's road, milepost and limits, see what new limits would do to open permits before they save them, and see who hasn't yet read their new terms.
 - **Admins** invite people and give out roles. Any admin can demote or disable another.
 
 ## Starting it
@@ -23,53 +23,60 @@ Crossings:
 - A crossing that isn't normal always has axles responsible. They're exactly the runs that fail the next milder condition, once each, with the furthest over first. Each has its true weight and length, and the figures of the tightest limit that it breaks.
 
 What the server answers:
-- A permit has its saved trip, and a crossing for each bridge on its route, under that bridge's newest limits.
+- A permit has its saved trip, and one crossing for each bridge that's on its legs now, under that bridge's newest limits. It has no others, and they're in the order of travel. Which spellings are the same road is only tested.
+- For each leg, the driver's list has exactly that leg's bridges that aren't crossed normally. Their order is only tested.
+- The check as you type is given exactly a route's bridges, under their newest limits, unless applying would refuse those legs.
 - By itself or in a list, a permit has the status that NOTES.md gives it. Until it ends, it's suspended exactly when a bridge on its route bars it. It's plain "Valid" or "Stricter terms" exactly when the truck may travel, by the state's date.
-- The counts of valid, stricter and suspended permits cover just those that the caller may see. A bridge's list has just the open ones over it that the caller may see.
+- The counts of valid, stricter and suspended permits cover just those that the caller may see. A bridge's list has just the open ones over it that the caller may see, whether they reach it singly or by a stretch.
 
 Who sees what:
 - A permit is given to its holder, engineers and admins, and refused to anyone else. Any query or mutation, even a new one, can only look inside a permit through the function that makes that test.
 - No reply to a hauler about permits or bridges depends on anyone else's permits, even in a count, an order or a refusal. The one exception is that they're asked to apply again if the server draws a number that's taken. This covers the calls that src/privacy.stet lists, and says nothing of how long they take.
 
 What's saved:
-- A hauler's application is accepted exactly when its truck, route and dates are allowed, no bridge bars it and they're under their limit of 1,000 permits, unless its number is taken or memory is short. The trip that's saved is the one that was sent.
-- A bridge is saved with the length and the limits that were sent. An engineer who has seen its current limits can always replace them with others that make sense. Renaming a bridge changes no limits.
-- A change of limits looks inside no permit. It leaves a warning owed for just the open permits that it makes stricter, even before their first day.
+- A hauler's application is accepted exactly when its truck, legs and dates are allowed, a bridge is on each of its roads, it has 1 to 200 bridges, none bars it and they're under their limit of 1,000 permits, unless its number is taken or memory is short. The trip that's saved is the one that was sent.
+- A bridge is saved with the place, the length and the limits that were sent. An engineer who has seen its current limits can always replace them with others that make sense. Renaming or moving a bridge changes no limits, and changing its limits doesn't move it.
+- A move is saved with its reason. An engineer who has seen where a bridge is can always move it, if they give one and leave its number alone.
+- A change of limits or a move looks inside no permit. Each of those, and a new bridge, leaves a warning owed for just the open permits that it makes stricter, even before their first day.
 - Those are then found in batches. A batch either queues an owed warning, addressed to the permit's holder, or leaves it owed, and queues no other.
 - An email's subject says "is suspended" or "has stricter terms" exactly when that's the whole permit's status as the email is written. With any other status, none is written.
 - A holder can always surrender their permit.
 
 These are proved of every mutation, and checked again at each save:
-- Nobody but an engineer adds or changes a bridge, and a bridge's history is never rewritten.
+- Nobody but an engineer adds, moves or changes a bridge, and a bridge's history is never rewritten.
 - No permit is issued over a bridge that bars the truck, or to anyone but the hauler who asked. Nobody changes someone else's permit, alters an issued trip or undoes a surrender.
-- New limits count as later than every permit so far, and nobody can confirm reading them in advance.
+- New limits, a new bridge and a move count as later than every permit so far, and nobody can confirm reading them in advance.
 
 The proofs start at a call's arguments and stop at its result or the mail queue, so they don't cover the page. They say nothing of a call that panics or runs out of time, or of rows that another release saved. They trust Stet's libraries to say who is calling and to store the rows.
 
 ## What's only tested
-- That a form sends what was typed, including reading feet and inches.
+- That a form sends what was typed, including reading feet, inches and mileposts.
+- That road names match regardless of capitals, spaces, hyphens and full stops, and which roads are suggested.
 - That the screens and emails show those answers, and the words that they use. A crossing shows its three worst runs, and an email the worst.
-- The previews of a route and of new limits.
-- A permit's history, what's unread and its count, and the earlier condition after "Was".
+- What the page makes of a route's bridges as a hauler types, and the preview of new limits.
+- A permit's history, including the bridges that joined or left, what's unread and its count, and the earlier condition after "Was".
 - Searching, sorting and paging the list of permits.
 - That the batches come to an end, and a warning gets from the queue to its hauler, even after a crash, a long outage or a refusal.
-- How long calls take, and that a bridge can be closed once permits have filled the server.
+- How long calls take, and that a bridge can be closed or moved once permits have filled the server.
 - That a visitor sees nothing, that only an admin sees email addresses or manages people, and the rest of accounts.
 - Races, lost replies and crashes.
+- That data from before mileposts opens as it was (src/old_rows.tests).
 
-src/desk_model.tests plays generated days at the desk, and compares the server's permits, histories, counts and mail with a plain model's.
+src/desk_model.tests plays generated days at the desk, and compares the server's permits, routes, histories, counts and mail with a plain model's.
 
 Two rules aren't proved, but are tested and checked at each save: only an admin sets someone else's name, and no two bridges share a number.
 
 ## Reading the code
-NOTES.md has the rules and the open questions. Start with share/crossing_rules.stet, which states the rules for a crossing, and share/crossing.stet, which keeps them. The server is in src/, where state.stet has the data, access.stet says who may do what, and terms.stet works out a permit's terms and states what the queries have to answer. rechecks.stet finds whom a change of limits should warn, and warnings.stet mails them. The page is in site/src/, and both sides use share/.
+NOTES.md has the rules and the open questions. Start with share/crossing_rules.stet, which states the rules for a crossing, and share/crossing.stet, which keeps them. share/route.stet says which bridges a leg has. The server is in src/, where state.stet has the data, access.stet says who may do what, finding.stet finds a route's bridges, and terms.stet works out a permit's terms and states what the queries have to answer. rechecks.stet finds whom a change to a bridge should warn, and warnings.stet mails them. The page is in site/src/, and both sides use share/.
 
-Terms are never saved, so a list rechecks every open permit in it. That took 1.5 s for 1,000 of the largest possible permits, with 50 axles over 200 bridges of 40 limits (test/largest.py). With 30,000 two-axle permits over that route it took 9 s, while closing a bridge took under 10 ms (slow/crowded.py, which has to be run by hand).
+A permit's bridges and terms are never saved, so a list rechecks every open permit in it. That took 1.5 s for 1,000 of the largest possible permits, with 50 axles over 200 bridges of 40 limits (test/largest.py), and 3 s when each had 200 stretches and every bridge had been moved (test/stretches.py). With 30,000 two-axle permits over 200 bridges it took 7 s, while closing a bridge took under 10 ms (slow/crowded.py, which has to be run by hand).
 
-The page uses Stet's own parts, but leaves two that might have fitted. Axles and limits are entered in form fields and not in data_table's grid, since a whole table is checked and saved at once. A route is a combobox over a sortable list and not a MultiSelect, since its order matters.
+The page uses Stet's own parts, but leaves two that might have fitted. Axles and limits are entered in form fields and not in data_table's grid, since a whole table is checked and saved at once. A route is a sortable list with comboboxes and not a MultiSelect, since its order matters.
 
 ## Putting it online
 Stet's pages are experimental.
+
+Take a backup before you deploy this over a release that has no mileposts, since that one can't open this one's data.
 
 For a hosting service, run `stet release --verify --target x86_64-linux-gnu` and then `stet deploy docker`, which adds a Dockerfile and out/backup. Ship everything in out/, and give it these settings. `stet doc DEPLOY BACKUPS` has the rest.
 - HOST=0.0.0.0 serves other machines, and PORT is 8080 by default. HOSTS lists the names that people call it by, separated by commas, such as notes.example.com or a router's nas.lan or nas.fritz.box. The server refuses any other, apart from an address or a local name such as localhost.

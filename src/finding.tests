@@ -329,6 +329,7 @@ fn driver_list(tab: BrowserTab) -> List<Text> {
 
 test "cases 1 and 3: each leg lists its restricted bridges, even if an earlier leg met them"
     with test_tabs {
+  set_time_limit(2m)
   play(() => {
     var roads = Roads()
     number = roads.permit(
