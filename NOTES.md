@@ -1,8 +1,7 @@
 # Notes
 
 ## Open questions
-- **Is respelling a road a move?** We say yes: changing "SR9" to "SR 9" needs a reason and goes in the bridge's history, though it changes no permit. The alternative is to treat it as a renaming.
-- **What about a road that has over 200 bridges with no milepost?** They're on every stretch of it, so each stretch is refused until engineers have given enough of them mileposts. Haulers can still pick its bridges singly.
+- **Whose permits does the list of bridges count for a hauler?** The request for the counts only has an engineer read them. We count just the hauler's own, since a hauler can't tell whether anyone else has a permit. The alternative is to show haulers no counts.
 
 ## Rules that always hold
 Who may do what:
@@ -32,18 +31,20 @@ Permits:
 - An email gives the whole permit's status as it is when the email is sent.
 - An issued permit's truck, legs and dates never change, and a surrendered one never comes back.
 - A change of limits, a new bridge or a move never passes for one that came before a permit, and nobody can confirm reading it in advance.
+- The counts on the list of bridges go by today's date in the state, and by where each bridge is now and its current limits. No permit is counted twice at one bridge, and Restricted is never more than Open permits.
 - No bridge or permit is ever removed or archived. Every change of limits and every move stays on record, under the engineer who made it.
 
 ## Other rules
 Where a bridge is:
 - A bridge may have a milepost, from 0 to 999.99. More than two decimals are refused, and never rounded. It's shown wherever the bridge's road is, and a bridge that has none is marked "milepost unknown", or "Unknown" in the list's Milepost column.
 - Road names match regardless of capitals, spaces, hyphens and full stops. Any dash counts as a hyphen. The search box on the list of bridges still goes by the words as they're spelled, but its Road filter doesn't.
-- Changing a bridge's road or milepost is a move, and so is clearing its milepost. A move doesn't count as the time that its limits last changed.
+- Changing a bridge's road or milepost is a move, and so is clearing its milepost. So is respelling its road, as from "SR9" to "SR 9", though that changes no permit. A move doesn't count as the time that its limits last changed.
 - A change of limits or a move needs a reason, which everyone who is signed in can read.
 
 Routes:
 - A route is up to 200 legs, in order. A leg is a single bridge or a stretch, which is a road from one milepost to a different one, in either direction. Roads are suggested as the hauler types, and one that no bridge is on now is refused.
 - A stretch has every bridge of its road between its ends, both included, in the order of travel, and a hauler can't drop one. A bridge with no milepost is on every stretch of its road, and comes first. Ties go alphabetically by structure number, whatever its capitals and in either direction.
+- A road that has over 200 bridges with no milepost takes no stretches until engineers have given enough of them mileposts. Haulers can still pick its bridges singly.
 - An application can't be sent while a stretch is unfinished, and the check as you type gives no verdict meanwhile.
 - A stretch may be empty or repeated, but an application needs 1 to 200 different bridges in all, and can't pick the same single bridge twice.
 - A bridge that several legs meet has one crossing, where it's first met. Its terms are the same in both directions.
@@ -51,6 +52,13 @@ Routes:
 - While a bridge is off a permit's route, or doesn't exist yet, its crossing counts as normal. So joining or leaving is a change of terms like any other, and says which it was. A bridge that the truck crosses normally joins and leaves quietly.
 - A bridge's list of open permits, and the preview of its new limits, include those that reach it by a stretch.
 - Above its cards, on screen and in print, a permit lists its legs. Under each is the milepost, name and condition of every bridge of that leg that isn't crossed normally, even if an earlier leg met it.
+
+The list of bridges:
+- Open permits counts the permits that have the bridge on their route, singly or by a stretch. That includes those that are suspended or not yet valid, and not those that have expired or been surrendered.
+- Restricted counts those of them that have to cross this bridge slowly or alone, or can't cross it, whatever other bridges do to them.
+- Engineers and admins get counts of everyone's permits. A hauler gets counts of their own, and is told so.
+- Both counts show 0 where there are none, sort as numbers, and are ignored by the search box. The list opens sorted by name.
+- With 2,000 bridges and 3,000 open permits, it opens within about a second. The bridges don't wait for their counts, so no number of permits can keep an engineer from finding one.
 
 The rest:
 - A hauler can have up to 1,000 permits that are open or less than a day old.
@@ -63,7 +71,7 @@ The rest:
 - A permit that has expired or been surrendered still shows the bridges that are on its legs now, under their current limits.
 - A search of the permits uses only its first 1,000 bytes.
 - A truck has 2 to 50 axles, each of 1 to 200,000 lb, and from 1 in to 300 ft apart. On a phone, its drawing shows every weight and spacing legibly, with no scrolling sideways.
-- A length has to be typed with its unit, unless it's 0, so that feet are never taken for inches. A full stop may follow "ft" or "in".
+- A length has to be typed with its unit, unless it's 0, so that feet are never taken for inches. A full stop may follow "ft" or "in". One that can't be read is refused in one sentence, which gives "4 ft 6 in" and "54 in" as examples.
 - A bridge has up to 40 limits, one for each length. A longer one may allow less than a shorter one, and then holds the shorter runs too. Limits of zero close the bridge.
 - The preview of new limits counts each permit by its crossing of that bridge, even if another bridge has suspended it.
 - No two bridges have the same structure number, however it's capitalized.
