@@ -10,7 +10,8 @@ pub Length is Shown {
 // A length needs its unit. If an engineer's "40" were taken as inches when they meant feet, the
 // limit would miss most of the runs that it's for.
 pub Length is FromText {
-  misfit = "Enter whole feet and inches, such as 4 ft 6 in or 54 in."
+  // A form puts "This" before it, and a full stop after it.
+  misfit = "must be in whole feet and inches, such as 4 ft 6 in or 54 in"
 
   fn read(text: Str) -> Length? {
     marked = with_marks(text)

@@ -7,7 +7,7 @@ import ../share/route { singles, stretch }
 import ../share/trip { TruckEntry, leg_entries }
 import ../share/truck { Truck }
 import ./account { joined, signed_in }
-import ./bridges { add_bridge, an_engineer, set_limits, tandem_limits }
+import ./bridges { add_bridge, an_engineer, set_limits, tandem_limits, unreadable_length }
 import ./finding { Roads }
 import ./main { play }
 import ./permit_list
@@ -214,6 +214,16 @@ test "a permit lists its bridges in the order that the hauler put them" with sce
     tab.click("Get the permit")
     expect tab.texts(css("h1")) == ["Excavator Valid"]
     expect tab.texts(css(".crossing h3")) == ["Mill", "Gorge"]
+  })
+}
+
+test "a spacing with no unit is refused in one sentence" with scenarios, test_tabs {
+  play(() => {
+    tab = open_application(Roads())
+    pick(tab, "mill")
+    tab.type("Spacing of axle 3", "54")
+    tab.click("Get the permit")
+    expect tab.texts(css(".field-error")) == [unreadable_length]
   })
 }
 

@@ -25,6 +25,8 @@ pub fn add_bridge(engineer: TestClient, name: Str, at: Place = place("SR 9")) ->
 
 pub fn an_engineer(name: Str = "eve") -> TestClient { invited(name, :engineer).0 }
 
+pub const unreadable_length = "This must be in whole feet and inches, such as 4 ft 6 in or 54 in."
+
 test "a new server has no bridges, and shows a visitor nothing" with scenarios, test_tabs {
   play(() => {
     expect joined("ann").open_tab("/bridges").is_visible("No engineer has added a bridge yet.")
@@ -55,7 +57,7 @@ test "an engineer adds a bridge, after correcting their mistakes" with scenarios
     expect tab.has_text(css("form"), "Add a limit for 40 ft 6 in or more")
     tab.type("Length 2", "41")
     tab.click("Add the bridge")
-    expect tab.has_text(css("form"), "Enter whole feet and inches")
+    expect tab.texts(css(".field-error")) == [unreadable_length]
     tab.type("Length 2", "41'")
     tab.click("Add the bridge")
 
@@ -131,6 +133,18 @@ test "a change of limits is recorded with its engineer, reason and figures"
       "Within 40 ft: removed, was 100,000 / 110,000 / 120,000 lb",
     ]
     expect tab.texts(css(".limits tbody td"))[4..8] == ["5 ft", "36,000", "44,000", "45,000"]
+  })
+}
+
+test "a bridge's or a limit's length with no unit is refused in one sentence"
+    with scenarios, test_tabs {
+  play(() => {
+    eve = an_engineer()
+    tab = eve.open_tab("/bridges/{add_bridge(eve, "Mill")}/limits")
+    tab.type(each("Length of the bridge", "Length 2"), "54")
+    tab.type("Reason, which haulers will see", "Measured")
+    tab.click("Save the limits")
+    expect tab.texts(css(".field-error")) == [unreadable_length]
   })
 }
 
