@@ -12,6 +12,7 @@ import ./applications { application, get_permit }
 import ./bridges { NewBridge, add_bridge, an_engineer, label_for, set_limits, tandem_limits }
 import ./main { play }
 import ./people { invited }
+import ./permit_counts
 import ./permit_list
 import ./permits
 
@@ -116,6 +117,7 @@ test "a visitor can't read a bridge or a permit" with scenarios {
       visitor.post_call(Server.applications.survey([:bridge(mill)])),
       visitor.post_call(Server.permits.one(number)),
       visitor.post_call(Server.permits.trip_of(number)),
+      visitor.post_call(Server.permit_counts.by_bridge()),
       visitor.post_call(Server.permit_list.find(Query {})),
       visitor.post_call(Server.permit_list.over_bridge(mill)),
     ]

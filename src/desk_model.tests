@@ -13,6 +13,7 @@ import ./account { joined }
 import ./applications { application, march }
 import ./bridges { NewBridge, an_engineer, label_for, move, set_limits, tandem_limits }
 import ./main { play }
+import ./permit_counts { PermitCount }
 import ./permit_list
 import ./permits { Status }
 import ./terms { Cause }
@@ -343,6 +344,16 @@ fn Desk.expect_to_see(self, reader: TestClient, expected: [ModelPermit]) {
   }
 }
 
+fn Desk.expect_counts(self, reader: TestClient, expected: [ModelPermit]) {
+  counts = reader.send(Server.permit_counts.by_bridge())
+  for i, bridge in @bridges {
+    over = expected.filter(it => it.is_open(@day) and it.route.has(i))
+    restricted = over.count(it => it.conditions[i] != :normal)
+    expect (counts.get(bridge.id) else PermitCount {})
+      == PermitCount { open: over.size, restricted }
+  }
+}
+
 test "permits, their histories, the lists and the mail agree with a plain model" (steps: Steps)
     with scenarios {
   set_time_limit(5m)
@@ -370,11 +381,12 @@ test "permits, their histories, the lists and the mail agree with a plain model"
       desk.take_step(step)
       desk.expect_mail(since)
       for hauler in Hauler.all {
-        desk.expect_to_see(
-          desk.haulers[Int(hauler)],
-          desk.issued.filter(it => it.plan.hauler == hauler),
-        )
+        own = desk.issued.filter(it => it.plan.hauler == hauler)
+        desk.expect_to_see(desk.haulers[Int(hauler)], own)
+        desk.expect_counts(desk.haulers[Int(hauler)], own)
       }
+
+      desk.expect_counts(engineer, desk.issued)
     }
 
     desk.expect_to_see(engineer, desk.issued)

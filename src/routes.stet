@@ -6,6 +6,7 @@ import ./account_mail
 import ./applications
 import ./bridges
 import ./people
+import ./permit_counts
 import ./permit_list
 import ./permits
 import ./rechecks
@@ -26,6 +27,7 @@ pub fn add(edit router: backend.Router) {
   applications.add_routes(edit router)
   bridges.add_routes(edit router)
   people.add_routes(edit router)
+  permit_counts.add_routes(edit router)
   permit_list.add_routes(edit router)
   permits.add_routes(edit router)
   reset.add_routes(edit router)
