@@ -14,6 +14,9 @@
 @media print { .screen-only, .shell > header { display: none } }
 @media screen { .print-only { display: none } }
 
+/* On a tablet, the list of bridges wraps to make room for its counts. */
+@media (max-width: 60rem) { .bridge-list :is(th, th *, .wrap) { min-width: 0; white-space: normal } }
+
 /* Signing in */
 .sign-in { width: 100%; max-width: 24rem; margin-inline: auto }
 .signed-out { visibility: hidden }

@@ -268,7 +268,8 @@ test "a move needs a reason and a good milepost, and is recorded under its engin
       "Moved: SR 9, milepost unknown → SR 9, milepost 999.99",
     ]
     tab.click("Bridges")
-    expect tab.texts(css("tbody td"))[2..] == ["US 30", "Unknown", "40 ft", "Mar 1, 2027, 9:00 AM"]
+    expect tab.texts(css("tbody td"))[2..]
+      == ["US 30", "Unknown", "40 ft", "Mar 1, 2027, 9:00 AM", "0", "0"]
   })
 }
 

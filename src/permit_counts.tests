@@ -1,6 +1,7 @@
 // The numbered cases are those that came with the request for the counts.
 import tasks
-import server/scenarios { TestClient, move_clock }
+import test_tabs { BrowserTab, css }
+import server/scenarios { TestClient, becomes_true, move_clock, wait }
 import ../share/place { place }
 import ../share/route { Leg, stretch }
 import ../share/trip { Application }
@@ -131,5 +132,78 @@ test "permits that are issued while their bridge is cut all count under its new 
     })
 
     expect figures(roads.eve) == "Ford 0/0, Gorge 0/0, Mill 3/3, Weir 0/0"
+  })
+}
+
+// ## On the screen
+
+// The same as `figures`, but in the order of the list.
+fn shown(tab: BrowserTab) -> Text {
+  rows = tab.texts(css("tbody td")).chunks(8).list()
+  rows.map(cells => Text("{cells[0]} {cells[6]}/{cells[7]}")).join(", ")
+}
+
+fn sort_with_most_first(tab: BrowserTab, column: Str) {
+  for _ in 0..2 { tab.click(css("th button", text: column)) }
+}
+
+test "an open list follows new permits, new limits and the date" with test_tabs {
+  play(() => {
+    roads = four_bridges()
+    tab = roads.eve.open_tab("/bridges")
+    expect tab.texts(css("th"))[6..] == ["Open permits", "Restricted"] and shown(tab) == with_none
+    expect not tab.has_text(css("hgroup"), "your own")
+    _ = issue_p_and_q(roads)
+    expect becomes_true(5s, () => shown(tab) == with_p_and_q)
+    set_limits(roads.eve, roads.id("Weir"), limits_for(:normal))
+    expect becomes_true(5s, () => shown(tab) == "Ford 0/0, Gorge 1/1, Mill 1/0, Weir 2/0")
+    move_clock(48h)
+    expect becomes_true(5s, () => shown(tab) == "Ford 0/0, Gorge 0/0, Mill 0/0, Weir 1/0")
+  })
+}
+
+test "case 5: the counts sort as numbers, and the search box ignores them" with test_tabs {
+  play(() => {
+    roads = four_bridges()
+    _ = issue_p_and_q(roads)
+    for _ in 0..9 { _ = roads.permit(roads.singles(["Mill"])) }
+    tab = roads.eve.open_tab("/bridges")
+    expect shown(tab) == "Ford 0/0, Gorge 1/1, Mill 10/0, Weir 2/2"
+    sort_with_most_first(tab, "Open permits")
+    expect shown(tab) == "Mill 10/0, Weir 2/2, Gorge 1/1, Ford 0/0"
+    sort_with_most_first(tab, "Restricted")
+    expect shown(tab).starts_with("Weir 2/2, Gorge 1/1")
+
+    for _ in 0..9 { _ = roads.permit(roads.singles(["Gorge"])) }
+    tab.reload()
+    sort_with_most_first(tab, "Restricted")
+    expect shown(tab).starts_with("Gorge 10/10, Weir 2/2")
+
+    for (typed, found) in [("10", 0), ("2", 0), ("30", 1), ("sr 9", 3), ("b-mill", 1)] {
+      tab.type(css("input[type=search]"), typed)
+      expect becomes_true(1s, () => tab.count(css(".row-link")) == found)
+    }
+  })
+}
+
+test "a hauler is told that the list counts only their own permits" with test_tabs {
+  play(() => {
+    _ = issue_p_and_q(four_bridges())
+    tab = signed_in("bo").open_tab("/bridges")
+    expect shown(tab) == "Ford 0/0, Gorge 0/0, Mill 0/0, Weir 1/1"
+    expect tab.has_text(css("hgroup"), "Only your own permits are counted.")
+  })
+}
+
+test "the bridges don't wait for their counts, which aren't shown as 0 meanwhile" with test_tabs {
+  play(() => {
+    roads = four_bridges()
+    _ = issue_p_and_q(roads)
+    tab = roads.eve.open_tab("/")
+    tab.set_network(:late_request(5s), only: "permit_counts")
+    tab.click("Bridges")
+    expect shown(tab) == "Ford …/…, Gorge …/…, Mill …/…, Weir …/…"
+    wait(6s)
+    expect shown(tab) == with_p_and_q
   })
 }
