@@ -35,6 +35,7 @@ def run(admin):
 
     assert engineer.timed("permit_list/find", query={})["suspended"] == len(numbers)
     assert len(engineer.timed("permit_list/over_bridge", id=route[-1])) == len(numbers)
+    assert engineer.timed("permit_counts/by_bridge")[route[-1]] == {"open": len(numbers), "restricted": len(numbers)}
 
 
 with_server(run)

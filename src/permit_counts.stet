@@ -1,10 +1,10 @@
 // How many open permits cross each bridge, for the list of bridges.
 import server/backend { Now, ServerZone, User }
-import ../share/crossing { condition_for }
 import ../share/trip { Trip }
 import ./access
 import ./applications { today }
 import ./finding
+import ./profile { Profile }
 import ./state { State }
 import ./terms
 
@@ -29,10 +29,11 @@ export query by_bridge(
 }
 
 fn count_trip(edit counts: Map<Text, PermitCount>, db: State, trip: Trip) {
+  profile = Profile(trip.truck)
   for id in finding.bridges_on(db, trip.route) {
-    condition = terms.read_bridge(db, id, it => condition_for(trip.truck, it.latest().rating))
+    is_normal = terms.read_bridge(db, id, it => profile.crosses_normally(it.latest().rating))
     edit count = counts.get_or_insert(id, PermitCount {})
     count.open += 1
-    if condition != :normal { count.restricted += 1 }
+    if not is_normal { count.restricted += 1 }
   }
 }

@@ -27,6 +27,7 @@ def run(admin):
     change = {"was": limits(20_000), "now": limits(19_999)}
     engineer.timed("bridges/revise", id=route[-1], change=change, reason="Inspected")
     assert hauler.timed("permit_list/find", query={})["suspended"] == len(numbers)
+    assert engineer.timed("permit_counts/by_bridge")[route[-1]] == {"open": len(numbers), "restricted": len(numbers)}
     crossings = hauler.timed("permits/one", number=numbers[0])["crossings"]
     assert [it["condition"] for it in crossings] == ["normal"] * (BRIDGES - 1) + ["barred"]
 

@@ -33,6 +33,7 @@ def run(admin):
 
     assert engineer.timed("permit_list/find", query={})["suspended"] == PERMITS
     assert len(engineer.timed("permit_list/over_bridge", id=closed)) == PERMITS
+    assert engineer.timed("permit_counts/by_bridge")[closed] == {"open": PERMITS, "restricted": PERMITS}
     sheet = hauler.timed("permits/one", number=numbers[0])
     assert [it["bridge_id"] for it in sheet["crossings"]] == ids + [closed]
     assert sheet["restricted"] == [[closed]] * LEGS
