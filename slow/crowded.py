@@ -8,7 +8,7 @@ import pathlib, re, sys, time
 from concurrent.futures import ThreadPoolExecutor
 
 sys.path.append(str(pathlib.Path(__file__).resolve().parent.parent / "test"))
-from desk import BRIDGES, add_bridge, application, invited, limits, with_server
+from desk import BRIDGES, add_bridge, application, invited, limits, permit_counts, with_server
 
 HAULERS, PERMITS_EACH = 60, 500
 
@@ -35,7 +35,7 @@ def run(admin):
 
     assert engineer.timed("permit_list/find", query={})["suspended"] == len(numbers)
     assert len(engineer.timed("permit_list/over_bridge", id=route[-1])) == len(numbers)
-    assert engineer.timed("permit_counts/by_bridge")[route[-1]] == {"open": len(numbers), "restricted": len(numbers)}
+    assert permit_counts(engineer)[route[-1]] == (len(numbers), len(numbers))
 
 
 with_server(run)

@@ -349,7 +349,7 @@ fn Desk.expect_counts(self, reader: TestClient, expected: [ModelPermit]) {
   for i, bridge in @bridges {
     over = expected.filter(it => it.is_open(@day) and it.route.has(i))
     restricted = over.count(it => it.conditions[i] != :normal)
-    expect (counts.get(bridge.id) else PermitCount {})
+    expect (counts.first_where(it => it.id == bridge.id)?.permits else PermitCount {})
       == PermitCount { open: over.size, restricted }
   }
 }

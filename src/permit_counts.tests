@@ -38,7 +38,7 @@ fn issue_p_and_q(roads: Roads) -> Text {
 fn figures(reader: TestClient) -> Text {
   counts = reader.send(Server.permit_counts.by_bridge())
   rows = reader.send(Server.bridges.list()).map(row => {
-    count = counts.get(row.id) else PermitCount {}
+    count = counts.first_where(it => it.id == row.id)?.permits else PermitCount {}
     Text("{row.label.name} {count.open}/{count.restricted}")
   })
 

@@ -1,5 +1,6 @@
 // Proves that a hauler's replies don't depend on anyone else's permits, whether through a row, a
 // count, an order or a refusal. Each proof makes one call on two states. Nothing runs this code.
+import time { Date }
 import extra/data_table { Query }
 import server/backend { Now, ServerZone, User }
 import ../share/route { Leg }
@@ -7,6 +8,7 @@ import ./access
 import ./account
 import ./applications
 import ./bridges
+import ./permit_counts { open_over, restricted_at }
 import ./permit_list
 import ./permits
 import ./roles { Role }
@@ -32,6 +34,7 @@ pub type Read =
   | trip(Text?)
   | permit_list(Query)
   | permits_over(Text)
+  | counts_by_bridge
   | bridge_list
   | bridge(Text)
   | picked_bridges(List<Text>)
@@ -57,6 +60,7 @@ pub fn no_query_tells(
     :trip(number) => agree(a, b, db => permits.trip_of(user, db, number))
     :permit_list(query) => lists_agree(user, now, zone, a, b, query)
     :permits_over(id) => bridge_lists_agree(user, now, zone, a, b, id)
+    :counts_by_bridge => counts_agree(user, now, zone, a, b)
     :bridge_list => agree(a, b, db => bridges.list(user, db))
     :bridge(id) => agree(a, b, db => bridges.one(user, db, id))
     :picked_bridges(ids) => agree(a, b, db => bridges.picked(user, db, ids))
@@ -67,7 +71,7 @@ pub fn no_query_tells(
   }
 }
 
-// The two lists have proofs of their own, which keeps the one above short.
+// The lists and the counts have proofs of their own, which keeps the one above short.
 fn lists_agree(
   user: User,
   now: Now,
@@ -99,6 +103,30 @@ fn bridge_lists_agree(
 
   list_the_same_permits(user, a, b)
   agree(a, b, db => permit_list.over_bridge(user, now, zone, db, id))
+}
+
+fn counts_agree(user: User, now: Now, zone: ServerZone, a: State, b: State) -> ProofOnly<Bool> {
+  proved require differ_in_secret(user, a, b)
+  claim result
+
+  list_the_same_permits(user, a, b)
+  (numbers, date) = (access.numbers(a, user), zone.to_local(now).date)
+  prove every id: Text { count_the_same(a, b, numbers, id, date) } by {
+    same_permits_count_the_same(a, b, numbers, id, date)
+  }
+
+  agree(a, b, db => permit_counts.by_bridge(user, now, zone, db))
+}
+
+spec fn count_the_same(a: State, b: State, numbers: [Text], id: Text, date: Date) -> Bool {
+  open_over(a, numbers, id, date) == open_over(b, numbers, id, date)
+    and restricted_at(a, numbers, id, date) == restricted_at(b, numbers, id, date)
+}
+
+proof fn same_permits_count_the_same(a: State, b: State, numbers: [Text], id: Text, date: Date) {
+  require identical(a.bridges, b.bridges)
+  require every number in numbers { identical(a.permits.row(number), b.permits.row(number)) }
+  claim count_the_same(a, b, numbers, id, date)
 }
 
 // Applying has its proof in applications.stet, to which its transaction is private.

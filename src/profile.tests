@@ -1,6 +1,3 @@
-import ../share/crossing { condition_for }
-import ../share/limits { Limit }
-
 // Small figures make ties likely, both between runs and with a limit.
 type FewPounds = Int where 1 <= it <= 4
 type FewInches = Int where 1 <= it <= 3

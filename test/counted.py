@@ -5,7 +5,7 @@ Each permit has the largest truck, over 200 bridges that have as many limits as 
 """
 import time
 from concurrent.futures import ThreadPoolExecutor
-from desk import BRIDGES, add_bridge, application, invited, stretch, with_server
+from desk import BRIDGES, add_bridge, application, invited, permit_counts, stretch, with_server
 
 ROADS, HAULERS, PERMITS_EACH = 10, 3, 1_000
 
@@ -18,7 +18,7 @@ def apply_all(hauler):
 def seconds_to_open(engineer):
     start = time.monotonic()
     engineer.timed("bridges/list")
-    engineer.timed("permit_counts/by_bridge")
+    permit_counts(engineer)
     return time.monotonic() - start
 
 
@@ -35,8 +35,7 @@ def run(admin):
 
     weak = add_bridge(engineer, "weak", per_axle=19_999, road="SR 0")
     each = HAULERS * PERMITS_EACH // ROADS
-    expected = {id: {"open": each, "restricted": 0} for id in ids} | {weak: {"open": each, "restricted": each}}
-    assert engineer.call("permit_counts/by_bridge") == expected
+    assert permit_counts(engineer) == {id: (each, 0) for id in ids} | {weak: (each, each)}
 
     # The aim is about a second. This leaves room for the other scripts, which run beside it.
     assert min(seconds_to_open(engineer) for _ in range(3)) < 2.5

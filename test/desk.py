@@ -98,6 +98,12 @@ def application(route, axles=AXLES):
     return {"load": "Reactor", "truck": truck, "route": legs, "first_day": day, "last_day": day}
 
 
+def permit_counts(reader):
+    """Gives the open and the restricted permits of each bridge that has any, by its id."""
+    rows = reader.timed("permit_counts/by_bridge")
+    return {row["id"]: (row["permits"]["open"], row["permits"]["restricted"]) for row in rows}
+
+
 def with_server(run):
     """Starts the server, and passes `run` its admin."""
     settings = {"SMTP": "log", "ADMIN_EMAIL": "admin@example.com", "ADMIN_PASSWORD": PASSWORD}

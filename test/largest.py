@@ -4,7 +4,7 @@
 Anyone can join, so one hauler's permits mustn't be able to stall the desk. This one takes
 as many as they can get.
 """
-from desk import BRIDGES, Refusal, add_bridge, application, invited, limits, with_server
+from desk import BRIDGES, Refusal, add_bridge, application, invited, limits, permit_counts, with_server
 
 
 def apply_until_refused(hauler, route):
@@ -27,7 +27,7 @@ def run(admin):
     change = {"was": limits(20_000), "now": limits(19_999)}
     engineer.timed("bridges/revise", id=route[-1], change=change, reason="Inspected")
     assert hauler.timed("permit_list/find", query={})["suspended"] == len(numbers)
-    assert engineer.timed("permit_counts/by_bridge")[route[-1]] == {"open": len(numbers), "restricted": len(numbers)}
+    assert permit_counts(engineer)[route[-1]] == (len(numbers), len(numbers))
     crossings = hauler.timed("permits/one", number=numbers[0])["crossings"]
     assert [it["condition"] for it in crossings] == ["normal"] * (BRIDGES - 1) + ["barred"]
 

@@ -4,7 +4,7 @@
 Half of their permits go up and down 200 bridges 200 times. The rest name 200 roads, whose other
 bridges mustn't count against them.
 """
-from desk import BRIDGES, add_bridge, application, invited, label, stretch, with_server
+from desk import BRIDGES, add_bridge, application, invited, label, permit_counts, stretch, with_server
 
 LEGS, PERMITS, BRIDGES_PER_ROAD = 200, 1_000, 10
 
@@ -33,7 +33,7 @@ def run(admin):
 
     assert engineer.timed("permit_list/find", query={})["suspended"] == PERMITS
     assert len(engineer.timed("permit_list/over_bridge", id=closed)) == PERMITS
-    assert engineer.timed("permit_counts/by_bridge")[closed] == {"open": PERMITS, "restricted": PERMITS}
+    assert permit_counts(engineer)[closed] == (PERMITS, PERMITS)
     sheet = hauler.timed("permits/one", number=numbers[0])
     assert [it["bridge_id"] for it in sheet["crossings"]] == ids + [closed]
     assert sheet["restricted"] == [[closed]] * LEGS

@@ -20,8 +20,10 @@ view BridgesScreen() at "/bridges" in Shell {
 
   // This isn't awaited, so that no number of permits can keep an engineer from finding a bridge.
   live counts = Server.permit_counts.by_bridge()
-  live rows = @listed.map(bridge => {
-    CountedBridge { bridge, permits: @counts.map(all => all.get(bridge.id) else PermitCount {}) }
+  live counts_by_id = Map.of(@counts else [], it => (it.id, it.permits))
+  live rows = @listed.map(bridge => CountedBridge {
+    bridge,
+    permits: if @counts is none { none } else { @counts_by_id.get(bridge.id) else PermitCount {} },
   })
 
   live columns = [
