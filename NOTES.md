@@ -58,7 +58,7 @@ The list of bridges:
 - Restricted counts those of them that have to cross this bridge slowly or alone, or can't cross it, whatever other bridges do to them.
 - Engineers and admins get counts of everyone's permits. A hauler gets counts of their own, and is told so.
 - Both counts show 0 where there are none, sort as numbers, and are ignored by the search box. The list opens sorted by name.
-- With 2,000 bridges and 3,000 open permits, it opens within about a second. The bridges don't wait for their counts, so no number of permits can keep an engineer from finding one.
+- With 2,000 bridges and 3,000 open permits, it opens within about a second. The bridges don't wait for their counts, which show as "…" until they've come, so no number of permits can keep an engineer from finding one.
 
 The rest:
 - A hauler can have up to 1,000 permits that are open or less than a day old.

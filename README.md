@@ -3,7 +3,7 @@
 A permit desk that checks a heavy truck's axles against every bridge on its route.
 
 - **Haulers** enter their axles and their route, as stretches of road or single bridges. They see how each bridge must be crossed as they type, and get a permit at once, with a short list for the driver. If a limit is lowered or a weaker bridge joins the route, the permit shows stricter terms or a suspension, with the axles responsible, and its holder gets an email.
-- **Engineers** set each bridge's road, milepost and limits, see what new limits would do to open permits before they save them, and see who hasn't yet read their new terms.
+- **Engineers** set each bridge's road, milepost and limits, see what new limits would do to open permits before they save them, and see who hasn't yet read their new terms. The list of bridges shows how many open permits cross each one, and how many of those are restricted there.
 - **Admins** invite people and give out roles. Any admin can demote or disable another.
 
 ## Starting it
@@ -28,6 +28,7 @@ What the server answers:
 - The check as you type is given exactly a route's bridges, under their newest limits, unless applying would refuse those legs.
 - By itself or in a list, a permit has the status that NOTES.md gives it. Until it ends, it's suspended exactly when a bridge on its route bars it. It's plain "Valid" or "Stricter terms" exactly when the truck may travel, by the state's date.
 - The counts of valid, stricter and suspended permits cover just those that the caller may see. A bridge's list has just the open ones over it that the caller may see, whether they reach it singly or by a stretch.
+- A bridge's Open permits is exactly how many permits have it on their legs now and haven't ended, by the state's date, among those that the caller may see. Each counts once. Restricted is exactly how many of them can't cross it normally under its newest limits, and is never the larger number. A bridge is left out of that answer just when it has none.
 
 Who sees what:
 - A permit is given to its holder, engineers and admins, and refused to anyone else. Any query or mutation, even a new one, can only look inside a permit through the function that makes that test.
@@ -56,6 +57,7 @@ The proofs start at a call's arguments and stop at its result or the mail queue,
 - What the page makes of a route's bridges as a hauler types, and the preview of new limits.
 - A permit's history, including the bridges that joined or left, what's unread and its count, and the earlier condition after "Was".
 - Searching, sorting and paging the list of permits.
+- That the list of bridges puts each count beside its bridge, shows 0 for the rest, sorts by the counts and doesn't search them.
 - That the batches come to an end, and a warning gets from the queue to its hauler, even after a crash, a long outage or a refusal.
 - How long calls take, and that a bridge can be closed or moved once permits have filled the server.
 - That a visitor sees nothing, that only an admin sees email addresses or manages people, and the rest of accounts.
@@ -67,9 +69,11 @@ src/desk_model.tests plays generated days at the desk, and compares the server's
 Two rules aren't proved, but are tested and checked at each save: only an admin sets someone else's name, and no two bridges share a number.
 
 ## Reading the code
-NOTES.md has the rules and the open questions. Start with share/crossing_rules.stet, which states the rules for a crossing, and share/crossing.stet, which keeps them. share/route.stet says which bridges a leg has. The server is in src/, where state.stet has the data, access.stet says who may do what, finding.stet finds a route's bridges, and terms.stet works out a permit's terms and states what the queries have to answer. rechecks.stet finds whom a change to a bridge should warn, and warnings.stet mails them. The page is in site/src/, and both sides use share/.
+NOTES.md has the rules and the open questions. Start with share/crossing_rules.stet, which states the rules for a crossing, and share/crossing.stet, which keeps them. share/route.stet says which bridges a leg has. The server is in src/, where state.stet has the data, access.stet says who may do what, finding.stet finds a route's bridges, and terms.stet works out a permit's terms and states what the queries have to answer. permit_counts.stet counts each bridge's permits, with a quicker check of a crossing in profile.stet. rechecks.stet finds whom a change to a bridge should warn, and warnings.stet mails them. The page is in site/src/, and both sides use share/.
 
 A permit's bridges and terms are never saved, so a list rechecks every open permit in it. That took 1.5 s for 1,000 of the largest possible permits, with 50 axles over 200 bridges of 40 limits (test/largest.py), and 3 s when each had 200 stretches and every bridge had been moved (test/stretches.py). With 30,000 two-axle permits over 200 bridges it took 7 s, while closing a bridge took under 10 ms (slow/crowded.py, which has to be run by hand).
+
+Nor are a bridge's counts saved. With 2,000 bridges and 3,000 open permits, each of 13 axles over 100 bridges, Chromium showed the list and its counts in 0.5 s. That took 0.9 s with 50 axles over 200 bridges of 40 limits, and up to 1.6 s when each also had 200 stretches. test/counted.py times the server's part for such trucks. An open list asks for its counts again every 2 seconds, which is how it follows the date.
 
 The page uses Stet's own parts, but leaves two that might have fitted. Axles and limits are entered in form fields and not in data_table's grid, since a whole table is checked and saved at once. A route is a sortable list with comboboxes and not a MultiSelect, since its order matters.
 
