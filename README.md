@@ -18,37 +18,44 @@ Open http://127.0.0.1:8081, sign in, and invite an engineer under People. The en
 ## What's proved
 Crossings:
 - Each crossing gets the mildest condition that every run of consecutive axles passes.
-- Lowering a limit never makes a crossing milder. That covers cutting a weight, stretching a limit's length, and adding a limit. Cutting all by a percentage is such a lowering, and rounds down.
+- Lowering a limit never makes a crossing milder. Lowering means cutting a weight, stretching a limit's length or adding a limit, and not shortening or removing one. Cutting all by a percentage is a lowering, and rounds down.
 - A truck is barred if axles that fit on the bridge outweigh every figure in its table, and crosses normally if all of it is within every figure.
 - A crossing that isn't normal always has axles responsible. They're exactly the runs that fail the next milder condition, once each, with the furthest over first. Each has its true weight and length, and the figures of the tightest limit that it breaks.
 
 What the server answers:
-- A permit has its saved trip, and one crossing for each bridge that's on its legs now, under that bridge's newest limits. It has no others, and they're in the order of travel. Which spellings are the same road is only tested.
+- A permit has its saved trip, and one crossing for each bridge that's on its legs now, under that bridge's newest limits. It has no others, and they're in the order of travel.
 - For each leg, the driver's list has exactly that leg's bridges that aren't crossed normally. Their order is only tested.
-- The check as you type is given exactly a route's bridges, under their newest limits, unless applying would refuse those legs.
+- While a hauler types, the page is sent exactly their route's bridges, under their newest limits, or else a refusal if that route can't be used.
 - By itself or in a list, a permit has the status that NOTES.md gives it. Until it ends, it's suspended exactly when a bridge on its route bars it. It's plain "Valid" or "Stricter terms" exactly when the truck may travel, by the state's date.
-- The counts of valid, stricter and suspended permits cover just those that the caller may see. A bridge's list has just the open ones over it that the caller may see, whether they reach it singly or by a stretch.
-- A bridge's Open permits is exactly how many permits have it on their legs now and haven't ended, by the state's date, among those that the caller may see. Each counts once. Restricted is exactly how many of them can't cross it normally under its newest limits, and is never the larger number. A bridge is left out of that answer just when it has none.
+- Lists and counts cover only the permits that the reader may see, so a hauler's cover only their own.
+- The counts of valid, stricter and suspended permits are exact. That the list under them leaves no permit out is only tested.
+- A bridge's page lists exactly the open permits that cross it, singly or by a stretch. A permit is open until it's surrendered or its last day ends in the state.
+- On the list of bridges, Open permits counts each of those once. Restricted is exactly how many of them can't cross that bridge normally under its newest limits, and is never the larger number.
 
 Who sees what:
 - A permit is given to its holder, engineers and admins, and refused to anyone else. Any query or mutation, even a new one, can only look inside a permit through the function that makes that test.
-- No reply to a hauler about permits or bridges depends on anyone else's permits, even in a count, an order or a refusal. The one exception is that they're asked to apply again if the server draws a number that's taken. This covers the calls that src/privacy.stet lists, and says nothing of how long they take.
+- No reply to a hauler about permits or bridges depends on anyone else's permits, even in a count, an order or a refusal. The exception is an application, which is refused if the server is full or draws a permit number that's taken. This covers the calls that src/privacy.stet lists, and says nothing of how long they take.
 
 What's saved:
-- A hauler's application is accepted exactly when its truck, legs and dates are allowed, a bridge is on each of its roads, it has 1 to 200 bridges, none bars it and they're under their limit of 1,000 permits, unless its number is taken or memory is short. The trip that's saved is the one that was sent.
+- A hauler's application is accepted exactly when its truck, legs and dates are allowed, a bridge is on each of its roads, it has 1 to 200 bridges, none bars the truck, and the hauler is under their limit of 1,000 permits. It's still refused if memory is short or its number is taken. The trip that's saved is the one that was sent.
 - A bridge is saved with the place, the length and the limits that were sent. An engineer who has seen its current limits can always replace them with others that make sense. Renaming or moving a bridge changes no limits, and changing its limits doesn't move it.
 - A move is saved with its reason. An engineer who has seen where a bridge is can always move it, if they give one and leave its number alone.
-- A change of limits or a move looks inside no permit. Each of those, and a new bridge, leaves a warning owed for just the open permits that it makes stricter, even before their first day.
-- Those are then found in batches. A batch either queues an owed warning, addressed to the permit's holder, or leaves it owed, and queues no other.
+- Saving a change of limits or a move reads no permit, however many there are.
+- New limits, a move or a new bridge marks for a warning exactly the open permits that it makes stricter, even before their first day. Each step of sending either queues that warning for the permit's holder or keeps it waiting, and warns nobody else. That other changes leave a waiting warning alone isn't proved.
 - An email's subject says "is suspended" or "has stricter terms" exactly when that's the whole permit's status as the email is written. With any other status, none is written.
-- A holder can always surrender their permit.
+- A holder can surrender their permit, whatever its status.
 
 These are proved of every mutation, and checked again at each save:
 - Nobody but an engineer adds, moves or changes a bridge, and a bridge's history is never rewritten.
 - No permit is issued over a bridge that bars the truck, or to anyone but the hauler who asked. Nobody changes someone else's permit, alters an issued trip or undoes a surrender.
 - New limits, a new bridge and a move count as later than every permit so far, and nobody can confirm reading them in advance.
 
-The proofs start at a call's arguments and stop at its result or the mail queue, so they don't cover the page. They say nothing of a call that panics or runs out of time, or of rows that another release saved. They trust Stet's libraries to say who is calling and to store the rows.
+Where these proofs stop:
+- They don't say which spellings are the same road. A bridge whose road isn't matched is left off that road's stretches, and so out of their terms, counts and warnings.
+- They assume that there's room to save. A full disk refuses applications, surrenders and new bridges.
+- They say nothing of a call that panics or runs out of time, as a very large list of permits can.
+- They start at a call's arguments and stop at its result or the mail queue, so they don't cover the page.
+- They don't cover rows that another release saved, and they trust Stet's libraries to say who is calling and to store the rows.
 
 ## What's only tested
 - That a form sends what was typed, including reading feet, inches and mileposts.
