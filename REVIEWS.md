@@ -39,3 +39,42 @@ I saw each of these. All but the last two follow from rules in NOTES.md.
 - Repeats and faults: a double click, a lost reply followed by a reload, a draft kept past midnight, signing out with a draft, an offline or hidden tab, a power cut just after a suspension, and a misspelled TZ.
 - Mail, through a relay that refused up to 20 haulers with 450, 452, 550 or 552. Another hauler's warnings still went at once.
 - Size: the counts took 0.7 s at the largest sizes, however often limits had changed, and 0.4 s at ordinary ones with 150,000 surrendered permits. The preview of new limits took 0.5 to 2 s for each key with 3,000 permits over the bridge. The worst permit that I could make, with 200 stretches over the same 200 restricted bridges, took 17 s to show.
+
+## 2027-01-08, second review, at bd116e9
+Three more bugs, all on the built server. I looked where the review above didn't, and didn't try its three again. "The truck", N, S and X are those of TICKET.md's cases.
+
+### Bugs, worst first
+**1. One hauler's unsent mail stops other haulers from being told that their permits are suspended.**
+- Input: SR 9 has 100 bridges and US 30 has Ford, all with limits N. A fleet has its 1,000 permits for the truck, each over all of SR 9 and Ford, and the relay refuses the fleet's address with 550. Five other haulers each have a permit over Ford alone. An engineer cuts each bridge of SR 9 to S, and then closes Ford.
+- Right answer: the five are mailed at once, since the relay takes their mail. NOTES.md says that whoever holds an open permit that a lowered limit makes stricter is warned.
+- What it did: their permits were suspended, but none of the five had a mail 14 minutes later, when I stopped. A restart didn't help, and nor did disabling the fleet's account. Only the server's log showed anything, with "jobs: due is stuck at row …: too many jobs are waiting in warnings". Closing a bridge that the fleet doesn't cross was still mailed.
+- With 99 bridges on SR 9, all five were mailed within 10 s.
+- It doesn't need a bad address. With 120 bridges, and a relay that took every mail in 0.2 s, none of the five had a mail after 8 minutes.
+
+**2. The page won't save new limits or a move until it has listed the permits over that bridge.**
+- Input, in Chromium: 2,000 bridges of 40 limits, and 3,000 open permits of 50 axles over one stretch of 200 bridges. An engineer opens "Change limits" for one of those, presses "Cut all to zero", types a reason and presses "Save the limits".
+- Right answer: the bridge is closed. NOTES.md says "No number of permits can keep a change of limits or a move from being saved."
+- What it did: nothing was saved, and the form said "This form hasn't finished loading. Please try again." It did so for as long as the preview said "Finding the permits over this bridge…". Under "Edit details", a move and a new name were refused in the same way.
+- Pressing again every few seconds, I closed the bridge after 14 s. That took 28 s with 15,000 permits of 13 axles, much of it with the page frozen while it drew the preview. With 36,000 of 50 axles, nine presses were refused over 30 s, and the tenth saved after the browser asked for a confirmation. A press that's refused is never sent later.
+
+**3. A bridge can't be picked by its own name or number if 20 earlier ones contain them, and Enter adds another.**
+- Input: SR 9 has 300 bridges, named "Creek 100" to "Creek 399" and numbered 100 to 399. "Creek 7", numbered 7, is added last, with limits X. A hauler types "Creek 7" in "Add a bridge", and presses Enter.
+- Right answer: Creek 7 is offered, since that's exactly its name, and the route is then refused for the truck. The field says that a bridge can be added "by its name, number or road".
+- What it did: it offered 20 others, with no sign that there were more. Enter added Creek 107, and the permit was issued as "Valid". "7", "7 SR 9" and "Creek 7 SR 9" didn't find it either.
+
+### For the owner to decide
+I saw each of these.
+- **A bridge that's typed but not picked is left off.** With "Creek 399" still in "Add a bridge", the permit was issued without it, and nothing said so. An unfinished stretch does stop an application.
+- **Two roads can count as one.** "CR 1-1" and "CR 11" match, so a stretch of the first was refused for a bridge on the second, and only the first was suggested.
+- **A suspension's mail waits among repeats.** Cutting 30 bridges under one hauler's 50 permits queues 1,500 mails, which are nearly all copies. At 0.2 s each, the suspension of another of their permits came after 57 s, and about 300 of those.
+- **Unsent mail can stop all applications.** With STET_MEMORY=128M and the relay down, cutting 200 bridges under 10,000 permits filled the server, and a new application got a 507. Closing and moving a bridge still worked.
+- **An ended permit doesn't keep the terms that it was used under.** After a later cut, a surrendered permit said "Do not cross" for a bridge that it had crossed normally for all its life.
+- **Disabling an admin leaves their invitations open.** One that they had sent to a second address was accepted afterward, as an admin.
+- **Staff tabs that are left open keep the server busy.** With 3,000 permits of 13 axles over 100 bridges, 12 idle lists of permits used 4 cores, and 24 used 7. The list of bridges then took 1 to 1.5 s, up from 0.6 s.
+- **On a phone, some figures are cut off.** At 360 px, "Change limits" shows 120000 as "120…" and 12 ft 6 in as "12 ft…". A name with a 50-letter word makes a permit scroll sideways.
+
+### What I tried, and found nothing else in
+- Accounts: joining with an address that's invited or taken, inviting one that's taken, withdrawing a used account, and two admins demoting each other at once. Demoting an engineer or disabling a hauler cleared their open screen within 4 s.
+- The page: weights in four locales, dates in a far time zone, removing axles around a mistyped one, drafts for two bridges, sorting each column of both lists of permits, "All runs", and printing to PDF from dark mode.
+- Mail: a SITE_URL with a final slash, and names and reasons with accents, markup, line breaks and lone full stops.
+- The store: a permit's open tab caught up after a restart. A second server on the same data, and a journal that was cut short, were each refused with a clear message.
