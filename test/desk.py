@@ -104,14 +104,26 @@ def permit_counts(reader):
     return {row["id"]: (row["permits"]["open"], row["permits"]["restricted"]) for row in rows}
 
 
-def with_server(run):
-    """Starts the server, and passes `run` its admin."""
-    settings = {"SMTP": "log", "ADMIN_EMAIL": "admin@example.com", "ADMIN_PASSWORD": PASSWORD}
-    with open("server.log", "w") as log:
-        server = subprocess.Popen([os.environ["PROGRAM"]], env=os.environ | settings, stdout=log, stderr=log)
-    try:
+class Server:
+    process = None
+
+    def __init__(self, **settings):
+        self.settings = {"SMTP": "log", "ADMIN_EMAIL": "admin@example.com", "ADMIN_PASSWORD": PASSWORD} | settings
+
+    def start(self):
+        with open("server.log", "a") as log:
+            self.process = subprocess.Popen([os.environ["PROGRAM"]], env=os.environ | self.settings, stdout=log, stderr=log)
         wait_for(lambda: urllib.request.urlopen(f"{URL}/healthz"))
+
+    def stop(self):
+        self.process.terminate()
+        self.process.wait()
+
+
+def with_server(run, server=Server()):
+    """Starts the server, and passes `run` its admin."""
+    try:
+        server.start()
         run(signed_in("admin"))
     finally:
-        server.terminate()
-        server.wait()
+        server.stop()
