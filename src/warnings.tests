@@ -1,5 +1,6 @@
 import server/scenarios {
-  Checkpoint, PeerResponse, checkpoint, kill, last_as_reply, move_clock, set_peer, start, wait,
+  Checkpoint, PeerResponse, TestClient, checkpoint, kill, last_as_reply, move_clock, set_peer,
+  start, stored_rows, wait,
 }
 import ./account { joined }
 import ./applications { get_permit, get_permit_for_days }
@@ -185,5 +186,66 @@ test "a suspension still arrives after a long outage, or after a full mailbox is
     set_peer("smtp", :ok)
     wait(15m)
     expect subjects_for("ann", since) == ["Permit {number} is suspended"]
+  })
+}
+
+// ## Warnings that pile up
+
+type Relay = working | slow | down
+type Event = cut | cut_and_linger | relay(Relay) | crash
+type Events = List<Event> where 4 <= it.size <= 9
+
+table response(relay: Relay) -> PeerResponse {
+  :working => :ok
+  :slow    => :slow(2s)
+  :down    => :down
+}
+
+// Each of the three bridges is cut in turn, and gets one condition stricter each time.
+fn make_cut(engineer: TestClient, route: [Text], count: Int) {
+  wear = 4 * (count / 3)
+  limits = tandem_limits(36 - wear, 40 - wear, 44 - wear)
+  set_limits(engineer, route[count % 3], limits, "Cut {count}.")
+}
+
+test "a permit never has more than one email waiting, and its last email has the last cut" (
+  first: Relay,
+  events: Events,
+) {
+  set_time_limit(5m)
+  play(() => {
+    (eve, names) = (an_engineer(), ["ann", "bo"])
+    route = ["Ash", "Birch", "Cedar"].map(name => add_bridge(eve, name))
+    permits = names.flat_map(name => {
+      hauler = joined(name)
+      List.filled_by(2, _ => (name, get_permit(hauler, 40_000, route)))
+    })
+
+    since = checkpoint()
+    var cuts = 0
+    for event in [Event.relay(first), :cut_and_linger] + events[1..] {
+      match event {
+        :cut | :cut_and_linger => {
+          make_cut(eve, route, cuts)
+          cuts += 1
+          if event == :cut_and_linger { wait(1s) }
+        }
+        :relay(relay) => set_peer("smtp", response(relay), optional: true)
+        :crash => {
+          kill()
+          start([])
+        }
+      }
+
+      // What waits can't grow with the number of changes, so it can't crowd out anyone's warning.
+      expect stored_rows("kit_jobs").count(job => job.key.contains("warnings")) <= permits.size
+    }
+
+    set_peer("smtp", :ok, optional: true)
+    wait(15m)
+    for (name, number) in permits {
+      sent = since.outgoing_calls("MAIL {name}@example.com").filter(it => it.contains(number))
+      expect last_as_reply(sent).contains("Cut {cuts - 1}.")
+    }
   })
 }
