@@ -25,7 +25,7 @@ Permits:
 - A permit is always checked against exactly the bridges on its legs, where they are now and under their current limits. None is ever missed.
 - Lowering a limit never loosens a permit. Shortening a limit's length isn't a lowering, even if its weight is cut too, and the preview counts the permits that it frees as milder.
 - No number of permits can keep a change of limits or a move from being saved.
-- Whoever holds an open permit that a lowered limit, a new bridge or a move makes stricter is warned.
+- Whoever holds an open permit that a lowered limit, a new bridge or a move makes stricter is warned. No warning is lost, and no hauler's waiting mail holds up another's.
 - No permit is issued over a bridge that the truck can't cross. A permit is suspended for as long as its route has such a bridge, so raising a limit or moving the bridge away lifts the suspension at once.
 - A permit is only called valid when the truck may travel on it: from its first day to its last, unless it's suspended or surrendered.
 - An email gives the whole permit's status as it is when the email is sent.
@@ -67,7 +67,7 @@ The rest:
 - A permit has a first and a last day. The first can't have passed, and the last is at most 365 days away. Before its first day it says "Not yet valid" or "Stricter terms, not yet valid", and the list doesn't count it as valid. It can be suspended then too.
 - A permit shows "Stricter terms" while any crossing is stricter than it has been at some time since the permit was issued. The list's count and filter of that name include permits that aren't valid yet.
 - A change to a permit's terms is unread until its holder confirms it, or the permit ends. It's in force either way.
-- An email goes out each time an open permit's crossing gets stricter, and not when one gets milder. It lists all the crossings that are stricter when it's sent, with the strictest first. It's dropped if by then there are none, or the permit has ended. Until then, one that the relay doesn't take is tried again at least every ten minutes.
+- An email goes out within a minute of an open permit's crossing getting stricter, however much of another hauler's mail is waiting, and not when one gets milder. Warnings that are waiting for the same permit go as one email, and a crossing that gets stricter after that was written gets another. An email lists all the crossings that are stricter when it's sent, with the strictest first. It's dropped if by then there are none, or the permit has ended. Until then, one that the relay doesn't take is tried again at least every ten minutes, and at once if its permit gets stricter again.
 - A permit that has expired or been surrendered still shows the bridges that are on its legs now, under their current limits.
 - A search of the permits uses only its first 1,000 bytes.
 - A truck has 2 to 50 axles, each of 1 to 200,000 lb, and from 1 in to 300 ft apart. On a phone, its drawing shows every weight and spacing legibly, with no scrolling sideways.

@@ -133,7 +133,7 @@ data ModelPermit {
   mildest: List<Condition>,
   changes: List<(Cause, Condition, Condition)> = [],  // the newest first
   unread: Int = 0,
-  unsent_warnings: Size = 0,
+  has_unsent_warning: Bool = false,
   is_surrendered: Bool = false,
 }
 
@@ -238,7 +238,7 @@ fn Desk.follow(edit self, bridge: Int) {
     if Int(now) < Int(permit.mildest[bridge]) { permit.mildest[bridge] = now }
     permit.changes.insert(0, (cause, was, now))
     permit.unread += 1
-    if Int(now) > Int(was) and permit.is_open(@day) { permit.unsent_warnings += 1 }
+    if Int(now) > Int(was) and permit.is_open(@day) { permit.has_unsent_warning = true }
   }
 }
 
@@ -284,7 +284,7 @@ fn Desk.take_step(edit self, step: Step) {
   }
 }
 
-// Each warning goes out once, and says what's true of the whole permit at the time that it does.
+// A permit's waiting warnings go as one email, which says what's true of the whole permit then.
 fn Desk.expect_mail(edit self, since: Checkpoint) {
   wait(5s)
   if not @is_relay_working { return }
@@ -292,14 +292,14 @@ fn Desk.expect_mail(edit self, since: Checkpoint) {
     var expected = List<Text>()
     for edit permit in @issued {
       if permit.plan.hauler != hauler { continue }
-      count = replace(edit permit.unsent_warnings, 0)
+      if not replace(edit permit.has_unsent_warning, false) { continue }
       news = match permit.status(@day) {
         :suspended => "is suspended"
         :tightened | :upcoming_tightened => "has stricter terms"
         else => continue
       }
 
-      expected += List.filled(count, Text("Permit {permit.number} {news}"))
+      expected.push("Permit {permit.number} {news}")
     }
 
     expect subjects_for(hauler.name, since) == expected.sorted()

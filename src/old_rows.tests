@@ -1,7 +1,7 @@
 // The journal was written by the last release that had no mileposts, with made-up accounts. It ends
 // as if that had crashed before finding whom to warn of its three changes of limits. The terms
 // below are those that it gave.
-import server/scenarios { TestClient, anonymous, checkpoint, start, wait }
+import server/scenarios { TestClient, anonymous, checkpoint, set_peer, start, wait }
 import ../share/place { place }
 import ../share/route { stretch }
 import ./account { mailed_code, signed_in }
@@ -24,13 +24,15 @@ fn history(roads: Roads, number: Str) -> List<Text> {
 test "case 8: the last release's permits open as they were, and its warnings are sent"
     with scenarios {
   play_on_disk([("data/state.1", journal)], () => {
-    since = checkpoint()
+    set_peer("smtp", :down)  // so that all three changes are found before any is mailed
     start([])
     wait(1m)
+    since = checkpoint()
+    set_peer("smtp", :ok)
+    wait(15m)
     (bricks, crane, dozer, anvils) = ("EZQA-PM9W", "PHS7-SXBJ", "2JV7-M3B8", "EVPN-YM4W")
     expect subjects_for("hauler", since)
-      == List.filled(3, Text("Permit {dozer} is suspended"))
-        + List.filled(2, Text("Permit {crane} has stricter terms"))
+      == ["Permit {dozer} is suspended", "Permit {crane} has stricter terms"]
 
     roads = Roads { ann: with_new_password("hauler"), eve: with_new_password("engineer") }
     expect [bricks, crane, dozer, anvils].map(number => roads.terms(number)) == [

@@ -41,7 +41,7 @@ pub spec fn is_owed(db: State, number: Str, serial: Int) -> Bool {
 }
 
 spec fn is_queued(number: Str) -> Bool {
-  any enqueue(_, _, warning) returned _ { warning.number == number }
+  any enqueue(_, _, _, warning, _) returned _ { warning.number == number }
 }
 
 fn recheck_batch(edit db: State, edit tx: Tx, serial: Int) {
@@ -55,15 +55,17 @@ fn recheck_batch(edit db: State, edit tx: Tx, serial: Int) {
   }
 
   // No other permit gets a warning, and none is addressed to anyone but the permit's holder.
-  claim before enqueue(change, _, warning) {
+  claim before enqueue(_, change, holder_id, warning, warned_of) {
     is_owed(old db, warning.number, serial)
+      and warned_of == serial
       and (old db).permits.row(warning.number) is some(stored)
+      and holder_id == stored.owner
       and change.members.get(stored.owner)?.name == some(warning.address)
   }
 
   recheck = db.rechecks.get(serial) else panic("a row that's due is there")
   Batch { numbers, next } = batch_from(db, recheck.next_number)
-  queue_warnings(db, edit tx, serial, recheck, numbers)
+  queue_warnings(edit db, edit tx, serial, recheck, numbers)
   if next is some(next_number) {
     db.rechecks.put(serial, Recheck { ..recheck, next_number, due: recheck.due + 1ms })
   } else {
@@ -88,10 +90,12 @@ fn batch_from(db: State, first: Text) -> Batch {
   Batch { numbers: db.permits.all().from(first).before(next).keys(), next }
 }
 
-fn queue_warnings(db: State, edit tx: Tx, serial: Int, recheck: Recheck, numbers: [Text]) {
+fn queue_warnings(edit db: State, edit tx: Tx, serial: Int, recheck: Recheck, numbers: [Text]) {
   claim every number: Text {
-    is_queued(number) == (numbers.has(number) and is_due(db, number, serial, recheck))
+    is_queued(number) == (numbers.has(number) and is_due(old db, number, serial, recheck))
   }
+
+  claim identical(db, State { ..old db, unsent: db.unsent })
 
   bridge = db.bridges.get(recheck.bridge_id) else panic("no bridge is ever removed")
   revised = bridge.revisions.find_last_where(it => it.serial == serial)
@@ -105,6 +109,6 @@ fn queue_warnings(db: State, edit tx: Tx, serial: Int, recheck: Recheck, numbers
 
     holder =
       tx.members.get(stored.owner) else panic("an account that has been used is never removed")
-    enqueue(edit tx, stored.owner, Warning { address: holder.name, number })
+    enqueue(edit db, edit tx, stored.owner, Warning { address: holder.name, number }, serial)
   }
 }

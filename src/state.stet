@@ -121,6 +121,9 @@ pub type State {
   pub last_serial: Int = 0,
   // By the serial of the change.
   pub rechecks: store.Table<Int, Recheck, store.InMemory, RecheckIndexes> = store.Table(),
+  // By the number of each permit that has an email waiting (warnings.stet): the serial of the latest
+  // change that its holder has to be warned of.
+  pub unsent: store.Table<Text, Int> = store.Table(),
   // The id of each bridge that was moved, by the road and the offset that it left, and the move's
   // serial.
   pub departures: store.Table<(Text, Int, Int), Text> = store.Table(),
@@ -165,7 +168,7 @@ pub State is saved_state.Stored {
   // nothing is saved. `stet prove` shows that no mutation breaks one that has a `proved require`.
   fn rules(before: State, after: State, edit tx: saved_state.Tx) {
     // A new table won't compile until it's listed here. Give it a rule, or write `name: _`.
-    State { names, bridges, permits, last_serial, rechecks: _, departures: _ } = after
+    State { names, bridges, permits, last_serial, rechecks: _, unsent: _, departures: _ } = after
 
     only_own_name = names.all_changes(before.names, (member_id, _, _) => member_id == tx.user_id)
     tx.guard_rule(

@@ -3,6 +3,7 @@
 import error
 import json { Json }
 import smtp
+import system
 import time { Date }
 import server/backend { Tx }
 import server/jobs
@@ -31,13 +32,42 @@ data Warnings {}
 Warnings is jobs.Queue {
   name = "warnings"
   Value = Warning
+
+  // Refusing one hauler's warning would undo the whole batch that it's in, with everyone else's.
+  max_backlog_from_jobs = system.no_limit
 }
 
-// Claims can read this function's arguments, but not those of the queue's own `add`.
-pub fn enqueue(edit tx: Tx, holder_id: Str, warning: Warning) {
-  claim jobs.Queue.add called
+// Warns of the change that has this serial. A permit's warnings share one job, so that a hauler's
+// waiting mail can't grow with the number of changes.
+pub fn enqueue(edit db: State, edit tx: Tx, holder_id: Str, warning: Warning, serial: Int) {
+  claim db.unsent.row(warning.number) is some(latest) and latest >= serial
+  claim (jobs.Queue.add called) == ((old db).unsent.row(warning.number) is none)
+  claim identical(db, State { ..old db, unsent: db.unsent })
+  claim db.unsent.differs_only_at(old db.unsent, warning.number)
 
-  Warnings {}.add(edit tx, holder_id, warning)
+  waiting = db.unsent.get(warning.number)
+  db.unsent.put(warning.number, max(serial, waiting else serial))
+  if waiting is none {
+    Warnings {}.add(edit tx, holder_id, warning)
+  } else {
+    Warnings {}.retry_now_for(edit tx, holder_id)  // Its next try may be ten minutes off.
+  }
+}
+
+// Runs once a warning has been sent or dropped. It told of the changes through `told_serial`.
+fn finish(edit db: State, edit tx: Tx, warning: Warning, told_serial: Int) {
+  // A crossing that got stricter after the email was written gets another.
+  spec is_behind = (old db).unsent.row(warning.number) is some(latest) and latest > told_serial
+  claim (jobs.Queue.add called) == is_behind
+  claim (db.unsent.row(warning.number) is not none) == is_behind
+  claim db.unsent.differs_only_at(old db.unsent, warning.number)
+
+  if db.unsent.get(warning.number) is some(latest) and latest > told_serial {
+    holder_id = db.permits.get(warning.number)?.owner else panic("no permit is ever removed")
+    Warnings {}.add(edit tx, holder_id, warning)
+  } else {
+    db.unsent.remove(warning.number)
+  }
 }
 
 // Runs until the server stops. With no mail settings the warnings wait, and account_mail logs why.
@@ -46,15 +76,26 @@ pub fn send_queued() {
 
   // A hauler's mails go one at a time, so that the last one written is the last one sent. Even a
   // refusal may pass, so the tries only stop when there's nothing left to warn of.
-  options = jobs.Options { max_concurrent_per_owner: 1, give_up: :not_ever }
-  Warnings {}.run_calls(database, :one_peer, job => send(mailer, site_url, job.value), options)
+  options = jobs.Options {
+    max_concurrent_per_owner: 1,
+    give_up: :not_ever,
+    // An email that isn't valid is still given up. Its permit's next warning revives its
+    // job, so that has to last as long as a permit can.
+    keep_given_up_for: 367 * 24h,
+  }
+
+  Warnings {}.run(database, :one_peer, job => send(mailer, site_url, job.value), finish, options)
 }
 
-// If this fails, it's called again later.
-fn send(mailer: Mailer, site_url: Href, warning: Warning) {
+// Returns the serial of the last change that the email took into account. If this fails, it's
+// called again later.
+fn send(mailer: Mailer, site_url: Href, warning: Warning) -> Int {
   Warning { address, number } = warning
   date = applications.today(Clock.now(), backend.server_zone())
-  Letter { subject, text } = letter_for(database.state(), number, date) else return
+
+  // The serial is read first, so the letter is at least that new.
+  serial = database.state().last_serial
+  Letter { subject, text } = letter_for(database.state(), number, date) else return serial
   to = smtp.Address.parse_international(address) else fail jobs.give_up(error.other("bad address"))
   link: Href = "{site_url}/permits/{number}"
   message = smtp.Mail {
@@ -66,6 +107,7 @@ fn send(mailer: Mailer, site_url: Href, warning: Warning) {
 
   // It has no key, since a mailbox might then hide a later try that says something else.
   jobs.require_sent(mail.try_send_smtp(mailer.relay, "", message))
+  serial
 }
 
 data Letter { subject: Text, text: Text }

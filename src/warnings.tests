@@ -191,6 +191,38 @@ test "a suspension still arrives after a long outage, or after a full mailbox is
 
 // ## Warnings that pile up
 
+test "a crossing that gets stricter while an email is on its way gets another" {
+  play(() => {
+    eve = an_engineer()
+    mill = add_bridge(eve, "Mill")
+    (number, since) = (get_permit(joined("ann"), 40_000, [mill]), checkpoint())
+    set_peer("smtp", :slow(5s))
+    set_limits(eve, mill, tandem_limits(35, 44, 48))
+    wait(2s)
+    set_limits(eve, mill, tandem_limits(0, 0, 0))
+    wait(1m)
+    expect subjects_for("ann", since)
+      == ["Permit {number} has stricter terms", "Permit {number} is suspended"]
+  })
+}
+
+test "a suspension doesn't wait for the next try of an earlier warning" {
+  play(() => {
+    eve = an_engineer()
+    mill = add_bridge(eve, "Mill")
+    number = get_permit(joined("ann"), 40_000, [mill])
+    set_peer("smtp", :status(552))
+    set_limits(eve, mill, tandem_limits(35, 44, 48))
+    wait(1m)
+
+    since = checkpoint()
+    set_peer("smtp", :ok)
+    set_limits(eve, mill, tandem_limits(0, 0, 0))
+    wait(5s)
+    expect subjects_for("ann", since) == ["Permit {number} is suspended"]
+  })
+}
+
 type Relay = working | slow | down
 type Event = cut | cut_and_linger | relay(Relay) | crash
 type Events = List<Event> where 4 <= it.size <= 9
