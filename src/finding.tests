@@ -247,6 +247,28 @@ test "case 6: a bridge with no milepost is on every stretch, until it's given on
   })
 }
 
+test "a closed bridge joins a stretch, though either road has an odd dash or a hidden character" {
+  set_time_limit(2m)
+  play(() => {
+    var roads = Roads { ann: joined("ann"), eve: an_engineer() }
+    odd = each("\u{ff0d}", "\u{fe63}", "\u{2e3a}", "\u{ad}", "\u{200b}", "\u{200e}", "\u{2060}")
+    (on_bridge, on_stretch) =
+      each((Text("SR{odd}9"), Text("SR 9")), (Text("SR 9"), Text("SR{odd}9")))
+    roads.add("Mill", "SR 9", "10", :normal)
+    route = [stretch(on_stretch, "10", "20")]
+    (number, since) = (roads.permit(route), checkpoint())
+    roads.add("Dock", "SR 09", "15", :barred)
+    expect roads.terms(number) == "Valid: Mill normal"
+
+    closed = limits_for(:barred).cut_by(100)
+    label = label_for("Culvert", place(on_bridge, "15"))
+    _ = roads.eve.send(Server.bridges.add(NewBridge { label, entry: closed }))
+    expect roads.terms(number) == "Suspended: Mill normal, Culvert barred"
+    expect mail_after_a_minute(since) == ["Permit {number} is suspended"]
+    expect refusal(roads.ann, over(route)).starts_with("This truck can't cross Culvert")
+  })
+}
+
 test "case 7: a permit takes a 201st bridge, though a new application can't" {
   set_time_limit(2m)
   play(() => {

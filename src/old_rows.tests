@@ -63,6 +63,32 @@ test "case 8: the last release's permits open as they were, and its warnings are
   })
 }
 
+// This was written by the last release that told U+200B and U+FF0D from a hyphen, and that queued
+// an email for each warning. It called all three permits "Valid" before Ford was cut with the relay
+// down. Culvert was on no route, and Weir had come and gone unnoticed.
+const before_dashes: [u8] = embed "before_dashes.journal"
+
+test "roads that are already saved match whatever their dashes and invisible characters"
+    with scenarios {
+  play_on_disk([("data/state.1", before_dashes)], () => {
+    since = checkpoint()
+    start([])
+    wait(1m)
+    (plain, over_ford, pasted) = ("VNMX-Z2AB", "8E2W-6DH6", "M8FC-WVD5")
+    expect subjects_for("hauler", since)
+      == ["Permit {over_ford} has stricter terms", "Permit {pasted} has stricter terms"]
+
+    roads = Roads { ann: with_new_password("hauler"), eve: with_new_password("engineer") }
+    expect roads.terms(plain) == "Suspended: Mill normal, Culvert barred"
+    expect roads.terms(pasted) == "Stricter terms: Mill normal, Ford slow"
+    expect history(roads, plain) == [
+      "Culvert normal to barred: The bridge was added., unread",
+      "Weir slow to normal: Surveyed, unread",
+      "Weir normal to slow: The bridge was added., unread",
+    ]
+  })
+}
+
 // A test can't check a password that the real server hashed.
 fn with_new_password(name: Str) -> TestClient {
   since = checkpoint()
