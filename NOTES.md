@@ -37,7 +37,7 @@ Permits:
 ## Other rules
 Where a bridge is:
 - A bridge may have a milepost, from 0 to 999.99. More than two decimals are refused, and never rounded. It's shown wherever the bridge's road is, and a bridge that has none is marked "milepost unknown", or "Unknown" in the list's Milepost column.
-- Road names match regardless of capitals, spaces, hyphens and full stops. Any dash counts as a hyphen. The search box on the list of bridges still goes by the words as they're spelled, but its Road filter doesn't.
+- Road names match regardless of capitals, spaces, hyphens and full stops. Whatever Unicode calls a dash counts as a hyphen, and whatever it calls default-ignorable is left out. That goes for saved bridges and permits too, though no email is sent for a match that an upgrade finds. The search box on the list of bridges still goes by the words as they're spelled, but its Road filter doesn't.
 - Changing a bridge's road or milepost is a move, and so is clearing its milepost. So is respelling its road, as from "SR9" to "SR 9", though that changes no permit. A move doesn't count as the time that its limits last changed.
 - A change of limits or a move needs a reason, which everyone who is signed in can read.
 

@@ -18,17 +18,29 @@ pub Road is FromText {
   fn read(text: Str) -> Road? { Road(try RoadName.of(text)) }
 }
 
-// Leaves out capitals, spaces, hyphens and full stops. A phone may turn a hyphen into a dash.
+// Leaves out capitals, spaces, dashes, full stops and invisible characters. State.departures saves
+// these keys, so a change here needs a new version of those.
 pub fn road_key(name: Str) -> Text {
-  var key = ""
-  for word in unicode.words(unicode.name_key(name)) {
-    for c in word.chars {
-      is_dash = c is '-' | '\u{2010}'..='\u{2015}' | '\u{2212}'
-      if not (is_dash or c == '.') { key.push_char(c) }
-    }
+  var kept = ""
+  for c in name.chars {
+    is_left_out = c.is_space() or is_dash(c) or c == '.' or unicode.is_default_ignorable(c)
+    if not is_left_out { kept.push_char(c) }
   }
 
-  key
+  // This comes last, since an invisible character would keep an accent from joining its letter.
+  unicode.name_key(kept)
+}
+
+// The first and the last code point of each range.
+const dash_ranges: List<Int> =
+  unicode.property_ranges("Dash") else panic("Unicode has that property")
+
+fn is_dash(c: Char) -> Bool {
+  for i in 0..dash_ranges.size by 2 {
+    if dash_ranges[i] <= Int(c) <= dash_ranges[i + 1] { return true }
+  }
+
+  false
 }
 
 pub type Hundredths = i32 where 0 <= it <= 99_999

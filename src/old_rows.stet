@@ -2,7 +2,7 @@
 import server/store
 import ../share/bridge_label { BridgeName, BridgeNumber }
 import ../share/limits { Rating }
-import ../share/place { Place, Road, RoadName }
+import ../share/place { Place, Road, RoadName, road_key }
 import ./state { Bridge, Reason, Revision }
 
 data LabelV1 { number: BridgeNumber, name: BridgeName, road: RoadName }
@@ -21,4 +21,9 @@ pub fn BridgeV1.upgraded(self) -> Bridge {
   })
 
   Bridge { number: @label.number, name: @label.name, revisions }
+}
+
+// Its road's key may still have an unusual dash or an invisible character.
+pub fn upgrade_departure(key: (Text, Int, Int)) -> (Text, Int, Int)? {
+  (road_key(key.0), key.1, key.2)
 }

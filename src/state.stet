@@ -129,7 +129,7 @@ pub type State {
   pub departures: store.Table<(Text, Int, Int), Text> = store.Table(),
 }
 
-pub State is store.Tables
+pub State is store.Tables { departures as store.key_version(2, by: old_rows.upgrade_departure) }
 
 // What claims mean by a bridge's current limits. It leaves `latest` out, so that they check that
 // too.
