@@ -130,7 +130,7 @@ test "a fleet can have 1,000 permits, and gets a place back when one that's a da
 
 // ## Through the page
 
-fn pick(tab: BrowserTab, bridge: Str) {
+pub fn pick(tab: BrowserTab, bridge: Str) {
   tab.type("Add a bridge", bridge)
   tab.press_in("Add a bridge", "enter")
 }
@@ -228,7 +228,7 @@ test "a spacing with no unit is refused in one sentence" with scenarios, test_ta
 }
 
 // Enters the truck that `Roads` is made for.
-fn open_application(roads: Roads) -> BrowserTab {
+pub fn open_application(roads: Roads) -> BrowserTab {
   tab = roads.ann.open_tab("/permits/new")
   enter_dump_truck(tab)
   for axle in [2, 3] { tab.type("Weight of axle {axle}", "20000") }
