@@ -96,6 +96,16 @@ const max_suggestions = 20
 
 // Suggests bridges that have every word that was typed, and aren't on the route yet.
 export query search(_user: User, db: State, typed: Text, route: List<Text>) -> List<RatedBridge> {
+  // Enter picks the first, so that's never another bridge than the one that was asked for.
+  claim succeeds and every id: Text {
+    if db.bridges.row(id) is some(bridge) and not route.has(id) {
+      is_numbered = result.first() is some(first) and is_spelled(first.label.number, typed)
+      is_named = result.first() is some(first) and is_spelled(first.label.name, typed)
+      (if is_spelled(bridge.number, typed) { is_numbered })
+        and (if is_spelled(bridge.name, typed) { is_numbered or is_named })
+    }
+  }
+
   words = typed.first_bytes(200).words().list().map(word => (word, road_key(word)))
   chosen = Set.of(route)
   var found = List<RatedBridge>()
@@ -110,6 +120,11 @@ export query search(_user: User, db: State, typed: Text, route: List<Text>) -> L
   }
 
   found
+}
+
+// It ignores capitals, and spaces at either end.
+spec fn is_spelled(text: Str, typed: Str) -> Bool {
+  unicode.name_key(text) == unicode.name_key(typed)
 }
 
 // Suggests the roads that bridges are on, once each. One that was typed in full comes first.
