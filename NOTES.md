@@ -25,6 +25,7 @@ Permits:
 - A permit is always checked against exactly the bridges on its legs, where they are now and under their current limits. None is ever missed.
 - Lowering a limit never loosens a permit. Shortening a limit's length isn't a lowering, even if its weight is cut too, and the preview counts the permits that it frees as milder.
 - No number of permits can keep a change of limits or a move from being saved.
+- Every bridge can be picked by its number.
 - Whoever holds an open permit that a lowered limit, a new bridge or a move makes stricter is warned. No warning is lost, and no hauler's waiting mail holds up another's.
 - No permit is issued over a bridge that the truck can't cross. A permit is suspended for as long as its route has such a bridge, so raising a limit or moving the bridge away lifts the suspension at once.
 - A permit is only called valid when the truck may travel on it: from its first day to its last, unless it's suspended or surrendered.
@@ -43,6 +44,7 @@ Where a bridge is:
 
 Routes:
 - A route is up to 200 legs, in order. A leg is a single bridge or a stretch, which is a road from one milepost to a different one, in either direction. Roads are suggested as the hauler types, and one that no bridge is on now is refused.
+- "Add a bridge" offers first the bridge whose number is exactly what was typed, then those whose name is, ignoring capitals and spaces at either end. Those that have every word follow, oldest first. It shows up to 20, says if more match, and leaves out any that have been picked already.
 - A stretch has every bridge of its road between its ends, both included, in the order of travel, and a hauler can't drop one. A bridge with no milepost is on every stretch of its road, and comes first. Ties go alphabetically by structure number, whatever its capitals and in either direction.
 - A road that has over 200 bridges with no milepost takes no stretches until engineers have given enough of them mileposts. Haulers can still pick its bridges singly.
 - An application can't be sent while a stretch is unfinished, and the check as you type gives no verdict meanwhile.

@@ -101,6 +101,7 @@ dialog.runs { width: 46rem }
 .front { padding: .5rem .75rem; font-size: .8125rem; text-align: end }
 .route:not(:has(li)) { display: none }
 .stop { flex: 1 }
+.more-matches { display: block; padding: .375rem .5rem }
 .stretch { display: grid; grid-template-columns: 1fr 1fr; gap: .5rem; min-width: 0; padding-block: .25rem }
 .stretch > :first-child { grid-column: 1 / -1 }
 .leg-number { display: block; margin-bottom: .25rem; font-weight: 600 }

@@ -302,7 +302,7 @@ test "the list and the search find a road's bridges, however it's spelled"
     tab.click(css("label", text: "SR 9 2"))
     expect tab.texts(css(".row-link")) == ["Weir", "Mill"]
     expect eve.send(Server.bridges.list()).map(it => it.road) == ["SR 9", "SR 9", "US 30"]
-    expect eve.send(Server.bridges.search("s.r.-9", [])).map(it => it.label.name)
+    expect eve.send(Server.bridges.search("s.r.-9", [])).bridges.map(it => it.label.name)
       == ["Mill", "Weir"]
   })
 }

@@ -54,3 +54,15 @@ test "a bridge's exact number or name offers it first, however many others match
     expect offers(other_tab, "7")[..3] == ["Creek 7 7", "7 A-1", "Creek 107 107"]
   })
 }
+
+test "more are only said to match past 20, and a long name with wide letters is matched whole" {
+  play(() => {
+    roads = Roads { ann: joined("ann"), eve: an_engineer() }
+    (start, tab) = ("橋".repeat(70), roads.ann.open_tab("/permits/new"))
+    for i in 0..20 { add(roads, "{start}1{i}", "B-{i}") }
+    expect offers(tab, "b-").size == 20 and not tab.is_visible(more_match)
+    add(roads, "{start}1", "B-20")
+    expect offers(tab, "\u{a0}{start}1")[0] == "{start}1 B-20"
+    expect offers(tab, "b-").size == 20 and tab.is_visible(more_match)
+  })
+}

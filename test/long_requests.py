@@ -4,7 +4,7 @@ from desk import Refusal, add_bridge, application, invited, stretch, with_server
 
 # Each of these comes close to the 2 MB that a request may hold.
 IDS = [str(i) for i in range(130_000)]
-TEXTS = ["r" * 1_800_000, "r " * 900_000, " ".join(IDS), ",".join(IDS), ",".join(f"status:{i}" for i in IDS)]
+TEXTS = ["r" * 1_800_000, "r " * 900_000, "\u0301\u0323" * 150_000, " ".join(IDS), ",".join(IDS), ",".join(f"status:{i}" for i in IDS)]
 
 
 def long_calls(good):

@@ -157,7 +157,7 @@ view BridgePicker(chosen: List<Text>, is_full: Bool, on.pick: RatedBridge) {
     placeholder="Or add one bridge, by its name, number or road"
     mode={:auto_highlight}
     text={@typed}
-    options={if is_full { [] } else { @found else [] }}
+    options={if is_full { [] } else { @found?.bridges else [] }}
     no_options={
       if is_full {
         "A route can have up to {max_legs} legs."
@@ -174,6 +174,11 @@ view BridgePicker(chosen: List<Text>, is_full: Bool, on.pick: RatedBridge) {
     }
     on.keydown.enter={event.prevent_default()}  // It would send the application.
   >
+    view heading(_bridge, index) {
+      if index == 0 and @found?.has_more == true {
+        <small class="muted more-matches">"More bridges match. Keep typing to narrow the list."</small>
+      }
+    }
     view row(bridge) {
       "{bridge.label.name} "
       <small class="muted">"{bridge.label.number} · {bridge.label.place.text()}"</small>
