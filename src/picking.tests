@@ -1,14 +1,16 @@
 // Adding a single bridge to an application.
 import test_tabs { BrowserTab, css }
+import extra/data_table { Query }
 import server/scenarios
 import ../share/bridge_label { BridgeLabel }
 import ../share/limits { Condition }
 import ../share/place { place }
 import ./account { joined }
-import ./applications { open_application }
+import ./applications { open_application, pick }
 import ./bridges { NewBridge, an_engineer }
 import ./finding { Roads, limits_for }
 import ./main { play }
+import ./permit_list
 
 with scenarios, test_tabs
 
@@ -64,5 +66,33 @@ test "more are only said to match past 20, and a long name with wide letters is 
     add(roads, "{start}1", "B-20")
     expect offers(tab, "\u{a0}{start}1")[0] == "{start}1 B-20"
     expect offers(tab, "b-").size == 20 and tab.is_visible(more_match)
+  })
+}
+
+const not_picked = "Pick the bridge from the list, or clear this field."
+
+fn permit_count(roads: Roads) -> Int {
+  roads.ann.send(Server.permit_list.find(Query {})).page.total
+}
+
+test "an application isn't sent with a bridge that's typed but not picked" {
+  set_time_limit(5m)
+  play(() => {
+    roads = creeks()
+    tab = open_application(roads)
+    pick(tab, "Creek 100")
+    tab.type("Add a bridge", "Creek 399")
+    tab.click("Get the permit")
+    expect permit_count(roads) == 0 and tab.texts(css(".field-error")) == [not_picked]
+    expect ["Load", "Spacing of axle 3", "Add a bridge"].map(field => tab.value(field))
+      == ["Gravel", "4 ft. 6 in.", "Creek 399"]
+    expect tab.texts(css(".crossing h3")) == ["Creek 100"]
+
+    is_picked = each(true, false)
+    if is_picked { pick(tab, "Creek 399") } else { tab.type("Add a bridge", "  ") }
+    tab.click("Get the permit")
+    expect tab.texts(css("h1")) == ["Gravel Valid"]
+    expect tab.texts(css(".crossing h3")).join(", ")
+      == if is_picked { "Creek 100, Creek 399" } else { "Creek 100" }
   })
 }
