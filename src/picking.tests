@@ -1,7 +1,8 @@
 // Adding a single bridge to an application.
 import test_tabs { BrowserTab, css }
+import unicode
 import extra/data_table { Query }
-import server/scenarios
+import server/scenarios { wait }
 import ../share/bridge_label { BridgeLabel }
 import ../share/limits { Condition }
 import ../share/place { place }
@@ -94,5 +95,54 @@ test "an application isn't sent with a bridge that's typed but not picked" {
     expect tab.texts(css("h1")) == ["Gravel Valid"]
     expect tab.texts(css(".crossing h3")).join(", ")
       == if is_picked { "Creek 100, Creek 399" } else { "Creek 100" }
+  })
+}
+
+table Typing | text: Str {
+  exact      | "Weir"
+  partial    | " gor"
+  unknown    | "Nowhere"
+  repeated   | "Mill"
+  spaces     | " \u{a0} "
+  nothing    | ""
+}
+
+type Gesture = type_in(Typing) | enter | escape | leave | reload
+type Gestures = List<Gesture> where it.size <= 4
+
+test "a permit has every bridge that the form showed, or else isn't issued" (
+  first: Typing,
+  gestures: Gestures,
+  sends_by_enter: Bool,
+) {
+  set_time_limit(5m)
+  play(() => {
+    roads = Roads()
+    tab = open_application(roads)
+    pick(tab, "Mill")
+    for gesture in [Gesture.type_in(first)] + gestures {
+      match gesture {
+        :type_in(typing) => tab.type("Add a bridge", typing.text)
+        :enter => if not unicode.trim(tab.value("Add a bridge")).is_empty() {
+          tab.press_in("Add a bridge", "enter")
+        }
+        :escape => tab.press_in("Add a bridge", "escape")
+        :leave => tab.focus("Load")
+        :reload => {
+          wait(5s)
+          tab.reload()
+        }
+      }
+    }
+
+    tab.focus("Load")
+    (left_over, route) = (tab.value("Add a bridge"), tab.texts(css(".crossing h3")))
+    if sends_by_enter { tab.press("enter") } else { tab.click("Get the permit") }
+    is_sent = unicode.trim(left_over).is_empty()
+    expect permit_count(roads) == Int(is_sent) and tab.texts(css(".crossing h3")) == route
+    if not is_sent {
+      expect tab.texts(css(".field-error")) == [not_picked]
+        and tab.value("Add a bridge") == left_over
+    }
   })
 }
