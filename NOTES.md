@@ -47,6 +47,7 @@ Routes:
 - "Add a bridge" offers first the bridge whose number is exactly what was typed, then those whose name is, ignoring capitals and spaces at either end. Those that have every word follow, oldest first. It shows up to 20, says if more match, and leaves out any that have been picked already.
 - A stretch has every bridge of its road between its ends, both included, in the order of travel, and a hauler can't drop one. A bridge with no milepost is on every stretch of its road, and comes first. Ties go alphabetically by structure number, whatever its capitals and in either direction.
 - A road that has over 200 bridges with no milepost takes no stretches until engineers have given enough of them mileposts. Haulers can still pick its bridges singly.
+- While "Add a bridge" holds anything but spaces, the application isn't sent. The hauler is told to pick the bridge or clear the field, and keeps all that they entered.
 - An application can't be sent while a stretch is unfinished, and the check as you type gives no verdict meanwhile.
 - A stretch may be empty or repeated, but an application needs 1 to 200 different bridges in all, and can't pick the same single bridge twice.
 - A bridge that several legs meet has one crossing, where it's first met. Its terms are the same in both directions.

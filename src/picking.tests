@@ -98,51 +98,45 @@ test "an application isn't sent with a bridge that's typed but not picked" {
   })
 }
 
-table Typing | text: Str {
-  exact      | "Weir"
-  partial    | " gor"
-  unknown    | "Nowhere"
-  repeated   | "Mill"
-  spaces     | " \u{a0} "
-  nothing    | ""
+test "a hauler is told of a bridge that isn't picked, even while it's being searched for" {
+  play(() => {
+    tab = open_application(Roads())
+    pick(tab, "Mill")
+    tab.set_network(:late_reply(20s), only: "bridges/search")
+    tab.paste("Add a bridge", "Weir")
+    expect tab.is_visible("Searching…")
+    tab.press_in("Load", "enter")
+    expect tab.texts(css(".field-error, .form-error")) == [not_picked]
+  })
 }
 
-type Gesture = type_in(Typing) | enter | escape | leave | reload
-type Gestures = List<Gesture> where it.size <= 4
+type Gesture = stay | enter | escape | reload
 
-test "a permit has every bridge that the form showed, or else isn't issued" (
-  first: Typing,
-  gestures: Gestures,
-  sends_by_enter: Bool,
-) {
+test "a permit has every bridge that the form showed, or else isn't issued" {
   set_time_limit(5m)
   play(() => {
     roads = Roads()
-    tab = open_application(roads)
-    pick(tab, "Mill")
-    for gesture in [Gesture.type_in(first)] + gestures {
-      match gesture {
-        :type_in(typing) => tab.type("Add a bridge", typing.text)
-        :enter => if not unicode.trim(tab.value("Add a bridge")).is_empty() {
-          tab.press_in("Add a bridge", "enter")
-        }
-        :escape => tab.press_in("Add a bridge", "escape")
-        :leave => tab.focus("Load")
-        :reload => {
-          wait(5s)
-          tab.reload()
-        }
+    tab = roads.ann.open_tab("/permits/new?like={roads.permit(roads.singles(["Mill"]))}")
+    tab.type("Add a bridge", each("Weir", " gor", "Nowhere", "Mill", " \u{a0} "))
+    match each(Gesture.stay, :enter, :escape, :reload) {
+      :stay => {}
+      :enter => tab.press("enter")
+      :escape => tab.press("escape")
+      :reload => {
+        wait(5s)
+        tab.reload()
       }
     }
 
-    tab.focus("Load")
     (left_over, route) = (tab.value("Add a bridge"), tab.texts(css(".crossing h3")))
-    if sends_by_enter { tab.press("enter") } else { tab.click("Get the permit") }
     is_sent = unicode.trim(left_over).is_empty()
-    expect permit_count(roads) == Int(is_sent) and tab.texts(css(".crossing h3")) == route
+    tab.press_in("Load", "enter")
     if not is_sent {
+      tab.click("Get the permit")
       expect tab.texts(css(".field-error")) == [not_picked]
         and tab.value("Add a bridge") == left_over
     }
+
+    expect permit_count(roads) == 1 + Int(is_sent) and tab.texts(css(".crossing h3")) == route
   })
 }

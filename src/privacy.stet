@@ -14,8 +14,8 @@ import ./permits
 import ./roles { Role }
 import ./state { State }
 
-// The user is a hauler, and the two states differ only in other people's permits, and in which warnings are waiting. This doesn't ask
-// access.stet, or a mistake there would change the rule too.
+// The user is a hauler, and the two states differ only in other people's permits, and in which
+// warnings are waiting. This doesn't ask access.stet, or a mistake there would change the rule too.
 pub spec fn differ_in_secret(user: User, a: State, b: State) -> Bool {
   user.role == Role.hauler.rank()
     and identical(a, State { ..b, permits: a.permits, unsent: a.unsent })

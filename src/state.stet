@@ -121,15 +121,17 @@ pub type State {
   pub last_serial: Int = 0,
   // By the serial of the change.
   pub rechecks: store.Table<Int, Recheck, store.InMemory, RecheckIndexes> = store.Table(),
-  // By the number of each permit that has an email waiting (warnings.stet): the serial of the latest
-  // change that its holder has to be warned of.
+  // By the number of each permit that has an email waiting (warnings.stet): the serial of the
+  // latest change that its holder has to be warned of.
   pub unsent: store.Table<Text, Int> = store.Table(),
   // The id of each bridge that was moved, by the road and the offset that it left, and the move's
   // serial.
   pub departures: store.Table<(Text, Int, Int), Text> = store.Table(),
 }
 
-pub State is store.Tables { departures as store.key_version(2, by: old_rows.upgrade_departure) }
+pub State is store.Tables {
+  departures as store.key_version(2, by: old_rows.upgrade_departure)
+}
 
 // What claims mean by a bridge's current limits. It leaves `latest` out, so that they check that
 // too.

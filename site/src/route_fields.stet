@@ -1,13 +1,14 @@
 // Where a hauler enters the legs of their route, and puts them in order.
 import editing { Draft }
 import icons { Icon }
+import unicode
 import extra/sortable { Sortable }
 import widgets/combobox { Combobox }
 import ../../share/bridge_label { BridgeLabel }
 import ../../share/place { Milepost, Road }
 import ../../share/route { Stretch, max_legs }
 import ../../share/trip { LegEntry }
-import ../../src/bridges { RatedBridge }
+import ../../src/bridges { RatedBridge, Suggestions }
 import ./layout { Field }
 
 // `label` is that of a single bridge, once it has been fetched.
@@ -101,7 +102,9 @@ pub view RouteFields(edit legs: Draft<List<LegEntry>>) {
     </button>
     <small class="muted">"The desk finds its bridges."</small>
   </div>
-  <BridgePicker chosen={@ids} is_full={@is_full} on.pick={add_bridge(value)}/>
+  <div>
+    <BridgePicker legs={edit @legs} chosen={@ids} is_full={@is_full} on.pick={add_bridge(value)}/>
+  </div>
 }
 
 fn picked_id(entry: Draft<LegEntry>) -> Text? { entry.leg.value()?.to_leg().picked_id() }
@@ -148,12 +151,31 @@ view StretchFields(number: Int, edit stretch: Draft<Stretch>, roads: List<Text>?
   </div>
 }
 
-view BridgePicker(chosen: List<Text>, is_full: Bool, on.pick: RatedBridge) {
+view BridgePicker(
+  edit legs: Draft<List<LegEntry>>,
+  chosen: List<Text>,
+  is_full: Bool,
+  on.pick: RatedBridge,
+) {
   var typed = ""
-  live found = Server.bridges.search(@typed, chosen)
+  var found: Suggestions? = none
+
+  // While a live query was loading, the form would refuse a press without saying what's wrong here.
+  task search {
+    restart on @typed, chosen
+
+    @found = none
+    @found = await Server.bridges.search(@typed, chosen)
+  }
 
   <Combobox
     aria-label="Add a bridge"
+    form-part={edit @legs}  // The form only heeds the problem of a field that it reads.
+    form-problem={
+      if not unicode.trim(@typed).is_empty() {
+        "Pick the bridge from the list, or clear this field."
+      }
+    }
     placeholder="Or add one bridge, by its name, number or road"
     mode={:auto_highlight}
     text={@typed}
@@ -176,7 +198,9 @@ view BridgePicker(chosen: List<Text>, is_full: Bool, on.pick: RatedBridge) {
   >
     view heading(_bridge, index) {
       if index == 0 and @found?.has_more == true {
-        <small class="muted more-matches">"More bridges match. Keep typing to narrow the list."</small>
+        <small class="muted more-matches">
+          "More bridges match. Keep typing to narrow the list."
+        </small>
       }
     }
     view row(bridge) {
