@@ -1,4 +1,5 @@
 import tasks
+import test_server
 import test_tabs { css }
 import server/scenarios { TestClient, anonymous, wait }
 import ../share/place { place }
@@ -341,5 +342,22 @@ test "a change of limits survives a reload, and is gone once it's canceled or sa
     tab.type("Reason, which haulers will see", "Scour")
     for step in [button, "Change limits"] { tab.click(step) }
     expect tab.value("Normal limit 1") == limit and not tab.is_visible("Discard")
+  })
+}
+
+// ## Saving without the permits
+
+test "an engineer closes a bridge while the preview is still finding its permits"
+    with scenarios, test_tabs {
+  play(() => {
+    eve = an_engineer()
+    _ = add_bridge(eve, "Mill")
+    tab = eve.open_tab("/bridges")
+    tab.set_network(:lost_request(test_server.every_time), only: "/_calls/permit_list/")
+    for step in ["Mill", "Change limits", "Cut all to zero"] { tab.click(step) }
+    tab.type("Reason, which haulers will see", "Barge strike")
+    expect tab.is_visible("Finding the permits over this bridge…")
+    tab.click("Save the limits")
+    expect tab.texts(css(".timeline strong")) == ["Barge strike", "The bridge was added."]
   })
 }

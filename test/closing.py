@@ -1,0 +1,63 @@
+#!/usr/bin/env python3
+"""Checks in Chromium that one press closes or moves a bridge that 3,000 of the largest permits cross."""
+import time
+from concurrent.futures import ThreadPoolExecutor
+from browser import Tab
+from desk import BRIDGES, add_bridge, application, invited, stretch, with_server
+
+ROADS, HAULERS, PERMITS_EACH = 10, 3, 1_000
+TOTALS = "[...document.querySelectorAll('.tally dd')].map(it => it.innerText.replace(',', '')).join(' ')"
+
+
+def apply_all(hauler):
+    for _ in range(PERMITS_EACH):
+        hauler.call("applications/apply", application=application([stretch("SR 0", 0, BRIDGES)]))
+
+
+def expect_saved(tab, button, reason):
+    """The bridge's history then has the reason."""
+    start = time.monotonic()
+    tab.click(button)
+    tab.wait_for(f"document.querySelector('.timeline strong')?.innerText == '{reason}'", 3)
+    seconds = time.monotonic() - start
+    print(f"{reason}: {seconds:.2f} s")
+    assert seconds < 3
+
+
+def close(tab, id, reason, waits):
+    tab.visit(f"/bridges/{id}")
+    tab.click("Change limits")
+    tab.click("Cut all to zero")
+    tab.type("Reason, which haulers will see", reason)
+    if waits:
+        tab.wait_for(f"{TOTALS} == '{HAULERS * PERMITS_EACH} 0 0 0'")
+    expect_saved(tab, "Save the limits", reason)
+
+
+def run(admin):
+    engineer = invited(admin, "engineer")
+    ids = [
+        add_bridge(engineer, f"{road}-{i}", road=f"SR {road}", milepost=str(i))
+        for road in range(ROADS)
+        for i in range(BRIDGES)
+    ]
+    with ThreadPoolExecutor(HAULERS) as pool:
+        list(pool.map(apply_all, [invited(admin, "hauler", i) for i in range(HAULERS)]))
+
+    with Tab(engineer) as tab:
+        close(tab, ids[0], "Barge strike", waits=False)
+
+        tab.visit(f"/bridges/{ids[1]}")
+        tab.click("Edit details")
+        tab.type("Milepost (optional)", "500")
+        tab.type("Reason for the move, which haulers will see", "Surveyed")
+        expect_saved(tab, "Save", "Surveyed")
+
+        close(tab, ids[2], "Scour", waits=True)
+
+    for id in [ids[0], ids[2]]:
+        assert all(limit["alone"] == 0 for limit in engineer.call("bridges/one", id=id)["rating"]["limits"])
+    assert engineer.call("bridges/one", id=ids[1])["label"]["place"]["milepost"] == "500"
+
+
+with_server(run)
