@@ -5,6 +5,7 @@ import server/scenarios { TestClient, anonymous, wait }
 import ../share/place { place }
 import ../share/rating_entry { entry }
 import ./account { joined, signed_in }
+import ./applications { get_permit }
 import ./main { play }
 import ./people { invited }
 
@@ -359,5 +360,41 @@ test "an engineer closes a bridge while the preview is still finding its permits
     expect tab.is_visible("Finding the permits over this bridge…")
     tab.click("Save the limits")
     expect tab.texts(css(".timeline strong")) == ["Barge strike", "The bridge was added."]
+  })
+}
+
+type Save = new_limits | new_place | new_name
+
+test "the first press saves any change to a bridge, whatever becomes of the calls about its permits"
+    with scenarios, test_tabs {
+  set_time_limit(5m)
+  play(() => {
+    eve = an_engineer()
+    mill = add_bridge(eve, "Mill")
+    _ = get_permit(joined("ann"), 40_000, [mill])
+    tab = eve.open_tab("/bridges")
+    network =
+      each(test_server.NetworkMode.ok, :late_reply(1m), :lost_request(test_server.every_time))
+    if network is not :ok { tab.set_network(network, only: "/_calls/permit_") }
+    tab.click("Mill")
+    save = each(Save.new_limits, :new_place, :new_name)
+    tab.click(if save == :new_limits { "Change limits" } else { "Edit details" })
+    match save {
+      :new_limits => {
+        tab.click("Cut all to zero")
+        tab.type("Reason, which haulers will see", "Barge strike")
+      }
+      :new_place => {
+        tab.type("Milepost (optional)", "12")
+        tab.type("Reason for the move, which haulers will see", "Surveyed")
+      }
+      :new_name => tab.type("Name", "Old Mill")
+    }
+
+    // By the last of these, the page has given up on a call that's lost.
+    wait(each(0s, 5s, 45s))
+    before = eve.send(Server.bridges.one(mill))
+    tab.click(if save == :new_limits { "Save the limits" } else { "Save" })
+    expect eve.send(Server.bridges.one(mill)) != before and tab.count(css("form")) == 0
   })
 }

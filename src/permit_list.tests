@@ -128,3 +128,36 @@ test "filtering by Stricter terms finds a permit that's counted there but isn't 
     expect tab.texts(css(".permit-status")) == ["Stricter terms, not yet valid"]
   })
 }
+
+test "the preview draws only the 50 worst affected permits, and counts them all" {
+  set_time_limit(2m)
+  play(() => {
+    (ann, eve) = (joined("ann"), an_engineer())
+    mill = add_bridge(eve, "Mill")
+    set_limits(eve, mill, tandem_limits(40, 41, 48))
+    stricter = each(45, 46, 60)
+    for (load, tandem, count) in [
+      ("Milder", 42_000, 3),
+      ("Stricter", 38_000, stricter),
+      ("Suspended", 47_000, 2),
+      ("Unchanged", 30_000, 4),
+    ] {
+      for _ in 0..count { _ = get_permit(ann, tandem, [mill], load) }
+    }
+
+    tab = eve.open_tab("/bridges/{mill}/limits")
+    tab.type("Normal limit 2", "35000")
+    tab.type("Slow limit 2", "43000")
+    tab.type("Alone limit 2", "46000")
+    expect tab.texts(css(".tally dd")) == ["2", "{stricter}", "3", "4"]
+    expect tab.texts(css(".effects h3")).map(line => Text(line.cut(' ').0))
+      == List.filled(2, Text("Suspended"))
+        + List.filled(min(stricter, 48), Text("Stricter"))
+        + List.filled(max(48 - stricter, 0), Text("Milder"))
+    expect tab.texts(css(".unlisted")) == match stricter {
+      45 => List<Text>()
+      46 => ["And 1 more permit."]
+      else => ["And 15 more permits."]
+    }
+  })
+}
