@@ -24,7 +24,7 @@ Crossings:
 Permits:
 - A permit is always checked against exactly the bridges on its legs, where they are now and under their current limits. None is ever missed.
 - Lowering a limit never loosens a permit. Shortening a limit's length isn't a lowering, even if its weight is cut too, and the preview counts the permits that it frees as milder.
-- No number of permits can keep a change of limits or a move from being saved.
+- No number of permits can keep a change of limits or a move from being saved. On the page the first press saves it, whether the permits have come, are still coming or fail to come.
 - Every bridge can be picked by its number.
 - Whoever holds an open permit that a lowered limit, a new bridge or a move makes stricter is warned. No warning is lost, and no hauler's waiting mail holds up another's.
 - No permit is issued over a bridge that the truck can't cross. A permit is suspended for as long as its route has such a bridge, so raising a limit or moving the bridge away lifts the suspension at once.
@@ -76,5 +76,5 @@ The rest:
 - A truck has 2 to 50 axles, each of 1 to 200,000 lb, and from 1 in to 300 ft apart. On a phone, its drawing shows every weight and spacing legibly, with no scrolling sideways.
 - A length has to be typed with its unit, unless it's 0, so that feet are never taken for inches. A full stop may follow "ft" or "in". One that can't be read is refused in one sentence, which gives "4 ft 6 in" and "54 in" as examples.
 - A bridge has up to 40 limits, one for each length. A longer one may allow less than a shorter one, and then holds the shorter runs too. Limits of zero close the bridge.
-- The preview of new limits counts each permit by its crossing of that bridge, even if another bridge has suspended it.
+- The preview of new limits counts each permit by its crossing of that bridge, even if another bridge has suspended it. Its four totals are exact. It lists the 50 worst affected, with the suspended first, then the stricter and then the milder, and says how many more there are.
 - No two bridges have the same structure number, however it's capitalized.

@@ -14,6 +14,7 @@ import ./main { play }
 import ./people { invited }
 import ./permit_counts
 import ./permit_list
+import ./permit_preview
 import ./permits
 
 // This fails if a user can see or change what's another's, or use what's only for staff. It finds
@@ -120,6 +121,7 @@ test "a visitor can't read a bridge or a permit" with scenarios {
       visitor.post_call(Server.permit_counts.by_bridge()),
       visitor.post_call(Server.permit_list.find(Query {})),
       visitor.post_call(Server.permit_list.over_bridge(mill)),
+      visitor.post_call(Server.permit_preview.of_limits(mill, tandem_limits(0, 0, 0).to_rating())),
     ]
     expect replies.all(reply => reply.status() == 401)
   })
@@ -160,7 +162,7 @@ fn set_up_users(name: Str) -> Customer {
     staff: [copy admin, copy engineer],  // They may see every user's data.
     staff_only: [
       "/_calls/people/*", "/_calls/bridges/add", "/_calls/bridges/relabel",
-      "/_calls/bridges/revise",
+      "/_calls/bridges/revise", "/_calls/permit_preview/*",
     ],
     refused: [(signed_out, "/_calls/account/me"), (engineer, "/_calls/people/*")],
     leavers: [(leaver, admin.new_call(Server.people.set_disabled(leaver_id, true)))],

@@ -354,7 +354,7 @@ test "an engineer closes a bridge while the preview is still finding its permits
     eve = an_engineer()
     _ = add_bridge(eve, "Mill")
     tab = eve.open_tab("/bridges")
-    tab.set_network(:lost_request(test_server.every_time), only: "/_calls/permit_list/")
+    tab.set_network(:lost_request(test_server.every_time), only: "/_calls/permit_")
     for step in ["Mill", "Change limits", "Cut all to zero"] { tab.click(step) }
     tab.type("Reason, which haulers will see", "Barge strike")
     expect tab.is_visible("Finding the permits over this bridge…")

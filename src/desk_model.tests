@@ -15,6 +15,7 @@ import ./bridges { NewBridge, an_engineer, label_for, move, set_limits, tandem_l
 import ./main { play }
 import ./permit_counts { PermitCount }
 import ./permit_list
+import ./permit_preview
 import ./permits { Status }
 import ./terms { Cause }
 import ./warnings { subjects_for }
@@ -394,6 +395,15 @@ test "permits, their histories, the lists and the mail agree with a plain model"
       over = desk.issued.filter(it => it.is_open(desk.day) and it.route.has(i))
       expect engineer.send(Server.permit_list.over_bridge(bridge.id)).map(it => it.permit.number)
         == over.map(it => it.number).sorted()
+
+      preview = engineer.send(Server.permit_preview.of_limits(bridge.id, worn(1).to_rating()))
+      shifts = over.map(it => (Int(it.conditions[i]), Int(condition(it.plan.load, 1))))
+      expect [preview.suspended, preview.stricter, preview.milder, preview.unchanged] == [
+        shifts.count(((was, now)) => was < now and now == 3),
+        shifts.count(((was, now)) => was < now and now < 3),
+        shifts.count(((was, now)) => was > now),
+        shifts.count(((was, now)) => was == now),
+      ]
     }
   })
 }

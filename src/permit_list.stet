@@ -8,7 +8,6 @@ import ../share/crossing { condition_for, strictest }
 import ../share/limits { Condition }
 import ../share/route { reaches }
 import ../share/trip { Trip }
-import ../share/truck { Truck }
 import ./access { HeldPermit }
 import ./account
 import ./applications { today }
@@ -96,7 +95,7 @@ spec fn status_of(db: State, number: Text, date: Date) -> Status? {
 }
 
 // `condition` is how the truck has to cross this one bridge.
-pub data PermitOverBridge { permit: PermitRow, truck: Truck, condition: Condition }
+pub data PermitOverBridge { permit: PermitRow, condition: Condition }
 
 pub PermitOverBridge is fields.Fields
 
@@ -113,7 +112,6 @@ export query over_bridge(
       it.permit.is_right(db, user, state_date)
         and access.visible(db, user, it.permit.number) is some(saved)
         and will_cross(db, saved, id, state_date)
-        and it.truck == saved.trip.truck
         and terms.due_condition(db, saved, id) == it.condition
     }
   }
@@ -151,7 +149,6 @@ fn row_over(
   claim if result is some(it) {
     it.permit.number == held.number
       and it.permit.describes(db, held.permit, date)
-      and it.truck == held.permit.trip.truck
       and it.condition == condition_for(held.permit.trip.truck, latest.rating)
   }
 
@@ -162,7 +159,6 @@ fn row_over(
 
   PermitOverBridge {
     permit: row_for(db, held, date),
-    truck,
     condition: condition_for(truck, latest.rating),
   }
 }

@@ -1,9 +1,11 @@
+import test_server
 import test_tabs { css }
-import server/scenarios { wait }
+import server/scenarios { becomes_true, wait }
 import ./account { joined, signed_in }
 import ./applications { get_permit, get_permit_for_days }
 import ./bridges { add_bridge, an_engineer, set_limits, tandem_limits }
 import ./main { play }
+import ./permit_preview
 import ./permits
 
 with scenarios, test_tabs
@@ -159,5 +161,40 @@ test "the preview draws only the 50 worst affected permits, and counts them all"
       46 => ["And 1 more permit."]
       else => ["And 15 more permits."]
     }
+  })
+}
+
+test "the preview follows new permits, and never shows totals for other limits than those typed" {
+  play(() => {
+    fill_the_desk()
+    (ann, mill) = (signed_in("ann"), signed_in("eve").send(Server.bridges.list())[1].id)
+    tab = signed_in("eve").open_tab("/bridges/{mill}/limits")
+    _ = get_permit(ann, 30_000, [mill])
+    expect becomes_true(5s, () => tab.texts(css(".tally dd")) == ["0", "0", "0", "7"])
+
+    tab.set_network(:lost_request(test_server.every_time), only: "permit_preview")
+    tab.click("Cut all to zero")
+    expect tab.count(css(".tally")) == 0
+    expect becomes_true(45s, () => tab.has_text(css("aside"), "can't be found just now"))
+    tab.set_network(:ok)
+    expect becomes_true(10s, () => tab.texts(css(".tally dd")) == ["5", "0", "0", "2"])
+
+    closed = tandem_limits(0, 0, 0).to_rating()
+    expect ann.send(Server.permit_preview.of_limits(mill, closed)) fails e and e.kind is :forbidden
+  })
+}
+
+test "a bridge's permits stay while its details are edited, and catch up afterward" {
+  play(() => {
+    fill_the_desk()
+    (ann, mill) = (signed_in("ann"), signed_in("eve").send(Server.bridges.list())[1].id)
+    tab = signed_in("eve").open_tab("/bridges/{mill}")
+    tab.click("Edit details")
+    expect tab.count(css(".over-bridge .row-link")) == 6
+    _ = get_permit(ann, 30_000, [mill])
+    tab.click("Cancel")
+    expect tab.count(css(".over-bridge .row-link")) == 7
+    _ = get_permit(ann, 30_000, [mill])
+    expect becomes_true(5s, () => tab.count(css(".over-bridge .row-link")) == 8)
   })
 }

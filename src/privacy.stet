@@ -3,6 +3,7 @@
 import time { Date }
 import extra/data_table { Query }
 import server/backend { Now, ServerZone, User }
+import ../share/limits { Rating }
 import ../share/route { Leg }
 import ./access
 import ./account
@@ -10,6 +11,7 @@ import ./applications
 import ./bridges
 import ./permit_counts { open_over, restricted_at }
 import ./permit_list
+import ./permit_preview
 import ./permits
 import ./roles { Role }
 import ./state { State }
@@ -34,6 +36,7 @@ pub type Read =
   | trip(Text?)
   | permit_list(Query)
   | permits_over(Text)
+  | preview(Text, Rating)
   | counts_by_bridge
   | bridge_list
   | bridge(Text)
@@ -60,6 +63,8 @@ pub fn no_query_tells(
     :trip(number) => agree(a, b, db => permits.trip_of(user, db, number))
     :permit_list(query) => lists_agree(user, now, zone, a, b, query)
     :permits_over(id) => bridge_lists_agree(user, now, zone, a, b, id)
+    :preview(id, limits) =>
+      agree(a, b, db => permit_preview.of_limits(user, now, zone, db, id, limits))
     :counts_by_bridge => counts_agree(user, now, zone, a, b)
     :bridge_list => agree(a, b, db => bridges.list(user, db))
     :bridge(id) => agree(a, b, db => bridges.one(user, db, id))

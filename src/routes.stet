@@ -8,6 +8,7 @@ import ./bridges
 import ./people
 import ./permit_counts
 import ./permit_list
+import ./permit_preview
 import ./permits
 import ./rechecks
 import ./reset
@@ -29,6 +30,7 @@ pub fn add(edit router: backend.Router) {
   people.add_routes(edit router)
   permit_counts.add_routes(edit router)
   permit_list.add_routes(edit router)
+  permit_preview.add_routes(edit router)
   permits.add_routes(edit router)
   reset.add_routes(edit router)
   backend.add_sign_out(edit router, database)

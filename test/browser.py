@@ -50,11 +50,10 @@ class Tab:
             time.sleep(0.02)
         return value
 
-    def wait_for_text(self, text, seconds=60):
-        self.wait_for(f"document.body?.innerText.includes({json.dumps(text)})", seconds)
-
-    def visit(self, path):
+    def open(self, path):
+        """A press that comes before the page's script may be dropped, so this waits for it to take over."""
         self.send("Page.navigate", url=URL + path)
+        self.wait_for(f"location.pathname == '{path}' && performance.getEntriesByType('resource').some(it => it.name.includes('/_calls/'))")
 
     def click(self, words):
         """Clicks the link, the button or the labeled field that has just these words."""

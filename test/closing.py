@@ -25,7 +25,7 @@ def expect_saved(tab, button, reason):
 
 
 def close(tab, id, reason, waits):
-    tab.visit(f"/bridges/{id}")
+    tab.open(f"/bridges/{id}")
     tab.click("Change limits")
     tab.click("Cut all to zero")
     tab.type("Reason, which haulers will see", reason)
@@ -47,7 +47,7 @@ def run(admin):
     with Tab(engineer) as tab:
         close(tab, ids[0], "Barge strike", waits=False)
 
-        tab.visit(f"/bridges/{ids[1]}")
+        tab.open(f"/bridges/{ids[1]}")
         tab.click("Edit details")
         tab.type("Milepost (optional)", "500")
         tab.type("Reason for the move, which haulers will see", "Surveyed")

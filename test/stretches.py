@@ -33,6 +33,8 @@ def run(admin):
 
     assert engineer.timed("permit_list/find", query={})["suspended"] == PERMITS
     assert len(engineer.timed("permit_list/over_bridge", id=closed)) == PERMITS
+    reopened = engineer.call("bridges/one", id=ids[0])["rating"]
+    assert engineer.timed("permit_preview/of_limits", id=closed, proposed=reopened)["milder"] == PERMITS
     assert permit_counts(engineer)[closed] == (PERMITS, PERMITS)
     sheet = hauler.timed("permits/one", number=numbers[0])
     assert [it["bridge_id"] for it in sheet["crossings"]] == ids + [closed]

@@ -5,7 +5,6 @@ import widgets/dialog
 import ../../share/length { feet_and_inches }
 import ../../src/account
 import ../../src/bridges { PastRevision, RatedBridge }
-import ../../src/permit_list
 import ./bridge_fields { LabelFields }
 import ./bridge_permits { BridgePermits }
 import ./differences
@@ -17,9 +16,6 @@ view BridgeScreen(id: Text) at "/bridges/{id}" in Shell {
   live me = await Server.account.me()
   live bridge = await Server.bridges.one(id)
   live revisions = await Server.bridges.history(id)
-
-  // This isn't awaited, so that no number of permits can keep an engineer from the limits.
-  live permits = Server.permit_list.over_bridge(id)
   live label = @bridge.label
   var is_relabeling = false
 
@@ -51,7 +47,7 @@ view BridgeScreen(id: Text) at "/bridges/{id}" in Shell {
         "Your open permits over this bridge"
       }
     </h2>
-    <BridgePermits permits={@permits}/>
+    <BridgePermits bridge_id={id} is_paused={@is_relabeling}/>
   </section>
   <History revisions={@revisions}/>
   if @is_relabeling {

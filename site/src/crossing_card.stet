@@ -44,7 +44,7 @@ pub view CrossingCard(truck: Truck, crossing: Crossing) {
         <TruckDrawing truck={truck} marked={@overloads.map(it => it.run)}/>
         <div>
           <h4>"Axles responsible"</h4>
-          <Overloads overloads={@overloads} most={3}/>
+          <Overloads worst={@overloads.first_items(3)} count={@overloads.size}/>
         </div>
       </div>
     }
@@ -52,16 +52,16 @@ pub view CrossingCard(truck: Truck, crossing: Crossing) {
 }
 
 // Lists the worst few, since overlapping runs can come to hundreds.
-pub view Overloads(overloads: List<Overload>, most: Size) {
+pub view Overloads(worst: [Overload], count: Size) {
   <ul class="overloads">
-    for i, overload in overloads[..min(most, overloads.size)] key i {
+    for i, overload in worst key i {
       <li>
         <strong>"{wording.axles(overload.run)}: {wording.pounds(overload.excess())} over"</strong>
         <small>{wording.explanation(overload)}</small>
       </li>
     }
-    if overloads.size > most {
-      <li><small>"And {(overloads.size - most).with_noun("more run", "more runs")}."</small></li>
+    if count > worst.size {
+      <li><small>"And {(count - worst.size).with_noun("more run", "more runs")}."</small></li>
     }
   </ul>
 }

@@ -7,7 +7,6 @@ import ../../share/limits { Rating }
 import ../../share/rating_entry { RatingEntry }
 import ../../src/account
 import ../../src/bridges { RatedBridge }
-import ../../src/permit_list
 import ./bridge_fields { RatingFields }
 import ./bridge_permits { Impact }
 import ./layout { Field, Refusal, Shell }
@@ -30,9 +29,6 @@ view LimitsScreen(id: Text) at "/bridges/{id}/limits" in Shell {
 
 view LimitsForm(bridge: RatedBridge) {
   var draft = Draft.of(RatingEntry(bridge.rating))
-
-  // This isn't awaited, so that no number of permits can keep an engineer from saving.
-  live permits = Server.permit_list.over_bridge(bridge.id)
 
   <div class="workbench limits-bench">
     <form
@@ -64,11 +60,7 @@ view LimitsForm(bridge: RatedBridge) {
     <aside class="card stack">
       <h2>"What this would do to open permits"</h2>
       match proposal(@draft.value()) {
-        :ready(rating) => if @permits is some(open) {
-          <Impact permits={open} proposed={rating}/>
-        } else {
-          <p class="muted">"Finding the permits over this bridge…"</p>
-        }
+        :ready(rating) => <Impact bridge_id={bridge.id} proposed={rating}/>
         :unfinished(why) => <p class="muted">{why}</p>
       }
     </aside>

@@ -1,0 +1,128 @@
+// What new limits would do to the open permits over a bridge. The reply stays small however many
+// there are, so that drawing it can't keep an engineer from saving.
+import time { Date }
+import server/backend { Now, ServerZone, User }
+import ../share/crossing { condition_for }
+import ../share/limits { Condition, Rating }
+import ../share/margins { Overload }
+import ../share/route { reaches }
+import ../share/trip { Trip }
+import ./access { HeldPermit }
+import ./account
+import ./applications { today }
+import ./bridges
+import ./permit_list { will_cross }
+import ./state { Revision, State }
+import ./terms { due_condition }
+
+const max_listed = 50
+
+// `overloads` has just the worst run, of the `overload_count` that would be responsible.
+pub data AffectedPermit {
+  key number: Text,
+  load: Text,
+  holder: Text,
+  was: Condition,
+  now: Condition,
+  overloads: List<Overload>,
+  overload_count: Size,
+}
+
+pub data Preview {
+  suspended: Int,
+  stricter: Int,
+  milder: Int,
+  unchanged: Int,
+  worst: List<AffectedPermit>,
+}
+
+export query of_limits(
+  user: User,
+  now: Now,
+  zone: ServerZone,
+  db: State,
+  id: Text,
+  proposed: Rating,
+) -> Preview {
+  spec state_date = zone.to_local(now).date
+  spec due =
+    access.numbers(db, user).map(number => due_effect(db, number, id, proposed, state_date))
+  claim if succeeds {
+    result.suspended == due.count(it => it is some(:suspended))
+      and result.stricter == due.count(it => it is some(:stricter))
+      and result.milder == due.count(it => it is some(:milder))
+      and result.unchanged == due.count(it => it is some(:unchanged))
+      and result.worst.size <= 50
+  }
+
+  access.check(user, :change_bridges)
+  (bridge, date) = (bridges.find(db, id), today(now, zone))
+  shifts = access.numbers(db, user)
+    .map(number => shift_of(access.listed(db, user, number), id, bridge.latest(), proposed, date))
+  effects = shifts.map(it => it?.effect)
+  prove effects == due
+
+  affected = shifts
+    .filter_map(it => it)
+    .filter(it => it.effect != :unchanged)
+    .sorted_by(it => (Int(it.effect), -Int(it.now)))
+  Preview {
+    suspended: effects.count(it => it is some(:suspended)),
+    stricter: effects.count(it => it is some(:stricter)),
+    milder: effects.count(it => it is some(:milder)),
+    unchanged: effects.count(it => it is some(:unchanged)),
+    worst: affected.first_items(max_listed).map(it => explain(db, user, it, proposed)),
+  }
+}
+
+// From the worst to the least.
+type Effect = suspended | stricter | milder | unchanged
+
+// It goes by what's saved, and is none for a permit that has ended or doesn't cross the bridge.
+spec fn due_effect(db: State, number: Text, id: Text, proposed: Rating, date: Date) -> Effect? {
+  permit = try db.saved_permit(number)
+  if not will_cross(db, permit, id, date) { return none }
+  effect_of(due_condition(db, permit, id), condition_for(permit.trip.truck, proposed))
+}
+
+fn effect_of(was: Condition, now: Condition) -> Effect {
+  claim (result == :suspended) == (now == :barred and was != :barred)
+  claim (result == :milder) == was.is_stricter_than(now)
+  claim (result == :unchanged) == (was == now)
+
+  if now == was { return :unchanged }
+  if now == :barred { return :suspended }
+  if now.is_stricter_than(was) { :stricter } else { :milder }
+}
+
+data Shift { number: Text, was: Condition, now: Condition, effect: Effect }
+
+fn shift_of(
+  held: HeldPermit,
+  bridge_id: Text,
+  latest: Revision,
+  proposed: Rating,
+  date: Date,
+) -> Shift? {
+  Trip { truck, route, .. } = held.permit.trip
+  if not (terms.is_open(held.permit, date) and reaches(route, bridge_id, latest.place)) {
+    return none
+  }
+
+  (was, now) = (condition_for(truck, latest.rating), condition_for(truck, proposed))
+  Shift { number: held.number, was, now, effect: effect_of(was, now) }
+}
+
+fn explain(db: State, user: User, shift: Shift, proposed: Rating) -> AffectedPermit {
+  HeldPermit { number, holder_id, permit } = access.listed(db, user, shift.number)
+  overloads = margins.overloads(permit.trip.truck, proposed)
+  AffectedPermit {
+    number,
+    load: permit.trip.load,
+    holder: account.name_of(db, holder_id),
+    was: shift.was,
+    now: shift.now,
+    overloads: overloads.first_items(1),
+    overload_count: overloads.size,
+  }
+}
