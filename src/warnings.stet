@@ -79,8 +79,8 @@ pub fn send_queued() {
   options = jobs.Options {
     max_concurrent_per_owner: 1,
     give_up: :not_ever,
-    // An email that isn't valid is still given up. Its permit's next warning revives its
-    // job, so that has to last as long as a permit can.
+    // An email that isn't valid is still given up. Its permit's next warning revives that job, so
+    // it has to be kept for as long as a permit can last.
     keep_given_up_for: 367 * 24h,
   }
 

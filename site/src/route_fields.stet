@@ -158,14 +158,22 @@ view BridgePicker(
   on.pick: RatedBridge,
 ) {
   var typed = ""
-  var found: Suggestions? = none
+  var searched: (Text, Suggestions)? = none
+
+  // However soon Enter follows a key, it mustn't pick from what an earlier text found.
+  live found = if @searched is some((text, offered)) and text == @typed {
+    some(offered)
+  } else {
+    none
+  }
 
   // While a live query was loading, the form would refuse a press without saying what's wrong here.
   task search {
     restart on @typed, chosen
 
-    @found = none
-    @found = await Server.bridges.search(@typed, chosen)
+    @searched = none
+    text = copy @typed
+    @searched = (text, await Server.bridges.search(text, chosen))
   }
 
   <Combobox
