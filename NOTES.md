@@ -1,7 +1,7 @@
 # Notes
 
 ## Open questions
-- **Whose permits does the list of bridges count for a hauler?** The request for the counts only has an engineer read them. We count just the hauler's own, since a hauler can't tell whether anyone else has a permit. The alternative is to show haulers no counts.
+- **What should Enter do when the bridge that's named exactly has been picked already?** It isn't offered twice, so with Creek 7 on the route, "Creek 7" and Enter adds Creek 107. The alternative is to show it first but disabled, so that Enter adds nothing.
 
 ## Rules that always hold
 Who may do what:
@@ -10,6 +10,7 @@ Who may do what:
 - Only an engineer can add a bridge, move one or change its limits. An admin isn't an engineer, but gives out roles and can read everything.
 - Only a hauler can apply for a permit, and only in their own name.
 - A hauler sees only their own permits, and can't tell whether anyone else has one. Engineers and admins see them all.
+- A hauler's list of bridges counts only their own permits.
 - Only its holder can surrender a permit, or confirm that they've read its changes. The state can't revoke one, and disabling an account leaves its permits valid and its warnings on.
 - Only an admin can invite people, give roles or disable an account.
 
@@ -59,7 +60,7 @@ Routes:
 The list of bridges:
 - Open permits counts the permits that have the bridge on their route, singly or by a stretch. That includes those that are suspended or not yet valid, and not those that have expired or been surrendered.
 - Restricted counts those of them that have to cross this bridge slowly or alone, or can't cross it, whatever other bridges do to them.
-- Engineers and admins get counts of everyone's permits. A hauler gets counts of their own, and is told so.
+- Engineers and admins get counts of everyone's permits. A hauler is told that theirs are only of their own.
 - Both counts show 0 where there are none, sort as numbers, and are ignored by the search box. The list opens sorted by name.
 - With 2,000 bridges and 3,000 open permits, it opens within about a second. The bridges don't wait for their counts, which show as "…" until they've come, so no number of permits can keep an engineer from finding one.
 
@@ -70,7 +71,7 @@ The rest:
 - A permit has a first and a last day. The first can't have passed, and the last is at most 365 days away. Before its first day it says "Not yet valid" or "Stricter terms, not yet valid", and the list doesn't count it as valid. It can be suspended then too.
 - A permit shows "Stricter terms" while any crossing is stricter than it has been at some time since the permit was issued. The list's count and filter of that name include permits that aren't valid yet.
 - A change to a permit's terms is unread until its holder confirms it, or the permit ends. It's in force either way.
-- An email goes out within a minute of an open permit's crossing getting stricter, however much of another hauler's mail is waiting, and not when one gets milder. Warnings that are waiting for the same permit go as one email, and a crossing that gets stricter after that was written gets another. An email lists all the crossings that are stricter when it's sent, with the strictest first. It's dropped if by then there are none, or the permit has ended. Until then, one that the relay doesn't take is tried again at least every ten minutes, and at once if its permit gets stricter again.
+- An email goes out when an open permit's crossing gets stricter, and not when one gets milder. It goes within a minute, however much of another hauler's mail is waiting, though a hauler's own emails go one at a time. Warnings that are waiting for the same permit go as one email, and a crossing that gets stricter after that was written gets another. An email lists all the crossings that are stricter when it's sent, with the strictest first. It's dropped if by then there are none, or the permit has ended. Until then, one that the relay doesn't take is tried again at least every ten minutes, and at once if its permit gets stricter again.
 - A permit that has expired or been surrendered still shows the bridges that are on its legs now, under their current limits.
 - A search of the permits uses only its first 1,000 bytes.
 - A truck has 2 to 50 axles, each of 1 to 200,000 lb, and from 1 in to 300 ft apart. On a phone, its drawing shows every weight and spacing legibly, with no scrolling sideways.
