@@ -31,7 +31,7 @@ What the server answers:
 - The counts of valid, stricter and suspended permits are exact. That the list under them leaves no permit out is only tested.
 - A bridge's page lists exactly the open permits that cross it, singly or by a stretch. A permit is open until it's surrendered or its last day ends in the state.
 - On the list of bridges, Open permits counts each of those once. Restricted is exactly how many of them can't cross that bridge normally under its newest limits, and is never the larger number.
-- The four totals in the preview of new limits are exact, for the limits that the page sent, and it lists at most 50 permits. Which 50, and what it says of each, is only tested.
+- An engineer, and nobody else, gets a preview of any bridge's new limits. Its four totals are exact, for the limits that the page sent, and it lists at most 50 permits. Which 50, and what it says of each, is only tested.
 - If the text in "Add a bridge" is the number of a bridge that hasn't been picked, a bridge with that number is offered first. If it's the name of one, the first has that number or that name. Both ignore capitals and spaces at either end. The rest of the list is only tested.
 
 Who sees what:

@@ -12,6 +12,7 @@ import ./account
 import ./applications { today }
 import ./bridges
 import ./permit_list { will_cross }
+import ./roles { Role }
 import ./state { Revision, State }
 import ./terms { due_condition }
 
@@ -47,6 +48,7 @@ export query of_limits(
   spec state_date = zone.to_local(now).date
   spec due =
     access.numbers(db, user).map(number => due_effect(db, number, id, proposed, state_date))
+  claim succeeds == (user.role == Role.engineer.rank() and db.bridges.row(id) is not none)
   claim if succeeds {
     result.suspended == due.count(it => it is some(:suspended))
       and result.stricter == due.count(it => it is some(:stricter))
