@@ -85,7 +85,7 @@ Two rules aren't proved, but are tested and checked at each save: only an admin 
 - **Roads are matched by their spelling.** Capitals, spaces, full stops, dashes and invisible characters are left out, and nothing more is guessed. So "SR 09" and "Route 9" are other roads than "SR 9", and their bridges aren't on its stretches, while "CR 1-1" is the same road as "CR 11".
 - **The list of permits slows as changes of limits pile up.** With 3,000 of the largest permits it took 3 s, and ran out of time once every bridge had been changed six times. With 13 axles over 100 bridges, 0.3 s became 1.4 s.
 - **A long truck's figures print small.** On a printed permit, the weights and spacings are under 5 pt with 19 axles, and about 2 pt with 50.
-- **Haulers share the relay and the server's memory.** Eight emails are tried at once, each for up to a minute, so a relay that hangs on eight haulers' addresses at once can delay the rest by a minute or two. Warnings also stop being queued if unsent mail uses up the memory, which took some 70,000 permits' worth on a full server of 128 MB.
+- **Haulers share the relay and the server's memory.** Eight emails are tried at once, each for up to a minute, so a relay that hangs on eight haulers' addresses at once can delay the rest by a minute or two. Each time that it refuses our login or asks for one, even for just one address, all mail rests for a minute. Warnings also stop being queued if unsent mail uses up the memory, which took some 70,000 permits' worth on a full server of 128 MB.
 
 ## Reading the code
 NOTES.md has the rules and the open questions. Start with share/crossing_rules.stet, which states the rules for a crossing, and share/crossing.stet, which keeps them. share/route.stet says which bridges a leg has. The server is in src/, where state.stet has the data, access.stet says who may do what, finding.stet finds a route's bridges, and terms.stet works out a permit's terms and states what the queries have to answer. permit_counts.stet counts each bridge's permits, with a quicker check of a crossing in profile.stet, and permit_preview.stet says what new limits would do to them. rechecks.stet finds whom a change to a bridge should warn, and warnings.stet mails them. The page is in site/src/, and both sides use share/.
