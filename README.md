@@ -83,6 +83,9 @@ Two rules aren't proved, but are tested and checked at each save: only an admin 
 
 ## Limits
 - **Roads are matched by their spelling.** Capitals, spaces, full stops, dashes and invisible characters are left out, and nothing more is guessed. So "SR 09" and "Route 9" are other roads than "SR 9", and their bridges aren't on its stretches, while "CR 1-1" is the same road as "CR 11".
+- **Renaming a road takes its bridges off saved stretches.** A permit for a stretch of SR 9 loses each bridge that's moved to "OR 9". That can lift a suspension, though the bridge still can't carry the truck.
+- **Renaming a bridge leaves no record.** Its history has neither a new name nor a new number, though the driver's list goes by its name.
+- **A disabled admin's invitations still work,** even one that makes another admin. So when you disable an admin, look under People for invitations to withdraw.
 - **The list of permits slows as changes of limits pile up.** With 3,000 of the largest permits it took 3 s, and ran out of time once every bridge had been changed six times. With 13 axles over 100 bridges, 0.3 s became 1.4 s.
 - **A long truck's figures print small.** On a printed permit, the weights and spacings are under 5 pt with 19 axles, and about 2 pt with 50.
 - **Haulers share the relay and the server's memory.** Eight emails are tried at once, each for up to a minute, so a relay that hangs on eight haulers' addresses at once can delay the rest by a minute or two. Each time that it refuses our login or asks for one, even for just one address, all mail rests for a minute. Warnings also stop being queued if unsent mail uses up the memory, which took some 70,000 permits' worth on a full server of 128 MB.
