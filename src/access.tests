@@ -7,11 +7,14 @@ import server/two_worlds
 import ../share/place { place }
 import ../share/route { Leg, singles, stretch }
 import ../share/trip { Application, leg_entries }
-import ./account { joined, signed_in }
-import ./applications { application, get_permit }
-import ./bridges { NewBridge, add_bridge, an_engineer, label_for, set_limits, tandem_limits }
+import ./applications
+import ./bridges { NewBridge }
+import ./helpers {
+  add_bridge, an_engineer, application, get_permit, invited, joined, label_for, set_limits,
+  signed_in, tandem_limits,
+}
 import ./main { play }
-import ./people { invited }
+import ./people
 import ./permit_counts
 import ./permit_list
 import ./permit_preview

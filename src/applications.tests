@@ -5,54 +5,14 @@ import server/scenarios { TestClient, anonymous, becomes_true, move_clock, wait 
 import ../share/length { Length }
 import ../share/route { singles, stretch }
 import ../share/trip { TruckEntry, leg_entries }
-import ../share/truck { Truck }
-import ./account { joined, signed_in }
-import ./bridges { add_bridge, an_engineer, set_limits, tandem_limits, unreadable_length }
-import ./finding { Roads }
+import ./helpers {
+  Roads, add_bridge, an_engineer, application, enter_dump_truck, get_permit, get_permit_for_days,
+  joined, march, open_application, pick, refusal, semi, set_limits, signed_in, tandem_limits,
+  unreadable_length,
+}
 import ./main { play }
 import ./permit_list
 import ./permits
-
-// Scenes start on March 1.
-pub fn march(day: Int) -> Date { Date.of(2027, 3, day) else panic("March has no such day") }
-
-// Five axles, of which the last two weigh `tandem` pounds together.
-pub fn semi(tandem: Int) -> Truck {
-  Truck {
-    weights: [12_000, 15_000, 15_000, tandem / 2, tandem - tandem / 2],
-    spacings: [180, 52, 360, 54],
-  }
-}
-
-pub fn application(tandem: Int, route: [Text], load: Str = "Excavator") -> Application {
-  Application {
-    load,
-    truck: TruckEntry(semi(tandem)),
-    route: leg_entries(singles(route)),
-    first_day: march(1),
-    last_day: march(5),
-  }
-}
-
-pub fn get_permit(hauler: TestClient, tandem: Int, route: [Text], load: Str = "Excavator") -> Text {
-  hauler.send(Server.applications.apply(application(tandem, route, load)))
-}
-
-// A permit for a tandem of 40,000 lb, from one day in March to another.
-pub fn get_permit_for_days(hauler: TestClient, route: [Text], first: Int, last: Int) -> Text {
-  entered = Application {
-    ..application(40_000, route),
-    first_day: march(first),
-    last_day: march(last),
-  }
-
-  hauler.send(Server.applications.apply(entered))
-}
-
-pub fn refusal(hauler: TestClient, entered: Application) -> Text {
-  _ = hauler.send(Server.applications.apply(entered)) catch e { return e.message }
-  ""
-}
 
 test "a permit is issued up to the alone limit, and refused a pound over it" with scenarios {
   play(() => {
@@ -129,22 +89,6 @@ test "a fleet can have 1,000 permits, and gets a place back when one that's a da
 }
 
 // ## Through the page
-
-pub fn pick(tab: BrowserTab, bridge: Str) {
-  tab.type("Add a bridge", bridge)
-  tab.press_in("Add a bridge", "enter")
-}
-
-// Enters axles of 12,000, 21,000 and 21,000 lb.
-fn enter_dump_truck(tab: BrowserTab) {
-  tab.type("Load", "Gravel")
-  for axle in ["5", "4", "3"] { tab.click("Remove axle {axle}") }
-  tab.type("Weight of axle 1", "12000")
-  tab.type("Weight of axle 2", "21,000")
-  tab.type("Spacing of axle 2", "15 ft")
-  tab.click("Add an axle")
-  tab.type("Spacing of axle 3", "4'6")
-}
 
 test "a hauler sees their terms as they type, and gets those terms" with scenarios, test_tabs {
   play(() => {
@@ -225,15 +169,6 @@ test "a spacing with no unit is refused in one sentence" with scenarios, test_ta
     tab.click("Get the permit")
     expect tab.texts(css(".field-error")) == [unreadable_length]
   })
-}
-
-// Enters the truck that `Roads` is made for.
-pub fn open_application(roads: Roads) -> BrowserTab {
-  tab = roads.ann.open_tab("/permits/new")
-  enter_dump_truck(tab)
-  for axle in [2, 3] { tab.type("Weight of axle {axle}", "20000") }
-  tab.type("Spacing of axle 3", "4 ft. 6 in.")
-  tab
 }
 
 fn enter_stretch(tab: BrowserTab, leg: Int, road: Str, from: Str, to: Str) {

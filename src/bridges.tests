@@ -4,30 +4,12 @@ import test_tabs { css }
 import server/scenarios { TestClient, anonymous, wait }
 import ../share/place { place }
 import ../share/rating_entry { entry }
-import ./account { joined, signed_in }
-import ./applications { get_permit }
+import ./helpers {
+  add_bridge, an_engineer, get_permit, invited, joined, label_for, set_limits, signed_in,
+  tandem_limits, unreadable_length,
+}
 import ./main { play }
-import ./people { invited }
-
-pub fn label_for(name: Str, at: Place = place("SR 9")) -> BridgeLabel {
-  BridgeLabel { number: "B-{name}", name, place: at }
-}
-
-// A 40 ft bridge. Tests vary what it allows a tandem, in thousands of pounds.
-pub fn tandem_limits(normal: Int, slow: Int, alone: Int) -> RatingEntry {
-  entry(40, [(0, 22, 25, 28), (5, normal, slow, alone), (40, 100, 110, 120)])
-}
-
-pub fn add_bridge(engineer: TestClient, name: Str, at: Place = place("SR 9")) -> Text {
-  engineer.send(Server.bridges.add(NewBridge {
-    label: label_for(name, at),
-    entry: tandem_limits(40, 44, 48),
-  }))
-}
-
-pub fn an_engineer(name: Str = "eve") -> TestClient { invited(name, :engineer).0 }
-
-pub const unreadable_length = "This must be in whole feet and inches, such as 4 ft 6 in or 54 in."
+import ./people
 
 test "a new server has no bridges, and shows a visitor nothing" with scenarios, test_tabs {
   play(() => {
@@ -105,11 +87,6 @@ test "neither a hauler nor an admin can add a bridge" with scenarios, test_tabs 
 }
 
 // ## Changing a bridge
-
-pub fn set_limits(engineer: TestClient, id: Str, limits: RatingEntry, reason: Str = "Inspected") {
-  seen = RatingEntry(engineer.send(Server.bridges.one(id)).rating)
-  _ = engineer.send(Server.bridges.revise(id, Edit.of(seen, limits), reason))
-}
 
 test "a change of limits is recorded with its engineer, reason and figures"
     with scenarios, test_tabs {
@@ -229,13 +206,6 @@ test "a hauler, an admin and a former engineer can't change a bridge" with scena
 }
 
 // ## Moving a bridge
-
-pub fn move(person: TestClient, id: Str, to: Place, reason: Reason? = "Surveyed") {
-  seen = person.send(Server.bridges.one(id)).label
-  _ = person.send(
-    Server.bridges.relabel(id, Edit.of(seen, BridgeLabel { ..seen, place: to }), reason)
-  )
-}
 
 test "a move needs a reason and a good milepost, and is recorded under its engineer"
     with scenarios, test_tabs {

@@ -9,16 +9,17 @@ import ../share/place { Place, RoadName, place }
 import ../share/rating_entry { RatingEntry }
 import ../share/route { Leg, stretch }
 import ../share/trip { Application, leg_entries }
-import ./account { joined }
-import ./applications { application, march }
-import ./bridges { NewBridge, an_engineer, label_for, move, set_limits, tandem_limits }
+import ./applications
+import ./bridges { NewBridge }
+import ./helpers {
+  an_engineer, application, joined, label_for, march, move, set_limits, subjects_for, tandem_limits,
+}
 import ./main { play }
 import ./permit_counts { PermitCount }
 import ./permit_list
 import ./permit_preview
 import ./permits { Status }
 import ./terms { Cause }
-import ./warnings { subjects_for }
 
 type Hauler = ann | bo
 type BridgeIndex = Int where 0 <= it < 5

@@ -2,73 +2,17 @@
 import tasks
 import test_tabs { BrowserTab, css }
 import server/scenarios { Checkpoint, TestClient, checkpoint, last_as_reply, set_peer, wait }
-import ../share/limits { Condition }
 import ../share/place { RoadName, place }
-import ../share/rating_entry { LimitEntry, RatingEntry }
-import ../share/length { Length }
 import ../share/route { singles, stretch }
-import ../share/trip { Application, TruckEntry, leg_entries }
-import ../share/truck { Truck }
-import ./account { joined, signed_in }
-import ./applications { application, refusal }
-import ./bridges { NewBridge, an_engineer, label_for, move, set_limits }
+import ./bridges { NewBridge }
+import ./helpers {
+  Roads, an_engineer, joined, label_for, limits_for, move, over, refusal, set_limits, signed_in,
+  subjects_for,
+}
 import ./main { play }
 import ./permit_list
-import ./permits { PermitSheet }
-import ./warnings { subjects_for }
 
 with scenarios
-
-table weights_for(condition: Condition) -> (Int, Int, Int) {
-  :normal => (52_000, 60_000, 70_000)
-  :slow   => (51_999, 52_000, 70_000)
-  :alone  => (50_000, 51_999, 52_000)
-  :barred => (40_000, 45_000, 51_999)
-}
-
-// Limits under which the truck in `over` has this condition.
-pub fn limits_for(condition: Condition) -> RatingEntry {
-  ((normal, slow, alone), length) = (weights_for(condition), Length { inches: 480 })
-  RatingEntry { length, rows: [LimitEntry { id: 480, within: length, normal, slow, alone }] }
-}
-
-pub fn over(route: [Leg]) -> Application {
-  truck = Truck { weights: [12_000, 20_000, 20_000], spacings: [180, 54] }
-  Application { ..application(40_000, []), truck: TruckEntry(truck), route: leg_entries(route) }
-}
-
-pub data Roads { ann: TestClient, eve: TestClient, ids: Map<Text, Text> = Map() }
-
-pub fn Roads.new() -> Roads {
-  var roads = Roads { ann: joined("ann"), eve: an_engineer() }
-  roads.add("Gorge", "SR 9", "20", :alone)
-  roads.add("Mill", "SR 9", "10", :normal)
-  roads.add("Quarry", "SR 9", "20.01", :barred)
-  roads.add("Weir", "SR 9", "12.5", :slow)
-  roads.add("Ford", "US 30", "15", :barred)
-  roads
-}
-
-pub fn Roads.add(edit self, name: Str, road: RoadName, milepost: Str, condition: Condition) {
-  added = NewBridge { label: label_for(name, place(road, milepost)), entry: limits_for(condition) }
-  @ids[name] = @eve.send(Server.bridges.add(added))
-}
-
-pub fn Roads.id(self, name: Str) -> Text { @ids.get(name) else panic("there's no such bridge") }
-pub fn Roads.singles(self, names: [Str]) -> List<Leg> { singles(names.map(name => @id(name))) }
-
-pub fn Roads.permit(self, route: [Leg]) -> Text {
-  @ann.send(Server.applications.apply(over(route)))
-}
-
-pub fn Roads.sheet(self, number: Str) -> PermitSheet { @ann.send(Server.permits.one(number)) }
-
-// Such as "Valid: Mill normal, Weir slow".
-pub fn Roads.terms(self, number: Str) -> Text {
-  sheet = @sheet(number)
-  crossings = sheet.crossings.map(it => Text("{it.label.name} {it.condition.name}"))
-  "{sheet.status.title}: {crossings.join(", ")}"
-}
 
 test "case 1: a stretch has its road's bridges between its ends, in the order of travel" {
   play(() => {

@@ -4,12 +4,10 @@
 import server/scenarios { TestClient, anonymous, checkpoint, set_peer, start, wait }
 import ../share/place { place }
 import ../share/route { stretch }
-import ./account { mailed_code, signed_in }
-import ./bridges { move }
-import ./finding { Roads }
+import ./bridges
+import ./helpers { Roads, mailed_code, move, signed_in, subjects_for }
 import ./main { play_on_disk }
 import ./reset
-import ./warnings { subjects_for }
 
 const journal: [u8] = embed "before_mileposts.journal"
 

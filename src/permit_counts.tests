@@ -5,10 +5,10 @@ import server/scenarios { TestClient, becomes_true, move_clock, wait }
 import ../share/place { place }
 import ../share/route { Leg, stretch }
 import ../share/trip { Application }
-import ./account { joined, signed_in }
-import ./applications { march }
-import ./bridges { an_engineer, move, set_limits }
-import ./finding { Roads, limits_for, over }
+import ./bridges
+import ./helpers {
+  Roads, an_engineer, joined, limits_for, march, move, over, set_limits, signed_in,
+}
 import ./main { play, play_in_zone }
 import ./permits
 

@@ -1,9 +1,10 @@
 import test_server
 import test_tabs { css }
 import server/scenarios { becomes_true, wait }
-import ./account { joined, signed_in }
-import ./applications { get_permit, get_permit_for_days }
-import ./bridges { add_bridge, an_engineer, set_limits, tandem_limits }
+import ./helpers {
+  add_bridge, an_engineer, get_permit, get_permit_for_days, joined, set_limits, signed_in,
+  tandem_limits,
+}
 import ./main { play }
 import ./permit_preview
 import ./permits

@@ -2,11 +2,11 @@ import calls { Edit }
 import tasks
 import server/scenarios { TestClient, anonymous, checkpoint, kill, start, wait }
 import ../share/limits { Condition }
-import ./account { joined, signed_in }
-import ./applications { application, get_permit }
-import ./bridges { add_bridge, an_engineer, set_limits, tandem_limits }
+import ./bridges
+import ./helpers {
+  add_bridge, an_engineer, get_permit, joined, set_limits, signed_in, subjects_for, tandem_limits,
+}
 import ./main { play, play_in_zone }
-import ./warnings { subjects_for }
 
 with scenarios
 

@@ -6,10 +6,8 @@ import server/scenarios { wait }
 import ../share/bridge_label { BridgeLabel }
 import ../share/limits { Condition }
 import ../share/place { place }
-import ./account { joined }
-import ./applications { open_application, pick }
-import ./bridges { NewBridge, an_engineer }
-import ./finding { Roads, limits_for }
+import ./bridges { NewBridge }
+import ./helpers { Roads, an_engineer, joined, limits_for, open_application, pick }
 import ./main { play }
 import ./permit_list
 

@@ -1,9 +1,8 @@
 import server/scenarios { checkpoint, kill, set_peer, start, wait }
-import ./account { joined }
-import ./applications { get_permit }
-import ./bridges { add_bridge, an_engineer, set_limits, tandem_limits }
+import ./helpers {
+  add_bridge, an_engineer, get_permit, joined, set_limits, subjects_for, tandem_limits,
+}
 import ./main { play }
-import ./warnings { subjects_for }
 
 test "each permit in several batches gets one warning, though a crash comes between them"
     with scenarios {

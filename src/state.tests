@@ -2,8 +2,7 @@
 // would notice if a rule were weakened or removed.
 import ../share/place { place }
 import ../share/route { stretch }
-import ./applications { application, march }
-import ./bridges { tandem_limits }
+import ./helpers { application, march, tandem_limits }
 
 fn sample_state() -> State {
   var sample = State { last_serial: 1 }

@@ -5,9 +5,11 @@ import server/scenarios { becomes_true, move_clock, wait }
 import ../share/rating_entry { entry }
 import ../share/trip { Application, TruckEntry }
 import ../share/truck { Truck }
-import ./account { joined }
-import ./applications { application, get_permit, get_permit_for_days }
-import ./bridges { add_bridge, an_engineer, set_limits, tandem_limits }
+import ./applications
+import ./helpers {
+  add_bridge, an_engineer, application, get_permit, get_permit_for_days, joined, set_limits,
+  tandem_limits,
+}
 import ./main { play }
 
 with scenarios, test_tabs

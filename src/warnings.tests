@@ -2,9 +2,10 @@ import server/scenarios {
   Checkpoint, PeerResponse, TestClient, checkpoint, kill, last_as_reply, move_clock, set_peer,
   start, stored_rows, wait,
 }
-import ./account { joined }
-import ./applications { get_permit, get_permit_for_days }
-import ./bridges { add_bridge, an_engineer, set_limits, tandem_limits }
+import ./helpers {
+  add_bridge, an_engineer, get_permit, get_permit_for_days, joined, set_limits, subjects_for,
+  tandem_limits,
+}
 import ./main { play }
 import ./permits
 
@@ -51,12 +52,6 @@ test "a suspension is mailed even if the server is killed just after it" {
     expect last_as_reply(since.outgoing_calls("MAIL ann@example.com"))
       .contains("Permit {number} is suspended.")
   })
-}
-
-// The subjects of the mail that someone has been sent, in alphabetical order.
-pub fn subjects_for(name: Str, since: Checkpoint) -> List<Text> {
-  sent = since.outgoing_calls("MAIL {name}@example.com")
-  sent.map(call => Text(last_as_reply([call]).header("subject"))).sorted()
 }
 
 test "one cut warns every hauler, once for each permit that it makes stricter" {
