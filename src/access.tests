@@ -9,10 +9,7 @@ import ../share/route { Leg, singles, stretch }
 import ../share/trip { Application, leg_entries }
 import ./applications
 import ./bridges { NewBridge }
-import ./helpers {
-  add_bridge, an_engineer, application, get_permit, invited, joined, label_for, set_limits,
-  signed_in, tandem_limits,
-}
+import ./helpers { add_bridge, an_engineer, application, get_permit, inbox, invited, joined, label_for, set_limits, signed_in, tandem_limits }
 import ./main { play }
 import ./people
 import ./permit_counts
@@ -63,7 +60,7 @@ test "a cut mails a hauler without giving the engineer their address" with scena
     tab.type("Reason, which haulers will see", "Scour")
     for step in ["Save the limits", "Permits", "Excavator"] { tab.click(step) }
 
-    expect becomes_true(20s, () => since.outgoing_calls("MAIL ann@example.com").size == 1)
+    expect becomes_true(20s, () => inbox("ann", since).emails.size == 1)
     received = tab.received_text()
     expect received.contains(number) and not received.contains("ann@")
   })

@@ -1,15 +1,11 @@
 import tasks
 import test_tabs { BrowserTab, css }
 import extra/data_table { Query }
-import server/scenarios { TestClient, anonymous, becomes_true, move_clock, wait }
+import server/scenarios { anonymous, becomes_true, move_clock, wait }
 import ../share/length { Length }
-import ../share/route { singles, stretch }
-import ../share/trip { TruckEntry, leg_entries }
-import ./helpers {
-  Roads, add_bridge, an_engineer, application, enter_dump_truck, get_permit, get_permit_for_days,
-  joined, march, open_application, pick, refusal, semi, set_limits, signed_in, tandem_limits,
-  unreadable_length,
-}
+import ../share/route { stretch }
+import ../share/trip
+import ./helpers { Roads, add_bridge, an_engineer, application, enter_dump_truck, get_permit, get_permit_for_days, joined, march, open_application, pick, refusal, semi, set_limits, signed_in, tandem_limits, unreadable_length }
 import ./main { play }
 import ./permit_list
 import ./permits

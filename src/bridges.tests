@@ -1,13 +1,10 @@
 import tasks
 import test_server
 import test_tabs { css }
-import server/scenarios { TestClient, anonymous, wait }
+import server/scenarios { anonymous, wait }
 import ../share/place { place }
 import ../share/rating_entry { entry }
-import ./helpers {
-  add_bridge, an_engineer, get_permit, invited, joined, label_for, set_limits, signed_in,
-  tandem_limits, unreadable_length,
-}
+import ./helpers { add_bridge, an_engineer, get_permit, invited, joined, label_for, set_limits, signed_in, tandem_limits, unreadable_length }
 import ./main { play }
 import ./people
 

@@ -12,7 +12,7 @@ import ../share/trip { Application, leg_entries }
 import ./applications
 import ./bridges { NewBridge }
 import ./helpers {
-  an_engineer, application, joined, label_for, march, move, set_limits, subjects_for, tandem_limits,
+  an_engineer, application, inbox, joined, label_for, march, move, set_limits, tandem_limits,
 }
 import ./main { play }
 import ./permit_counts { PermitCount }
@@ -304,7 +304,7 @@ fn Desk.expect_mail(edit self, since: Checkpoint) {
       expected.push("Permit {permit.number} {news}")
     }
 
-    expect subjects_for(hauler.name, since) == expected.sorted()
+    expect inbox(hauler.name, since).subjects() == expected.sorted()
   }
 }
 

@@ -1,13 +1,13 @@
 // Routes that have stretches. The numbered cases are those that came with the request for them.
 import tasks
 import test_tabs { BrowserTab, css }
-import server/scenarios { Checkpoint, TestClient, checkpoint, last_as_reply, set_peer, wait }
-import ../share/place { RoadName, place }
-import ../share/route { singles, stretch }
+import server/scenarios { Checkpoint, checkpoint, set_peer, wait }
+import ../share/place { place }
+import ../share/route { stretch }
 import ./bridges { NewBridge }
 import ./helpers {
-  Roads, an_engineer, joined, label_for, limits_for, move, over, refusal, set_limits, signed_in,
-  subjects_for,
+  Roads, an_engineer, inbox, joined, label_for, limits_for, move, over, refusal, set_limits,
+  signed_in,
 }
 import ./main { play }
 import ./permit_list
@@ -50,7 +50,7 @@ test "case 3: a bridge that several legs meet has one crossing, one change and o
     set_limits(roads.eve, roads.id("Weir"), limits_for(:alone))
     wait(1m)
     expect roads.sheet(number).changes.map(it => it.is_unread) == [true]
-    expect subjects_for("ann", since) == ["Permit {number} has stricter terms"]
+    expect inbox("ann", since).subjects() == ["Permit {number} has stricter terms"]
   })
 }
 
@@ -111,12 +111,7 @@ fn Roads.unread(self, number: Str) -> Int { @sheet(number).changes.count(it => i
 
 fn mail_after_a_minute(since: Checkpoint) -> List<Text> {
   wait(1m)
-  subjects_for("ann", since)
-}
-
-fn last_mail(since: Checkpoint) -> List<Text> {
-  body = last_as_reply(since.outgoing_calls("MAIL ann@example.com")).body
-  body.lines().filter(line => not line.is_blank()).map(line => Text(line))
+  inbox("ann", since).subjects()
 }
 
 test "cases 4 and 5: a new bridge joins a stretch at once, and leaves when it's moved away"
@@ -133,7 +128,7 @@ test "cases 4 and 5: a new bridge joins a stretch at once, and leaves when it's 
     expect roads.terms(p)
       == "Suspended: Mill normal, Brook normal, Weir slow, Culvert barred, Gorge alone"
     expect roads.unread(p) == 1 and mail_after_a_minute(since) == ["Permit {p} is suspended"]
-    expect last_mail(since)[1..4] == [
+    expect inbox("ann", since).newest().lines()[1..4] == [
       "Culvert (SR 9, milepost 15) has joined the route: The bridge was added.",
       "This truck is too heavy for this bridge, even alone.",
       "Axles 1–3: 52,000 lb in 19 ft 6 in. Crossing alone allows 51,999 lb within 40 ft.",
@@ -256,8 +251,9 @@ test "a move from one leg to another changes nothing, and isn't blamed in a late
     since = checkpoint()
     set_peer("smtp", :ok)
     wait(15m)
-    expect roads.unread(number) == 1 and subjects_for("ann", since).size == 1
-    expect last_mail(since)[1] == "The limits of Weir (US 30, milepost 1) have changed: Rust."
+    expect roads.unread(number) == 1 and inbox("ann", since).subjects().size == 1
+    expect inbox("ann", since).newest().lines()[1]
+      == "The limits of Weir (US 30, milepost 1) have changed: Rust."
   })
 }
 

@@ -189,18 +189,32 @@ pub fn Roads.terms(self, number: Str) -> Text {
 
 // ## Mail
 
-// The subjects of the mail that someone has been sent, in alphabetical order.
-pub fn subjects_for(name: Str, since: Checkpoint) -> List<Text> {
-  sent = since.outgoing_calls("MAIL {name}@example.com")
-  sent.map(call => Text(last_as_reply([call]).header("subject"))).sorted()
+pub data Email { subject: Text, body: Text }
+
+// Leaves out the blank ones.
+pub fn Email.lines(self) -> List<Text> {
+  @body.lines().filter(line => not line.is_blank()).map(line => Text(line))
 }
+
+// The oldest email is first.
+pub data Inbox { emails: List<Email> }
+
+pub fn inbox(name: Str, since: Checkpoint) -> Inbox {
+  sent = since.outgoing_calls("MAIL {name.lower_ascii()}@example.com")
+  replies = sent.map(call => last_as_reply([call]))
+  Inbox { emails: replies.map(it => Email { subject: it.header("subject"), body: it.body }) }
+}
+
+// They're in alphabetical order, since warnings for different permits may come in any.
+pub fn Inbox.subjects(self) -> List<Text> { @emails.map(it => it.subject).sorted() }
+
+pub fn Inbox.newest(self) -> Email { @emails.last() else panic("no email has come") }
 
 // Returns the code in the newest mail to them, which starts with that or with a link that ends in
 // it.
 pub fn mailed_code(name: Str, since: Checkpoint) -> Text {
-  to_them: Text = "MAIL {name.lower_ascii()}@example.com"
-  expect becomes_true(20s, () => not since.outgoing_calls(to_them).is_empty())
-  line = copy last_as_reply(since.outgoing_calls(to_them)).body.lines()[0]
+  expect becomes_true(20s, () => not inbox(name, since).emails.is_empty())
+  line = copy inbox(name, since).newest().body.lines()[0]
   Text(line.cut('#').1 else line)
 }
 

@@ -5,7 +5,7 @@ import server/scenarios { TestClient, anonymous, checkpoint, set_peer, start, wa
 import ../share/place { place }
 import ../share/route { stretch }
 import ./bridges
-import ./helpers { Roads, mailed_code, move, signed_in, subjects_for }
+import ./helpers { Roads, inbox, mailed_code, move, signed_in }
 import ./main { play_on_disk }
 import ./reset
 
@@ -29,7 +29,7 @@ test "case 8: the last release's permits open as they were, and its warnings are
     set_peer("smtp", :ok)
     wait(15m)
     (bricks, crane, dozer, anvils) = ("EZQA-PM9W", "PHS7-SXBJ", "2JV7-M3B8", "EVPN-YM4W")
-    expect subjects_for("hauler", since)
+    expect inbox("hauler", since).subjects()
       == ["Permit {dozer} is suspended", "Permit {crane} has stricter terms"]
 
     roads = Roads { ann: with_new_password("hauler"), eve: with_new_password("engineer") }
@@ -73,7 +73,7 @@ test "roads that are already saved match whatever their dashes and invisible cha
     start([])
     wait(1m)
     (plain, over_ford, pasted) = ("VNMX-Z2AB", "8E2W-6DH6", "M8FC-WVD5")
-    expect subjects_for("hauler", since)
+    expect inbox("hauler", since).subjects()
       == ["Permit {over_ford} has stricter terms", "Permit {pasted} has stricter terms"]
 
     roads = Roads { ann: with_new_password("hauler"), eve: with_new_password("engineer") }

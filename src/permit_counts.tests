@@ -6,9 +6,7 @@ import ../share/place { place }
 import ../share/route { Leg, stretch }
 import ../share/trip { Application }
 import ./bridges
-import ./helpers {
-  Roads, an_engineer, joined, limits_for, march, move, over, set_limits, signed_in,
-}
+import ./helpers { Roads, an_engineer, joined, limits_for, march, move, over, set_limits, signed_in }
 import ./main { play, play_in_zone }
 import ./permits
 

@@ -1,10 +1,7 @@
 import test_server
 import test_tabs { css }
 import server/scenarios { becomes_true, wait }
-import ./helpers {
-  add_bridge, an_engineer, get_permit, get_permit_for_days, joined, set_limits, signed_in,
-  tandem_limits,
-}
+import ./helpers { add_bridge, an_engineer, get_permit, get_permit_for_days, joined, set_limits, signed_in, tandem_limits }
 import ./main { play }
 import ./permit_preview
 import ./permits

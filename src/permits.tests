@@ -4,7 +4,7 @@ import server/scenarios { TestClient, anonymous, checkpoint, kill, start, wait }
 import ../share/limits { Condition }
 import ./bridges
 import ./helpers {
-  add_bridge, an_engineer, get_permit, joined, set_limits, signed_in, subjects_for, tandem_limits,
+  add_bridge, an_engineer, get_permit, inbox, joined, set_limits, signed_in, tandem_limits,
 }
 import ./main { play, play_in_zone }
 
@@ -70,7 +70,8 @@ test "an application that races a cut is refused, or else suspended and its hold
     issued = outcomes.filter(it => it != "" and not it.contains("can't cross Mill")).sorted()
     expect issued.all(number => standing(ann, number).0 == :suspended)
     wait(5s)
-    expect subjects_for("ann", since) == issued.map(number => Text("Permit {number} is suspended"))
+    expect inbox("ann", since).subjects()
+      == issued.map(number => Text("Permit {number} is suspended"))
   })
 }
 

@@ -1,7 +1,5 @@
 import server/scenarios { checkpoint, kill, set_peer, start, wait }
-import ./helpers {
-  add_bridge, an_engineer, get_permit, joined, set_limits, subjects_for, tandem_limits,
-}
+import ./helpers { add_bridge, an_engineer, get_permit, inbox, joined, set_limits, tandem_limits }
 import ./main { play }
 
 test "each permit in several batches gets one warning, though a crash comes between them"
@@ -20,7 +18,7 @@ test "each permit in several batches gets one warning, though a crash comes betw
     start([])
     _ = get_permit(ann, 40_000, [mill])  // It's issued under the new limits, so it gets no warning.
     wait(15m)
-    expect subjects_for("ann", since)
+    expect inbox("ann", since).subjects()
       == numbers.sorted().map(number => Text("Permit {number} has stricter terms"))
   })
 }

@@ -6,10 +6,7 @@ import ../share/rating_entry { entry }
 import ../share/trip { Application, TruckEntry }
 import ../share/truck { Truck }
 import ./applications
-import ./helpers {
-  add_bridge, an_engineer, application, get_permit, get_permit_for_days, joined, set_limits,
-  tandem_limits,
-}
+import ./helpers { add_bridge, an_engineer, application, get_permit, get_permit_for_days, joined, set_limits, tandem_limits }
 import ./main { play }
 
 with scenarios, test_tabs

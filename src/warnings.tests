@@ -1,9 +1,8 @@
 import server/scenarios {
-  Checkpoint, PeerResponse, TestClient, checkpoint, kill, last_as_reply, move_clock, set_peer,
-  start, stored_rows, wait,
+  PeerResponse, TestClient, checkpoint, kill, move_clock, set_peer, start, stored_rows, wait,
 }
 import ./helpers {
-  add_bridge, an_engineer, get_permit, get_permit_for_days, joined, set_limits, subjects_for,
+  add_bridge, an_engineer, get_permit, get_permit_for_days, inbox, joined, set_limits,
   tandem_limits,
 }
 import ./main { play }
@@ -25,10 +24,10 @@ test "only the holder of an open permit that gets stricter is warned" {
     wait(1m)
     set_limits(eve, mill, tandem_limits(40, 44, 48), "Repaired.")
     wait(1m)
-    expect since.outgoing_calls("MAIL bo@example.com").is_empty()
-    sent = since.outgoing_calls("MAIL ann@example.com")
+    expect inbox("bo", since).emails.is_empty()
+    sent = inbox("ann", since).emails
     expect sent.size == 1
-    expect last_as_reply(sent).body.lines().filter(line => not line.is_blank()) == [
+    expect sent[0].lines() == [
       "Permit {number} has stricter terms.",
       "The limits of Mill (SR 9, milepost unknown) have changed: Rust.",
       "Cross at a crawl, without stopping or braking on the bridge.",
@@ -49,8 +48,7 @@ test "a suspension is mailed even if the server is killed just after it" {
     kill()
     start([])
     wait(15m)
-    expect last_as_reply(since.outgoing_calls("MAIL ann@example.com"))
-      .contains("Permit {number} is suspended.")
+    expect inbox("ann", since).newest().body.contains("Permit {number} is suspended.")
   })
 }
 
@@ -74,7 +72,7 @@ test "one cut warns every hauler, once for each permit that it makes stricter" {
     since = checkpoint()
     set_limits(eve, route[4], tandem_limits(30, 35, 41))
     wait(1m)
-    expect names.map(name => subjects_for(name, since)) == expected
+    expect names.map(name => inbox(name, since).subjects()) == expected
   })
 }
 
@@ -90,7 +88,7 @@ test "a permit is warned about before its first day and on its last, but not aft
     since = checkpoint()
     set_limits(eve, mill, tandem_limits(0, 0, 0))
     wait(1m)
-    expect subjects_for("ann", since)
+    expect inbox("ann", since).subjects()
       == [ending, coming].sorted().map(number => Text("Permit {number} is suspended"))
   })
 }
@@ -107,7 +105,7 @@ test "a warning waits out the relay's outage, and names the run that's furthest 
     since = checkpoint()
     set_peer("smtp", :ok)
     wait(15m)
-    expect last_as_reply(since.outgoing_calls("MAIL ann@example.com")).body.lines()[4..6] == [
+    expect inbox("ann", since).newest().body.lines()[4..6] == [
       "Wait until the bridge is clear of all other traffic, and then cross at a crawl.",
       "Axles 4–5: 40,000 lb in 4 ft 6 in. Crossing slowly allows 25,000 lb within 5 ft.",
     ]
@@ -123,12 +121,8 @@ test "nothing that an engineer types as the reason keeps a warning from being se
     reason = each(Text("Rust\r\n.\r\nQUIT"), Text("Rust\u{0}\r"), "🌉".repeat(300))
     set_limits(eve, mill, tandem_limits(0, 0, 0), reason)
     wait(1m)
-    expect last_as_reply(since.outgoing_calls("MAIL ann@example.com")).contains("/permits/{number}")
+    expect inbox("ann", since).newest().body.contains("/permits/{number}")
   })
-}
-
-fn last_subject_for(name: Str, since: Checkpoint) -> Text {
-  last_as_reply(since.outgoing_calls("MAIL {name}@example.com")).header("subject")
 }
 
 test "a warning about one bridge still says that another has suspended the permit" {
@@ -140,9 +134,9 @@ test "a warning about one bridge still says that another has suspended the permi
     wait(1m)
     set_limits(eve, gorge, tandem_limits(35, 44, 48), "Rust.")
     wait(1m)
-    expect last_subject_for("ann", since) == "Permit {number} is suspended"
-    body = last_as_reply(since.outgoing_calls("MAIL ann@example.com")).body
-    expect body.lines().filter(line => line.starts_with("The limits")) == [
+    newest = inbox("ann", since).newest()
+    expect newest.subject == "Permit {number} is suspended"
+    expect newest.lines().filter(line => line.starts_with("The limits")) == [
       "The limits of Mill (SR 9, milepost unknown) have changed: Barge strike.",
       "The limits of Gorge (SR 9, milepost unknown) have changed: Rust.",
     ]
@@ -162,7 +156,7 @@ test "a warning that an outage has held up doesn't take back a later suspension"
     since = checkpoint()
     set_peer("smtp", :ok)
     wait(15m)
-    expect last_subject_for("ann", since) == "Permit {number} is suspended"
+    expect inbox("ann", since).newest().subject == "Permit {number} is suspended"
   })
 }
 
@@ -180,7 +174,7 @@ test "a suspension still arrives after a long outage, or after a full mailbox is
     since = checkpoint()
     set_peer("smtp", :ok)
     wait(15m)
-    expect subjects_for("ann", since) == ["Permit {number} is suspended"]
+    expect inbox("ann", since).subjects() == ["Permit {number} is suspended"]
   })
 }
 
@@ -196,7 +190,7 @@ test "a crossing that gets stricter while an email is on its way gets another" {
     wait(2s)
     set_limits(eve, mill, tandem_limits(0, 0, 0))
     wait(1m)
-    expect subjects_for("ann", since)
+    expect inbox("ann", since).subjects()
       == ["Permit {number} has stricter terms", "Permit {number} is suspended"]
   })
 }
@@ -214,7 +208,7 @@ test "a suspension doesn't wait for the next try of an earlier warning" {
     set_peer("smtp", :ok)
     set_limits(eve, mill, tandem_limits(0, 0, 0))
     wait(5s)
-    expect subjects_for("ann", since) == ["Permit {number} is suspended"]
+    expect inbox("ann", since).subjects() == ["Permit {number} is suspended"]
   })
 }
 
@@ -271,8 +265,8 @@ test "a permit never has more than one email waiting, and its last email has the
     set_peer("smtp", :ok, optional: true)
     wait(15m)
     for (name, number) in permits {
-      sent = since.outgoing_calls("MAIL {name}@example.com").filter(it => it.contains(number))
-      expect last_as_reply(sent).contains("Cut {cuts - 1}.")
+      sent = inbox(name, since).emails.filter(it => it.subject.contains(number))
+      expect sent.last() is some(newest) and newest.body.contains("Cut {cuts - 1}.")
     }
   })
 }
