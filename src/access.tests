@@ -6,10 +6,12 @@ import server/scenarios { TestClient, anonymous, becomes_true, checkpoint }
 import server/two_worlds
 import ../share/place { place }
 import ../share/route { Leg, singles, stretch }
-import ../share/trip { Application, leg_entries }
 import ./applications
 import ./bridges { NewBridge }
-import ./helpers { add_bridge, an_engineer, application, get_permit, inbox, invited, joined, label_for, set_limits, signed_in, tandem_limits }
+import ./helpers {
+  add_bridge, an_engineer, application, get_permit, inbox, invited, joined, label_for, semi,
+  set_limits, sheet_of, signed_in, tandem_limits,
+}
 import ./main { play }
 import ./people
 import ./permit_counts
@@ -54,7 +56,7 @@ test "a cut mails a hauler without giving the engineer their address" with scena
   play(() => {
     eve = an_engineer()
     mill = add_bridge(eve, "Mill")
-    number = get_permit(joined("ann"), 40_000, [mill])
+    number = get_permit(joined("ann"), semi(40_000), singles([mill]))
     (tab, since) = (eve.open_tab("/bridges/{mill}/limits"), checkpoint())
     tab.click("Cut all to zero")
     tab.type("Reason, which haulers will see", "Scour")
@@ -69,7 +71,9 @@ test "a cut mails a hauler without giving the engineer their address" with scena
 // two_worlds can't make up arguments for these, but it compares the replies to a scene's own calls.
 fn try_the_long_forms(outsider: TestClient, bridge_id: Text) {
   for tandem in [30_000, 90_000] {
-    _ = outsider.post_call(Server.applications.apply(application(tandem, [bridge_id])))
+    _ = outsider.post_call(
+      Server.applications.apply(application(semi(tandem), singles([bridge_id])))
+    )
   }
 
   for leg in [Leg.bridge(bridge_id), stretch("SR 9", "0", "999")] {
@@ -92,9 +96,11 @@ test "a hauler can't tell whether anyone else has a permit" with scenarios {
   set_time_limit(5m)
   two_worlds.run(play, worlds => {
     (ann, bo, mill) = (joined("ann"), joined("bo"), add_bridge(an_engineer(), "Mill"))
-    _ = get_permit(bo, 41_000, [mill])
+    _ = get_permit(bo, semi(41_000), singles([mill]))
     _ = worlds.secretly(owner: ann, outsiders: [bo, anonymous()], () => {
-      ann.post_call(Server.applications.apply(application(40_000, [mill], "Reactor vessel")))
+      ann.post_call(
+        Server.applications.apply(application(semi(40_000), singles([mill]), "Reactor vessel"))
+      )
     })
 
     set_limits(signed_in("eve"), mill, tandem_limits(30, 35, 39))
@@ -107,7 +113,7 @@ test "a hauler can't tell whether anyone else has a permit" with scenarios {
 test "a visitor can't read a bridge or a permit" with scenarios {
   play(() => {
     mill = add_bridge(an_engineer(), "Mill")
-    (number, visitor) = (get_permit(joined("ann"), 40_000, [mill]), anonymous())
+    (number, visitor) = (get_permit(joined("ann"), semi(40_000), singles([mill])), anonymous())
     replies = [
       visitor.post_call(Server.bridges.list()),
       visitor.post_call(Server.bridges.one(mill)),
@@ -130,10 +136,10 @@ test "a visitor can't read a bridge or a permit" with scenarios {
 test "an engineer who is made a hauler at once stops seeing other people's permits" with scenarios {
   play(() => {
     (eve, eve_id) = invited("eve", :engineer)
-    number = get_permit(joined("ann"), 40_000, [add_bridge(eve, "Mill")])
-    expect eve.send(Server.permits.one(number)).holder == "ann"
+    number = get_permit(joined("ann"), semi(40_000), singles([add_bridge(eve, "Mill")]))
+    expect sheet_of(eve, number).holder == "ann"
     signed_in("admin").send(Server.people.set_role(eve_id, :hauler))
-    expect eve.send(Server.permits.one(number)) fails e and e.kind is :not_found
+    expect sheet_of(eve, number) fails e and e.kind is :not_found
     expect eve.send(Server.permit_list.find(Query {})).page.total == 0
   })
 }
@@ -151,11 +157,7 @@ fn set_up_users(name: Str) -> Customer {
   ]
   legs = singles(route) + [stretch("SR {name}", "0", "30")]
   _ = user.send(Server.applications.survey(legs))
-  _ = user.send(Server.applications.apply(Application {
-    ..application(40_000, route, name),
-    route: leg_entries(legs),
-  }))
-
+  _ = get_permit(user, semi(40_000), legs, name)
   set_limits(engineer, route[0], tandem_limits(30, 44, 48))
   Customer {
     people: [user],

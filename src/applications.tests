@@ -3,9 +3,14 @@ import test_tabs { BrowserTab, css }
 import extra/data_table { Query }
 import server/scenarios { anonymous, becomes_true, move_clock, wait }
 import ../share/length { Length }
-import ../share/route { stretch }
+import ../share/place { place }
+import ../share/route { singles, stretch }
 import ../share/trip
-import ./helpers { Roads, add_bridge, an_engineer, application, enter_dump_truck, get_permit, get_permit_for_days, joined, march, open_application, pick, refusal, semi, set_limits, signed_in, tandem_limits, unreadable_length }
+import ./helpers {
+  Desk, add_bridge, an_engineer, application, five_bridges, get_permit, joined, limits_for, march,
+  open_application, pick, refusal, semi, set_limits, sheet_of, signed_in, tandem_limits,
+  unreadable_length,
+}
 import ./main { play }
 import ./permit_list
 import ./permits
@@ -13,24 +18,29 @@ import ./permits
 test "a permit is issued up to the alone limit, and refused a pound over it" with scenarios {
   play(() => {
     (ann, mill) = (joined("ann"), add_bridge(an_engineer(), "Mill"))
-    expect get_permit(ann, 48_000, [mill]).size == 9
-    expect refusal(ann, application(48_001, [mill])).starts_with("This truck can't cross Mill")
+    expect get_permit(ann, semi(48_000), singles([mill])).size == 9
+    expect refusal(ann, application(semi(48_001), singles([mill])))
+      .starts_with("This truck can't cross Mill")
   })
 }
 
 test "a route has to list real bridges, once each" with scenarios {
   play(() => {
     (ann, mill) = (joined("ann"), add_bridge(an_engineer(), "Mill"))
-    expect refusal(ann, application(40_000, [])) == "Add the bridges that you'll cross."
-    expect refusal(ann, application(40_000, [mill, mill])) == "List each bridge just once."
-    expect refusal(ann, application(40_000, [mill, "made up"])) == "There's no such bridge."
-    expect refusal(ann, application(40_000, List.filled(201, mill))).contains("up to 200")
+    expect refusal(ann, application(semi(40_000), [])) == "Add the bridges that you'll cross."
+    expect refusal(ann, application(semi(40_000), singles([mill, mill])))
+      == "List each bridge just once."
+    expect refusal(ann, application(semi(40_000), singles([mill, "made up"])))
+      == "There's no such bridge."
+    expect refusal(ann, application(semi(40_000), singles(List.filled(201, mill))))
+      .contains("up to 200")
   })
 }
 
 test "travel can't be in the past, backward or over a year away" with scenarios {
   play(() => {
-    (ann, good) = (joined("ann"), application(40_000, [add_bridge(an_engineer(), "Mill")]))
+    (ann, mill) = (joined("ann"), add_bridge(an_engineer(), "Mill"))
+    good = application(semi(40_000), singles([mill]))
     yesterday = march(1).plus_days(-1) else never
     too_far = march(1).plus_days(366) else never
     expect refusal(ann, Application { ..good, first_day: yesterday }).contains("already passed")
@@ -43,7 +53,7 @@ test "travel can't be in the past, backward or over a year away" with scenarios 
 test "a truck needs two axles, with room between them" with scenarios {
   play(() => {
     ann = joined("ann")
-    var entered = application(40_000, [add_bridge(an_engineer(), "Mill")])
+    var entered = application(semi(40_000), singles([add_bridge(an_engineer(), "Mill")]))
     entered.truck.others[1].spacing = Length { inches: 0 }
     expect refusal(ann, entered) == "Axle 3 has to be from 1 in to 300 ft behind axle 2."
     entered.truck.others.clear()
@@ -54,7 +64,7 @@ test "a truck needs two axles, with room between them" with scenarios {
 test "only a hauler can apply" with scenarios {
   play(() => {
     eve = an_engineer()
-    entered = application(40_000, [add_bridge(eve, "Mill")])
+    entered = application(semi(40_000), singles([add_bridge(eve, "Mill")]))
     for person in [eve, signed_in("admin")] {
       expect refusal(person, entered) == "Only a hauler can apply for a permit."
     }
@@ -67,12 +77,12 @@ test "a fleet can have 1,000 permits, and gets a place back when one that's a da
     with scenarios {
   set_time_limit(5m)
   play(() => {
-    (ann, route) = (joined("ann"), [add_bridge(an_engineer(), "Mill")])
-    another = Application { ..application(40_000, route), first_day: march(5) }
+    (ann, route) = (joined("ann"), singles([add_bridge(an_engineer(), "Mill")]))
+    another = application(semi(40_000), route, days: (5, 5))
     too_many = "You can have up to 1,000 permits that are open or less than a day old."
-    ann.send(Server.permits.surrender(get_permit(ann, 40_000, route)))
-    _ = get_permit_for_days(ann, route, 1, 2)
-    for _ in 0..997 { _ = get_permit(ann, 40_000, route) }
+    ann.send(Server.permits.surrender(get_permit(ann, semi(40_000), route)))
+    _ = get_permit(ann, semi(40_000), route, days: (1, 2))
+    for _ in 0..997 { _ = get_permit(ann, semi(40_000), route) }
 
     // Three dispatchers try for the last place, then the surrendered one's, then the expired one's.
     for _ in 0..3 {
@@ -91,8 +101,7 @@ test "a hauler sees their terms as they type, and gets those terms" with scenari
     eve = an_engineer()
     _ = add_bridge(eve, "Mill")
     set_limits(eve, add_bridge(eve, "Weir"), tandem_limits(30, 35, 41))
-    tab = joined("ann").open_tab("/permits/new")
-    enter_dump_truck(tab)
+    tab = open_application(joined("ann"), "21,000", "4'6")
     expect tab.is_visible("54,000 lb on 3 axles, over 19 ft 6 in")
     pick(tab, "mill")
     expect tab.is_visible("This route is allowed, with conditions.")
@@ -116,8 +125,7 @@ test "an unsent application survives a reload, and follows the limits" with scen
   play(() => {
     eve = an_engineer()
     mill = add_bridge(eve, "Mill")
-    tab = joined("ann").open_tab("/permits/new")
-    enter_dump_truck(tab)
+    tab = open_application(joined("ann"), "21,000", "4'6")
     pick(tab, "mill")
     wait(5s)
     tab.reload()
@@ -130,7 +138,7 @@ test "an unsent application survives a reload, and follows the limits" with scen
 test "a hauler can start from a permit, but only from their own" with scenarios, test_tabs {
   play(() => {
     ann = joined("ann")
-    number = get_permit(ann, 42_001, [add_bridge(an_engineer(), "Mill")])
+    number = get_permit(ann, semi(42_001), singles([add_bridge(an_engineer(), "Mill")]))
     tab = ann.open_tab("/permits/{number}")
     tab.click("Use again")
     tab.type("Phone for urgent changes (optional)", "541-555-0142")
@@ -138,7 +146,7 @@ test "a hauler can start from a permit, but only from their own" with scenarios,
     expect signed_in("eve").open_tab(tab.address()).is_visible("541-555-0142")
     second = Text(tab.address().strip_prefix("/permits/") else never)
     expect second != number
-    expect ann.send(Server.permits.one(second)).trip.truck == semi(42_001)
+    expect sheet_of(ann, second).trip.truck == semi(42_001)
     expect joined("bo").send(Server.permits.trip_of(number)) fails e and e.kind is :not_found
   })
 }
@@ -146,7 +154,8 @@ test "a hauler can start from a permit, but only from their own" with scenarios,
 test "a permit lists its bridges in the order that the hauler put them" with scenarios, test_tabs {
   play(() => {
     (ann, eve) = (joined("ann"), an_engineer())
-    number = get_permit(ann, 40_000, [add_bridge(eve, "Gorge"), add_bridge(eve, "Mill")])
+    route = singles([add_bridge(eve, "Gorge"), add_bridge(eve, "Mill")])
+    number = get_permit(ann, semi(40_000), route)
     tab = ann.open_tab("/permits/new?like={number}")
     tab.press_in(css(".route li:first-child button:not(.ghost)"), "space")
     tab.press("down")
@@ -159,7 +168,7 @@ test "a permit lists its bridges in the order that the hauler put them" with sce
 
 test "a spacing with no unit is refused in one sentence" with scenarios, test_tabs {
   play(() => {
-    tab = open_application(Roads())
+    tab = open_application(five_bridges().ann)
     pick(tab, "mill")
     tab.type("Spacing of axle 3", "54")
     tab.click("Get the permit")
@@ -177,11 +186,11 @@ test "a hauler is offered roads, and sees a stretch's bridges as they type"
     with scenarios, test_tabs {
   set_time_limit(2m)
   play(() => {
-    var roads = Roads()
-    roads.add("Dock", "Old SR 9", "1", :normal)
-    roads.add("Elm", "SR 90", "1", :normal)
-    roads.add("Fir", "sr9", "50", :normal)
-    tab = open_application(roads)
+    Desk { ann, eve, .. } = five_bridges()
+    _ = add_bridge(eve, "Dock", place("Old SR 9", "1"), limits_for(:normal))
+    _ = add_bridge(eve, "Elm", place("SR 90", "1"), limits_for(:normal))
+    _ = add_bridge(eve, "Fir", place("sr9", "50"), limits_for(:normal))
+    tab = open_application(ann)
     tab.click("Add a stretch of road")
     tab.type("Road of leg 1", "s.r. 9")
     expect tab.texts(css("[role=option]")) == ["SR 9", "SR 90", "Old SR 9"]
@@ -193,7 +202,7 @@ test "a hauler is offered roads, and sees a stretch's bridges as they type"
     expect tab.has_text(css("aside"), "This route isn't allowed.")
     tab.type("From milepost of leg 1", "20")
     expect tab.is_visible("This route is allowed, with conditions.")
-    roads.add("Culvert", "SR 9", "15", :slow)
+    _ = add_bridge(eve, "Culvert", place("SR 9", "15"), limits_for(:slow))
     expect becomes_true(
       5s,
       () => tab.texts(css(".crossing h3")) == ["Gorge", "Culvert", "Weir", "Mill"],
@@ -208,8 +217,7 @@ test "case 2: a stretch that's unfinished or wrong is neither passed nor left ou
     with scenarios, test_tabs {
   set_time_limit(2m)
   play(() => {
-    roads = Roads()
-    tab = open_application(roads)
+    tab = open_application(five_bridges().ann)
     pick(tab, "mill")
     tab.click("Add a stretch of road")
     bad_milepost = "This must be from 0 to 999.99, with up to two decimals."
@@ -241,8 +249,8 @@ test "case 2: a stretch that's unfinished or wrong is neither passed nor left ou
 test "stretches survive a reload, can be reordered, and are used again" with scenarios, test_tabs {
   set_time_limit(2m)
   play(() => {
-    roads = Roads()
-    tab = open_application(roads)
+    Desk { ann, mill, .. } = five_bridges()
+    tab = open_application(ann)
     for _ in 0..4 { tab.click("Add a stretch of road") }
     enter_stretch(tab, 2, "SR 9", "11", "20")
     enter_stretch(tab, 3, "US 30", "14.", "")
@@ -260,8 +268,8 @@ test "stretches survive a reload, can be reordered, and are used again" with sce
     expect tab.value("Road of leg 3") == "SR 9"
       and tab.texts(css(".crossing h3")) == ["Mill", "Weir", "Gorge"]
     tab.click("Get the permit")
-    expect roads.sheet(tab.address().strip_prefix("/permits/") else never).trip.route
-      == [stretch("US 30", "14", "0"), :bridge(roads.id("Mill")), stretch("SR 9", "11", "20")]
+    expect sheet_of(ann, tab.address().strip_prefix("/permits/") else never).trip.route
+      == [stretch("US 30", "14", "0"), :bridge(mill), stretch("SR 9", "11", "20")]
   })
 }
 
@@ -269,7 +277,7 @@ test "a permit is issued once, whatever the network does" with scenarios, test_t
   set_time_limit(2m)
   play(() => {
     ann = joined("ann")
-    number = get_permit(ann, 40_000, [add_bridge(an_engineer(), "Mill")])
+    number = get_permit(ann, semi(40_000), singles([add_bridge(an_engineer(), "Mill")]))
     tab = ann.open_tab("/permits/new?like={number}")
     tab.set_network(each(:lost_request(1), :lost_reply(1), :repeat(5s)))
     tab.click("Get the permit")
@@ -282,8 +290,8 @@ test "a permit is issued once, whatever the network does" with scenarios, test_t
 test "a permit is issued once, even if the server crashes or its disk fails" with scenarios {
   set_time_limit(2m)
   play(() => {
-    ann = joined("ann")
-    applying = Server.applications.apply(application(40_000, [add_bridge(an_engineer(), "Mill")]))
+    (ann, mill) = (joined("ann"), add_bridge(an_engineer(), "Mill"))
+    applying = Server.applications.apply(application(semi(40_000), singles([mill])))
     same_call = ann.with_header("idempotency-key", "first-application")
     _ = simulate(() => same_call.post_call(applying))
     number = same_call.send(applying)

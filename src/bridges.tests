@@ -4,7 +4,11 @@ import test_tabs { css }
 import server/scenarios { anonymous, wait }
 import ../share/place { place }
 import ../share/rating_entry { entry }
-import ./helpers { add_bridge, an_engineer, get_permit, invited, joined, label_for, set_limits, signed_in, tandem_limits, unreadable_length }
+import ../share/route { singles }
+import ./helpers {
+  add_bridge, an_engineer, get_permit, invited, joined, label_for, semi, set_limits, signed_in,
+  tandem_limits, unreadable_length,
+}
 import ./main { play }
 import ./people
 
@@ -63,11 +67,8 @@ test "no two bridges share a number, however it's typed" with scenarios {
   play(() => {
     eve = an_engineer()
     _ = add_bridge(eve, "Mill")
-    twin = BridgeLabel { number: " b-MILL ", name: "Other", place: place("I-5") }
-    expect eve.send(Server.bridges.add(NewBridge {
-      label: twin,
-      entry: tandem_limits(1, 2, 3),
-    })) fails e and e.message == "Mill already has that number."
+    expect add_bridge(eve, "Other", place("I-5"), number: " b-MILL ") fails e
+      and e.message == "Mill already has that number."
   })
 }
 
@@ -338,7 +339,7 @@ test "the first press saves any change to a bridge, whatever becomes of the call
   play(() => {
     eve = an_engineer()
     mill = add_bridge(eve, "Mill")
-    _ = get_permit(joined("ann"), 40_000, [mill])
+    _ = get_permit(joined("ann"), semi(40_000), singles([mill]))
     tab = eve.open_tab("/bridges")
     network =
       each(test_server.NetworkMode.ok, :late_reply(1m), :lost_request(test_server.every_time))

@@ -8,11 +8,10 @@ import ../share/limits { Condition }
 import ../share/place { Place, RoadName, place }
 import ../share/rating_entry { RatingEntry }
 import ../share/route { Leg, stretch }
-import ../share/trip { Application, leg_entries }
 import ./applications
-import ./bridges { NewBridge }
 import ./helpers {
-  an_engineer, application, inbox, joined, label_for, march, move, set_limits, tandem_limits,
+  add_bridge, an_engineer, application, inbox, joined, move, semi, set_limits, sheet_of,
+  tandem_limits,
 }
 import ./main { play }
 import ./permit_counts { PermitCount }
@@ -153,7 +152,7 @@ fn ModelPermit.status(self, day: Int) -> Status {
   if day < @first_day { :upcoming_tightened } else { :tightened }
 }
 
-data Desk {
+data ModelDesk {
   haulers: List<TestClient>,
   engineer: TestClient,
   bridges: List<ModelBridge> = [],
@@ -162,14 +161,14 @@ data Desk {
   is_relay_working: Bool = true,
 }
 
-fn Desk.to_leg(self, leg: ModelLeg) -> Leg {
+fn ModelDesk.to_leg(self, leg: ModelLeg) -> Leg {
   match leg {
     :single(bridge) => :bridge(@bridges[bridge].id)
     :drive(it) => stretch(it.road.typed, "{it.from}", "{it.miles().last() else never}")
   }
 }
 
-fn Desk.refusal_of(self, plan: Plan) -> Str? {
+fn ModelDesk.refusal_of(self, plan: Plan) -> Str? {
   if plan.legs().is_empty() { return "Add the bridges" }
   for drive in [plan.first, plan.last].filter_map(it => it) {
     if not @bridges.any(it => it.spot.road == drive.road) { return "No bridge is on" }
@@ -179,14 +178,10 @@ fn Desk.refusal_of(self, plan: Plan) -> Str? {
   if plan.conditions(@bridges).has(:barred) { "can't cross" } else { none }
 }
 
-fn Desk.apply(edit self, plan: Plan) {
+fn ModelDesk.apply(edit self, plan: Plan) {
   first_day = if plan.starts_tomorrow { @day + 1 } else { @day }
-  applying = Server.applications.apply(Application {
-    ..application(40_000 + 4_000 * plan.load, []),
-    route: leg_entries(plan.legs().map(leg => @to_leg(leg))),
-    first_day: march(first_day),
-    last_day: march(first_day + 1),
-  })
+  (truck, legs) = (semi(40_000 + 4_000 * plan.load), plan.legs().map(leg => @to_leg(leg)))
+  applying = Server.applications.apply(application(truck, legs, days: (first_day, first_day + 1)))
 
   if @refusal_of(plan) is some(why) {
     expect @haulers[Int(plan.hauler)].send(applying) fails e and e.message.contains(why)
@@ -200,20 +195,20 @@ fn Desk.apply(edit self, plan: Plan) {
 
 fn worn(wear: Wear) -> RatingEntry { tandem_limits(40 - 4 * wear, 44 - 4 * wear, 48 - 4 * wear) }
 
-fn Desk.add(edit self, spot: Spot, wear: Wear) {
+fn ModelDesk.add(edit self, spot: Spot, wear: Wear) {
   name = names.get(@bridges.size) else return
-  added = NewBridge { label: label_for(name, spot.place()), entry: worn(wear) }
-  @bridges.push(ModelBridge { id: @engineer.send(Server.bridges.add(added)), spot, wear })
+  id = add_bridge(@engineer, name, spot.place(), worn(wear))
+  @bridges.push(ModelBridge { id, spot, wear })
   @follow(@bridges.size - 1)
 }
 
-fn Desk.move(edit self, bridge: Int, spot: Spot) {
+fn ModelDesk.move(edit self, bridge: Int, spot: Spot) {
   move(@engineer, @bridges[bridge].id, spot.place())
   @bridges[bridge].spot = spot
   @follow(bridge)
 }
 
-fn Desk.revise(edit self, bridge: Int, wear: Wear) {
+fn ModelDesk.revise(edit self, bridge: Int, wear: Wear) {
   if wear == @bridges[bridge].wear { return }
   set_limits(@engineer, @bridges[bridge].id, worn(wear))
   @bridges[bridge].wear = wear
@@ -221,7 +216,7 @@ fn Desk.revise(edit self, bridge: Int, wear: Wear) {
 }
 
 // Brings every permit up to date with a bridge that has just changed.
-fn Desk.follow(edit self, bridge: Int) {
+fn ModelDesk.follow(edit self, bridge: Int) {
   for edit permit in @issued {
     was_on = permit.route.has(bridge)
     permit.route = permit.plan.route(@bridges)
@@ -244,21 +239,21 @@ fn Desk.follow(edit self, bridge: Int) {
   }
 }
 
-fn Desk.confirm(edit self, at: Int) {
+fn ModelDesk.confirm(edit self, at: Int) {
   edit permit = @issued[at]
   holder = @haulers[Int(permit.plan.hauler)]
-  newest = holder.send(Server.permits.one(permit.number)).changes.first()?.serial else return
+  newest = sheet_of(holder, permit.number).changes.first()?.serial else return
   holder.send(Server.permits.confirm_reading(permit.number, newest))
   permit.unread = 0
 }
 
-fn Desk.surrender(edit self, at: Int) {
+fn ModelDesk.surrender(edit self, at: Int) {
   edit permit = @issued[at]
   @haulers[Int(permit.plan.hauler)].send(Server.permits.surrender(permit.number))
   permit.is_surrendered = true
 }
 
-fn Desk.take_step(edit self, step: Step) {
+fn ModelDesk.take_step(edit self, step: Step) {
   match step {
     :apply(plan) => @apply(plan)
     :revise(bridge, wear) => @revise(Int(bridge) % @bridges.size, wear)
@@ -287,7 +282,7 @@ fn Desk.take_step(edit self, step: Step) {
 }
 
 // A permit's waiting warnings go as one email, which says what's true of the whole permit then.
-fn Desk.expect_mail(edit self, since: Checkpoint) {
+fn ModelDesk.expect_mail(edit self, since: Checkpoint) {
   wait(5s)
   if not @is_relay_working { return }
   for hauler in Hauler.all {
@@ -308,7 +303,7 @@ fn Desk.expect_mail(edit self, since: Checkpoint) {
   }
 }
 
-fn Desk.expect_to_see(self, reader: TestClient, expected: [ModelPermit]) {
+fn ModelDesk.expect_to_see(self, reader: TestClient, expected: [ModelPermit]) {
   found = reader.send(Server.permit_list.find(Query { page_size: 25 }))
   statuses = expected.map(it => it.status(@day))
   expect found.page.total == expected.size
@@ -332,7 +327,7 @@ fn Desk.expect_to_see(self, reader: TestClient, expected: [ModelPermit]) {
     row = found.page.rows.first_where(it => it.number == permit.number)
     expect row?.status == permit.status(@day) and row?.has_unread == (unread > 0)
 
-    sheet = reader.send(Server.permits.one(permit.number))
+    sheet = sheet_of(reader, permit.number)
     expect sheet.status == permit.status(@day)
     expect sheet.crossings.map(it => (Text(it.label.name), it.condition, it.mildest_ever))
       == permit.route.map(i => (names[i], permit.conditions[i], permit.mildest[i]))
@@ -346,7 +341,7 @@ fn Desk.expect_to_see(self, reader: TestClient, expected: [ModelPermit]) {
   }
 }
 
-fn Desk.expect_counts(self, reader: TestClient, expected: [ModelPermit]) {
+fn ModelDesk.expect_counts(self, reader: TestClient, expected: [ModelPermit]) {
   counts = reader.send(Server.permit_counts.by_bridge())
   for i, bridge in @bridges {
     over = expected.filter(it => it.is_open(@day) and it.route.has(i))
@@ -361,7 +356,7 @@ test "permits, their histories, the lists and the mail agree with a plain model"
   set_time_limit(5m)
   play(() => {
     engineer = an_engineer()
-    var desk = Desk { haulers: [joined("ann"), joined("bo")], engineer }
+    var desk = ModelDesk { haulers: [joined("ann"), joined("bo")], engineer }
     for mile in [0, 1, 1, 3] { desk.add(Spot { road: :state, mile }, 0) }
     desk.add(Spot { road: :federal, mile: none }, 0)
 

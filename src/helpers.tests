@@ -10,9 +10,9 @@ import ../share/bridge_label { BridgeLabel }
 import ../share/joining { anyone_may_join }
 import ../share/length { Length }
 import ../share/limits { Condition }
-import ../share/place { Place, RoadName, place }
+import ../share/place { Place, place }
 import ../share/rating_entry { LimitEntry, RatingEntry, entry }
-import ../share/route { Leg, singles }
+import ../share/route { Leg }
 import ../share/trip { Application, TruckEntry, leg_entries }
 import ../share/truck { Truck }
 import ./account
@@ -60,11 +60,28 @@ pub fn id_of(staff: TestClient, name: Str) -> Text {
   copy (everyone.first_where(it => it.email == "{name}@example.com") else panic("not listed")).id
 }
 
-// ## Bridges
+// ## Trucks, and limits to go with them
 
-// A 40 ft bridge. Tests vary what it allows a tandem, in thousands of pounds.
+// Five axles, of which the last two weigh `tandem` pounds together.
+pub fn semi(tandem: Int) -> Truck {
+  Truck {
+    weights: [12_000, 15_000, 15_000, tandem / 2, tandem - tandem / 2],
+    spacings: [180, 52, 360, 54],
+  }
+}
+
+// A 40 ft bridge. Tests vary what it allows a semi's tandem, in thousands of pounds.
 pub fn tandem_limits(normal: Int, slow: Int, alone: Int) -> RatingEntry {
   entry(40, [(0, 22, 25, 28), (5, normal, slow, alone), (40, 100, 110, 120)])
+}
+
+// Use this truck where only its conditions matter, and not the figures.
+pub const dump_truck = Truck { weights: [12_000, 20_000, 20_000], spacings: [180, 54] }
+
+// A 40 ft bridge at which the dump truck has this condition.
+pub fn limits_for(condition: Condition) -> RatingEntry {
+  (normal, slow, alone) = weights_for(condition)
+  one_limit(40, normal, slow, alone)
 }
 
 table weights_for(condition: Condition) -> (Int, Int, Int) {
@@ -74,21 +91,33 @@ table weights_for(condition: Condition) -> (Int, Int, Int) {
   :barred => (40_000, 45_000, 51_999)
 }
 
-// Limits under which the truck in `over` has this condition.
-pub fn limits_for(condition: Condition) -> RatingEntry {
-  ((normal, slow, alone), length) = (weights_for(condition), Length { inches: 480 })
-  RatingEntry { length, rows: [LimitEntry { id: 480, within: length, normal, slow, alone }] }
+// A bridge whose only limit is for its whole length, in pounds.
+pub fn one_limit(feet: Int, normal: Int, slow: Int, alone: Int) -> RatingEntry {
+  length = Length { inches: feet * 12 }
+  RatingEntry { length, rows: [LimitEntry { id: feet * 12, within: length, normal, slow, alone }] }
 }
+
+// ## Bridges
 
 pub fn label_for(name: Str, at: Place = place("SR 9")) -> BridgeLabel {
   BridgeLabel { number: "B-{name}", name, place: at }
 }
 
-pub fn add_bridge(engineer: TestClient, name: Str, at: Place = place("SR 9")) -> Text {
-  engineer.send(Server.bridges.add(NewBridge {
-    label: label_for(name, at),
-    entry: tandem_limits(40, 44, 48),
-  }))
+// Returns its id.
+pub fn add_bridge(
+  engineer: TestClient,
+  name: Str,
+  at: Place = place("SR 9"),
+  limits: RatingEntry = tandem_limits(40, 44, 48),
+  number: Str? = none,
+) -> Text {
+  label = if number is some(given) {
+    BridgeLabel { number: given, name, place: at }
+  } else {
+    label_for(name, at)
+  }
+
+  engineer.send(Server.bridges.add(NewBridge { label, entry: limits }))
 }
 
 pub fn set_limits(engineer: TestClient, id: Str, limits: RatingEntry, reason: Str = "Inspected") {
@@ -108,83 +137,72 @@ pub fn move(person: TestClient, id: Str, to: Place, reason: Reason? = "Surveyed"
 // Scenes start on March 1.
 pub fn march(day: Int) -> Date { Date.of(2027, 3, day) else panic("March has no such day") }
 
-// Five axles, of which the last two weigh `tandem` pounds together.
-pub fn semi(tandem: Int) -> Truck {
-  Truck {
-    weights: [12_000, 15_000, 15_000, tandem / 2, tandem - tandem / 2],
-    spacings: [180, 52, 360, 54],
-  }
-}
-
-pub fn application(tandem: Int, route: [Text], load: Str = "Excavator") -> Application {
+// `days` are the first and the last, in March.
+pub fn application(
+  truck: Truck,
+  route: [Leg],
+  load: Str = "Excavator",
+  days: (Int, Int) = (1, 5),
+) -> Application {
   Application {
     load,
-    truck: TruckEntry(semi(tandem)),
-    route: leg_entries(singles(route)),
-    first_day: march(1),
-    last_day: march(5),
+    truck: TruckEntry(truck),
+    route: leg_entries(route),
+    first_day: march(days.0),
+    last_day: march(days.1),
   }
 }
 
-pub fn over(route: [Leg]) -> Application {
-  truck = Truck { weights: [12_000, 20_000, 20_000], spacings: [180, 54] }
-  Application { ..application(40_000, []), truck: TruckEntry(truck), route: leg_entries(route) }
+// Sends that application, and returns the permit's number.
+pub fn get_permit(
+  hauler: TestClient,
+  truck: Truck,
+  route: [Leg],
+  load: Str = "Excavator",
+  days: (Int, Int) = (1, 5),
+) -> Text {
+  hauler.send(Server.applications.apply(application(truck, route, load, days)))
 }
 
-pub fn get_permit(hauler: TestClient, tandem: Int, route: [Text], load: Str = "Excavator") -> Text {
-  hauler.send(Server.applications.apply(application(tandem, route, load)))
-}
-
-// A permit for a tandem of 40,000 lb, from one day in March to another.
-pub fn get_permit_for_days(hauler: TestClient, route: [Text], first: Int, last: Int) -> Text {
-  entered = Application {
-    ..application(40_000, route),
-    first_day: march(first),
-    last_day: march(last),
-  }
-
-  hauler.send(Server.applications.apply(entered))
-}
-
+// Returns why the application was refused, or "" if it wasn't.
 pub fn refusal(hauler: TestClient, entered: Application) -> Text {
   _ = hauler.send(Server.applications.apply(entered)) catch e { return e.message }
   ""
 }
 
-// ## A desk to start from
-
-pub data Roads { ann: TestClient, eve: TestClient, ids: Map<Text, Text> = Map() }
-
-pub fn Roads.new() -> Roads {
-  var roads = Roads { ann: joined("ann"), eve: an_engineer() }
-  roads.add("Gorge", "SR 9", "20", :alone)
-  roads.add("Mill", "SR 9", "10", :normal)
-  roads.add("Quarry", "SR 9", "20.01", :barred)
-  roads.add("Weir", "SR 9", "12.5", :slow)
-  roads.add("Ford", "US 30", "15", :barred)
-  roads
+pub fn sheet_of(reader: TestClient, number: Str) -> PermitSheet {
+  reader.send(Server.permits.one(number))
 }
-
-pub fn Roads.add(edit self, name: Str, road: RoadName, milepost: Str, condition: Condition) {
-  added = NewBridge { label: label_for(name, place(road, milepost)), entry: limits_for(condition) }
-  @ids[name] = @eve.send(Server.bridges.add(added))
-}
-
-pub fn Roads.id(self, name: Str) -> Text { @ids.get(name) else panic("there's no such bridge") }
-
-pub fn Roads.singles(self, names: [Str]) -> List<Leg> { singles(names.map(name => @id(name))) }
-
-pub fn Roads.permit(self, route: [Leg]) -> Text {
-  @ann.send(Server.applications.apply(over(route)))
-}
-
-pub fn Roads.sheet(self, number: Str) -> PermitSheet { @ann.send(Server.permits.one(number)) }
 
 // Such as "Valid: Mill normal, Weir slow".
-pub fn Roads.terms(self, number: Str) -> Text {
-  sheet = @sheet(number)
+pub fn terms_of(reader: TestClient, number: Str) -> Text {
+  sheet = sheet_of(reader, number)
   crossings = sheet.crossings.map(it => Text("{it.label.name} {it.condition.name}"))
   "{sheet.status.title}: {crossings.join(", ")}"
+}
+
+// ## A desk to start from
+
+// A hauler, an engineer, and the ids of five bridges.
+pub data Desk {
+  ann: TestClient,
+  eve: TestClient,
+  gorge: Text,
+  mill: Text,
+  quarry: Text,
+  weir: Text,
+  ford: Text,
+}
+
+// They're added out of order, so that no list is sorted by chance.
+pub fn five_bridges() -> Desk {
+  (ann, eve) = (joined("ann"), an_engineer())
+  gorge = add_bridge(eve, "Gorge", place("SR 9", "20"), limits_for(:alone))
+  mill = add_bridge(eve, "Mill", place("SR 9", "10"), limits_for(:normal))
+  quarry = add_bridge(eve, "Quarry", place("SR 9", "20.01"), limits_for(:barred))
+  weir = add_bridge(eve, "Weir", place("SR 9", "12.5"), limits_for(:slow))
+  ford = add_bridge(eve, "Ford", place("US 30", "15"), limits_for(:barred))
+  Desk { ann, eve, gorge, mill, quarry, weir, ford }
 }
 
 // ## Mail
@@ -228,23 +246,21 @@ pub fn sign_in_by_form(tab: BrowserTab, name: Str, password: Str) {
   tab.click("Sign in")
 }
 
-// Enters axles of 12,000, 21,000 and 21,000 lb.
-pub fn enter_dump_truck(tab: BrowserTab) {
+// Opens a new application, and types in the dump truck. Its two rear axles can be given another
+// weight, or their spacing another spelling.
+pub fn open_application(
+  hauler: TestClient,
+  rear_weight: Str = "20000",
+  rear_spacing: Str = "4 ft. 6 in.",
+) -> BrowserTab {
+  tab = hauler.open_tab("/permits/new")
   tab.type("Load", "Gravel")
   for axle in ["5", "4", "3"] { tab.click("Remove axle {axle}") }
   tab.type("Weight of axle 1", "12000")
-  tab.type("Weight of axle 2", "21,000")
+  tab.type("Weight of axle 2", rear_weight)
   tab.type("Spacing of axle 2", "15 ft")
-  tab.click("Add an axle")
-  tab.type("Spacing of axle 3", "4'6")
-}
-
-// Enters the truck that `Roads` is made for.
-pub fn open_application(roads: Roads) -> BrowserTab {
-  tab = roads.ann.open_tab("/permits/new")
-  enter_dump_truck(tab)
-  for axle in [2, 3] { tab.type("Weight of axle {axle}", "20000") }
-  tab.type("Spacing of axle 3", "4 ft. 6 in.")
+  tab.click("Add an axle")  // It starts as a copy of the second.
+  tab.type("Spacing of axle 3", rear_spacing)
   tab
 }
 

@@ -5,14 +5,14 @@ import server/scenarios { TestClient, anonymous, checkpoint, set_peer, start, wa
 import ../share/place { place }
 import ../share/route { stretch }
 import ./bridges
-import ./helpers { Roads, inbox, mailed_code, move, signed_in }
+import ./helpers { dump_truck, get_permit, inbox, mailed_code, move, sheet_of, signed_in, terms_of }
 import ./main { play_on_disk }
 import ./reset
 
 const journal: [u8] = embed "before_mileposts.journal"
 
-fn history(roads: Roads, number: Str) -> List<Text> {
-  roads.sheet(number).changes.map(it => {
+fn history(holder: TestClient, number: Str) -> List<Text> {
+  sheet_of(holder, number).changes.map(it => {
     Text(
       "{it.bridge} {it.was.name} to {it.now.name}: {it.reason}{if it.is_unread { ", unread" } else { "" }}"
     )
@@ -32,32 +32,31 @@ test "case 8: the last release's permits open as they were, and its warnings are
     expect inbox("hauler", since).subjects()
       == ["Permit {dozer} is suspended", "Permit {crane} has stricter terms"]
 
-    roads = Roads { ann: with_new_password("hauler"), eve: with_new_password("engineer") }
-    expect [bricks, crane, dozer, anvils].map(number => roads.terms(number)) == [
+    (ann, eve) = (with_new_password("hauler"), with_new_password("engineer"))
+    expect [bricks, crane, dozer, anvils].map(number => terms_of(ann, number)) == [
       "Valid: Gorge alone, Mill normal",
       "Stricter terms: Weir alone, Mill normal, Gorge alone",
       "Suspended: Ford barred, Weir alone",
       "Surrendered: Weir alone",
     ]
-    expect history(roads, bricks).is_empty()
-    expect history(roads, crane)
-      == ["Weir slow to alone: Scour, unread", "Weir normal to slow: Rust"]
-    expect history(roads, dozer) == [
+    expect history(ann, bricks).is_empty()
+    expect history(ann, crane) == ["Weir slow to alone: Scour, unread", "Weir normal to slow: Rust"]
+    expect history(ann, dozer) == [
       "Ford normal to barred: Barge strike, unread",
       "Weir slow to alone: Scour, unread",
       "Weir normal to slow: Rust, unread",
     ]
-    expect history(roads, anvils) == ["Weir slow to alone: Scour", "Weir normal to slow: Rust"]
+    expect history(ann, anvils) == ["Weir slow to alone: Scour", "Weir normal to slow: Rust"]
 
     // Its bridges have no milepost, and its permits keep them wherever they go.
-    listed = roads.eve.send(Server.bridges.list())
+    listed = eve.send(Server.bridges.list())
     expect listed.map(it => it.label.place)
       == [place("SR 9"), place("SR 9"), place("SR9"), place("US 30")]
-    number = roads.permit([stretch("SR 9", "0", "1")])
-    expect roads.terms(number) == "Valid: Gorge alone, Mill normal, Weir alone"
-    move(roads.eve, listed[2].id, place("US 30", "5"))
-    expect roads.terms(number) == "Valid: Mill normal, Weir alone"
-    expect roads.terms(bricks) == "Valid: Gorge alone, Mill normal"
+    number = get_permit(ann, dump_truck, [stretch("SR 9", "0", "1")])
+    expect terms_of(ann, number) == "Valid: Gorge alone, Mill normal, Weir alone"
+    move(eve, listed[2].id, place("US 30", "5"))
+    expect terms_of(ann, number) == "Valid: Mill normal, Weir alone"
+    expect terms_of(ann, bricks) == "Valid: Gorge alone, Mill normal"
   })
 }
 
@@ -76,10 +75,10 @@ test "roads that are already saved match whatever their dashes and invisible cha
     expect inbox("hauler", since).subjects()
       == ["Permit {over_ford} has stricter terms", "Permit {pasted} has stricter terms"]
 
-    roads = Roads { ann: with_new_password("hauler"), eve: with_new_password("engineer") }
-    expect roads.terms(plain) == "Suspended: Mill normal, Culvert barred"
-    expect roads.terms(pasted) == "Stricter terms: Mill normal, Ford slow"
-    expect history(roads, plain) == [
+    ann = with_new_password("hauler")
+    expect terms_of(ann, plain) == "Suspended: Mill normal, Culvert barred"
+    expect terms_of(ann, pasted) == "Stricter terms: Mill normal, Ford slow"
+    expect history(ann, plain) == [
       "Culvert normal to barred: The bridge was added., unread",
       "Weir slow to normal: Surveyed, unread",
       "Weir normal to slow: The bridge was added., unread",

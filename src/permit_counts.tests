@@ -3,33 +3,22 @@ import tasks
 import test_tabs { BrowserTab, css }
 import server/scenarios { TestClient, becomes_true, move_clock, wait }
 import ../share/place { place }
-import ../share/route { Leg, stretch }
-import ../share/trip { Application }
+import ../share/route { singles, stretch }
 import ./bridges
-import ./helpers { Roads, an_engineer, joined, limits_for, march, move, over, set_limits, signed_in }
+import ./helpers {
+  Desk, add_bridge, dump_truck, five_bridges, get_permit, joined, limits_for, move, set_limits,
+  signed_in,
+}
 import ./main { play, play_in_zone }
 import ./permits
 
 with scenarios
 
-fn four_bridges() -> Roads {
-  var roads = Roads { ann: joined("ann"), eve: an_engineer() }
-  roads.add("Mill", "SR 9", "10", :normal)
-  roads.add("Weir", "SR 9", "12.5", :slow)
-  roads.add("Gorge", "SR 9", "20", :alone)
-  roads.add("Ford", "US 30", "15", :barred)
-  roads
-}
-
-fn issue(hauler: TestClient, route: [Leg], first: Int, last: Int) -> Text {
-  entered = Application { ..over(route), first_day: march(first), last_day: march(last) }
-  hauler.send(Server.applications.apply(entered))
-}
-
 // P is Ann's and Q is Bo's. Returns Q's number.
-fn issue_p_and_q(roads: Roads) -> Text {
-  _ = issue(roads.ann, [stretch("SR 9", "10", "20"), stretch("SR 9", "20", "10")], 1, 2)
-  issue(joined("bo"), roads.singles(["Weir"]), 8, 8)
+fn issue_p_and_q(desk: Desk) -> Text {
+  round_trip = [stretch("SR 9", "10", "20"), stretch("SR 9", "20", "10")]
+  _ = get_permit(desk.ann, dump_truck, round_trip, days: (1, 2))
+  get_permit(joined("bo"), dump_truck, singles([desk.weir]), days: (8, 8))
 }
 
 // Such as "Ford 0/0, Gorge 1/1", with the open permits and then the restricted ones.
@@ -43,78 +32,79 @@ fn figures(reader: TestClient) -> Text {
   rows.sorted().join(", ")
 }
 
-const with_p_and_q = "Ford 0/0, Gorge 1/1, Mill 1/0, Weir 2/2"
-const with_none = "Ford 0/0, Gorge 0/0, Mill 0/0, Weir 0/0"
+const with_p_and_q = "Ford 0/0, Gorge 1/1, Mill 1/0, Quarry 0/0, Weir 2/2"
+const with_none = "Ford 0/0, Gorge 0/0, Mill 0/0, Quarry 0/0, Weir 0/0"
 
 test "case 1: a permit counts once at each of its bridges, even before its first day" {
   play(() => {
-    roads = four_bridges()
-    expect figures(roads.eve) == with_none
-    _ = issue_p_and_q(roads)
-    expect figures(roads.eve) == with_p_and_q
+    desk = five_bridges()
+    expect figures(desk.eve) == with_none
+    _ = issue_p_and_q(desk)
+    expect figures(desk.eve) == with_p_and_q
   })
 }
 
 test "case 2: a suspended permit counts, and is restricted only where it can't cross normally" {
   play(() => {
-    roads = four_bridges()
-    _ = issue_p_and_q(roads)
-    set_limits(roads.eve, roads.id("Mill"), limits_for(:barred))
-    expect figures(roads.eve) == "Ford 0/0, Gorge 1/1, Mill 1/1, Weir 2/2"
-    set_limits(roads.eve, roads.id("Weir"), limits_for(:normal))
-    expect figures(roads.eve) == "Ford 0/0, Gorge 1/1, Mill 1/1, Weir 2/0"
+    desk = five_bridges()
+    _ = issue_p_and_q(desk)
+    set_limits(desk.eve, desk.mill, limits_for(:barred))
+    expect figures(desk.eve) == "Ford 0/0, Gorge 1/1, Mill 1/1, Quarry 0/0, Weir 2/2"
+    set_limits(desk.eve, desk.weir, limits_for(:normal))
+    expect figures(desk.eve) == "Ford 0/0, Gorge 1/1, Mill 1/1, Quarry 0/0, Weir 2/0"
   })
 }
 
 test "case 3: a permit that has expired or been surrendered doesn't count" {
   play(() => {
-    roads = four_bridges()
-    q = issue_p_and_q(roads)
+    desk = five_bridges()
+    q = issue_p_and_q(desk)
     move_clock(24h)
-    expect figures(roads.eve) == with_p_and_q
+    expect figures(desk.eve) == with_p_and_q
     move_clock(24h)
-    expect figures(roads.eve) == "Ford 0/0, Gorge 0/0, Mill 0/0, Weir 1/1"
+    expect figures(desk.eve) == "Ford 0/0, Gorge 0/0, Mill 0/0, Quarry 0/0, Weir 1/1"
     signed_in("bo").send(Server.permits.surrender(q))
-    expect figures(roads.eve) == with_none
+    expect figures(desk.eve) == with_none
   })
 }
 
 test "case 4: the counts go by where each bridge is now" {
   play(() => {
-    var roads = four_bridges()
-    _ = issue_p_and_q(roads)
-    move(roads.eve, roads.id("Weir"), place("SR 9", "30"))
-    roads.add("Old Iron", "SR9", "", :slow)
-    roads.add("Brook", "SR 9", "25", :slow)
-    expect figures(roads.eve) == "Brook 0/0, Ford 0/0, Gorge 1/1, Mill 1/0, Old Iron 1/1, Weir 1/1"
+    desk = five_bridges()
+    _ = issue_p_and_q(desk)
+    move(desk.eve, desk.weir, place("SR 9", "30"))
+    _ = add_bridge(desk.eve, "Old Iron", place("SR9"), limits_for(:slow))
+    _ = add_bridge(desk.eve, "Brook", place("SR 9", "25"), limits_for(:slow))
+    expect figures(desk.eve)
+      == "Brook 0/0, Ford 0/0, Gorge 1/1, Mill 1/0, Old Iron 1/1, Quarry 0/0, Weir 1/1"
   })
 }
 
 test "a bridge that's picked singly and is on a stretch too counts its permit once" {
   play(() => {
-    roads = four_bridges()
-    _ = roads.permit(roads.singles(["Weir"]) + [stretch("SR 9", "11", "13")])
-    expect figures(roads.eve) == "Ford 0/0, Gorge 0/0, Mill 0/0, Weir 1/1"
+    desk = five_bridges()
+    _ = get_permit(desk.ann, dump_truck, singles([desk.weir]) + [stretch("SR 9", "11", "13")])
+    expect figures(desk.eve) == "Ford 0/0, Gorge 0/0, Mill 0/0, Quarry 0/0, Weir 1/1"
   })
 }
 
 test "a permit counts until midnight in the state" {
   play_in_zone("CST6", () => {
-    roads = four_bridges()
-    _ = issue(roads.ann, roads.singles(["Weir"]), 1, 1)
+    desk = five_bridges()
+    _ = get_permit(desk.ann, dump_truck, singles([desk.weir]), days: (1, 1))
     move_clock(20h + 50m)  // It's 11:50 PM there, and March 2 in UTC.
-    expect figures(roads.eve) == "Ford 0/0, Gorge 0/0, Mill 0/0, Weir 1/1"
+    expect figures(desk.eve) == "Ford 0/0, Gorge 0/0, Mill 0/0, Quarry 0/0, Weir 1/1"
     move_clock(10m)
-    expect figures(roads.eve) == with_none
+    expect figures(desk.eve) == with_none
   })
 }
 
 test "a hauler's counts are of their own permits, and an admin's of everyone's" {
   play(() => {
-    roads = four_bridges()
-    _ = issue_p_and_q(roads)
-    expect figures(roads.ann) == "Ford 0/0, Gorge 1/1, Mill 1/0, Weir 1/1"
-    expect figures(signed_in("bo")) == "Ford 0/0, Gorge 0/0, Mill 0/0, Weir 1/1"
+    desk = five_bridges()
+    _ = issue_p_and_q(desk)
+    expect figures(desk.ann) == "Ford 0/0, Gorge 1/1, Mill 1/0, Quarry 0/0, Weir 1/1"
+    expect figures(signed_in("bo")) == "Ford 0/0, Gorge 0/0, Mill 0/0, Quarry 0/0, Weir 1/1"
     expect figures(joined("cy")) == with_none
     expect figures(signed_in("admin")) == with_p_and_q
   })
@@ -122,14 +112,14 @@ test "a hauler's counts are of their own permits, and an admin's of everyone's" 
 
 test "permits that are issued while their bridge is cut all count under its new limits" {
   play(() => {
-    (roads, cutter) = (four_bridges(), each(0..4))
+    (desk, cutter) = (five_bridges(), each(0..4))
     _ = tasks.map_index(4, i => if i == cutter {
-      set_limits(roads.eve, roads.id("Mill"), limits_for(:slow))
+      set_limits(desk.eve, desk.mill, limits_for(:slow))
     } else {
-      _ = roads.permit(roads.singles(["Mill"]))
+      _ = get_permit(desk.ann, dump_truck, singles([desk.mill]))
     })
 
-    expect figures(roads.eve) == "Ford 0/0, Gorge 0/0, Mill 3/3, Weir 0/0"
+    expect figures(desk.eve) == "Ford 0/0, Gorge 0/0, Mill 3/3, Quarry 0/0, Weir 0/0"
   })
 }
 
@@ -147,37 +137,43 @@ fn sort_with_most_first(tab: BrowserTab, column: Str) {
 
 test "an open list follows new permits, new limits and the date" with test_tabs {
   play(() => {
-    roads = four_bridges()
-    tab = roads.eve.open_tab("/bridges")
+    desk = five_bridges()
+    tab = desk.eve.open_tab("/bridges")
     expect tab.texts(css("th"))[6..] == ["Open permits", "Restricted"] and shown(tab) == with_none
     expect not tab.has_text(css("hgroup"), "your own")
-    _ = issue_p_and_q(roads)
+    _ = issue_p_and_q(desk)
     expect becomes_true(5s, () => shown(tab) == with_p_and_q)
-    set_limits(roads.eve, roads.id("Weir"), limits_for(:normal))
-    expect becomes_true(5s, () => shown(tab) == "Ford 0/0, Gorge 1/1, Mill 1/0, Weir 2/0")
+    set_limits(desk.eve, desk.weir, limits_for(:normal))
+    expect becomes_true(
+      5s,
+      () => shown(tab) == "Ford 0/0, Gorge 1/1, Mill 1/0, Quarry 0/0, Weir 2/0",
+    )
     move_clock(48h)
-    expect becomes_true(5s, () => shown(tab) == "Ford 0/0, Gorge 0/0, Mill 0/0, Weir 1/0")
+    expect becomes_true(
+      5s,
+      () => shown(tab) == "Ford 0/0, Gorge 0/0, Mill 0/0, Quarry 0/0, Weir 1/0",
+    )
   })
 }
 
 test "case 5: the counts sort as numbers, and the search box ignores them" with test_tabs {
   play(() => {
-    roads = four_bridges()
-    _ = issue_p_and_q(roads)
-    for _ in 0..9 { _ = roads.permit(roads.singles(["Mill"])) }
-    tab = roads.eve.open_tab("/bridges")
-    expect shown(tab) == "Ford 0/0, Gorge 1/1, Mill 10/0, Weir 2/2"
+    desk = five_bridges()
+    _ = issue_p_and_q(desk)
+    for _ in 0..9 { _ = get_permit(desk.ann, dump_truck, singles([desk.mill])) }
+    tab = desk.eve.open_tab("/bridges")
+    expect shown(tab) == "Ford 0/0, Gorge 1/1, Mill 10/0, Quarry 0/0, Weir 2/2"
     sort_with_most_first(tab, "Open permits")
-    expect shown(tab) == "Mill 10/0, Weir 2/2, Gorge 1/1, Ford 0/0"
+    expect shown(tab) == "Mill 10/0, Weir 2/2, Gorge 1/1, Quarry 0/0, Ford 0/0"
     sort_with_most_first(tab, "Restricted")
     expect shown(tab).starts_with("Weir 2/2, Gorge 1/1")
 
-    for _ in 0..9 { _ = roads.permit(roads.singles(["Gorge"])) }
+    for _ in 0..9 { _ = get_permit(desk.ann, dump_truck, singles([desk.gorge])) }
     tab.reload()
     sort_with_most_first(tab, "Restricted")
     expect shown(tab).starts_with("Gorge 10/10, Weir 2/2")
 
-    for (typed, found) in [("10", 0), ("2", 0), ("30", 1), ("sr 9", 3), ("b-mill", 1)] {
+    for (typed, found) in [("10", 0), ("2", 0), ("30", 1), ("sr 9", 4), ("b-mill", 1)] {
       tab.type(css("input[type=search]"), typed)
       expect becomes_true(1s, () => tab.count(css(".row-link")) == found)
     }
@@ -186,21 +182,21 @@ test "case 5: the counts sort as numbers, and the search box ignores them" with 
 
 test "a hauler is told that the list counts only their own permits" with test_tabs {
   play(() => {
-    _ = issue_p_and_q(four_bridges())
+    _ = issue_p_and_q(five_bridges())
     tab = signed_in("bo").open_tab("/bridges")
-    expect shown(tab) == "Ford 0/0, Gorge 0/0, Mill 0/0, Weir 1/1"
+    expect shown(tab) == "Ford 0/0, Gorge 0/0, Mill 0/0, Quarry 0/0, Weir 1/1"
     expect tab.has_text(css("hgroup"), "Only your own permits are counted.")
   })
 }
 
 test "the bridges don't wait for their counts, which aren't shown as 0 meanwhile" with test_tabs {
   play(() => {
-    roads = four_bridges()
-    _ = issue_p_and_q(roads)
-    tab = roads.eve.open_tab("/")
+    desk = five_bridges()
+    _ = issue_p_and_q(desk)
+    tab = desk.eve.open_tab("/")
     tab.set_network(:late_request(5s), only: "permit_counts")
     tab.click("Bridges")
-    expect shown(tab) == "Ford …/…, Gorge …/…, Mill …/…, Weir …/…"
+    expect shown(tab) == "Ford …/…, Gorge …/…, Mill …/…, Quarry …/…, Weir …/…"
     wait(6s)
     expect shown(tab) == with_p_and_q
   })

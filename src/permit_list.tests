@@ -1,7 +1,10 @@
 import test_server
 import test_tabs { css }
 import server/scenarios { becomes_true, wait }
-import ./helpers { add_bridge, an_engineer, get_permit, get_permit_for_days, joined, set_limits, signed_in, tandem_limits }
+import ../share/route { singles }
+import ./helpers {
+  add_bridge, an_engineer, get_permit, joined, semi, set_limits, signed_in, tandem_limits,
+}
 import ./main { play }
 import ./permit_preview
 import ./permits
@@ -12,11 +15,14 @@ with scenarios, test_tabs
 fn fill_the_desk() {
   (ann, bo, eve) = (joined("ann"), joined("bo"), an_engineer())
   route = [add_bridge(eve, "Gorge"), add_bridge(eve, "Mill")]
-  _ = get_permit(ann, 30_000, route, "Bricks")
-  _ = get_permit(ann, 38_000, route, "Crane")
-  _ = get_permit(ann, 46_000, route, "Dozer")
-  ann.send(Server.permits.surrender(get_permit(ann, 47_000, route, "Anvils")))
-  for tandem in [20_000, 21_000, 45_000] { _ = get_permit(bo, tandem, route, "Logs") }
+  _ = get_permit(ann, semi(30_000), singles(route), "Bricks")
+  _ = get_permit(ann, semi(38_000), singles(route), "Crane")
+  _ = get_permit(ann, semi(46_000), singles(route), "Dozer")
+  ann.send(Server.permits.surrender(get_permit(ann, semi(47_000), singles(route), "Anvils")))
+  for tandem in [20_000, 21_000, 45_000] {
+    _ = get_permit(bo, semi(tandem), singles(route), "Logs")
+  }
+
   set_limits(eve, route[1], tandem_limits(30, 35, 40))
 }
 
@@ -64,7 +70,8 @@ fn mill_address() -> Text {
 test "a bridge lists the open permits that cross it, and a hauler gets only their own" {
   play(() => {
     fill_the_desk()
-    _ = get_permit(signed_in("ann"), 30_000, [add_bridge(signed_in("eve"), "Weir")], "Elsewhere")
+    weir = add_bridge(signed_in("eve"), "Weir")
+    _ = get_permit(signed_in("ann"), semi(30_000), singles([weir]), "Elsewhere")
     tab = signed_in("ann").open_tab(mill_address())
     expect tab.texts(css(".over-bridge .row-link")) == ["Dozer", "Crane", "Bricks"]
     expect tab.texts(css(".over-bridge .sign")) == ["Do not cross", "Cross alone", "Cross normally"]
@@ -121,7 +128,7 @@ test "filtering by Stricter terms finds a permit that's counted there but isn't 
   play(() => {
     eve = an_engineer()
     mill = add_bridge(eve, "Mill")
-    _ = get_permit_for_days(joined("ann"), [mill], 2, 5)
+    _ = get_permit(joined("ann"), semi(40_000), singles([mill]), days: (2, 5))
     set_limits(eve, mill, tandem_limits(30, 44, 48))
     tab = eve.open_tab("/?filter=status:{each("tightened", "upcoming_tightened")}")
     expect tab.texts(css(".stats dd")) == ["0", "1", "0", "1"]
@@ -142,7 +149,7 @@ test "the preview draws only the 50 worst affected permits, and counts them all"
       ("Suspended", 47_000, 2),
       ("Unchanged", 30_000, 4),
     ] {
-      for _ in 0..count { _ = get_permit(ann, tandem, [mill], load) }
+      for _ in 0..count { _ = get_permit(ann, semi(tandem), singles([mill]), load) }
     }
 
     tab = eve.open_tab("/bridges/{mill}/limits")
@@ -167,7 +174,7 @@ test "the preview follows new permits, and never shows totals for other limits t
     fill_the_desk()
     (ann, mill) = (signed_in("ann"), signed_in("eve").send(Server.bridges.list())[1].id)
     tab = signed_in("eve").open_tab("/bridges/{mill}/limits")
-    _ = get_permit(ann, 30_000, [mill])
+    _ = get_permit(ann, semi(30_000), singles([mill]))
     expect becomes_true(5s, () => tab.texts(css(".tally dd")) == ["0", "0", "0", "7"])
 
     tab.set_network(:lost_request(test_server.every_time), only: "permit_preview")
@@ -189,10 +196,10 @@ test "a bridge's permits stay while its details are edited, and catch up afterwa
     tab = signed_in("eve").open_tab("/bridges/{mill}")
     tab.click("Edit details")
     expect tab.count(css(".over-bridge .row-link")) == 6
-    _ = get_permit(ann, 30_000, [mill])
+    _ = get_permit(ann, semi(30_000), singles([mill]))
     tab.click("Cancel")
     expect tab.count(css(".over-bridge .row-link")) == 7
-    _ = get_permit(ann, 30_000, [mill])
+    _ = get_permit(ann, semi(30_000), singles([mill]))
     expect becomes_true(5s, () => tab.count(css(".over-bridge .row-link")) == 8)
   })
 }

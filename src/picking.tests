@@ -2,28 +2,24 @@
 import test_tabs { BrowserTab, css }
 import unicode
 import extra/data_table { Query }
-import server/scenarios { wait }
-import ../share/bridge_label { BridgeLabel }
-import ../share/limits { Condition }
-import ../share/place { place }
-import ./bridges { NewBridge }
-import ./helpers { Roads, an_engineer, joined, limits_for, open_application, pick }
+import server/scenarios { TestClient, wait }
+import ../share/route { singles }
+import ./helpers {
+  Desk, add_bridge, an_engineer, dump_truck, five_bridges, get_permit, joined, limits_for,
+  open_application, pick,
+}
 import ./main { play }
 import ./permit_list
 
 with scenarios, test_tabs
 
-fn add(roads: Roads, name: Str, number: Str, condition: Condition = :normal) {
-  label = BridgeLabel { number, name, place: place("SR 9") }
-  _ = roads.eve.send(Server.bridges.add(NewBridge { label, entry: limits_for(condition) }))
-}
-
 // Creek 100 to Creek 399, and then Creek 7, which bars the truck.
-fn creeks() -> Roads {
-  roads = Roads { ann: joined("ann"), eve: an_engineer() }
-  for number in 100..400 { add(roads, "Creek {number}", "{number}") }
-  add(roads, "Creek 7", "7", :barred)
-  roads
+fn add_creeks(engineer: TestClient) {
+  for number in 100..400 {
+    _ = add_bridge(engineer, "Creek {number}", limits: limits_for(:normal), number: "{number}")
+  }
+
+  _ = add_bridge(engineer, "Creek 7", limits: limits_for(:barred), number: "7")
 }
 
 // The name and the number of each bridge that's offered, such as "Creek 7 7".
@@ -37,8 +33,9 @@ const more_match = "More bridges match. Keep typing to narrow the list."
 test "a bridge's exact number or name offers it first, however many others match" {
   set_time_limit(5m)
   play(() => {
-    roads = creeks()
-    tab = open_application(roads)
+    (ann, eve) = (joined("ann"), an_engineer())
+    add_creeks(eve)
+    tab = open_application(ann)
     for typed in ["Creek 7", " creek 7 ", "7"] {
       offered = offers(tab, typed)
       expect offered[..3] == ["Creek 7 7", "Creek 107 107", "Creek 117 117"]
@@ -50,19 +47,19 @@ test "a bridge's exact number or name offers it first, however many others match
     expect tab.has_text(css("form"), "This truck can't cross Creek 7, even alone.")
     expect offers(tab, "Creek 399") == ["Creek 399 399"] and not tab.is_visible(more_match)
 
-    add(roads, "7", "A-1")
-    other_tab = roads.ann.open_tab("/permits/new", browser: "phone")
+    _ = add_bridge(eve, "7", number: "A-1")
+    other_tab = ann.open_tab("/permits/new", browser: "phone")
     expect offers(other_tab, "7")[..3] == ["Creek 7 7", "7 A-1", "Creek 107 107"]
   })
 }
 
 test "more are only said to match past 20, and a long name with wide letters is matched whole" {
   play(() => {
-    roads = Roads { ann: joined("ann"), eve: an_engineer() }
-    (start, tab) = ("橋".repeat(70), roads.ann.open_tab("/permits/new"))
-    for i in 0..20 { add(roads, "{start}1{i}", "B-{i}") }
+    (ann, eve) = (joined("ann"), an_engineer())
+    (start, tab) = ("橋".repeat(70), ann.open_tab("/permits/new"))
+    for i in 0..20 { _ = add_bridge(eve, "{start}1{i}", number: "B-{i}") }
     expect offers(tab, "b-").size == 20 and not tab.is_visible(more_match)
-    add(roads, "{start}1", "B-20")
+    _ = add_bridge(eve, "{start}1", number: "B-20")
     expect offers(tab, "\u{a0}{start}1")[0] == "{start}1 B-20"
     expect offers(tab, "b-").size == 20 and tab.is_visible(more_match)
   })
@@ -70,19 +67,20 @@ test "more are only said to match past 20, and a long name with wide letters is 
 
 const not_picked = "Pick the bridge from the list, or clear this field."
 
-fn permit_count(roads: Roads) -> Int {
-  roads.ann.send(Server.permit_list.find(Query {})).page.total
+fn permit_count(hauler: TestClient) -> Int {
+  hauler.send(Server.permit_list.find(Query {})).page.total
 }
 
 test "an application isn't sent with a bridge that's typed but not picked" {
   set_time_limit(5m)
   play(() => {
-    roads = creeks()
-    tab = open_application(roads)
+    (ann, eve) = (joined("ann"), an_engineer())
+    add_creeks(eve)
+    tab = open_application(ann)
     pick(tab, "Creek 100")
     tab.type("Add a bridge", "Creek 399")
     tab.click("Get the permit")
-    expect permit_count(roads) == 0 and tab.texts(css(".field-error")) == [not_picked]
+    expect permit_count(ann) == 0 and tab.texts(css(".field-error")) == [not_picked]
     expect ["Load", "Spacing of axle 3", "Add a bridge"].map(field => tab.value(field))
       == ["Gravel", "4 ft. 6 in.", "Creek 399"]
     expect tab.texts(css(".crossing h3")) == ["Creek 100"]
@@ -98,7 +96,7 @@ test "an application isn't sent with a bridge that's typed but not picked" {
 
 test "a hauler is told of a bridge that isn't picked, even while it's being searched for" {
   play(() => {
-    tab = open_application(Roads())
+    tab = open_application(five_bridges().ann)
     pick(tab, "Mill")
     tab.set_network(:late_reply(20s), only: "bridges/search")
     tab.paste("Add a bridge", "Weir")
@@ -113,8 +111,8 @@ type Gesture = stay | enter | escape | reload
 test "a permit has every bridge that the form showed, or else isn't issued" {
   set_time_limit(5m)
   play(() => {
-    roads = Roads()
-    tab = roads.ann.open_tab("/permits/new?like={roads.permit(roads.singles(["Mill"]))}")
+    Desk { ann, mill, .. } = five_bridges()
+    tab = ann.open_tab("/permits/new?like={get_permit(ann, dump_truck, singles([mill]))}")
     tab.type("Add a bridge", each("Weir", " gor", "Nowhere", "Mill", " \u{a0} "))
     match each(Gesture.stay, :enter, :escape, :reload) {
       :stay => {}
@@ -135,6 +133,6 @@ test "a permit has every bridge that the form showed, or else isn't issued" {
         and tab.value("Add a bridge") == left_over
     }
 
-    expect permit_count(roads) == 1 + Int(is_sent) and tab.texts(css(".crossing h3")) == route
+    expect permit_count(ann) == 1 + Int(is_sent) and tab.texts(css(".crossing h3")) == route
   })
 }

@@ -1,8 +1,8 @@
 // These tests break each rule in `State.rules` on purpose. The mutations never do, so nothing else
 // would notice if a rule were weakened or removed.
 import ../share/place { place }
-import ../share/route { stretch }
-import ./helpers { application, march, tandem_limits }
+import ../share/route { singles, stretch }
+import ./helpers { application, march, semi, tandem_limits }
 
 fn sample_state() -> State {
   var sample = State { last_serial: 1 }
@@ -91,7 +91,7 @@ fn revision(serial: Int, tandem: Int) -> Revision {
 
 // A permit over Mill Creek, which allows a tandem 40,000 lb.
 fn permit(tandem: Int = 40_000, route: [Text] = ["mill"]) -> Permit {
-  trip = application(tandem, route).to_trip(march(1))
+  trip = application(semi(tandem), singles(route)).to_trip(march(1))
   Permit { trip, issued_at: Moment.epoch(), issued_serial: 1, read_serial: 1 }
 }
 

@@ -3,10 +3,9 @@
 import test_tabs { css }
 import server/scenarios { becomes_true, move_clock, wait }
 import ../share/rating_entry { entry }
-import ../share/trip { Application, TruckEntry }
+import ../share/route { singles }
 import ../share/truck { Truck }
-import ./applications
-import ./helpers { add_bridge, an_engineer, application, get_permit, get_permit_for_days, joined, set_limits, tandem_limits }
+import ./helpers { add_bridge, an_engineer, get_permit, joined, semi, set_limits, tandem_limits }
 import ./main { play }
 
 with scenarios, test_tabs
@@ -18,7 +17,7 @@ test "a permit shows its truck, and how to cross each bridge in order" {
       (add_bridge(eve, "Gorge"), add_bridge(eve, "Mill"), add_bridge(eve, "Weir"))
     set_limits(eve, gorge, tandem_limits(42, 44, 48))
     set_limits(eve, weir, tandem_limits(30, 41, 42))
-    tab = ann.open_tab("/permits/{get_permit(ann, 42_000, [weir, gorge, mill])}")
+    tab = ann.open_tab("/permits/{get_permit(ann, semi(42_000), singles([weir, gorge, mill]))}")
 
     expect tab.texts(css("h1")) == ["Excavator Valid"] and tab.count(css(".alert, .was")) == 0
     expect tab.texts(css(".trip dd")) == ["84,000 lb", "53 ft 10 in", "Mar 1, 2027", "Mar 5, 2027"]
@@ -44,7 +43,7 @@ test "an open permit shows stricter terms and then a suspension, with the axles 
   play(() => {
     (ann, eve) = (joined("ann"), an_engineer())
     mill = add_bridge(eve, "Mill")
-    tab = ann.open_tab("/permits/{get_permit(ann, 42_000, [mill])}")
+    tab = ann.open_tab("/permits/{get_permit(ann, semi(42_000), singles([mill]))}")
 
     set_limits(eve, mill, tandem_limits(20, 41, 48))
     expect becomes_true(5s, () => tab.texts(css(".permit-status")) == ["Stricter terms"])
@@ -71,7 +70,7 @@ test "a long route's page shows every bridge, and says not to travel if the last
     (ann, eve) = (joined("ann"), an_engineer())
     names: List<Text> = ["Ash", "Birch", "Cedar", "Dock", "Elm", "Fir"]
     route = names.map(name => add_bridge(eve, name))
-    number = get_permit(ann, 42_000, route)
+    number = get_permit(ann, semi(42_000), singles(route))
     set_limits(eve, route[5], tandem_limits(0, 0, 0))
 
     tab = ann.open_tab("/permits/{number}")
@@ -92,7 +91,7 @@ test "a permit allows no travel before its first day, though its terms can get s
   play(() => {
     (ann, eve) = (joined("ann"), an_engineer())
     mill = add_bridge(eve, "Mill")
-    tab = ann.open_tab("/permits/{get_permit_for_days(ann, [mill], 2, 5)}")
+    tab = ann.open_tab("/permits/{get_permit(ann, semi(40_000), singles([mill]), days: (2, 5))}")
     expect tab.texts(css("h1")) == ["Excavator Not yet valid"]
     expect tab.texts(css(".alert")) == ["This permit allows no travel until Mar 2, 2027."]
     expect ann.open_tab("/").texts(css(".stats dd")) == ["0", "0", "0", "0"]
@@ -113,7 +112,7 @@ test "a permit allows no travel before its first day, though its terms can get s
 test "only its holder is offered Surrender, and another hauler sees nothing" {
   play(() => {
     (ann, eve) = (joined("ann"), an_engineer())
-    address = "/permits/{get_permit(ann, 42_000, [add_bridge(eve, "Mill")])}"
+    address = "/permits/{get_permit(ann, semi(42_000), singles([add_bridge(eve, "Mill")]))}"
     expect joined("bo").open_tab(address).is_visible("There's no such permit, or it isn't yours.")
     expect not eve.open_tab(address).is_visible("Surrender")
 
@@ -130,7 +129,7 @@ test "a permit lists the changes that affected it, and an engineer sees when the
     (ann, eve) = (joined("ann"), an_engineer())
     (gorge, mill) = (add_bridge(eve, "Gorge"), add_bridge(eve, "Mill"))
     set_limits(eve, gorge, tandem_limits(42, 44, 48), "Before the permit")
-    address = "/permits/{get_permit(ann, 42_000, [gorge, mill])}"
+    address = "/permits/{get_permit(ann, semi(42_000), singles([gorge, mill]))}"
     set_limits(eve, gorge, tandem_limits(10, 10, 10), "Barge strike")
     set_limits(eve, mill, tandem_limits(39, 43, 47), "Too slight to matter")
     set_limits(eve, mill, tandem_limits(39, 41, 47), "Rust")
@@ -152,8 +151,8 @@ test "a permit lists the changes that affected it, and an engineer sees when the
 
 test "every run can be read against its limit, in a table and on a chart" {
   play(() => {
-    ann = joined("ann")
-    tab = ann.open_tab("/permits/{get_permit(ann, 42_000, [add_bridge(an_engineer(), "Mill")])}")
+    (ann, mill) = (joined("ann"), add_bridge(an_engineer(), "Mill"))
+    tab = ann.open_tab("/permits/{get_permit(ann, semi(42_000), singles([mill]))}")
     tab.click("All runs on Mill")
     expect tab.is_visible("All 15 runs of axles on Mill")
     cells = tab.texts(css(".runs tbody td"))
@@ -173,8 +172,8 @@ test "every run can be read against its limit, in a table and on a chart" {
 
 test "a page that's left open stops calling a permit valid when its last day ends" {
   play(() => {
-    ann = joined("ann")
-    number = get_permit_for_days(ann, [add_bridge(an_engineer(), "Mill")], 1, 1)
+    (ann, mill) = (joined("ann"), add_bridge(an_engineer(), "Mill"))
+    number = get_permit(ann, semi(40_000), singles([mill]), days: (1, 1))
     wait(14h + 55m)
     tab = ann.open_tab("/permits/{number}")
     expect tab.texts(css("h1")) == ["Excavator Valid"]
@@ -191,8 +190,7 @@ test "a phone shows every weight and spacing of 13 axles, with no scrolling side
       spacings: [190, 54, 3_599, 61, 62, 480, 63, 64, 490, 65, 66, 500],
     }
 
-    entered = Application { ..application(40_000, [mill]), truck: TruckEntry(truck) }
-    tab = ann.open_tab("/permits/{ann.send(Server.applications.apply(entered))}")
+    tab = ann.open_tab("/permits/{get_permit(ann, truck, singles([mill]))}")
     tab.resize(390, 800)
     expect tab.texts(css(".trip .load")) == truck.weights.map(it => it.with_commas())
     expect tab.texts(css(".trip .gap")).join(", ")

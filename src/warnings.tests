@@ -1,9 +1,9 @@
 import server/scenarios {
   PeerResponse, TestClient, checkpoint, kill, move_clock, set_peer, start, stored_rows, wait,
 }
+import ../share/route { singles }
 import ./helpers {
-  add_bridge, an_engineer, get_permit, get_permit_for_days, inbox, joined, set_limits,
-  tandem_limits,
+  add_bridge, an_engineer, get_permit, inbox, joined, semi, set_limits, tandem_limits,
 }
 import ./main { play }
 import ./permits
@@ -14,10 +14,10 @@ test "only the holder of an open permit that gets stricter is warned" {
   play(() => {
     (ann, bo, eve) = (joined("ann"), joined("bo"), an_engineer())
     mill = add_bridge(eve, "Mill")
-    number = get_permit(ann, 40_000, [mill])
-    _ = get_permit(bo, 30_000, [mill])
-    _ = get_permit(bo, 40_000, [add_bridge(eve, "Gorge")])
-    bo.send(Server.permits.surrender(get_permit(bo, 40_000, [mill])))
+    number = get_permit(ann, semi(40_000), singles([mill]))
+    _ = get_permit(bo, semi(30_000), singles([mill]))
+    _ = get_permit(bo, semi(40_000), singles([add_bridge(eve, "Gorge")]))
+    bo.send(Server.permits.surrender(get_permit(bo, semi(40_000), singles([mill]))))
 
     since = checkpoint()
     set_limits(eve, mill, tandem_limits(35, 44, 48), "Rust.")
@@ -42,7 +42,7 @@ test "a suspension is mailed even if the server is killed just after it" {
   play(() => {
     eve = an_engineer()
     mill = add_bridge(eve, "Mill")
-    number = get_permit(joined("ann"), 40_000, [mill])
+    number = get_permit(joined("ann"), semi(40_000), singles([mill]))
     since = checkpoint()
     set_limits(eve, mill, tandem_limits(0, 0, 0))
     kill()
@@ -59,12 +59,12 @@ test "one cut warns every hauler, once for each permit that it makes stricter" {
     names = ["ann", "bo", "cy"]
     expected = names.map(name => {
       hauler = joined(name)
-      _ = get_permit(hauler, 30_000, route)
+      _ = get_permit(hauler, semi(30_000), singles(route))
       subjects: List<Text> = [
-        "Permit {get_permit(hauler, 35_000, route)} has stricter terms",
-        "Permit {get_permit(hauler, 41_000, route)} has stricter terms",
-        "Permit {get_permit(hauler, 42_000, route)} is suspended",
-        "Permit {get_permit(hauler, 48_000, route)} is suspended",
+        "Permit {get_permit(hauler, semi(35_000), singles(route))} has stricter terms",
+        "Permit {get_permit(hauler, semi(41_000), singles(route))} has stricter terms",
+        "Permit {get_permit(hauler, semi(42_000), singles(route))} is suspended",
+        "Permit {get_permit(hauler, semi(48_000), singles(route))} is suspended",
       ]
       subjects.sorted()
     })
@@ -80,9 +80,11 @@ test "a permit is warned about before its first day and on its last, but not aft
   play(() => {
     (ann, eve) = (joined("ann"), an_engineer())
     mill = add_bridge(eve, "Mill")
-    _ = get_permit_for_days(ann, [mill], 1, 1)
-    (ending, coming) =
-      (get_permit_for_days(ann, [mill], 1, 2), get_permit_for_days(ann, [mill], 3, 9))
+    _ = get_permit(ann, semi(40_000), singles([mill]), days: (1, 1))
+    (ending, coming) = (
+      get_permit(ann, semi(40_000), singles([mill]), days: (1, 2)),
+      get_permit(ann, semi(40_000), singles([mill]), days: (3, 9)),
+    )
     move_clock(24h)
 
     since = checkpoint()
@@ -97,7 +99,7 @@ test "a warning waits out the relay's outage, and names the run that's furthest 
   play(() => {
     eve = an_engineer()
     mill = add_bridge(eve, "Mill")
-    _ = get_permit(joined("ann"), 40_000, [mill])
+    _ = get_permit(joined("ann"), semi(40_000), singles([mill]))
     set_peer("smtp", :down)
     set_limits(eve, mill, tandem_limits(20, 25, 40))  // Axles 2 and 3 are over too, by less.
     wait(2m)
@@ -116,7 +118,7 @@ test "nothing that an engineer types as the reason keeps a warning from being se
   play(() => {
     eve = an_engineer()
     mill = add_bridge(eve, "Mill")
-    number = get_permit(joined("ann"), 40_000, [mill])
+    number = get_permit(joined("ann"), semi(40_000), singles([mill]))
     since = checkpoint()
     reason = each(Text("Rust\r\n.\r\nQUIT"), Text("Rust\u{0}\r"), "🌉".repeat(300))
     set_limits(eve, mill, tandem_limits(0, 0, 0), reason)
@@ -129,7 +131,8 @@ test "a warning about one bridge still says that another has suspended the permi
   play(() => {
     eve = an_engineer()
     (gorge, mill) = (add_bridge(eve, "Gorge"), add_bridge(eve, "Mill"))
-    (number, since) = (get_permit(joined("ann"), 40_000, [gorge, mill]), checkpoint())
+    (number, since) =
+      (get_permit(joined("ann"), semi(40_000), singles([gorge, mill])), checkpoint())
     set_limits(eve, mill, tandem_limits(0, 0, 0), "Barge strike.")
     wait(1m)
     set_limits(eve, gorge, tandem_limits(35, 44, 48), "Rust.")
@@ -147,7 +150,7 @@ test "a warning that an outage has held up doesn't take back a later suspension"
   play(() => {
     eve = an_engineer()
     mill = add_bridge(eve, "Mill")
-    number = get_permit(joined("ann"), 40_000, [mill])
+    number = get_permit(joined("ann"), semi(40_000), singles([mill]))
     set_peer("smtp", :down)
     set_limits(eve, mill, tandem_limits(35, 44, 48))
     wait(20m)
@@ -165,7 +168,7 @@ test "a suspension still arrives after a long outage, or after a full mailbox is
   play(() => {
     eve = an_engineer()
     mill = add_bridge(eve, "Mill")
-    number = get_permit_for_days(joined("ann"), [mill], 20, 25)
+    number = get_permit(joined("ann"), semi(40_000), singles([mill]), days: (20, 25))
     (trouble, time) = each((PeerResponse.down, 80h), (PeerResponse.status(552), 5m))
     set_peer("smtp", trouble)
     set_limits(eve, mill, tandem_limits(0, 0, 0))
@@ -184,7 +187,7 @@ test "a crossing that gets stricter while an email is on its way gets another" {
   play(() => {
     eve = an_engineer()
     mill = add_bridge(eve, "Mill")
-    (number, since) = (get_permit(joined("ann"), 40_000, [mill]), checkpoint())
+    (number, since) = (get_permit(joined("ann"), semi(40_000), singles([mill])), checkpoint())
     set_peer("smtp", :slow(5s))
     set_limits(eve, mill, tandem_limits(35, 44, 48))
     wait(2s)
@@ -199,7 +202,7 @@ test "a suspension doesn't wait for the next try of an earlier warning" {
   play(() => {
     eve = an_engineer()
     mill = add_bridge(eve, "Mill")
-    number = get_permit(joined("ann"), 40_000, [mill])
+    number = get_permit(joined("ann"), semi(40_000), singles([mill]))
     set_peer("smtp", :status(552))
     set_limits(eve, mill, tandem_limits(35, 44, 48))
     wait(1m)
@@ -239,7 +242,7 @@ test "a permit never has more than one email waiting, and its last email has the
     route = ["Ash", "Birch", "Cedar"].map(name => add_bridge(eve, name))
     permits = names.flat_map(name => {
       hauler = joined(name)
-      List.filled_by(2, _ => (name, get_permit(hauler, 40_000, route)))
+      List.filled_by(2, _ => (name, get_permit(hauler, semi(40_000), singles(route))))
     })
 
     since = checkpoint()
