@@ -1,4 +1,4 @@
-// The brief's rules about crossings, which crossing.stet is proved to keep. Nothing here runs, and
+// SPEC.md's rules about crossings, which crossing.stet is proved to keep. Nothing here runs, and
 // it does its own sums, so that a slip in the code can't change the rules too.
 import ./crossing { condition_for }
 import ./limits { Condition, Rating }

@@ -20,7 +20,8 @@ pub fn Leg.road(self) -> Road? {
   if self is :stretch(stretch) { stretch.road } else { none }
 }
 
-// The ticket's rule. Claims use this and not `has`, so that a slip there can't change it too.
+// A stretch has each bridge of its road that's between its ends, or has no milepost. Claims use this
+// and not `has`, so that a slip there can't change the rule too.
 pub spec fn meets(leg: Leg, bridge_id: Str, place: Place) -> Bool {
   match leg {
     :bridge(id) => id == bridge_id
@@ -36,7 +37,7 @@ pub spec fn is_on(route: [Leg], bridge_id: Str, place: Place) -> Bool {
   any leg in route { meets(leg, bridge_id, place) }
 }
 
-// The ticket's order: whether one of a route's bridges may be listed ahead of another.
+// Whether the order of travel lets one of a route's bridges be listed ahead of another.
 pub spec fn may_precede(
   route: [Leg],
   a_id: Str,

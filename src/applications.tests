@@ -213,7 +213,7 @@ test "a hauler is offered roads, and sees a stretch's bridges as they type"
   })
 }
 
-test "case 2: a stretch that's unfinished or wrong is neither passed nor left out"
+test "a stretch that's unfinished or wrong is neither passed nor left out"
     with scenarios, test_tabs {
   set_time_limit(2m)
   play(() => {

@@ -1,4 +1,4 @@
-// Routes that have stretches. The numbered cases are those that came with the request for them.
+// Routes that have stretches.
 import tasks
 import test_tabs { BrowserTab, css }
 import server/scenarios { Checkpoint, TestClient, checkpoint, set_peer, wait }
@@ -14,7 +14,7 @@ import ./permit_list
 
 with scenarios
 
-test "case 1: a stretch has its road's bridges between its ends, in the order of travel" {
+test "a stretch has its road's bridges between its ends, in the order of travel" {
   play(() => {
     ann = five_bridges().ann
     expect terms_of(ann, get_permit(ann, dump_truck, [stretch("sr-9", "10", "20")]))
@@ -28,7 +28,7 @@ test "case 1: a stretch has its road's bridges between its ends, in the order of
   })
 }
 
-test "case 2: a route needs real roads and a bridge, though a stretch may be empty" {
+test "a route needs real roads and a bridge, though a stretch may be empty" {
   play(() => {
     Desk { ann, eve, mill, ford, .. } = five_bridges()
     empty = stretch("SR 9", "0", "5")
@@ -45,7 +45,7 @@ test "case 2: a route needs real roads and a bridge, though a stretch may be emp
   })
 }
 
-test "case 3: a bridge that several legs meet has one crossing, one change and one email" {
+test "a bridge that several legs meet has one crossing, one change and one email" {
   play(() => {
     Desk { ann, eve, weir, .. } = five_bridges()
     since = checkpoint()
@@ -123,29 +123,29 @@ fn mail_after_a_minute(since: Checkpoint) -> List<Text> {
   inbox("ann", since).subjects()
 }
 
-test "cases 4 and 5: a new bridge joins a stretch at once, and leaves when it's moved away"
-    with test_tabs {
+test "a new bridge joins a stretch at once, and leaves when it's moved away" with test_tabs {
   play(() => {
     Desk { ann, eve, gorge, mill, weir, .. } = five_bridges()
-    p = get_permit(ann, dump_truck, [stretch("SR 9", "10", "20")])
-    (q, since) = (get_permit(ann, dump_truck, singles([mill, weir, gorge])), checkpoint())
+    number = get_permit(ann, dump_truck, [stretch("SR 9", "10", "20")])
+    (singly, since) = (get_permit(ann, dump_truck, singles([mill, weir, gorge])), checkpoint())
     _ = add_bridge(eve, "Brook", place("SR 9", "11"), limits_for(:normal))
-    expect terms_of(ann, p) == "Valid: Mill normal, Brook normal, Weir slow, Gorge alone"
-    expect sheet_of(ann, p).changes.is_empty() and mail_after_a_minute(since).is_empty()
+    expect terms_of(ann, number) == "Valid: Mill normal, Brook normal, Weir slow, Gorge alone"
+    expect sheet_of(ann, number).changes.is_empty() and mail_after_a_minute(since).is_empty()
 
     culvert = add_bridge(eve, "Culvert", place("SR 9", "15"), limits_for(:barred))
-    expect terms_of(ann, p)
+    expect terms_of(ann, number)
       == "Suspended: Mill normal, Brook normal, Weir slow, Culvert barred, Gorge alone"
-    expect unread_count(ann, p) == 1 and mail_after_a_minute(since) == ["Permit {p} is suspended"]
+    expect unread_count(ann, number) == 1
+      and mail_after_a_minute(since) == ["Permit {number} is suspended"]
     expect inbox("ann", since).newest().lines()[1..4] == [
       "Culvert (SR 9, milepost 15) has joined the route: The bridge was added.",
       "This truck is too heavy for this bridge, even alone.",
       "Axles 1–3: 52,000 lb in 19 ft 6 in. Crossing alone allows 51,999 lb within 40 ft.",
     ]
 
-    tab = ann.open_tab("/permits/{p}")
+    tab = ann.open_tab("/permits/{number}")
     expect tab.texts(css(".crossing.is-barred .overloads strong")) == ["Axles 1–3: 1 lb over"]
-    expect eve.send(Server.permit_list.over_bridge(culvert)).map(it => it.permit.number) == [p]
+    expect eve.send(Server.permit_list.over_bridge(culvert)).map(it => it.permit.number) == [number]
 
     away = place("SR 9", "25")
     for person in [ann, signed_in("admin")] {
@@ -156,13 +156,13 @@ test "cases 4 and 5: a new bridge joins a stretch at once, and leaves when it's 
     move(eve, culvert, away, "Milepost mistyped")
     expect ann.send(Server.bridges.history(culvert)).map(it => it.reason)
       == ["Milepost mistyped", "The bridge was added."]
-    expect terms_of(ann, p) == "Valid: Mill normal, Brook normal, Weir slow, Gorge alone"
-    expect unread_count(ann, p) == 2 and mail_after_a_minute(since).size == 1
+    expect terms_of(ann, number) == "Valid: Mill normal, Brook normal, Weir slow, Gorge alone"
+    expect unread_count(ann, number) == 2 and mail_after_a_minute(since).size == 1
 
     move(eve, weir, place("SR 9", "30"))
-    expect terms_of(ann, p) == "Valid: Mill normal, Brook normal, Gorge alone"
-    expect terms_of(ann, q) == "Valid: Mill normal, Weir slow, Gorge alone"
-      and sheet_of(ann, q).changes.is_empty()
+    expect terms_of(ann, number) == "Valid: Mill normal, Brook normal, Gorge alone"
+    expect terms_of(ann, singly) == "Valid: Mill normal, Weir slow, Gorge alone"
+      and sheet_of(ann, singly).changes.is_empty()
     tab.reload()
     expect tab.texts(css(".unread strong")) == [
       "Weir left the route: Cross slowly → Cross normally",
@@ -172,25 +172,27 @@ test "cases 4 and 5: a new bridge joins a stretch at once, and leaves when it's 
   })
 }
 
-test "case 6: a bridge with no milepost is on every stretch, until it's given one" with test_tabs {
+test "a bridge with no milepost is on every stretch, until it's given one" with test_tabs {
   play(() => {
     Desk { ann, eve, .. } = five_bridges()
-    (p, since) = (get_permit(ann, dump_truck, [stretch("SR 9", "10", "20")]), checkpoint())
+    (number, since) = (get_permit(ann, dump_truck, [stretch("SR 9", "10", "20")]), checkpoint())
     old_iron = add_bridge(eve, "Old Iron", place("SR9"), limits_for(:slow))
-    expect terms_of(ann, p) == "Stricter terms: Old Iron slow, Mill normal, Weir slow, Gorge alone"
-    expect ann.open_tab("/permits/{p}").texts(css(".crossing header div small"))[..2]
+    expect terms_of(ann, number)
+      == "Stricter terms: Old Iron slow, Mill normal, Weir slow, Gorge alone"
+    expect ann.open_tab("/permits/{number}").texts(css(".crossing header div small"))[..2]
       == ["B-Old Iron · SR9, milepost unknown", "B-Mill · SR 9, milepost 10"]
-    expect mail_after_a_minute(since) == ["Permit {p} has stricter terms"]
+    expect mail_after_a_minute(since) == ["Permit {number} has stricter terms"]
 
     move(eve, old_iron, place("SR9", "30"))
     set_limits(eve, old_iron, limits_for(:barred))
-    expect terms_of(ann, p) == "Valid: Mill normal, Weir slow, Gorge alone"
-    expect unread_count(ann, p) == 2 and mail_after_a_minute(since).size == 1
+    expect terms_of(ann, number) == "Valid: Mill normal, Weir slow, Gorge alone"
+    expect unread_count(ann, number) == 2 and mail_after_a_minute(since).size == 1
 
     move(eve, old_iron, place("SR9", "19.99"))
-    expect terms_of(ann, p) == "Suspended: Mill normal, Weir slow, Old Iron barred, Gorge alone"
+    expect terms_of(ann, number)
+      == "Suspended: Mill normal, Weir slow, Old Iron barred, Gorge alone"
     expect mail_after_a_minute(since)
-      == ["Permit {p} has stricter terms", "Permit {p} is suspended"]
+      == ["Permit {number} has stricter terms", "Permit {number} is suspended"]
   })
 }
 
@@ -216,7 +218,7 @@ test "a closed bridge joins a stretch, though either road has an odd dash or a h
   })
 }
 
-test "case 7: a permit takes a 201st bridge, though a new application can't" {
+test "a permit takes a 201st bridge, though a new application can't" {
   set_time_limit(2m)
   play(() => {
     Desk { ann, eve, .. } = five_bridges()
@@ -302,8 +304,7 @@ fn driver_list(tab: BrowserTab) -> List<Text> {
   })
 }
 
-test "cases 1 and 3: each leg lists its restricted bridges, even if an earlier leg met them"
-    with test_tabs {
+test "each leg lists its restricted bridges, even if an earlier leg met them" with test_tabs {
   set_time_limit(2m)
   play(() => {
     Desk { ann, eve, mill, weir, .. } = five_bridges()

@@ -1,6 +1,4 @@
-// The journal was written by the last release that had no mileposts, with made-up accounts. It ends
-// as if that had crashed before finding whom to warn of its three changes of limits. The terms
-// below are those that it gave.
+// Each journal here was written by an earlier release, with made-up accounts.
 import server/scenarios { TestClient, anonymous, checkpoint, set_peer, start, wait }
 import ../share/place { place }
 import ../share/route { stretch }
@@ -9,7 +7,9 @@ import ./helpers { dump_truck, get_permit, inbox, mailed_code, move, sheet_of, s
 import ./main { play_on_disk }
 import ./reset
 
-const journal: [u8] = embed "before_mileposts.journal"
+// The release that wrote this had no mileposts or stretches. It ends as if that had crashed before
+// finding whom to warn of its three changes of limits. The terms below are those that it gave.
+const before_mileposts: [u8] = embed "before_mileposts.journal"
 
 fn history(holder: TestClient, number: Str) -> List<Text> {
   sheet_of(holder, number).changes.map(it => {
@@ -19,9 +19,8 @@ fn history(holder: TestClient, number: Str) -> List<Text> {
   })
 }
 
-test "case 8: the last release's permits open as they were, and its warnings are sent"
-    with scenarios {
-  play_on_disk([("data/state.1", journal)], () => {
+test "permits from before mileposts open as they were, and their warnings are sent" with scenarios {
+  play_on_disk([("data/state.1", before_mileposts)], () => {
     set_peer("smtp", :down)  // so that all three changes are found before any is mailed
     start([])
     wait(1m)
@@ -60,8 +59,8 @@ test "case 8: the last release's permits open as they were, and its warnings are
   })
 }
 
-// This was written by the last release that told U+200B and U+FF0D from a hyphen, and that queued
-// an email for each warning. It called all three permits "Valid" before Ford was cut with the relay
+// The release that wrote this took a name with U+200B or U+FF0D for another road, and queued an
+// email for each warning. It called all three permits "Valid" before Ford was cut with the relay
 // down. Culvert was on no route, and Weir had come and gone unnoticed.
 const before_dashes: [u8] = embed "before_dashes.journal"
 

@@ -36,7 +36,7 @@ export query by_bridge(user: User, now: Now, zone: ServerZone, db: State) -> Lis
     .filter(it => it.permits.open > 0)
 }
 
-// The ticket's rule. It goes by what's saved, and not by an index or a profile.
+// Both counts are exact. This goes by what's saved, and not by an index or a profile.
 spec fn PermitCount.is_right(self, db: State, numbers: [Text], id: Text, date: Date) -> Bool {
   @open == open_over(db, numbers, id, date) and @restricted == restricted_at(db, numbers, id, date)
 }

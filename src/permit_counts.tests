@@ -1,4 +1,3 @@
-// The numbered cases are those that came with the request for the counts.
 import tasks
 import test_tabs { BrowserTab, css }
 import server/scenarios { TestClient, becomes_true, move_clock, wait }
@@ -14,8 +13,9 @@ import ./permits
 
 with scenarios
 
-// P is Ann's and Q is Bo's. Returns Q's number.
-fn issue_p_and_q(desk: Desk) -> Text {
+// Ann's goes up SR 9 and back on March 1 and 2. Bo's crosses Weir on March 8, and this returns its
+// number.
+fn issue_two_permits(desk: Desk) -> Text {
   round_trip = [stretch("SR 9", "10", "20"), stretch("SR 9", "20", "10")]
   _ = get_permit(desk.ann, dump_truck, round_trip, days: (1, 2))
   get_permit(joined("bo"), dump_truck, singles([desk.weir]), days: (8, 8))
@@ -32,22 +32,22 @@ fn figures(reader: TestClient) -> Text {
   rows.sorted().join(", ")
 }
 
-const with_p_and_q = "Ford 0/0, Gorge 1/1, Mill 1/0, Quarry 0/0, Weir 2/2"
+const with_both = "Ford 0/0, Gorge 1/1, Mill 1/0, Quarry 0/0, Weir 2/2"
 const with_none = "Ford 0/0, Gorge 0/0, Mill 0/0, Quarry 0/0, Weir 0/0"
 
-test "case 1: a permit counts once at each of its bridges, even before its first day" {
+test "a permit counts once at each of its bridges, even before its first day" {
   play(() => {
     desk = five_bridges()
     expect figures(desk.eve) == with_none
-    _ = issue_p_and_q(desk)
-    expect figures(desk.eve) == with_p_and_q
+    _ = issue_two_permits(desk)
+    expect figures(desk.eve) == with_both
   })
 }
 
-test "case 2: a suspended permit counts, and is restricted only where it can't cross normally" {
+test "a suspended permit counts, and is restricted only where it can't cross normally" {
   play(() => {
     desk = five_bridges()
-    _ = issue_p_and_q(desk)
+    _ = issue_two_permits(desk)
     set_limits(desk.eve, desk.mill, limits_for(:barred))
     expect figures(desk.eve) == "Ford 0/0, Gorge 1/1, Mill 1/1, Quarry 0/0, Weir 2/2"
     set_limits(desk.eve, desk.weir, limits_for(:normal))
@@ -55,23 +55,23 @@ test "case 2: a suspended permit counts, and is restricted only where it can't c
   })
 }
 
-test "case 3: a permit that has expired or been surrendered doesn't count" {
+test "a permit that has expired or been surrendered doesn't count" {
   play(() => {
     desk = five_bridges()
-    q = issue_p_and_q(desk)
+    bos_permit = issue_two_permits(desk)
     move_clock(24h)
-    expect figures(desk.eve) == with_p_and_q
+    expect figures(desk.eve) == with_both
     move_clock(24h)
     expect figures(desk.eve) == "Ford 0/0, Gorge 0/0, Mill 0/0, Quarry 0/0, Weir 1/1"
-    signed_in("bo").send(Server.permits.surrender(q))
+    signed_in("bo").send(Server.permits.surrender(bos_permit))
     expect figures(desk.eve) == with_none
   })
 }
 
-test "case 4: the counts go by where each bridge is now" {
+test "the counts go by where each bridge is now" {
   play(() => {
     desk = five_bridges()
-    _ = issue_p_and_q(desk)
+    _ = issue_two_permits(desk)
     move(desk.eve, desk.weir, place("SR 9", "30"))
     _ = add_bridge(desk.eve, "Old Iron", place("SR9"), limits_for(:slow))
     _ = add_bridge(desk.eve, "Brook", place("SR 9", "25"), limits_for(:slow))
@@ -102,11 +102,11 @@ test "a permit counts until midnight in the state" {
 test "a hauler's counts are of their own permits, and an admin's of everyone's" {
   play(() => {
     desk = five_bridges()
-    _ = issue_p_and_q(desk)
+    _ = issue_two_permits(desk)
     expect figures(desk.ann) == "Ford 0/0, Gorge 1/1, Mill 1/0, Quarry 0/0, Weir 1/1"
     expect figures(signed_in("bo")) == "Ford 0/0, Gorge 0/0, Mill 0/0, Quarry 0/0, Weir 1/1"
     expect figures(joined("cy")) == with_none
-    expect figures(signed_in("admin")) == with_p_and_q
+    expect figures(signed_in("admin")) == with_both
   })
 }
 
@@ -141,8 +141,8 @@ test "an open list follows new permits, new limits and the date" with test_tabs 
     tab = desk.eve.open_tab("/bridges")
     expect tab.texts(css("th"))[6..] == ["Open permits", "Restricted"] and shown(tab) == with_none
     expect not tab.has_text(css("hgroup"), "your own")
-    _ = issue_p_and_q(desk)
-    expect becomes_true(5s, () => shown(tab) == with_p_and_q)
+    _ = issue_two_permits(desk)
+    expect becomes_true(5s, () => shown(tab) == with_both)
     set_limits(desk.eve, desk.weir, limits_for(:normal))
     expect becomes_true(
       5s,
@@ -156,10 +156,10 @@ test "an open list follows new permits, new limits and the date" with test_tabs 
   })
 }
 
-test "case 5: the counts sort as numbers, and the search box ignores them" with test_tabs {
+test "the counts sort as numbers, and the search box ignores them" with test_tabs {
   play(() => {
     desk = five_bridges()
-    _ = issue_p_and_q(desk)
+    _ = issue_two_permits(desk)
     for _ in 0..9 { _ = get_permit(desk.ann, dump_truck, singles([desk.mill])) }
     tab = desk.eve.open_tab("/bridges")
     expect shown(tab) == "Ford 0/0, Gorge 1/1, Mill 10/0, Quarry 0/0, Weir 2/2"
@@ -182,7 +182,7 @@ test "case 5: the counts sort as numbers, and the search box ignores them" with 
 
 test "a hauler is told that the list counts only their own permits" with test_tabs {
   play(() => {
-    _ = issue_p_and_q(five_bridges())
+    _ = issue_two_permits(five_bridges())
     tab = signed_in("bo").open_tab("/bridges")
     expect shown(tab) == "Ford 0/0, Gorge 0/0, Mill 0/0, Quarry 0/0, Weir 1/1"
     expect tab.has_text(css("hgroup"), "Only your own permits are counted.")
@@ -192,12 +192,12 @@ test "a hauler is told that the list counts only their own permits" with test_ta
 test "the bridges don't wait for their counts, which aren't shown as 0 meanwhile" with test_tabs {
   play(() => {
     desk = five_bridges()
-    _ = issue_p_and_q(desk)
+    _ = issue_two_permits(desk)
     tab = desk.eve.open_tab("/")
     tab.set_network(:late_request(5s), only: "permit_counts")
     tab.click("Bridges")
     expect shown(tab) == "Ford …/…, Gorge …/…, Mill …/…, Quarry …/…, Weir …/…"
     wait(6s)
-    expect shown(tab) == with_p_and_q
+    expect shown(tab) == with_both
   })
 }
