@@ -20,8 +20,8 @@ pub fn Leg.road(self) -> Road? {
   if self is :stretch(stretch) { stretch.road } else { none }
 }
 
-// A stretch has each bridge of its road that's between its ends, or has no milepost. Claims use this
-// and not `has`, so that a slip there can't change the rule too.
+// A stretch has each bridge of its road that's between its ends, or has no milepost. Claims use
+// this and not `has`, so that a slip there can't change the rule too.
 pub spec fn meets(leg: Leg, bridge_id: Str, place: Place) -> Bool {
   match leg {
     :bridge(id) => id == bridge_id

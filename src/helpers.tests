@@ -80,8 +80,8 @@ pub const dump_truck = Truck { weights: [12_000, 20_000, 20_000], spacings: [180
 
 // A 40 ft bridge at which the dump truck has this condition.
 pub fn limits_for(condition: Condition) -> RatingEntry {
-  (normal, slow, alone) = weights_for(condition)
-  one_limit(40, normal, slow, alone)
+  ((normal, slow, alone), length) = (weights_for(condition), Length { inches: 480 })
+  RatingEntry { length, rows: [LimitEntry { id: 480, within: length, normal, slow, alone }] }
 }
 
 table weights_for(condition: Condition) -> (Int, Int, Int) {
@@ -89,12 +89,6 @@ table weights_for(condition: Condition) -> (Int, Int, Int) {
   :slow   => (51_999, 52_000, 70_000)
   :alone  => (50_000, 51_999, 52_000)
   :barred => (40_000, 45_000, 51_999)
-}
-
-// A bridge whose only limit is for its whole length, in pounds.
-pub fn one_limit(feet: Int, normal: Int, slow: Int, alone: Int) -> RatingEntry {
-  length = Length { inches: feet * 12 }
-  RatingEntry { length, rows: [LimitEntry { id: feet * 12, within: length, normal, slow, alone }] }
 }
 
 // ## Bridges
@@ -181,7 +175,13 @@ pub fn terms_of(reader: TestClient, number: Str) -> Text {
   "{sheet.status.title}: {crossings.join(", ")}"
 }
 
-// ## A desk to start from
+// ## Desks to start from
+
+// Returns a hauler, an engineer, and the id of a bridge that the dump truck crosses normally.
+pub fn one_bridge() -> (TestClient, TestClient, Text) {
+  (ann, eve) = (joined("ann"), an_engineer())
+  (ann, eve, add_bridge(eve, "Mill", place("SR 9", "10"), limits_for(:normal)))
+}
 
 // A hauler, an engineer, and the ids of five bridges.
 pub data Desk {

@@ -5,10 +5,12 @@ import ../share/place { place }
 import ../share/route { singles, stretch }
 import ./bridges
 import ./helpers {
-  Desk, add_bridge, dump_truck, five_bridges, get_permit, joined, limits_for, move, set_limits,
-  signed_in,
+  Desk, add_bridge, dump_truck, five_bridges, get_permit, joined, limits_for, move, one_bridge,
+  set_limits, signed_in,
 }
 import ./main { play, play_in_zone }
+import ./permit_list
+import ./permit_preview
 import ./permits
 
 with scenarios
@@ -120,6 +122,30 @@ test "permits that are issued while their bridge is cut all count under its new 
     })
 
     expect figures(desk.eve) == "Ford 0/0, Gorge 0/0, Mill 3/3, Quarry 0/0, Weir 0/0"
+  })
+}
+
+test "a bridge's page, its preview and its counts agree on which permits cross it" {
+  play(() => {
+    ((ann, eve, mill), bo) = (one_bridge(), joined("bo"))
+    ford = add_bridge(eve, "Ford", place("US 30"), limits_for(:normal))
+    over_mill = [
+      get_permit(ann, dump_truck, singles([mill])),
+      get_permit(ann, dump_truck, [stretch("SR 9", "5", "10")], days: (8, 12)),
+      get_permit(ann, dump_truck, singles([mill, ford])),
+    ].sorted()
+    ann.send(Server.permits.surrender(get_permit(ann, dump_truck, singles([mill]))))
+    _ = get_permit(bo, dump_truck, [stretch("SR 9", "10.01", "20"), :bridge(ford)])
+    set_limits(eve, ford, limits_for(:barred))
+
+    expect eve.send(Server.permit_list.over_bridge(mill)).map(it => it.permit.number) == over_mill
+    preview = eve.send(Server.permit_preview.of_limits(mill, limits_for(:slow).to_rating()))
+    expect [preview.suspended, preview.stricter, preview.milder, preview.unchanged] == [0, 3, 0, 0]
+    expect preview.worst.map(it => it.number) == over_mill
+    expect figures(eve) == "Ford 2/2, Mill 3/0"
+
+    expect bo.send(Server.permit_list.over_bridge(mill)).is_empty()
+    expect figures(bo) == "Ford 1/1, Mill 0/0"
   })
 }
 

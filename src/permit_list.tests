@@ -2,8 +2,10 @@ import test_server
 import test_tabs { css }
 import server/scenarios { becomes_true, wait }
 import ../share/route { singles }
+import ../share/truck { Truck }
 import ./helpers {
-  add_bridge, an_engineer, get_permit, joined, semi, set_limits, signed_in, tandem_limits,
+  add_bridge, an_engineer, dump_truck, get_permit, joined, one_bridge, semi, set_limits, signed_in,
+  tandem_limits,
 }
 import ./main { play }
 import ./permit_preview
@@ -166,6 +168,27 @@ test "the preview draws only the 50 worst affected permits, and counts them all"
       46 => ["And 1 more permit."]
       else => ["And 15 more permits."]
     }
+  })
+}
+
+test "the preview lists the suspended permit first, and then the strictest crossing" {
+  play(() => {
+    (ann, eve, mill) = one_bridge()
+    for front in [9_000, 10_000, 11_000, 12_000] {
+      truck = Truck { ..dump_truck, weights: [front, 20_000, 20_000] }
+      _ = get_permit(ann, truck, singles([mill]), "{front}")
+    }
+
+    tab = eve.open_tab("/bridges/{mill}/limits")
+    for (name, weight) in [("Normal", "49000"), ("Slow", "50000"), ("Alone", "51000")] {
+      tab.type("{name} limit 1", weight)
+    }
+
+    expect tab.texts(css(".tally dd")) == ["1", "2", "0", "1"]
+    expect tab.texts(css(".effects h3")).map(line => Text(line.cut(' ').0))
+      == ["12000", "11000", "10000"]
+    expect tab.texts(css(".effects .sign:last-child"))
+      == ["Do not cross", "Cross alone", "Cross slowly"]
   })
 }
 

@@ -6,7 +6,7 @@ import server/scenarios { TestClient, wait }
 import ../share/route { singles }
 import ./helpers {
   Desk, add_bridge, an_engineer, dump_truck, five_bridges, get_permit, joined, limits_for,
-  open_application, pick,
+  one_bridge, open_application, pick,
 }
 import ./main { play }
 import ./permit_list
@@ -62,6 +62,25 @@ test "more are only said to match past 20, and a long name with wide letters is 
     _ = add_bridge(eve, "{start}1", number: "B-20")
     expect offers(tab, "\u{a0}{start}1")[0] == "{start}1 B-20"
     expect offers(tab, "b-").size == 20 and tab.is_visible(more_match)
+  })
+}
+
+test "a bridge that's been picked isn't offered again, and Enter adds the first that is" {
+  play(() => {
+    (ann, eve, _) = one_bridge()
+    for number in ["7", "107"] {
+      _ = add_bridge(eve, "Creek {number}", limits: limits_for(:normal), number: number)
+    }
+
+    tab = open_application(ann)
+    expect offers(tab, "Creek 7") == ["Creek 7 7", "Creek 107 107"]
+    tab.press_in("Add a bridge", "enter")
+    expect tab.texts(css(".crossing h3")) == ["Creek 7"]
+    expect offers(tab, "Creek 7") == ["Creek 107 107"]
+    tab.press_in("Add a bridge", "enter")
+    expect offers(tab, "Creek 7").is_empty() and tab.is_visible("No other bridge matches.")
+    tab.press_in("Add a bridge", "enter")
+    expect tab.texts(css(".crossing h3")) == ["Creek 7", "Creek 107"]
   })
 }
 

@@ -1,11 +1,17 @@
+import test_tabs { css }
 import server/scenarios {
   PeerResponse, TestClient, checkpoint, kill, move_clock, set_peer, start, stored_rows, wait,
 }
-import ../share/route { singles }
+import ../share/place { place }
+import ../share/route { singles, stretch }
+import ./bridges
 import ./helpers {
-  add_bridge, an_engineer, get_permit, inbox, joined, semi, set_limits, tandem_limits,
+  add_bridge, an_engineer, dump_truck, get_permit, id_of, inbox, joined, limits_for, move,
+  one_bridge, semi, set_limits, sheet_of, signed_in, tandem_limits, terms_of,
 }
 import ./main { play }
+import ./people
+import ./permit_counts { PermitCount }
 import ./permits
 
 with scenarios
@@ -178,6 +184,108 @@ test "a suspension still arrives after a long outage, or after a full mailbox is
     set_peer("smtp", :ok)
     wait(15m)
     expect inbox("ann", since).subjects() == ["Permit {number} is suspended"]
+  })
+}
+
+test "shortening a limit can lift a suspension, which is unread but isn't mailed" with test_tabs {
+  play(() => {
+    (ann, eve, mill) = one_bridge()
+    (number, since) = (get_permit(ann, dump_truck, singles([mill])), checkpoint())
+    set_limits(eve, mill, limits_for(:barred))
+    wait(1m)
+    expect inbox("ann", since).subjects() == ["Permit {number} is suspended"]
+
+    tab = eve.open_tab("/bridges/{mill}/limits")
+    for field in ["Length of the bridge", "Length 1"] { tab.type(field, "19 ft") }
+    for name in ["Normal", "Slow", "Alone"] { tab.type("{name} limit 1", "40000") }
+    expect tab.texts(css(".tally dd")) == ["0", "0", "1", "0"]
+    tab.type("Reason, which haulers will see", "Measured")
+    tab.click("Save the limits")
+    wait(1m)
+    expect terms_of(ann, number) == "Valid: Mill normal"
+    expect sheet_of(ann, number).changes.map(it => it.is_unread) == [true, true]
+    expect inbox("ann", since).emails.size == 1
+  })
+}
+
+test "respelling a road is a move, but changes no permit and sends no email" with test_tabs {
+  play(() => {
+    (ann, eve, mill) = one_bridge()
+    (number, since) = (get_permit(ann, dump_truck, [stretch("SR 9", "10", "20")]), checkpoint())
+    set_limits(eve, mill, limits_for(:slow))
+    wait(1h)
+    expect inbox("ann", since).subjects() == ["Permit {number} has stricter terms"]
+
+    (respelled, cut_at) = (place("SR-9", "10"), eve.send(Server.bridges.list())[0].revised_at)
+    expect move(eve, mill, respelled, none) fails e
+      and e.message == "Give a reason for moving the bridge."
+    move(eve, mill, respelled)
+    wait(1m)
+    expect eve.open_tab("/bridges/{mill}")
+      .is_visible("Moved: SR 9, milepost 10 → SR-9, milepost 10")
+    expect eve.send(Server.bridges.list())[0].revised_at == cut_at
+    expect terms_of(ann, number) == "Stricter terms: Mill slow"
+    expect sheet_of(ann, number).changes.size == 1 and inbox("ann", since).emails.size == 1
+  })
+}
+
+test "a surrendered permit shows a later cut, with nothing to confirm and no email" with test_tabs {
+  play(() => {
+    (ann, eve, mill) = one_bridge()
+    (number, since) = (get_permit(ann, dump_truck, singles([mill])), checkpoint())
+    ann.send(Server.permits.surrender(number))
+    set_limits(eve, mill, limits_for(:barred))
+    wait(1m)
+
+    tab = ann.open_tab("/permits/{number}")
+    expect tab.texts(css(".permit-status")) == ["Surrendered"]
+    expect tab.texts(css(".crossing .sign")) == ["Do not cross"]
+    expect tab.texts(css(".was")) == ["Was: Cross normally"]
+    expect tab.texts(css(".earlier h2, .earlier strong"))
+      == ["Changes since it was issued", "Mill: Cross normally → Do not cross"]
+    expect not tab.is_visible("I've read this") and inbox("ann", since).emails.is_empty()
+    expect eve.send(Server.permit_counts.by_bridge()).is_empty()
+  })
+}
+
+test "an email says why each crossing is stricter, with the strictest first" {
+  play(() => {
+    (ann, eve, mill) = one_bridge()
+    weir = add_bridge(eve, "Weir", place("SR 9", "12.5"), limits_for(:normal))
+    (number, since) = (get_permit(ann, dump_truck, [stretch("SR 9", "10", "20")]), checkpoint())
+    set_limits(eve, mill, limits_for(:slow), "Deck")
+    wait(1m)
+    set_limits(eve, weir, limits_for(:alone), "Scour")
+    wait(1m)
+    _ = add_bridge(eve, "Culvert", place("SR 9", "15"), limits_for(:barred))
+    wait(1m)
+
+    expect inbox("ann", since).emails.map(it => it.subject) == [
+      "Permit {number} has stricter terms",
+      "Permit {number} has stricter terms",
+      "Permit {number} is suspended",
+    ]
+    expect inbox("ann", since).newest().lines().filter(line => line.contains("milepost")) == [
+      "Culvert (SR 9, milepost 15) has joined the route: The bridge was added.",
+      "The limits of Weir (SR 9, milepost 12.5) have changed: Scour",
+      "The limits of Mill (SR 9, milepost 10) have changed: Deck",
+    ]
+  })
+}
+
+test "a disabled hauler's permit stays valid, and is still suspended, mailed and counted" {
+  play(() => {
+    ((ann, eve, mill), admin) = (one_bridge(), signed_in("admin"))
+    (number, since) = (get_permit(ann, dump_truck, singles([mill])), checkpoint())
+    admin.send(Server.people.set_disabled(id_of(admin, "ann"), true))
+    expect terms_of(eve, number) == "Valid: Mill normal"
+
+    set_limits(eve, mill, limits_for(:barred))
+    wait(1m)
+    expect terms_of(eve, number) == "Suspended: Mill barred"
+    expect inbox("ann", since).subjects() == ["Permit {number} is suspended"]
+    expect eve.send(Server.permit_counts.by_bridge()).map(it => it.permits)
+      == [PermitCount { open: 1, restricted: 1 }]
   })
 }
 
