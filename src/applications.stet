@@ -11,6 +11,7 @@ import ../share/route { Leg, max_bridges, travel_order }
 import ../share/trip { Application, Trip, check_legs, legs_make_sense }
 import ./access
 import ./bridges { RatedBridge }
+import ./calendar { today }
 import ./finding { has_a_bridge, is_found, lies_on }
 import ./privacy { differ_in_secret, outcome }
 import ./roles
@@ -46,10 +47,8 @@ export mutation apply(
 // permits, so they stop well short of that.
 fn has_room() -> Bool { not serving.lasts_past(60, 0) }
 
-// Permits go by the state's date, wherever the hauler is.
+// An application starts from this date, and not from the one in the hauler's browser.
 export query state_date(_user: User, now: Now, zone: ServerZone) -> Date { today(now, zone) }
-
-pub fn today(now: Moment, zone: ServerZone) -> Date { zone.to_local(now).date }
 
 pub type Survey = found(List<RatedBridge>) | refused(Text)
 

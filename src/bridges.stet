@@ -12,7 +12,7 @@ import ../share/rating_entry { RatingEntry }
 import ../share/route { max_legs }
 import ./access
 import ./account
-import ./applications { today }
+import ./calendar { today }
 import ./rechecks { is_owed }
 import ./roles { Role }
 import ./state { Bridge, Reason, Recheck, Revision, State }

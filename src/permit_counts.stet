@@ -2,7 +2,7 @@
 import time { Date }
 import server/backend { Now, ServerZone, User }
 import ./access
-import ./applications { today }
+import ./calendar { today }
 import ./finding
 import ./permit_list { will_cross }
 import ./profile { Profile }

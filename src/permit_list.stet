@@ -10,8 +10,8 @@ import ../share/route { reaches }
 import ../share/trip { Trip }
 import ./access { HeldPermit }
 import ./account
-import ./applications { today }
 import ./bridges
+import ./calendar { today }
 import ./finding { lies_on }
 import ./state { Permit, Revision, State }
 import ./terms { Status, due_status }

@@ -9,8 +9,8 @@ import ../share/route { reaches }
 import ../share/trip { Trip }
 import ./access { HeldPermit }
 import ./account
-import ./applications { today }
 import ./bridges
+import ./calendar { today }
 import ./permit_list { will_cross }
 import ./roles { Role }
 import ./state { Revision, State }

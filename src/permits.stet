@@ -5,7 +5,7 @@ import ../share/route { meets }
 import ../share/trip { Trip }
 import ./access
 import ./account
-import ./applications { today }
+import ./calendar { today }
 import ./state { State }
 import ./terms
 

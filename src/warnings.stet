@@ -14,7 +14,7 @@ import ../share/margins
 import ../share/trip { Trip }
 import ../share/wording
 import ./account_mail
-import ./applications
+import ./calendar
 import ./mail_settings { Mailer }
 import ./state { Bridge, database, State }
 import ./terms
@@ -91,7 +91,7 @@ pub fn send_queued() {
 // called again later.
 fn send(mailer: Mailer, site_url: Href, warning: Warning) -> Int {
   Warning { address, number } = warning
-  date = applications.today(Clock.now(), backend.server_zone())
+  date = calendar.today(Clock.now(), backend.server_zone())
 
   // The serial is read first, so the letter is at least that new.
   serial = database.state().last_serial
