@@ -2,6 +2,9 @@
 part of bridges
 
 import text_search
+import unicode
+import ../share/place { road_key }
+import ./terms
 
 const max_suggestions = 20
 

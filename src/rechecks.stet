@@ -1,11 +1,12 @@
 // Finds the permits that a new bridge, a move or a change of limits has made stricter, and queues
 // their warnings. It goes through them a batch at a time after the change is saved, so that they
 // can't hold it up.
+import time { Date }
 import server/backend { Tx }
 import server/jobs
 import server/private_rows
 import ./state { database, Recheck, State }
-import ./terms { due_under }
+import ./terms { due_condition, due_under }
 import ./warnings { Warning, enqueue }
 
 // Other changes wait for a batch.
@@ -34,10 +35,24 @@ spec fn is_due(db: State, number: Str, serial: Int, recheck: Recheck) -> Bool {
 }
 
 // The permit is due a warning, and the recheck has yet to reach it.
-pub spec fn is_owed(db: State, number: Str, serial: Int) -> Bool {
+spec fn is_owed(db: State, number: Str, serial: Int) -> Bool {
   db.rechecks.row(serial) is some(recheck)
     and recheck.next_number <= number
     and is_due(db, number, serial, recheck)
+}
+
+// What a change to a bridge has to leave behind: a warning is owed for each open permit whose
+// crossing of that bridge got stricter, and no other.
+pub spec fn owes_warnings(before: State, after: State, bridge_id: Str, date: Date) -> Bool {
+  every number: Text {
+    is_owed(after, number, after.last_serial)
+      == (after.saved_permit(number) is some(permit)
+        and permit.issued_serial <= before.last_serial
+        and not permit.is_surrendered
+        and date <= permit.trip.last_day
+        and due_condition(after, permit, bridge_id)
+          .is_stricter_than(due_condition(before, permit, bridge_id)))
+  }
 }
 
 spec fn is_queued(number: Str) -> Bool {

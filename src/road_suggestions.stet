@@ -1,6 +1,8 @@
 // The roads that a hauler is offered as they enter a stretch.
 part of bridges
 
+import ../share/place { road_key }
+
 const max_roads = 20
 
 // Suggests the roads that bridges are on, once each. One that was typed in full comes first.
