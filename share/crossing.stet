@@ -10,10 +10,12 @@ pub fn condition_for(truck: Truck, rating: Rating) -> Condition {
     if result.is_stricter_than(milder) { not passes(truck, rating, milder) }
   }
 
-  strictest(rating.limits.map(limit => condition_under(limit, truck.heaviest_within(limit.within))))
+  strictest(
+    rating.limits.map(limit => condition_for_weight(limit, truck.heaviest_within(limit.within)))
+  )
 }
 
-fn condition_under(limit: Limit, weight: Int) -> Condition {
+fn condition_for_weight(limit: Limit, weight: Int) -> Condition {
   if weight <= limit.normal { return :normal }
   if weight <= limit.slow { return :slow }
   if weight <= limit.alone { :alone } else { :barred }

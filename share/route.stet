@@ -22,8 +22,8 @@ pub fn Leg.road(self) -> Road? {
 
 // A stretch has each bridge of its road that's between its ends, or has no milepost. Claims use
 // this and not `has`, so that a slip there can't change the rule too.
-pub spec fn meets(leg: Leg, bridge_id: Str, place: Place) -> Bool {
-  match leg {
+pub spec fn Leg.spec_has(self, bridge_id: Str, place: Place) -> Bool {
+  match self {
     :bridge(id) => id == bridge_id
     :stretch(stretch) => stretch.road.key == place.road.key and match place.milepost {
       none => true
@@ -33,8 +33,8 @@ pub spec fn meets(leg: Leg, bridge_id: Str, place: Place) -> Bool {
   }
 }
 
-pub spec fn is_on(route: [Leg], bridge_id: Str, place: Place) -> Bool {
-  any leg in route { meets(leg, bridge_id, place) }
+pub spec fn spec_reaches(route: [Leg], bridge_id: Str, place: Place) -> Bool {
+  any leg in route { leg.spec_has(bridge_id, place) }
 }
 
 // Whether the order of travel lets one of a route's bridges be listed ahead of another.
@@ -45,8 +45,8 @@ pub spec fn may_precede(
   b_id: Str,
   b: BridgeLabel,
 ) -> Bool {
-  a_leg = route.find_where(leg => meets(leg, a_id, a.place)) else return false
-  b_leg = route.find_where(leg => meets(leg, b_id, b.place)) else return false
+  a_leg = route.find_where(leg => leg.spec_has(a_id, a.place)) else return false
+  b_leg = route.find_where(leg => leg.spec_has(b_id, b.place)) else return false
   if a_leg != b_leg { return a_leg < b_leg }
   :stretch(stretch) = route[a_leg] else return true
   match (a.place.milepost, b.place.milepost) {
@@ -59,7 +59,7 @@ pub spec fn may_precede(
 }
 
 pub fn Leg.has(self, bridge_id: Str, place: Place) -> Bool {
-  claim result == meets(self, bridge_id, place)
+  claim result == @spec_has(bridge_id, place)
 
   match self {
     :bridge(id) => id == bridge_id
@@ -74,7 +74,7 @@ fn Stretch.spans(self, milepost: Milepost?) -> Bool {
 }
 
 pub fn reaches(route: [Leg], bridge_id: Str, place: Place) -> Bool {
-  claim result == is_on(route, bridge_id, place)
+  claim result == spec_reaches(route, bridge_id, place)
 
   route.any(leg => leg.has(bridge_id, place))
 }

@@ -12,7 +12,7 @@ import ../share/trip { Application, Trip, check_legs, legs_make_sense }
 import ./access
 import ./bridges { RatedBridge }
 import ./calendar { today }
-import ./finding { has_a_bridge, is_found, lies_on }
+import ./finding { spec_has_a_bridge, is_found, lies_on }
 import ./privacy { differ_in_secret, outcome }
 import ./roles
 import ./state { Permit, State }
@@ -145,7 +145,7 @@ spec fn is_usable(db: State, route: [Leg]) -> Bool {
   (every leg in route {
     match leg {
       :bridge(id) => db.bridges.row(id) is not none
-      :stretch(stretch) => has_a_bridge(db, stretch.road)
+      :stretch(stretch) => spec_has_a_bridge(db, stretch.road)
     }
   }) and 1 <= finding.bridges_on(db, route).size <= 200
 }
@@ -156,7 +156,7 @@ fn bridges_to_cross(db: State, route: [Leg]) -> List<RatedBridge> {
   claim if succeeds { are_all_on(result, db, route) }
 
   for leg in route {
-    if leg is :stretch(stretch) and not finding.is_known(db, stretch.road) {
+    if leg is :stretch(stretch) and not finding.has_a_bridge(db, stretch.road) {
       fail calls.invalid("No bridge is on {stretch.road}. Check the road's name.")
     }
   }

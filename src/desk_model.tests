@@ -393,12 +393,12 @@ test "permits, their histories, the lists and the mail agree with a plain model"
         == over.map(it => it.number).sorted()
 
       preview = engineer.send(Server.permit_preview.of_limits(bridge.id, worn(1).to_rating()))
-      shifts = over.map(it => (Int(it.conditions[i]), Int(condition(it.plan.load, 1))))
+      outcomes = over.map(it => (Int(it.conditions[i]), Int(condition(it.plan.load, 1))))
       expect [preview.suspended, preview.stricter, preview.milder, preview.unchanged] == [
-        shifts.count(((was, now)) => was < now and now == 3),
-        shifts.count(((was, now)) => was < now and now < 3),
-        shifts.count(((was, now)) => was > now),
-        shifts.count(((was, now)) => was == now),
+        outcomes.count(((was, now)) => was < now and now == 3),
+        outcomes.count(((was, now)) => was < now and now < 3),
+        outcomes.count(((was, now)) => was > now),
+        outcomes.count(((was, now)) => was == now),
       ]
     }
   })

@@ -1,11 +1,11 @@
 // Finds the bridges that lie on a route's legs.
 import ../share/place { Place, Road }
-import ../share/route { Leg, is_on, meets }
+import ../share/route { Leg, spec_reaches }
 import ./state { Offset, State, offset_of, spot_number, unknown_offset }
 
 // What claims mean by a route's bridges. It goes by every saved row, and not by an index.
 pub spec fn lies_on(db: State, route: [Leg], id: Str) -> Bool {
-  db.current_place(id) is some(place) and is_on(route, id, place)
+  db.current_place(id) is some(place) and spec_reaches(route, id, place)
 }
 
 // The single bridges count even if there are no such bridges, so that a caller has to refuse those.
@@ -32,7 +32,7 @@ fn on_stretches(db: State, route: [Leg]) -> List<Text> {
 }
 
 spec fn is_on_a_stretch(route: [Leg], place: Place) -> Bool {
-  any leg in route { leg is :stretch(_) and meets(leg, "", place) }
+  any leg in route { leg is :stretch(_) and leg.spec_has("", place) }
 }
 
 fn bridges_in(db: State, span: Span) -> List<Text> {
@@ -122,12 +122,12 @@ fn merged(spans: [Span]) -> List<Span> {
   kept
 }
 
-pub spec fn has_a_bridge(db: State, road: Road) -> Bool {
+pub spec fn spec_has_a_bridge(db: State, road: Road) -> Bool {
   any id: Text { db.current_place(id)?.road.key == some(road.key) }
 }
 
-pub fn is_known(db: State, road: Road) -> Bool {
-  claim result == has_a_bridge(db, road)
+pub fn has_a_bridge(db: State, road: Road) -> Bool {
+  claim result == spec_has_a_bridge(db, road)
 
   db.bridges.count_by(it => it.road, road.key) > 0
 }

@@ -4,10 +4,10 @@ import server/backend { Now, ServerZone, User }
 import ./access
 import ./calendar { today }
 import ./finding
-import ./permit_list { will_cross }
+import ./permit_list { spec_will_cross }
 import ./profile { Profile }
 import ./state { Permit, State }
-import ./terms { due_condition }
+import ./terms { spec_condition }
 
 // `restricted` is how many of the open permits can't cross this bridge normally.
 pub data PermitCount { open: Int = 0, restricted: Int = 0 }
@@ -42,7 +42,7 @@ spec fn PermitCount.is_right(self, db: State, numbers: [Text], id: Text, date: D
 }
 
 pub spec fn open_over(db: State, numbers: [Text], id: Text, date: Date) -> Int {
-  numbers.count(it => db.saved_permit(it) is some(permit) and will_cross(db, permit, id, date))
+  numbers.count(it => db.saved_permit(it) is some(permit) and spec_will_cross(db, permit, id, date))
 }
 
 pub spec fn restricted_at(db: State, numbers: [Text], id: Text, date: Date) -> Int {
@@ -50,7 +50,7 @@ pub spec fn restricted_at(db: State, numbers: [Text], id: Text, date: Date) -> I
 }
 
 spec fn is_restricted(db: State, permit: Permit, id: Text, date: Date) -> Bool {
-  will_cross(db, permit, id, date) and due_condition(db, permit, id) != :normal
+  spec_will_cross(db, permit, id, date) and spec_condition(db, permit, id) != :normal
 }
 
 type PermitCounts = Map<Text, PermitCount>  // by the bridge's id
@@ -76,7 +76,7 @@ fn count_all(db: State, user: User, date: Date) -> PermitCounts {
 fn add_permit(edit counts: PermitCounts, db: State, permit: Permit, date: Date) {
   claim every id: Text {
     (was, now) = (count_at(old counts, id), count_at(counts, id))
-    now.open == was.open + Int(will_cross(db, permit, id, date))
+    now.open == was.open + Int(spec_will_cross(db, permit, id, date))
       and now.restricted == was.restricted + Int(is_restricted(db, permit, id, date))
   }
 
@@ -86,7 +86,7 @@ fn add_permit(edit counts: PermitCounts, db: State, permit: Permit, date: Date) 
     invariant every other: Text {
       (was, now) = (count_at(old counts, other), count_at(counts, other))
       is_done = ids[..i].has(other)
-      (if is_done { will_cross(db, permit, other, date) })
+      (if is_done { spec_will_cross(db, permit, other, date) })
         and now.open == was.open + Int(is_done)
         and now.restricted
           == was.restricted + Int(is_done and is_restricted(db, permit, other, date))

@@ -14,7 +14,7 @@ import ./bridges
 import ./calendar { today }
 import ./finding { lies_on }
 import ./state { Permit, Revision, State }
-import ./terms { Status, due_status }
+import ./terms { Status, spec_status }
 
 pub data PermitRow {
   number: Text,
@@ -36,7 +36,7 @@ spec fn PermitRow.is_right(self, db: State, user: User, date: Date) -> Bool {
 }
 
 spec fn PermitRow.describes(self, db: State, permit: Permit, date: Date) -> Bool {
-  @status == due_status(db, permit, date)
+  @status == spec_status(db, permit, date)
     and @weight == permit.trip.truck.weights.sum()
     and @first_day == permit.trip.first_day
     and @last_day == permit.trip.last_day
@@ -91,7 +91,7 @@ pub fn all_rows(db: State, user: User, date: Date) -> List<PermitRow> {
 }
 
 spec fn status_of(db: State, number: Text, date: Date) -> Status? {
-  due_status(db, try db.saved_permit(number), date)
+  spec_status(db, try db.saved_permit(number), date)
 }
 
 // `condition` is how the truck has to cross this one bridge.
@@ -111,14 +111,15 @@ export query over_bridge(
     every it in result {
       it.permit.is_right(db, user, state_date)
         and access.visible(db, user, it.permit.number) is some(saved)
-        and will_cross(db, saved, id, state_date)
-        and terms.due_condition(db, saved, id) == it.condition
+        and spec_will_cross(db, saved, id, state_date)
+        and terms.spec_condition(db, saved, id) == it.condition
     }
   }
 
   claim if succeeds {
     every number: Text {
-      if access.visible(db, user, number) is some(saved) and will_cross(db, saved, id, state_date) {
+      if access.visible(db, user, number) is some(saved)
+          and spec_will_cross(db, saved, id, state_date) {
         any it in result { it.permit.number == number }
       }
     }
@@ -131,7 +132,7 @@ export query over_bridge(
 }
 
 // The bridge is on the route of a permit that hasn't ended, though it may not have begun.
-pub spec fn will_cross(db: State, permit: Permit, bridge_id: Text, date: Date) -> Bool {
+pub spec fn spec_will_cross(db: State, permit: Permit, bridge_id: Text, date: Date) -> Bool {
   not permit.is_surrendered
     and date <= permit.trip.last_day
     and lies_on(db, permit.trip.route, bridge_id)
@@ -145,7 +146,7 @@ fn row_over(
   date: Date,
 ) -> PermitOverBridge? {
   proved require db.current_place(bridge_id) == some(latest.place)
-  claim (result is not none) == will_cross(db, held.permit, bridge_id, date)
+  claim (result is not none) == spec_will_cross(db, held.permit, bridge_id, date)
   claim if result is some(it) {
     it.permit.number == held.number
       and it.permit.describes(db, held.permit, date)

@@ -11,10 +11,10 @@ import ./access { HeldPermit }
 import ./account
 import ./bridges
 import ./calendar { today }
-import ./permit_list { will_cross }
+import ./permit_list { spec_will_cross }
 import ./roles { Role }
 import ./state { Revision, State }
-import ./terms { due_condition }
+import ./terms { spec_condition }
 
 const max_listed = 50
 
@@ -46,25 +46,26 @@ export query of_limits(
   proposed: Rating,
 ) -> Preview {
   spec state_date = zone.to_local(now).date
-  spec due =
-    access.numbers(db, user).map(number => due_effect(db, number, id, proposed, state_date))
+  spec expected =
+    access.numbers(db, user).map(number => spec_effect(db, number, id, proposed, state_date))
   claim succeeds == (user.role == Role.engineer.rank() and db.bridges.row(id) is not none)
   claim if succeeds {
-    result.suspended == due.count(it => it is some(:suspended))
-      and result.stricter == due.count(it => it is some(:stricter))
-      and result.milder == due.count(it => it is some(:milder))
-      and result.unchanged == due.count(it => it is some(:unchanged))
+    result.suspended == expected.count(it => it is some(:suspended))
+      and result.stricter == expected.count(it => it is some(:stricter))
+      and result.milder == expected.count(it => it is some(:milder))
+      and result.unchanged == expected.count(it => it is some(:unchanged))
       and result.worst.size <= 50
   }
 
   access.check(user, :change_bridges)
   (bridge, date) = (bridges.find(db, id), today(now, zone))
-  shifts = access.numbers(db, user)
-    .map(number => shift_of(access.listed(db, user, number), id, bridge.latest(), proposed, date))
-  effects = shifts.map(it => it?.effect)
-  prove effects == due
+  forecasts = access.numbers(db, user).map(
+    number => forecast_for(access.listed(db, user, number), id, bridge.latest(), proposed, date)
+  )
+  effects = forecasts.map(it => it?.effect)
+  prove effects == expected
 
-  affected = shifts
+  affected = forecasts
     .filter_map(it => it)
     .filter(it => it.effect != :unchanged)
     .sorted_by(it => (Int(it.effect), -Int(it.now)))
@@ -81,10 +82,10 @@ export query of_limits(
 type Effect = suspended | stricter | milder | unchanged
 
 // It goes by what's saved, and is none for a permit that has ended or doesn't cross the bridge.
-spec fn due_effect(db: State, number: Text, id: Text, proposed: Rating, date: Date) -> Effect? {
+spec fn spec_effect(db: State, number: Text, id: Text, proposed: Rating, date: Date) -> Effect? {
   permit = try db.saved_permit(number)
-  if not will_cross(db, permit, id, date) { return none }
-  effect_of(due_condition(db, permit, id), condition_for(permit.trip.truck, proposed))
+  if not spec_will_cross(db, permit, id, date) { return none }
+  effect_of(spec_condition(db, permit, id), condition_for(permit.trip.truck, proposed))
 }
 
 fn effect_of(was: Condition, now: Condition) -> Effect {
@@ -97,33 +98,33 @@ fn effect_of(was: Condition, now: Condition) -> Effect {
   if now.is_stricter_than(was) { :stricter } else { :milder }
 }
 
-data Shift { number: Text, was: Condition, now: Condition, effect: Effect }
+data Forecast { number: Text, was: Condition, now: Condition, effect: Effect }
 
-fn shift_of(
+fn forecast_for(
   held: HeldPermit,
   bridge_id: Text,
   latest: Revision,
   proposed: Rating,
   date: Date,
-) -> Shift? {
+) -> Forecast? {
   Trip { truck, route, .. } = held.permit.trip
   if not (terms.is_open(held.permit, date) and reaches(route, bridge_id, latest.place)) {
     return none
   }
 
   (was, now) = (condition_for(truck, latest.rating), condition_for(truck, proposed))
-  Shift { number: held.number, was, now, effect: effect_of(was, now) }
+  Forecast { number: held.number, was, now, effect: effect_of(was, now) }
 }
 
-fn explain(db: State, user: User, shift: Shift, proposed: Rating) -> AffectedPermit {
-  HeldPermit { number, holder_id, permit } = access.listed(db, user, shift.number)
+fn explain(db: State, user: User, forecast: Forecast, proposed: Rating) -> AffectedPermit {
+  HeldPermit { number, holder_id, permit } = access.listed(db, user, forecast.number)
   overloads = margins.overloads(permit.trip.truck, proposed)
   AffectedPermit {
     number,
     load: permit.trip.load,
     holder: account.name_of(db, holder_id),
-    was: shift.was,
-    now: shift.now,
+    was: forecast.was,
+    now: forecast.now,
     overloads: overloads.first_items(1),
     overload_count: overloads.size,
   }

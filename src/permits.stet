@@ -1,7 +1,6 @@
 // Permits that have been issued. access.stet says who may see each one.
 import server/backend { Now, ServerZone, User }
 import server/private_rows { Private }
-import ../share/route { meets }
 import ../share/trip { Trip }
 import ./access
 import ./account
@@ -34,7 +33,7 @@ export query one(user: User, now: Now, zone: ServerZone, db: State, number: Text
       and result.trip == saved.trip
       and terms.are_current(result.crossings, db, saved)
       and terms.are_in_order(result.crossings, saved.trip.route)
-      and result.status == terms.due_status(db, saved, zone.to_local(now).date)
+      and result.status == terms.spec_status(db, saved, zone.to_local(now).date)
   }
 
   // The driver's list has just the restricted bridges of each leg, even if an earlier one met them.
@@ -43,8 +42,8 @@ export query one(user: User, now: Now, zone: ServerZone, db: State, number: Text
       every id: Text {
         result.restricted[i].has(id)
           == (db.current_place(id) is some(place)
-            and meets(leg, id, place)
-            and terms.due_condition(db, saved, id) != :normal)
+            and leg.spec_has(id, place)
+            and terms.spec_condition(db, saved, id) != :normal)
       }
     }
   }

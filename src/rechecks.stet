@@ -6,7 +6,7 @@ import server/backend { Tx }
 import server/jobs
 import server/private_rows
 import ./state { database, Recheck, State }
-import ./terms { due_condition, due_under }
+import ./terms { spec_condition, spec_condition_after }
 import ./warnings { Warning, enqueue }
 
 // Other changes wait for a batch.
@@ -18,27 +18,27 @@ pub fn run() {
 }
 
 // The permit was open when the bridge was revised, and that revision made its crossing stricter.
-spec fn is_due(db: State, number: Str, serial: Int, recheck: Recheck) -> Bool {
+spec fn was_made_stricter(db: State, number: Str, serial: Int, recheck: Recheck) -> Bool {
   db.saved_permit(number) is some(permit)
     and permit.issued_serial < serial
     and not permit.is_surrendered
     and recheck.date <= permit.trip.last_day
     and db.bridges.row(recheck.bridge_id) is some(bridge)
     and bridge.revisions.find_last_where(it => it.serial == serial) is some(i)
-    and due_under(permit.trip, recheck.bridge_id, bridge.revisions[i]).is_stricter_than(
+    and spec_condition_after(permit.trip, recheck.bridge_id, bridge.revisions[i]).is_stricter_than(
       if i == 0 {
         :normal
       } else {
-        due_under(permit.trip, recheck.bridge_id, bridge.revisions[i - 1])
+        spec_condition_after(permit.trip, recheck.bridge_id, bridge.revisions[i - 1])
       }
     )
 }
 
-// The permit is due a warning, and the recheck has yet to reach it.
+// The permit needs a warning, and the recheck has yet to reach it.
 spec fn is_owed(db: State, number: Str, serial: Int) -> Bool {
   db.rechecks.row(serial) is some(recheck)
     and recheck.next_number <= number
-    and is_due(db, number, serial, recheck)
+    and was_made_stricter(db, number, serial, recheck)
 }
 
 // What a change to a bridge has to leave behind: a warning is owed for each open permit whose
@@ -50,8 +50,8 @@ pub spec fn owes_warnings(before: State, after: State, bridge_id: Str, date: Dat
         and permit.issued_serial <= before.last_serial
         and not permit.is_surrendered
         and date <= permit.trip.last_day
-        and due_condition(after, permit, bridge_id)
-          .is_stricter_than(due_condition(before, permit, bridge_id)))
+        and spec_condition(after, permit, bridge_id)
+          .is_stricter_than(spec_condition(before, permit, bridge_id)))
   }
 }
 
@@ -107,7 +107,8 @@ fn batch_from(db: State, first: Text) -> Batch {
 
 fn queue_warnings(edit db: State, edit tx: Tx, serial: Int, recheck: Recheck, numbers: [Text]) {
   claim every number: Text {
-    is_queued(number) == (numbers.has(number) and is_due(old db, number, serial, recheck))
+    is_queued(number)
+      == (numbers.has(number) and was_made_stricter(old db, number, serial, recheck))
   }
 
   claim identical(db, State { ..old db, unsent: db.unsent })
@@ -119,7 +120,7 @@ fn queue_warnings(edit db: State, edit tx: Tx, serial: Int, recheck: Recheck, nu
     stored = db.permits.get(number) else panic("its number has just been listed")
     permit = stored.read(private_rows.read_as(stored.owner)) else panic("its owner can read it")
     if permit.issued_serial >= serial or not terms.is_open(permit, recheck.date) { continue }
-    (was, now) = terms.shift(permit.trip, recheck.bridge_id, bridge, revised)
+    (was, now) = terms.conditions_around(permit.trip, recheck.bridge_id, bridge, revised)
     if not now.is_stricter_than(was) { continue }
 
     holder =

@@ -4,7 +4,7 @@ import ../share/bridge_label { BridgeLabel }
 import ../share/crossing { condition_for }
 import ../share/crossing_rules { is_lowered, lowering_never_loosens }
 import ../share/limits { Condition, Rating }
-import ../share/route { Leg, is_on, may_precede, meets, reaches, travel_order }
+import ../share/route { Leg, spec_reaches, may_precede, reaches, travel_order }
 import ../share/trip { Trip }
 import ./finding { is_found, lies_on }
 import ./state { Bridge, Permit, Revision, State }
@@ -47,7 +47,7 @@ pub data Change {
 pub fn crossings(db: State, permit: Permit) -> List<Crossing> {
   claim are_current(result, db, permit)
   claim every today: Date {
-    status(permit, result, today) == due_status(db, permit, today)
+    status(permit, result, today) == spec_status(db, permit, today)
   }
 
   finding.bridges_on(db, permit.trip.route)
@@ -56,7 +56,7 @@ pub fn crossings(db: State, permit: Permit) -> List<Crossing> {
 
 pub fn in_travel_order(trip: Trip, terms: [Crossing]) -> List<Crossing> {
   claim is_permutation(result, terms)
-  claim if every it in terms { is_on(trip.route, it.bridge_id, it.label.place) } {
+  claim if every it in terms { spec_reaches(trip.route, it.bridge_id, it.label.place) } {
     are_in_order(result, trip.route)
   }
 
@@ -79,7 +79,7 @@ pub spec fn are_in_order(terms: [Crossing], route: [Leg]) -> Bool {
 pub fn restricted_on(leg: Leg, terms: [Crossing]) -> List<Text> {
   claim every id: Text {
     result.has(id) == any it in terms {
-      it.bridge_id == id and it.condition != :normal and meets(leg, id, it.label.place)
+      it.bridge_id == id and it.condition != :normal and leg.spec_has(id, it.label.place)
     }
   }
 
@@ -98,7 +98,7 @@ fn crossing_of(permit: Permit, bridge_id: Str, bridge: Bridge) -> Crossing {
   claim result.bridge_id == bridge_id and result.label == bridge.label()
   claim bridge.revisions.last()?.rating == some(result.rating)
   claim result.condition == condition_for(permit.trip.truck, result.rating)
-  claim if is_on(permit.trip.route, bridge_id, bridge.latest().place) {
+  claim if spec_reaches(permit.trip.route, bridge_id, bridge.latest().place) {
     result.condition.is_stricter_than(result.mildest_ever)
       == has_been_milder(bridge_id, bridge, permit)
   }
@@ -116,7 +116,7 @@ fn mildest_since_issue(
   bridge: Bridge,
   now: Condition,
 ) -> Condition {
-  claim if now == due_under(permit.trip, bridge_id, bridge.latest()) {
+  claim if now == spec_condition_after(permit.trip, bridge_id, bridge.latest()) {
     now.is_stricter_than(result) == has_been_milder(bridge_id, bridge, permit)
   }
 
@@ -125,11 +125,11 @@ fn mildest_since_issue(
   var mildest = now
   for i in first..bridge.revisions.size - 1 {
     invariant now.is_stricter_than(mildest) == any j in first..i {
-      now.is_stricter_than(due_under(permit.trip, bridge_id, bridge.revisions[j]))
+      now.is_stricter_than(spec_condition_after(permit.trip, bridge_id, bridge.revisions[j]))
     }
 
     if mildest == :normal { continue }
-    then = condition_under(permit.trip, bridge_id, bridge.revisions[i])
+    then = condition_after(permit.trip, bridge_id, bridge.revisions[i])
     if mildest.is_stricter_than(then) { mildest = then }
   }
 
@@ -137,24 +137,29 @@ fn mildest_since_issue(
 }
 
 // While a bridge is off the route, its crossing counts as normal.
-fn condition_under(trip: Trip, bridge_id: Str, revision: Revision) -> Condition {
-  claim result == due_under(trip, bridge_id, revision)
+fn condition_after(trip: Trip, bridge_id: Str, revision: Revision) -> Condition {
+  claim result == spec_condition_after(trip, bridge_id, revision)
 
   if not reaches(trip.route, bridge_id, revision.place) { return :normal }
   condition_for(trip.truck, revision.rating)
 }
 
 // How the truck had to cross just before the bridge's revision `i`, and just after it.
-pub fn shift(trip: Trip, bridge_id: Str, bridge: Bridge, i: Size) -> (Condition, Condition) {
+pub fn conditions_around(
+  trip: Trip,
+  bridge_id: Str,
+  bridge: Bridge,
+  i: Size,
+) -> (Condition, Condition) {
   require i < bridge.revisions.size
 
   was = if i == 0 {
     Condition.normal
   } else {
-    condition_under(trip, bridge_id, bridge.revisions[i - 1])
+    condition_after(trip, bridge_id, bridge.revisions[i - 1])
   }
 
-  (was, condition_under(trip, bridge_id, bridge.revisions[i]))
+  (was, condition_after(trip, bridge_id, bridge.revisions[i]))
 }
 
 // What the bridge's revision `i` did to a route. It's none if the bridge stayed off the route, or
@@ -162,7 +167,8 @@ pub fn shift(trip: Trip, bridge_id: Str, bridge: Bridge, i: Size) -> (Condition,
 pub fn cause_of(trip: Trip, bridge_id: Str, bridge: Bridge, i: Size) -> Cause? {
   require i < bridge.revisions.size
   claim if result is none {
-    shift(trip, bridge_id, bridge, i).0 == shift(trip, bridge_id, bridge, i).1
+    conditions_around(trip, bridge_id, bridge, i).0
+      == conditions_around(trip, bridge_id, bridge, i).1
   }
 
   revisions = bridge.revisions
@@ -188,7 +194,7 @@ fn changes_at(permit: Permit, bridge_id: Str, bridge: Bridge, today: Date) -> Li
     Revision { serial, reason, at, .. } = revision
     if serial <= permit.issued_serial { continue }
     cause = cause_of(permit.trip, bridge_id, bridge, i) else continue
-    (was, now) = shift(permit.trip, bridge_id, bridge, i)
+    (was, now) = conditions_around(permit.trip, bridge_id, bridge, i)
     is_unread = serial > permit.read_serial and is_open(permit, today)
     if was != now {
       found.push(Change { serial, bridge: bridge.name, cause, was, now, reason, at, is_unread })
@@ -226,10 +232,10 @@ pub fn status(permit: Permit, terms: [Crossing], today: Date) -> Status {
 
 // A permit's status by the rules in NOTES.md. It goes by what's saved, and not by terms that a
 // query has worked out, so a query can't leave a bridge out.
-pub spec fn due_status(db: State, permit: Permit, today: Date) -> Status {
+pub spec fn spec_status(db: State, permit: Permit, today: Date) -> Status {
   if permit.is_surrendered { return :surrendered }
   if today > permit.trip.last_day { return :expired }
-  if any id: Text { due_condition(db, permit, id) == :barred } { return :suspended }
+  if any id: Text { spec_condition(db, permit, id) == :barred } { return :suspended }
 
   is_stricter = any id: Text {
     lies_on(db, permit.trip.route, id)
@@ -247,20 +253,20 @@ pub spec fn due_status(db: State, permit: Permit, today: Date) -> Status {
 
 // It's normal if the route has no bridges left.
 pub spec fn is_strictest(condition: Condition, db: State, permit: Permit) -> Bool {
-  (condition == :normal or any id: Text { due_condition(db, permit, id) == condition })
+  (condition == :normal or any id: Text { spec_condition(db, permit, id) == condition })
     and every id: Text {
-      not due_condition(db, permit, id).is_stricter_than(condition)
+      not spec_condition(db, permit, id).is_stricter_than(condition)
     }
 }
 
 // A bridge that's off the route, or doesn't exist, counts as normal.
-pub spec fn due_condition(db: State, permit: Permit, bridge_id: Str) -> Condition {
+pub spec fn spec_condition(db: State, permit: Permit, bridge_id: Str) -> Condition {
   latest = db.bridges.row(bridge_id)?.revisions.last() else return :normal
-  due_under(permit.trip, bridge_id, latest)
+  spec_condition_after(permit.trip, bridge_id, latest)
 }
 
-pub spec fn due_under(trip: Trip, bridge_id: Str, revision: Revision) -> Condition {
-  if is_on(trip.route, bridge_id, revision.place) {
+pub spec fn spec_condition_after(trip: Trip, bridge_id: Str, revision: Revision) -> Condition {
+  if spec_reaches(trip.route, bridge_id, revision.place) {
     condition_for(trip.truck, revision.rating)
   } else {
     :normal
@@ -268,11 +274,11 @@ pub spec fn due_under(trip: Trip, bridge_id: Str, revision: Revision) -> Conditi
 }
 
 spec fn has_been_milder(bridge_id: Str, bridge: Bridge, permit: Permit) -> Bool {
-  now = due_under(permit.trip, bridge_id, bridge.revisions[bridge.revisions.size - 1])
+  now = spec_condition_after(permit.trip, bridge_id, bridge.revisions[bridge.revisions.size - 1])
   is_new = every revision in bridge.revisions { revision.serial > permit.issued_serial }
   (is_new and now != :normal) or any i, revision in bridge.revisions {
     has_applied(bridge, i, permit)
-      and now.is_stricter_than(due_under(permit.trip, bridge_id, revision))
+      and now.is_stricter_than(spec_condition_after(permit.trip, bridge_id, revision))
   }
 }
 

@@ -114,7 +114,7 @@ data Letter { subject: Text, text: Text }
 
 // Returns none if the permit has ended, or no longer has anything to warn of.
 fn letter_for(db: State, number: Str, today: Date) -> Letter? {
-  claim db.saved_permit(number) is some(saved) and match terms.due_status(db, saved, today) {
+  claim db.saved_permit(number) is some(saved) and match terms.spec_status(db, saved, today) {
     :suspended => result?.subject == some("Permit {number} is suspended")
     :tightened | :upcoming_tightened =>
       result?.subject == some("Permit {number} has stricter terms")
