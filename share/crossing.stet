@@ -1,7 +1,20 @@
 // Decides how a truck has to cross a bridge. The server and the page both run this.
+import ./bridge_label { BridgeLabel }
 import ./crossing_rules { exceeds, is_over, passes }
 import ./limits { Condition, Limit, Rating }
 import ./truck { Run, Truck }
+
+// How a permit's truck has to cross one bridge. `mildest_ever` is the mildest condition that this
+// crossing has had since the permit was issued.
+pub data Crossing {
+  key bridge_id: Text,
+  label: BridgeLabel,
+  rating: Rating,
+  condition: Condition,
+  mildest_ever: Condition,
+}
+
+pub fn Crossing.is_tightened(self) -> Bool { @condition.is_stricter_than(@mildest_ever) }
 
 // Returns the mildest condition that every run of the truck's axles passes.
 pub fn condition_for(truck: Truck, rating: Rating) -> Condition {

@@ -5,7 +5,6 @@ import server/scenarios { anonymous, becomes_true, move_clock, wait }
 import ../share/length { Length }
 import ../share/place { place }
 import ../share/route { singles, stretch }
-import ../share/trip
 import ./helpers {
   Desk, add_bridge, an_engineer, application, five_bridges, get_permit, joined, limits_for, march,
   open_application, pick, refusal, semi, set_limits, sheet_of, signed_in, tandem_limits,

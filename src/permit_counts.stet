@@ -4,10 +4,9 @@ import server/backend { Now, ServerZone, User }
 import ./access
 import ./calendar { today }
 import ./finding
-import ./permit_list { spec_will_cross }
 import ./profile { Profile }
 import ./state { Permit, State }
-import ./terms { spec_condition }
+import ./terms { spec_condition, spec_will_cross }
 
 // `restricted` is how many of the open permits can't cross this bridge normally.
 pub data PermitCount { open: Int = 0, restricted: Int = 0 }

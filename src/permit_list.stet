@@ -6,15 +6,12 @@ import extra/data_table { Query, ServerPage }
 import server/backend { Now, ServerZone, User }
 import ../share/crossing { condition_for, strictest }
 import ../share/limits { Condition }
-import ../share/route { reaches }
-import ../share/trip { Trip }
 import ./access { HeldPermit }
 import ./account
 import ./bridges
 import ./calendar { today }
-import ./finding { lies_on }
 import ./state { Permit, Revision, State }
-import ./terms { Status, spec_status }
+import ./terms { Status, spec_status, spec_will_cross }
 
 pub data PermitRow {
   number: Text,
@@ -131,13 +128,6 @@ export query over_bridge(
     .filter_map(row => row)
 }
 
-// The bridge is on the route of a permit that hasn't ended, though it may not have begun.
-pub spec fn spec_will_cross(db: State, permit: Permit, bridge_id: Text, date: Date) -> Bool {
-  not permit.is_surrendered
-    and date <= permit.trip.last_day
-    and lies_on(db, permit.trip.route, bridge_id)
-}
-
 fn row_over(
   db: State,
   held: HeldPermit,
@@ -153,14 +143,10 @@ fn row_over(
       and it.condition == condition_for(held.permit.trip.truck, latest.rating)
   }
 
-  Trip { truck, route, .. } = held.permit.trip
-  if not (terms.is_open(held.permit, date) and reaches(route, bridge_id, latest.place)) {
-    return none
-  }
-
+  if not terms.will_cross(held.permit, bridge_id, latest.place, date) { return none }
   PermitOverBridge {
     permit: row_for(db, held, date),
-    condition: condition_for(truck, latest.rating),
+    condition: condition_for(held.permit.trip.truck, latest.rating),
   }
 }
 

@@ -5,16 +5,13 @@ import server/backend { Now, ServerZone, User }
 import ../share/crossing { condition_for }
 import ../share/limits { Condition, Rating }
 import ../share/margins { Overload }
-import ../share/route { reaches }
-import ../share/trip { Trip }
 import ./access { HeldPermit }
 import ./account
 import ./bridges
 import ./calendar { today }
-import ./permit_list { spec_will_cross }
 import ./roles { Role }
 import ./state { Revision, State }
-import ./terms { spec_condition }
+import ./terms { spec_condition, spec_will_cross }
 
 const max_listed = 50
 
@@ -107,11 +104,8 @@ fn forecast_for(
   proposed: Rating,
   date: Date,
 ) -> Forecast? {
-  Trip { truck, route, .. } = held.permit.trip
-  if not (terms.is_open(held.permit, date) and reaches(route, bridge_id, latest.place)) {
-    return none
-  }
-
+  if not terms.will_cross(held.permit, bridge_id, latest.place, date) { return none }
+  truck = held.permit.trip.truck
   (was, now) = (condition_for(truck, latest.rating), condition_for(truck, proposed))
   Forecast { number: held.number, was, now, effect: effect_of(was, now) }
 }

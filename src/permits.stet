@@ -1,6 +1,7 @@
 // Permits that have been issued. access.stet says who may see each one.
 import server/backend { Now, ServerZone, User }
 import server/private_rows { Private }
+import ../share/crossing { Crossing }
 import ../share/trip { Trip }
 import ./access
 import ./account
@@ -9,7 +10,6 @@ import ./state { State }
 import ./terms
 
 pub type Change = terms.Change
-pub type Crossing = terms.Crossing
 pub type Status = terms.Status
 
 pub data PermitSheet {

@@ -1,10 +1,10 @@
 // Works out a permit's terms from the bridges as they are now.
 import time { Date }
-import ../share/bridge_label { BridgeLabel }
-import ../share/crossing { condition_for }
+import ../share/crossing { Crossing, condition_for }
 import ../share/crossing_rules { is_lowered, lowering_never_loosens }
 import ../share/limits { Condition, Rating }
-import ../share/route { Leg, spec_reaches, may_precede, reaches, travel_order }
+import ../share/place { Place }
+import ../share/route { Leg, may_precede, reaches, spec_reaches, travel_order }
 import ../share/trip { Trip }
 import ./finding { is_found, lies_on }
 import ./state { Bridge, Permit, Revision, State }
@@ -18,15 +18,6 @@ pub table Status     | title: Str {
   upcoming           | "Not yet valid"
   expired            | "Expired"
   surrendered        | "Surrendered"
-}
-
-// `mildest_ever` is the mildest condition that this crossing has had since the permit was issued.
-pub data Crossing {
-  key bridge_id: Text,
-  label: BridgeLabel,
-  rating: Rating,
-  condition: Condition,
-  mildest_ever: Condition,
 }
 
 pub type Cause = new_limits | joined | left
@@ -208,6 +199,11 @@ pub fn is_open(permit: Permit, today: Date) -> Bool {
   not permit.is_surrendered and today <= permit.trip.last_day
 }
 
+// `place` is where the bridge is now.
+pub fn will_cross(permit: Permit, bridge_id: Str, place: Place, today: Date) -> Bool {
+  is_open(permit, today) and reaches(permit.trip.route, bridge_id, place)
+}
+
 pub fn status(permit: Permit, terms: [Crossing], today: Date) -> Status {
   spec is_current = not permit.is_surrendered and today <= permit.trip.last_day
   spec is_blocked = any it in terms { it.condition == :barred }
@@ -220,7 +216,7 @@ pub fn status(permit: Permit, terms: [Crossing], today: Date) -> Status {
   if permit.is_surrendered { return :surrendered }
   if not is_open(permit, today) { return :expired }
   if terms.any(it => it.condition == :barred) { return :suspended }
-  is_tightened = terms.any(it => it.condition.is_stricter_than(it.mildest_ever))
+  is_tightened = terms.any(it => it.is_tightened())
   if today < permit.trip.first_day {
     return if is_tightened { :upcoming_tightened } else { :upcoming }
   }
@@ -229,6 +225,8 @@ pub fn status(permit: Permit, terms: [Crossing], today: Date) -> Status {
 }
 
 // ## What the queries are held to
+//
+// Nothing here runs. It's written apart from the code above, so that one slip can't change both.
 
 // A permit's status by the rules in NOTES.md. It goes by what's saved, and not by terms that a
 // query has worked out, so a query can't leave a bridge out.
@@ -249,6 +247,13 @@ pub spec fn spec_status(db: State, permit: Permit, today: Date) -> Status {
     (false, false) => :upcoming
     (false, true) => :upcoming_tightened
   }
+}
+
+// The bridge is on the route of a permit that hasn't ended, though it may not have begun.
+pub spec fn spec_will_cross(db: State, permit: Permit, bridge_id: Text, date: Date) -> Bool {
+  not permit.is_surrendered
+    and date <= permit.trip.last_day
+    and lies_on(db, permit.trip.route, bridge_id)
 }
 
 // It's normal if the route has no bridges left.

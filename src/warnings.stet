@@ -130,7 +130,7 @@ fn letter_for(db: State, number: Str, today: Date) -> Letter? {
     :valid | :upcoming | :expired | :surrendered => return none
   }
 
-  tightened = crossings.filter(it => it.condition.is_stricter_than(it.mildest_ever))
+  tightened = crossings.filter(it => it.is_tightened())
   stricter = terms.in_travel_order(permit.trip, tightened).sorted_by(it => -Int(it.condition))
   paragraphs = stricter.map(
     it => terms.read_bridge(db, it.bridge_id, bridge => describe(permit.trip, it.bridge_id, bridge))

@@ -1,9 +1,9 @@
 // How a truck has to cross one bridge, and the axles that are responsible.
+import ../../share/crossing { Crossing }
 import ../../share/limits { Condition, Rating }
 import ../../share/margins { Overload }
 import ../../share/truck { Truck }
 import ../../share/wording
-import ../../src/permits { Crossing }
 import ./badges { ConditionBadge }
 import ./runs_dialog { RunsDialog }
 import ./truck_drawing { TruckDrawing }
@@ -18,7 +18,7 @@ pub view CrossingCard(truck: Truck, crossing: Crossing) {
         <h3><a href="/bridges/{crossing.bridge_id}">{crossing.label.name}</a></h3>
         <small class="muted">"{crossing.label.number} · {crossing.label.place.text()}"</small>
       </div>
-      if crossing.condition.is_stricter_than(crossing.mildest_ever) {
+      if crossing.is_tightened() {
         <small class="was muted">"Was: " <s>{wording.title(crossing.mildest_ever)}</s></small>
       }
       <ConditionBadge condition={crossing.condition}/>

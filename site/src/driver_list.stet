@@ -1,6 +1,7 @@
 // A permit's legs in order, each with the bridges that its driver has to watch for.
+import ../../share/crossing { Crossing }
 import ../../share/route { Leg }
-import ../../src/permits { Crossing, PermitSheet }
+import ../../src/permits { PermitSheet }
 import ./badges { ConditionBadge }
 
 pub view DriverList(sheet: PermitSheet) {

@@ -67,9 +67,7 @@ fn surrender(number: Text) {
 
 view StatusAlert(sheet: PermitSheet) {
   live barred = sheet.crossings.filter(it => it.condition == :barred).map(it => it.label.name)
-  live stricter = sheet.crossings
-    .filter(it => it.condition.is_stricter_than(it.mildest_ever))
-    .map(it => it.label.name)
+  live stricter = sheet.crossings.filter(it => it.is_tightened()).map(it => it.label.name)
   live first_day = locale.date(sheet.trip.first_day)
 
   match sheet.status {

@@ -1,5 +1,5 @@
 // Shows what a permit would say while its application is being filled in.
-import ../../share/crossing { condition_for, strictest }
+import ../../share/crossing { Crossing, condition_for, strictest }
 import ../../share/length { feet_and_inches }
 import ../../share/limits { Condition }
 import ../../share/route { Leg }
@@ -7,7 +7,6 @@ import ../../share/truck { Truck }
 import ../../share/wording
 import ../../src/applications
 import ../../src/bridges { RatedBridge }
-import ../../src/permits { Crossing }
 import ./crossing_card { CrossingCard }
 import ./truck_drawing { TruckDrawing }
 
