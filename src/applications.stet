@@ -12,7 +12,7 @@ import ../share/trip { Application, Trip, check_legs, legs_make_sense }
 import ./access
 import ./bridges { RatedBridge }
 import ./calendar { today }
-import ./finding { spec_has_a_bridge, is_found, lies_on }
+import ./finding { is_found, lies_on, spec_has_a_bridge }
 import ./privacy { differ_in_secret, outcome }
 import ./roles
 import ./state { Permit, State }

@@ -6,9 +6,9 @@ import ../share/length { Length }
 import ../share/place { place }
 import ../share/route { singles, stretch }
 import ./helpers {
-  Desk, add_bridge, an_engineer, application, five_bridges, get_permit, joined, limits_for, march,
-  open_application, pick, refusal, semi, set_limits, sheet_of, signed_in, tandem_limits,
-  unreadable_length,
+  Desk, add_bridge, an_engineer, application, dump_truck, five_bridges, get_permit, joined,
+  limits_for, march, open_application, pick, refusal, semi, set_limits, sheet_of, signed_in,
+  tandem_limits, unreadable_length,
 }
 import ./main { play }
 import ./permit_list
@@ -131,6 +131,25 @@ test "an unsent application survives a reload, and follows the limits" with scen
     expect tab.value("Load") == "Gravel" and tab.texts(css(".crossing .sign")) == ["Cross slowly"]
     set_limits(eve, mill, tandem_limits(30, 35, 42))
     expect becomes_true(5s, () => tab.texts(css(".crossing .sign")) == ["Cross alone"])
+  })
+}
+
+test "a route keeps its names and its crossings while the server is slow to answer"
+    with scenarios, test_tabs {
+  play(() => {
+    Desk { ann, mill, .. } = five_bridges()
+    tab = ann.open_tab("/permits/new?like={get_permit(ann, dump_truck, singles([mill]))}")
+    tab.set_network(:late_reply(5s), only: "bridges/picked")
+    pick(tab, "weir")
+    expect tab.texts(css(".route .stop")).map(line => Text(line.cut(' ').0)) == ["Mill", "Weir"]
+    wait(6s)
+
+    tab.set_network(:late_reply(5s), only: "applications/survey")
+    pick(tab, "gorge")
+    expect tab.is_visible("Checking the route…")
+      and tab.texts(css(".crossing h3")) == ["Mill", "Weir"]
+    wait(6s)
+    expect tab.texts(css(".crossing h3")) == ["Mill", "Weir", "Gorge"]
   })
 }
 

@@ -204,6 +204,8 @@ test "the preview follows new permits, and never shows totals for other limits t
     tab.click("Cut all to zero")
     expect tab.count(css(".tally")) == 0
     expect becomes_true(45s, () => tab.has_text(css("aside"), "can't be found just now"))
+    tab.type("Alone limit 1", "1")
+    expect tab.has_text(css("aside"), "can't be found just now")
     tab.set_network(:ok)
     expect becomes_true(10s, () => tab.texts(css(".tally dd")) == ["5", "0", "0", "2"])
 
