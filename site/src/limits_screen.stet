@@ -8,8 +8,8 @@ import ../../share/rating_entry { RatingEntry }
 import ../../src/account
 import ../../src/bridges { RatedBridge }
 import ./bridge_fields { RatingFields }
-import ./bridge_permits { Impact }
 import ./layout { Field, Refusal, Shell }
+import ./limits_preview { LimitsPreview }
 
 view LimitsScreen(id: Text) at "/bridges/{id}/limits" in Shell {
   live me = await Server.account.me()
@@ -60,7 +60,7 @@ view LimitsForm(bridge: RatedBridge) {
     <aside class="card stack">
       <h2>"What this would do to open permits"</h2>
       match proposal(@draft.value()) {
-        :ready(rating) => <Impact bridge_id={bridge.id} proposed={rating}/>
+        :ready(rating) => <LimitsPreview bridge_id={bridge.id} proposed={rating}/>
         :unfinished(why) => <p class="muted">{why}</p>
       }
     </aside>
