@@ -4,7 +4,7 @@ import ../../src/permit_list { PermitOverBridge }
 import ./badges { ConditionBadge }
 import ./permits_screen { PermitCell }
 
-// Pause it while the screen has a form, since that isn't sent while any live query is loading.
+// Pause it while the screen has a form, which its query would hold up (asking.stet).
 pub view BridgePermits(bridge_id: Text, is_paused: Bool) {
   var permits: List<PermitOverBridge>? = none  // until they've come
   live columns = [
@@ -37,8 +37,8 @@ pub view BridgePermits(bridge_id: Text, is_paused: Bool) {
   if (@permits?.size else 0) > 10 { <data_table.Footer table={@table}/> }
 }
 
+// This view is removed to stop its query, so it leaves each result in its caller's var.
 view FollowPermits(bridge_id: Text, edit permits: List<PermitOverBridge>?) {
-  // This isn't awaited, so that no number of permits can keep an engineer from the limits.
   live fetched = Server.permit_list.over_bridge(bridge_id)
 
   task keep_fetched {

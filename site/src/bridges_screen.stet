@@ -18,7 +18,7 @@ view BridgesScreen() at "/bridges" in Shell {
   live me = await Server.account.me()
   live listed = await Server.bridges.list()
 
-  // This isn't awaited, so that no number of permits can keep an engineer from finding a bridge.
+  // The bridges mustn't wait for their counts (asking.stet).
   live counts = Server.permit_counts.by_bridge()
   live counts_by_id = Map.of(@counts else [], it => (it.id, it.permits))
   live rows = @listed.map(bridge => CountedBridge {

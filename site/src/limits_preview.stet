@@ -1,34 +1,29 @@
 // What new limits would do to the open permits over a bridge.
-import tab
+import calls
 import ../../share/limits { Rating }
 import ../../src/permit_preview { Preview }
+import ./asking { ask_aside }
 import ./badges { ConditionBadge }
 import ./crossing_card { Overloads }
 
-// A form isn't sent while a live query is loading, so this asks in a task, and keeps asking.
 pub view LimitsPreview(bridge_id: Text, proposed: Rating) {
-  var preview: Preview? = none
-  var has_failed = false
+  // The first press of Save has to work, so this can't be a live query (asking.stet).
+  live preview =
+    ask_aside(proposed, limits => await try_preview(bridge_id, limits), repeat_after: 2s)
+  live last_try = calls.keep_previous(@preview.answer)
 
-  task follow {
-    run while tab.visible
-    restart on proposed
-
-    @preview = none
-    loop {
-      @preview = some(await Server.permit_preview.of_limits(bridge_id, proposed)) catch _ { none }
-      @has_failed = @preview is none
-      await sleep(2s)
-    }
-  }
-
-  if @preview is some(found) {
+  if @preview.answer is some(some(found)) {
     <PreviewResult preview={found}/>
-  } else if @has_failed {
+  } else if @last_try.value is some(none) {
     <p class="muted">"The permits over this bridge can't be found just now. You can still save."</p>
   } else {
     <p class="muted">"Finding the permits over this bridge…"</p>
   }
+}
+
+// Returns none if the call fails, which the preview says for itself.
+fn try_preview(bridge_id: Text, proposed: Rating) -> Preview? {
+  some(await Server.permit_preview.of_limits(bridge_id, proposed)) catch _ { none }
 }
 
 view PreviewResult(preview: Preview) {

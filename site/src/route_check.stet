@@ -1,4 +1,5 @@
 // Shows what a permit would say while its application is being filled in.
+import calls
 import ../../share/crossing { Crossing, condition_for, strictest }
 import ../../share/length { feet_and_inches }
 import ../../share/limits { Condition }
@@ -14,19 +15,11 @@ import ./truck_drawing { TruckDrawing }
 pub view RouteCheck(truck: Truck, legs: List<Leg?>) {
   live whole = truck.whole()
   live survey = Server.applications.survey(legs.filter_map(leg => leg))
-
-  // The query has no result for a moment after each change of route, so the last bridges are kept.
-  var known: List<RatedBridge> = []
-  live crossings = @known.map(bridge => crossing_of(truck, bridge))
-
-  task keep_found {
-    restart on @survey
-
-    match @survey {
-      some(:found(found)) => @known = found
-      some(:refused(_)) => @known = []
-      none => {}
-    }
+  live kept = calls.keep_previous(@survey)
+  live crossings = if @kept.value is some(:found(found)) {
+    found.map(bridge => crossing_of(truck, bridge))
+  } else {
+    []
   }
 
   <figure class="card">

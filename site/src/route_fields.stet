@@ -1,4 +1,5 @@
 // Where a hauler enters the legs of their route, and puts them in order.
+import calls
 import editing { Draft }
 import icons { Icon }
 import unicode
@@ -8,7 +9,8 @@ import ../../share/bridge_label { BridgeLabel }
 import ../../share/place { Milepost, Road }
 import ../../share/route { Stretch, max_legs }
 import ../../share/trip { LegEntry }
-import ../../src/bridges { RatedBridge, Suggestions }
+import ../../src/bridges { RatedBridge }
+import ./asking { ask_aside }
 import ./layout { Field }
 
 // `label` is that of a single bridge, once it has been fetched.
@@ -17,10 +19,11 @@ data LegRow { id: Int, index: Size, is_stretch: Bool, label: BridgeLabel? }
 fn LegRow.name(self) -> Text { @label?.name else "leg {@index + 1}" }
 
 pub view RouteFields(edit legs: Draft<List<LegEntry>>) {
-  // The query has no result for a moment after each pick, so the last one is kept.
-  var known: List<RatedBridge> = []
   live ids = @legs.filter_map(entry => picked_id(entry))
   live fetched = Server.bridges.picked(@ids)
+  live kept = calls.keep_previous(@fetched)
+  var just_picked: List<RatedBridge> = []  // Their names are shown before they've been fetched.
+  live known = (@kept.value else []) + @just_picked
   live rows = List.filled_by(@legs.size, index => {
     bridge_id = picked_id(@legs[index])
     LegRow {
@@ -37,14 +40,8 @@ pub view RouteFields(edit legs: Draft<List<LegEntry>>) {
   var typed_road = ""
   live roads = Server.bridges.roads(@typed_road)
 
-  task keep_fetched {
-    restart on @fetched
-
-    if @fetched is some(found) { @known = found }
-  }
-
   fn add_bridge(bridge: RatedBridge) {
-    @known.push(bridge)
+    @just_picked.insert(0, bridge)
     @legs.add().set(LegEntry { id: new_id(), leg: :bridge(bridge.id) })
   }
 
@@ -158,23 +155,11 @@ view BridgePicker(
   on.pick: RatedBridge,
 ) {
   var typed = ""
-  var searched: (Text, Suggestions)? = none
 
-  // However soon Enter follows a key, it mustn't pick from what an earlier text found.
-  live found = if @searched is some((text, offered)) and text == @typed {
-    some(offered)
-  } else {
-    none
-  }
-
-  // While a live query was loading, the form would refuse a press without saying what's wrong here.
-  task search {
-    restart on @typed, chosen
-
-    @searched = none
-    text = copy @typed
-    @searched = (text, await Server.bridges.search(text, chosen))
-  }
+  // A press has to be told of a bridge that isn't picked, so this can't be a live query
+  // (asking.stet).
+  live search = ask_aside((@typed, chosen), ((text, ids)) => await Server.bridges.search(text, ids))
+  live found = @search.answer
 
   <Combobox
     aria-label="Add a bridge"
