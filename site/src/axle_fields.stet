@@ -3,6 +3,7 @@ import editing { Draft }
 import icons { Icon }
 import ../../share/trip { AxleEntry, TruckEntry }
 import ../../share/truck { max_axles }
+import ./row_ids { new_row_id }
 
 pub view AxleFields(edit entry: Draft<TruckEntry>) {
   // A new axle starts as a copy of the last, since axles come in matching groups.
@@ -10,7 +11,7 @@ pub view AxleFields(edit entry: Draft<TruckEntry>) {
     last = @entry.others.last()?.value()
     edit added = @entry.others.add()
     if last is some(axle) { added.set(axle) }
-    added.id.set(max_axles + Random.below(1 << 50))
+    added.id.set(new_row_id())
   }
 
   <div class="entry-rows axle-rows">

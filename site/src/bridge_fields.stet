@@ -5,6 +5,7 @@ import ../../share/bridge_label { BridgeLabel }
 import ../../share/limits { max_limits }
 import ../../share/rating_entry { LimitEntry, RatingEntry }
 import ./layout { Field }
+import ./row_ids { new_row_id }
 
 pub view LabelFields(edit label: Draft<BridgeLabel>) {
   <div class="field-row">
@@ -39,8 +40,7 @@ pub view RatingFields(edit entry: Draft<RatingEntry>) {
     <button
       type="button"
       disabled={@entry.rows.size >= max_limits}
-      // A saved row's id is its length, so a negative one can't clash with it.
-      on.click={@entry.rows.add().id.set(-1 - Random.below(1 << 50))}
+      on.click={@entry.rows.add().id.set(new_row_id())}
     >
       <Icon name={icons.plus}/>"Add a limit"
     </button>

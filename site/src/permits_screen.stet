@@ -25,6 +25,8 @@ view PermitsScreen(
     page_size: @page_size,
   })
 
+  // This is what's being asked for now, while `found` may still be for an earlier query. It's built
+  // again, since an awaited query's arguments can use only the screen's parameters.
   live query = Query {
     search: @search,
     filter: @filter,

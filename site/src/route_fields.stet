@@ -12,6 +12,7 @@ import ../../share/trip { LegEntry }
 import ../../src/bridges { RatedBridge }
 import ./asking { ask_aside }
 import ./layout { Field }
+import ./row_ids { new_row_id }
 
 // `label` is that of a single bridge, once it has been fetched.
 data LegRow { id: Int, index: Size, is_stretch: Bool, label: BridgeLabel? }
@@ -42,14 +43,14 @@ pub view RouteFields(edit legs: Draft<List<LegEntry>>) {
 
   fn add_bridge(bridge: RatedBridge) {
     @just_picked.insert(0, bridge)
-    @legs.add().set(LegEntry { id: new_id(), leg: :bridge(bridge.id) })
+    @legs.add().set(LegEntry { id: new_row_id(), leg: :bridge(bridge.id) })
   }
 
   // A draft's case can only be chosen with a value, so this starts from one and clears it.
   fn add_stretch() {
     (from, to) = (Milepost { hundredths: 0 }, Milepost { hundredths: 1 })
     edit added = @legs.add()
-    added.set(LegEntry { id: new_id(), leg: :stretch(Stretch { road: Road("?"), from, to }) })
+    added.set(LegEntry { id: new_row_id(), leg: :stretch(Stretch { road: Road("?"), from, to }) })
     editing.enter(edit added.leg.stretch.road, "")
     editing.enter(edit added.leg.stretch.from, "")
     editing.enter(edit added.leg.stretch.to, "")
@@ -105,9 +106,6 @@ pub view RouteFields(edit legs: Draft<List<LegEntry>>) {
 }
 
 fn picked_id(entry: Draft<LegEntry>) -> Text? { entry.leg.value()?.to_leg().picked_id() }
-
-// An earlier permit's legs are numbered from 0, so this can't clash with them.
-fn new_id() -> Int { max_legs + Random.below(1 << 50) }
 
 view StretchFields(number: Int, edit stretch: Draft<Stretch>, roads: List<Text>?, on.search: Text) {
   <div class="stop stretch">
