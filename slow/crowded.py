@@ -8,7 +8,7 @@ import pathlib, re, sys, time
 from concurrent.futures import ThreadPoolExecutor
 
 sys.path.append(str(pathlib.Path(__file__).resolve().parent.parent / "test"))
-from desk import BRIDGES, add_bridge, application, invited, limits, permit_counts, with_server
+from desk import BRIDGES, add_bridge, get_permit, invited, limits, long_truck, permit_counts, with_server
 
 HAULERS, PERMITS_EACH = 60, 500
 
@@ -21,9 +21,8 @@ def run(admin):
     engineer = invited(admin, "engineer")
     haulers = [invited(admin, "hauler", i) for i in range(HAULERS)]
     route = [add_bridge(engineer, i) for i in range(BRIDGES)]
-    entered = application(route, axles=2)
     with ThreadPoolExecutor(8) as pool:
-        numbers = set(pool.map(lambda it: it.call("applications/apply", application=entered), haulers * PERMITS_EACH))
+        numbers = set(pool.map(lambda it: get_permit(it, route, long_truck(2)), haulers * PERMITS_EACH))
 
     closing = {"was": limits(20_000), "now": limits(0)}
     engineer.timed("bridges/revise", id=route[-1], change=closing, reason="Barge strike")

@@ -6,16 +6,23 @@ It takes up to ten minutes, since that's how long a refused email may wait. Run 
 import pathlib, sys
 
 sys.path.append(str(pathlib.Path(__file__).resolve().parent.parent / "test"))
-from backlog import close_ford_behind_a_backlog, refuse, relay
-from desk import invited, with_server
+from desk import Server, invited, with_server
+from fleet import Fleet
+from relay import Relay
 
 
 def run(admin):
-    permits = close_ford_behind_a_backlog(admin, invited(admin, "engineer"), 1, 100, refuse)
-    relay.desk.stop()
-    relay.desk.start()
-    relay.troubles.clear()
-    relay.expect_suspensions(permits, 660)
+    fleet = Fleet(admin, invited(admin, "engineer"), 1, bridges=100)
+    relay.refused.add(fleet.name)
+    fleet.close_ford_behind_a_backlog()
+    relay.expect_suspensions(fleet.other_permits, 60)
+
+    server.stop()
+    server.start()
+    relay.refused.clear()
+    relay.expect_suspensions(fleet.permits, 660)
 
 
-with_server(run, relay.desk)
+with Relay() as relay:
+    server = Server(**relay.settings)
+    with_server(run, server)

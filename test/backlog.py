@@ -4,40 +4,23 @@
 The relay refuses the fleet's address while 100 bridges are cut under its 1,000 permits. Then it
 takes every email, but slowly, while 120 more are.
 """
-from desk import invited, with_server
-from relay import CLOSED, SLOW, Relay, add_bridges, cut, get_permit
-
-
-def close_ford_behind_a_backlog(admin, engineer, round, bridges, make_trouble):
-    """Gives the holder's name and the number of each of the fleet's permits."""
-    road, ford_road = f"SR {round}", f"US {round}"
-    under_fleet, [ford] = add_bridges(engineer, road, bridges), add_bridges(engineer, ford_road, 1)
-    fleet = invited(admin, "hauler", f"-fleet{round}")
-    numbers = [get_permit(fleet, [road, ford_road]) for _ in range(1_000)]
-    others = [(f"hauler{round}{i}", get_permit(invited(admin, "hauler", f"{round}{i}"), [ford_road])) for i in range(5)]
-
-    make_trouble()
-    for id in under_fleet:
-        cut(engineer, id, SLOW)
-    cut(engineer, ford, CLOSED)
-    relay.expect_suspensions(others, 60)
-    return [(f"hauler-fleet{round}", number) for number in numbers]
-
-
-def refuse():
-    relay.troubles["hauler-fleet1"] = lambda: "550 5.1.1 no such user"
-
-
-def slow_down():
-    relay.seconds_each = 0.2
+from desk import Server, invited, with_server
+from fleet import Fleet
+from relay import Relay
 
 
 def run(admin):
     engineer = invited(admin, "engineer")
-    close_ford_behind_a_backlog(admin, engineer, 1, 100, refuse)
-    close_ford_behind_a_backlog(admin, engineer, 2, 120, slow_down)
+    refused = Fleet(admin, engineer, 1, bridges=100)
+    relay.refused.add(refused.name)
+    refused.close_ford_behind_a_backlog()
+    relay.expect_suspensions(refused.other_permits, 60)
+
+    slowed = Fleet(admin, engineer, 2, bridges=120)
+    relay.seconds_each = 0.2
+    slowed.close_ford_behind_a_backlog()
+    relay.expect_suspensions(slowed.other_permits, 60)
 
 
-relay = Relay()
-if __name__ == "__main__":
-    with_server(run, relay.desk)
+with Relay() as relay:
+    with_server(run, Server(**relay.settings))

@@ -1,17 +1,10 @@
 #!/usr/bin/env python3
 """Checks in Chromium that one press closes or moves a bridge that 3,000 of the largest permits cross."""
 import time
-from concurrent.futures import ThreadPoolExecutor
 from browser import Tab
-from desk import BRIDGES, add_bridge, application, invited, stretch, with_server
+from desk import BUSY_PERMITS, fill_busy_desk, invited, with_server
 
-ROADS, HAULERS, PERMITS_EACH = 10, 3, 1_000
 TOTALS = "[...document.querySelectorAll('.tally dd')].map(it => it.innerText.replace(',', '')).join(' ')"
-
-
-def apply_all(hauler):
-    for _ in range(PERMITS_EACH):
-        hauler.call("applications/apply", application=application([stretch("SR 0", 0, BRIDGES)]))
 
 
 def expect_saved(tab, button, reason):
@@ -30,19 +23,13 @@ def close(tab, id, reason, waits):
     tab.click("Cut all to zero")
     tab.type("Reason, which haulers will see", reason)
     if waits:
-        tab.wait_for(f"{TOTALS} == '{HAULERS * PERMITS_EACH} 0 0 0'")
+        tab.wait_for(f"{TOTALS} == '{BUSY_PERMITS} 0 0 0'")
     expect_saved(tab, "Save the limits", reason)
 
 
 def run(admin):
     engineer = invited(admin, "engineer")
-    ids = [
-        add_bridge(engineer, f"{road}-{i}", road=f"SR {road}", milepost=str(i))
-        for road in range(ROADS)
-        for i in range(BRIDGES)
-    ]
-    with ThreadPoolExecutor(HAULERS) as pool:
-        list(pool.map(apply_all, [invited(admin, "hauler", i) for i in range(HAULERS)]))
+    ids = fill_busy_desk(admin, engineer, roads_in_use=1)
 
     with Tab(engineer) as tab:
         close(tab, ids[0], "Barge strike", waits=False)

@@ -4,15 +4,9 @@
 Each permit has the largest truck, over 200 bridges that have as many limits as they may.
 """
 import time
-from concurrent.futures import ThreadPoolExecutor
-from desk import BRIDGES, add_bridge, application, invited, permit_counts, stretch, with_server
+from desk import BUSY_PERMITS, add_bridge, fill_busy_desk, invited, limits, permit_counts, with_server
 
-ROADS, HAULERS, PERMITS_EACH = 10, 3, 1_000
-
-
-def apply_all(hauler):
-    for i in range(PERMITS_EACH):
-        hauler.call("applications/apply", application=application([stretch(f"SR {i % ROADS}", 0, BRIDGES)]))
+ROADS = 10
 
 
 def seconds_to_open(engineer):
@@ -24,17 +18,10 @@ def seconds_to_open(engineer):
 
 def run(admin):
     engineer = invited(admin, "engineer")
-    haulers = [invited(admin, "hauler", i) for i in range(HAULERS)]
-    ids = [
-        add_bridge(engineer, f"{road}-{i}", road=f"SR {road}", milepost=str(i))
-        for road in range(ROADS)
-        for i in range(BRIDGES)
-    ]
-    with ThreadPoolExecutor(HAULERS) as pool:
-        list(pool.map(apply_all, haulers))
+    ids = fill_busy_desk(admin, engineer, roads_in_use=ROADS)
 
-    weak = add_bridge(engineer, "weak", per_axle=19_999, road="SR 0")
-    each = HAULERS * PERMITS_EACH // ROADS
+    weak = add_bridge(engineer, "weak", limits(19_999), road="SR 0")
+    each = BUSY_PERMITS // ROADS
     assert permit_counts(engineer) == {id: (each, 0) for id in ids} | {weak: (each, each)}
 
     # The aim is about a second. This leaves room for the other scripts, which run beside it.

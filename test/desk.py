@@ -1,8 +1,10 @@
-"""What the scripts share: the built server, its clients, and the largest bridges and trucks."""
+"""What the scripts share: the built server, its clients, and their bridges, trucks and permits."""
 import datetime, json, os, re, subprocess, sys, time, urllib.request, uuid
+from concurrent.futures import ThreadPoolExecutor
 
 URL = os.environ["URL"]
 AXLES, BRIDGES, LIMITS = 50, 200, 40
+BUSY_PERMITS = 3_000
 PASSWORD = "a-long-test-password"
 
 
@@ -69,7 +71,7 @@ def invited(admin, role, suffix=""):
 
 
 def limits(per_axle):
-    """Each limit takes in one more axle than the last."""
+    """As many limits as a bridge may have. Each takes in one more of `long_truck`'s axles than the last."""
     rows = []
     for i in range(LIMITS):
         weight = per_axle * (i + 1)
@@ -77,25 +79,64 @@ def limits(per_axle):
     return {"length": "100 ft", "rows": rows}
 
 
+def one_limit(normal, slow, alone):
+    return {"length": "40 ft", "rows": [{"id": 480, "within": "40 ft", "normal": normal, "slow": slow, "alone": alone}]}
+
+
 def label(i, road="I-5", milepost=None):
     return {"number": f"B-{i}", "name": f"Bridge {i}", "place": {"road": road, "milepost": milepost}}
 
 
-def add_bridge(engineer, i, per_axle=20_000, **place):
-    return engineer.call("bridges/add", bridge={"label": label(i, **place), "entry": limits(per_axle)})
+def add_bridge(engineer, i, entry=limits(20_000), **place):
+    return engineer.call("bridges/add", bridge={"label": label(i, **place), "entry": entry})
+
+
+def add_road(engineer, road, count, entry=limits(20_000)):
+    """Adds a bridge at each milepost from 0, and gives their ids."""
+    return [add_bridge(engineer, f"{road}-{i}", entry, road=road, milepost=str(i)) for i in range(count)]
 
 
 def stretch(road, start, end):
     return {"stretch": {"road": road, "from": str(start), "to": str(end)}}
 
 
-def application(route, axles=AXLES):
+def truck(front_weight, spacings):
+    """The other axles weigh 20,000 lb each."""
+    others = [{"id": i, "spacing": spacing, "weight": 20_000} for i, spacing in enumerate(spacings)]
+    return {"front_weight": front_weight, "others": others}
+
+
+def long_truck(axles):
+    return truck(20_000, ["5 ft"] * (axles - 1))
+
+
+def application(route, truck=long_truck(AXLES)):
     """A leg that's only a text is a single bridge's id."""
     legs = [{"id": i, "leg": {"bridge": leg} if isinstance(leg, str) else leg} for i, leg in enumerate(route)]
     day = str(datetime.date.today() + datetime.timedelta(days=2))
-    others = [{"id": i, "spacing": "5 ft", "weight": 20_000} for i in range(axles - 1)]
-    truck = {"front_weight": 20_000, "others": others}
     return {"load": "Reactor", "truck": truck, "route": legs, "first_day": day, "last_day": day}
+
+
+def get_permit(hauler, route, truck=long_truck(AXLES)):
+    return hauler.call("applications/apply", application=application(route, truck))
+
+
+def fill_busy_desk(admin, engineer, roads_in_use):
+    """Adds ten roads of 200 bridges, and gives the bridges' ids, starting with those of SR 0.
+
+    Three haulers then get 1,000 permits each, shared evenly among the first few roads. Each permit
+    has the largest truck, over a whole road.
+    """
+    ids = [id for road in range(10) for id in add_road(engineer, f"SR {road}", BRIDGES)]
+    haulers = [invited(admin, "hauler", i) for i in range(3)]
+
+    def apply_all(hauler):
+        for i in range(BUSY_PERMITS // len(haulers)):
+            get_permit(hauler, [stretch(f"SR {i % roads_in_use}", 0, BRIDGES)])
+
+    with ThreadPoolExecutor(len(haulers)) as pool:
+        list(pool.map(apply_all, haulers))
+    return ids
 
 
 def permit_counts(reader):

@@ -1,13 +1,13 @@
 #!/usr/bin/env python3
 """Issues permits until the server has no room for more, and then closes and moves a bridge."""
 import itertools, os, re
-from desk import BRIDGES, Refusal, add_bridge, application, invited, label, limits, stretch, wait_for, with_server
+from desk import BRIDGES, Refusal, add_bridge, get_permit, invited, label, limits, long_truck, stretch, wait_for, with_server
 
 
 def fill_with_permits(haulers, route):
     try:
         for hauler in itertools.cycle(haulers):
-            hauler.call("applications/apply", application=application(route, axles=2))
+            get_permit(hauler, route, long_truck(2))
     except Refusal as refusal:
         assert refusal.status == 507, refusal
 
@@ -17,9 +17,9 @@ def run(admin):
     haulers = [invited(admin, "hauler", i) for i in range(30)]
     route = [add_bridge(engineer, i) for i in range(BRIDGES)]
     mill = add_bridge(engineer, BRIDGES)
-    number = haulers[0].call("applications/apply", application=application([mill]))
+    number = get_permit(haulers[0], [mill])
     add_bridge(engineer, BRIDGES + 1, road="SR 9")
-    by_stretch = haulers[0].call("applications/apply", application=application([stretch("SR 9", 0, 10)]))
+    by_stretch = get_permit(haulers[0], [stretch("SR 9", 0, 10)])
     fill_with_permits(haulers, route)
 
     closing = {"was": limits(20_000), "now": limits(0)}

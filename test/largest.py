@@ -4,14 +4,14 @@
 Anyone can join, so one hauler's permits mustn't be able to stall the desk. This one takes
 as many as they can get.
 """
-from desk import BRIDGES, Refusal, add_bridge, application, invited, limits, permit_counts, with_server
+from desk import BRIDGES, Refusal, add_bridge, get_permit, invited, limits, permit_counts, with_server
 
 
 def apply_until_refused(hauler, route):
     numbers = []
     try:
         for _ in range(2_000):
-            numbers.append(hauler.call("applications/apply", application=application(route)))
+            numbers.append(get_permit(hauler, route))
     except Refusal as refusal:
         assert refusal.status == 400 and len(numbers) >= 1_000, refusal
     return numbers

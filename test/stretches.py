@@ -4,7 +4,7 @@
 Half of their permits go up and down 200 bridges 200 times. The rest name 200 roads, whose other
 bridges mustn't count against them.
 """
-from desk import BRIDGES, add_bridge, application, invited, label, permit_counts, stretch, with_server
+from desk import BRIDGES, add_bridge, add_road, get_permit, invited, label, limits, permit_counts, stretch, with_server
 
 LEGS, PERMITS, BRIDGES_PER_ROAD = 200, 1_000, 10
 
@@ -13,21 +13,20 @@ def run(admin):
     engineer, hauler = invited(admin, "engineer"), invited(admin, "hauler")
     ids = [add_bridge(engineer, i, milepost=str(i)) for i in range(BRIDGES)]
     for road in range(1, LEGS):
-        for i in range(BRIDGES_PER_ROAD):
-            add_bridge(engineer, f"{road}-{i}", road=f"SR {road}", milepost=str(i))
+        add_road(engineer, f"SR {road}", BRIDGES_PER_ROAD)
 
     shuttle = [stretch("I-5", 0, 300), stretch("I-5", 300, 0)] * (LEGS // 2)
     tour = [stretch(f"SR {road}", 500, 600) for road in range(1, LEGS)] + shuttle[:1]
     assert len(hauler.timed("applications/survey", route=shuttle)["found"]) == BRIDGES
     assert hauler.timed("bridges/roads", typed="sr1")[:2] == ["SR 1", "SR 10"]
     routes = [shuttle, tour] * (PERMITS // 2)
-    numbers = [hauler.call("applications/apply", application=application(route)) for route in routes]
+    numbers = [get_permit(hauler, route) for route in routes]
 
     # Every bridge moves along the route, and then one that's closed joins it.
     for i, id in enumerate(ids):
         change = {"was": label(i, milepost=str(i)), "now": label(i, milepost=f"{i}.5")}
         engineer.call("bridges/relabel", id=id, change=change, reason="Surveyed")
-    closed = add_bridge(engineer, BRIDGES, per_axle=0, milepost="301")
+    closed = add_bridge(engineer, BRIDGES, limits(0), milepost="301")
     change = {"was": label(BRIDGES, milepost="301"), "now": label(BRIDGES, milepost="300")}
     engineer.timed("bridges/relabel", id=closed, change=change, reason="Surveyed")
 
