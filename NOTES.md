@@ -29,7 +29,7 @@ Permits:
 Bridges:
 - No number of permits can keep an engineer from finding a bridge, changing its limits or moving it. The first press saves, whether the permits have come, are still coming or fail to come.
 - No two bridges have the same structure number, however it's capitalized, and every bridge can be picked by its number.
-- No bridge or permit is ever removed or archived. Every change of limits and every move stays on record, with its reason and its engineer.
+- No bridge or permit is ever removed or archived. Every change of limits and every move needs a reason, and stays on record under the engineer who made it.
 
 Mail:
 - Whoever holds an open permit that a lowered limit, a new bridge or a move makes stricter is warned, and no warning is lost.
